@@ -1,0 +1,131 @@
+// Intersects two columns' codes a block at a time, and counts what joining them would produce.
+
+// The square of this fits in an Int, so no join's size can overflow.
+pub const max_rows = 3_000_000_000
+
+// A block fills one AVX2 vector.
+const lanes = 8
+
+// A column's distinct values as codes, in rising order, and the number of rows that hold each.
+// Missing values have no code.
+pub data CodeCounts { codes: List<u32>, counts: List<u32> }
+  where codes.size == counts.size,
+    every i in 1..codes.size { codes[i - 1] < codes[i] },
+    not counts.has(0) and counts.sum(count => Int(count)) <= max_rows
+
+pub data Overlap {
+  shared_values: Size = 0,
+  left_rows: Size = 0,   // the left column's rows that have a match
+  right_rows: Size = 0,  // the right column's rows that have a match
+  join_rows: Int = 0,    // the rows of an inner join
+}
+
+pub fn Overlap.flipped(self) -> Overlap {
+  Overlap { ..self, left_rows: @right_rows, right_rows: @left_rows }
+}
+
+// Whether some row on the left comes out of the join more than once.
+pub fn Overlap.repeats_left(self) -> Bool { @join_rows > @left_rows }
+
+pub fn Overlap.repeats_right(self) -> Bool { @join_rows > @right_rows }
+
+pub simd fn intersect(left: CodeCounts, right: CodeCounts) -> Overlap {
+  tested claim result.shared_values == left.codes.count(code => right.codes.has(code))
+
+  // `max_rows` keeps each lane's sums in range, so the wrapping operators below never wrap.
+  var shared = [u32(0); lanes], left_rows = [u32(0); lanes], right_rows = [u32(0); lanes]
+  var join_rows = [u64(0); lanes]
+  var i: Size = 0, j: Size = 0
+  while i + lanes <= left.codes.size and j + lanes <= right.codes.size {
+    left_last = left.codes[i + lanes - 1]
+    right_last = right.codes[j + lanes - 1]
+    if left_last < right.codes[j] {
+      i = skip_below(left.codes, i + lanes, right.codes[j])
+    } else if right_last < left.codes[i] {
+      j = skip_below(right.codes, j + lanes, left.codes[i])
+    } else {
+      partners = partner_counts(left, i, right, j)
+      for k in 0..lanes {
+        count = left.counts[i + k]
+        shared[k] = shared[k] +% (if partners[k] != 0 { 1 } else { 0 })
+        left_rows[k] = left_rows[k] +% (if partners[k] != 0 { count } else { 0 })
+        right_rows[k] = right_rows[k] +% partners[k]
+      }
+
+      for k in 0..lanes {
+        join_rows[k] = join_rows[k] +% u64(left.counts[i + k]) *% u64(partners[k])
+      }
+
+      i += lanes * Int(left_last <= right_last)
+      j += lanes * Int(right_last <= left_last)
+    }
+  }
+
+  var total = intersect_tails(left, i, right, j)
+  for k in 0..lanes {
+    total.shared_values += shared[k]
+    total.left_rows += left_rows[k]
+    total.right_rows += right_rows[k]
+    total.join_rows += Int(join_rows[k])
+  }
+
+  total
+}
+
+// Compares every code in the left block at `i` with every code in the right block at `j`. Returns
+// the right column's count for each left code, or 0 if it isn't in the right block.
+inline fn partner_counts(left: CodeCounts, i: Size, right: CodeCounts, j: Size) -> [u32; lanes] {
+  require i + lanes <= left.codes.size, j + lanes <= right.codes.size
+
+  var partners = [u32(0); lanes]
+  for other in 0..lanes {
+    code = right.codes[j + other]
+    count = right.counts[j + other]
+    for k in 0..lanes {
+      partners[k] |= if left.codes[i + k] == code { count } else { 0 }
+    }
+  }
+
+  partners
+}
+
+// Finishes an intersection once one side has less than a block left.
+fn intersect_tails(
+  left: CodeCounts,
+  left_from: Size,
+  right: CodeCounts,
+  right_from: Size,
+) -> Overlap {
+  var total = Overlap {}, i = left_from, j = right_from
+  while i < left.codes.size and j < right.codes.size {
+    if left.codes[i] < right.codes[j] {
+      i = skip_below(left.codes, i + 1, right.codes[j])
+    } else if right.codes[j] < left.codes[i] {
+      j = skip_below(right.codes, j + 1, left.codes[i])
+    } else {
+      total.shared_values += 1
+      total.left_rows += left.counts[i]
+      total.right_rows += right.counts[j]
+      total.join_rows += Int(left.counts[i]) * Int(right.counts[j])
+      i += 1
+      j += 1
+    }
+  }
+
+  total
+}
+
+// Returns the first position at or after `from` whose code isn't below `target`. Its steps double,
+// so a short skip is cheap and a long one takes logarithmic time.
+fn skip_below(codes: [u32], from: Size, target: u32) -> Size {
+  require from <= codes.size
+
+  if from == codes.size or codes[codes.size - 1] < target { return codes.size }
+  var low = from, step = 1
+  while low + step <= codes.size and codes[low + step - 1] < target {
+    low += step
+    step *= 2
+  }
+
+  low + codes[low..min(low + step - 1, codes.size)].partition_point(code => code < target)
+}
