@@ -1,0 +1,48 @@
+fn load(text: [u8], chunk_size: Size = 1000, dialect: Dialect = Dialect {}) -> Table {
+  var loader = Loader(dialect, chunk_size)
+  for chunk in text.chunks(chunk_size) { loader.feed(chunk) }
+  loader.finish()
+}
+
+fn Tally.listed(self) -> Text {
+  List.filled_by(@counts.size, i => "{@values.at(i).utf8_lossy()}*{@counts[i]}").join(" ")
+}
+
+test "values are counted as they're spelled, however the text arrives" {
+  text = "\u{feff}id,note\r\n007,\"a\r\nb\"\r\n7,\r\n\"007\",NULL\r\n7.0,\"\""
+  loaded = load(text, each(1..12), Dialect { missing: ["NULL"] })
+  expect loaded.rows == 4 and loaded.names == ["id", "note"]
+  expect loaded.tallies.map(tally => tally.listed()) == ["007*2 7*1 7.0*1", "a\r\nb*1"]
+}
+
+test "the last line ending adds no row to a table of one column" {
+  expect load(each("id\n1\n\n2", "id\n1\n\n2\n", "id\r1\r\r2\r"), each(1, 3, 100)).rows == 3
+  expect load(each("id", "id\n", "\nid\n"), each(1, 100)).rows == 0
+}
+
+test "the header decides the separator" {
+  separator = each(",", ";", "\t", "|")
+  expect load("\"a,b;c\"{separator}d\n1{separator}2\n").names == ["a,b;c", "d"]
+  expect load("size 5\";d\n1,5;2\n").names == [`size 5"`, "d"]
+  expect load("tags\na;b\nc;d\n").names == ["tags"]
+  expect load("a,b:c\n", dialect: Dialect { separator: ':' }).names == ["a,b", "c"]
+}
+
+test "blank and repeated names are told apart" {
+  expect load(",id,id#4, id\n").names == ["#1", "id", "id#4", "id#4#4"]
+}
+
+fn complaint(text: [u8], chunk_size: Size) -> Text {
+  _ = load(text, chunk_size) catch e { return e.message() }
+  "nothing"
+}
+
+test "a damaged table is refused, with the line" {
+  size = each(1, 5, 100)
+  expect complaint("a,b\n\"1\n\",2\n3\n", size) == "line 4: 1 cell, but the header has 2"
+  expect complaint("a,b\n1,2\n3,\"4\n5,6\n", size) == "line 3: a quote is never closed"
+  expect complaint("\"a,b\n1,2\n", size) == "line 1: a quote is never closed"
+  expect complaint("a\n\"1\"2\n", size) == "line 2: there's text after a closing quote"
+  expect complaint(each("", "\n\n"), size) == "there's no header row"
+  expect complaint([0xff, 0xfe, 'a', 0], size).contains("UTF-16")
+}
