@@ -1,0 +1,105 @@
+// What a column is like, taken by itself.
+import sorted/numbers
+import ./dictionary { Values }
+import ./tables { Tally }
+
+// What most of a column's values look like. The earlier the case, the more easily they match by
+// chance.
+pub type Kind =
+  | small_numbers  // counters from near zero, quantities and ratings
+  | measurements   // dates, times, amounts and yes-or-no flags
+  | sequence       // closely packed numbers that start far from zero or have leading zeros
+  | identifiers    // text, and numbers that are spread thinly
+
+pub type Uniqueness = unique_key | unique_where_present | has_duplicates
+
+pub data Profile {
+  rows: Size,
+  missing_rows: Size,
+  distinct_values: Size,
+  uniqueness: Uniqueness,
+  kind: Kind,
+}
+
+pub fn Profile.of(tally: Tally, rows: Size) -> Profile {
+  claim (result.uniqueness is :has_duplicates) == any count in tally.counts { count > 1 }
+
+  missing_rows = rows - tally.counts.sum(count => Int(count))
+  Profile {
+    rows,
+    missing_rows,
+    distinct_values: tally.counts.size,
+    uniqueness: uniqueness(tally.counts.any(count => count > 1), missing_rows > 0),
+    kind: kind_of(tally.values),
+  }
+}
+
+table uniqueness(has_duplicates: Bool, has_missing: Bool) -> Uniqueness {
+  true  | _     => :has_duplicates
+  false | true  => :unique_where_present
+  false | false => :unique_key
+}
+
+// Missing values don't match each other, so several of them aren't duplicates.
+pub fn Profile.is_unique(self) -> Bool {
+  @distinct_values > 0 and @uniqueness is not :has_duplicates
+}
+
+// The rows that repeat a value from an earlier row.
+pub fn Profile.duplicate_rows(self) -> Int { @rows - @missing_rows - @distinct_values }
+
+// Whether it has few enough duplicates to be a key that has been damaged.
+pub fn Profile.is_nearly_unique(self) -> Bool { 10 * @duplicate_rows() <= @distinct_values }
+
+// This goes by the majority and by quartiles, so that a stray "n/a" or 999999 can't make a counter
+// look distinctive.
+fn kind_of(values: Values) -> Kind {
+  var integers = List<Int>(), padded = 0, measurements = 0
+  for index in 0..values.count() {
+    value = values.at(index)
+    if value.to_int() is some(integer) {
+      integers.push(integer)
+      if value.size >= 4 and value[0] == '0' { padded += 1 }
+    } else if is_measurement(value) {
+      measurements += 1
+    }
+  }
+
+  if 2 * (integers.size + measurements) < values.count() { return :identifiers }
+  if measurements >= integers.size { return :measurements }
+
+  numbers.sort_ints(edit integers)
+  low = i128(integers[integers.size / 4])
+  high = i128(integers[(3 * integers.size - 1) / 4])
+
+  // Numbers are closely packed if they fill about a tenth of their range.
+  packed_range = i128(10 * integers.size)
+  if max(-low, high) <= max(packed_range, 1000) {
+    if 2 * padded > integers.size { :sequence } else { :small_numbers }
+  } else if 2 * (high - low) <= packed_range {
+    :sequence
+  } else {
+    :identifiers
+  }
+}
+
+const digits = ascii_set("0123456789")
+const flags: List<Text> = ["true", "false", "yes", "no", "t", "f", "y", "n"]
+
+fn is_measurement(value: [u8]) -> Bool {
+  unsigned = value.strip_prefix("-") else value
+  first_end = unsigned.skip(0, digits)
+  if first_end == 0 { return flags.any(flag => value.equals_no_case_ascii(flag)) }
+  mark = unsigned.get(first_end) else return false
+  second_end = unsigned.skip(first_end + 1, digits)
+  second_size = second_end - first_end - 1
+
+  is_amount = mark is '.' | ',' and second_end == unsigned.size
+  is_time = mark == ':' and first_end <= 2 and second_size == 2 and unsigned.size <= 15
+  is_date = mark is '-' | '/' | '.'
+    and first_end is 1 | 2 | 4
+    and second_size is 1 | 2
+    and unsigned.get(second_end) == mark
+    and unsigned.get(unsigned.skip(second_end + 1, digits)) is none | some(' ' | 'T')
+  is_amount or is_time or is_date
+}

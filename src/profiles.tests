@@ -1,0 +1,39 @@
+fn values_of(texts: [Text]) -> Values {
+  var values = Values()
+  for text in texts { values.push(text) }
+  values
+}
+
+fn kind_of_hundred(text: fn(Int) -> Text) -> Kind { kind_of(values_of(List.filled_by(100, text))) }
+
+test "numbers are told apart by how closely they're packed" {
+  expect kind_of_hundred(n => "{n}") == :small_numbers
+  expect kind_of_hundred(n => "{10 * n}") == :small_numbers
+  expect kind_of_hundred(n => "{50_000 + n}") == :sequence
+  expect kind_of_hundred(n => n.zero_pad(5)) == :sequence
+  expect kind_of_hundred(n => "{7919 * n}") == :identifiers
+  expect kind_of_hundred(n => "C{n}") == :identifiers
+}
+
+test "a stray value doesn't disguise a counter" {
+  stray = each("n/a", "999999999", "-9223372036854775808")
+  expect kind_of(values_of(["1", "2", "3", stray])) == :small_numbers
+}
+
+test "any integers have a kind" (integers: List<Int>) {
+  _ = kind_of(values_of(integers.map(integer => "{integer}")))
+}
+
+test "dates, times, amounts and flags are measurements" {
+  expect is_measurement(each("2024-01-31", "2024-01-31T10:00:00Z", "1/2/2024 9:30", "31.01.2024"))
+  expect is_measurement(each("09:30:00", "-12.50", "12,5", "TRUE"))
+  expect not is_measurement(each("10.1.2.3", "123-45-6789", "12-345", "A1", "-"))
+}
+
+test "one duplicate is enough to rule out a key, but missing values aren't" {
+  values = values_of(["a", "b"])
+  expect Profile.of(Tally { values, counts: [1, 1] }, 2).uniqueness == :unique_key
+  expect Profile.of(Tally { values, counts: [1, 1] }, 5).uniqueness == :unique_where_present
+  expect not Profile.of(Tally { values, counts: [1, 2] }, 3).is_unique()
+  expect not Profile.of(Tally { values: Values(), counts: [] }, 3).is_unique()
+}
