@@ -1,0 +1,222 @@
+// Judges whether two columns' names suggest that one refers to the other.
+import unicode
+
+pub type Match =
+  | names_table  // orders.customer_id and customers.id
+  | same_key     // orders.sku and products.sku
+  | similar      // orders.cust_no and customers.id
+  | same_label   // orders.quantity and returns.quantity
+  | unrelated    // orders.id and customers.id
+
+pub fn Match.suggests_link(self) -> Bool { self is :names_table | :same_key | :similar }
+
+// These mark a column as an identifier.
+const key_words: List<Text> = [
+  "id", "key", "code", "no", "nr", "num", "number", "ref", "fk", "pk", "sk", "uuid", "guid",
+]
+
+const key_prefixes: List<Text> = ["id", "fk", "pk"]
+
+// These name a position, so two tables that share one have nothing in common.
+const anonymous_words: List<Text> = [
+  "row", "record", "index", "idx", "seq", "rank", "unnamed", "col", "column", "field",
+]
+
+// These are about how a table was stored, and not about what's in it.
+const table_noise: List<Text> = [
+  "tbl", "table", "dim", "fact", "stg", "raw", "dbo", "public", "master", "lookup", "export",
+  "dump", "data", "dataset", "archive", "backup", "copy", "old",
+]
+
+// These point to another row of the same table.
+const self_reference_words: List<Text> = [
+  "parent", "manager", "mgr", "supervisor", "boss", "previous", "prev", "next",
+]
+
+// A column's name, taken apart once so that it's quick to compare with every other.
+pub type Name {
+  table_words: List<Text>,
+  words: List<Text>,
+  subject: List<Text>,  // `words` without the key words, such as "billing customer"
+  has_key_word: Bool,
+  is_first: Bool,
+  is_own_key: Bool,  // It's named as its own table's identifier, as customers.customer_id is.
+  is_self_reference: Bool,
+}
+
+pub fn Name.new(table_name: Str, column_name: Str, is_first: Bool) -> Name {
+  table_words = table_subject(table_name)
+  words = column_words(column_name)
+  var subject = copy words
+  while subject.last() is some(word) and key_words.has(word) { _ = subject.pop() }
+  if subject.first() is some(word) and key_prefixes.has(word) { _ = subject.remove(0) }
+
+  has_key_word = subject.size < words.size
+  is_abbreviated =
+    has_key_word and subject is [short] and table_words is [long] and abbreviates(short, long)
+  is_own_key = if subject.is_empty() {
+    has_key_word
+  } else {
+    subject == table_words or is_abbreviated
+  }
+
+  is_self_reference = subject.any(word => self_reference_words.has(word))
+  Name { table_words, words, subject, has_key_word, is_first, is_own_key, is_self_reference }
+}
+
+// Whether the column was plainly meant to identify its table's rows.
+pub fn Name.is_primary(self) -> Bool { @is_own_key and @is_first }
+
+pub fn compare(source: Name, target: Name, is_same_table: Bool) -> Match {
+  if source.is_own_key and target.is_own_key {
+    is_copy = source.table_words == target.table_words and source.words == target.words
+    return if is_copy and not is_same_table { :similar } else { :unrelated }
+  }
+
+  if target.is_own_key and source.names_table_of(target) { return :names_table }
+  if source.words == target.words and not source.is_anonymous() {
+    // A table's own key is what others refer to, so sharing its name doesn't make it a reference.
+    is_key = (target.has_key_word or target.is_first) and not source.is_own_key
+    return if is_key { :same_key } else { :same_label }
+  }
+
+  if source.is_own_key { return :unrelated }
+  is_hierarchy =
+    is_same_table and source.is_self_reference and (target.is_own_key or target.is_first)
+  if is_hierarchy or source.resembles(target) { :similar } else { :unrelated }
+}
+
+fn Name.names_table_of(self, target: Name) -> Bool {
+  if @subject.is_empty() { return false }
+  if @subject == target.table_words or @subject == target.subject { return true }
+
+  // billing_customer_id names customers, but total_customers doesn't.
+  @has_key_word and ends_with_words(@subject, target.table_words)
+}
+
+fn Name.resembles(self, target: Name) -> Bool {
+  // As in customer_email and customers.email.
+  if ends_with_words(@words, target.words)
+      and ends_with_words(@words[..@words.size - target.words.size], target.table_words) {
+    return true
+  }
+
+  if not @has_key_word or not (target.has_key_word or target.is_own_key) { return false }
+  noun = @subject.last() else return false
+  other = (if target.is_own_key { target.table_words.last() } else { target.subject.last() })
+    else return false
+  is_same_noun(noun, other) and not @is_anonymous()
+}
+
+fn Name.is_anonymous(self) -> Bool {
+  @subject.all(word => word.size == 1 or anonymous_words.has(without_number(word)))
+}
+
+fn ends_with_words(words: [Text], ending: [Text]) -> Bool {
+  not ending.is_empty() and words.last_items(ending.size) == ending
+}
+
+fn is_same_noun(a: Str, b: Str) -> Bool {
+  a.get(0) == b.get(0)
+    and (a == b or without_number(a) == b or abbreviates(a, b) or abbreviates(b, a))
+}
+
+const vowels = ascii_set("aeiou")
+const digits = ascii_set("0123456789")
+
+// An abbreviation is the start of a word and then some of its consonants, as in cust and dept.
+fn abbreviates(short: Str, long: Str) -> Bool {
+  if short.size is not 3 | 4 or long.size <= short.size or long.find_in(digits) is not none {
+    return false
+  }
+
+  prefix_size = short.bytes.common_prefix(long).size
+  var rest = long.bytes[prefix_size..]
+  for letter in short.bytes[prefix_size..] {
+    at = rest.find(letter) else return false
+    if vowels.has(letter) { return false }
+    rest = rest[at + 1..]
+  }
+
+  prefix_size > 0
+}
+
+fn without_number(word: Str) -> Str { word.trim_end_chars(digits) }
+
+// Returns what a table is about, so that "2024/dbo.DimCustomers_2024_01" gives "customer".
+fn table_subject(table_name: Str) -> List<Text> {
+  file_name = table_name.cut_last('/').1 else table_name
+  words = split_words(file_name).map(word => copy without_date(word))
+  meaningful = words.filter(word => not table_noise.has(word))
+  if meaningful.is_empty() { words } else { meaningful }
+}
+
+fn without_date(word: Str) -> Str {
+  stem = without_number(word)
+  if word.size - stem.size >= 4 { stem } else { word }
+}
+
+fn column_words(column_name: Str) -> List<Text> {
+  var words = split_words(column_name)
+  last = words.pop() else return words
+
+  // A key word may be run together with its subject, as in userid, but "paid" has none.
+  stem = last.strip_suffix("id") else last.strip_suffix("key")
+  if stem is some(subject) and subject.size >= 4 {
+    words.extend([singular(subject), copy last.trim_prefix(subject)])
+  } else {
+    words.push(last)
+  }
+
+  // A table's initial, as in o_custkey, says nothing about the column.
+  if words.size > 2 and words[0].size == 1 { _ = words.remove(0) }
+  words
+}
+
+// Splits at punctuation and at changes of case, into singular words in lower case. A number stays
+// with the word before it.
+fn split_words(name: Str) -> List<Text> {
+  var spaced = ""
+  chars = name.char_list()
+  for at, char in chars {
+    if at > 0 and starts_word(chars[at - 1], char, chars.get(at + 1)) { spaced.push(' ') }
+    is_part_of_word = char is 'a'..='z' | 'A'..='Z' | '0'..='9' or char.utf8_size() > 1
+    spaced.push_char(if is_part_of_word { char } else { ' ' })
+  }
+
+  var words = List<Text>()
+  for word in spaced.words() {
+    if not word[0].is_digit() {
+      words.push(singular(unicode.lower(word)))
+    } else if not words.is_empty() {
+      words[words.size - 1].add(word)
+    }
+  }
+
+  words
+}
+
+fn starts_word(previous: Char, char: Char, next: Char?) -> Bool {
+  previous.is_digit() != char.is_digit()
+    or (char is 'A'..='Z' and (previous is 'a'..='z' or next is some('a'..='z')))
+}
+
+const endings: List<(Text, Text)> = [
+  ("ie", "y"),
+  ("sse", "ss"),
+  ("xe", "x"),
+  ("che", "ch"),
+  ("she", "sh"),
+  ("use", "u"),
+  ("people", "person"),
+]
+
+// A word and its plural give the same result, though it isn't always a real word.
+fn singular(word: Str) -> Text {
+  stem = if word.size > 2 and not word.ends_with("ss") { word.trim_suffix("s") } else { word }
+  for (ending, replacement) in endings {
+    if stem.strip_suffix(ending) is some(start) { return "{start}{replacement}" }
+  }
+
+  stem
+}

@@ -1,0 +1,71 @@
+// Compares two names written as table.column, of which the target is its table's first column.
+fn judge(source: Str, target: Str, is_first: Bool = true) -> Match {
+  (source_table, some(source_column)) = source.cut_last('.') else panic("no column")
+  (target_table, some(target_column)) = target.cut_last('.') else panic("no column")
+  compare(
+    Name(source_table, source_column, false),
+    Name(target_table, target_column, is_first),
+    source_table == target_table,
+  )
+}
+
+test "a column may name a table in many styles" {
+  column = each(
+    "customer_id",
+    "CustomerID",
+    "customerid",
+    "Billing Customer No",
+    "id_customer",
+    "customer",
+  )
+  target = each(
+    "customers.id",
+    "dbo.DimCustomer.CustomerKey",
+    "crm/customers_2024_01.ID",
+    "customers.cust_no",
+  )
+  expect judge("orders.{column}", target) == :names_table
+}
+
+test "a plural matches its singular" {
+  (one, many) = each(
+    ("category", "categories"),
+    ("movie", "movies"),
+    ("address", "addresses"),
+    ("status", "statuses"),
+    ("warehouse", "warehouses"),
+    ("batch", "batches"),
+    ("person", "people"),
+  )
+  expect judge("notes.{one}_id", "{many}.id") == :names_table
+}
+
+test "a shared name counts only if it's a key's" {
+  expect judge("orders.sku", "products.sku") == :same_key
+  expect judge("orders.customer_id", "tickets.CustomerId", is_first: false) == :same_key
+  expect judge("orders.quantity", "returns.quantity", is_first: false) == :same_label
+  expect judge("orders.order_id", "shipments.order_id") == :same_label
+  expect judge("orders.o_custkey", "customer.c_custkey") == :names_table
+}
+
+test "abbreviations, hierarchies and copies are similar" {
+  expect judge(each("staff.dept_no", "staff.department2_id"), "departments.id") == :similar
+  expect judge("returns.item_id", "order_items.id") == :similar
+  expect judge("orders.customer_email", "customers.email") == :similar
+  expect judge("staff.manager_id", "staff.id") == :similar
+  expect judge("customers_archive.id", "customers.id") == :similar
+}
+
+test "generic names and quantities suggest nothing" {
+  generic = each("id", "code", "row_id", "index", "Unnamed: 0", "#1", "col1", "n", "")
+  expect judge("orders.{generic}", "customers.{generic}") == :unrelated
+  expect judge(each("days.order_count", "days.num_orders", "days.border_id"), "orders.id")
+    == :unrelated
+  expect judge("returns.order_id", "order_items.id") == :unrelated
+  expect judge("staff.manager_id", "orders.id") == :unrelated
+  expect judge("notes.zone17_id", "zone18.id") == :unrelated
+}
+
+test "any names can be compared" (tables: [Text; 2], columns: [Text; 2], is_first: Bool) {
+  _ = compare(Name(tables[0], columns[0], false), Name(tables[1], columns[1], is_first), false)
+}
