@@ -1,0 +1,62 @@
+// Tables for the tests of several modules.
+import ./catalog { Catalog, NamedTable }
+import ./tables { Dialect, Loader }
+
+// Returns a table's text, with one row for each number from 1 to `rows`.
+pub fn csv_of(header: Str, rows: Size, row: fn(Int) -> Text) -> Text {
+  "{header}\n" + List.filled_by(rows, i => row(i + 1) + "\n").join("")
+}
+
+pub fn catalog_of(files: [(Text, Text)]) -> Catalog {
+  Catalog.of(files.map(((name, text)) => {
+    var loader = Loader(Dialect { missing: ["NULL"] })
+    loader.feed(text)
+    NamedTable { name, contents: loader.finish() }
+  }))
+}
+
+pub table Heading | text: Str {
+  id              | "id"
+  customer        | "customer_id"
+  order           | "order_no"
+  sku             | "sku"
+}
+
+pub type Spelling = plain | padded | prefixed
+pub type Small = Int where 1 <= it <= 24
+
+// A generated column cycles through a run of numbers, so that columns often overlap, and are often
+// unique or nearly so.
+pub data Cycle {
+  heading: Heading,
+  spelling: Spelling,
+  start: Small,
+  period: Small,
+  gap_every: Small?,
+}
+
+pub fn Cycle.cell(self, row: Int) -> Text {
+  if @gap_every is some(gap) and row % gap == 0 {
+    return if row % 2 == 0 { "" } else { "NULL" }
+  }
+
+  number = @start / 4 + row % @period
+  match @spelling {
+    :plain => "{number}"
+    :padded => number.zero_pad(2)
+    :prefixed => "PRODUCT-{number}"
+  }
+}
+
+pub data Sample { rows: Small, columns: [Cycle; 2] }
+
+pub fn Sample.csv(self) -> Text {
+  header = @columns.map(column => column.heading.text).join(",")
+  csv_of(header, @rows, row => @columns.map(column => column.cell(row)).join(","))
+}
+
+pub const sample_names: List<Text> = ["customers", "items", "orders", "tickets"]
+
+pub fn sample_files(samples: [Sample; 4]) -> List<(Text, Text)> {
+  List.filled_by(4, i => (sample_names[i], samples[i].csv()))
+}

@@ -1,0 +1,85 @@
+import ./samples { Sample, catalog_of, csv_of, sample_files }
+
+// Lists the links, and then the joins that multiply rows.
+fn summary(files: [(Text, Text)], wants_coincidences: Bool = false) -> List<Text> {
+  known = catalog_of(files)
+  labels = known.columns.map(column => "{column.table_name}.{column.name}")
+  found = find(known, wants_coincidences)
+  found.links.map(link => "{labels[link.source]} {link.verdict.name} {labels[link.target]}")
+    + found.fan_outs.map(
+      join => "{labels[join.left]} x {labels[join.right]} = {join.overlap.join_rows}"
+    )
+}
+
+fn counter(name: Str, heading: Str, rows: Size, period: Size) -> (Text, Text) {
+  (name, csv_of(heading, rows, n => "{(n - 1) % period + 1}"))
+}
+
+fn skus(name: Str, heading: Str, rows: Size, period: Size) -> (Text, Text) {
+  (name, csv_of(heading, rows, n => "SKU-{n % period}"))
+}
+
+test "a name picks the real reference out of several counters" {
+  files = [
+    counter("customers", "id", 20, 20),
+    counter("shops", "id", 50, 50),
+    counter("orders", "customer_id", 60, 20),
+  ]
+  expect summary(files) == ["orders.customer_id likely customers.id"]
+  expect summary(files, wants_coincidences: true) == [
+    "customers.id coincidence shops.id",
+    "orders.customer_id likely customers.id",
+    "orders.customer_id coincidence shops.id",
+  ]
+}
+
+test "rival keys are listed together, and equal ones are ambiguous" {
+  files = [
+    skus("sales", "article", 60, 20),
+    skus("north", "part", 20, 20),
+    skus("south", "item", 20, 20),
+  ]
+  expect summary(files) == [
+    "sales.article likely north.part",
+    "sales.article likely south.item",
+    "north.part likely south.item",
+    "south.item likely north.part",
+  ]
+
+  links = find(catalog_of(files), false).links
+  expect is_ambiguous(links[..2])
+  expect not is_ambiguous([links[0], Link { ..links[1], score: links[0].score - 10 }])
+}
+
+test "a one-to-one link points at the table that it names" {
+  files = [skus("orders", "order_id", 20, 20), skus("shipments", "order_id", 20, 20)]
+  expect summary(files) == ["shipments.order_id likely orders.order_id"]
+}
+
+test "a key with one duplicate is no key, and its join is warned of" {
+  files = [skus("customers", "id", 21, 20), skus("profiles", "customer_id", 20, 20)]
+  expect summary(files)
+    == ["profiles.customer_id not_unique customers.id", "profiles.customer_id x customers.id = 21"]
+}
+
+test "two references to one key multiply each other" {
+  files = [counter("orders", "customer_id", 60, 20), counter("tickets", "cust_no", 10, 5)]
+  expect summary(files) == ["orders.customer_id x tickets.cust_no = 30"]
+}
+
+test "a shared name with no key word is taken for a key only in a first column" {
+  text = csv_of("day,quantity", 60, n => "{n % 5},{n % 5}")
+  expect summary([("orders", text), ("returns", text)]) == ["orders.day x returns.day = 720"]
+}
+
+test "skipping unpromising pairs loses nothing" (generated: [Sample; 4], wants_coincidences: Bool) {
+  known = catalog_of(sample_files(generated))
+  var exhaustive = Findings {}
+  for left in 0..known.columns.size {
+    for right in left + 1..known.columns.size {
+      exhaustive.examine(known, Pair.at_best(known.columns, left, right), wants_coincidences)
+    }
+  }
+
+  expect find(known, wants_coincidences) == combine([exhaustive])
+}
