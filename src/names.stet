@@ -25,7 +25,7 @@ const anonymous_words: List<Text> = [
 // These are about how a table was stored, and not about what's in it.
 const table_noise: List<Text> = [
   "tbl", "table", "dim", "fact", "stg", "raw", "dbo", "public", "master", "lookup", "export",
-  "dump", "data", "dataset", "archive", "backup", "copy", "old",
+  "dump", "data", "dataset", "archive", "backup", "copy", "old", "csv", "tsv", "psv",
 ]
 
 // These point to another row of the same table.
