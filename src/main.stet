@@ -4,6 +4,7 @@ import json
 import system
 import ./catalog { Catalog }
 import ./codes
+import ./layout
 import ./report { Report }
 import ./search
 import ./sources
@@ -25,8 +26,10 @@ type Separator = Text
 // Each PATH is a table with a header row, or a folder to search for .csv, .tsv and .psv files.
 data Options {
   paths: Operands,
+  json: Bool,             // print the whole map as JSON
   coincidences: Bool,     // also list the overlaps that were judged to be chance
   orphans: Size = 5,      // how many orphaned values to show for each link
+  warnings: Size = 50,    // how many multiplying joins to list, except in JSON
   missing: List<Text>,    // another way that a missing value is written
   keep_nulls: Bool,       // treat NULL, null and \N as ordinary values
   separator: Separator?,  // what separates cells, if it shouldn't be guessed
@@ -70,7 +73,12 @@ fn main() -> u8 {
   }
 
   map = Report.of(known, search.find(known, options.coincidences), loaded.skipped, options.orphans)
-  output = json.pretty(json.encode(map)) + "\n"
+  output = if options.json {
+    json.pretty(json.encode(map)) + "\n"
+  } else {
+    layout.as_text(map, options.warnings)
+  }
+
   io.with_stdout(add => add(output)) catch e {
     return complain(lost_output_code, "the output is incomplete: {e.unquoted()}")
   }

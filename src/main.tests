@@ -13,14 +13,14 @@ fn with_shop(scene: fn()) { scenarios.run(main, autostart: false, files: shop, s
 
 // Lists each explanation's target and the rows of its join.
 fn joins(arguments: Str) -> List<Text> {
-  map = json.decode<Report>(run_command(arguments).stdout)
+  map = json.decode<Report>(run_command("{arguments} --json").stdout)
   map.relationships.flat_map(
     group => group.explanations.map(shown => "{shown.target.table_name} {shown.inner_join_rows}")
   )
 }
 
 fn table_names(arguments: Str) -> List<Text> {
-  json.decode<Report>(run_command(arguments).stdout).tables.map(summary => summary.name)
+  json.decode<Report>(run_command("{arguments} --json").stdout).tables.map(summary => summary.name)
 }
 
 test "each table is found once, and gets a name of its own" with scenarios {
@@ -82,5 +82,14 @@ test "a reader that goes away ends the tool with 141" with scenarios {
     process = start_command("shop")
     process.close_output()
     expect process.wait_for_exit(1m) == 141
+  })
+}
+
+const example = embed "../example/"
+const example_map: [u8] = embed "../test/example.out"
+
+test "the example's map is printed in full" with scenarios {
+  scenarios.run(main, autostart: false, files: example, () => {
+    expect run_command(".") == CommandResult { stdout: example_map.utf8_lossy() }
   })
 }

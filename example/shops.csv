@@ -1,0 +1,4 @@
+id,town
+1,Leeds
+2,York
+2,Hull
