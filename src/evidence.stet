@@ -96,8 +96,8 @@ fn Evidence.value_weight(self) -> Percent {
   match @kind() {
     :identifiers if @shared_values >= 10 => 65
     :identifiers if @shared_values >= 3 => 30
-    // Two unique sequences may just have started at the same number.
-    :sequence if @shared_values >= 10 and not @source.is_unique() => 35
+    // Two tables' own sequences may just have started at the same number.
+    :sequence if @shared_values >= 10 and not @source.is_nearly_unique() => 35
     :identifiers | :sequence | :measurements | :small_numbers => 0
   }
 }

@@ -35,6 +35,7 @@ test "a sequence is possible only from a column that repeats it" {
   repeated = sample(:unrelated, :sequence)
   expect repeated.verdict() == :possible
   expect Evidence { ..repeated, source: repeated.target }.verdict() == :coincidence
+  expect Evidence { ..repeated, source: column(:sequence, 100, 103) }.verdict() == :coincidence
 }
 
 test "a target with duplicates is a damaged key or no key at all" {

@@ -6,9 +6,9 @@ import ./tables { Tally }
 // What most of a column's values look like. The earlier the case, the more easily they match by
 // chance.
 pub type Kind =
-  | small_numbers  // counters from near zero, quantities and ratings
+  | small_numbers  // counters from near zero, padded or not, quantities and ratings
   | measurements   // dates, times, amounts and yes-or-no flags
-  | sequence       // closely packed numbers that start far from zero or have leading zeros
+  | sequence       // closely packed numbers that start far from zero
   | identifiers    // text, and numbers that are spread thinly
 
 pub type Uniqueness = unique_key | unique_where_present | has_duplicates
@@ -54,12 +54,11 @@ pub fn Profile.is_nearly_unique(self) -> Bool { 10 * @duplicate_rows() <= @disti
 // This goes by the majority and by quartiles, so that a stray "n/a" or 999999 can't make a counter
 // look distinctive.
 fn kind_of(values: Values) -> Kind {
-  var integers = List<Int>(), padded = 0, measurements = 0
+  var integers = List<Int>(), measurements = 0
   for index in 0..values.count() {
     value = values.at(index)
     if value.to_int() is some(integer) {
       integers.push(integer)
-      if value.size >= 4 and value[0] == '0' { padded += 1 }
     } else if is_measurement(value) {
       measurements += 1
     }
@@ -75,7 +74,7 @@ fn kind_of(values: Values) -> Kind {
   // Numbers are closely packed if they fill about a tenth of their range.
   packed_range = i128(10 * integers.size)
   if max(-low, high) <= max(packed_range, 1000) {
-    if 2 * padded > integers.size { :sequence } else { :small_numbers }
+    :small_numbers
   } else if 2 * (high - low) <= packed_range {
     :sequence
   } else {

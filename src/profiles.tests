@@ -10,7 +10,7 @@ test "numbers are told apart by how closely they're packed" {
   expect kind_of_hundred(n => "{n}") == :small_numbers
   expect kind_of_hundred(n => "{10 * n}") == :small_numbers
   expect kind_of_hundred(n => "{50_000 + n}") == :sequence
-  expect kind_of_hundred(n => n.zero_pad(5)) == :sequence
+  expect kind_of_hundred(n => n.zero_pad(5)) == :small_numbers
   expect kind_of_hundred(n => "{7919 * n}") == :identifiers
   expect kind_of_hundred(n => "C{n}") == :identifiers
 }
