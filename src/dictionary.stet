@@ -1,6 +1,7 @@
 // Numbers distinct byte strings in the order that they first appear.
 import xxh
 
+const max_cached_slots = 1 << 15
 const max_packed_size = 7
 const hashed_bit: u64 = 1 << 63
 
@@ -43,6 +44,12 @@ pub fn Dictionary.new() -> Dictionary {
 // Returns the value's number. A new value gets the next one.
 pub inline fn Dictionary.number(edit self, value: [u8]) -> u32 {
   @number_by(value, fingerprint(value))
+}
+
+// Starts loading the slot that `number` will need. In a table that fits in the cache, hashing the
+// value twice would cost more than it saves.
+pub inline fn Dictionary.prefetch(self, value: [u8]) {
+  if @slots.size > max_cached_slots { @slots.prefetch(home(fingerprint(value), @slots.size)) }
 }
 
 inline fn Dictionary.number_by(edit self, value: [u8], wanted: u64) -> u32 {

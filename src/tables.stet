@@ -113,10 +113,17 @@ fn Loader.read_rows(edit self, separator: u8) {
   @discard(used)
 }
 
+// How many rows ahead a cell's slot is prefetched.
+const lookahead = 16
+
 fn count_cells(text: [u8], spans: [Span], dialect: Dialect, edit counters: [Counter]) {
   width = counters.size
   counters.parallel_each((column, edit counter) => {
     for row in 0..spans.size / width {
+      if spans.get((row + lookahead) * width + column) is some(ahead) {
+        ahead.with_value(text, value => counter.seen.prefetch(value))
+      }
+
       spans[row * width + column].with_value(text, value => {
         if not dialect.is_missing(value) { counter.add(value) }
       })
