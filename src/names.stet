@@ -69,8 +69,7 @@ pub fn Name.is_primary(self) -> Bool { @is_own_key and @is_first }
 
 pub fn compare(source: Name, target: Name, is_same_table: Bool) -> Match {
   if source.is_own_key and target.is_own_key {
-    is_copy = source.table_words == target.table_words and source.words == target.words
-    return if is_copy and not is_same_table { :similar } else { :unrelated }
+    return if source.is_copy_of(target) and not is_same_table { :similar } else { :unrelated }
   }
 
   if target.is_own_key and source.names_table_of(target) { return :names_table }
@@ -84,6 +83,11 @@ pub fn compare(source: Name, target: Name, is_same_table: Bool) -> Match {
   is_hierarchy =
     is_same_table and source.is_self_reference and (target.is_own_key or target.is_first)
   if is_hierarchy or source.resembles(target) { :similar } else { :unrelated }
+}
+
+// Whether this is the same column in another export of the same table.
+fn Name.is_copy_of(self, target: Name) -> Bool {
+  @words == target.words and @table_words == target.table_words and not @table_words.is_empty()
 }
 
 fn Name.names_table_of(self, target: Name) -> Bool {
@@ -143,17 +147,26 @@ fn abbreviates(short: Str, long: Str) -> Bool {
 
 fn without_number(word: Str) -> Str { word.trim_end_chars(digits) }
 
-// Returns what a table is about, so that "2024/dbo.DimCustomers_2024_01" gives "customer".
+// Returns what a table is about, so that "crm/dbo.DimCustomers_2024_01" gives "customer". If the
+// file's name says nothing, as in "customers/part-00000", its folder's name is used.
 fn table_subject(table_name: Str) -> List<Text> {
-  file_name = table_name.cut_last('/').1 else table_name
-  words = split_words(file_name).map(word => copy without_date(word))
-  meaningful = words.filter(word => not table_noise.has(word))
-  if meaningful.is_empty() { words } else { meaningful }
+  segments = table_name.split('/').list()
+  for segment in reverse segments {
+    if segment.starts_with("part-0") { continue }
+    words = split_words(segment).map(word => copy without_date(word))
+    meaningful = words.filter(word => not table_noise.has(word))
+    if not meaningful.is_empty() { return meaningful }
+  }
+
+  split_words(table_name)
 }
 
+// Other numbers stay, since they may be all that tells two tables apart, as in F0101 and F4211.
 fn without_date(word: Str) -> Str {
   stem = without_number(word)
-  if word.size - stem.size >= 4 { stem } else { word }
+  number = word.trim_prefix(stem)
+  is_date = number.size >= 4 and (number.starts_with("19") or number.starts_with("20"))
+  if is_date and stem.size >= 3 { stem } else { word }
 }
 
 fn column_words(column_name: Str) -> List<Text> {

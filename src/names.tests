@@ -66,6 +66,18 @@ test "generic names and quantities suggest nothing" {
   expect judge("notes.zone17_id", "zone18.id") == :unrelated
 }
 
+test "tables that are only numbered aren't copies of each other" {
+  prefix = each("", "F", "table_")
+  century = each("00", "20")
+  expect judge("{prefix}{century}01.id", "{prefix}{century}02.id") == :unrelated
+}
+
+test "a file whose name says nothing goes by its folder" {
+  file = each("data", "2024-01-05", "part-00000-c000")
+  expect judge("orders/{file}.id", "customers/{file}.id") == :unrelated
+  expect judge("orders/{file}.customer_id", "customers/{file}.id") == :names_table
+}
+
 test "any names can be compared" (tables: [Text; 2], columns: [Text; 2], is_first: Bool) {
   _ = compare(Name(tables[0], columns[0], false), Name(tables[1], columns[1], is_first), false)
 }
