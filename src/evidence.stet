@@ -69,12 +69,13 @@ pub fn Evidence.score(self) -> Percent { scale(@strength(), uniqueness_weight(@t
 // The share of the source's distinct values that the target has.
 fn Evidence.containment(self) -> Percent { percent(@shared_values, @source.distinct_values) }
 
-// Each sign of a link removes its share of the doubt that's left, and then orphans count against
-// it.
-fn Evidence.strength(self) -> Percent {
+// The score before uniqueness is weighed. Orphans count against it.
+fn Evidence.strength(self) -> Percent { scale(100 - @doubt(), @containment()) }
+
+// Each sign of a link removes its share of the doubt that's left.
+fn Evidence.doubt(self) -> Percent {
   coverage_weight = percent(@shared_values, @target.distinct_values) / 4
-  doubt = scale(scale(100 - name_weight(@names), 100 - @value_weight()), 100 - coverage_weight)
-  scale(100 - doubt, @containment())
+  scale(scale(100 - name_weight(@names), 100 - @value_weight()), 100 - coverage_weight)
 }
 
 table name_weight(names: Match) -> Percent {
@@ -115,3 +116,36 @@ fn percent(part: Size, whole: Size) -> Percent {
 }
 
 fn scale(amount: Percent, factor: Percent) -> Percent { amount * factor / 100 }
+
+// The search relies on this to skip a pair by its best case, without intersecting it.
+pub proof fn more_overlap_never_hurts(actual: Evidence, best: Evidence) {
+  require actual.source == best.source, actual.target == best.target, actual.names == best.names
+  require actual.is_target_primary == best.is_target_primary
+  require actual.shared_values <= best.shared_values
+  claim if actual.verdict() is not :unrelated { best.verdict() is not :unrelated }
+  claim if best.verdict() is :coincidence { actual.verdict() is :coincidence | :unrelated }
+
+  strength_rises(actual, best)
+}
+
+proof fn strength_rises(actual: Evidence, best: Evidence) {
+  require actual.source == best.source, actual.target == best.target, actual.names == best.names
+  require actual.shared_values <= best.shared_values
+  claim actual.containment() <= best.containment()
+  claim actual.strength() <= best.strength()
+
+  percent_rises(actual.shared_values, best.shared_values, best.source.distinct_values)
+  percent_rises(actual.shared_values, best.shared_values, best.target.distinct_values)
+  prove best.doubt() <= actual.doubt()
+  scale_rises(100 - actual.doubt(), actual.containment(), 100 - best.doubt(), best.containment())
+}
+
+proof fn percent_rises(part: Size, larger_part: Size, whole: Size) {
+  require part <= larger_part <= whole
+  claim percent(part, whole) <= percent(larger_part, whole)
+}
+
+proof fn scale_rises(a: Percent, b: Percent, larger_a: Percent, larger_b: Percent) {
+  require a <= larger_a, b <= larger_b
+  claim scale(a, b) <= scale(larger_a, larger_b)
+}
