@@ -134,18 +134,11 @@ proof fn strength_rises(actual: Evidence, best: Evidence) {
   claim actual.containment() <= best.containment()
   claim actual.strength() <= best.strength()
 
-  percent_rises(actual.shared_values, best.shared_values, best.source.distinct_values)
   percent_rises(actual.shared_values, best.shared_values, best.target.distinct_values)
   prove best.doubt() <= actual.doubt()
-  scale_rises(100 - actual.doubt(), actual.containment(), 100 - best.doubt(), best.containment())
 }
 
 proof fn percent_rises(part: Size, larger_part: Size, whole: Size) {
   require part <= larger_part <= whole
   claim percent(part, whole) <= percent(larger_part, whole)
-}
-
-proof fn scale_rises(a: Percent, b: Percent, larger_a: Percent, larger_b: Percent) {
-  require a <= larger_a, b <= larger_b
-  claim scale(a, b) <= scale(larger_a, larger_b)
 }
