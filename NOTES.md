@@ -13,3 +13,21 @@
 5. If several keys could explain a column, I see them all, together.
 6. Two columns of small counters are never called a link on their values alone.
 7. No join is suggested that would multiply my rows, unless it comes with a warning.
+
+## Other rules
+- Values are compared byte for byte after unquoting, so case and spaces matter. Bytes that aren't UTF-8 are compared exactly, and shown as U+FFFD.
+- A column with missing values but no duplicates counts as unique, with a slightly lower score. A column with no values doesn't.
+- Containment is the share of a column's distinct values that the target has. A row with a missing value isn't an orphan, but a left join keeps it.
+- Columns that share no value aren't linked, whatever their names. So an export that lost all of its leading zeros shows no link.
+- A column with duplicates is shown as a damaged key if it has at most one extra row for ten values, or if it comes first and is named as its table's identifier.
+- If two columns could each refer to the other, only the better direction is shown, going by names and then by score. In a tie, both are.
+- Columns of one table are compared too, which finds `manager_id`.
+- A join is warned of if a damaged key repeats rows of the column that refers to it, or if two related columns each repeat the other's rows. Joining a sound key to its references isn't, and nor is joining unrelated columns.
+- Names are understood as English. A name that two columns share suggests a link only if it has a word such as `id` or `code`, or if the target is its table's first column.
+- A table's name is its path below the folder, or its file's name, without the extension. Tables whose names clash go by their whole paths.
+- A blank or repeated column name gets its position added, as in `id#3`. Spaces around a column's name are dropped.
+- Hidden files and folders are passed over, and a file that's reached twice is read once. A link that leads out of the named folders isn't followed.
+- A .tsv file is split at tabs and a .psv file at bars. Any other is split at the commonest of comma, tab, semicolon and bar in its header.
+- Quoting is CSV's in every file, but a quote in the middle of an unquoted cell is an ordinary character.
+- A blank line is skipped, except in a table of one column, where it's a missing value.
+- A table is skipped whole if it can't be read, is UTF-16, or has a malformed row, since counts from part of it would be wrong. A missing operand or a folder that can't be listed stops the run.
