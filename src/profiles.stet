@@ -85,7 +85,7 @@ fn kind_of(values: Values) -> Kind {
 const digits = ascii_set("0123456789")
 const flags: List<Text> = ["true", "false", "yes", "no", "t", "f", "y", "n"]
 
-fn is_measurement(value: [u8]) -> Bool {
+pub fn is_measurement(value: [u8]) -> Bool {
   unsigned = value.strip_prefix("-") else value
   first_end = unsigned.skip(0, digits)
   if first_end == 0 { return flags.any(flag => value.equals_no_case_ascii(flag)) }

@@ -1,0 +1,141 @@
+// Compares whole catalogs with the plain version's, on real and generated tables.
+import sim
+import ./orphans
+import ./overlap
+import ./plain
+import ./samples { csv_of }
+import ./tables { Dialect, Loader }
+
+fn check_against_plain(texts: [Text], missing: List<Text>, batch_size: Size) {
+  known = Catalog.of(List.filled_by(texts.size, i => {
+    var loader = Loader(Dialect { separator: ',', missing }, batch_size)
+    for chunk in texts[i].bytes.chunks(batch_size) { loader.feed(chunk) }
+    NamedTable { name: "table{i}", contents: loader.finish() }
+  }))
+
+  expected = texts.flat_map(text => plain.columns_of(text, missing))
+  expect known.columns.map(column => column.profile) == expected.map(column => column.profile())
+  for i, left in known.values {
+    for j, right in known.values {
+      expect overlap.intersect(left.coded, right.coded) == expected[i].overlap(expected[j])
+      expect orphans.commonest(left, right, 3) == expected[i].orphans(expected[j], 3)
+    }
+  }
+}
+
+// Ways to write a number. Many of them can give the same value, or nearly the same.
+type Style =
+  | counter
+  | padded
+  | widely_padded
+  | prefixed
+  | padded_code
+  | long_prefix
+  | negative
+  | amount
+  | date
+  | timestamp
+  | phone
+  | uuid
+  | loud_uuid
+  | hash
+  | word
+  | note
+
+fn Style.spell(self, n: Int) -> Text {
+  hex = (u64(n) *% 0x9e37_79b9_7f4a_7c15).hex(16) + (n % 7).hex(16)
+  dashed = "{hex[..8]}-{hex[8..12]}-{hex[12..16]}-{hex[16..20]}-{hex[20..]}"
+  day = "{2000 + n / 28 % 90}-01-{(n % 28 + 1).zero_pad(2)}"
+  match self {
+    :counter => "{n}"
+    :padded => n.zero_pad(3)
+    :widely_padded => n.zero_pad(10)
+    :prefixed => "C7-{n}"
+    :padded_code => "C7-{n.zero_pad(2)}"
+    :long_prefix => "CUSTOMER-OF-NORTH{"-"[..n % 2]}{n}"
+    :negative => "{5 - n}"
+    :amount => "{n / 10}.{n % 10}0"
+    :date => day
+    :timestamp => "{day}T10:{(n % 60).zero_pad(2)}:00Z"
+    :phone => "555-{(n * 7919 % 10_000_000).zero_pad(7)}"
+    :uuid => dashed
+    :loud_uuid => dashed.upper_ascii()
+    :hash => hex
+    :word => ["yes", "no", "pending", "waiting for you", "waiting for them", "é"][n % 6]
+    :note => "\"{n}\", they said,\r\n{"and so on ".repeat(n % 9)}"
+  }
+}
+
+// A column mostly keeps to one style, and has other cells at the rate of `odd_percent`.
+data Habit { style: Style, start: Int, spread: Int, odd_percent: Int, is_quoted: Bool }
+
+fn any_habit(styles: [Style]) -> Habit {
+  Habit {
+    style: sim.one_of(styles),
+    start: sim.one_of([0, 0, 0, 90, 4090, 9_999_990, 99_999_990, 12_300_000_000]),
+    spread: sim.one_of([0, 3, 40, 40, 5000, 100_000_000]),
+    odd_percent: sim.one_of([0, 5, 40]),
+    is_quoted: Sim.below(4) == 0,
+  }
+}
+
+fn Habit.cell(self, row: Int, styles: [Style]) -> Text {
+  n = @start + (if @spread == 0 { row } else { Sim.below(@spread) })
+  var value = @style.spell(n), is_quoted = @is_quoted
+  if Sim.below(100) < @odd_percent {
+    match Sim.below(4) {
+      0 => value = sim.one_of(["", "NULL", "0"])
+      1 => value = sim.one_of(styles).spell(n)
+      2 => value = damaged(value)
+      else => is_quoted = not is_quoted
+    }
+  }
+
+  as_cell(value, is_quoted)
+}
+
+fn as_cell(value: Str, is_quoted: Bool) -> Text {
+  needs_quotes = value.find_in(ascii_set(",\r\n")) is not none or value.starts_with(`"`)
+  if is_quoted or needs_quotes { "\"{value.replace(`"`, `""`)}\"" } else { value }
+}
+
+// Changes, drops or adds a byte. Most of the new ones are neighbors of the digits.
+fn damaged(value: Str) -> Text {
+  at = Sim.below(value.size)
+  other = sim.one_of(["", "0", "00", "/", ":", ".", "`", "a", "g", "F", "-", "\u{0}", "\"", "°"])
+  concat([value.bytes[..at], other.bytes, value.bytes[at + 1..]]).utf8_lossy()
+}
+
+fn any_table(rows: Size, styles: [Style]) -> Text {
+  habits = List.filled_by(1 + Sim.below(3), _ => any_habit(styles))
+  ending = sim.one_of(["", "", "\r"])
+  header = habits.map(_ => "a").join(",") + ending
+  csv_of(header, rows, row => habits.map(habit => habit.cell(row, styles)).join(",") + ending)
+}
+
+test "generated tables give the plain version's profiles, overlaps and orphans" (rows: [u8; 2]) {
+  first = Sim.below(Style.all.size)
+  styles = List.filled_by(2, _ => Style.all[(first + Sim.below(4)) % Style.all.size])
+  texts = rows.map(count => any_table(count % 100, styles))
+  missing: List<Text> = ["NULL", sim.one_of(["NA", "0", styles[0].spell(2)])]
+  batch_size = sim.one_of([7, 300, 100_000])
+  trace(texts)
+  check_against_plain(texts, missing, batch_size)
+}
+
+test "so does each style, as a key and as its reference" {
+  style = each(Style.all)
+  key = csv_of("id", 500, n => as_cell(style.spell(n), false))
+  references = csv_of(
+    "a,b",
+    900,
+    n => as_cell(style.spell(n * n % 700), false) + "," + as_cell(style.spell(n % 40), true),
+  )
+  check_against_plain([key, references], [], 2000)
+}
+
+const example = embed "../example/"
+
+test "so does the example" {
+  check_against_plain(example.map(((_, text)) => text.utf8_lossy()), ["NULL"], each(5, 1000))
+}
