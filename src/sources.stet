@@ -8,8 +8,8 @@ import ./tables { Dialect, Loader, Table, Unreadable }
 
 const table_extensions: List<Text> = ["csv", "tsv", "psv"]
 
-// `file` is the path as the user would write it.
-type Source { path: Path, file: Text, table_name: Text }
+// `file` is the path as the user would write it. A pipe has no `size`.
+type Source { path: Path, file: Text, table_name: Text, size: Size? = none }
 
 pub data Loaded { tables: List<NamedTable> = [], skipped: List<Skipped> = [] }
 
@@ -21,10 +21,12 @@ pub fn load(operands: [cli.File], dialect: Dialect) -> Loaded {
   var found = List<Source>(), loaded = Loaded {}
   for operand in operands { found.append(sources_in(operand)) }
 
-  for outcome in take cores.map(
-    with_distinct_names(without_repeats(found)),
-    source => attempt(source, dialect),
-  ) {
+  // Starting with the largest files lets the cores finish together.
+  named_sources = with_distinct_names(without_repeats(found))
+  order = named_sources.sorted_indexes((a, b) => (a.size else 0) > (b.size else 0))
+  var outcomes = cores.map(order, index => (index, attempt(named_sources[index], dialect)))
+  outcomes.sort_by_int(((index, _)) => index)
+  for (_, outcome) in take outcomes {
     match take outcome {
       :loaded(named) => loaded.tables.push(named)
       :skipped(skipped) => loaded.skipped.push(skipped)
@@ -65,14 +67,15 @@ fn is_hidden(name: Str) -> Bool { name.starts_with(".") or name.contains("/.") }
 
 fn extension(name: Str) -> Text { (name.cut_last('.').1 else "").lower_ascii() }
 
-// A file that's named twice would match itself perfectly.
+// A file that's named twice would match itself perfectly. This also notes each file's size.
 fn without_repeats(take found: List<Source>) -> List<Source> {
   var seen = Set<(Int, Int)>(), kept = List<Source>()
   for source in take found {
     // A file that can't be looked up is kept, and reading it will say what's wrong.
     identity = io.stat(source.path) catch _ { none }
     if identity is some(stat) and not seen.add((stat.device, stat.inode)) { continue }
-    kept.push(source)
+    size: Size? = if identity is some(stat) and stat.kind is :file { stat.size } else { none }
+    kept.push(Source { ..source, size })
   }
 
   kept
@@ -109,9 +112,26 @@ fn attempt(source: Source, dialect: Dialect) -> Outcome {
 
 fn read_table(source: Source, dialect: Dialect) -> Table {
   separator = dialect.separator else separator_for(extension(source.file))
-  var loader = Loader(Dialect { ..dialect, separator }), reader = io.reader(source.path)
-  while reader.next() is some(chunk) { loader.feed(chunk) }
+  var loader = Loader(Dialect { ..dialect, separator })
+  if (source.size else 0) > 0 {
+    read_file(io.open(source.path), edit loader)
+  } else {
+    var reader = io.reader(source.path)
+    while reader.next() is some(chunk) { loader.feed(chunk) }
+  }
+
   loader.finish()
+}
+
+// This saves a Reader's copy. As with a Reader, it stops at the size that the file has at first,
+// and fails if the file gets shorter.
+fn read_file(file: io.File, edit loader: Loader) {
+  size = file.size()
+  for at in 0..size by tables.usual_batch_size {
+    loader.receive(min(size - at, tables.usual_batch_size), (edit space) => {
+      if file.read_at(at, edit space) < space.size { fail file.error(:busy) }
+    })
+  }
 }
 
 // Files that are called .csv use all kinds of separators.

@@ -1,6 +1,7 @@
 // Reduces a table, as it streams past, to each column's distinct values and their counts.
 import ./cells { Span }
 import ./dictionary { Dictionary, Values }
+import ./grids { Grid }
 import ./overlap { max_rows }
 
 // `counts[i]` rows hold `values.at(i)`. The table's other rows have a missing value.
@@ -39,35 +40,46 @@ inline fn Counter.add(edit self, value: [u8]) {
   if number == @counts.size { @counts.push(1) } else { @counts[number] += 1 }
 }
 
+// A batch and its cells' positions fit in a core's own cache.
+pub const usual_batch_size = 1 << 18
+
 pub type Loader {
   dialect: Dialect,
   batch_size: Size,
-  pending: List<u8> = [],  // the text after the last row that was counted
+  buffer: List<u8>,  // starts with the text after the last row that was counted
+  pending_size: Size = 0,
   lines_done: Size = 0,
   rows: Size = 0,
   names: List<Text> = [],
   counters: List<Counter> = [],
-  spans: List<Span> = [],
+  grid: Grid,
 }
 
 // Rows are counted a batch at a time and column by column, which keeps one dictionary in the cache.
-pub fn Loader.new(take dialect: Dialect, batch_size: Size = 1 << 19) -> Loader {
-  Loader { dialect, batch_size }
+pub fn Loader.new(take dialect: Dialect, batch_size: Size = usual_batch_size) -> Loader {
+  Loader { dialect, batch_size, buffer: [], grid: Grid() }
 }
 
 pub fn Loader.feed(edit self, chunk: [u8]) {
-  @pending.extend(chunk)
-  if @pending.size < @batch_size { return }
+  @receive(chunk.size, (edit space) => space.copy_from(chunk))
+}
+
+// Has `fill` write the next `size` bytes of the table straight into the buffer.
+pub fn Loader.receive<E>(edit self, size: Size, fill: fn(edit [u8]) fails E) {
+  @buffer.grow_to(@pending_size + size + grids.padding, 0)
+  fill(edit @buffer[@pending_size..@pending_size + size])
+  @pending_size += size
+  if @pending_size < @batch_size { return }
   @read_pending()
 
   // An unfinished row is scanned again, so the batch has to grow to keep a huge row's time linear.
-  @batch_size = max(@batch_size, 2 * @pending.size)
+  @batch_size = max(@batch_size, 2 * @pending_size)
 }
 
 pub fn Loader.finish(take self) -> Table {
-  if not @pending.is_empty() and @pending.last() != '\n' { @pending.push('\n') }
+  if @pending().last() is some(last) and last != '\n' { @feed("\n") }
   @read_pending()
-  if @pending.has('"') { fail @unreadable(0, :unclosed_quote) }
+  if @pending().has('"') { fail @unreadable(0, :unclosed_quote) }
   if @names.is_empty() { fail @unreadable(0, :no_header) }
 
   var tallies = List<Tally>()
@@ -78,6 +90,8 @@ pub fn Loader.finish(take self) -> Table {
   Table { rows: @rows, names: @names, tallies }
 }
 
+fn Loader.pending(self) -> [u8] { @buffer[..@pending_size] }
+
 fn Loader.read_pending(edit self) {
   if @names.is_empty() { @read_header() }
   if not @names.is_empty() and @dialect.separator is some(separator) { @read_rows(separator) }
@@ -85,70 +99,63 @@ fn Loader.read_pending(edit self) {
 
 // Does nothing until the whole header has arrived.
 fn Loader.read_header(edit self) {
-  if @pending.le16(0) is some(0xfeff | 0xfffe) { fail @unreadable(0, :utf16) }
+  if @pending().le16(0) is some(0xfeff | 0xfffe) { fail @unreadable(0, :utf16) }
   byte_order_mark = "\u{feff}"
-  if @pending.starts_with(byte_order_mark) { @discard(byte_order_mark.size) }
+  if @pending().starts_with(byte_order_mark) { @discard(byte_order_mark.size, lines: 0) }
 
-  separator = (@dialect.separator else guess_separator(@pending)) else return
-  used = @split(separator, none)
-  if @spans.is_empty() { return }
-
-  var names = List<Text>()
-  for span in @spans {
-    span.with_value(@pending, name => names.push(name.trim().utf8_lossy()))
+  separator = (@dialect.separator else guess_separator(@pending())) else return
+  var spans = List<Span>(), names = List<Text>()
+  used = cells.split(@pending(), separator, none, edit spans) catch e { fail @malformed(e) }
+  if spans.is_empty() { return }
+  for span in spans {
+    span.with_value(@pending(), name => names.push(name.trim().utf8_lossy()))
   }
 
   @names = distinct_names(names)
   @counters = names.map(_ => Counter { seen: Dictionary() })
   @dialect.separator = separator
-  @discard(used)
+  @discard(used, lines: grids.count_lines(@pending()[..used]))
 }
 
 fn Loader.read_rows(edit self, separator: u8) {
-  width = @counters.size
-  used = @split(separator, width)
-  @rows += @spans.size / width
+  padded_size = @pending_size + grids.padding
+  @grid.split(@buffer[..padded_size], separator, @counters.size) catch e { fail @malformed(e) }
+  @rows += @grid.rows
   if @rows > max_rows { fail @unreadable(0, :too_many_rows) }
-  count_cells(@pending, @spans, @dialect, edit @counters)
-  @discard(used)
+  if @grid.rows > 0 { count_cells(@buffer, @grid, @dialect, edit @counters) }
+  @discard(@grid.size, lines: @grid.lines)
 }
 
 // How many rows ahead a cell's slot is prefetched.
 const lookahead = 16
 
-fn count_cells(text: [u8], spans: [Span], dialect: Dialect, edit counters: [Counter]) {
-  width = counters.size
-  counters.parallel_each((column, edit counter) => {
-    for row in 0..spans.size / width {
-      if spans.get((row + lookahead) * width + column) is some(ahead) {
-        ahead.with_value(text, value => counter.seen.prefetch(value))
+fn count_cells(padded: [u8], grid: Grid, dialect: Dialect, edit counters: [Counter]) {
+  counters.parallel_each((index, edit counter) => {
+    column = grid.column(padded, index)
+    for row in 0..column.rows {
+      if row + lookahead < column.rows {
+        column.with_value(row + lookahead, value => counter.seen.prefetch(value))
       }
 
-      spans[row * width + column].with_value(text, value => {
+      column.with_value(row, value => {
         if not dialect.is_missing(value) { counter.add(value) }
       })
     }
   })
 }
 
-fn Loader.split(edit self, separator: u8, width: Size?) -> Size {
-  cells.split(@pending, separator, width, edit @spans) catch e {
-    fail @unreadable(e.offset, :malformed(e.fault))
-  }
+fn Loader.discard(edit self, size: Size, lines: Size) {
+  @lines_done += lines
+  @pending_size -= size
+  @buffer.copy_items(size, 0, @pending_size)
 }
 
-fn Loader.discard(edit self, size: Size) {
-  @lines_done += count_lines(@pending[..size])
-  @pending.remove_range(0, size)
+fn Loader.malformed(self, found: cells.Malformed) -> Unreadable {
+  @unreadable(found.offset, :malformed(found.fault))
 }
 
 fn Loader.unreadable(self, offset: Size, fault: Fault) -> Unreadable {
-  Unreadable { line: @lines_done + count_lines(@pending[..offset]) + 1, fault }
-}
-
-simd fn count_lines(text: [u8]) -> Size {
-  line_feeds = text.count(byte => byte == '\n')
-  if line_feeds > 0 { line_feeds } else { text.count(byte => byte == '\r') }
+  Unreadable { line: @lines_done + grids.count_lines(@buffer[..offset]) + 1, fault }
 }
 
 const separators: [u8; 4] = [',', '\t', ';', '|']
