@@ -3,7 +3,7 @@ import sim
 import ./orphans
 import ./overlap
 import ./plain
-import ./samples { csv_of }
+import ./samples { as_cell, csv_of }
 import ./tables { Dialect, Loader }
 
 fn check_against_plain(texts: [Text], missing: List<Text>, batch_size: Size) {
@@ -92,11 +92,6 @@ fn Habit.cell(self, row: Int, styles: [Style]) -> Text {
   }
 
   as_cell(value, is_quoted)
-}
-
-fn as_cell(value: Str, is_quoted: Bool) -> Text {
-  needs_quotes = value.find_in(ascii_set(",\r\n")) is not none or value.starts_with(`"`)
-  if is_quoted or needs_quotes { "\"{value.replace(`"`, `""`)}\"" } else { value }
 }
 
 // Changes, drops or adds a byte. Most of the new ones are neighbors of the digits.

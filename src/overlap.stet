@@ -1,4 +1,5 @@
 // Intersects two columns' codes a block at a time, and counts what joining them would produce.
+import ./numbers { skip_below }
 
 // The square of this fits in an Int, so no join's size can overflow.
 pub const max_rows = 3_000_000_000
@@ -113,19 +114,4 @@ fn intersect_tails(
   }
 
   total
-}
-
-// Returns the first position at or after `from` whose code isn't below `target`. Its steps double,
-// so a short skip is cheap and a long one takes logarithmic time.
-fn skip_below(codes: [u32], from: Size, target: u32) -> Size {
-  require from <= codes.size
-
-  if from == codes.size or codes[codes.size - 1] < target { return codes.size }
-  var low = from, step = 1
-  while low + step <= codes.size and codes[low + step - 1] < target {
-    low += step
-    step *= 2
-  }
-
-  low + codes[low..min(low + step - 1, codes.size)].partition_point(code => code < target)
 }

@@ -1,5 +1,6 @@
 // Tables for the tests of several modules.
 import ./catalog { Catalog, NamedTable }
+import ./grids { Cells, Grid }
 import ./tables { Dialect, Loader }
 
 // Returns a table's text, with one row for each number from 1 to `rows`.
@@ -59,4 +60,31 @@ pub const sample_names: List<Text> = ["customers", "items", "orders", "tickets"]
 
 pub fn sample_files(samples: [Sample; 4]) -> List<(Text, Text)> {
   List.filled_by(4, i => (sample_names[i], samples[i].csv()))
+}
+
+// Passes `visit` a column that has these values.
+pub fn with_cells(values: [Text], is_quoted: Bool, visit: fn(Cells)) {
+  rows = values.map(value => as_cell(value, is_quoted) + ",1\n").join("")
+  padded = rows + "7".repeat(grids.padding)
+  var grid = Grid()
+  grid.split(padded, ',', 2) catch _ { panic("the rows are well formed") }
+  visit(grid.column(padded, 0))
+}
+
+pub fn as_cell(value: Str, is_quoted: Bool) -> Text {
+  needs_quotes = value.find_in(ascii_set(",\r\n")) is not none or value.starts_with(`"`)
+  if is_quoted or needs_quotes { "\"{value.replace(`"`, `""`)}\"" } else { value }
+}
+
+// Returns `value` with one byte changed, dropped or added, in each place and in several ways.
+pub fn near_misses(value: Str) -> List<Text> {
+  var variants: List<Text> = [value, ""]
+  for at in 0..=value.size {
+    for other in ["", "0", "9", "/", ":", ".", "`", "a", "g", "@", "F", "G", "\u{0}", "\"", "°"] {
+      variants.push(value[..at] + other + value[at..])
+      if at < value.size { variants.push(value[..at] + other + value[at + 1..]) }
+    }
+  }
+
+  variants
 }

@@ -1,0 +1,42 @@
+import sim
+
+fn check_counts(numbers: [u32], batch_size: Size) {
+  var counter = NumberCounter(batch_size), plain = Map<u32, Int>()
+  for number in numbers {
+    counter.pending.push(number)
+    counter.settle()
+    plain.increment(number)
+  }
+
+  counted = counter.finish()
+  expect counted.numbers == plain.keys().sorted()
+  for i, number in counted.numbers { expect plain.get(number) == Int(counted.count_at(i)) }
+}
+
+test "any numbers get a Map's counts" (numbers: List<u32>) {
+  check_counts(numbers + numbers.first_items(5), 1)
+}
+
+test "so do runs that rise, fall, repeat and jump" (runs: [u8; 4]) {
+  var numbers = List<u32>()
+  for size in runs {
+    start = [0, 900, 5000, 1 << 20, (1 << 32) - 1][Sim.below(5)]
+    (step, spread) = (Sim.below(5) - 2, 1 << Sim.below(14))
+    for i in 0..size { numbers.push(u32.wrap(start + i * step - Sim.below(spread))) }
+  }
+
+  trace(numbers)
+  check_counts(numbers, 1 + Sim.below(60))
+}
+
+test "a count may outgrow its byte" {
+  size = each(255, 256, 257, 512, 700)
+  check_counts(List.filled_by(2 * size, i => u32(i % 2)) + [9000], each(1, 40, 5000))
+}
+
+test "a key has no counts" {
+  stride = each(1, 7)
+  var counter = NumberCounter()
+  counter.pending = List.filled_by(100, i => u32(i * stride % 100))
+  expect counter.finish() == Counted { numbers: List.filled_by(100, i => u32(i)) }
+}
