@@ -3,7 +3,8 @@ import parallel
 import ./codes { CodedColumn }
 import ./names { Name }
 import ./profiles { Profile }
-import ./tables { Table, Tally }
+import ./tables { Table }
+import ./tallies { Tally }
 
 pub data NamedTable { name: Text, contents: Table }
 

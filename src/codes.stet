@@ -7,7 +7,7 @@ import parallel
 import sorted/numbers
 import ./dictionary { Dictionary, Values }
 import ./overlap { CodeCounts }
-import ./tables { Tally }
+import ./tallies { Tally }
 
 // Codes are 32 bits wide, so that eight of them fit in a vector.
 pub const max_values = 1 << 32
@@ -28,6 +28,7 @@ pub type CodedColumn {
 pub fn CodedColumn.value(self, position: Int) -> [u8] { @values.at(@value_indexes[position]) }
 
 pub fn assign(take tallies: List<Tally>) -> List<CodedColumn> {
+  tallies.parallel_each((_, edit tally) => tally.unpack())
   var columns = List<ShardedColumn>(), value_count: Size = 0
   for tally in take tallies {
     first_code = value_count
@@ -39,7 +40,7 @@ pub fn assign(take tallies: List<Tally>) -> List<CodedColumn> {
   columns.parallel_each((_, edit column) => column.sort_by_shard())
   shards = parallel.filled_by(shard_count, shard => code_shard(columns, shard))
   parallel.map_parts(edit columns, List.filled_by(columns.size + 1, i => i), (index, edit part) => {
-    tally = replace(edit part[0].tally, Tally { values: Values(), counts: [] })
+    tally = replace(edit part[0].tally, Tally())
     sort_by_code(tally, index, shards)
   })
 }

@@ -1,7 +1,6 @@
 // What a column is like, taken by itself.
 import sorted/numbers
-import ./dictionary { Values }
-import ./tables { Tally }
+import ./tallies { Tally }
 
 // What most of a column's values look like. The earlier the case, the more easily they match by
 // chance.
@@ -22,17 +21,23 @@ pub data Profile {
 }
 
 pub fn Profile.of(tally: Tally, rows: Size) -> Profile {
-  claim (result.uniqueness is :has_duplicates) == any count in tally.counts { count > 1 }
+  claim (result.uniqueness is :has_duplicates)
+    == (any count in tally.counts { count > 1 } or any count in tally.packed.counts() { count > 1 })
 
-  missing_rows = rows - tally.counts.sum(count => Int(count))
+  distinct_values = tally.counts.size + tally.packed.distinct_values()
+  missing_rows = rows - distinct_values - repeats(tally.counts) - repeats(tally.packed.counts())
+  has_duplicates =
+    tally.counts.any(count => count > 1) or tally.packed.counts().any(count => count > 1)
   Profile {
     rows,
     missing_rows,
-    distinct_values: tally.counts.size,
-    uniqueness: uniqueness(tally.counts.any(count => count > 1), missing_rows > 0),
-    kind: kind_of(tally.values),
+    distinct_values,
+    uniqueness: uniqueness(has_duplicates, missing_rows > 0),
+    kind: kind_of(tally),
   }
 }
+
+simd fn repeats(counts: [u32]) -> Int { counts.sum(count => Int(count)) - counts.size }
 
 table uniqueness(has_duplicates: Bool, has_missing: Bool) -> Uniqueness {
   true  | _     => :has_duplicates
@@ -53,26 +58,37 @@ pub fn Profile.is_nearly_unique(self) -> Bool { 10 * @duplicate_rows() <= @disti
 
 // This goes by the majority and by quartiles, so that a stray "n/a" or 999999 can't make a counter
 // look distinctive.
-fn kind_of(values: Values) -> Kind {
-  var integers = List<Int>(), measurements = 0
-  for index in 0..values.count() {
-    value = values.at(index)
+fn kind_of(tally: Tally) -> Kind {
+  var integers = Integers {}, measurements = 0
+  for index in 0..tally.values.count() {
+    value = tally.values.at(index)
     if value.to_int() is some(integer) {
-      integers.push(integer)
+      integers.loose.push(integer)
     } else if is_measurement(value) {
       measurements += 1
     }
   }
 
-  if 2 * (integers.size + measurements) < values.count() { return :identifiers }
-  if measurements >= integers.size { return :measurements }
+  match tally.packed {
+    :nothing => {}
+    :numerals(numeral, counted) => if numeral.base() is some(base) {
+      (integers.base, integers.offsets) = (base, counted.numbers)
+    } else if numeral.decimals > 0 {
+      measurements += counted.numbers.size
+    }
+  }
 
-  numbers.sort_ints(edit integers)
-  low = i128(integers[integers.size / 4])
-  high = i128(integers[(3 * integers.size - 1) / 4])
+  integer_count = integers.loose.size + integers.offsets.size
+  distinct_values = tally.values.count() + tally.packed.distinct_values()
+  if 2 * (integer_count + measurements) < distinct_values { return :identifiers }
+  if measurements >= integer_count { return :measurements }
+
+  numbers.sort_ints(edit integers.loose)
+  low = i128(integers.at_rank(integer_count / 4))
+  high = i128(integers.at_rank((3 * integer_count - 1) / 4))
 
   // Numbers are closely packed if they fill about a tenth of their range.
-  packed_range = i128(10 * integers.size)
+  packed_range = i128(10 * integer_count)
   if max(-low, high) <= max(packed_range, 1000) {
     :small_numbers
   } else if 2 * (high - low) <= packed_range {
@@ -82,13 +98,32 @@ fn kind_of(values: Values) -> Kind {
   }
 }
 
+// A column's integers are those in `loose`, and `base` plus each of the rising `offsets`.
+data Integers { loose: List<Int> = [], base: Int = 0, offsets: [u32] = [] }
+
+// Returns what would be at `rank` if they were all sorted together. `loose` has to be sorted.
+fn Integers.at_rank(self, rank: Size) -> Int {
+  var loose_taken = max(rank + 1 - @offsets.size, 0)
+  while loose_taken < min(@loose.size, rank + 1)
+      and @loose[loose_taken] < @base + @offsets[rank - loose_taken] {
+    loose_taken += 1
+  }
+
+  if loose_taken > rank { return @loose[rank] }
+  last_packed = @base + @offsets[rank - loose_taken]
+  if loose_taken == 0 { last_packed } else { max(last_packed, @loose[loose_taken - 1]) }
+}
+
 const digits = ascii_set("0123456789")
 const flags: List<Text> = ["true", "false", "yes", "no", "t", "f", "y", "n"]
 
 pub fn is_measurement(value: [u8]) -> Bool {
   unsigned = value.strip_prefix("-") else value
   first_end = unsigned.skip(0, digits)
-  if first_end == 0 { return flags.any(flag => value.equals_no_case_ascii(flag)) }
+  if first_end == 0 {
+    return flags.any(flag => flag.size == value.size and value.equals_no_case_ascii(flag))
+  }
+
   mark = unsigned.get(first_end) else return false
   second_end = unsigned.skip(first_end + 1, digits)
   second_size = second_end - first_end - 1

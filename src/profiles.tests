@@ -1,10 +1,16 @@
+import ./dictionary { Values }
+
 fn values_of(texts: [Text]) -> Values {
   var values = Values()
   for text in texts { values.push(text) }
   values
 }
 
-fn kind_of_hundred(text: fn(Int) -> Text) -> Kind { kind_of(values_of(List.filled_by(100, text))) }
+fn kind_of_all(texts: [Text]) -> Kind {
+  kind_of(Tally { values: values_of(texts), counts: texts.map(_ => u32(1)) })
+}
+
+fn kind_of_hundred(text: fn(Int) -> Text) -> Kind { kind_of_all(List.filled_by(100, text)) }
 
 test "numbers are told apart by how closely they're packed" {
   expect kind_of_hundred(n => "{n}") == :small_numbers
@@ -17,11 +23,19 @@ test "numbers are told apart by how closely they're packed" {
 
 test "a stray value doesn't disguise a counter" {
   stray = each("n/a", "999999999", "-9223372036854775808")
-  expect kind_of(values_of(["1", "2", "3", stray])) == :small_numbers
+  expect kind_of_all(["1", "2", "3", stray]) == :small_numbers
 }
 
 test "any integers have a kind" (integers: List<Int>) {
-  _ = kind_of(values_of(integers.map(integer => "{integer}")))
+  _ = kind_of_all(integers.map(integer => "{integer}"))
+}
+
+test "ranks are those of one sorted list" (loose: List<u8>, offsets: List<u8>, base: i8) {
+  rising = offsets.map(offset => u32(offset)).sorted()
+  integers = Integers { loose: loose.map(n => Int(n)).sorted(), base, offsets: rising }
+  for rank, expected in (integers.loose + rising.map(offset => Int(offset) + base)).sorted() {
+    expect integers.at_rank(rank) == expected
+  }
 }
 
 test "dates, times, amounts and flags are measurements" {

@@ -1,11 +1,9 @@
 // Reduces a table, as it streams past, to each column's distinct values and their counts.
 import ./cells { Span }
-import ./dictionary { Dictionary, Values }
+import ./counters { Counter }
 import ./grids { Grid }
 import ./overlap { max_rows }
-
-// `counts[i]` rows hold `values.at(i)`. The table's other rows have a missing value.
-pub data Tally { values: Values, counts: List<u32> }
+import ./tallies { Tally }
 
 pub data Table { rows: Size, names: List<Text>, tallies: List<Tally> }
 
@@ -27,17 +25,6 @@ pub fn Unreadable.message(self) -> Text {
     :malformed(:wrong_cell_count(found, expected)) =>
       "line {@line}: {found.with_noun("cell", "cells")}, but the header has {expected}"
   }
-}
-
-fn Dialect.is_missing(self, value: [u8]) -> Bool {
-  value.is_empty() or @missing.any(marker => marker.bytes == value)
-}
-
-type Counter { seen: Dictionary, counts: List<u32> = [] }
-
-inline fn Counter.add(edit self, value: [u8]) {
-  number = @seen.number(value)
-  if number == @counts.size { @counts.push(1) } else { @counts[number] += 1 }
 }
 
 // A batch and its cells' positions fit in a core's own cache.
@@ -83,10 +70,7 @@ pub fn Loader.finish(take self) -> Table {
   if @names.is_empty() { fail @unreadable(0, :no_header) }
 
   var tallies = List<Tally>()
-  for counter in take @counters {
-    tallies.push(Tally { values: counter.seen.values, counts: counter.counts })
-  }
-
+  for counter in take @counters { tallies.push(counter.finish()) }
   Table { rows: @rows, names: @names, tallies }
 }
 
@@ -112,7 +96,7 @@ fn Loader.read_header(edit self) {
   }
 
   @names = distinct_names(names)
-  @counters = names.map(_ => Counter { seen: Dictionary() })
+  @counters = names.map(_ => Counter())
   @dialect.separator = separator
   @discard(used, lines: grids.count_lines(@pending()[..used]))
 }
@@ -126,22 +110,8 @@ fn Loader.read_rows(edit self, separator: u8) {
   @discard(@grid.size, lines: @grid.lines)
 }
 
-// How many rows ahead a cell's slot is prefetched.
-const lookahead = 16
-
 fn count_cells(padded: [u8], grid: Grid, dialect: Dialect, edit counters: [Counter]) {
-  counters.parallel_each((index, edit counter) => {
-    column = grid.column(padded, index)
-    for row in 0..column.rows {
-      if row + lookahead < column.rows {
-        column.with_value(row + lookahead, value => counter.seen.prefetch(value))
-      }
-
-      column.with_value(row, value => {
-        if not dialect.is_missing(value) { counter.add(value) }
-      })
-    }
-  })
+  counters.parallel_each((i, edit counter) => counter.add(grid.column(padded, i), dialect.missing))
 }
 
 fn Loader.discard(edit self, size: Size, lines: Size) {

@@ -4,8 +4,9 @@ fn load(text: [u8], chunk_size: Size = 1000, dialect: Dialect = Dialect {}) -> T
   loader.finish()
 }
 
-fn Tally.listed(self) -> Text {
-  List.filled_by(@counts.size, i => "{@values.at(i).utf8_lossy()}*{@counts[i]}").join(" ")
+fn Tally.listed(take self) -> Text {
+  @unpack()
+  List.filled_by(@counts.size, i => "{@values.at(i).utf8_lossy()}*{@counts[i]}").sorted().join(" ")
 }
 
 test "values are counted as they're spelled, however the text arrives" {

@@ -1,0 +1,127 @@
+// Counts one column's values, a batch of rows at a time.
+//
+// The first values choose a pattern, such as "INV- and four digits". Those that fit it are counted
+// as numbers, and the rest in a dictionary. So a poor choice costs time, but changes no count.
+import ./dictionary { Dictionary }
+import ./grids { Cells }
+import ./numbers { NumberCounter }
+import ./numerals { Numeral }
+import ./tallies { Packed, Tally }
+
+const sample_size = 16
+
+// How many of the sample's values get to suggest patterns.
+const suggestion_count = 4
+
+// How many rows ahead a cell's slot is prefetched.
+const lookahead = 16
+
+type Pattern = plain | numerals(Numeral, NumberCounter)
+
+pub type Counter {
+  pattern: Pattern? = none,  // It's chosen in the first batch that has a value.
+  is_quoted: Bool = false,   // whether most cells are
+  seen: Dictionary,
+  counts: List<u32> = [],
+}
+
+pub fn Counter.new() -> Counter { Counter { seen: Dictionary() } }
+
+// An empty cell is missing, and so is any value in `missing`.
+pub fn Counter.add(edit self, cells: Cells, missing: [Text]) {
+  if @pattern is none { @choose_pattern(cells, missing) }
+  edit pattern = @pattern else return
+  misses = pattern.add_cells(cells, @is_quoted)
+  for index, row in misses {
+    if misses.get(index + lookahead) is some(ahead) {
+      cells.with_value(ahead, value => @seen.prefetch(value))
+    }
+
+    cells.with_value(row, value => {
+      if is_missing(value, missing) or pattern.add(value) { return }
+      number = @seen.number(value)
+      if number == @counts.size { @counts.push(1) } else { @counts[number] += 1 }
+    })
+  }
+}
+
+pub fn Counter.finish(take self) -> Tally {
+  packed: Packed = match take @pattern {
+    none | some(:plain) => :nothing
+    some(:numerals(numeral, counter)) => :numerals(numeral, counter.finish())
+  }
+
+  Tally { values: @seen.values, counts: @counts, packed }
+}
+
+inline fn is_missing(value: [u8], missing: [Text]) -> Bool {
+  value.is_empty() or missing.any(marker => marker.bytes == value)
+}
+
+fn Counter.choose_pattern(edit self, cells: Cells, missing: [Text]) {
+  var sample = List<List<u8>>(), quoted_count = 0
+  for row in 0..cells.rows {
+    cells.with_value(row, value => {
+      if is_missing(value, missing) { return }
+      sample.push(value)
+      quoted_count += Int(cells.text[cells.span(row).start] == '"')
+    })
+
+    if sample.size == sample_size { break }
+  }
+
+  if sample.is_empty() { return }
+  @is_quoted = 2 * quoted_count > sample.size
+  @pattern = best_pattern(sample, missing)
+}
+
+// A pattern has to fit most of the sample, and mustn't fit a missing value.
+fn best_pattern(sample: [List<u8>], missing: [Text]) -> Pattern {
+  var best = Pattern.plain, most_fitted = sample.size / 2
+  for value in sample.first_items(suggestion_count) {
+    pattern = Pattern.like(value) else continue
+    fitted = sample.count(other => pattern.fits(other))
+    if fitted > most_fitted and not missing.any(marker => pattern.fits(marker)) {
+      (best, most_fitted) = (pattern, fitted)
+    }
+
+    if most_fitted == sample.size { break }
+  }
+
+  best
+}
+
+fn Pattern.like(value: [u8]) -> Pattern? {
+  Numeral.like(value).map(numeral => Pattern.numerals(numeral, NumberCounter()))
+}
+
+fn Pattern.fits(self, value: [u8]) -> Bool {
+  match self {
+    :plain => false
+    :numerals(numeral, _) => numeral.read(value) is not none
+  }
+}
+
+// Counts the value if it fits, and returns whether it did.
+fn Pattern.add(edit self, value: [u8]) -> Bool {
+  match edit self {
+    :plain => return false
+    :numerals(numeral, counter) => counter.pending.push(numeral.read(value) else return false)
+  }
+
+  true
+}
+
+// Counts the cells that plainly fit, and returns the rows that need a closer look.
+fn Pattern.add_cells(edit self, cells: Cells, is_quoted: Bool) -> List<Size> {
+  var misses = List<Size>()
+  match edit self {
+    :plain => misses = List.filled_by(cells.rows, row => row)
+    :numerals(numeral, counter) => {
+      numeral.read_cells(cells, is_quoted, edit counter.pending, edit misses)
+      counter.settle()
+    }
+  }
+
+  misses
+}
