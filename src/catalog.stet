@@ -1,7 +1,8 @@
 // Everything that's known about each column, before any two are compared.
 import parallel
-import ./codes { CodedColumn }
+import ./codes { Codebook }
 import ./names { Name }
+import ./overlap { CodeCounts }
 import ./profiles { Profile }
 import ./tables { Table }
 import ./tallies { Tally }
@@ -11,7 +12,7 @@ pub data NamedTable { name: Text, contents: Table }
 // The search reads every pair of these, so the bulky values are kept apart from them.
 pub data Column { table_name: Text, name: Text, parsed_name: Name, profile: Profile }
 
-pub data Catalog { columns: List<Column>, values: List<CodedColumn> }
+pub data Catalog { columns: List<Column>, values: List<CodeCounts>, book: Codebook }
   where columns.size == values.size
 
 // No two tables may have the same name.
@@ -28,5 +29,6 @@ pub fn Catalog.of(take named_tables: List<NamedTable>) -> Catalog {
     tallies.append(take contents.tallies)
   }
 
-  Catalog { columns, values: codes.assign(tallies) }
+  (book, values) = codes.assign(tallies)
+  Catalog { columns, values, book }
 }

@@ -11,15 +11,15 @@ fn tally_of(texts: [Text]) -> Tally {
 
 fn check_codes(columns: [List<Text>]) {
   var code_of = Map<Text, u32>(), value_of = Map<u32, Text>()
-  assigned = assign(columns.map(texts => tally_of(texts)))
+  (book, assigned) = assign(columns.map(texts => tally_of(texts)))
   expect assigned.size == columns.size
   for index, column in assigned {
     var found = Set<Text>()
-    for position, code in column.coded.codes {
-      value = column.value(position).utf8_lossy()
+    for position, code in column.codes {
+      value = book.value(code).utf8_lossy()
       expect code_of.get_or_insert(value, code) == code
       expect value_of.get_or_insert(code, value) == value
-      expect column.coded.counts[position] == value.size + 1
+      expect column.count_at(position) == value.size + 1
       found.add(value)
     }
 

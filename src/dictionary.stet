@@ -1,5 +1,6 @@
 // Numbers distinct byte strings in the order that they first appear.
 import xxh
+import ./shards { Hashed }
 
 const max_cached_slots = 1 << 15
 const max_packed_size = 7
@@ -17,7 +18,23 @@ pub type Values { bytes: List<u8> = [], ends: List<Size> = [] }
 
 pub fn Values.new() -> Values { Values {} }
 
-pub fn Values.count(self) -> Size { @ends.size }
+pub Values is Hashed {
+  fn count(self) -> Size { @ends.size }
+
+  fn hash_at(self, index: Int) -> u64 { scramble(fingerprint(@at(index))) }
+
+  fn is_same(self, index: Int, other: Values, other_index: Int) -> Bool {
+    @at(index) == other.at(other_index)
+  }
+
+  fn picked(self, indexes: [u32]) -> Values {
+    var values = Values()
+    values.bytes.reserve_exact(indexes.sum(index => @at(index).size))
+    values.ends.reserve_exact(indexes.size)
+    for index in indexes { values.push(@at(index)) }
+    values
+  }
+}
 
 pub fn Values.at(self, index: Int) -> [u8] {
   start = if index == 0 { 0 } else { @ends[index - 1] }

@@ -1,47 +1,55 @@
 // Picks examples of the values that a reference's target doesn't have.
-import ./codes { CodedColumn }
+import ./codes { Codebook }
+import ./numbers { skip_below }
+import ./overlap { CodeCounts }
 
 pub data Orphan { value: Text, rows: Int }
 
+data Candidate { value: List<u8>, rows: Int }
+
 // Returns up to `limit` orphans: those with the most rows, and in a tie the first by their bytes.
-pub fn commonest(source: CodedColumn, target: CodedColumn, limit: Size) -> List<Orphan> {
+pub fn commonest(
+  book: Codebook,
+  source: CodeCounts,
+  target: CodeCounts,
+  limit: Size,
+) -> List<Orphan> {
   if limit == 0 { return [] }
 
   // Once `limit` orphans are known to beat a value, it needn't be kept or sorted.
-  var kept = List<Size>(), cutoff: Size? = none
-  for position in unmatched(source.coded.codes, target.coded.codes) {
-    if cutoff is some(worst) and not comes_before(source, position, worst) { continue }
-    kept.push(position)
+  var kept = List<Candidate>(), cutoff = Candidate { value: [], rows: 0 }
+  var value = List<u8>(), at: Size = 0
+  for position, code in source.codes {
+    rows = source.count_at(position)
+    if rows < cutoff.rows { continue }
+    if target.codes.get(at + 1) == code {
+      at += 1
+      continue
+    }
+
+    at = skip_below(target.codes, at, code)
+    if target.codes.get(at) == code { continue }
+
+    value.clear()
+    book.spell(code, edit value)
+    if rows == cutoff.rows and cutoff.value.less(value) { continue }
+    kept.push(Candidate { value, rows })
     if kept.size / 2 == limit {
-      keep_best(source, edit kept, limit)
-      cutoff = kept.last()
+      keep_best(edit kept, limit)
+      cutoff = kept[limit - 1]
     }
   }
 
-  keep_best(source, edit kept, limit)
-  kept.map(position => Orphan {
-    value: source.value(position).utf8_lossy(),
-    rows: source.coded.counts[position],
+  keep_best(edit kept, limit)
+  kept.map(orphan => Orphan { value: orphan.value.utf8_lossy(), rows: orphan.rows })
+}
+
+fn keep_best(edit candidates: List<Candidate>, limit: Size) {
+  candidates.sort_with((a, b) => if a.rows != b.rows {
+    a.rows > b.rows
+  } else {
+    a.value.less(b.value)
   })
-}
 
-// Returns the positions of the codes that `target` lacks. Both lists are in rising order.
-fn unmatched(source: [u32], target: [u32]) -> List<Size> {
-  var positions = List<Size>(), at: Size = 0
-  for position, code in source {
-    while at < target.size and target[at] < code { at += 1 }
-    if target.get(at) != code { positions.push(position) }
-  }
-
-  positions
-}
-
-fn keep_best(column: CodedColumn, edit positions: List<Size>, limit: Size) {
-  positions.sort_with((a, b) => comes_before(column, a, b))
-  positions.truncate(limit)
-}
-
-fn comes_before(column: CodedColumn, a: Size, b: Size) -> Bool {
-  counts = column.coded.counts
-  if counts[a] != counts[b] { counts[a] > counts[b] } else { column.value(a).less(column.value(b)) }
+  candidates.truncate(limit)
 }

@@ -17,6 +17,7 @@ test "the examples are the first of a plain, sorted list" (
     .map(value => Orphan { value: "{value}", rows: source.count(other => other == value) })
     .sorted_by(orphan => (-orphan.rows, orphan.value[..]))
   for limit in [0, 1, 3, 100] {
-    expect commonest(known.values[0], known.values[1], limit) == plain.first_items(limit)
+    expect commonest(known.book, known.values[0], known.values[1], limit)
+      == plain.first_items(limit)
   }
 }

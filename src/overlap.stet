@@ -8,11 +8,26 @@ pub const max_rows = 3_000_000_000
 const lanes = 8
 
 // A column's distinct values as codes, in rising order, and the number of rows that hold each.
-// Missing values have no code.
+// Missing values have no code. `counts` may be empty if each value is in one row.
 pub data CodeCounts { codes: List<u32>, counts: List<u32> }
-  where codes.size == counts.size,
+  where (counts.is_empty() and codes.size <= max_rows) or codes.size == counts.size,
     every i in 1..codes.size { codes[i - 1] < codes[i] },
     not counts.has(0) and counts.sum(count => Int(count)) <= max_rows
+
+pub inline fn CodeCounts.count_at(self, position: Int) -> u32 {
+  if @counts.is_empty() { 1 } else { @counts[position] }
+}
+
+inline fn CodeCounts.block_of_counts(self, from: Size) -> [u32; lanes] {
+  require from + lanes <= @codes.size
+
+  var block = [u32(1); lanes]
+  if not @counts.is_empty() {
+    for k in 0..lanes { block[k] = @counts[from + k] }
+  }
+
+  block
+}
 
 pub data Overlap {
   shared_values: Size = 0,
@@ -46,15 +61,15 @@ pub simd fn intersect(left: CodeCounts, right: CodeCounts) -> Overlap {
       j = skip_below(right.codes, j + lanes, left.codes[i])
     } else {
       partners = partner_counts(left, i, right, j)
+      counts = left.block_of_counts(i)
       for k in 0..lanes {
-        count = left.counts[i + k]
         shared[k] = shared[k] +% (if partners[k] != 0 { 1 } else { 0 })
-        left_rows[k] = left_rows[k] +% (if partners[k] != 0 { count } else { 0 })
+        left_rows[k] = left_rows[k] +% (if partners[k] != 0 { counts[k] } else { 0 })
         right_rows[k] = right_rows[k] +% partners[k]
       }
 
       for k in 0..lanes {
-        join_rows[k] = join_rows[k] +% u64(left.counts[i + k]) *% u64(partners[k])
+        join_rows[k] = join_rows[k] +% u64(counts[k]) *% u64(partners[k])
       }
 
       i += lanes * Int(left_last <= right_last)
@@ -79,9 +94,10 @@ inline fn partner_counts(left: CodeCounts, i: Size, right: CodeCounts, j: Size) 
   require i + lanes <= left.codes.size, j + lanes <= right.codes.size
 
   var partners = [u32(0); lanes]
+  counts = right.block_of_counts(j)
   for other in 0..lanes {
     code = right.codes[j + other]
-    count = right.counts[j + other]
+    count = counts[other]
     for k in 0..lanes {
       partners[k] |= if left.codes[i + k] == code { count } else { 0 }
     }
@@ -105,9 +121,9 @@ fn intersect_tails(
       j = skip_below(right.codes, j + 1, left.codes[i])
     } else {
       total.shared_values += 1
-      total.left_rows += left.counts[i]
-      total.right_rows += right.counts[j]
-      total.join_rows += Int(left.counts[i]) * Int(right.counts[j])
+      total.left_rows += left.count_at(i)
+      total.right_rows += right.count_at(j)
+      total.join_rows += Int(left.count_at(i)) * Int(right.count_at(j))
       i += 1
       j += 1
     }

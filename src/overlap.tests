@@ -1,7 +1,8 @@
 fn counted(rows: [u32]) -> CodeCounts {
   in_order = rows.sorted()
   runs = in_order.chunks_by(code => code)
-  CodeCounts { codes: runs.map(run => run[0]), counts: runs.map(run => u32(run.size)) }
+  counts: List<u32> = if runs.size == rows.size { [] } else { runs.map(run => u32(run.size)) }
+  CodeCounts { codes: runs.map(run => run[0]), counts }
 }
 
 // The plain version compares every row with every other.

@@ -24,7 +24,7 @@ pub fn Profile.of(tally: Tally, rows: Size) -> Profile {
   claim (result.uniqueness is :has_duplicates)
     == (any count in tally.counts { count > 1 } or any count in tally.packed.counts() { count > 1 })
 
-  distinct_values = tally.counts.size + tally.packed.distinct_values()
+  distinct_values = tally.distinct_values()
   missing_rows = rows - distinct_values - repeats(tally.counts) - repeats(tally.packed.counts())
   has_duplicates =
     tally.counts.any(count => count > 1) or tally.packed.counts().any(count => count > 1)
@@ -79,8 +79,7 @@ fn kind_of(tally: Tally) -> Kind {
   }
 
   integer_count = integers.loose.size + integers.offsets.size
-  distinct_values = tally.values.count() + tally.packed.distinct_values()
-  if 2 * (integer_count + measurements) < distinct_values { return :identifiers }
+  if 2 * (integer_count + measurements) < tally.distinct_values() { return :identifiers }
   if measurements >= integer_count { return :measurements }
 
   numbers.sort_ints(edit integers.loose)

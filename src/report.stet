@@ -135,6 +135,7 @@ fn explanation(known: Catalog, link: Link, max_orphans: Size) -> Explanation {
     orphan_values,
     orphan_rows: unmatched_rows - source.missing_rows,
     orphan_examples: orphans.commonest(
+      known.book,
       known.values[link.source],
       known.values[link.target],
       min(orphan_values, max_orphans),

@@ -102,7 +102,7 @@ table is_wanted(verdict: Verdict, wants_coincidences: Bool) -> Bool {
 }
 
 fn Findings.examine(edit self, known: Catalog, pair: Pair, wants_coincidences: Bool) {
-  shared = overlap.intersect(known.values[pair.left].coded, known.values[pair.right].coded)
+  shared = overlap.intersect(known.values[pair.left], known.values[pair.right])
   forward = Link(pair.left, pair.right, pair.forward, shared)
   backward = Link(pair.right, pair.left, pair.backward, shared.flipped())
 

@@ -12,7 +12,9 @@ pub data Tally { values: Values, counts: List<u32>, packed: Packed = :nothing }
 
 pub fn Tally.new() -> Tally { Tally { values: Values(), counts: [] } }
 
-pub fn Packed.distinct_values(self) -> Size {
+pub fn Tally.distinct_values(self) -> Size { @counts.size + @packed.distinct_values() }
+
+fn Packed.distinct_values(self) -> Size {
   match self {
     :nothing => 0
     :numerals(_, counted) => counted.numbers.size
