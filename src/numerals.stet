@@ -16,23 +16,26 @@ type Decimals = Int where 0 <= it < max_digits
 pub data Numeral { stem: List<u8>, min_digits: Digits, decimals: Decimals = 0 }
   where stem.size <= max_stem_size, decimals < min_digits
 
-// Returns the way that `value` is written. Its stem is all but its last eight digits or fewer.
-pub fn Numeral.of_whole(value: [u8]) -> Numeral? {
+// Returns a value's stem, which is all but its last eight digits or fewer, and the width that its
+// number has to be padded to. Returns none if there's no number, or the stem is too long.
+pub fn split_whole(value: [u8]) -> ([u8], Digits)? {
+  if value.size > max_stem_size + max_digits { return none }
   digit_count = min(value.size - value.trim_end_chars(digits).size, max_digits)
   stem = value[..value.size - digit_count]
   if digit_count == 0 or stem.size > max_stem_size { return none }
   is_padded = value[stem.size] == '0' or (stem.last() is some(byte) and byte.is_digit())
-  Numeral { stem, min_digits: if is_padded { digit_count } else { 1 } }
+  (stem, if is_padded { digit_count } else { 1 })
 }
 
 // Returns a way to write `value` whose values are all integers, all amounts or all identifiers.
 pub fn Numeral.like(value: [u8]) -> Numeral? {
-  whole = try Numeral.of_whole(value)
+  (stem, min_digits) = try split_whole(value)
+  whole = Numeral { stem, min_digits }
   if whole.base() is not none { return whole }
-  if whole.stem[0] is not '0'..='9' | '-' | '+' and not whole.stem.has('"') { return whole }
+  if stem[0] is not '0'..='9' | '-' | '+' and not stem.has('"') { return whole }
 
-  decimals = try Decimals.of(value.size - whole.stem.size)
-  if whole.stem.last() != '.' { return none }
+  decimals = try Decimals.of(value.size - stem.size)
+  if stem.last() != '.' { return none }
   Numeral { stem: [], min_digits: decimals + 1, decimals }
 }
 
@@ -44,9 +47,14 @@ pub fn Numeral.base(self) -> Int? {
 
 pub fn Numeral.spell(self, number: u32) -> List<u8> {
   var value = copy @stem
-  value.extend(number.zero_pad(@min_digits))
+  add_digits(number, @min_digits, edit value)
   if @decimals > 0 { value.insert(value.size - @decimals, '.') }
   value
+}
+
+pub fn add_digits(number: u32, min_digits: Int, edit out: List<u8>) {
+  out.grow_by(max(min_digits - (1 + u64(max(number, 1)).ilog10()), 0), '0')
+  out.extend_number(number, 10)
 }
 
 // Returns the number that `spell` turns into `value`, if there is one.

@@ -29,6 +29,11 @@ pub fn Packed.counts(self) -> [u32] {
   }
 }
 
+// Returns the pattern of the packed values, if they're whole numbers.
+pub fn Tally.whole_numeral(self) -> Numeral? {
+  if @packed is :numerals(numeral, _) and numeral.decimals == 0 { numeral } else { none }
+}
+
 // Moves the packed values in with the others.
 pub fn Tally.unpack(edit self) {
   match replace(edit @packed, :nothing) {
