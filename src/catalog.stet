@@ -1,13 +1,10 @@
 // Everything that's known about each column, before any two are compared.
-import parallel
 import ./codes { Codebook }
-import ./names { Name }
+import ./names { Mentions, Name }
 import ./overlap { CodeCounts }
 import ./profiles { Profile }
 import ./tables { Table }
 import ./tallies { Tally }
-
-pub data NamedTable { name: Text, contents: Table }
 
 // The search reads every pair of these, so the bulky values are kept apart from them.
 pub data Column { table_name: Text, name: Text, parsed_name: Name, profile: Profile }
@@ -15,18 +12,38 @@ pub data Column { table_name: Text, name: Text, parsed_name: Name, profile: Prof
 pub data Catalog { columns: List<Column>, values: List<CodeCounts>, book: Codebook }
   where columns.size == values.size
 
+// A table's columns, and their values.
+pub type NamedTable { columns: List<Column>, tallies: List<Tally> }
+  where columns.size == tallies.size
+
+pub fn NamedTable.new(table_name: Str, take contents: Table) -> NamedTable {
+  parsed_names = names.parse_header(table_name, contents.names)
+  columns = List.filled_by(contents.names.size, index => Column {
+    table_name,
+    name: contents.names[index],
+    parsed_name: parsed_names[index],
+    profile: Profile.of(contents.tallies[index], contents.rows),
+  })
+
+  NamedTable { columns, tallies: contents.tallies }
+}
+
+// Frees the values of the columns that could only ever be coincidences, as most amounts and times
+// could. `mentions` must have every column of every table.
+pub fn NamedTable.forget_unlinkable(edit self, mentions: Mentions) {
+  for index, column in @columns {
+    if column.profile.kind.needs_names() and not mentions.may_link(column.parsed_name) {
+      @tallies[index] = Tally()
+    }
+  }
+}
+
 // No two tables may have the same name.
 pub fn Catalog.of(take named_tables: List<NamedTable>) -> Catalog {
   var columns = List<Column>(), tallies = List<Tally>()
   for named in take named_tables {
-    NamedTable { name: table_name, contents } = take named
-    column_profiles = parallel.map(contents.tallies, tally => Profile.of(tally, contents.rows))
-    for index, name in contents.names {
-      parsed_name = Name(table_name, name, index == 0)
-      columns.push(Column { table_name, name, parsed_name, profile: column_profiles[index] })
-    }
-
-    tallies.append(take contents.tallies)
+    columns.append(take named.columns)
+    tallies.append(take named.tallies)
   }
 
   (book, values) = codes.assign(tallies)

@@ -10,7 +10,7 @@ fn check_against_plain(texts: [Text], missing: List<Text>, batch_size: Size) {
   known = Catalog.of(List.filled_by(texts.size, i => {
     var loader = Loader(Dialect { separator: ',', missing }, batch_size)
     for chunk in texts[i].bytes.chunks(batch_size) { loader.feed(chunk) }
-    NamedTable { name: "table{i}", contents: loader.finish() }
+    NamedTable("table{i}", loader.finish())
   }))
 
   expected = texts.flat_map(text => plain.columns_of(text, missing))

@@ -38,6 +38,12 @@ pub fn Evidence.verdict(self) -> Verdict {
     result is :coincidence | :unrelated or @names is :names_table | :same_key | :similar
   }
 
+  // Nor are dates or amounts. The catalog and the search rely on this to pass such columns over.
+  claim if (@source.kind.needs_names() or @target.kind.needs_names())
+      and not @names.suggests_link() {
+    result is :coincidence | :unrelated
+  }
+
   // Names alone never link columns that have no value in common.
   claim if @shared_values == 0 { result is :unrelated }
 

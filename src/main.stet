@@ -52,7 +52,7 @@ fn complain(exit_code: u8, message: Str) -> u8 {
 
 fn main() -> u8 {
   options = cli.read<Options>("joinkeys") catch e { return cli.report(e) }
-  loaded = sources.load(options.paths, options.dialect()) catch e {
+  loaded = sources.load(options.paths, options.dialect(), options.coincidences) catch e {
     return complain(bad_input_code, e.unquoted())
   }
 

@@ -46,6 +46,18 @@ test "missing values never match, and options say which they are" with scenarios
   })
 }
 
+test "dates and amounts are linked if a name suggests it, or as coincidences" with scenarios {
+  with_shop(() => {
+    wide_name = "x".repeat(each(1, 5000))
+    write_file("rates.csv", "{wide_name},day,amount\na,2024-01-01,1.50\nb,2024-01-02,2.50\n")
+    write_file("sales.csv", "n,rate_day,amount\n7,2024-01-01,1.50\n8,2024-01-01,1.50")
+    write_file("bare.csv", "only,header")
+    expect joins("rates.csv sales.csv bare.csv") == ["rates 2"]
+    expect joins("rates.csv sales.csv --coincidences").count(join => join == "rates 2") == 2
+    expect table_names("rates.csv bare.csv") == ["bare", "rates"]
+  })
+}
+
 test "the separator can be given" with scenarios {
   with_shop(() => {
     write_file("staff.csv", "id:manager_id\n1:\n2:1\n3:1\n")

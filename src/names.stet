@@ -44,8 +44,7 @@ pub type Name {
   is_self_reference: Bool,
 }
 
-pub fn Name.new(table_name: Str, column_name: Str, is_first: Bool) -> Name {
-  table_words = table_subject(table_name)
+fn Name.in_table(take table_words: List<Text>, column_name: Str, is_first: Bool) -> Name {
   words = column_words(column_name)
   var subject = copy words
   while subject.last() is some(word) and key_words.has(word) { _ = subject.pop() }
@@ -62,6 +61,11 @@ pub fn Name.new(table_name: Str, column_name: Str, is_first: Bool) -> Name {
 
   is_self_reference = subject.any(word => self_reference_words.has(word))
   Name { table_words, words, subject, has_key_word, is_first, is_own_key, is_self_reference }
+}
+
+pub fn parse_header(table_name: Str, column_names: [Text]) -> List<Name> {
+  table_words = table_subject(table_name)
+  List.filled_by(column_names.size, i => Name.in_table(table_words, column_names[i], i == 0))
 }
 
 // Whether the column was plainly meant to identify its table's rows.
@@ -83,6 +87,34 @@ pub fn compare(source: Name, target: Name, is_same_table: Bool) -> Match {
   is_hierarchy =
     is_same_table and source.is_self_reference and (target.is_own_key or target.is_first)
   if is_hierarchy or source.resembles(target) { :similar } else { :unrelated }
+}
+
+// What a set of columns could be known by, or could be calling another column.
+pub type Mentions {
+  keys: Set<List<Text>> = Set(),        // of the columns that may be their tables' keys
+  full_names: Set<List<Text>> = Set(),  // a table's words, and then its column's
+  endings: Set<List<Text>> = Set(),     // the last few of a column's words
+}
+
+pub fn Mentions.new() -> Mentions { Mentions {} }
+
+pub fn Mentions.add(edit self, name: Name) {
+  if name.is_own_key { @keys.extend([name.table_words, name.subject]) }
+  if name.is_first { _ = @keys.add(name.words) }
+  _ = @full_names.add(name.table_words + name.words)
+  for start in 0..name.words.size { _ = @endings.add(name.words[start..]) }
+}
+
+// If this is false, `compare` suggests no link between `name` and any that was added, in either
+// direction. It has to be kept in step with `compare`.
+pub fn Mentions.may_link(self, name: Name) -> Bool {
+  name.has_key_word
+    or name.is_first
+    or name.is_own_key
+    or name.is_self_reference
+    or @keys.has(name.words)
+    or @endings.has(name.table_words + name.words)
+    or List.filled_by(name.words.size, i => i).any(start => @full_names.has(name.words[start..]))
 }
 
 // Whether this is the same column in another export of the same table.

@@ -1,3 +1,7 @@
+fn Name.new(table_name: Str, column_name: Str, is_first: Bool) -> Name {
+  Name.in_table(table_subject(table_name), column_name, is_first)
+}
+
 // Compares two names written as table.column, of which the target is its table's first column.
 fn judge(source: Str, target: Str, is_first: Bool = true) -> Match {
   (source_table, some(source_column)) = source.cut_last('.') else panic("no column")
@@ -80,4 +84,36 @@ test "a file whose name says nothing goes by its folder" {
 
 test "any names can be compared" (tables: [Text; 2], columns: [Text; 2], is_first: Bool) {
   _ = compare(Name(tables[0], columns[0], false), Name(tables[1], columns[1], is_first), false)
+}
+
+test "a name that's ruled out is never suggested as a link" {
+  var all = List<Name>()
+  for table_name in ["customers", "order_items", "data"] {
+    for column in [
+      "id", "customer", "email", "old_customer_email", "item", "order_item", "parent", "cust_no",
+      "date", "",
+    ] {
+      all.extend([Name(table_name, column, false), Name(table_name, column, true)])
+    }
+  }
+
+  for other in all {
+    var mentions = Mentions()
+    mentions.add(other)
+    for name in all.filter(name => not mentions.may_link(name)) {
+      for is_same_table in [false, true] {
+        expect not compare(name, other, is_same_table).suggests_link()
+        expect not compare(other, name, is_same_table).suggests_link()
+      }
+    }
+  }
+}
+
+test "ordinary attributes are ruled out" {
+  var mentions = Mentions()
+  for column in ["id", "customer_id", "amount", "created_at"] {
+    mentions.add(Name("refunds", column, column == "id"))
+  }
+
+  expect not mentions.may_link(Name("orders", each("amount", "created_at"), false))
 }

@@ -10,6 +10,9 @@ pub type Kind =
   | sequence       // closely packed numbers that start far from zero
   | identifiers    // text, and numbers that are spread thinly
 
+// Whether such values are too common to link two columns whose names don't.
+pub fn Kind.needs_names(self) -> Bool { self is :small_numbers | :measurements }
+
 pub type Uniqueness = unique_key | unique_where_present | has_duplicates
 
 pub data Profile {

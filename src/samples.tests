@@ -12,7 +12,7 @@ pub fn catalog_of(files: [(Text, Text)]) -> Catalog {
   Catalog.of(files.map(((name, text)) => {
     var loader = Loader(Dialect { missing: ["NULL"] })
     loader.feed(text)
-    NamedTable { name, contents: loader.finish() }
+    NamedTable(name, loader.finish())
   }))
 }
 

@@ -3,13 +3,14 @@ import cli
 import cores
 import io
 import ./catalog { NamedTable }
+import ./names { Mentions }
 import ./report { Skipped }
 import ./tables { Dialect, Loader, Table, Unreadable }
 
 const table_extensions: List<Text> = ["csv", "tsv", "psv"]
 
-// `file` is the path as the user would write it. A pipe has no `size`.
-type Source { path: Path, file: Text, table_name: Text, size: Size? = none }
+// `file` is the path as the user would write it.
+type Source { path: Path, file: Text, table_name: Text, size: Size = 0, is_stream: Bool = false }
 
 pub data Loaded { tables: List<NamedTable> = [], skipped: List<Skipped> = [] }
 
@@ -17,14 +18,19 @@ type Outcome = loaded(NamedTable) | skipped(Skipped)
 
 // Fails if an operand is missing. A table that can't be read is skipped, so that one damaged export
 // doesn't hide the links among hundreds of others.
-pub fn load(operands: [cli.File], dialect: Dialect) -> Loaded {
+pub fn load(operands: [cli.File], dialect: Dialect, wants_coincidences: Bool) -> Loaded {
   var found = List<Source>(), loaded = Loaded {}
   for operand in operands { found.append(sources_in(operand)) }
 
+  sources = with_distinct_names(without_repeats(found))
+
+  // A pipe can't be read twice.
+  can_preview = not wants_coincidences and sources.all(source => not source.is_stream)
+  preview = if can_preview { some(Preview.of(sources, dialect)) } else { none }
+
   // Starting with the largest files lets the cores finish together.
-  named_sources = with_distinct_names(without_repeats(found))
-  order = named_sources.sorted_indexes((a, b) => (a.size else 0) > (b.size else 0))
-  var outcomes = cores.map(order, index => (index, attempt(named_sources[index], dialect)))
+  order = sources.sorted_indexes((a, b) => a.size > b.size)
+  var outcomes = cores.map(order, index => (index, attempt(sources, index, dialect, preview)))
   outcomes.sort_by_int(((index, _)) => index)
   for (_, outcome) in take outcomes {
     match take outcome {
@@ -74,8 +80,8 @@ fn without_repeats(take found: List<Source>) -> List<Source> {
     // A file that can't be looked up is kept, and reading it will say what's wrong.
     identity = io.stat(source.path) catch _ { none }
     if identity is some(stat) and not seen.add((stat.device, stat.inode)) { continue }
-    size: Size? = if identity is some(stat) and stat.kind is :file { stat.size } else { none }
-    kept.push(Source { ..source, size })
+    is_stream = identity is some(stat) and stat.kind is not :file
+    kept.push(Source { ..source, size: identity?.size else 0, is_stream })
   }
 
   kept
@@ -97,8 +103,46 @@ fn with_distinct_names(take found: List<Source>) -> List<Source> {
   found
 }
 
-fn attempt(source: Source, dialect: Dialect) -> Outcome {
-  contents = read_table(source, dialect) catch e {
+// Every table's header, read ahead so that a table's loader can tell which values to keep.
+type Preview { headers: List<List<Text>>, mentions: Mentions }
+
+fn Preview.of(sources: [Source], dialect: Dialect) -> Preview {
+  var preview = Preview { headers: [], mentions: Mentions() }
+  for (header, parsed_names) in take cores.map(sources, source => {
+    // Reading the whole table will say what's wrong.
+    header = read_header(source, dialect) catch _ { [] }
+    (header, names.parse_header(source.table_name, header))
+  }) {
+    preview.headers.push(header)
+    for name in parsed_names { preview.mentions.add(name) }
+  }
+
+  preview
+}
+
+fn read_header(source: Source, dialect: Dialect) -> List<Text> {
+  var reader = io.reader(source.path), wanted: Size = 1 << 10
+  while reader.fill(wanted) >= wanted {
+    if tables.header_in(reader.buffered(), source.dialect(dialect)) is some(header) {
+      return header
+    }
+
+    wanted = 2 * reader.buffered().size
+  }
+
+  tables.header_in(concat([reader.buffered(), "\n"]), source.dialect(dialect)) else []
+}
+
+fn attempt(sources: [Source], index: Int, dialect: Dialect, preview: Preview?) -> Outcome {
+  source = sources[index]
+  contents = {
+    found = read_table(source, dialect)
+    if preview is some(seen) and seen.headers[index] != found.names {
+      fail Unreadable { line: 1, fault: :changed }
+    }
+
+    found
+  } catch e {
     reason = match e {
       Unreadable(unreadable) => unreadable.message()
       io.Error(error) => "{error.reason}"
@@ -107,13 +151,14 @@ fn attempt(source: Source, dialect: Dialect) -> Outcome {
     return :skipped(Skipped { file: source.file, reason })
   }
 
-  :loaded(NamedTable { name: source.table_name, contents })
+  var named = NamedTable(source.table_name, contents)
+  if preview is some(seen) { named.forget_unlinkable(seen.mentions) }
+  :loaded(named)
 }
 
 fn read_table(source: Source, dialect: Dialect) -> Table {
-  separator = dialect.separator else separator_for(extension(source.file))
-  var loader = Loader(Dialect { ..dialect, separator })
-  if (source.size else 0) > 0 {
+  var loader = Loader(source.dialect(dialect))
+  if source.size > 0 and not source.is_stream {
     read_file(io.open(source.path), edit loader)
   } else {
     var reader = io.reader(source.path)
@@ -132,6 +177,10 @@ fn read_file(file: io.File, edit loader: Loader) {
       if file.read_at(at, edit space) < space.size { fail file.error(:busy) }
     })
   }
+}
+
+fn Source.dialect(self, given: Dialect) -> Dialect {
+  Dialect { ..given, separator: given.separator else separator_for(extension(@file)) }
 }
 
 // Files that are called .csv use all kinds of separators.

@@ -12,12 +12,20 @@ pub data Dialect {
   missing: List<Text> = [],  // An empty cell is always missing too.
 }
 
-pub type Fault = no_header | utf16 | unclosed_quote | too_many_rows | malformed(cells.Fault)
+pub type Fault =
+  | no_header
+  | changed
+  | utf16
+  | unclosed_quote
+  | too_many_rows
+  | malformed(cells.Fault)
+
 pub data Unreadable { line: Int, fault: Fault }
 
 pub fn Unreadable.message(self) -> Text {
   match @fault {
     :no_header => "there's no header row"
+    :changed => "it changed while it was being read"
     :utf16 => "it's UTF-16, and has to be converted to UTF-8"
     :unclosed_quote => "line {@line}: a quote is never closed"
     :too_many_rows => "it has more than {max_rows.with_commas()} rows"
@@ -74,6 +82,14 @@ pub fn Loader.finish(take self) -> Table {
   Table { rows: @rows, names: @names, tallies }
 }
 
+// Returns the names in a table that starts with `text`, or none if the header goes on past it.
+pub fn header_in(text: [u8], take dialect: Dialect) -> List<Text>? {
+  var loader = Loader(dialect, text.size + 1)
+  loader.feed(text)
+  loader.read_header()
+  if loader.names.is_empty() { none } else { loader.names }
+}
+
 fn Loader.pending(self) -> [u8] { @buffer[..@pending_size] }
 
 fn Loader.read_pending(edit self) {
@@ -96,12 +112,12 @@ fn Loader.read_header(edit self) {
   }
 
   @names = distinct_names(names)
-  @counters = names.map(_ => Counter())
   @dialect.separator = separator
   @discard(used, lines: grids.count_lines(@pending()[..used]))
 }
 
 fn Loader.read_rows(edit self, separator: u8) {
+  if @counters.is_empty() { @counters = @names.map(_ => Counter()) }
   padded_size = @pending_size + grids.padding
   @grid.split(@buffer[..padded_size], separator, @counters.size) catch e { fail @malformed(e) }
   @rows += @grid.rows
