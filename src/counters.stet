@@ -6,6 +6,7 @@ import ./dictionary { Dictionary }
 import ./grids { Cells }
 import ./numbers { NumberCounter }
 import ./numerals { Numeral }
+import ./stamps { Stamp }
 import ./tallies { Packed, Tally }
 
 const sample_size = 16
@@ -16,16 +17,19 @@ const suggestion_count = 4
 // How many rows ahead a cell's slot is prefetched.
 const lookahead = 16
 
-type Pattern = plain | numerals(Numeral, NumberCounter)
+type Pattern = plain | numerals(Numeral, NumberCounter) | stamps(Stamp, List<u64>)
 
 pub type Counter {
   pattern: Pattern? = none,  // It's chosen in the first batch that has a value.
   is_quoted: Bool = false,   // whether most cells are
+  review_at: Size,           // the number of stamps at which to see if they repeat
   seen: Dictionary,
   counts: List<u32> = [],
 }
 
-pub fn Counter.new() -> Counter { Counter { seen: Dictionary() } }
+pub fn Counter.new(review_at: Size = 1 << 17) -> Counter {
+  Counter { review_at, seen: Dictionary() }
+}
 
 // An empty cell is missing, and so is any value in `missing`.
 pub fn Counter.add(edit self, cells: Cells, missing: [Text]) {
@@ -38,17 +42,38 @@ pub fn Counter.add(edit self, cells: Cells, missing: [Text]) {
     }
 
     cells.with_value(row, value => {
-      if is_missing(value, missing) or pattern.add(value) { return }
-      number = @seen.number(value)
-      if number == @counts.size { @counts.push(1) } else { @counts[number] += 1 }
+      if not is_missing(value, missing) and not pattern.add(value) {
+        count(value, 1, edit @seen, edit @counts)
+      }
     })
   }
+
+  @review_stamps()
+}
+
+inline fn count(value: [u8], times: u32, edit seen: Dictionary, edit counts: List<u32>) {
+  number = seen.number(value)
+  if number == counts.size { counts.push(times) } else { counts[number] += times }
+}
+
+// Stamps take memory for every row, so a long column that repeats them changes to the dictionary.
+fn Counter.review_stamps(edit self) {
+  some(:stamps(stamp, words)) = @pattern else return
+  if words.size < @review_at { return }
+  @review_at = 8 * words.size
+  if not stamps.are_repetitive(words) { return }
+
+  var spelled = Tally { ..Tally(), packed: :stamps(stamp, stamps.count(words)) }
+  spelled.unpack()
+  for i, times in spelled.counts { count(spelled.values.at(i), times, edit @seen, edit @counts) }
+  @pattern = Pattern.plain
 }
 
 pub fn Counter.finish(take self) -> Tally {
   packed: Packed = match take @pattern {
     none | some(:plain) => :nothing
     some(:numerals(numeral, counter)) => :numerals(numeral, counter.finish())
+    some(:stamps(stamp, words)) => :stamps(stamp, stamps.count(words))
   }
 
   Tally { values: @seen.values, counts: @counts, packed }
@@ -79,7 +104,7 @@ fn Counter.choose_pattern(edit self, cells: Cells, missing: [Text]) {
 fn best_pattern(sample: [List<u8>], missing: [Text]) -> Pattern {
   var best = Pattern.plain, most_fitted = sample.size / 2
   for value in sample.first_items(suggestion_count) {
-    pattern = Pattern.like(value) else continue
+    pattern = Pattern.like(value, sample) else continue
     fitted = sample.count(other => pattern.fits(other))
     if fitted > most_fitted and not missing.any(marker => pattern.fits(marker)) {
       (best, most_fitted) = (pattern, fitted)
@@ -91,7 +116,8 @@ fn best_pattern(sample: [List<u8>], missing: [Text]) -> Pattern {
   best
 }
 
-fn Pattern.like(value: [u8]) -> Pattern? {
+fn Pattern.like(value: [u8], sample: [List<u8>]) -> Pattern? {
+  if Stamp.like(value, sample) is some(stamp) { return Pattern.stamps(stamp, []) }
   Numeral.like(value).map(numeral => Pattern.numerals(numeral, NumberCounter()))
 }
 
@@ -99,6 +125,7 @@ fn Pattern.fits(self, value: [u8]) -> Bool {
   match self {
     :plain => false
     :numerals(numeral, _) => numeral.read(value) is not none
+    :stamps(stamp, _) => stamp.read(value) is not none
   }
 }
 
@@ -107,6 +134,7 @@ fn Pattern.add(edit self, value: [u8]) -> Bool {
   match edit self {
     :plain => return false
     :numerals(numeral, counter) => counter.pending.push(numeral.read(value) else return false)
+    :stamps(stamp, words) => words.push(stamp.read(value) else return false)
   }
 
   true
@@ -121,6 +149,7 @@ fn Pattern.add_cells(edit self, cells: Cells, is_quoted: Bool) -> List<Size> {
       numeral.read_cells(cells, is_quoted, edit counter.pending, edit misses)
       counter.settle()
     }
+    :stamps(stamp, words) => stamp.read_cells(cells, is_quoted, edit words, edit misses)
   }
 
   misses

@@ -2,9 +2,10 @@
 import ./dictionary { Values }
 import ./numbers { Counted }
 import ./numerals { Numeral }
+import ./stamps { CountedWords, Stamp }
 
 // The values that fit the column's pattern, which are kept as numbers and not as text.
-pub type Packed = nothing | numerals(Numeral, Counted)
+pub type Packed = nothing | numerals(Numeral, Counted) | stamps(Stamp, CountedWords)
 
 // `counts[i]` rows hold `values.at(i)`. No value is both there and in `packed`. The table's other
 // rows have a missing value.
@@ -18,6 +19,7 @@ fn Packed.distinct_values(self) -> Size {
   match self {
     :nothing => 0
     :numerals(_, counted) => counted.numbers.size
+    :stamps(_, counted) => counted.singles.size + counted.others.size
   }
 }
 
@@ -26,6 +28,7 @@ pub fn Packed.counts(self) -> [u32] {
   match self {
     :nothing => []
     :numerals(_, counted) => counted.counts
+    :stamps(_, counted) => counted.counts
   }
 }
 
@@ -38,9 +41,17 @@ pub fn Tally.whole_numeral(self) -> Numeral? {
 pub fn Tally.unpack(edit self) {
   match replace(edit @packed, :nothing) {
     :nothing => {}
-    :numerals(numeral, counted) => for i, number in counted.numbers {
-      @values.push(numeral.spell(number))
-      @counts.push(counted.count_at(i))
+    :numerals(numeral, counted) => {
+      for i, number in counted.numbers { @push(numeral.spell(number), counted.count_at(i)) }
+    }
+    :stamps(stamp, counted) => {
+      for word in counted.singles { @push(stamp.spell(word), 1) }
+      for i, word in counted.others { @push(stamp.spell(word), counted.counts[i]) }
     }
   }
+}
+
+fn Tally.push(edit self, value: [u8], count: u32) {
+  @values.push(value)
+  @counts.push(count)
 }

@@ -1,0 +1,141 @@
+// Timestamps, which differ only in the digits at fixed places. Each is packed into one word.
+import masks
+import sorted/numbers as vector_sorts
+import ./dictionary { scramble }
+import ./grids { Cells }
+import ./profiles
+
+// Shorter values, such as dates, repeat too often to be worth listing row by row.
+const min_size = 16
+const max_size = 32
+
+// Each digit takes four bits.
+const max_places = 16
+
+// A way to write a time: `template`, with any digit in place of the zero at each of `places`.
+pub type Stamp { template: List<u8>, places: List<u8> }
+  where min_size <= template.size <= max_size, places.size <= max_places
+
+// If `value` has too many digits, those that are the same throughout `sample` are taken as fixed.
+pub fn Stamp.like(value: [u8], sample: [List<u8>]) -> Stamp? {
+  if not min_size <= value.size <= max_size or value.has('"') { return none }
+  if not profiles.is_measurement(value) { return none }
+
+  var places = List.filled_by(value.size, at => u8(at)).filter(at => value[at].is_digit())
+  if places.size > max_places {
+    places.sort_by(at => (sample.all(other => other.get(at) == value[at]), -Int(at)))
+    places.truncate(max_places)
+  }
+
+  var template = copy value
+  for at in places { template[at] = '0' }
+  Stamp { template, places }
+}
+
+// The first eight digits are in the low halves of a word's bytes, and the rest in the high halves.
+inline fn shift_of(place: Int) -> Int { 8 * (place % 8) + 4 * (place / 8) }
+
+pub fn Stamp.spell(self, packed: u64) -> List<u8> {
+  var value = copy @template
+  for place, at in @places { value[at] += u8((packed >> shift_of(place)) & 15) }
+  value
+}
+
+// Returns the word that `spell` turns into `value`, if there is one.
+pub fn Stamp.read(self, value: [u8]) -> u64? {
+  if value.size != @template.size { return none }
+  var packed: u64 = 0, blanked = copy value
+  for place, at in @places {
+    packed |= u64(try value[at].to_digit(10)) << shift_of(place)
+    blanked[at] = '0'
+  }
+
+  if blanked == @template { packed } else { none }
+}
+
+// Appends the words of most cells that `read` would accept, and the other rows to `misses`.
+pub simd fn Stamp.read_cells(
+  self,
+  cells: Cells,
+  is_quoted: Bool,
+  edit words: List<u64>,
+  edit misses: List<Size>,
+) {
+  // Each byte may be `slack` above the template's. Spare places read a mark, which gives 0.
+  mark = @template.find_where(byte => not byte.is_digit()) else panic("a time has a mark")
+  var template = [u8(0); max_size], slack = [u8(255); max_size], places = [u8(mark); max_size]
+  template[..@template.size].copy_from(@template)
+  slack[..@template.size].fill(0)
+  places[..@places.size].copy_from(@places)
+  for at in @places { slack[at] = 9 }
+
+  quote_size = Int(is_quoted)
+  cell_size = @template.size + 2 * quote_size
+  for row in 0..cells.rows {
+    span = cells.span(row)
+    cell = cells.text[span.start..span.start + max_size + 1]
+    var digits = [u8(0); max_size], picked = [u8(0); max_size]
+    for k in 0..max_size { digits[k] = cell[quote_size + k] -% template[k] }
+    for k in 0..max_size { picked[k] = digits[Int(places[k] & (max_size - 1))] }
+    wrong = masks.bitmask_x32(k => digits[k] > slack[k])
+    if wrong == 0 and span.end - span.start == cell_size and (cell[0] == '"') == is_quoted {
+      words.push(picked.load_le64(0) | (picked.load_le64(8) <<% 4))
+    } else {
+      misses.push(row)
+    }
+  }
+}
+
+// Distinct words: those in `singles` were seen once, and `others[i]` was seen `counts[i]` times.
+pub data CountedWords { singles: List<u64>, others: List<u64>, counts: List<u32> }
+
+// Most times are seen only once, and a sieve of hash bits shows that much faster than sorting does.
+pub fn count(take words: List<u64>) -> CountedWords {
+  // An item's low half has a bit for each hash that was seen, and its high half for those seen
+  // again.
+  var sieve = List.filled(words.size / 2 + 1, u64(0))
+  for word in words {
+    (at, bit) = place_in_sieve(word, sieve.size)
+    sieve[at] |= bit | ((sieve[at] & bit) << 32)
+  }
+
+  var suspects = List<u64>(), single_count: Size = 0
+  for i in 0..words.size {
+    word = words[i]
+    (at, bit) = place_in_sieve(word, sieve.size)
+    if (sieve[at] >> 32) & bit == 0 {
+      words[single_count] = word
+      single_count += 1
+    } else {
+      suspects.push(word)
+    }
+  }
+
+  words.truncate(single_count)
+  vector_sorts.sort_u64s(edit suspects)
+  var counted = CountedWords { singles: words, others: [], counts: [] }
+  for word in suspects {
+    if counted.others.last() == word {
+      counted.counts[counted.counts.size - 1] += 1
+    } else {
+      counted.others.push(word)
+      counted.counts.push(1)
+    }
+  }
+
+  counted
+}
+
+inline fn place_in_sieve(word: u64, size: Size) -> (Int, u64) {
+  hash = scramble(word)
+  (Int(hash.mul_high(u64(size))), u64(1) << Int(hash & 31))
+}
+
+// Whether the words repeat so much that a dictionary would be smaller than the list. It estimates
+// how many are distinct from those whose hashes end in a zero byte.
+pub fn are_repetitive(words: [u64]) -> Bool {
+  var sample = words.filter(word => scramble(word) & 255 == 0)
+  vector_sorts.sort_u64s(edit sample)
+  sample.dedup()
+  8 * 256 * sample.size < words.size
+}
