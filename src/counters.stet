@@ -4,8 +4,10 @@
 // as numbers, and the rest in a dictionary. So a poor choice costs time, but changes no count.
 import ./dictionary { Dictionary }
 import ./grids { Cells }
+import ./labels
 import ./numbers { NumberCounter }
 import ./numerals { Numeral }
+import ./pairs { PairCounter }
 import ./stamps { Stamp }
 import ./tallies { Packed, Tally }
 
@@ -17,7 +19,11 @@ const suggestion_count = 4
 // How many rows ahead a cell's slot is prefetched.
 const lookahead = 16
 
-type Pattern = plain | numerals(Numeral, NumberCounter) | stamps(Stamp, List<u64>)
+type Pattern =
+  | plain
+  | labels(PairCounter)
+  | numerals(Numeral, NumberCounter)
+  | stamps(Stamp, List<u64>)
 
 pub type Counter {
   pattern: Pattern? = none,  // It's chosen in the first batch that has a value.
@@ -69,14 +75,22 @@ fn Counter.review_stamps(edit self) {
   @pattern = Pattern.plain
 }
 
-pub fn Counter.finish(take self) -> Tally {
-  packed: Packed = match take @pattern {
-    none | some(:plain) => :nothing
-    some(:numerals(numeral, counter)) => :numerals(numeral, counter.finish())
-    some(:stamps(stamp, words)) => :stamps(stamp, stamps.count(words))
+pub fn Counter.finish(take self, missing: [Text]) -> Tally {
+  var tally = Tally { values: @seen.values, counts: @counts }
+  match take @pattern {
+    none | some(:plain) => {}
+    some(:labels(counter)) => {
+      counted = counter.finish()
+      for i, pair in counted.pairs {
+        value = labels.spell(pair)
+        if not is_missing(value, missing) { tally.push(value, counted.counts.get(i) else 1) }
+      }
+    }
+    some(:numerals(numeral, counter)) => tally.packed = :numerals(numeral, counter.finish())
+    some(:stamps(stamp, words)) => tally.packed = :stamps(stamp, stamps.count(words))
   }
 
-  Tally { values: @seen.values, counts: @counts, packed }
+  tally
 }
 
 inline fn is_missing(value: [u8], missing: [Text]) -> Bool {
@@ -100,7 +114,8 @@ fn Counter.choose_pattern(edit self, cells: Cells, missing: [Text]) {
   @pattern = best_pattern(sample, missing)
 }
 
-// A pattern has to fit most of the sample, and mustn't fit a missing value.
+// A pattern has to fit most of the sample, and mustn't fit a missing value. Labels are the last
+// resort. They may be missing values, which `finish` leaves out.
 fn best_pattern(sample: [List<u8>], missing: [Text]) -> Pattern {
   var best = Pattern.plain, most_fitted = sample.size / 2
   for value in sample.first_items(suggestion_count) {
@@ -113,7 +128,8 @@ fn best_pattern(sample: [List<u8>], missing: [Text]) -> Pattern {
     if most_fitted == sample.size { break }
   }
 
-  best
+  are_short = 2 * sample.count(value => labels.read(value) is not none) > sample.size
+  if best is :plain and are_short { :labels(PairCounter()) } else { best }
 }
 
 fn Pattern.like(value: [u8], sample: [List<u8>]) -> Pattern? {
@@ -124,6 +140,7 @@ fn Pattern.like(value: [u8], sample: [List<u8>]) -> Pattern? {
 fn Pattern.fits(self, value: [u8]) -> Bool {
   match self {
     :plain => false
+    :labels(_) => labels.read(value) is not none
     :numerals(numeral, _) => numeral.read(value) is not none
     :stamps(stamp, _) => stamp.read(value) is not none
   }
@@ -133,6 +150,7 @@ fn Pattern.fits(self, value: [u8]) -> Bool {
 fn Pattern.add(edit self, value: [u8]) -> Bool {
   match edit self {
     :plain => return false
+    :labels(counter) => counter.add_all([labels.read(value) else return false])
     :numerals(numeral, counter) => counter.pending.push(numeral.read(value) else return false)
     :stamps(stamp, words) => words.push(stamp.read(value) else return false)
   }
@@ -145,6 +163,7 @@ fn Pattern.add_cells(edit self, cells: Cells, is_quoted: Bool) -> List<Size> {
   var misses = List<Size>()
   match edit self {
     :plain => misses = List.filled_by(cells.rows, row => row)
+    :labels(counter) => counter.add_all(labels.read_cells(cells, is_quoted, edit misses))
     :numerals(numeral, counter) => {
       numeral.read_cells(cells, is_quoted, edit counter.pending, edit misses)
       counter.settle()

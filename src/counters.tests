@@ -4,8 +4,8 @@ fn Counter.add_all(edit self, values: [Text], missing: List<Text> = []) {
   with_cells(values, false, cells => @add(cells, missing))
 }
 
-fn Counter.listed(take self) -> List<Text> {
-  var tally = @finish()
+fn Counter.listed(take self, missing: List<Text> = []) -> List<Text> {
+  var tally = @finish(missing)
   tally.unpack()
   List
     .filled_by(tally.counts.size, i => "{tally.values.at(i).utf8_lossy()}*{tally.counts[i]}")
@@ -23,7 +23,7 @@ test "the pattern is chosen by most of the first values that aren't missing" {
 test "a number may stand for a missing value" {
   var counter = Counter()
   counter.add_all(["1", "0", "2", "0"], ["0"])
-  expect counter.listed() == ["1*1", "2*1"]
+  expect counter.listed(["0"]) == ["1*1", "2*1"]
 }
 
 test "times that keep repeating move to the dictionary" {

@@ -78,7 +78,7 @@ pub fn Loader.finish(take self) -> Table {
   if @names.is_empty() { fail @unreadable(0, :no_header) }
 
   var tallies = List<Tally>()
-  for counter in take @counters { tallies.push(counter.finish()) }
+  for counter in take @counters { tallies.push(counter.finish(@dialect.missing)) }
   Table { rows: @rows, names: @names, tallies }
 }
 

@@ -51,7 +51,8 @@ pub fn Tally.unpack(edit self) {
   }
 }
 
-fn Tally.push(edit self, value: [u8], count: u32) {
+// The value has to be a new one.
+pub fn Tally.push(edit self, value: [u8], count: u32) {
   @values.push(value)
   @counts.push(count)
 }

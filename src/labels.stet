@@ -1,0 +1,54 @@
+// Short values of any kind, such as statuses and dates. Each is packed into a pair of words, with
+// its size in the last byte.
+import masks
+import ./grids { Cells }
+import ./pairs { Pair }
+
+const max_size = 15
+
+pub fn read(value: [u8]) -> Pair? {
+  if not 1 <= value.size <= max_size { return none }
+  high = value[min(value.size, 8)..].load_le64_padded()
+  Pair { low: value.load_le64_padded(), high: high | (u64(value.size) << 56) }
+}
+
+pub fn spell(pair: Pair) -> List<u8> {
+  var value = concat([pair.low.le_bytes(), pair.high.le_bytes()])
+  value.truncate(Int(pair.high >> 56))
+  value
+}
+
+// The bits that a value of each size takes up.
+const used_bits: List<Pair> = List.filled_by(max_size + 1, size => Pair {
+  low: List.filled(size, u8(255)).load_le64_padded(),
+  high: List.filled(max(size - 8, 0), u8(255)).load_le64_padded(),
+})
+
+// Returns the pairs of most cells that `read` would accept, and appends the other rows to `misses`.
+pub simd fn read_cells(cells: Cells, is_quoted: Bool, edit misses: List<Size>) -> List<Pair> {
+  var pairs = List.filled(cells.rows, Pair { low: 0, high: 0 }), found: Size = 0
+  quote_size = Int(is_quoted)
+  for row in 0..cells.rows {
+    span = cells.span(row)
+    cell = cells.text[span.start..span.start + 32]
+    size = span.end - span.start - 2 * quote_size
+    if 1 <= size <= max_size {
+      // Only the cell's own opening quote is expected before its closing one.
+      quotes = masks.bitmask_x32(k => cell[k] == '"') & ((u32(1) << (size + quote_size)) - 1)
+      if quotes == quote_size {
+        pairs[found] = Pair {
+          low: cell.load_le64(quote_size) & used_bits[size].low,
+          high: (cell.load_le64(quote_size + 8) & used_bits[size].high) | (u64(size) << 56),
+        }
+
+        found += 1
+        continue
+      }
+    }
+
+    misses.push(row)
+  }
+
+  pairs.truncate(found)
+  pairs
+}
