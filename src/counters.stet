@@ -9,7 +9,8 @@ import ./numbers { NumberCounter }
 import ./numerals { Numeral }
 import ./pairs { PairCounter }
 import ./stamps { Stamp }
-import ./tallies { Packed, Tally }
+import ./tallies { Tally }
+import ./uuids { Form }
 
 const sample_size = 16
 
@@ -24,6 +25,7 @@ type Pattern =
   | labels(PairCounter)
   | numerals(Numeral, NumberCounter)
   | stamps(Stamp, List<u64>)
+  | uuids(Form, PairCounter)
 
 pub type Counter {
   pattern: Pattern? = none,  // It's chosen in the first batch that has a value.
@@ -70,7 +72,7 @@ fn Counter.review_stamps(edit self) {
   if not stamps.are_repetitive(words) { return }
 
   var spelled = Tally { ..Tally(), packed: :stamps(stamp, stamps.count(words)) }
-  spelled.unpack()
+  spelled.unpack_measurements()
   for i, times in spelled.counts { count(spelled.values.at(i), times, edit @seen, edit @counts) }
   @pattern = Pattern.plain
 }
@@ -88,6 +90,7 @@ pub fn Counter.finish(take self, missing: [Text]) -> Tally {
     }
     some(:numerals(numeral, counter)) => tally.packed = :numerals(numeral, counter.finish())
     some(:stamps(stamp, words)) => tally.packed = :stamps(stamp, stamps.count(words))
+    some(:uuids(form, counter)) => tally.packed = :uuids(form, counter.finish())
   }
 
   tally
@@ -133,6 +136,7 @@ fn best_pattern(sample: [List<u8>], missing: [Text]) -> Pattern {
 }
 
 fn Pattern.like(value: [u8], sample: [List<u8>]) -> Pattern? {
+  if Form.of(value) is some(form) { return Pattern.uuids(form, PairCounter()) }
   if Stamp.like(value, sample) is some(stamp) { return Pattern.stamps(stamp, []) }
   Numeral.like(value).map(numeral => Pattern.numerals(numeral, NumberCounter()))
 }
@@ -143,6 +147,7 @@ fn Pattern.fits(self, value: [u8]) -> Bool {
     :labels(_) => labels.read(value) is not none
     :numerals(numeral, _) => numeral.read(value) is not none
     :stamps(stamp, _) => stamp.read(value) is not none
+    :uuids(form, _) => form.read(value) is not none
   }
 }
 
@@ -153,6 +158,7 @@ fn Pattern.add(edit self, value: [u8]) -> Bool {
     :labels(counter) => counter.add_all([labels.read(value) else return false])
     :numerals(numeral, counter) => counter.pending.push(numeral.read(value) else return false)
     :stamps(stamp, words) => words.push(stamp.read(value) else return false)
+    :uuids(form, counter) => counter.add_all([form.read(value) else return false])
   }
 
   true
@@ -169,6 +175,7 @@ fn Pattern.add_cells(edit self, cells: Cells, is_quoted: Bool) -> List<Size> {
       counter.settle()
     }
     :stamps(stamp, words) => stamp.read_cells(cells, is_quoted, edit words, edit misses)
+    :uuids(form, counter) => counter.add_all(form.read_cells(cells, is_quoted, edit misses))
   }
 
   misses

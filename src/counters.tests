@@ -1,15 +1,7 @@
-import ./samples { with_cells }
+import ./samples { listed, with_cells }
 
 fn Counter.add_all(edit self, values: [Text], missing: List<Text> = []) {
   with_cells(values, false, cells => @add(cells, missing))
-}
-
-fn Counter.listed(take self, missing: List<Text> = []) -> List<Text> {
-  var tally = @finish(missing)
-  tally.unpack()
-  List
-    .filled_by(tally.counts.size, i => "{tally.values.at(i).utf8_lossy()}*{tally.counts[i]}")
-    .sorted()
 }
 
 test "the pattern is chosen by most of the first values that aren't missing" {
@@ -17,13 +9,13 @@ test "the pattern is chosen by most of the first values that aren't missing" {
   counter.add_all(["", "NULL"], ["NULL"])
   counter.add_all(["n/a", "100", "007", "008"], ["NULL"])
   expect counter.pattern is some(:numerals(Numeral { min_digits: 3, .. }, _))
-  expect counter.listed() == ["007*1", "008*1", "100*1", "n/a*1"]
+  expect listed(counter.finish([])) == ["007*1", "008*1", "100*1", "n/a*1"]
 }
 
 test "a number may stand for a missing value" {
   var counter = Counter()
   counter.add_all(["1", "0", "2", "0"], ["0"])
-  expect counter.listed(["0"]) == ["1*1", "2*1"]
+  expect listed(counter.finish(["0"])) == ["1*1", "2*1"]
 }
 
 test "times that keep repeating move to the dictionary" {
@@ -33,5 +25,5 @@ test "times that keep repeating move to the dictionary" {
   expect counter.pattern is some(:stamps(_, _))
   for _ in 0..2 { counter.add_all(times) }
   expect counter.pattern is some(:plain)
-  expect counter.listed() == ["2024-01-31 10:00:00*6", "2024-01-31 10:00:01*3", "never*3"]
+  expect listed(counter.finish([])) == ["2024-01-31 10:00:00*6", "2024-01-31 10:00:01*3", "never*3"]
 }

@@ -74,6 +74,7 @@ fn kind_of(tally: Tally) -> Kind {
 
   match tally.packed {
     :nothing => {}
+    :uuids(_, _) => {}
     :stamps(_, counted) => measurements += counted.singles.size + counted.others.size
     :numerals(numeral, counted) => if numeral.base() is some(base) {
       (integers.base, integers.offsets) = (base, counted.numbers)

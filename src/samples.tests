@@ -1,7 +1,9 @@
 // Tables for the tests of several modules.
 import ./catalog { Catalog, NamedTable }
+import ./codes
 import ./grids { Cells, Grid }
 import ./tables { Dialect, Loader }
+import ./tallies { Tally }
 
 // Returns a table's text, with one row for each number from 1 to `rows`.
 pub fn csv_of(header: Str, rows: Size, row: fn(Int) -> Text) -> Text {
@@ -60,6 +62,17 @@ pub const sample_names: List<Text> = ["customers", "items", "orders", "tickets"]
 
 pub fn sample_files(samples: [Sample; 4]) -> List<(Text, Text)> {
   List.filled_by(4, i => (sample_names[i], samples[i].csv()))
+}
+
+// Lists a column's values and their counts, such as "007*2", in order.
+pub fn listed(take tally: Tally) -> List<Text> {
+  (book, [column]) = codes.assign([tally]) else panic("one column was given")
+  List
+    .filled_by(
+      column.codes.size,
+      i => "{book.value(column.codes[i]).utf8_lossy()}*{column.count_at(i)}",
+    )
+    .sorted()
 }
 
 // Passes `visit` a column that has these values.

@@ -21,8 +21,8 @@ pub trait Hashed {
   picked(self, indexes: [u32]) -> Self
 }
 
-// Some of a column's values. `counts` is empty if each was seen once.
-pub data Bag<V> { values: V, counts: List<u32> }
+// Some of a column's values, at least one. `counts` is empty if each was seen once.
+pub data Bag<V> { column: Size, values: V, counts: List<u32> }
 
 // Shard s has the values from `shard_starts[s]` up to `shard_starts[s + 1]`.
 type ShardedBag<V> { bag: Bag<V>, first_code: Size, shard_starts: List<Size> = [] }
@@ -35,11 +35,11 @@ pub inline fn Book.with_value<V>(self, code: u32, visit: fn(V, Int)) {
   visit(owner.bag.values, code - owner.first_code)
 }
 
-// Returns each bag's codes, which start at `first_code`.
+// Returns each bag's column and codes. The codes start at `first_code`.
 pub fn assign<V: Hashed + Owned>(
   take bags: List<Bag<V>>,
   first_code: Size,
-) -> (Book<V>, List<Counted>) {
+) -> (Book<V>, List<(Size, Counted)>) {
   var sharded = List<ShardedBag<V>>(), end_code = first_code
   for bag in take bags {
     size = bag.values.count()
@@ -53,7 +53,7 @@ pub fn assign<V: Hashed + Owned>(
   coded = parallel.map_parts(
     edit sharded,
     List.filled_by(sharded.size + 1, i => i),
-    (index, edit part) => part[0].sort_by_code(index, shards),
+    (index, edit part) => (part[0].bag.column, part[0].sort_by_code(index, shards)),
   )
 
   (Book { bags: sharded, end_code }, coded)
@@ -61,7 +61,6 @@ pub fn assign<V: Hashed + Owned>(
 
 fn ShardedBag.sort_by_shard<V: Hashed + Owned>(edit self, shard_bits: Int) {
   size = @bag.values.count()
-  if size == 0 { return }
   shards =
     List.filled_by(size, i => u8(@bag.values.hash_at(i) >> 56 >> (max_shard_bits - shard_bits)))
   @shard_starts = List<Size>.filled((1 << shard_bits) + 1, 0)
@@ -79,7 +78,7 @@ fn ShardedBag.sort_by_shard<V: Hashed + Owned>(edit self, shard_bits: Int) {
 }
 
 inline fn ShardedBag.range<V>(self, shard: Int) -> (Size, Size) {
-  if @shard_starts.is_empty() { (0, 0) } else { (@shard_starts[shard], @shard_starts[shard + 1]) }
+  (@shard_starts[shard], @shard_starts[shard + 1])
 }
 
 // The codes of one shard's values, bag after bag.
@@ -157,7 +156,6 @@ fn ShardedBag.sort_by_code<V: Hashed>(edit self, number: Int, shards: [Shard]) -
 }
 
 inline fn ShardedBag.for_each_code<V>(self, number: Int, shards: [Shard], visit: fn(Int, u32)) {
-  if @shard_starts.is_empty() { return }
   for shard, found in shards {
     (from, to) = @range(shard)
     if from == to { continue }

@@ -1,19 +1,16 @@
+import ./samples { listed }
+
 fn load(text: [u8], chunk_size: Size = 1000, dialect: Dialect = Dialect {}) -> Table {
   var loader = Loader(dialect, chunk_size)
   for chunk in text.chunks(chunk_size) { loader.feed(chunk) }
   loader.finish()
 }
 
-fn Tally.listed(take self) -> Text {
-  @unpack()
-  List.filled_by(@counts.size, i => "{@values.at(i).utf8_lossy()}*{@counts[i]}").sorted().join(" ")
-}
-
 test "values are counted as they're spelled, however the text arrives" {
   text = "\u{feff}id,note\r\n007,\"a\r\nb\"\r\n7,\r\n\"007\",NULL\r\n7.0,\"\""
   loaded = load(text, each(1..12), Dialect { missing: ["NULL"] })
   expect loaded.rows == 4 and loaded.names == ["id", "note"]
-  expect loaded.tallies.map(tally => tally.listed()) == ["007*2 7*1 7.0*1", "a\r\nb*1"]
+  expect loaded.tallies.map(tally => listed(tally).join(" ")) == ["007*2 7*1 7.0*1", "a\r\nb*1"]
 }
 
 test "the last line ending adds no row to a table of one column" {

@@ -2,10 +2,16 @@
 import ./dictionary { Values }
 import ./numbers { Counted }
 import ./numerals { Numeral }
+import ./pairs { CountedPairs }
 import ./stamps { CountedWords, Stamp }
+import ./uuids { Form }
 
 // The values that fit the column's pattern, which are kept as numbers and not as text.
-pub type Packed = nothing | numerals(Numeral, Counted) | stamps(Stamp, CountedWords)
+pub type Packed =
+  | nothing
+  | numerals(Numeral, Counted)
+  | stamps(Stamp, CountedWords)
+  | uuids(Form, CountedPairs)
 
 // `counts[i]` rows hold `values.at(i)`. No value is both there and in `packed`. The table's other
 // rows have a missing value.
@@ -20,6 +26,7 @@ fn Packed.distinct_values(self) -> Size {
     :nothing => 0
     :numerals(_, counted) => counted.numbers.size
     :stamps(_, counted) => counted.singles.size + counted.others.size
+    :uuids(_, counted) => counted.pairs.size
   }
 }
 
@@ -29,6 +36,7 @@ pub fn Packed.counts(self) -> [u32] {
     :nothing => []
     :numerals(_, counted) => counted.counts
     :stamps(_, counted) => counted.counts
+    :uuids(_, counted) => counted.counts
   }
 }
 
@@ -37,10 +45,12 @@ pub fn Tally.whole_numeral(self) -> Numeral? {
   if @packed is :numerals(numeral, _) and numeral.decimals == 0 { numeral } else { none }
 }
 
-// Moves the packed values in with the others.
-pub fn Tally.unpack(edit self) {
+// Moves packed amounts and times in with the other values, since they have no quicker way to be
+// coded. They're seldom kept that long.
+pub fn Tally.unpack_measurements(edit self) {
+  if @packed is :uuids(_, _) or @whole_numeral() is not none { return }
   match replace(edit @packed, :nothing) {
-    :nothing => {}
+    :nothing | :uuids(_, _) => {}
     :numerals(numeral, counted) => {
       for i, number in counted.numbers { @push(numeral.spell(number), counted.count_at(i)) }
     }
