@@ -3,6 +3,7 @@ import parallel
 import ./catalog { Catalog, Column }
 import ./evidence { Evidence, Percent, Verdict }
 import ./names { Match }
+import ./neighbors { Neighbors }
 import ./overlap { Overlap }
 import ./profiles { Kind }
 
@@ -28,9 +29,10 @@ pub data FanOut { left: Size, right: Size, overlap: Overlap }
 pub data Findings { links: List<Link> = [], fan_outs: List<FanOut> = [] }
 
 pub fn find(known: Catalog, wants_coincidences: Bool) -> Findings {
+  near = Neighbors.of(known.values)
   parts = parallel.filled_by(known.columns.size, left => {
     var part = Findings {}
-    for right in left + 1..known.columns.size {
+    for right in near.after(left) {
       pair = Pair.at_best(known.columns, left, right)
       if pair.is_promising(wants_coincidences) { part.examine(known, pair, wants_coincidences) }
     }
@@ -91,6 +93,10 @@ fn best_case(source: Column, target: Column) -> Evidence {
 
 // Sharing fewer values never helps, so a pair whose best case isn't wanted needs no intersection.
 fn Pair.is_promising(self, wants_coincidences: Bool) -> Bool {
+  // This settles most pairs of counters without weighing anything.
+  are_named = @forward.names.suggests_link() or @backward.names.suggests_link()
+  if @forward.kind().needs_names() and not are_named and not wants_coincidences { return false }
+
   is_wanted(@forward.verdict(), wants_coincidences)
     or is_wanted(@backward.verdict(), wants_coincidences)
 }
@@ -103,6 +109,7 @@ table is_wanted(verdict: Verdict, wants_coincidences: Bool) -> Bool {
 
 fn Findings.examine(edit self, known: Catalog, pair: Pair, wants_coincidences: Bool) {
   shared = overlap.intersect(known.values[pair.left], known.values[pair.right])
+  if shared.shared_values == 0 { return }
   forward = Link(pair.left, pair.right, pair.forward, shared)
   backward = Link(pair.right, pair.left, pair.backward, shared.flipped())
 
