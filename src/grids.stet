@@ -1,5 +1,6 @@
 // Finds all the cells in a batch of rows. Most text is split with no branch for each byte or cell,
 // and the rest is left to `cells.split`, which defines the format.
+import hint
 import masks
 import ./cells { Span }
 
@@ -21,11 +22,19 @@ pub type Grid {
 
 pub fn Grid.new() -> Grid { Grid {} }
 
-// One column of a batch. `text` includes the padding.
+// One column of a batch. `text` includes the padding, and `starts` ends with the last row's cell.
 pub data Cells { text: [u8], starts: [Size], stride: Size, rows: Size }
 
 pub fn Grid.column(self, padded: [u8], column: Size) -> Cells {
-  Cells { text: padded, starts: @starts[column * @step..], stride: @stride, rows: @rows }
+  require @rows > 0
+
+  first = column * @step
+  Cells {
+    text: padded,
+    starts: @starts[first..first + (@rows - 1) * @stride + 2],
+    stride: @stride,
+    rows: @rows,
+  }
 }
 
 pub inline fn Cells.span(self, row: Size) -> Span {
@@ -76,15 +85,16 @@ fn Grid.split_regular(edit self, padded: [u8], separator: u8, width: Size) -> Bo
     if padded[@starts[row * stride] - 1] != '\n' { return false }
   }
 
-  // If the last line feed is quoted, its row is unfinished.
   size = @starts[found.rows * stride]
   (@rows, @size, @stride, @step) = (found.rows, size, stride, 1)
-  @lines = found.line_feeds - padded[size..last_line_feed + 1].count(byte => byte == '\n')
+  @lines = if found.has_quoted_feeds { count_lines(padded[..size]) } else { found.rows }
   true
 }
 
-// Only `line_feeds` includes what's quoted.
-data Scan { delimiters: Size, rows: Size, line_feeds: Size, has_returns: Bool }
+data Scan { delimiters: Size, rows: Size, has_returns: Bool, has_quoted_feeds: Bool }
+
+// The masks of this many blocks are worked on together, one in each lane.
+const group_size = 32
 
 // Fills `starts` with 0, and the position after each unquoted separator, CR and LF before `end`.
 // Returns none if a quote is out of place, or the line endings are mixed.
@@ -93,49 +103,100 @@ simd fn scan(padded: [u8], end: Size, separator: u8, edit starts: List<Size>) ->
 
   starts.grow_to(1, 0)
   starts[0] = 0
-  var delimiters: Size = 0, rows: Size = 0, line_feeds: Size = 0
-  var misplaced: u64 = 0, all_returns: u64 = 0, unpaired: u64 = 0
+  var delimiters: Size = 0, rows: Size = 0, is_quoted: u64 = 0
+  var misplaced: u64 = 0, all_returns: u64 = 0, unpaired: u64 = 0, quoted_feeds: u64 = 0
 
-  // Each of these masks has a bit for each byte of the block before.
-  var was_quoted: u64 = 0, was_edge: u64 = 1 << 63, was_closing: u64 = 0, was_return: u64 = 0
-  for at in 0..end by block_size {
-    block = padded[at..at + block_size]
-    in_batch = if end - at >= block_size { u64.max_value() } else { (u64(1) << (end - at)) - 1 }
-    quotes = masks.bitmask_x64(k => block[k] == '"') & in_batch
-    feeds = masks.bitmask_x64(k => block[k] == '\n') & in_batch
-    quoted = running_parity(quotes) ^ (0 -% (was_quoted >> 63))
-    unquoted = ~quoted & in_batch
-    returns = masks.bitmask_x64(k => block[k] == '\r') & unquoted
-    row_ends = feeds & unquoted
-    var marks = (masks.bitmask_x64(k => block[k] == separator) & unquoted) | returns | row_ends
+  // Each item is a block's mask, with a bit for each byte. The longer arrays start with the last
+  // block of the group before.
+  var quotes = [u64(0); group_size], feeds = [u64(0); group_size], returns = [u64(0); group_size]
+  var marks = [u64(0); group_size], quoted = [u64(0); group_size]
+  var edges = [u64(1) << 63; group_size + 1], closing = [u64(0); group_size + 1]
+  var bare_returns = [u64(0); group_size + 1]
+  for group_start in 0..end by group_size * block_size {
+    group = padded[group_start..]
+    size = min(end - group_start, group_size * block_size)
+    block_count = size.ceil_div(block_size)
+    for b in 0..block_count {
+      block = group[b * block_size..][..block_size]
+      quotes[b] = masks.bitmask_x64(k => block[k] == '"')
+      feeds[b] = masks.bitmask_x64(k => block[k] == '\n')
+      returns[b] = masks.bitmask_x64(k => block[k] == '\r')
+      marks[b] = masks.bitmask_x64(k => block[k] == separator)
+      quoted[b] = 0 -% (is_quoted & 1)
+      is_quoted ^= u64(quotes[b].count_ones())
+    }
+
+    for b in size / block_size..group_size {
+      in_batch = (u64(1) << max(size - b * block_size, 0)) - 1
+      (quotes[b], feeds[b]) = (quotes[b] & in_batch, feeds[b] & in_batch)
+      (returns[b], marks[b]) = (returns[b] & in_batch, marks[b] & in_batch)
+    }
+
+    for b in 0..group_size {
+      quoted[b] ^= running_parity(quotes[b])
+      quoted_feeds |= feeds[b] & quoted[b]
+      feeds[b] &= ~quoted[b]
+      bare_returns[b + 1] = returns[b] & ~quoted[b]
+      marks[b] = (marks[b] & ~quoted[b]) | feeds[b] | bare_returns[b + 1]
+      edges[b + 1] = marks[b] | quotes[b]
+      closing[b + 1] = quotes[b] & ~quoted[b]
+    }
 
     // An opening quote comes after a delimiter or a quote, and a closing one comes before one.
-    edges = marks | quotes
-    closing = quotes & unquoted
-    misplaced |= (quotes & quoted & ~after(edges, was_edge))
-      | (after(closing, was_closing) & ~edges)
-    unpaired |= after(returns, was_return) ^ row_ends
-    all_returns |= returns
-    (was_quoted, was_edge, was_closing, was_return) = (quoted, edges, closing, returns)
-    rows += row_ends.count_ones()
-    line_feeds += feeds.count_ones()
-
-    // Writing a few too many is quicker than a loop whose length can't be predicted.
-    if starts.size <= delimiters + block_size { starts.grow_to(2 * (delimiters + block_size), 0) }
-    edit next = starts[delimiters + 1..delimiters + 1 + block_size]
-    delimiters += marks.count_ones()
-    for group in 0..block_size by 8 {
-      for k in 0..8 {
-        next[group + k] = at + 1 + masks.first_set_bit(marks)
-        marks = masks.clear_first_set_bit(marks)
-      }
-
-      if marks == 0 { break }
+    for b in 0..group_size {
+      misplaced |= (quotes[b] & quoted[b] & ~after(edges[b + 1], edges[b]))
+        | (after(closing[b + 1], closing[b]) & ~edges[b + 1])
+      unpaired |= after(bare_returns[b + 1], bare_returns[b]) ^ feeds[b]
+      all_returns |= bare_returns[b + 1]
     }
+
+    (edges[0], closing[0]) = (edges[group_size], closing[group_size])
+    bare_returns[0] = bare_returns[group_size]
+    rows += feeds.sum(mask => mask.count_ones())
+    if starts.size <= delimiters + size + block_size {
+      starts.grow_to(delimiters + 2 * (size + block_size), 0)
+    }
+
+    delimiters += write_positions(
+      marks[..block_count],
+      group_start + 1,
+      edit starts[delimiters + 1..],
+    )
   }
 
   if misplaced != 0 or (all_returns != 0 and unpaired != 0) { return none }
-  Scan { delimiters, rows, line_feeds, has_returns: all_returns != 0 }
+  Scan { delimiters, rows, has_returns: all_returns != 0, has_quoted_feeds: quoted_feeds != 0 }
+}
+
+// Writes `first` plus the position of each set bit, and returns how many there were. Writing a few
+// too many is quicker than a loop whose length can't be predicted.
+simd fn write_positions(marks: [u64], first: Size, edit out: [Size]) -> Size {
+  require marks.size <= group_size, first < 1 << 55
+
+  hint.no_inline()
+  var written: Size = 0
+  for b, mask in marks {
+    edit next = out[written..written + block_size]
+    written += mask.count_ones()
+    var left = mask
+    write_some(edit next[..8], edit left, first + b * block_size)
+    if left == 0 { continue }
+    write_some(edit next[8..16], edit left, first + b * block_size)
+    var at = 16
+    while left != 0 {
+      write_some(edit next[at..at + 8], edit left, first + b * block_size)
+      at += 8
+    }
+  }
+
+  written
+}
+
+inline fn write_some(edit out: [Size], edit mask: u64, first: Size) {
+  for k in 0..8 {
+    out[k] = first + masks.first_set_bit(mask)
+    mask = masks.clear_first_set_bit(mask)
+  }
 }
 
 // Marks each byte that comes just after one in `mask`, or in the block before's `earlier`.

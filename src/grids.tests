@@ -17,13 +17,13 @@ fn is_regular(text: [u8], width: Size) -> Bool {
 
 test "ordinary exports take the fast way, wherever a block ends" {
   ending = each("\n", "\r\n")
-  long = "x".repeat(each(45..66))
+  long = "x".repeat(each(45..66) + each(0, (group_size - 1) * block_size))
   expect is_regular("{long},\"a\"\"\r\n,b\"{ending}\"\",{ending}c,\"d\n,", 2)
   expect is_regular("{long}{ending}{ending.repeat(70)}", 1)
 }
 
 test "anything else is left to the plain way" {
-  long = "x".repeat(each(0, 58, 59, 60, 61, 62, 63))
+  long = "x".repeat(each(0, 58, 59, 60, 61, 62, 63) + each(0, (group_size - 1) * block_size))
   rest =
     each("5\" a,6\" b\n", ",\"a\"b\n", ",a\n\n,b\n", ",a\r,b\n", ",a\r\n,b\n", "\n,,\n", ",\"\n")
   expect not is_regular(long + rest, 2)
@@ -34,7 +34,7 @@ test "generated text is split as the plain way splits it" (rows: u8) {
   ending = sim.one_of(["\n", "\r\n"])
   samples: List<Text> = ["", "7", `""`, `"a,b"`, `""""`, "\"\r\n\"", "twenty-one characters"]
   var text = List<u8>()
-  for _ in 0..rows % 30 {
+  for _ in 0..rows {
     text.extend(List.filled_by(width, _ => sim.one_of(samples)).join(",") + ending)
   }
 
