@@ -49,14 +49,19 @@ pub fn Counter.add(edit self, cells: Cells, missing: [Text]) {
       cells.with_value(ahead, value => @seen.prefetch(value))
     }
 
-    cells.with_value(row, value => {
-      if not is_missing(value, missing) and not pattern.add(value) {
-        count(value, 1, edit @seen, edit @counts)
-      }
-    })
+    cells.with_value(row, value => @add_value(value, missing))
   }
 
   @review_stamps()
+}
+
+pub inline fn Counter.add_value(edit self, value: [u8], missing: [Text]) {
+  if is_missing(value, missing) { return }
+
+  // A pattern can't be chosen once values that might fit it are in the dictionary.
+  if @pattern is none { @pattern = Pattern.plain }
+  if edit @pattern is some(pattern) and pattern.add(value) { return }
+  count(value, 1, edit @seen, edit @counts)
 }
 
 inline fn count(value: [u8], times: u32, edit seen: Dictionary, edit counts: List<u32>) {

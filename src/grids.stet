@@ -7,6 +7,9 @@ import ./cells { Span }
 // This many bytes of any kind follow a batch, so that a cell can be read in whole words and blocks.
 pub const padding = 64
 
+// Positions in a batch are 32 bits wide.
+pub const max_batch_size = (1 << 32) - 4 * padding
+
 const block_size = 64
 
 // Column c's cell in row r starts at `starts[r * stride + c * step]`, and ends one byte before the
@@ -15,15 +18,15 @@ pub type Grid {
   pub readonly rows: Size = 0,
   pub readonly size: Size = 0,  // the bytes that those rows take
   pub readonly lines: Size = 0,
-  starts: List<Size> = [],
-  stride: Size = 0,
+  starts: List<u32> = [],
+  stride: u32 = 0,
   step: Size = 0,
 }
 
 pub fn Grid.new() -> Grid { Grid {} }
 
 // One column of a batch. `text` includes the padding, and `starts` ends with the last row's cell.
-pub data Cells { text: [u8], starts: [Size], stride: Size, rows: Size }
+pub data Cells { text: [u8], starts: [u32], stride: u32, rows: Size }
 
 pub fn Grid.column(self, padded: [u8], column: Size) -> Cells {
   require @rows > 0
@@ -31,14 +34,38 @@ pub fn Grid.column(self, padded: [u8], column: Size) -> Cells {
   first = column * @step
   Cells {
     text: padded,
-    starts: @starts[first..first + (@rows - 1) * @stride + 2],
+    starts: @starts[first..first + (@rows - 1) * Int(@stride) + 2],
     stride: @stride,
     rows: @rows,
   }
 }
 
+// Returns up to `rows` of the cells, from row `first` on.
+pub inline fn Cells.part(self, first: Size, rows: Size) -> Cells {
+  kept = min(rows, @rows - first)
+  Cells {
+    ..self,
+    starts: @starts[first * Int(@stride)..][..(kept - 1) * Int(@stride) + 2],
+    rows: kept,
+  }
+}
+
 pub inline fn Cells.span(self, row: Size) -> Span {
-  Span { start: @starts[row * @stride], end: @starts[row * @stride + 1] - 1 }
+  bounds = @starts[row * Int(@stride)..]
+  Span { start: bounds[0], end: bounds[1] - 1 }
+}
+
+// Passes `visit` each row, the bytes from its cell's start, which run on past its end, and the
+// cell's size with any quotes.
+pub inline fn Cells.each(self, visit: fn(Size, [u8], Int)) {
+  (text, starts, stride) = (@text, @starts, Int(@stride))
+  var at: Size = 0
+  for row in 0..@rows {
+    end = Int(starts[at + 1])
+    start = Int(starts[at])
+    visit(row, text[start..start + padding], end - start - 1)
+    at += stride
+  }
 }
 
 pub inline fn Cells.with_value(self, row: Size, visit: fn([u8])) {
@@ -47,7 +74,7 @@ pub inline fn Cells.with_value(self, row: Size, visit: fn([u8])) {
 
 // Finds the whole rows at the start of a padded batch, and fails as `cells.split` does.
 pub fn Grid.split(edit self, padded: [u8], separator: u8, width: Size) {
-  require padded.size >= padding, width > 0
+  require padding <= padded.size <= max_batch_size + padding, width > 0
 
   if not @split_regular(padded, separator, width) {
     @split_any(padded[..padded.size - padding], separator, width)
@@ -59,11 +86,11 @@ fn Grid.split_any(edit self, text: [u8], separator: u8, width: Size) {
   @size = cells.split(text, separator, width, edit spans)
   @starts.grow_to(2 * spans.size, 0)
   for i, span in spans {
-    @starts[2 * i] = span.start
-    @starts[2 * i + 1] = span.end + 1
+    @starts[2 * i] = u32(span.start)
+    @starts[2 * i + 1] = u32(span.end + 1)
   }
 
-  (@rows, @stride, @step) = (spans.size / width, 2 * width, 2)
+  (@rows, @stride, @step) = (spans.size / width, u32(2 * width), 2)
   @lines = count_lines(text[..@size])
 }
 
@@ -85,8 +112,8 @@ fn Grid.split_regular(edit self, padded: [u8], separator: u8, width: Size) -> Bo
     if padded[@starts[row * stride] - 1] != '\n' { return false }
   }
 
-  size = @starts[found.rows * stride]
-  (@rows, @size, @stride, @step) = (found.rows, size, stride, 1)
+  size = Int(@starts[found.rows * stride])
+  (@rows, @size, @stride, @step) = (found.rows, size, u32(stride), 1)
   @lines = if found.has_quoted_feeds { count_lines(padded[..size]) } else { found.rows }
   true
 }
@@ -98,8 +125,8 @@ const group_size = 32
 
 // Fills `starts` with 0, and the position after each unquoted separator, CR and LF before `end`.
 // Returns none if a quote is out of place, or the line endings are mixed.
-simd fn scan(padded: [u8], end: Size, separator: u8, edit starts: List<Size>) -> Scan? {
-  require end + padding <= padded.size
+simd fn scan(padded: [u8], end: Size, separator: u8, edit starts: List<u32>) -> Scan? {
+  require end + padding <= padded.size, end <= max_batch_size
 
   starts.grow_to(1, 0)
   starts[0] = 0
@@ -170,8 +197,8 @@ simd fn scan(padded: [u8], end: Size, separator: u8, edit starts: List<Size>) ->
 
 // Writes `first` plus the position of each set bit, and returns how many there were. Writing a few
 // too many is quicker than a loop whose length can't be predicted.
-simd fn write_positions(marks: [u64], first: Size, edit out: [Size]) -> Size {
-  require marks.size <= group_size, first < 1 << 55
+simd fn write_positions(marks: [u64], first: Size, edit out: [u32]) -> Size {
+  require marks.size <= group_size, first + marks.size * block_size <= max_batch_size + block_size
 
   hint.no_inline()
   var written: Size = 0
@@ -192,9 +219,9 @@ simd fn write_positions(marks: [u64], first: Size, edit out: [Size]) -> Size {
   written
 }
 
-inline fn write_some(edit out: [Size], edit mask: u64, first: Size) {
+inline fn write_some(edit out: [u32], edit mask: u64, first: Size) {
   for k in 0..8 {
-    out[k] = first + masks.first_set_bit(mask)
+    out[k] = u32(first + masks.first_set_bit(mask))
     mask = masks.clear_first_set_bit(mask)
   }
 }

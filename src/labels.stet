@@ -28,10 +28,8 @@ const used_bits: List<Pair> = List.filled_by(max_size + 1, size => Pair {
 pub simd fn read_cells(cells: Cells, is_quoted: Bool, edit misses: List<Size>) -> List<Pair> {
   var pairs = List.filled(cells.rows, Pair { low: 0, high: 0 }), found: Size = 0
   quote_size = Int(is_quoted)
-  for row in 0..cells.rows {
-    span = cells.span(row)
-    cell = cells.text[span.start..span.start + 32]
-    size = span.end - span.start - 2 * quote_size
+  cells.each((row, cell, cell_size) => {
+    size = cell_size - 2 * quote_size
     if 1 <= size <= max_size {
       // Only the cell's own opening quote is expected before its closing one.
       quotes = masks.bitmask_x32(k => cell[k] == '"') & ((u32(1) << (size + quote_size)) - 1)
@@ -42,12 +40,12 @@ pub simd fn read_cells(cells: Cells, is_quoted: Bool, edit misses: List<Size>) -
         }
 
         found += 1
-        continue
+        return
       }
     }
 
     misses.push(row)
-  }
+  })
 
   pairs.truncate(found)
   pairs

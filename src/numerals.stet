@@ -1,11 +1,16 @@
 // Values that differ only in a number, such as 17, 00017, INV-0017 or 17.50.
+import hint
 import masks
+import cpu/simd512
 import ./grids { Cells }
 
 // The digits fill at most one word.
 pub const max_digits = 8
 const max_stem_size = 20
-const lanes = 32
+const max_prefix_size = 32
+
+// This many cells are gathered, and then parsed side by side.
+const lanes = 256
 const digits = ascii_set("0123456789")
 
 type Digits = Int where 1 <= it <= max_digits
@@ -70,7 +75,8 @@ pub fn Numeral.read(self, value: [u8]) -> u32? {
   u32(units * 10.pow(@decimals) + (try fraction.parse_digits(10)))
 }
 
-// Appends the numbers of most cells that `read` would accept, and the other rows to `misses`.
+// Appends the numbers of most cells that `read` would accept, and the other rows to `misses`. The
+// numbers stay in order only if no cell is missed.
 pub simd fn Numeral.read_cells(
   self,
   cells: Cells,
@@ -78,74 +84,94 @@ pub simd fn Numeral.read_cells(
   edit numbers: List<u32>,
   edit misses: List<Size>,
 ) {
-  before = numbers.size
-  numbers.grow_by(cells.rows, 0)
-  found = if @decimals > 0 {
-    @read_words(cells, is_quoted, edit numbers[before..], edit misses, has_point: true)
-  } else {
-    @read_words(cells, is_quoted, edit numbers[before..], edit misses, has_point: false)
-  }
-
-  numbers.truncate(before + found)
-}
-
-const each_byte: u64 = 0x0101_0101_0101_0101
-
-inline fn Numeral.read_words(
-  self,
-  cells: Cells,
-  is_quoted: Bool,
-  edit numbers: [u32],
-  edit misses: List<Size>,
-  has_point: Bool,
-) -> Size {
-  var prefix = [u8('"'); lanes]
+  var prefix = [u8('"'); max_prefix_size]
   prefix_size = Int(is_quoted) + @stem.size
   prefix[Int(is_quoted)..prefix_size].copy_from(@stem)
-  in_prefix = (u32(1) << prefix_size) - 1
-  not_digits = prefix_size + Int(has_point) + Int(is_quoted)
+  not_digits = u64(prefix_size + Int(@decimals > 0) + Int(is_quoted))
 
-  // The least number that's written with each count of digits. None has too few.
-  var least = [u32.max_value(); max_digits + 1]
-  least[@min_digits] = 0
-  for count in @min_digits + 1..=max_digits { least[count] = u32(10.pow(count - 1)) }
-  in_fraction = ~(u64.max_value() >> (8 * @decimals))
-  point_shift = 64 - 8 * max(@decimals, 1)
+  var block = Block {}, found = [u32(0); lanes]
+  for first in 0..cells.rows by lanes {
+    part = cells.part(first, lanes)
+    block.gather(part, prefix, prefix_size)
+    @parse(block, not_digits, edit found[..part.rows])
 
-  var found: Size = 0
-  for row in 0..cells.rows {
-    span = cells.span(row)
-    cell = cells.text[span.start..span.start + lanes]
-    digit_count = span.end - span.start - not_digits
-    if 1 <= digit_count <= max_digits {
-      // The last digit goes in the top byte, and zeros fill the bottom.
-      shift = 64 - 8 * digit_count
-      var word = (cell.load_le64(prefix_size) ^ (each_byte * '0')) <<% shift
-      var wrong = u64(~masks.bitmask_x32(k => cell[k] == prefix[k]) & in_prefix)
-      if has_point {
-        wrong |= ((word >> point_shift) & 0xff) ^ ('.' ^ '0')
-        later = (cell.load_le64(prefix_size + 1) ^ (each_byte * '0')) <<% shift
-        word = (word & ~in_fraction) | (later & in_fraction)
-      }
-
-      wrong |= (word | (word +% each_byte * (128 - 10))) & (each_byte * 128)
-      number = eight_digits(word)
-      if wrong == 0 and number >= least[digit_count] {
-        numbers[found] = number
-        found += 1
-        continue
+    // The last number fills each gap.
+    var size = part.rows
+    for group in reverse 0..part.rows.ceil_div(64) {
+      in_part = u64.max_value() >> max(64 * (group + 1) - part.rows, 0)
+      var missed = masks.bitmask_x64(k => found[64 * group + k] == not_a_number) & in_part
+      while missed != 0 {
+        k = missed.bit_width() - 1
+        missed ^= u64(1) << k
+        misses.push(first + 64 * group + k)
+        size -= 1
+        found[64 * group + k] = found[size]
       }
     }
 
-    misses.push(row)
+    numbers.extend(found[..size])
   }
+}
 
-  found
+// For each cell: its size, or 0 if its prefix is wrong, the word after the prefix, and the word
+// that starts one byte later, which has any decimals in their places.
+data Block {
+  sizes: [Int; lanes] = [0; lanes],
+  words: [u64; lanes] = [0; lanes],
+  later_words: [u64; lanes] = [0; lanes],
+}
+
+simd fn Block.gather(edit self, cells: Cells, prefix: [u8; max_prefix_size], prefix_size: Size) {
+  require cells.rows <= lanes, prefix_size <= max_stem_size + 1
+
+  hint.no_inline()
+  in_prefix = (u32(1) << prefix_size) - 1
+  if prefix_size == 0 {
+    cells.each((k, cell, size) => {
+      (@sizes[k], @words[k], @later_words[k]) = (size, cell.load_le64(0), cell.load_le64(1))
+    })
+  } else {
+    cells.each((k, cell, size) => {
+      is_wrong = ~masks.bitmask_x32(i => cell[i] == prefix[i]) & in_prefix != 0
+      @sizes[k] = if is_wrong { 0 } else { size }
+      (@words[k], @later_words[k]) = (cell.load_le64(prefix_size), cell.load_le64(prefix_size + 1))
+    })
+  }
+}
+
+const each_byte: u64 = 0x0101_0101_0101_0101
+const not_a_number = u32.max_value()
+
+simd fn Numeral.parse(self, block: Block, not_digits: u64, edit found: [u32]) {
+  require found.size <= lanes
+
+  hint.no_inline()
+  simd512.enable()
+  least = u64(@min_digits)
+  in_fraction = ~(u64.max_value() >> (8 * @decimals))
+  in_point = in_fraction & ~(in_fraction <<% 8)
+  for k in 0..found.size {
+    digit_count = u64.wrap(block.sizes[k]) -% not_digits
+    digit_bytes = block.words[k] ^ (each_byte * '0')
+
+    // The last digit goes in the top byte, and zeros fill the bottom. If the count is out of range,
+    // so that the shift wraps, the word isn't used.
+    shift = Int((0 -% (digit_count <<% 3)) & 63)
+    early = digit_bytes <<% shift
+    later = (block.later_words[k] ^ (each_byte * '0')) <<% shift
+    word = (early & ~in_fraction) | (later & in_fraction)
+    wrong = ((early ^ (each_byte * ('.' ^ '0'))) & in_point)
+      | ((word | (word +% each_byte * (128 - 10))) & (each_byte * 128))
+    is_valid = (wrong == 0)
+      & (digit_count -% least <= max_digits - least)
+      & ((digit_count == least) | (digit_bytes & 0xff != 0))
+    found[k] = if is_valid { eight_digits(word) } else { not_a_number }
+  }
 }
 
 // Joins a digit in each byte into pairs, then fours, then a number. The first is in the low byte.
 inline fn eight_digits(word: u64) -> u32 {
-  pairs = ((word *% (10 * (1 << 8) + 1)) >> 8) & 0x00ff_00ff_00ff_00ff
-  fours = ((pairs *% (100 * (1 << 16) + 1)) >> 16) & 0x0000_ffff_0000_ffff
-  u32((fours *% (10_000 * (1 << 32) + 1)) >> 32)
+  pairs = (word *% 10 +% (word >> 8)) & 0x00ff_00ff_00ff_00ff
+  fours = pairs *% 100 +% (pairs >> 16)
+  u32.wrap((fours & 0xffff) * 10_000 + ((fours >> 32) & 0xffff))
 }

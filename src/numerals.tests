@@ -34,8 +34,9 @@ test "a number is read only from its own spelling, a cell at a time or a word at
     is_quoted,
     cells => numeral.read_cells(cells, is_quoted, edit numbers, edit misses),
   )
-  expect numbers == values.filter_map(value => numeral.read(value))
-  expect misses == List.filled_by(values.size, i => i).filter(i => numeral.read(values[i]) is none)
+  expect numbers.sorted() == values.filter_map(value => numeral.read(value)).sorted()
+  expect misses.sorted()
+    == List.filled_by(values.size, i => i).filter(i => numeral.read(values[i]) is none)
 }
 
 test "each number reads back" (any_number: u32) {

@@ -71,19 +71,17 @@ pub simd fn Stamp.read_cells(
 
   quote_size = Int(is_quoted)
   cell_size = @template.size + 2 * quote_size
-  for row in 0..cells.rows {
-    span = cells.span(row)
-    cell = cells.text[span.start..span.start + max_size + 1]
+  cells.each((row, cell, size) => {
     var digits = [u8(0); max_size], picked = [u8(0); max_size]
     for k in 0..max_size { digits[k] = cell[quote_size + k] -% template[k] }
     for k in 0..max_size { picked[k] = digits[Int(places[k] & (max_size - 1))] }
     wrong = masks.bitmask_x32(k => digits[k] > slack[k])
-    if wrong == 0 and span.end - span.start == cell_size and (cell[0] == '"') == is_quoted {
+    if wrong == 0 and size == cell_size and (cell[0] == '"') == is_quoted {
       words.push(picked.load_le64(0) | (picked.load_le64(8) <<% 4))
     } else {
       misses.push(row)
     }
-  }
+  })
 }
 
 // Distinct words: those in `singles` were seen once, and `others[i]` was seen `counts[i]` times.

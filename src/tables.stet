@@ -41,6 +41,7 @@ pub const usual_batch_size = 1 << 18
 pub type Loader {
   dialect: Dialect,
   batch_size: Size,
+  max_grid_size: Size = grids.max_batch_size,
   buffer: List<u8>,  // starts with the text after the last row that was counted
   pending_size: Size = 0,
   lines_done: Size = 0,
@@ -118,12 +119,30 @@ fn Loader.read_header(edit self) {
 
 fn Loader.read_rows(edit self, separator: u8) {
   if @counters.is_empty() { @counters = @names.map(_ => Counter()) }
+  if @pending_size > @max_grid_size { return @read_huge_rows(separator) }
   padded_size = @pending_size + grids.padding
   @grid.split(@buffer[..padded_size], separator, @counters.size) catch e { fail @malformed(e) }
-  @rows += @grid.rows
-  if @rows > max_rows { fail @unreadable(0, :too_many_rows) }
+  @add_rows(@grid.rows)
   if @grid.rows > 0 { count_cells(@buffer, @grid, @dialect, edit @counters) }
   @discard(@grid.size, lines: @grid.lines)
+}
+
+// Only a row of gigabytes makes a batch too large for a grid.
+fn Loader.read_huge_rows(edit self, separator: u8) {
+  var spans = List<Span>()
+  width = @counters.size
+  used = cells.split(@pending(), separator, width, edit spans) catch e { fail @malformed(e) }
+  @add_rows(spans.size / width)
+  for i, span in spans {
+    span.with_value(@buffer, value => @counters[i % width].add_value(value, @dialect.missing))
+  }
+
+  @discard(used, lines: grids.count_lines(@buffer[..used]))
+}
+
+fn Loader.add_rows(edit self, count: Size) {
+  @rows += count
+  if @rows > max_rows { fail @unreadable(0, :too_many_rows) }
 }
 
 fn count_cells(padded: [u8], grid: Grid, dialect: Dialect, edit counters: [Counter]) {

@@ -44,3 +44,12 @@ test "a damaged table is refused, with the line" {
   expect complaint(each("", "\n\n"), size) == "there's no header row"
   expect complaint([0xff, 0xfe, 'a', 0], size).contains("UTF-16")
 }
+
+test "a batch that's too large for a grid is counted all the same" {
+  var loader = Loader { ..Loader(Dialect {}, 1), max_grid_size: 12 }
+  for chunk in ["a,b\n1,\n", "1,a very long note\n2,7\n", "2,7\n"] { loader.feed(chunk) }
+  loaded = loader.finish()
+  expect loaded.rows == 4
+  expect loaded.tallies.map(tally => listed(tally).join(" "))
+    == ["1*2 2*2", "7*2 a very long note*1"]
+}

@@ -70,9 +70,8 @@ pub simd fn Form.read_cells(
   cell_size = @size() + 2 * quote_size
 
   var pairs = List.filled(cells.rows, Pair { low: 0, high: 0 }), found: Size = 0
-  for row in 0..cells.rows {
-    span = cells.span(row)
-    cell = cells.text[span.start + quote_size..][..digit_count + 4]
+  cells.each((row, whole, size) => {
+    cell = whole[quote_size..]
     var last_four = [u8(0); digit_count]
     var digits = [u8(0); digit_count]
     var letters = [u8(0); digit_count]
@@ -86,12 +85,12 @@ pub simd fn Form.read_cells(
     are_letters = masks.bitmask_x32(k => letters[k] < 6)
     is_valid = (are_letters | masks.bitmask_x32(k => digits[k] < 10) == u32.max_value())
       & (masks.bitmask_x32(k => cell[k] == '-') == expected_dashes)
-      & (span.end - span.start == cell_size)
-      & ((cells.text[span.start] == '"') == is_quoted)
+      & (size == cell_size)
+      & ((whole[0] == '"') == is_quoted)
       & ((are_letters != 0) | (not needs_letter))
     if not is_valid {
       misses.push(row)
-      continue
+      return
     }
 
     for k in 0..digit_count {
@@ -104,7 +103,7 @@ pub simd fn Form.read_cells(
     }
 
     found += 1
-  }
+  })
 
   pairs.truncate(found)
   pairs
