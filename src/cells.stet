@@ -91,3 +91,16 @@ pub inline fn Span.with_value(self, text: [u8], visit: fn([u8])) {
   inner = cell[1..cell.size - 1]
   if inner.has('"') { visit(inner.replace(`""`, `"`)) } else { visit(inner) }
 }
+
+// Appends the same value, with no allocation of its own.
+pub inline fn Span.append_value(self, text: [u8], edit out: List<u8>) {
+  cell = text[@start..@end]
+  if cell.first() != '"' { return out.extend(cell) }
+  var rest = cell[1..cell.size - 1]
+  while rest.find('"') is some(at) {
+    out.extend(rest[..at + 1])
+    rest = rest[at + 2..]
+  }
+
+  out.extend(rest)
+}

@@ -5,7 +5,10 @@ fn values_in(text: [u8], width: Size?) -> (List<Text>, Text) {
   var spans = List<Span>(), values = List<Text>()
   used = split(text, ',', width, edit spans)
   for span in spans {
-    span.with_value(text, value => values.push(value.utf8_lossy()))
+    var appended = List<u8>()
+    span.append_value(text, edit appended)
+    span.with_value(text, value => { expect value == appended })
+    values.push(appended.utf8_lossy())
   }
 
   (values, text[used..].utf8_lossy())

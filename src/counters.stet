@@ -2,7 +2,7 @@
 //
 // The first values choose a pattern, such as "INV- and four digits". Those that fit it are counted
 // as numbers, and the rest in a dictionary. So a poor choice costs time, but changes no count.
-import ./dictionary { Dictionary }
+import ./dictionary { Dictionary, Values }
 import ./grids { Cells }
 import ./labels
 import ./numbers { NumberCounter }
@@ -17,9 +17,6 @@ const sample_size = 16
 // How many of the sample's values get to suggest patterns.
 const suggestion_count = 4
 
-// How many rows ahead a cell's slot is prefetched.
-const lookahead = 16
-
 type Pattern =
   | plain
   | labels(PairCounter)
@@ -32,7 +29,6 @@ pub type Counter {
   is_quoted: Bool = false,   // whether most cells are
   review_at: Size,           // the number of stamps at which to see if they repeat
   seen: Dictionary,
-  counts: List<u32> = [],
 }
 
 pub fn Counter.new(review_at: Size = 1 << 17) -> Counter {
@@ -44,29 +40,25 @@ pub fn Counter.add(edit self, cells: Cells, missing: [Text]) {
   if @pattern is none { @choose_pattern(cells, missing) }
   edit pattern = @pattern else return
   misses = pattern.add_cells(cells, @is_quoted)
-  for index, row in misses {
-    if misses.get(index + lookahead) is some(ahead) {
-      cells.with_value(ahead, value => @seen.prefetch(value))
-    }
-
-    cells.with_value(row, value => @add_value(value, missing))
+  var others = Values()
+  for row in misses {
+    others.push_if(
+      (edit bytes) => cells.span(row).append_value(cells.text, edit bytes),
+      value => not is_missing(value, missing) and not pattern.add(value),
+    )
   }
 
+  @seen.add_all(others)
   @review_stamps()
 }
 
-pub inline fn Counter.add_value(edit self, value: [u8], missing: [Text]) {
+pub fn Counter.add_value(edit self, value: [u8], missing: [Text]) {
   if is_missing(value, missing) { return }
 
   // A pattern can't be chosen once values that might fit it are in the dictionary.
   if @pattern is none { @pattern = Pattern.plain }
   if edit @pattern is some(pattern) and pattern.add(value) { return }
-  count(value, 1, edit @seen, edit @counts)
-}
-
-inline fn count(value: [u8], times: u32, edit seen: Dictionary, edit counts: List<u32>) {
-  number = seen.number(value)
-  if number == counts.size { counts.push(times) } else { counts[number] += times }
+  @seen.add(value, 1)
 }
 
 // Stamps take memory for every row, so a long column that repeats them changes to the dictionary.
@@ -78,12 +70,12 @@ fn Counter.review_stamps(edit self) {
 
   var spelled = Tally { ..Tally(), packed: :stamps(stamp, stamps.count(words)) }
   spelled.unpack_measurements()
-  for i, times in spelled.counts { count(spelled.values.at(i), times, edit @seen, edit @counts) }
+  for i, times in spelled.counts { @seen.add(spelled.values.at(i), times) }
   @pattern = Pattern.plain
 }
 
 pub fn Counter.finish(take self, missing: [Text]) -> Tally {
-  var tally = Tally { values: @seen.values, counts: @counts }
+  var tally = Tally { values: @seen.values, counts: @seen.counts }
   match take @pattern {
     none | some(:plain) => {}
     some(:labels(counter)) => {
@@ -157,7 +149,7 @@ fn Pattern.fits(self, value: [u8]) -> Bool {
 }
 
 // Counts the value if it fits, and returns whether it did.
-fn Pattern.add(edit self, value: [u8]) -> Bool {
+inline fn Pattern.add(edit self, value: [u8]) -> Bool {
   match edit self {
     :plain => return false
     :labels(counter) => counter.add_all([labels.read(value) else return false])
@@ -173,7 +165,7 @@ fn Pattern.add(edit self, value: [u8]) -> Bool {
 fn Pattern.add_cells(edit self, cells: Cells, is_quoted: Bool) -> List<Size> {
   var misses = List<Size>()
   match edit self {
-    :plain => misses = List.filled_by(cells.rows, row => row)
+    :plain => misses = cells.filled_rows()
     :labels(counter) => counter.add_all(labels.read_cells(cells, is_quoted, edit misses))
     :numerals(numeral, counter) => {
       numeral.read_cells(cells, is_quoted, edit counter.pending, edit misses)

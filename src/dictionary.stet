@@ -1,16 +1,27 @@
-// Numbers distinct byte strings in the order that they first appear.
-import xxh
+// Counts distinct byte strings, and keeps them in the order that they first appear.
 import ./shards { Hashed }
 
-const max_cached_slots = 1 << 15
-const max_packed_size = 7
-const hashed_bit: u64 = 1 << 63
+// Spreads a word's bits over the whole word, since packed digits differ in only a few.
+pub inline fn scramble(bits: u64) -> u64 {
+  golden_ratio: u64 = 0x9e37_79b9_7f4a_7c15
+  (bits *% golden_ratio) ^ bits.mul_high(golden_ratio)
+}
 
-// A value of up to seven bytes is packed into its fingerprint with its size, so equal fingerprints
-// settle the comparison. A longer one is hashed, and its bytes still have to be compared.
-pub fn fingerprint(value: [u8]) -> u64 {
-  if value.size > max_packed_size { return xxh.xxh64(value) | hashed_bit }
-  value.load_le64_padded() | (u64(value.size) << 56)
+// Two words at a time go into the hash. The last two may overlap the ones before.
+inline fn hash_of(value: [u8]) -> u64 {
+  var hash = scramble(u64(value.size) + 1)
+  if value.size < 8 { return scramble(hash ^ value.load_le64_padded()) }
+  var at: Size = 0
+  while at + 16 < value.size {
+    hash = absorb(hash, value.load_le64(at), value.load_le64(at + 8))
+    at += 16
+  }
+
+  absorb(hash, value.load_le64(max(value.size - 16, 0)), value.load_le64(value.size - 8))
+}
+
+inline fn absorb(hash: u64, first: u64, second: u64) -> u64 {
+  scramble((hash ^ first) +% scramble(second))
 }
 
 // Byte strings, stored end to end.
@@ -21,7 +32,7 @@ pub fn Values.new() -> Values { Values {} }
 pub Values is Hashed {
   fn count(self) -> Size { @ends.size }
 
-  fn hash_at(self, index: Int) -> u64 { scramble(fingerprint(@at(index))) }
+  fn hash_at(self, index: Int) -> u64 { hash_of(@at(index)) }
 
   fn is_same(self, index: Int, other: Values, other_index: Int) -> Bool {
     @at(index) == other.at(other_index)
@@ -36,75 +47,85 @@ pub Values is Hashed {
   }
 }
 
-pub fn Values.at(self, index: Int) -> [u8] {
+pub inline fn Values.at(self, index: Int) -> [u8] {
   start = if index == 0 { 0 } else { @ends[index - 1] }
   @bytes[start..@ends[index]]
 }
 
-pub fn Values.push(edit self, value: [u8]) {
+pub inline fn Values.push(edit self, value: [u8]) {
   @bytes.extend(value)
   @ends.push(@bytes.size)
 }
 
-// No value has this fingerprint, whose size byte is too large for a packed one.
-const vacant: u64 = 0x7f << 56
+// Has `write` append the next value's bytes, and keeps it only if `is_wanted` says so.
+pub inline fn Values.push_if(edit self, write: fn(edit List<u8>), is_wanted: fn([u8]) -> Bool) {
+  start = @bytes.size
+  write(edit @bytes)
+  if is_wanted(@bytes[start..]) { @ends.push(@bytes.size) } else { @bytes.truncate(start) }
+}
 
-data Slot { fingerprint: u64 = vacant, number: u32 = 0 }
+// How many values ahead a slot is prefetched.
+const lookahead = 16
 
-// A hash table with linear probing. Its size is a power of two, and it's at most 3/4 full.
-pub type Dictionary { pub readonly values: Values, slots: List<Slot> }
+// A slot's low half has a position in `values` plus one, or 0 if it's vacant. Its high half has the
+// top of the value's hash, which is all that's needed to move it to a larger table.
+const in_position: u64 = (1 << 32) - 1
+
+// A hash table with linear probing. Its size is a power of two, and it's at most half full.
+// `values.at(i)` was added `counts[i]` times.
+pub type Dictionary {
+  pub readonly values: Values,
+  pub readonly counts: List<u32>,
+  slots: List<u64>,
+}
 
 pub fn Dictionary.new() -> Dictionary {
-  Dictionary { values: Values(), slots: List.filled(16, Slot {}) }
+  Dictionary { values: Values(), counts: [], slots: List.filled(16, u64(0)) }
 }
 
-// Returns the value's number. A new value gets the next one.
-pub inline fn Dictionary.number(edit self, value: [u8]) -> u32 {
-  @number_by(value, fingerprint(value))
+pub fn Dictionary.add(edit self, value: [u8], times: u32) {
+  @add_hashed(value, hash_of(value), times)
 }
 
-// Starts loading the slot that `number` will need. In a table that fits in the cache, hashing the
-// value twice would cost more than it saves.
-pub inline fn Dictionary.prefetch(self, value: [u8]) {
-  if @slots.size > max_cached_slots { @slots.prefetch(home(fingerprint(value), @slots.size)) }
+pub fn Dictionary.add_all(edit self, batch: Values) {
+  hashes = List.filled_by(batch.count(), i => hash_of(batch.at(i)))
+  for i, hash in hashes {
+    if hashes.get(i + lookahead) is some(ahead) { @slots.prefetch(home(ahead, @slots.size)) }
+    @add_hashed(batch.at(i), hash, 1)
+  }
 }
 
-inline fn Dictionary.number_by(edit self, value: [u8], wanted: u64) -> u32 {
-  var at = home(wanted, @slots.size)
-  loop {
-    slot = @slots[at]
-    if slot.fingerprint == wanted and (wanted < hashed_bit or @values.at(slot.number) == value) {
-      return slot.number
+inline fn Dictionary.add_hashed(edit self, value: [u8], hash: u64, times: u32) {
+  var at = home(hash, @slots.size)
+  while @slots[at] != 0 {
+    position = Int(@slots[at] & in_position) - 1
+    if (@slots[at] ^ hash) & ~in_position == 0 and @values.at(position) == value {
+      @counts[position] += times
+      return
     }
 
-    if slot.fingerprint == vacant { break }
     at = (at + 1) & (@slots.size - 1)
   }
 
-  number = u32(@values.count())
-  @slots[at] = Slot { fingerprint: wanted, number }
   @values.push(value)
-  if 4 * @values.count() > 3 * @slots.size { @grow() }
-  number
+  @counts.push(times)
+  @slots[at] = (hash & ~in_position) | u32(@counts.size)
+  if 2 * @counts.size > @slots.size { @grow() }
 }
 
 fn Dictionary.grow(edit self) {
-  var slots = List.filled(2 * @slots.size, Slot {})
+  var slots = List.filled(@slots.size * (if @slots.size < 1 << 16 { 4 } else { 2 }), u64(0))
   for slot in @slots {
-    if slot.fingerprint == vacant { continue }
-    var at = home(slot.fingerprint, slots.size)
-    while slots[at].fingerprint != vacant { at = (at + 1) & (slots.size - 1) }
+    if slot == 0 { continue }
+    var at = home(slot, slots.size)
+    while slots[at] != 0 { at = (at + 1) & (slots.size - 1) }
     slots[at] = slot
   }
 
   @slots = slots
 }
 
-// The slot at which the search for a fingerprint starts.
-fn home(wanted: u64, slot_count: Size) -> Int { Int(scramble(wanted) & u64(slot_count - 1)) }
-
-// Spreads a fingerprint's bits over the whole word, since packed digits differ in only a few.
-pub fn scramble(bits: u64) -> u64 {
-  golden_ratio: u64 = 0x9e37_79b9_7f4a_7c15
-  (bits *% golden_ratio) ^ bits.mul_high(golden_ratio)
+// Where the search for a hash, or for the value in a slot, starts.
+inline fn home(hash: u64, slot_count: Size) -> Int {
+  Int((hash & ~in_position).mul_high(u64(slot_count)))
 }

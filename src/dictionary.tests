@@ -1,35 +1,41 @@
-test "values get the numbers that a Map would give them" (values: List<List<u8>>) {
-  var dictionary = Dictionary(), plain = Map<List<u8>, Int>()
-  for value in values + values {
-    if not plain.has(value) { plain.put(value, plain.size) }
-    number = dictionary.number(value)
-    expect plain.get(value) == Int(number)
-    expect dictionary.values.at(number) == value
+fn check_counts(dictionary: Dictionary, added: [List<u8>]) {
+  var plain = Map<List<u8>, Int>()
+  for value in added { plain.increment(value) }
+  expect List.filled_by(dictionary.values.count(), i => copy dictionary.values.at(i))
+    == plain.keys()
+  expect dictionary.counts.map(count => Int(count)) == plain.values()
+}
+
+// Adds each value twice: once by itself, and once in a batch.
+fn check_adding(values: List<List<u8>>) {
+  var dictionary = Dictionary(), batch = Values()
+  for value in values {
+    dictionary.add(value, 1)
+    batch.push(value)
   }
+
+  dictionary.add_all(batch)
+  check_counts(dictionary, values + values)
+}
+
+test "values get the order and counts that a Map would give them" (values: List<List<u8>>) {
+  check_adding(values)
 }
 
 test "leading zeros and trailing NULs make different values, at every size" {
-  var dictionary = Dictionary()
-  for size in 1..=12 {
-    _ = dictionary.number("7".pad_start(size, '0'))
-    _ = dictionary.number(List.filled(size - 1, u8(0)))
-  }
-
-  expect dictionary.values.count() == 24
+  check_adding(
+    List.filled_by(40, size => "7".pad_start(size + 1, '0').into_bytes())
+      + List.filled_by(40, size => List.filled(size, u8(0)))
+  )
 }
 
-test "long values whose hashes collide stay apart" {
+test "values whose hashes collide stay apart" {
+  values = List.filled_by(80, n => "a long value {n % 40}".into_bytes())
   var dictionary = Dictionary()
-  for _ in 0..2 {
-    for n in 0..40 {
-      expect dictionary.number_by("a long value {n}", hashed_bit) == n
-    }
-  }
+  for value in values { dictionary.add_hashed(value, 0, 1) }
+  check_counts(dictionary, values)
 }
 
-test "numbers survive the table's growth" {
-  var dictionary = Dictionary()
-  for _ in 0..2 {
-    for n in 0..5000 { expect dictionary.number("{n * 4001}") == n }
-  }
+test "counts survive the table's growth" {
+  check_adding(List.filled_by(5000, n => "{n * 4001}".into_bytes()))
 }

@@ -68,6 +68,18 @@ pub inline fn Cells.each(self, visit: fn(Size, [u8], Int)) {
   }
 }
 
+// Returns the rows whose cells aren't empty. It leaves out `""` too.
+pub fn Cells.filled_rows(self) -> List<Size> {
+  var rows = List<Size>.filled(@rows, 0), found: Size = 0
+  @each((row, cell, size) => {
+    rows[found] = row
+    found += Int((size != 0) & ((size != 2) | (cell[0] != '"')))
+  })
+
+  rows.truncate(found)
+  rows
+}
+
 pub inline fn Cells.with_value(self, row: Size, visit: fn([u8])) {
   @span(row).with_value(@text, visit)
 }

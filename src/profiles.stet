@@ -65,6 +65,7 @@ fn kind_of(tally: Tally) -> Kind {
   var integers = Integers {}, measurements = 0
   for index in 0..tally.values.count() {
     value = tally.values.at(index)
+    if is_plainly_text(value) { continue }
     if value.to_int() is some(integer) {
       integers.loose.push(integer)
     } else if is_measurement(value) {
@@ -120,6 +121,11 @@ fn Integers.at_rank(self, rank: Size) -> Int {
 
 const digits = ascii_set("0123456789")
 const flags: List<Text> = ["true", "false", "yes", "no", "t", "f", "y", "n"]
+
+// Numbers and measurements start with a digit or a sign, unless they're flags.
+inline fn is_plainly_text(value: [u8]) -> Bool {
+  value.size > "false".size and value[0] is not '0'..='9' | '-' | '+'
+}
 
 pub fn is_measurement(value: [u8]) -> Bool {
   unsigned = value.strip_prefix("-") else value
