@@ -17,8 +17,10 @@ fn check_against_plain(texts: [Text], missing: List<Text>, batch_size: Size) {
   expect known.columns.map(column => column.profile) == expected.map(column => column.profile())
   for i, left in known.values {
     for j, right in known.values {
-      expect overlap.intersect(left, right) == expected[i].overlap(expected[j])
-      expect orphans.commonest(known.book, left, right, 3) == expected[i].orphans(expected[j], 3)
+      shared = overlap.intersect(left, right)
+      expect shared == expected[i].overlap(expected[j])
+      expect orphans.commonest(known.book, left, right, shared.shared_values, 3)
+        == expected[i].orphans(expected[j], 3)
     }
   }
 }

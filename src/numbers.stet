@@ -82,6 +82,12 @@ pub fn skip_below(rising: [u32], from: Size, target: u32) -> Size {
   require from <= rising.size
 
   if from == rising.size or rising[rising.size - 1] < target { return rising.size }
+  if rising[from] >= target { return from }
+
+  // A key's numbers often have no gaps.
+  unbroken = from + (target - rising[from])
+  if rising.get(unbroken) == target { return unbroken }
+
   var low = from, step = 1
   while low + step <= rising.size and rising[low + step - 1] < target {
     low += step

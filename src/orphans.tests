@@ -16,8 +16,9 @@ test "the examples are the first of a plain, sorted list" (
     .filter(value => not target.has(value))
     .map(value => Orphan { value: "{value}", rows: source.count(other => other == value) })
     .sorted_by(orphan => (-orphan.rows, orphan.value[..]))
+  shared_values = Set.of(source).size - plain.size
   for limit in [0, 1, 3, 100] {
-    expect commonest(known.book, known.values[0], known.values[1], limit)
+    expect commonest(known.book, known.values[0], known.values[1], shared_values, limit)
       == plain.first_items(limit)
   }
 }

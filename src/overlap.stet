@@ -72,8 +72,9 @@ pub simd fn intersect(left: CodeCounts, right: CodeCounts) -> Overlap {
         join_rows[k] = join_rows[k] +% u64(counts[k]) *% u64(partners[k])
       }
 
-      i += lanes * Int(left_last <= right_last)
-      j += lanes * Int(right_last <= left_last)
+      // Passing every code that's settled lets a sparse side skip ahead in a dense one.
+      (i, j) =
+        (i + count_up_to(left.codes, i, right_last), j + count_up_to(right.codes, j, left_last))
     }
   }
 
@@ -86,6 +87,17 @@ pub simd fn intersect(left: CodeCounts, right: CodeCounts) -> Overlap {
   }
 
   total
+}
+
+inline fn count_up_to(codes: [u32], from: Size, last: u32) -> Size {
+  require from + lanes <= codes.size
+
+  var settled: u32 = 0
+  for k in 0..lanes {
+    settled |= if codes[from + k] <= last { u32(1) << k } else { 0 }
+  }
+
+  settled.count_ones()
 }
 
 // Compares every code in the left block at `i` with every code in the right block at `j`. Returns

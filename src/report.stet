@@ -138,6 +138,7 @@ fn explanation(known: Catalog, link: Link, max_orphans: Size) -> Explanation {
       known.book,
       known.values[link.source],
       known.values[link.target],
+      link.overlap.shared_values,
       min(orphan_values, max_orphans),
     ),
     inner_join_rows: link.overlap.join_rows,
