@@ -1,5 +1,6 @@
 // Lays the report out for a person to read.
 import json
+import parallel
 import printf
 import unicode
 import ./evidence { Verdict }
@@ -8,22 +9,23 @@ import ./profiles { Kind }
 import ./report { ColumnName, Explanation, Relationship, Report, Warning }
 
 pub fn as_text(map: Report, max_warnings: Size) -> Text {
-  var paragraphs: List<List<Text>> = [[overview(map)]]
-  if map.relationships.is_empty() { paragraphs.push(["No links were found."]) }
-  for group in map.relationships { paragraphs.push(relationship_lines(group)) }
-  paragraphs.push(
-    titled("Joins that would multiply rows:", warning_lines(map.warnings, max_warnings))
-  )
-  paragraphs.push(titled("Tables with no links:", unlinked_tables(map)))
-  paragraphs.push(
-    titled("Skipped:", map.skipped.map(skipped => "{skipped.file}: {skipped.reason}"))
-  )
+  var paragraphs: List<Text> = [paragraph([overview(map)])]
+  if map.relationships.is_empty() { paragraphs.push(paragraph(["No links were found."])) }
+  paragraphs.append(parallel.map(map.relationships, group => paragraph(relationship_lines(group))))
+  for section in [
+    titled("Joins that would multiply rows:", warning_lines(map.warnings, max_warnings)),
+    titled("Tables with no links:", unlinked_tables(map)),
+    titled("Skipped:", map.skipped.map(skipped => "{skipped.file}: {skipped.reason}")),
+  ] {
+    if not section.is_empty() { paragraphs.push(paragraph(section)) }
+  }
 
-  // Names and values come from the tables, so they mustn't reach a terminal as they are.
-  paragraphs
-    .filter(lines => not lines.is_empty())
-    .map(lines => lines.map(line => printf.replace_control_chars(line) + "\n").join(""))
-    .join("\n")
+  paragraphs.join("\n")
+}
+
+// Names and values come from the tables, so they mustn't reach a terminal as they are.
+fn paragraph(lines: [Text]) -> Text {
+  lines.map(line => printf.replace_control_chars(line) + "\n").join("")
 }
 
 fn titled(title: Str, lines: [Text]) -> List<Text> {

@@ -1,9 +1,9 @@
 import cli
 import io
-import json
 import system
 import ./catalog { Catalog }
 import ./codes
+import ./json_layout
 import ./layout
 import ./report { Report }
 import ./search
@@ -73,13 +73,13 @@ fn main() -> u8 {
   }
 
   map = Report.of(known, search.find(known, options.coincidences), loaded.skipped, options.orphans)
-  output = if options.json {
-    json.pretty(json.encode(map)) + "\n"
-  } else {
-    layout.as_text(map, options.warnings)
-  }
-
-  io.with_stdout(add => add(output)) catch e {
+  io.with_stdout(add => {
+    if options.json {
+      json_layout.write(map, add)
+    } else {
+      add(layout.as_text(map, options.warnings))
+    }
+  }) catch e {
     return complain(lost_output_code, "the output is incomplete: {e.unquoted()}")
   }
 

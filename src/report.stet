@@ -16,6 +16,10 @@ pub data Report {
 }
 
 pub Report is Json
+pub TableSummary is Json
+pub Relationship is Json
+pub Warning is Json
+pub Skipped is Json
 
 pub data TableSummary { name: Text, rows: Int, columns: List<ColumnSummary> }
 pub data ColumnSummary { name: Text, distinct_values: Int, missing_rows: Int, is_unique: Bool }
@@ -79,7 +83,7 @@ pub fn Report.of(
       .chunks_by(column => column.table_name[..])
       .map(columns => summarize(columns)),
     relationships: parallel.map(links_by_source, links => relationship(known, links, max_orphans)),
-    warnings: found.fan_outs.map(fan_out => warning(known, fan_out)),
+    warnings: parallel.map(found.fan_outs, fan_out => warning(known, fan_out)),
     skipped,
   }
 }
