@@ -17,6 +17,9 @@ const sample_size = 16
 // How many of the sample's values get to suggest patterns.
 const suggestion_count = 4
 
+// The guess at a table's rows isn't trusted for more than this.
+const max_reserved_stamps = 1 << 22
+
 type Pattern =
   | plain
   | labels(PairCounter)
@@ -35,9 +38,10 @@ pub fn Counter.new(review_at: Size = 1 << 17) -> Counter {
   Counter { review_at, seen: Dictionary() }
 }
 
-// An empty cell is missing, and so is any value in `missing`.
-pub fn Counter.add(edit self, cells: Cells, missing: [Text]) {
-  if @pattern is none { @choose_pattern(cells, missing) }
+// An empty cell is missing, and so is any value in `missing`. `expected_rows` is a guess at the
+// size of the whole table.
+pub fn Counter.add(edit self, cells: Cells, missing: [Text], expected_rows: Size) {
+  if @pattern is none { @choose_pattern(cells, missing, expected_rows) }
   edit pattern = @pattern else return
   misses = pattern.add_cells(cells, @is_quoted)
   var others = Values()
@@ -97,7 +101,7 @@ inline fn is_missing(value: [u8], missing: [Text]) -> Bool {
   value.is_empty() or missing.any(marker => marker.bytes == value)
 }
 
-fn Counter.choose_pattern(edit self, cells: Cells, missing: [Text]) {
+fn Counter.choose_pattern(edit self, cells: Cells, missing: [Text], expected_rows: Size) {
   var sample = List<List<u8>>(), quoted_count = 0
   for row in 0..cells.rows {
     cells.with_value(row, value => {
@@ -111,15 +115,18 @@ fn Counter.choose_pattern(edit self, cells: Cells, missing: [Text]) {
 
   if sample.is_empty() { return }
   @is_quoted = 2 * quoted_count > sample.size
-  @pattern = best_pattern(sample, missing)
+  @pattern = best_pattern(sample, missing, expected_rows)
+  if edit @pattern is some(:stamps(_, words)) {
+    words.reserve_exact(min(expected_rows, max_reserved_stamps))
+  }
 }
 
 // A pattern has to fit most of the sample, and mustn't fit a missing value. Labels are the last
 // resort. They may be missing values, which `finish` leaves out.
-fn best_pattern(sample: [List<u8>], missing: [Text]) -> Pattern {
+fn best_pattern(sample: [List<u8>], missing: [Text], expected_rows: Size) -> Pattern {
   var best = Pattern.plain, most_fitted = sample.size / 2
   for value in sample.first_items(suggestion_count) {
-    pattern = Pattern.like(value, sample) else continue
+    pattern = Pattern.like(value, sample, expected_rows) else continue
     fitted = sample.count(other => pattern.fits(other))
     if fitted > most_fitted and not missing.any(marker => pattern.fits(marker)) {
       (best, most_fitted) = (pattern, fitted)
@@ -129,11 +136,11 @@ fn best_pattern(sample: [List<u8>], missing: [Text]) -> Pattern {
   }
 
   are_short = 2 * sample.count(value => labels.read(value) is not none) > sample.size
-  if best is :plain and are_short { :labels(PairCounter()) } else { best }
+  if best is :plain and are_short { :labels(PairCounter(expected_rows)) } else { best }
 }
 
-fn Pattern.like(value: [u8], sample: [List<u8>]) -> Pattern? {
-  if Form.of(value) is some(form) { return Pattern.uuids(form, PairCounter()) }
+fn Pattern.like(value: [u8], sample: [List<u8>], expected_rows: Size) -> Pattern? {
+  if Form.of(value) is some(form) { return Pattern.uuids(form, PairCounter(expected_rows)) }
   if Stamp.like(value, sample) is some(stamp) { return Pattern.stamps(stamp, []) }
   Numeral.like(value).map(numeral => Pattern.numerals(numeral, NumberCounter()))
 }

@@ -1,7 +1,7 @@
 import ./samples { listed, with_cells }
 
 fn Counter.add_all(edit self, values: [Text], missing: List<Text> = []) {
-  with_cells(values, false, cells => @add(cells, missing))
+  with_cells(values, false, cells => @add(cells, missing, 0))
 }
 
 test "the pattern is chosen by most of the first values that aren't missing" {

@@ -1,4 +1,5 @@
 // Counts values that have been packed into two words.
+import hint
 import ./dictionary { scramble }
 
 pub data Pair { low: u64, high: u64 }
@@ -10,101 +11,164 @@ inline fn mixed(word: u64) -> u64 { word.rotate_left(29) *% 0xd134_2543_de82_ef9
 // `counts[i]` rows hold `pairs[i]`. `counts` is empty if each pair was seen once.
 pub data CountedPairs { pairs: List<Pair> = [], counts: List<u32> = [] }
 
-const min_slots = 1 << 8
-
-// A table this small fits in the cache. It's kept nearly empty, so that few searches take two
-// steps.
-const max_cached_slots = 1 << 16
+// A table with room for this few pairs fits in the cache. It's kept nearly empty, so that few
+// searches take two steps.
+const max_cached_pairs = 1 << 13
 
 // How many pairs ahead a slot is prefetched. The pair in it is prefetched half as far ahead.
 const lookahead = 32
 
-// A hash table with linear probing, whose size is a power of two. A slot is 0 if it's vacant. If
-// not, it has a position in `pairs` plus one, and the pair's hash in the bits that are left.
-pub type PairCounter { pairs: List<Pair> = [], counts: List<u32> = [], slots: List<u32> }
+// A hash table with linear probing. A slot is 0 if it's vacant. If not, it has a position in
+// `pairs` plus one, and the pair's hash in the bits that are left.
+pub type PairCounter {
+  expected_rows: Size,
+  rows: Size = 0,
+  pairs: List<Pair> = [],
+  counts: List<u32> = [],  // empty until a pair is repeated
+  capacity: Size = 0,
+  slots: List<u32> = [],
+}
 
-pub fn PairCounter.new() -> PairCounter { PairCounter { slots: List.filled(min_slots, u32(0)) } }
+// `expected_rows` is only a guess, which saves growing a key's table step by step.
+pub fn PairCounter.new(expected_rows: Size) -> PairCounter { PairCounter { expected_rows } }
 
 pub fn PairCounter.finish(take self) -> CountedPairs {
-  has_repeats = @counts.any(count => count > 1)
-  CountedPairs { pairs: @pairs, counts: if has_repeats { @counts } else { [] } }
+  CountedPairs { pairs: @pairs, counts: @counts }
 }
 
 pub fn PairCounter.add_all(edit self, batch: [Pair]) {
-  var done: Size = 0
-  while done < batch.size {
-    if @pairs.size == capacity(@slots.size) { @grow() }
-    done += if @slots.size > max_cached_slots {
-      @add_until_full(batch[done..], is_large: true)
+  var rest = batch
+  while not rest.is_empty() {
+    if @pairs.size == @capacity { @grow() }
+
+    // Making room first keeps calls out of the loop.
+    var size: Size = @pairs.size
+    @pairs.grow_by(min(rest.size, @capacity - size), Pair { low: 0, high: 0 })
+    if not @counts.is_empty() { @counts.grow_to(@pairs.size, 1) }
+    in_position = position_mask(@capacity)
+    done = if @capacity > max_cached_pairs {
+      add_to_large(rest, edit @slots, in_position, edit @pairs, edit @counts, edit size)
     } else {
-      @add_until_full(batch[done..], is_large: false)
+      add_to_small(rest, edit @slots, in_position, edit @pairs, edit @counts, edit size)
     }
+
+    is_first_repeat = done < rest.size and size < @pairs.size
+    @pairs.truncate(size)
+    @counts.truncate(size)
+    if is_first_repeat { @counts.grow_to(size, 1) }
+    @rows += done
+    rest = rest[done..]
   }
 }
 
-fn capacity(slot_count: Size) -> Size {
-  if slot_count > max_cached_slots { slot_count / 2 } else { slot_count / 8 }
-}
-
-// Returns how many pairs it added.
-inline fn PairCounter.add_until_full(edit self, batch: [Pair], is_large: Bool) -> Size {
-  limit = capacity(@slots.size)
-  in_position = position_mask(@slots.size)
+// Returns how many of `batch` it added. It stops early if it fills `pairs`, of which `size` are in
+// use, or if it meets a repeat and has no `counts`.
+inline fn add_some(
+  batch: [Pair],
+  edit slots: [u32],
+  in_position: u32,
+  edit pairs: [Pair],
+  edit counts: [u32],
+  edit size: Size,
+  is_large: Bool,
+) -> Size {
   for i, pair in batch {
     if is_large and i + lookahead < batch.size {
-      @slots.prefetch(home(batch[i + lookahead].hash(), @slots.size))
-      hash = batch[i + lookahead / 2].hash()
-      slot = @slots[home(hash, @slots.size)]
-      position = if (slot ^ u32.wrap(hash)) & ~in_position == 0 {
-        Int(slot & in_position)
-      } else {
-        0
+      slots.prefetch(home(batch[i + lookahead].hash(), slots.size))
+      if not counts.is_empty() {
+        likely = Int(slots[home(batch[i + lookahead / 2].hash(), slots.size)] & in_position) - 1
+        pairs.prefetch(likely)
+        counts.prefetch(likely)
       }
-
-      @pairs.prefetch(position - 1)
-      @counts.prefetch(position - 1)
     }
 
     hash = pair.hash()
     tag = u32.wrap(hash) & ~in_position
-    var at = home(hash, @slots.size)
+    var at = home(hash, slots.size)
     loop {
-      slot = @slots[at]
+      slot = slots[at]
       if slot == 0 {
-        @pairs.push(pair)
-        @counts.push(1)
-        @slots[at] = tag | u32(@pairs.size)
-        if @pairs.size == limit { return i + 1 }
+        pairs[size] = pair
+        size += 1
+        slots[at] = tag | u32(size)
+        if size == pairs.size { return i + 1 }
         break
       }
 
       position = Int(slot & in_position) - 1
-      if slot & ~in_position == tag and @pairs[position] == pair {
-        @counts[position] += 1
+      if (not is_large or slot & ~in_position == tag) and pairs[position] == pair {
+        edit count = counts.get(position) else return i
+        count += 1
         break
       }
 
-      at = (at + 1) & (@slots.size - 1)
+      at = next_slot(at, slots.size)
     }
   }
 
   batch.size
 }
 
+simd fn add_to_small(
+  batch: [Pair],
+  edit slots: [u32],
+  in_position: u32,
+  edit pairs: [Pair],
+  edit counts: [u32],
+  edit size: Size,
+) -> Size {
+  hint.no_inline()
+  add_some(batch, edit slots, in_position, edit pairs, edit counts, edit size, is_large: false)
+}
+
+simd fn add_to_large(
+  batch: [Pair],
+  edit slots: [u32],
+  in_position: u32,
+  edit pairs: [Pair],
+  edit counts: [u32],
+  edit size: Size,
+) -> Size {
+  hint.no_inline()
+  add_some(batch, edit slots, in_position, edit pairs, edit counts, edit size, is_large: true)
+}
+
 fn PairCounter.grow(edit self) {
-  size = @slots.size * (if @slots.size > 16 * max_cached_slots { 2 } else { 4 })
+  @capacity = if @capacity < max_cached_pairs {
+    max(4 * @capacity, 32)
+  } else {
+    max(2 * @capacity, @likely_size())
+  }
+
+  @pairs.reserve_exact(@capacity - @pairs.size)
   @slots = []
-  @slots = List.filled(size, u32(0))
-  in_position = position_mask(size)
+  @slots = List.filled(@capacity * (if @capacity > max_cached_pairs { 2 } else { 8 }), u32(0))
+  in_position = position_mask(@capacity)
   for position, pair in @pairs {
-    if @pairs.get(position + lookahead) is some(ahead) { @slots.prefetch(home(ahead.hash(), size)) }
+    if @pairs.get(position + lookahead) is some(ahead) {
+      @slots.prefetch(home(ahead.hash(), @slots.size))
+    }
+
     hash = pair.hash()
-    var at = home(hash, size)
-    while @slots[at] != 0 { at = (at + 1) & (size - 1) }
+    var at = home(hash, @slots.size)
+    while @slots[at] != 0 { at = next_slot(at, @slots.size) }
     @slots[at] = (u32.wrap(hash) & ~in_position) | u32(position + 1)
   }
 }
 
-inline fn position_mask(slot_count: Size) -> u32 { u32(min(slot_count, 1 << 32) - 1) }
+// Among n draws from a pool of d values, about n^2 / 2d are repeats. This allows for a little more.
+fn PairCounter.likely_size(self) -> Size {
+  repeats = @rows - @pairs.size
+  pool = i128(@rows) * @rows / (2 * repeats + 1)
+  Int(min(pool + pool / 4, i128(min(@expected_rows, 512 * @pairs.size))))
+}
+
+inline fn position_mask(capacity: Size) -> u32 {
+  u32.max_value() >> max(32 - u64(capacity).bit_width(), 0)
+}
 
 inline fn home(hash: u64, slot_count: Size) -> Int { Int(hash.mul_high(u64(slot_count))) }
+
+inline fn next_slot(at: Int, slot_count: Size) -> Int {
+  if at + 1 == slot_count { 0 } else { at + 1 }
+}

@@ -1,5 +1,5 @@
 fn check_counts(pairs: [Pair], batch_size: Size) {
-  var counter = PairCounter(), plain = Map<(u64, u64), Int>()
+  var counter = PairCounter(each(0, 20_000)), plain = Map<(u64, u64), Int>()
   for batch in pairs.chunks(batch_size) { counter.add_all(batch) }
   for pair in pairs { plain.increment((pair.low, pair.high)) }
 

@@ -172,6 +172,7 @@ fn read_table(source: Source, dialect: Dialect) -> Table {
 // and fails if the file gets shorter.
 fn read_file(file: io.File, edit loader: Loader) {
   size = file.size()
+  loader.expected_size = size
   for at in 0..size by tables.usual_batch_size {
     loader.receive(min(size - at, tables.usual_batch_size), (edit space) => {
       if file.read_at(at, edit space) < space.size { fail file.error(:busy) }

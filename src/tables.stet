@@ -40,6 +40,7 @@ pub const usual_batch_size = 1 << 18
 
 pub type Loader {
   dialect: Dialect,
+  pub expected_size: Size = 0,  // the whole table's bytes, if they're known
   batch_size: Size,
   max_grid_size: Size = grids.max_batch_size,
   buffer: List<u8>,  // starts with the text after the last row that was counted
@@ -123,7 +124,11 @@ fn Loader.read_rows(edit self, separator: u8) {
   padded_size = @pending_size + grids.padding
   @grid.split(@buffer[..padded_size], separator, @counters.size) catch e { fail @malformed(e) }
   @add_rows(@grid.rows)
-  if @grid.rows > 0 { count_cells(@buffer, @grid, @dialect, edit @counters) }
+  if @grid.rows > 0 {
+    expected_rows = (@expected_size + @expected_size / 16) / (@grid.size / @grid.rows)
+    count_cells(@buffer, @grid, @dialect, expected_rows, edit @counters)
+  }
+
   @discard(@grid.size, lines: @grid.lines)
 }
 
@@ -145,8 +150,16 @@ fn Loader.add_rows(edit self, count: Size) {
   if @rows > max_rows { fail @unreadable(0, :too_many_rows) }
 }
 
-fn count_cells(padded: [u8], grid: Grid, dialect: Dialect, edit counters: [Counter]) {
-  counters.parallel_each((i, edit counter) => counter.add(grid.column(padded, i), dialect.missing))
+fn count_cells(
+  padded: [u8],
+  grid: Grid,
+  dialect: Dialect,
+  expected_rows: Size,
+  edit counters: [Counter],
+) {
+  counters.parallel_each(
+    (i, edit counter) => counter.add(grid.column(padded, i), dialect.missing, expected_rows)
+  )
 }
 
 fn Loader.discard(edit self, size: Size, lines: Size) {
