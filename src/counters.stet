@@ -7,7 +7,7 @@ import ./grids { Cells }
 import ./labels
 import ./numbers { NumberCounter }
 import ./numerals { Numeral }
-import ./pairs { PairCounter }
+import ./pairs { Pair, PairCounter }
 import ./stamps { Stamp }
 import ./tallies { Tally }
 import ./uuids { Form }
@@ -169,18 +169,25 @@ inline fn Pattern.add(edit self, value: [u8]) -> Bool {
 }
 
 // Counts the cells that plainly fit, and returns the rows that need a closer look.
-fn Pattern.add_cells(edit self, cells: Cells, is_quoted: Bool) -> List<Size> {
-  var misses = List<Size>()
+fn Pattern.add_cells(edit self, cells: Cells, is_quoted: Bool) -> List<u32> {
+  var batch = List<Pair>()
   match edit self {
-    :plain => misses = cells.filled_rows()
-    :labels(counter) => counter.add_all(labels.read_cells(cells, is_quoted, edit misses))
+    :plain => cells.filled_rows()
+    :stamps(stamp, words) => stamp.read_cells(cells, is_quoted, edit words)
     :numerals(numeral, counter) => {
-      numeral.read_cells(cells, is_quoted, edit counter.pending, edit misses)
+      misses = numeral.read_cells(cells, is_quoted, edit counter.pending)
       counter.settle()
+      misses
     }
-    :stamps(stamp, words) => stamp.read_cells(cells, is_quoted, edit words, edit misses)
-    :uuids(form, counter) => counter.add_all(form.read_cells(cells, is_quoted, edit misses))
+    :labels(counter) => {
+      misses = labels.read_cells(cells, is_quoted, edit batch)
+      counter.add_all(batch)
+      misses
+    }
+    :uuids(form, counter) => {
+      misses = form.read_cells(cells, is_quoted, edit batch)
+      counter.add_all(batch)
+      misses
+    }
   }
-
-  misses
 }

@@ -68,11 +68,37 @@ pub inline fn Cells.each(self, visit: fn(Size, [u8], Int)) {
   }
 }
 
-// Returns the rows whose cells aren't empty. It leaves out `""` too.
-pub fn Cells.filled_rows(self) -> List<Size> {
-  var rows = List<Size>.filled(@rows, 0), found: Size = 0
+// Appends what `pack` makes of each cell, and returns the rows that it refuses. Making room first
+// keeps calls out of the loop.
+pub inline fn Cells.pack_each<T: Plain>(
+  self,
+  edit packed: List<T>,
+  blank: T,
+  pack: fn([u8], Int) -> T?,
+) -> List<u32> {
+  before = packed.size
+  packed.grow_by(@rows, blank)
+  var misses = List.filled(@rows, u32(0)), found: Size = 0
+  edit room = packed[before..]
   @each((row, cell, size) => {
-    rows[found] = row
+    if pack(cell, size) is some(item) {
+      room[found] = item
+      found += 1
+    } else {
+      misses[row - found] = u32(row)
+    }
+  })
+
+  packed.truncate(before + found)
+  misses.truncate(@rows - found)
+  misses
+}
+
+// Returns the rows whose cells aren't empty. It leaves out `""` too.
+pub fn Cells.filled_rows(self) -> List<u32> {
+  var rows = List.filled(@rows, u32(0)), found: Size = 0
+  @each((row, cell, size) => {
+    rows[found] = u32(row)
     found += Int((size != 0) & ((size != 2) | (cell[0] != '"')))
   })
 

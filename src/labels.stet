@@ -24,29 +24,19 @@ const used_bits: List<Pair> = List.filled_by(max_size + 1, size => Pair {
   high: List.filled(max(size - 8, 0), u8(255)).load_le64_padded(),
 })
 
-// Returns the pairs of most cells that `read` would accept, and appends the other rows to `misses`.
-pub simd fn read_cells(cells: Cells, is_quoted: Bool, edit misses: List<Size>) -> List<Pair> {
-  var pairs = List.filled(cells.rows, Pair { low: 0, high: 0 }), found: Size = 0
+// Appends the pairs of most cells that `read` would accept, and returns the other rows.
+pub simd fn read_cells(cells: Cells, is_quoted: Bool, edit pairs: List<Pair>) -> List<u32> {
   quote_size = Int(is_quoted)
-  cells.each((row, cell, cell_size) => {
+  cells.pack_each(edit pairs, Pair {}, (cell, cell_size) => {
     size = cell_size - 2 * quote_size
-    if 1 <= size <= max_size {
-      // Only the cell's own opening quote is expected before its closing one.
-      quotes = masks.bitmask_x32(k => cell[k] == '"') & ((u32(1) << (size + quote_size)) - 1)
-      if quotes == quote_size {
-        pairs[found] = Pair {
-          low: cell.load_le64(quote_size) & used_bits[size].low,
-          high: (cell.load_le64(quote_size + 8) & used_bits[size].high) | (u64(size) << 56),
-        }
+    if not 1 <= size <= max_size { return none }
 
-        found += 1
-        return
-      }
+    // Only the cell's own opening quote is expected before its closing one.
+    quotes = masks.bitmask_x16(k => cell[k] == '"') & ((u32(1) << (size + quote_size)) - 1)
+    if quotes != quote_size { return none }
+    Pair {
+      low: cell.load_le64(quote_size) & used_bits[size].low,
+      high: (cell.load_le64(quote_size + 8) & used_bits[size].high) | (u64(size) << 56),
     }
-
-    misses.push(row)
   })
-
-  pairs.truncate(found)
-  pairs
 }

@@ -1,5 +1,6 @@
 // Counts 32-bit numbers without hashing them: in a table if they're close together, and otherwise
 // by sorting.
+import hint
 import masks
 import sorted/numbers as vector_sorts
 
@@ -154,29 +155,40 @@ fn NumberCounter.sort_pending(edit self) {
 fn NumberCounter.count_in_window(edit self) {
   @widen()
   if @window.is_empty() { return }
-  left = add_to_window(edit @pending, @low, edit @window, edit @wraps)
+  var done: Size = 0, left: Size = 0
+  loop {
+    (done, left) = add_to_window(edit @pending, done, left, @low, edit @window)
+    number = @pending.get(done) else break
+    @wraps.increment(number)
+    done += 1
+  }
+
   @pending.truncate(left)
 }
 
+// Counts the numbers from position `from` on, and moves those outside the window down to `kept` and
+// on. It stops at a number whose count has wrapped, and returns where both have got to.
 fn add_to_window(
   edit numbers: [u32],
+  from: Size,
+  kept: Size,
   low: Size,
   edit window: [u8],
-  edit wraps: Map<u32, Int>,
-) -> Size {
-  var left: Size = 0
-  for i in 0..numbers.size {
+) -> (Size, Size) {
+  hint.no_inline()
+  var left = kept
+  for i in from..numbers.size {
     number = numbers[i]
     if edit window.get(number - low) is some(count) {
       count = count +% 1
-      if count == 0 { wraps.increment(number) }
+      if count == 0 { return (i, left) }
     } else {
       numbers[left] = number
       left += 1
     }
   }
 
-  left
+  (numbers.size, left)
 }
 
 // Stretches the window over the bulk of the pending numbers, if they're dense enough. It goes by a

@@ -75,21 +75,20 @@ pub fn Numeral.read(self, value: [u8]) -> u32? {
   u32(units * 10.pow(@decimals) + (try fraction.parse_digits(10)))
 }
 
-// Appends the numbers of most cells that `read` would accept, and the other rows to `misses`. The
+// Appends the numbers of most cells that `read` would accept, and returns the other rows. The
 // numbers stay in order only if no cell is missed.
 pub simd fn Numeral.read_cells(
   self,
   cells: Cells,
   is_quoted: Bool,
   edit numbers: List<u32>,
-  edit misses: List<Size>,
-) {
+) -> List<u32> {
   var prefix = [u8('"'); max_prefix_size]
   prefix_size = Int(is_quoted) + @stem.size
   prefix[Int(is_quoted)..prefix_size].copy_from(@stem)
   not_digits = u64(prefix_size + Int(@decimals > 0) + Int(is_quoted))
 
-  var block = Block {}, found = [u32(0); lanes]
+  var block = Block {}, found = [u32(0); lanes], misses = List<u32>()
   for first in 0..cells.rows by lanes {
     part = cells.part(first, lanes)
     block.gather(part, prefix, prefix_size)
@@ -103,7 +102,7 @@ pub simd fn Numeral.read_cells(
       while missed != 0 {
         k = missed.bit_width() - 1
         missed ^= u64(1) << k
-        misses.push(first + 64 * group + k)
+        misses.push(u32(first + 64 * group + k))
         size -= 1
         found[64 * group + k] = found[size]
       }
@@ -111,6 +110,8 @@ pub simd fn Numeral.read_cells(
 
     numbers.extend(found[..size])
   }
+
+  misses
 }
 
 // For each cell: its size, or 0 if its prefix is wrong, the word after the prefix, and the word

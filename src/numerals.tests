@@ -28,15 +28,14 @@ test "a number is read only from its own spelling, a cell at a time or a word at
     if numeral.read(value) is some(number) { expect numeral.spell(number) == value.bytes }
   }
 
-  var numbers = List<u32>(), misses = List<Size>()
-  with_cells(
-    values,
-    is_quoted,
-    cells => numeral.read_cells(cells, is_quoted, edit numbers, edit misses),
-  )
+  var numbers = List<u32>(), misses = List<u32>()
+  with_cells(values, is_quoted, cells => {
+    misses = numeral.read_cells(cells, is_quoted, edit numbers)
+  })
+
   expect numbers.sorted() == values.filter_map(value => numeral.read(value)).sorted()
   expect misses.sorted()
-    == List.filled_by(values.size, i => i).filter(i => numeral.read(values[i]) is none)
+    == List.filled_by(values.size, i => u32(i)).filter(i => numeral.read(values[i]) is none)
 }
 
 test "each number reads back" (any_number: u32) {

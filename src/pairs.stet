@@ -2,7 +2,7 @@
 import hint
 import ./dictionary { scramble }
 
-pub data Pair { low: u64, high: u64 }
+pub data Pair { low: u64 = 0, high: u64 = 0 }
 
 pub inline fn Pair.hash(self) -> u64 { scramble(@low +% mixed(@high)) }
 
@@ -43,7 +43,7 @@ pub fn PairCounter.add_all(edit self, batch: [Pair]) {
 
     // Making room first keeps calls out of the loop.
     var size: Size = @pairs.size
-    @pairs.grow_by(min(rest.size, @capacity - size), Pair { low: 0, high: 0 })
+    @pairs.grow_by(min(rest.size, @capacity - size), Pair {})
     if not @counts.is_empty() { @counts.grow_to(@pairs.size, 1) }
     in_position = position_mask(@capacity)
     done = if @capacity > max_cached_pairs {

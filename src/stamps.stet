@@ -53,14 +53,13 @@ pub fn Stamp.read(self, value: [u8]) -> u64? {
   if blanked == @template { packed } else { none }
 }
 
-// Appends the words of most cells that `read` would accept, and the other rows to `misses`.
+// Appends the words of most cells that `read` would accept, and returns the other rows.
 pub simd fn Stamp.read_cells(
   self,
   cells: Cells,
   is_quoted: Bool,
   edit words: List<u64>,
-  edit misses: List<Size>,
-) {
+) -> List<u32> {
   // Each byte may be `slack` above the template's. Spare places read a mark, which gives 0.
   mark = @template.find_where(byte => not byte.is_digit()) else panic("a time has a mark")
   var template = [u8(0); max_size], slack = [u8(255); max_size], places = [u8(mark); max_size]
@@ -71,16 +70,13 @@ pub simd fn Stamp.read_cells(
 
   quote_size = Int(is_quoted)
   cell_size = @template.size + 2 * quote_size
-  cells.each((row, cell, size) => {
+  cells.pack_each(edit words, 0, (cell, size) => {
     var digits = [u8(0); max_size], picked = [u8(0); max_size]
     for k in 0..max_size { digits[k] = cell[quote_size + k] -% template[k] }
     for k in 0..max_size { picked[k] = digits[Int(places[k] & (max_size - 1))] }
     wrong = masks.bitmask_x32(k => digits[k] > slack[k])
-    if wrong == 0 and size == cell_size and (cell[0] == '"') == is_quoted {
-      words.push(picked.load_le64(0) | (picked.load_le64(8) <<% 4))
-    } else {
-      misses.push(row)
-    }
+    if wrong != 0 or size != cell_size or (cell[0] == '"') != is_quoted { return none }
+    picked.load_le64(0) | (picked.load_le64(8) <<% 4)
   })
 }
 
@@ -88,25 +84,32 @@ pub simd fn Stamp.read_cells(
 pub data CountedWords { singles: List<u64>, others: List<u64>, counts: List<u32> }
 
 // Most times are seen only once, and a sieve of hash bits shows that much faster than sorting does.
-pub fn count(take words: List<u64>) -> CountedWords {
-  // An item's low half has a bit for each hash that was seen, and its high half for those seen
-  // again.
-  var sieve = List.filled(words.size / 2 + 1, u64(0))
-  for word in words {
-    (at, bit) = place_in_sieve(word, sieve.size)
-    sieve[at] |= bit | ((sieve[at] & bit) << 32)
+pub simd fn count(take words: List<u64>) -> CountedWords {
+  // An item's low half has the bits of each word that was seen, and its high half those seen again.
+  var sieve = List.filled(words.size / 3 + 1, u64(0)), group = Group {}
+  for part in words.chunks(group_size) {
+    group.locate(part, sieve)
+    for k in 0..part.size {
+      edit item = sieve[group.places[k]]
+      bits = u64(group.bits[k])
+      item |= bits | (if item & bits == bits { bits << 32 } else { 0 })
+    }
   }
 
-  var suspects = List<u64>(), single_count: Size = 0
-  for i in 0..words.size {
-    word = words[i]
-    (at, bit) = place_in_sieve(word, sieve.size)
-    if (sieve[at] >> 32) & bit == 0 {
-      words[single_count] = word
-      single_count += 1
-    } else {
-      suspects.push(word)
+  var suspects = List<u64>(), single_count: Size = 0, aside = [u64(0); group_size]
+  for start in 0..words.size by group_size {
+    size = min(group_size, words.size - start)
+    group.locate(words[start..start + size], sieve)
+    var aside_count: Size = 0
+    for k in 0..size {
+      word = words[start + k]
+      is_suspect = u32(sieve[group.places[k]] >> 32) & group.bits[k] == group.bits[k]
+      (words[single_count], aside[aside_count]) = (word, word)
+      single_count += Int(not is_suspect)
+      aside_count += Int(is_suspect)
     }
+
+    suspects.extend(aside[..aside_count])
   }
 
   words.truncate(single_count)
@@ -124,9 +127,25 @@ pub fn count(take words: List<u64>) -> CountedWords {
   counted
 }
 
-inline fn place_in_sieve(word: u64, size: Size) -> (Int, u64) {
-  hash = scramble(word)
-  (Int(hash.mul_high(u64(size))), u64(1) << Int(hash & 31))
+const group_size = 256
+
+// Where in the sieve each of a group of words belongs, and its two bits there.
+data Group {
+  places: [u32; group_size] = [0; group_size],
+  bits: [u32; group_size] = [0; group_size],
+}
+
+// This also starts loading those places.
+simd fn Group.locate(edit self, words: [u64], sieve: [u64]) {
+  require words.size <= group_size, sieve.size < 1 << 32
+
+  for k, word in words {
+    folded = (word ^ (word >> 29)) *% 0x9e37_79b9_7f4a_7c15
+    @places[k] = u32(((folded >> 32) * u64(sieve.size)) >> 32)
+    @bits[k] = (u32(1) << Int((folded >> 27) & 31)) | (u32(1) << Int((folded >> 22) & 31))
+  }
+
+  for k in 0..words.size { sieve.prefetch(@places[k]) }
 }
 
 // Whether the words repeat so much that a dictionary would be smaller than the list. It estimates

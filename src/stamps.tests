@@ -9,14 +9,14 @@ test "a time is read only from its own spelling, a cell at a time or a vector at
     if stamp.read(value) is some(word) { expect stamp.spell(word) == value.bytes }
   }
 
-  var words = List<u64>(), misses = List<Size>()
-  with_cells(
-    values,
-    is_quoted,
-    cells => stamp.read_cells(cells, is_quoted, edit words, edit misses),
-  )
+  var words = List<u64>(), misses = List<u32>()
+  with_cells(values, is_quoted, cells => {
+    misses = stamp.read_cells(cells, is_quoted, edit words)
+  })
+
   expect words.size > 1 and words == values.filter_map(value => stamp.read(value))
-  expect misses == List.filled_by(values.size, i => i).filter(i => stamp.read(values[i]) is none)
+  expect misses
+    == List.filled_by(values.size, i => u32(i)).filter(i => stamp.read(values[i]) is none)
 }
 
 test "of too many digits, it keeps those that vary" {

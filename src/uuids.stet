@@ -55,22 +55,21 @@ inline fn Form.place_of(self, digit: Int) -> Int {
   if @has_dashes and digit is 8 | 13 | 18 | 23 { digit_count + digit % 4 } else { digit }
 }
 
-// Returns the pairs of the cells that `read` would accept, if they're quoted as expected, and
-// appends the other rows to `misses`.
+// Appends the pairs of the cells that `read` would accept, if they're quoted as expected, and
+// returns the other rows.
 pub simd fn Form.read_cells(
   self,
   cells: Cells,
   is_quoted: Bool,
-  edit misses: List<Size>,
-) -> List<Pair> {
+  edit pairs: List<Pair>,
+) -> List<u32> {
   var is_dash = [u8(0); digit_count]
   for at in dashes { is_dash[at] = u8(Int(@has_dashes)) }
   expected_dashes = masks.bitmask_x32(k => is_dash[k] != 0)
   (first_letter, needs_letter, quote_size) = (@first_letter, @needs_letter, Int(is_quoted))
   cell_size = @size() + 2 * quote_size
 
-  var pairs = List.filled(cells.rows, Pair { low: 0, high: 0 }), found: Size = 0
-  cells.each((row, whole, size) => {
+  cells.pack_each(edit pairs, Pair {}, (whole, size) => {
     cell = whole[quote_size..]
     var last_four = [u8(0); digit_count]
     var digits = [u8(0); digit_count]
@@ -88,25 +87,17 @@ pub simd fn Form.read_cells(
       & (size == cell_size)
       & ((whole[0] == '"') == is_quoted)
       & ((are_letters != 0) | (not needs_letter))
-    if not is_valid {
-      misses.push(row)
-      return
-    }
+    if not is_valid { return none }
 
     for k in 0..digit_count {
       digits[k] = if letters[k] < 6 { letters[k] +% 10 } else { digits[k] }
     }
 
-    pairs[found] = Pair {
+    Pair {
       low: digits.load_le64(0) | (digits.load_le64(16) <<% 4),
       high: digits.load_le64(8) | (digits.load_le64(24) <<% 4),
     }
-
-    found += 1
   })
-
-  pairs.truncate(found)
-  pairs
 }
 
 // Distinct values of one form.

@@ -25,10 +25,11 @@ test "a UUID has one form, and is read only from its own spelling" {
 test "cells give the same pairs as their values" {
   (form, is_quoted) = (each(Form.all), each(false, true))
   values = near_misses(examples[Int(form)]) + ["x{examples[Int(form)]}x"]
-  var pairs = List<Pair>(), misses = List<Size>()
-  with_cells(values, is_quoted, cells => { pairs = form.read_cells(cells, is_quoted, edit misses) })
+  var pairs = List<Pair>(), misses = List<u32>()
+  with_cells(values, is_quoted, cells => { misses = form.read_cells(cells, is_quoted, edit pairs) })
   expect pairs == values.filter_map(value => form.read(value))
-  expect misses == List.filled_by(values.size, i => i).filter(i => form.read(values[i]) is none)
+  expect misses
+    == List.filled_by(values.size, i => u32(i)).filter(i => form.read(values[i]) is none)
 }
 
 test "an integer is never a UUID" { expect Form.of("7".pad_start(32, '0')) is none }
