@@ -40,3 +40,11 @@ test "so do enough values to fill every shard" {
     List.filled_by(1000, n => (2 * n).zero_pad(9)),
   ])
 }
+
+test "and enough UUIDs and texts for several shards" {
+  spell_uuid = each(true, false)
+  check_codes(List.filled_by(3, column => List.filled_by(3000, n => {
+    hex = (n * (column + 1)).hex(31)
+    if spell_uuid { "a{hex}" } else { "{hex}!" }
+  })))
+}

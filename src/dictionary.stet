@@ -38,13 +38,21 @@ pub Values is Hashed {
     @at(index) == other.at(other_index)
   }
 
-  fn picked(self, indexes: [u32]) -> Values {
-    var values = Values()
-    values.bytes.reserve_exact(indexes.sum(index => @at(index).size))
-    values.ends.reserve_exact(indexes.size)
-    for index in indexes { values.push(@at(index)) }
-    values
+  fn prefetch(self, index: Int) { @ends.prefetch(index) }
+
+  fn arrange(edit self, edit counts: List<u32>, take value_shards: List<u8>, starts: [Size]) {
+    order = shards.order_of(value_shards, starts)
+    self = @picked(order)
+    if not counts.is_empty() { counts = order.map(index => counts[index]) }
   }
+}
+
+pub fn Values.picked(self, indexes: [u32]) -> Values {
+  var values = Values()
+  values.bytes.reserve_exact(indexes.sum(index => @at(index).size))
+  values.ends.reserve_exact(indexes.size)
+  for index in indexes { values.push(@at(index)) }
+  values
 }
 
 pub inline fn Values.at(self, index: Int) -> [u8] {

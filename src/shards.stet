@@ -16,9 +16,13 @@ const usual_shard_size = 1 << 12
 // A list of distinct values.
 pub trait Hashed {
   count(self) -> Size
+  prefetch(self, index: Int)
   hash_at(self, index: Int) -> u64
   is_same(self, index: Int, other: Self, other_index: Int) -> Bool
-  picked(self, indexes: [u32]) -> Self
+
+  // Sorts the values by `shards`, which has an item for each. `counts` moves with them, unless it's
+  // empty. Shard s is to start at `starts[s]`.
+  arrange(edit self, edit counts: List<u32>, take shards: List<u8>, starts: [Size])
 }
 
 // Some of a column's values, at least one. `counts` is empty if each was seen once.
@@ -70,98 +74,127 @@ fn ShardedBag.sort_by_shard<V: Hashed + Owned>(edit self, shard_bits: Int) {
   for shard in shards { @shard_starts[Int(shard) + 1] += 1 }
   for shard in 0..1 << shard_bits { @shard_starts[shard + 1] += @shard_starts[shard] }
 
-  var order = List.filled(size, u32(0)), next_place = copy @shard_starts
+  @bag.values.arrange(edit @bag.counts, shards, @shard_starts)
+}
+
+// Does `arrange` by swaps, for values that can be swapped, and so needs no second copy of them.
+pub inline fn arrange_in_place(take shards: List<u8>, starts: [Size], swap_values: fn(Int, Int)) {
+  // Each swap puts one value in its place. None waits for the one before, which is left for the
+  // next round instead of being followed.
+  var next_place = copy starts, is_done = false
+  while not is_done {
+    is_done = true
+    for shard in 0..starts.size - 1 {
+      for from in next_place[shard]..starts[shard + 1] {
+        to = next_place[shards[from]]
+        next_place[shards[from]] += 1
+        shards[from] = shards[to]
+        swap_values(from, to)
+        is_done = false
+      }
+    }
+  }
+}
+
+// Returns the order that `arrange` has to put the values in.
+pub fn order_of(shards: [u8], starts: [Size]) -> List<u32> {
+  var order = List.filled(shards.size, u32(0)), next_place = copy starts
   for index, shard in shards {
     order[next_place[shard]] = u32(index)
     next_place[shard] += 1
   }
 
-  @bag.values = @bag.values.picked(order)
-  if not @bag.counts.is_empty() { @bag.counts = order.map(index => @bag.counts[index]) }
+  order
 }
 
 inline fn ShardedBag.range<V>(self, shard: Int) -> (Size, Size) {
   (@shard_starts[shard], @shard_starts[shard + 1])
 }
 
-// The codes of one shard's values, bag after bag.
-data Shard { codes: List<u32>, bag_starts: List<u32> }
+// A value that an earlier bag has too: its index in its own bag, and its code.
+data Repeat { index: u32, code: u32 }
+
+// One shard's repeats, bag after bag. Bag b's are from `bag_starts[b]` up to `bag_starts[b + 1]`.
+data Shard { repeats: List<Repeat>, bag_starts: List<u32> }
 
 // Where a value first appears.
-data Place { hash: u32, bag: u32, index: u32 }
+data Place { bag: u32, index: u32 }
 
 fn code_shard<V: Hashed>(bags: [ShardedBag<V>], shard: Int) -> Shard {
   size = bags.sum(bag => bag.range(shard).1 - bag.range(shard).0)
 
-  // A hash table with linear probing, of positions in `places`, whose first item stands for none.
-  var slots = List.filled(1 << u64(2 * size).bit_width(), u32(0))
-  var places: List<Place> = [Place { hash: 0, bag: 0, index: 0 }]
-  var codes = List<u32>(), bag_starts = List<u32>()
+  // A hash table with linear probing. A slot is 0 if it's vacant. If not, it has a position in
+  // `places` plus one, and the value's hash in the bits that are left.
+  var slots = List.filled(1 << u64(3 * size).bit_width(), u32(0)), places = List<Place>()
+  in_position = u32.max_value() >> max(32 - u64(size + 1).bit_width(), 0)
+  var repeats = List<Repeat>(), bag_starts: List<u32> = [0]
   places.reserve_exact(size)
-  codes.reserve_exact(size)
   bag_starts.reserve_exact(bags.size)
   for number, sharded in bags {
-    bag_starts.push(u32(codes.size))
+    if bags.get(number + 1) is some(next) { next.bag.values.prefetch(next.range(shard).0) }
     (from, to) = sharded.range(shard)
     for index in from..to {
-      hash = u32.wrap(sharded.bag.values.hash_at(index))
-      var at = hash & (slots.size - 1)
+      hash = sharded.bag.values.hash_at(index)
+      tag = u32.wrap(hash >> 24) & ~in_position
+      var at = Int(hash & u64(slots.size - 1))
       loop {
-        if slots[at] == 0 {
-          slots[at] = u32(places.size)
-          places.push(Place { hash, bag: u32(number), index: u32(index) })
-          codes.push(u32(sharded.first_code + index))
+        slot = slots[at]
+        if slot == 0 {
+          places.push(Place { bag: u32(number), index: u32(index) })
+          slots[at] = tag | u32(places.size)
           break
         }
 
-        place = places[slots[at]]
-        if place.hash == hash
-            and sharded.bag.values.is_same(index, bags[place.bag].bag.values, place.index) {
-          codes.push(u32(bags[place.bag].first_code + place.index))
-          break
+        if slot & ~in_position == tag {
+          first = places[(slot & in_position) - 1]
+          if sharded.bag.values.is_same(index, bags[first.bag].bag.values, first.index) {
+            repeats.push(Repeat {
+              index: u32(index),
+              code: u32(bags[first.bag].first_code + first.index),
+            })
+
+            break
+          }
         }
 
         at = (at + 1) & (slots.size - 1)
       }
     }
+
+    bag_starts.push(u32(repeats.size))
   }
 
-  Shard { codes, bag_starts }
+  Shard { repeats, bag_starts }
 }
 
 // The values that earlier bags brought in have the lowest codes, and only they need sorting.
-fn ShardedBag.sort_by_code<V: Hashed>(edit self, number: Int, shards: [Shard]) -> Counted {
+simd fn ShardedBag.sort_by_code<V: Hashed>(edit self, number: Int, shards: [Shard]) -> Counted {
   seen = @bag.counts.take()
+  var repeats = List<Repeat>()
+  for shard in shards {
+    repeats.extend(shard.repeats[shard.bag_starts[number]..shard.bag_starts[number + 1]])
+  }
+
+  // Each entry has a code in its high half, and its count in its low half.
+  var entries = repeats.map(repeat => (u64(repeat.code) << 32) | (seen.get(repeat.index) else 1))
+  vector_sorts.sort_u64s(edit entries)
   var codes = List<u32>(), counts = List<u32>()
   codes.reserve_exact(@bag.values.count())
   counts.reserve_exact(seen.size)
-
-  // Each entry has a code in its high half, and its count in its low half.
-  var earlier = List<u64>()
-  @for_each_code(number, shards, (index, code) => {
-    if code < @first_code { earlier.push((u64(code) << 32) | (seen.get(index) else 1)) }
-  })
-
-  vector_sorts.sort_u64s(edit earlier)
-  for entry in earlier { codes.push(u32(entry >> 32)) }
+  for entry in entries { codes.push(u32(entry >> 32)) }
   if not seen.is_empty() {
-    for entry in earlier { counts.push(u32.wrap(entry)) }
+    for entry in entries { counts.push(u32.wrap(entry)) }
   }
 
-  @for_each_code(number, shards, (index, code) => {
-    if code < @first_code { return }
-    codes.push(code)
-    if seen.get(index) is some(count) { counts.push(count) }
-  })
+  // The bag's own values lie between the repeats.
+  var from: Size = 0
+  for i in 0..=repeats.size {
+    to = if repeats.get(i) is some(repeat) { Int(repeat.index) } else { @bag.values.count() }
+    for index in from..to { codes.push(u32(@first_code + index)) }
+    if not seen.is_empty() and from < to { counts.extend(seen[from..to]) }
+    from = to + 1
+  }
 
   @shard_starts = []
   Counted { numbers: codes, counts }
-}
-
-inline fn ShardedBag.for_each_code<V>(self, number: Int, shards: [Shard], visit: fn(Int, u32)) {
-  for shard, found in shards {
-    (from, to) = @range(shard)
-    if from == to { continue }
-    for i, code in found.codes[found.bag_starts[number]..][..to - from] { visit(from + i, code) }
-  }
 }

@@ -112,7 +112,13 @@ pub Uuids is Hashed {
     @pairs[index] == other.pairs[other_index] and @form == other.form
   }
 
-  fn picked(self, indexes: [u32]) -> Uuids {
-    Uuids { form: @form, pairs: indexes.map(index => @pairs[index]) }
+  fn prefetch(self, index: Int) { @pairs.prefetch(index) }
+
+  fn arrange(edit self, edit counts: List<u32>, take value_shards: List<u8>, starts: [Size]) {
+    shards.arrange_in_place(value_shards, starts, (from, to) => {
+      @pairs.prefetch(to + 8)
+      @pairs.swap(from, to)
+      if not counts.is_empty() { counts.swap(from, to) }
+    })
   }
 }
