@@ -105,17 +105,12 @@ fn divide(column: Size, take tally: Tally, stems: Stems) -> Parts {
     }
   }
 
-  texts = if kept.size == tally.counts.size {
-    Bag { column, values: tally.values, counts: tally.counts }
-  } else {
-    Bag {
-      column,
-      values: tally.values.picked(kept),
-      counts: kept.map(index => tally.counts[index]),
-    }
+  if kept.size < tally.counts.size {
+    tally.values.keep(kept)
+    tally.counts = kept.map(index => tally.counts[index])
   }
 
-  Parts { series, uuids, texts }
+  Parts { series, uuids, texts: Bag { column, values: tally.values, counts: tally.counts } }
 }
 
 fn add_uuid(edit bags: List<Bag<Uuids>>, column: Size, form: Form, value: [u8], count: u32) {

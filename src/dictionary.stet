@@ -47,12 +47,27 @@ pub Values is Hashed {
   }
 }
 
-pub fn Values.picked(self, indexes: [u32]) -> Values {
+fn Values.picked(self, indexes: [u32]) -> Values {
   var values = Values()
   values.bytes.reserve_exact(indexes.sum(index => @at(index).size))
   values.ends.reserve_exact(indexes.size)
   for index in indexes { values.push(@at(index)) }
   values
+}
+
+// Keeps only the values at these rising indexes.
+pub fn Values.keep(edit self, indexes: [u32]) {
+  var end: Size = 0, kept_ends = List<Size>()
+  kept_ends.reserve_exact(indexes.size)
+  for index in indexes {
+    size = @at(index).size
+    @bytes.copy_items(@ends[index] - size, end, size)
+    end += size
+    kept_ends.push(end)
+  }
+
+  @bytes.truncate(end)
+  @ends = kept_ends
 }
 
 pub inline fn Values.at(self, index: Int) -> [u8] {
@@ -81,14 +96,19 @@ const in_position: u64 = (1 << 32) - 1
 
 // A hash table with linear probing. Its size is a power of two, and it's at most half full.
 // `values.at(i)` was added `counts[i]` times.
-pub type Dictionary {
-  pub readonly values: Values,
-  pub readonly counts: List<u32>,
-  slots: List<u64>,
-}
+pub type Dictionary { values: Values, counts: List<u32>, slots: List<u64> }
 
 pub fn Dictionary.new() -> Dictionary {
   Dictionary { values: Values(), counts: [], slots: List.filled(16, u64(0)) }
+}
+
+// Returns the values and their counts, with no room to spare.
+pub fn Dictionary.finish(take self) -> (Values, List<u32>) {
+  @slots = []
+  @values.bytes.shrink_to_fit()
+  @values.ends.shrink_to_fit()
+  @counts.shrink_to_fit()
+  (@values, @counts)
 }
 
 pub fn Dictionary.add(edit self, value: [u8], times: u32) {

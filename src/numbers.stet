@@ -111,6 +111,7 @@ const block_size = 64
 // wrapped, and its count in `sorted`.
 pub type NumberCounter {
   pub pending: List<u32> = [],  // Add numbers here, and then call `settle`.
+  expected_rows: Size,
   batch_size: Size,
   settle_at: Size,
   low: Size = 0,  // the window's first number
@@ -119,15 +120,18 @@ pub type NumberCounter {
   sorted: Counted = Counted {},
 }
 
-pub fn NumberCounter.new(batch_size: Size = 1 << 13) -> NumberCounter {
-  NumberCounter { batch_size, settle_at: batch_size, wraps: Map() }
+// `expected_rows` is only a guess, which saves growing a key's list step by step.
+pub fn NumberCounter.new(expected_rows: Size, batch_size: Size = 1 << 13) -> NumberCounter {
+  NumberCounter { expected_rows, batch_size, settle_at: batch_size, wraps: Map() }
 }
 
 pub fn NumberCounter.settle(edit self) {
   if @pending.size < @settle_at { return }
 
   // A rising key is already as small as it will get.
-  if not is_rising(@pending) {
+  if is_rising(@pending) {
+    @pending.reserve_exact((@expected_rows - @pending.size).clamp(0, 256 * @pending.size))
+  } else {
     @count_in_window()
     if @pending.size >= max(patience * @batch_size, @sorted.numbers.size) { @sort_pending() }
   }

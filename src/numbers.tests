@@ -1,7 +1,7 @@
 import sim
 
 fn check_counts(numbers: [u32], batch_size: Size) {
-  var counter = NumberCounter(batch_size), plain = Map<u32, Int>()
+  var counter = NumberCounter(100, batch_size), plain = Map<u32, Int>()
   for number in numbers {
     counter.pending.push(number)
     counter.settle()
@@ -36,7 +36,7 @@ test "a count may outgrow its byte" {
 
 test "a key has no counts" {
   stride = each(1, 7)
-  var counter = NumberCounter()
+  var counter = NumberCounter(0)
   counter.pending = List.filled_by(100, i => u32(i * stride % 100))
   expect counter.finish() == Counted { numbers: List.filled_by(100, i => u32(i)) }
 }

@@ -33,6 +33,9 @@ pub type PairCounter {
 pub fn PairCounter.new(expected_rows: Size) -> PairCounter { PairCounter { expected_rows } }
 
 pub fn PairCounter.finish(take self) -> CountedPairs {
+  @slots = []
+  if @capacity - @pairs.size > @pairs.size / 8 { @pairs.shrink_to_fit() }
+  @counts.shrink_to_fit()
   CountedPairs { pairs: @pairs, counts: @counts }
 }
 
