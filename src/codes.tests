@@ -15,7 +15,7 @@ fn check_codes(columns: [List<Text>]) {
   expect assigned.size == columns.size
   for index, column in assigned {
     var found = Set<Text>()
-    for position, code in column.codes {
+    for position, code in column.codes.into_list() {
       value = book.value(code).utf8_lossy()
       expect code_of.get_or_insert(value, code) == code
       expect value_of.get_or_insert(code, value) == value

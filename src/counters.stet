@@ -143,7 +143,7 @@ fn best_pattern(sample: [List<u8>], missing: [Text], expected_rows: Size) -> Pat
 fn Pattern.like(value: [u8], sample: [List<u8>], expected_rows: Size) -> Pattern? {
   if Form.of(value) is some(form) { return Pattern.uuids(form, PairCounter(expected_rows)) }
   if Stamp.like(value, sample) is some(stamp) { return Pattern.stamps(stamp, []) }
-  Numeral.like(value).map(numeral => Pattern.numerals(numeral, NumberCounter(expected_rows)))
+  Numeral.like(value).map(numeral => Pattern.numerals(numeral, NumberCounter()))
 }
 
 fn Pattern.fits(self, value: [u8]) -> Bool {

@@ -1,8 +1,8 @@
 // Finds the columns that could share a value with a given one, so that no other pair is looked at.
 // The codes are cut into regions, and columns that have none in common share no code.
 import parallel
-import ./numbers { skip_below }
 import ./overlap { CodeCounts }
+import ./rising { Rising }
 
 const region_bits = 10
 
@@ -30,13 +30,12 @@ pub fn Neighbors.of(columns: [CodeCounts]) -> Neighbors {
   Neighbors { regions, starts, visitors }
 }
 
-fn regions_of(codes: [u32]) -> List<u32> {
+fn regions_of(codes: Rising) -> List<u32> {
   var regions = List<u32>(), at: Size = 0
-  while at < codes.size {
-    region = codes[at] >> region_bits
+  while at < codes.size() {
+    region = codes.at(at) >> region_bits
     regions.push(region)
-    next_start = u32.of((Int(region) + 1) << region_bits) else break
-    at = skip_below(codes, at, next_start)
+    at = codes.position_of(at, (Int(region) + 1) << region_bits)
   }
 
   regions

@@ -1,5 +1,5 @@
 fn column_of(codes: [u32]) -> CodeCounts {
-  CodeCounts { codes: Set.of(codes).keys().sorted(), counts: [] }
+  CodeCounts { codes: Rising.of(Set.of(codes).keys().sorted()), counts: [] }
 }
 
 test "no column that shares a code is left out" (drawn: List<List<u8>>) {
@@ -7,7 +7,7 @@ test "no column that shares a code is left out" (drawn: List<List<u8>>) {
   near = Neighbors.of(columns)
   for left, column in columns {
     for right in left + 1..columns.size {
-      if column.codes.any(code => columns[right].codes.has(code)) {
+      if column.codes.into_list().any(code => columns[right].codes.into_list().has(code)) {
         expect near.after(left).has(right)
       }
     }
@@ -19,4 +19,4 @@ test "columns whose codes are far apart aren't neighbors" {
   expect near.after(0) == [3] and near.after(1) == [] and near.after(3) == []
 }
 
-test "the last code has a region" { expect regions_of([u32.max_value()]).size == 1 }
+test "the last code has a region" { expect regions_of(:listed([u32.max_value()])).size == 1 }

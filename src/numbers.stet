@@ -3,18 +3,22 @@
 import hint
 import masks
 import sorted/numbers as vector_sorts
+import ./rising { Rising, Run, is_rising, skip_below }
 
 // Distinct numbers in rising order, and how often each was seen. `counts` is empty if each was seen
 // once, which halves a key's size.
-pub data Counted { numbers: List<u32> = [], counts: List<u32> = [] }
-  where counts.is_empty() or counts.size == numbers.size
+pub data Counted { numbers: Rising = :listed([]), counts: List<u32> = [] }
+  where counts.is_empty() or (numbers is :listed(list) and list.size == counts.size)
 
 pub inline fn Counted.count_at(self, index: Int) -> u32 {
   if @counts.is_empty() { 1 } else { @counts[index] }
 }
 
 fn Counted.of_sorted(take numbers: List<u32>) -> Counted {
-  if is_rising(numbers) { return Counted { numbers } }
+  if is_rising(numbers) {
+    numbers.shrink_to_fit()
+    return Counted { numbers: Rising.of(numbers) }
+  }
 
   var counts = List.filled(numbers.size, u32(1)), last: Size = 0, count: u32 = 1
   for i in 1..numbers.size {
@@ -24,78 +28,54 @@ fn Counted.of_sorted(take numbers: List<u32>) -> Counted {
     (numbers[last], counts[last]) = (numbers[i], count)
   }
 
-  Counted { numbers: copy numbers[..last + 1], counts: copy counts[..last + 1] }
-}
-
-simd fn is_rising(numbers: [u32]) -> Bool {
-  for i in 1..numbers.size {
-    if numbers[i - 1] >= numbers[i] { return false }
-  }
-
-  true
+  Counted { numbers: :listed(copy numbers[..last + 1]), counts: copy counts[..last + 1] }
 }
 
 // A number that's in both gets the sum of its counts.
 pub fn merge(take left: Counted, take right: Counted) -> Counted {
-  if left.numbers.is_empty() { return right }
-  if right.numbers.is_empty() { return left }
+  if left.numbers.size() == 0 { return right }
+  if right.numbers.size() == 0 { return left }
 
   // Stretches that only one side has are copied whole, as most of a key or a reference is.
+  (lefts, rights) = (left.numbers.into_list(), right.numbers.into_list())
   var numbers = List<u32>(), counts = List<u32>(), i: Size = 0, j: Size = 0
-  numbers.reserve_exact(left.numbers.size + right.numbers.size)
-  while i < left.numbers.size or j < right.numbers.size {
-    if i < left.numbers.size and right.numbers.get(j) == left.numbers[i] {
+  numbers.reserve_exact(lefts.size + rights.size)
+  if left.counts.size + right.counts.size > 0 { counts.reserve_exact(lefts.size + rights.size) }
+  while i < lefts.size or j < rights.size {
+    if i < lefts.size and rights.get(j) == lefts[i] {
       counts.grow_to(numbers.size, 1)
-      numbers.push(left.numbers[i])
-      counts.push(left.count_at(i) + right.count_at(j))
+      numbers.push(lefts[i])
+      counts.push((left.counts.get(i) else 1) + (right.counts.get(j) else 1))
       (i, j) = (i + 1, j + 1)
     } else {
-      i = left.copy_below(i, right.numbers.get(j), edit numbers, edit counts)
-      j = right.copy_below(j, left.numbers.get(i), edit numbers, edit counts)
+      i = copy_below(lefts, left.counts, i, rights.get(j), edit numbers, edit counts)
+      j = copy_below(rights, right.counts, j, lefts.get(i), edit numbers, edit counts)
     }
   }
 
-  if not counts.is_empty() { counts.grow_to(numbers.size, 1) }
-  Counted { numbers, counts }
+  if counts.is_empty() { return Counted { numbers: Rising.of(numbers) } }
+  counts.grow_to(numbers.size, 1)
+  Counted { numbers: :listed(numbers), counts }
 }
 
-// Appends the numbers from position `from` that are below `limit`, and returns where they end.
-inline fn Counted.copy_below(
-  self,
+// Appends one side's numbers from position `from` that are below `limit`, and returns where they
+// end.
+inline fn copy_below(
+  side: [u32],
+  side_counts: [u32],
   from: Size,
   limit: u32?,
   edit numbers: List<u32>,
   edit counts: List<u32>,
 ) -> Size {
-  end = if limit is some(number) { skip_below(@numbers, from, number) } else { @numbers.size }
-  if not @counts.is_empty() {
+  end = if limit is some(number) { skip_below(side, from, number) } else { side.size }
+  if not side_counts.is_empty() {
     counts.grow_to(numbers.size, 1)
-    counts.extend(@counts[from..end])
+    counts.extend(side_counts[from..end])
   }
 
-  numbers.extend(@numbers[from..end])
+  numbers.extend(side[from..end])
   end
-}
-
-// Returns the first position at or after `from` whose number isn't below `target`. Its steps
-// double, so a short skip is cheap and a long one takes logarithmic time.
-pub fn skip_below(rising: [u32], from: Size, target: u32) -> Size {
-  require from <= rising.size
-
-  if from == rising.size or rising[rising.size - 1] < target { return rising.size }
-  if rising[from] >= target { return from }
-
-  // A key's numbers often have no gaps.
-  unbroken = from + (target - rising[from])
-  if rising.get(unbroken) == target { return unbroken }
-
-  var low = from, step = 1
-  while low + step <= rising.size and rising[low + step - 1] < target {
-    low += step
-    step *= 2
-  }
-
-  low + rising[low..min(low + step - 1, rising.size)].partition_point(number => number < target)
 }
 
 // The window may grow by this many bytes for each number that's waiting to be counted.
@@ -111,7 +91,6 @@ const block_size = 64
 // wrapped, and its count in `sorted`.
 pub type NumberCounter {
   pub pending: List<u32> = [],  // Add numbers here, and then call `settle`.
-  expected_rows: Size,
   batch_size: Size,
   settle_at: Size,
   low: Size = 0,  // the window's first number
@@ -120,34 +99,44 @@ pub type NumberCounter {
   sorted: Counted = Counted {},
 }
 
-// `expected_rows` is only a guess, which saves growing a key's list step by step.
-pub fn NumberCounter.new(expected_rows: Size, batch_size: Size = 1 << 13) -> NumberCounter {
-  NumberCounter { expected_rows, batch_size, settle_at: batch_size, wraps: Map() }
+pub fn NumberCounter.new(batch_size: Size = 1 << 13) -> NumberCounter {
+  NumberCounter { batch_size, settle_at: batch_size, wraps: Map() }
 }
 
 pub fn NumberCounter.settle(edit self) {
   if @pending.size < @settle_at { return }
 
-  // A rising key is already as small as it will get.
+  // A rising key is already as small as it will get, unless it has no gaps.
   if is_rising(@pending) {
-    @pending.reserve_exact((@expected_rows - @pending.size).clamp(0, 256 * @pending.size))
+    @extend_run()
   } else {
     @count_in_window()
-    if @pending.size >= max(patience * @batch_size, @sorted.numbers.size) { @sort_pending() }
+    if @pending.size >= max(patience * @batch_size, @sorted.numbers.size()) { @sort_pending() }
   }
 
   @settle_at = max(@batch_size, 2 * @pending.size)
 }
 
 pub fn NumberCounter.finish(take self) -> Counted {
-  if not is_rising(@pending) or not @window.is_empty() { @count_in_window() }
+  if is_rising(@pending) and @window.is_empty() { @extend_run() } else { @count_in_window() }
   @sort_pending()
 
   var wrapped = @wraps.keys()
   wrapped.sort()
   counts = wrapped.map(number => u32(256 * (@wraps.get(number) else panic("it's a key"))))
-  in_window = merge(read_window(@window, @low), Counted { numbers: wrapped, counts })
+  in_window = merge(read_window(@window, @low), Counted { numbers: :listed(wrapped), counts })
   merge(in_window, take @sorted)
+}
+
+// Moves the pending numbers, which are rising, to `sorted` if that leaves it one unbroken run.
+fn NumberCounter.extend_run(edit self) {
+  last = @pending.last() else return
+  first = if @sorted.numbers is :run(run) { run.first } else { @pending[0] }
+  size = @sorted.numbers.size()
+  if @pending[0] == first + size and last - @pending[0] == @pending.size - 1 {
+    @sorted = Counted { numbers: :run(Run { first, size: size + @pending.size }) }
+    @pending.clear()
+  }
 }
 
 fn NumberCounter.sort_pending(edit self) {
@@ -222,6 +211,10 @@ fn NumberCounter.widen(edit self) {
 simd fn read_window(window: [u8], low: Size) -> Counted {
   size = window.count(count => count != 0)
   has_repeats = window.any(count => count > 1)
+  if not has_repeats and window.find(1) is some(start) and window.find_last(1) == start + size - 1 {
+    return Counted { numbers: :run(Run { first: u32(low + start), size }) }
+  }
+
   var numbers = List.filled(size, u32(0))
   var counts = List.filled(if has_repeats { size } else { 0 }, u32(0))
   var found: Size = 0
@@ -237,5 +230,5 @@ simd fn read_window(window: [u8], low: Size) -> Counted {
     }
   }
 
-  Counted { numbers, counts }
+  Counted { numbers: :listed(numbers), counts }
 }

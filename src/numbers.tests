@@ -1,7 +1,7 @@
 import sim
 
 fn check_counts(numbers: [u32], batch_size: Size) {
-  var counter = NumberCounter(100, batch_size), plain = Map<u32, Int>()
+  var counter = NumberCounter(batch_size), plain = Map<u32, Int>()
   for number in numbers {
     counter.pending.push(number)
     counter.settle()
@@ -9,8 +9,10 @@ fn check_counts(numbers: [u32], batch_size: Size) {
   }
 
   counted = counter.finish()
-  expect counted.numbers == plain.keys().sorted()
-  for i, number in counted.numbers { expect plain.get(number) == Int(counted.count_at(i)) }
+  expect counted.numbers.into_list() == plain.keys().sorted()
+  for i, number in counted.numbers.into_list() {
+    expect plain.get(number) == Int(counted.count_at(i))
+  }
 }
 
 test "any numbers get a Map's counts" (numbers: List<u32>) {
@@ -34,9 +36,17 @@ test "a count may outgrow its byte" {
   check_counts(List.filled_by(2 * size, i => u32(i % 2)) + [9000], each(1, 40, 5000))
 }
 
-test "a key has no counts" {
+test "a key with no gaps has no list and no counts" {
   stride = each(1, 7)
-  var counter = NumberCounter(0)
+  var counter = NumberCounter()
   counter.pending = List.filled_by(100, i => u32(i * stride % 100))
-  expect counter.finish() == Counted { numbers: List.filled_by(100, i => u32(i)) }
+  expect counter.finish() == Counted { numbers: :run(Run { first: 0, size: 100 }) }
+}
+
+test "a run may go on, break off or start again" {
+  second_start = each(0, 15, 20, 21)
+  check_counts(
+    List.filled_by(60, i => u32(if i < 20 { i } else { second_start + i - 20 })),
+    each(1, 10, 15),
+  )
 }

@@ -1,7 +1,7 @@
 // Picks examples of the values that a reference's target doesn't have.
 import ./codes { Codebook }
-import ./numbers { skip_below }
 import ./overlap { CodeCounts }
+import ./rising { Rising }
 
 pub data Orphan { value: Text, rows: Int }
 
@@ -24,7 +24,7 @@ pub fn commonest(
     rows = source.count_at(position)
     if rows < cutoff.rows { return }
     value.clear()
-    book.spell(source.codes[position], edit value)
+    book.spell(source.codes.at(position), edit value)
     if rows == cutoff.rows and cutoff.value.less(value) { return }
     kept.push(Candidate { value, rows })
     if kept.size / 2 == limit {
@@ -37,18 +37,23 @@ pub fn commonest(
   kept.map(orphan => Orphan { value: orphan.value.utf8_lossy(), rows: orphan.rows })
 }
 
-// Visits the positions of the codes that `target` lacks. Both lists are in rising order.
-fn for_each_unmatched(source: [u32], target: [u32], shared_values: Size, visit: fn(Size)) {
-  from = skip_below(source, 0, target.first() else 0)
-  to = if target.last() is some(last) { source.partition_point(code => code <= last) } else { from }
+// Visits the positions of the codes that `target` lacks.
+fn for_each_unmatched(source: Rising, target: Rising, shared_values: Size, visit: fn(Size)) {
+  var from: Size = 0, to: Size = 0
+  if target.size() > 0 {
+    from = source.position_of(0, target.at(0))
+    to = source.position_of(from, Int(target.at(target.size() - 1)) + 1)
+  }
+
   for position in 0..from { visit(position) }
-  for position in to..source.size { visit(position) }
+  for position in to..source.size() { visit(position) }
 
   // Usually the target has every code that's within its range.
   var left = to - from - shared_values, position = from, at: Size = 0
   while left > 0 {
-    at = skip_below(target, at, source[position])
-    if target[at] == source[position] {
+    code = source.at(position)
+    if target.at(at) < code { at = target.position_of(at, code) }
+    if target.at(at) == code {
       at += 1
     } else {
       visit(position)

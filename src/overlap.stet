@@ -1,5 +1,5 @@
 // Intersects two columns' codes a block at a time, and counts what joining them would produce.
-import ./numbers { skip_below }
+import ./rising { Rising, Run, is_rising, skip_below }
 
 // The square of this fits in an Int, so no join's size can overflow.
 pub const max_rows = 3_000_000_000
@@ -9,16 +9,24 @@ const lanes = 8
 
 // A column's distinct values as codes, in rising order, and the number of rows that hold each.
 // Missing values have no code. `counts` may be empty if each value is in one row.
-pub data CodeCounts { codes: List<u32>, counts: List<u32> }
-  where (counts.is_empty() and codes.size <= max_rows) or codes.size == counts.size,
-    every i in 1..codes.size { codes[i - 1] < codes[i] },
+pub data CodeCounts { codes: Rising, counts: List<u32> }
+  where (counts.is_empty() and codes.size() <= max_rows)
+      or (codes is :listed(list) and list.size == counts.size),
+    (if codes is :listed(list) { is_rising(list) } else { true }),
     not counts.has(0) and counts.sum(count => Int(count)) <= max_rows
 
 pub inline fn CodeCounts.count_at(self, position: Int) -> u32 {
   if @counts.is_empty() { 1 } else { @counts[position] }
 }
 
-inline fn CodeCounts.block_of_counts(self, from: Size) -> [u32; lanes] {
+// A column whose codes are listed.
+data Listed { codes: [u32], counts: [u32] }
+
+inline fn Listed.count_at(self, position: Int) -> u32 {
+  if @counts.is_empty() { 1 } else { @counts[position] }
+}
+
+inline fn Listed.block_of_counts(self, from: Size) -> [u32; lanes] {
   require from + lanes <= @codes.size
 
   var block = [u32(1); lanes]
@@ -45,9 +53,42 @@ pub fn Overlap.repeats_left(self) -> Bool { @join_rows > @left_rows }
 
 pub fn Overlap.repeats_right(self) -> Bool { @join_rows > @right_rows }
 
-pub simd fn intersect(left: CodeCounts, right: CodeCounts) -> Overlap {
-  tested claim result.shared_values == left.codes.count(code => right.codes.has(code))
+pub fn intersect(left: CodeCounts, right: CodeCounts) -> Overlap {
+  tested claim result.shared_values
+    == left.codes.into_list().count(code => right.codes.into_list().has(code))
 
+  match (left.codes, right.codes) {
+    (:listed(lefts), :listed(rights)) => intersect_lists(
+      Listed { codes: lefts, counts: left.counts },
+      Listed { codes: rights, counts: right.counts },
+    )
+    (:listed(codes), :run(run)) => intersect_with_run(Listed { codes, counts: left.counts }, run)
+    (:run(run), :listed(codes)) =>
+      intersect_with_run(Listed { codes, counts: right.counts }, run).flipped()
+    (:run(a), :run(b)) => {
+      shared = max(Int(min(a.last(), b.last())) - max(a.first, b.first) + 1, 0)
+      Overlap { shared_values: shared, left_rows: shared, right_rows: shared, join_rows: shared }
+    }
+  }
+}
+
+// A run has every code up to its last, so that's all that a block has to be compared with.
+simd fn intersect_with_run(left: Listed, run: Run) -> Overlap {
+  last = run.last()
+  from = skip_below(left.codes, 0, run.first)
+  var to = from
+  while to + lanes <= left.codes.size and count_up_to(left.codes, to, last) == lanes { to += lanes }
+  while to < left.codes.size and left.codes[to] <= last { to += 1 }
+  rows = if left.counts.is_empty() {
+    to - from
+  } else {
+    left.counts[from..to].sum(count => Int(count))
+  }
+
+  Overlap { shared_values: to - from, left_rows: rows, right_rows: to - from, join_rows: rows }
+}
+
+simd fn intersect_lists(left: Listed, right: Listed) -> Overlap {
   // `max_rows` keeps each lane's sums in range, so the wrapping operators below never wrap.
   var shared = [u32(0); lanes], left_rows = [u32(0); lanes], right_rows = [u32(0); lanes]
   var join_rows = [u64(0); lanes]
@@ -102,16 +143,24 @@ inline fn count_up_to(codes: [u32], from: Size, last: u32) -> Size {
 
 // Compares every code in the left block at `i` with every code in the right block at `j`. Returns
 // the right column's count for each left code, or 0 if it isn't in the right block.
-inline fn partner_counts(left: CodeCounts, i: Size, right: CodeCounts, j: Size) -> [u32; lanes] {
+inline fn partner_counts(left: Listed, i: Size, right: Listed, j: Size) -> [u32; lanes] {
   require i + lanes <= left.codes.size, j + lanes <= right.codes.size
 
   var partners = [u32(0); lanes]
-  counts = right.block_of_counts(j)
-  for other in 0..lanes {
-    code = right.codes[j + other]
-    count = counts[other]
-    for k in 0..lanes {
-      partners[k] |= if left.codes[i + k] == code { count } else { 0 }
+  if right.counts.is_empty() {
+    for other in 0..lanes {
+      code = right.codes[j + other]
+      for k in 0..lanes {
+        partners[k] |= if left.codes[i + k] == code { 1 } else { 0 }
+      }
+    }
+  } else {
+    counts = right.counts[j..j + lanes]
+    for other in 0..lanes {
+      (code, count) = (right.codes[j + other], counts[other])
+      for k in 0..lanes {
+        partners[k] |= if left.codes[i + k] == code { count } else { 0 }
+      }
     }
   }
 
@@ -119,12 +168,7 @@ inline fn partner_counts(left: CodeCounts, i: Size, right: CodeCounts, j: Size) 
 }
 
 // Finishes an intersection once one side has less than a block left.
-fn intersect_tails(
-  left: CodeCounts,
-  left_from: Size,
-  right: CodeCounts,
-  right_from: Size,
-) -> Overlap {
+fn intersect_tails(left: Listed, left_from: Size, right: Listed, right_from: Size) -> Overlap {
   var total = Overlap {}, i = left_from, j = right_from
   while i < left.codes.size and j < right.codes.size {
     if left.codes[i] < right.codes[j] {

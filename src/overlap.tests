@@ -2,7 +2,8 @@ fn counted(rows: [u32]) -> CodeCounts {
   in_order = rows.sorted()
   runs = in_order.chunks_by(code => code)
   counts: List<u32> = if runs.size == rows.size { [] } else { runs.map(run => u32(run.size)) }
-  CodeCounts { codes: runs.map(run => run[0]), counts }
+  codes = runs.map(run => run[0])
+  CodeCounts { codes: if counts.is_empty() { Rising.of(codes) } else { :listed(codes) }, counts }
 }
 
 // The plain version compares every row with every other.
@@ -25,21 +26,21 @@ type Stride = Int where 1 <= it <= 5
 type RunSize = Int where 0 <= it <= 40
 
 // Runs of codes overlap often, fill whole blocks and leave gaps to skip.
-data Run { start: u8, stride: Stride, size: RunSize }
+data Stretch { start: u8, stride: Stride, size: RunSize }
 
-fn Run.codes(self) -> List<u32> { List.filled_by(@size, i => u32(@start + i * @stride)) }
+fn Stretch.codes(self) -> List<u32> { List.filled_by(@size, i => u32(@start + i * @stride)) }
 
 test "any codes give a plain join's counts" (left: List<u32>, right: List<u32>) {
   expect matches_plain(left, right)
 }
 
-test "runs of codes give a plain join's counts" (left: [Run; 4], right: [Run; 4]) {
+test "runs of codes give a plain join's counts" (left: [Stretch; 4], right: [Stretch; 4]) {
   expect matches_plain(left.flat_map(run => run.codes()), right.flat_map(run => run.codes()))
 }
 
 test "matches are found at every alignment of two blocks" {
-  left = Run { start: 0, stride: 1, size: each(7, 8, 9, 16, 33) }
-  right = Run { start: u8(each(0..18)), stride: each(1, 3), size: each(1, 8, 17) }
+  left = Stretch { start: 0, stride: each(1, 2), size: each(7, 8, 9, 16, 33) }
+  right = Stretch { start: u8(each(0..18)), stride: each(1, 3), size: each(1, 8, 17) }
   expect matches_plain(left.codes(), right.codes())
 }
 
@@ -47,7 +48,7 @@ test "the largest tables' join is exact, in a block and in a tail" {
   size = each(1, 8)
   most = max_rows - (size - 1)
   column = CodeCounts {
-    codes: List.filled_by(size, i => u32(i)),
+    codes: :listed(List.filled_by(size, i => u32(i))),
     counts: List.filled_by(size, i => u32(if i == 0 { most } else { 1 })),
   }
 

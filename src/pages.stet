@@ -5,8 +5,9 @@
 // rising numbers become rising codes, with no hashing or sorting.
 import parallel
 import sorted/numbers as vector_sorts
-import ./numbers { Counted, skip_below }
+import ./numbers { Counted }
 import ./numerals { Numeral }
+import ./rising { Run }
 
 const usual_page_bits = 12
 
@@ -51,21 +52,20 @@ pub fn Stems.series(self, numeral: Numeral, take counted: Counted) -> Series {
   Series { stem, min_digits: numeral.min_digits, counted }
 }
 
-// Returns the key of the number at `from`, and where the numbers that share its page end.
-inline fn Series.page_at(self, from: Size, page_bits: Int) -> (u64, Size) {
-  number = @counted.numbers[from]
+// Returns a number's key, and the first number after it that isn't in the same page.
+inline fn Series.page_of(self, number: u32, page_bits: Int) -> (u64, u32) {
   page_end = ((number >> page_bits) + 1) << page_bits
   padding_end = u32(10.pow(@min_digits - 1))
   end = if number < padding_end { min(page_end, padding_end) } else { page_end }
-  (key_for(@stem, @min_digits, number), skip_below(@counted.numbers, from, end))
+  (key_for(@stem, @min_digits, number), end)
 }
 
 fn Series.pages(self, page_bits: Int) -> List<u64> {
   var pages = @strays.map(((key, _)) => key >> page_bits), from: Size = 0
-  while from < @counted.numbers.size {
-    (key, end) = @page_at(from, page_bits)
+  while from < @counted.numbers.size() {
+    (key, limit) = @page_of(@counted.numbers.at(from), page_bits)
     pages.push(key >> page_bits)
-    from = end
+    from = @counted.numbers.position_of(from, limit)
   }
 
   pages
@@ -122,19 +122,30 @@ fn Pages.code_of(self, key: u64) -> u32 {
 
 // Replaces the series' numbers with the codes of all its values.
 simd fn Pages.recode(self, edit series: Series) {
-  var from: Size = 0
-  while from < series.counted.numbers.size {
-    (key, end) = series.page_at(from, @page_bits)
-    in_page = (u32(1) << @page_bits) - 1
-    page_code = @code_of(key) & ~in_page
-    for edit number in series.counted.numbers[from..end] { number = page_code | (number & in_page) }
+  if series.counted.numbers is :run(run) and series.strays.is_empty() {
+    first = @code_of(key_for(series.stem, series.min_digits, run.first))
+    last = @code_of(key_for(series.stem, series.min_digits, run.last()))
+    if last - first == run.size - 1 {
+      series.counted = Counted { numbers: :run(Run { first, size: run.size }) }
+      return
+    }
+  }
+
+  Counted { numbers: old_numbers, counts } = replace(edit series.counted, Counted {})
+  var codes = old_numbers.into_list(), from: Size = 0
+  in_page = (u32(1) << @page_bits) - 1
+  while from < codes.size {
+    (key, limit) = series.page_of(codes[from], @page_bits)
+    (page_code, end) = (@code_of(key) & ~in_page, rising.skip_below(codes, from, limit))
+    for edit code in codes[from..end] { code = page_code | (code & in_page) }
     from = end
   }
 
+  series.counted = Counted { numbers: :listed(codes), counts }
   if series.strays.is_empty() { return }
   series.strays.sort_by_int(((key, _)) => Int(key))
   strays = Counted {
-    numbers: series.strays.map(((key, _)) => @code_of(key)),
+    numbers: :listed(series.strays.map(((key, _)) => @code_of(key))),
     counts: series.strays.map(((_, count)) => count),
   }
 

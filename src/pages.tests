@@ -1,5 +1,7 @@
 fn series_of(stems: Stems, example: Str, take numbers: List<u32>) -> Series {
-  stems.series(Numeral.like(example) else panic("it's a numeral"), Counted { numbers })
+  stems.series(Numeral.like(example) else panic("it's a numeral"), Counted {
+    numbers: rising.Rising.of(numbers),
+  })
 }
 
 test "thinly spread numbers get smaller pages, down to one code each" {
@@ -10,8 +12,8 @@ test "thinly spread numbers get smaller pages, down to one code each" {
   (pages, coded) = assign(stems, [series_of(stems, "7", [0, 7, 100]), padded], max_codes)
 
   expect pages.end_code() <= max_codes
-  expect coded[0].numbers[2] == coded[1].numbers[1]
-  spelled = coded.flat_map(column => column.numbers.map(code => {
+  expect coded[0].numbers.at(2) == coded[1].numbers.at(1)
+  spelled = coded.flat_map(column => column.numbers.into_list().map(code => {
     var value = List<u8>()
     pages.spell(code, edit value)
     value.utf8_lossy()

@@ -1,5 +1,6 @@
 // What a column is like, taken by itself.
 import sorted/numbers
+import ./rising { Rising }
 import ./tallies { Tally }
 
 // What most of a column's values look like. The earlier the case, the more easily they match by
@@ -80,11 +81,11 @@ fn kind_of(tally: Tally) -> Kind {
     :numerals(numeral, counted) => if numeral.base() is some(base) {
       (integers.base, integers.offsets) = (base, counted.numbers)
     } else if numeral.decimals > 0 {
-      measurements += counted.numbers.size
+      measurements += counted.numbers.size()
     }
   }
 
-  integer_count = integers.loose.size + integers.offsets.size
+  integer_count = integers.loose.size + integers.offsets.size()
   if 2 * (integer_count + measurements) < tally.distinct_values() { return :identifiers }
   if measurements >= integer_count { return :measurements }
 
@@ -103,19 +104,21 @@ fn kind_of(tally: Tally) -> Kind {
   }
 }
 
+const no_offsets = Rising.listed([])
+
 // A column's integers are those in `loose`, and `base` plus each of the rising `offsets`.
-data Integers { loose: List<Int> = [], base: Int = 0, offsets: [u32] = [] }
+data Integers { loose: List<Int> = [], base: Int = 0, offsets: read Rising = no_offsets }
 
 // Returns what would be at `rank` if they were all sorted together. `loose` has to be sorted.
 fn Integers.at_rank(self, rank: Size) -> Int {
-  var loose_taken = max(rank + 1 - @offsets.size, 0)
+  var loose_taken = max(rank + 1 - @offsets.size(), 0)
   while loose_taken < min(@loose.size, rank + 1)
-      and @loose[loose_taken] < @base + @offsets[rank - loose_taken] {
+      and @loose[loose_taken] < @base + @offsets.at(rank - loose_taken) {
     loose_taken += 1
   }
 
   if loose_taken > rank { return @loose[rank] }
-  last_packed = @base + @offsets[rank - loose_taken]
+  last_packed = @base + @offsets.at(rank - loose_taken)
   if loose_taken == 0 { last_packed } else { max(last_packed, @loose[loose_taken - 1]) }
 }
 

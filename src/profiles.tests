@@ -32,7 +32,8 @@ test "any integers have a kind" (integers: List<Int>) {
 
 test "ranks are those of one sorted list" (loose: List<u8>, offsets: List<u8>, base: i8) {
   rising = offsets.map(offset => u32(offset)).sorted()
-  integers = Integers { loose: loose.map(n => Int(n)).sorted(), base, offsets: rising }
+  listed = Rising.listed(rising)
+  integers = Integers { loose: loose.map(n => Int(n)).sorted(), base, offsets: listed }
   for rank, expected in (integers.loose + rising.map(offset => Int(offset) + base)).sorted() {
     expect integers.at_rank(rank) == expected
   }

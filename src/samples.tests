@@ -69,8 +69,8 @@ pub fn listed(take tally: Tally) -> List<Text> {
   (book, [column]) = codes.assign([tally]) else panic("one column was given")
   List
     .filled_by(
-      column.codes.size,
-      i => "{book.value(column.codes[i]).utf8_lossy()}*{column.count_at(i)}",
+      column.codes.size(),
+      i => "{book.value(column.codes.at(i)).utf8_lossy()}*{column.count_at(i)}",
     )
     .sorted()
 }

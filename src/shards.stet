@@ -9,6 +9,7 @@
 import parallel
 import sorted/numbers as vector_sorts
 import ./numbers { Counted }
+import ./rising { Run }
 
 const max_shard_bits = 8
 const usual_shard_size = 1 << 12
@@ -175,6 +176,11 @@ simd fn ShardedBag.sort_by_code<V: Hashed>(edit self, number: Int, shards: [Shar
     repeats.extend(shard.repeats[shard.bag_starts[number]..shard.bag_starts[number + 1]])
   }
 
+  @shard_starts = []
+  if repeats.is_empty() and seen.is_empty() {
+    return Counted { numbers: :run(Run { first: u32(@first_code), size: @bag.values.count() }) }
+  }
+
   // Each entry has a code in its high half, and its count in its low half.
   var entries = repeats.map(repeat => (u64(repeat.code) << 32) | (seen.get(repeat.index) else 1))
   vector_sorts.sort_u64s(edit entries)
@@ -195,6 +201,5 @@ simd fn ShardedBag.sort_by_code<V: Hashed>(edit self, number: Int, shards: [Shar
     from = to + 1
   }
 
-  @shard_starts = []
-  Counted { numbers: codes, counts }
+  Counted { numbers: :listed(codes), counts }
 }

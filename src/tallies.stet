@@ -24,7 +24,7 @@ pub fn Tally.distinct_values(self) -> Size { @counts.size + @packed.distinct_val
 fn Packed.distinct_values(self) -> Size {
   match self {
     :nothing => 0
-    :numerals(_, counted) => counted.numbers.size
+    :numerals(_, counted) => counted.numbers.size()
     :stamps(_, counted) => counted.singles.size + counted.others.size
     :uuids(_, counted) => counted.pairs.size
   }
@@ -52,7 +52,9 @@ pub fn Tally.unpack_measurements(edit self) {
   match replace(edit @packed, :nothing) {
     :nothing | :uuids(_, _) => {}
     :numerals(numeral, counted) => {
-      for i, number in counted.numbers { @push(numeral.spell(number), counted.count_at(i)) }
+      for i in 0..counted.numbers.size() {
+        @push(numeral.spell(counted.numbers.at(i)), counted.count_at(i))
+      }
     }
     :stamps(stamp, counted) => {
       for word in counted.singles { @push(stamp.spell(word), 1) }

@@ -1,0 +1,72 @@
+// Distinct 32-bit numbers in rising order. A key's often have no gaps, and then take no memory.
+import hint
+
+pub data Run { first: u32, size: Size } where size > 0, first + size <= 1 << 32
+
+pub fn Run.last(self) -> u32 { u32(@first + @size - 1) }
+
+pub type Rising = run(Run) | listed(List<u32>)
+
+// `numbers` have to be rising.
+pub fn Rising.of(take numbers: List<u32>) -> Rising {
+  first = numbers.first() else return :listed([])
+  run = Run { first, size: numbers.size }
+  if numbers.last() == run.last() { :run(run) } else { :listed(numbers) }
+}
+
+pub inline fn Rising.size(self) -> Size {
+  match self {
+    :run(run) => run.size
+    :listed(numbers) => numbers.size
+  }
+}
+
+pub inline fn Rising.at(self, position: Int) -> u32 {
+  require 0 <= position < @size()
+
+  match self {
+    :run(run) => u32(run.first + position)
+    :listed(numbers) => numbers[position]
+  }
+}
+
+// Returns the first position at or after `from` whose number isn't below `target`.
+pub inline fn Rising.position_of(self, from: Size, target: Int) -> Size {
+  require from <= @size(), target >= 0
+
+  match self {
+    :run(run) => (target - run.first).clamp(from, run.size)
+    :listed(numbers) => skip_below(numbers, from, u32.of(target) else return numbers.size)
+  }
+}
+
+pub fn Rising.into_list(take self) -> List<u32> {
+  match take self {
+    :run(run) => List.filled_by(run.size, i => u32(run.first + i))
+    :listed(numbers) => numbers
+  }
+}
+
+pub simd fn is_rising(numbers: [u32]) -> Bool {
+  for i in 1..numbers.size {
+    if numbers[i - 1] >= numbers[i] { return false }
+  }
+
+  true
+}
+
+// Returns the first position at or after `from` whose number isn't below `target`. Its steps
+// double, so a short skip is cheap and a long one takes logarithmic time.
+pub fn skip_below(numbers: [u32], from: Size, target: u32) -> Size {
+  require from <= numbers.size
+
+  hint.no_inline()
+  if from == numbers.size or numbers[numbers.size - 1] < target { return numbers.size }
+  var low = from, step = 1
+  while low + step <= numbers.size and numbers[low + step - 1] < target {
+    low += step
+    step *= 2
+  }
+
+  low + numbers[low..min(low + step - 1, numbers.size)].partition_point(number => number < target)
+}
