@@ -9,6 +9,9 @@ import ./tables { Dialect, Loader, Table, Unreadable }
 
 const table_extensions: List<Text> = ["csv", "tsv", "psv"]
 
+// On less input than this, huge pages cost more to clear than they save.
+const min_size_for_huge_pages = 1 << 28
+
 // `file` is the path as the user would write it.
 type Source { path: Path, file: Text, table_name: Text, size: Size = 0, is_stream: Bool = false }
 
@@ -23,6 +26,7 @@ pub fn load(operands: [cli.File], dialect: Dialect, wants_coincidences: Bool) ->
   for operand in operands { found.append(sources_in(operand)) }
 
   sources = with_distinct_names(without_repeats(found))
+  if sources.sum(source => i128(source.size)) >= min_size_for_huge_pages { cores.use_huge_pages() }
 
   // A pipe can't be read twice.
   can_preview = not wants_coincidences and sources.all(source => not source.is_stream)
