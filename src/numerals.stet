@@ -11,7 +11,6 @@ const max_prefix_size = 32
 
 // This many cells are gathered, and then parsed side by side.
 const lanes = 256
-const digits = ascii_set("0123456789")
 
 type Digits = Int where 1 <= it <= max_digits
 type Decimals = Int where 0 <= it < max_digits
@@ -25,7 +24,12 @@ pub data Numeral { stem: List<u8>, min_digits: Digits, decimals: Decimals = 0 }
 // number has to be padded to. Returns none if there's no number, or the stem is too long.
 pub fn split_whole(value: [u8]) -> ([u8], Digits)? {
   if value.size > max_stem_size + max_digits { return none }
-  digit_count = min(value.size - value.trim_end_chars(digits).size, max_digits)
+  var digit_count: Size = 0
+  while digit_count < min(value.size, max_digits)
+      and value[value.size - 1 - digit_count].is_digit() {
+    digit_count += 1
+  }
+
   stem = value[..value.size - digit_count]
   if digit_count == 0 or stem.size > max_stem_size { return none }
   is_padded = value[stem.size] == '0' or (stem.last() is some(byte) and byte.is_digit())

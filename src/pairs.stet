@@ -24,7 +24,7 @@ pub type PairCounter {
   expected_rows: Size,
   rows: Size = 0,
   pairs: List<Pair> = [],
-  counts: List<u32> = [],  // empty until a pair is repeated
+  counts: List<u32> = [],  // In a large table, it's empty until a pair is repeated.
   capacity: Size = 0,
   slots: List<u32> = [],
 }
@@ -35,6 +35,7 @@ pub fn PairCounter.new(expected_rows: Size) -> PairCounter { PairCounter { expec
 pub fn PairCounter.finish(take self) -> CountedPairs {
   @slots = []
   if @capacity - @pairs.size > @pairs.size / 8 { @pairs.shrink_to_fit() }
+  if @rows == @pairs.size { @counts = [] }
   @counts.shrink_to_fit()
   CountedPairs { pairs: @pairs, counts: @counts }
 }
@@ -43,40 +44,86 @@ pub fn PairCounter.add_all(edit self, batch: [Pair]) {
   var rest = batch
   while not rest.is_empty() {
     if @pairs.size == @capacity { @grow() }
-
-    // Making room first keeps calls out of the loop.
-    var size: Size = @pairs.size
-    @pairs.grow_by(min(rest.size, @capacity - size), Pair {})
-    if not @counts.is_empty() { @counts.grow_to(@pairs.size, 1) }
-    in_position = position_mask(@capacity)
-    done = if @capacity > max_cached_pairs {
-      add_to_large(rest, edit @slots, in_position, edit @pairs, edit @counts, edit size)
-    } else {
-      add_to_small(rest, edit @slots, in_position, edit @pairs, edit @counts, edit size)
-    }
-
-    is_first_repeat = done < rest.size and size < @pairs.size
-    @pairs.truncate(size)
-    @counts.truncate(size)
-    if is_first_repeat { @counts.grow_to(size, 1) }
+    done = if @capacity <= max_cached_pairs { @add_to_small(rest) } else { @add_to_large(rest) }
     @rows += done
     rest = rest[done..]
   }
 }
 
+// Nearly every pair is a repeat here, so those get a loop of their own. Returns how many it added
+// before the table was full.
+fn PairCounter.add_to_small(edit self, batch: [Pair]) -> Size {
+  @counts.grow_to(@pairs.size, 1)
+  var done: Size = 0
+  while @pairs.size < @capacity {
+    (repeats, vacant) = count_repeats(batch[done..], @slots, @pairs, edit @counts)
+    done += repeats
+    pair = batch.get(done) else break
+    @pairs.push(pair)
+    @counts.push(1)
+    @slots[vacant] = u32(@pairs.size)
+    done += 1
+  }
+
+  done
+}
+
+// Counts pairs up to the first new one. Returns how many there were, and the new one's slot.
+simd fn count_repeats(
+  batch: [Pair],
+  slots: [u32],
+  pairs: [Pair],
+  edit counts: [u32],
+) -> (Size, Int) {
+  require counts.size == pairs.size
+
+  hint.no_inline()
+  for i in 0..batch.size {
+    (low, high) = (batch[i].low, batch[i].high)
+    var at = home(batch[i].hash(), slots.size)
+    loop {
+      position = Int(slots[at]) - 1
+      if position < 0 { return (i, at) }
+      if pairs[position].low == low and pairs[position].high == high {
+        counts[position] += 1
+        break
+      }
+
+      at = next_slot(at, slots.size)
+    }
+  }
+
+  (batch.size, 0)
+}
+
+// Returns how many it added, which may be none if it had to start keeping counts.
+fn PairCounter.add_to_large(edit self, batch: [Pair]) -> Size {
+  // Making room first keeps calls out of the loop.
+  var size: Size = @pairs.size
+  @pairs.grow_by(min(batch.size, @capacity - size), Pair {})
+  if not @counts.is_empty() { @counts.grow_to(@pairs.size, 1) }
+  done = fill(batch, edit @slots, position_mask(@capacity), edit @pairs, edit @counts, edit size)
+
+  is_first_repeat = done < batch.size and size < @pairs.size
+  @pairs.truncate(size)
+  @counts.truncate(size)
+  if is_first_repeat { @counts.grow_to(size, 1) }
+  done
+}
+
 // Returns how many of `batch` it added. It stops early if it fills `pairs`, of which `size` are in
 // use, or if it meets a repeat and has no `counts`.
-inline fn add_some(
+simd fn fill(
   batch: [Pair],
   edit slots: [u32],
   in_position: u32,
   edit pairs: [Pair],
   edit counts: [u32],
   edit size: Size,
-  is_large: Bool,
 ) -> Size {
+  hint.no_inline()
   for i, pair in batch {
-    if is_large and i + lookahead < batch.size {
+    if i + lookahead < batch.size {
       slots.prefetch(home(batch[i + lookahead].hash(), slots.size))
       if not counts.is_empty() {
         likely = Int(slots[home(batch[i + lookahead / 2].hash(), slots.size)] & in_position) - 1
@@ -99,7 +146,7 @@ inline fn add_some(
       }
 
       position = Int(slot & in_position) - 1
-      if (not is_large or slot & ~in_position == tag) and pairs[position] == pair {
+      if slot & ~in_position == tag and pairs[position] == pair {
         edit count = counts.get(position) else return i
         count += 1
         break
@@ -112,30 +159,6 @@ inline fn add_some(
   batch.size
 }
 
-simd fn add_to_small(
-  batch: [Pair],
-  edit slots: [u32],
-  in_position: u32,
-  edit pairs: [Pair],
-  edit counts: [u32],
-  edit size: Size,
-) -> Size {
-  hint.no_inline()
-  add_some(batch, edit slots, in_position, edit pairs, edit counts, edit size, is_large: false)
-}
-
-simd fn add_to_large(
-  batch: [Pair],
-  edit slots: [u32],
-  in_position: u32,
-  edit pairs: [Pair],
-  edit counts: [u32],
-  edit size: Size,
-) -> Size {
-  hint.no_inline()
-  add_some(batch, edit slots, in_position, edit pairs, edit counts, edit size, is_large: true)
-}
-
 fn PairCounter.grow(edit self) {
   @capacity = if @capacity < max_cached_pairs {
     max(4 * @capacity, 32)
@@ -146,6 +169,7 @@ fn PairCounter.grow(edit self) {
   @pairs.reserve_exact(@capacity - @pairs.size)
   @slots = []
   @slots = List.filled(@capacity * (if @capacity > max_cached_pairs { 2 } else { 8 }), u32(0))
+  if @rows == @pairs.size { @counts = [] }
   in_position = position_mask(@capacity)
   for position, pair in @pairs {
     if @pairs.get(position + lookahead) is some(ahead) {
@@ -166,7 +190,9 @@ fn PairCounter.likely_size(self) -> Size {
   Int(min(pool + pool / 4, i128(min(@expected_rows, 512 * @pairs.size))))
 }
 
+// A small table's slots have no room for a hash, which would cost more than it saved.
 inline fn position_mask(capacity: Size) -> u32 {
+  if capacity <= max_cached_pairs { return u32.max_value() }
   u32.max_value() >> max(32 - u64(capacity).bit_width(), 0)
 }
 

@@ -14,11 +14,19 @@ test "pairs get a Map's counts" (pairs: List<Pair>) {
 }
 
 test "counts survive the table's growth past the cache" {
-  check_counts(List.filled_by(30_000, i => Pair { low: u64(i % 9001), high: u64(i % 2) }), 1000)
+  period = each(5001, 9001)
+  first = each(0, 1)  // With 1, the table has a repeat from the start.
+  check_counts(
+    List.filled_by(30_000, i => Pair {
+      low: u64(max(i, first) % period),
+      high: u64(max(i, first) % 2),
+    }),
+    1000,
+  )
 }
 
-test "pairs whose hashes collide stay apart" {
+test "pairs whose hashes collide stay apart, in a small table or a large one" {
   colliding = List.filled_by(90, i => Pair { low: 0 -% mixed(u64(i % 40)), high: u64(i % 40) })
   expect colliding.all(pair => pair.hash() == colliding[0].hash())
-  check_counts(colliding, 7)
+  check_counts(List.filled_by(each(0, 9000), i => Pair { low: u64(i + 1) }) + colliding, 7)
 }

@@ -82,11 +82,11 @@ pub simd fn Form.read_cells(
     }
 
     are_letters = masks.bitmask_x32(k => letters[k] < 6)
-    is_valid = (are_letters | masks.bitmask_x32(k => digits[k] < 10) == u32.max_value())
-      & (masks.bitmask_x32(k => cell[k] == '-') == expected_dashes)
-      & (size == cell_size)
-      & ((whole[0] == '"') == is_quoted)
-      & ((are_letters != 0) | (not needs_letter))
+    is_valid = size == cell_size
+      and are_letters | masks.bitmask_x32(k => digits[k] < 10) == u32.max_value()
+      and masks.bitmask_x32(k => cell[k] == '-') == expected_dashes
+      and (are_letters != 0 or not needs_letter)
+      and (whole[0] == '"') == is_quoted
     if not is_valid { return none }
 
     for k in 0..digit_count {
