@@ -1,0 +1,19 @@
+import system { FakeDisk }
+
+fn disk_with_table() -> FakeDisk {
+  var disk = FakeDisk.new()
+  disk.files["sales.csv"] = copy "id,amount\n1,2.50\n".bytes
+  disk
+}
+
+with Fs, Disk, FileInfo, FileControl = disk_with_table()
+
+test "a table whose header changes after the preview is skipped" {
+  found = [Source { path: "sales.csv", file: "sales.csv", table_name: "sales", size: 17 }]
+  preview = Preview.of(found, Dialect {})
+  expect attempt(found, 0, Dialect {}, preview) is :loaded(_)
+
+  Fs.files["sales.csv"] = copy "id,shop_id\n1,2\n".bytes
+  expect attempt(found, 0, Dialect {}, preview)
+    is :skipped(Skipped { reason: "it changed while it was being read", .. })
+}

@@ -1,0 +1,63 @@
+#!/usr/bin/env python3
+"""Recounts the built program's map of the tuning load, at a size that Python can manage.
+
+Its largest tables take many batches, so they reach code that small tables never do.
+"""
+import csv
+import json
+import os
+import subprocess
+import sys
+from collections import Counter
+
+GENERATOR = os.path.join(os.path.dirname(os.path.abspath(__file__)), "..", "bench", "load.py")
+
+
+def count_columns(folder):
+    """Returns each column's missing rows, and how often it has each value."""
+    missing, counts = {}, {}
+    for file_name in os.listdir(folder):
+        with open(f"{folder}/{file_name}", newline="") as file:
+            for heading, *cells in zip(*csv.reader(file)):
+                name = file_name.removesuffix(".csv"), heading
+                counts[name] = Counter(cells)
+                missing[name] = counts[name].pop("", 0) + counts[name].pop("NULL", 0)
+    return missing, counts
+
+
+def check(report, missing, counts):
+    def values_of(column):
+        return counts[column["table"], column["column"]]
+
+    def check_join(left, right, reported):
+        shared = left.keys() & right.keys()
+        assert reported["shared_values"] == len(shared), reported
+        assert reported["inner_join_rows"] == sum(left[v] * right[v] for v in shared), reported
+
+    columns = {(table["name"], c["name"]): c for table in report["tables"] for c in table["columns"]}
+    assert columns.keys() == counts.keys()
+    for name, column in columns.items():
+        assert column["distinct_values"] == len(counts[name]), name
+        assert column["missing_rows"] == missing[name], name
+        assert column["is_unique"] == (max(counts[name].values(), default=0) == 1), name
+
+    linked = {(r["source"]["table"], r["source"]["column"]) for r in report["relationships"]}
+    assert linked >= {name for name in counts if name[1].endswith("_id")}
+    for relationship in report["relationships"]:
+        source = values_of(relationship["source"])
+        for explanation in relationship["explanations"]:
+            target = values_of(explanation["target"])
+            check_join(source, target, explanation)
+            orphans = sorted((-rows, value) for value, rows in source.items() if value not in target)
+            assert [(-o["rows"], o["value"]) for o in explanation["orphan_examples"]] == orphans[:5]
+
+    assert report["warnings"]
+    for warning in report["warnings"]:
+        check_join(values_of(warning["left"]), values_of(warning["right"]), warning)
+
+
+for seed, shrink in [(1, 10), (2, 40)]:
+    folder = f"load{seed}"
+    subprocess.check_call([sys.executable, GENERATOR, folder, str(seed), str(shrink)])
+    output = subprocess.check_output([os.environ["PROGRAM"], "--json", folder])
+    check(json.loads(output), *count_columns(folder))
