@@ -28,12 +28,6 @@ pub fn Codebook.spell(self, code: u32, edit out: List<u8>) {
   @texts.with_value(code, (values, index) => out.extend(values.at(index)))
 }
 
-pub fn Codebook.value(self, code: u32) -> List<u8> {
-  var value = List<u8>()
-  @spell(code, edit value)
-  value
-}
-
 pub fn assign(take tallies: List<Tally>) -> (Codebook, List<CodeCounts>) {
   value_count = tallies.sum(tally => tally.distinct_values())
   if value_count > max_values { fail TooManyValues {} }

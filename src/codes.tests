@@ -1,3 +1,5 @@
+import ./samples { spelled }
+
 // Each value's count is its size plus one, so that a count that strays from its value is noticed.
 fn tally_of(texts: [Text]) -> Tally {
   var tally = Tally { values: Values(), counts: [] }
@@ -16,7 +18,7 @@ fn check_codes(columns: [List<Text>]) {
   for index, column in assigned {
     var found = Set<Text>()
     for position, code in column.codes.into_list() {
-      value = book.value(code).utf8_lossy()
+      value = spelled(book, code)
       expect code_of.get_or_insert(value, code) == code
       expect value_of.get_or_insert(code, value) == value
       expect column.count_at(position) == value.size + 1

@@ -1,6 +1,5 @@
 // Finds all the cells in a batch of rows. Most text is split with no branch for each byte or cell,
 // and the rest is left to `cells.split`, which defines the format.
-import hint
 import masks
 import ./cells { Span }
 
@@ -238,7 +237,6 @@ simd fn scan(padded: [u8], end: Size, separator: u8, edit starts: List<u32>) -> 
 simd fn write_positions(marks: [u64], first: Size, edit out: [u32]) -> Size {
   require marks.size <= group_size, first + marks.size * block_size <= max_batch_size + block_size
 
-  hint.no_inline()
   var written: Size = 0
   for b, mask in marks {
     edit next = out[written..written + block_size]

@@ -1,6 +1,5 @@
 // Counts 32-bit numbers without hashing them: in a table if they're close together, and otherwise
 // by sorting.
-import hint
 import masks
 import sorted/numbers as vector_sorts
 import ./rising { Rising, Run, is_rising, skip_below }
@@ -58,8 +57,7 @@ pub fn merge(take left: Counted, take right: Counted) -> Counted {
   Counted { numbers: :listed(numbers), counts }
 }
 
-// Appends one side's numbers from position `from` that are below `limit`, and returns where they
-// end.
+// Appends one side's numbers below `limit`, from position `from` on. Returns where they end.
 inline fn copy_below(
   side: [u32],
   side_counts: [u32],
@@ -168,7 +166,6 @@ fn add_to_window(
   low: Size,
   edit window: [u8],
 ) -> (Size, Size) {
-  hint.no_inline()
   var left = kept
   for i in from..numbers.size {
     number = numbers[i]

@@ -1,5 +1,4 @@
 // Values that differ only in a number, such as 17, 00017, INV-0017 or 17.50.
-import hint
 import masks
 import cpu/simd512
 import ./grids { Cells }
@@ -129,7 +128,6 @@ data Block {
 simd fn Block.gather(edit self, cells: Cells, prefix: [u8; max_prefix_size], prefix_size: Size) {
   require cells.rows <= lanes, prefix_size <= max_stem_size + 1
 
-  hint.no_inline()
   in_prefix = (u32(1) << prefix_size) - 1
   if prefix_size == 0 {
     cells.each((k, cell, size) => {
@@ -150,7 +148,6 @@ const not_a_number = u32.max_value()
 simd fn Numeral.parse(self, block: Block, not_digits: u64, edit found: [u32]) {
   require found.size <= lanes
 
-  hint.no_inline()
   simd512.enable()
   least = u64(@min_digits)
   in_fraction = ~(u64.max_value() >> (8 * @decimals))

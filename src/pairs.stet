@@ -1,5 +1,4 @@
 // Counts values that have been packed into two words.
-import hint
 import ./dictionary { scramble }
 
 pub data Pair { low: u64 = 0, high: u64 = 0 }
@@ -77,7 +76,6 @@ simd fn count_repeats(
 ) -> (Size, Int) {
   require counts.size == pairs.size
 
-  hint.no_inline()
   for i in 0..batch.size {
     (low, high) = (batch[i].low, batch[i].high)
     var at = home(batch[i].hash(), slots.size)
@@ -121,7 +119,6 @@ simd fn fill(
   edit counts: [u32],
   edit size: Size,
 ) -> Size {
-  hint.no_inline()
   for i, pair in batch {
     if i + lookahead < batch.size {
       slots.prefetch(home(batch[i + lookahead].hash(), slots.size))

@@ -1,5 +1,4 @@
 // Distinct 32-bit numbers in rising order. A key's often have no gaps, and then take no memory.
-import hint
 
 pub data Run { first: u32, size: Size } where size > 0, first + size <= 1 << 32
 
@@ -60,7 +59,6 @@ pub simd fn is_rising(numbers: [u32]) -> Bool {
 pub fn skip_below(numbers: [u32], from: Size, target: u32) -> Size {
   require from <= numbers.size
 
-  hint.no_inline()
   if from == numbers.size or numbers[numbers.size - 1] < target { return numbers.size }
   var low = from, step = 1
   while low + step <= numbers.size and numbers[low + step - 1] < target {

@@ -64,14 +64,17 @@ pub fn sample_files(samples: [Sample; 4]) -> List<(Text, Text)> {
   List.filled_by(4, i => (sample_names[i], samples[i].csv()))
 }
 
+pub fn spelled(book: codes.Codebook, code: u32) -> Text {
+  var value = List<u8>()
+  book.spell(code, edit value)
+  value.utf8_lossy()
+}
+
 // Lists a column's values and their counts, such as "007*2", in order.
 pub fn listed(take tally: Tally) -> List<Text> {
   (book, [column]) = codes.assign([tally]) else panic("one column was given")
   List
-    .filled_by(
-      column.codes.size(),
-      i => "{book.value(column.codes.at(i)).utf8_lossy()}*{column.count_at(i)}",
-    )
+    .filled_by(column.codes.size(), i => "{spelled(book, column.codes.at(i))}*{column.count_at(i)}")
     .sorted()
 }
 

@@ -45,8 +45,7 @@ pub fn assign<V: Hashed + Owned>(
   take bags: List<Bag<V>>,
   first_code: Size,
 ) -> (Book<V>, List<(Size, Counted)>) {
-  // With the keys first, each gets an unbroken run of codes, and its references' orphans lie
-  // outside.
+  // With the keys first, each gets an unbroken run of codes, with the orphans outside it.
   bags.sort_by(bag => (not bag.counts.is_empty(), -bag.values.count()))
   var sharded = List<ShardedBag<V>>(), end_code = first_code
   for bag in take bags {

@@ -9,7 +9,7 @@ import ./tables { Dialect, Loader, Table, Unreadable }
 
 const table_extensions: List<Text> = ["csv", "tsv", "psv"]
 
-// On less input than this, huge pages cost more to clear than they save.
+// Huge pages save time but cost memory, which isn't worth it on less input than this.
 const min_size_for_huge_pages = 1 << 28
 
 // `file` is the path as the user would write it.
