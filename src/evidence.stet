@@ -33,12 +33,13 @@ pub fn Evidence.verdict(self) -> Verdict {
   // A column with duplicates is never proposed as a unique key.
   claim if result is :likely | :possible { @target.uniqueness is not :has_duplicates }
 
-  // Small counters are never linked on their values alone.
-  claim if @source.kind is :small_numbers or @target.kind is :small_numbers {
+  // Small counters, dates and amounts are never linked on their values alone.
+  claim if @source.kind is :small_numbers | :measurements
+      or @target.kind is :small_numbers | :measurements {
     result is :coincidence | :unrelated or @names is :names_table | :same_key | :similar
   }
 
-  // Nor are dates or amounts. The catalog and the search rely on this to pass such columns over.
+  // The catalog and the search rely on this to pass a column over.
   claim if (@source.kind.needs_names() or @target.kind.needs_names())
       and not @names.suggests_link() {
     result is :coincidence | :unrelated

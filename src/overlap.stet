@@ -53,9 +53,20 @@ pub fn Overlap.repeats_left(self) -> Bool { @join_rows > @left_rows }
 
 pub fn Overlap.repeats_right(self) -> Bool { @join_rows > @right_rows }
 
+spec fn codes_in_both(left: Rising, right: Rising) -> Int {
+  match (left, right) {
+    (:listed(lefts), :listed(rights)) => lefts.count(code => rights.has(code))
+    (:listed(codes), :run(run)) => codes.count(code => 0 <= Int(code) - run.first < run.size)
+    (:run(run), :listed(codes)) => codes.count(code => 0 <= Int(code) - run.first < run.size)
+    (:run(a), :run(b)) => {
+      span = max(a.first + a.size, b.first + b.size) - min(a.first, b.first)
+      max(a.size + b.size - span, 0)
+    }
+  }
+}
+
 pub fn intersect(left: CodeCounts, right: CodeCounts) -> Overlap {
-  tested claim result.shared_values
-    == left.codes.into_list().count(code => right.codes.into_list().has(code))
+  tested claim result.shared_values == codes_in_both(left.codes, right.codes)
 
   match (left.codes, right.codes) {
     (:listed(lefts), :listed(rights)) => intersect_lists(
