@@ -58,22 +58,29 @@ Only single columns are compared, so a key that spans several isn't found.
 
 ## How it works
 
-Each table is streamed into its columns' distinct values and their counts (cells, tables). Every value gets a 32-bit code that all columns share (codes). Each pair of columns that could be a link at its best (search, evidence) is then intersected, eight codes against eight at a time with vector instructions (overlap).
+1. **Reading** (sources, tables, grids, cells). Tables are read on all cores, a batch at a time, and split with bit masks. Text with stray quotes, blank lines or mixed line endings takes a plainer way.
+2. **Counting** (counters). A column's first values choose a pattern: ids and amounts (numerals, numbers), timestamps (stamps), UUIDs or short labels (uuids, labels, pairs). Values that fit are counted as numbers, and the rest as text (dictionary). The choice changes only the speed. A column of dates, amounts or small numbers then drops its values if no name could link it (catalog).
+3. **Coding** (codes). Every value gets a 32-bit code that all columns share, by arithmetic for whole numbers (pages) and by hashing for the rest (shards). A key whose codes have no gaps is kept as a range (rising).
+4. **Searching** (neighbors, search, evidence). Each pair of columns that could be a link at its best is intersected, eight codes at a time with vector instructions (overlap). Two ranges need only their ends.
 
-On four cores, 500 tables with 5,000 columns and 17 million rows (1.5 GB) take about 4 seconds and 3 GB of memory. The distinct values have to fit in memory. A table may have 3 billion rows, and the columns 2^32 distinct values between them. Both limits are checked as it runs.
+`python3 bench/load.py FOLDER` writes 600 tables with 5,400 columns and 14 million rows (1.4 GB). On four cores, with the files in the cache, they take about 0.35 seconds and 250 MB of memory. With `--coincidences` no values can be dropped, and they take 1.1 seconds and 1.2 GB. Nor are any dropped if a table comes from a pipe.
+
+The distinct values have to fit in memory. A table may have 3 billion rows, and the columns that keep their values 2^32 distinct ones between them. Both limits are checked as it runs.
 
 ## What's proved, and what's tested
 
 Proved, of the functions that profile a column and judge a pair:
-- A column is marked as having duplicates exactly when some value was counted twice, and a link to such a column is never likely or possible.
-- A column that was classed as small numbers is never linked unless the names suggest it.
+- A column is marked as having duplicates exactly when one of the counts that it was given is above 1, and a link to such a column is never likely or possible.
+- A column that was classed as small numbers, or as dates, amounts or flags, is never linked unless the names suggest it.
 - Columns with no shared value are never linked.
 - A column that names a table, and shares a value with its unique key, is judged likely or possible however many orphans it has.
 - A pair that would be dismissed at its greatest overlap would be dismissed at any smaller one.
 
-What feeds those functions and uses their answers is only tested: reading and counting the values, classing them, comparing names, and building the report.
+What feeds those functions and uses their answers is only tested: reading, counting and coding the values, finding the repeated ones, classing them, comparing names, and building the report.
 - Overlaps, orphans and join sizes are compared with plain row-by-row joins, on generated tables with missing values and leading zeros. The same tests check that no proposed key has duplicates, and that every suggested join that multiplies rows has a warning.
-- The vector code is compared with a plain version, and the search with one that skips no pair.
+- Whole catalogs are compared with a plain version that keeps each column in a Map (src/plain.tests), on the example and on generated tables that mix and damage every pattern.
+- The vector code is compared with plain versions, and the search with one that skips no pair. The rule for dropping a column's values is checked against the name rules, on a list of names.
+- test/large.py recounts every column, link and warning in smaller copies of the load above.
 - test/warehouse.py plants links in 200 tables, checks that the built program ranks each first and links no other column, and recounts the joins in Python.
 
 The weights were chosen by judgment, and have been tried only on generated data.
