@@ -6,6 +6,31 @@ pub fn Run.last(self) -> u32 { u32(@first + @size - 1) }
 
 pub type Rising = run(Run) | listed(List<u32>)
 
+pub spec fn rises(numbers: [u32]) -> Bool {
+  every j in 0..numbers.size {
+    every i in 0..j { numbers[i] < numbers[j] }
+  }
+}
+
+pub spec fn Rising.numbers(self) -> [u32] {
+  claim result.size == @size()
+  claim if self is :run(run) {
+    every i in 0..result.size { result[i] == run.first + i }
+  }
+
+  match self {
+    :run(run) => range_list(0, run.size).map(i => u32.wrap(run.first + i))
+    :listed(numbers) => numbers
+  }
+}
+
+// Whether `end` is the first position at or after `from` whose number isn't below `target`.
+pub spec fn skips_to(numbers: [u32], from: Int, target: Int, end: Int) -> Bool {
+  0 <= from <= end <= numbers.size
+    and (every i in from..end { numbers[i] < target })
+    and (every i in end..numbers.size { numbers[i] >= target })
+}
+
 // `numbers` have to be rising.
 pub fn Rising.of(take numbers: List<u32>) -> Rising {
   first = numbers.first() else return :listed([])
@@ -22,6 +47,7 @@ pub inline fn Rising.size(self) -> Size {
 
 pub inline fn Rising.at(self, position: Int) -> u32 {
   require 0 <= position < @size()
+  claim result == @numbers()[position]
 
   match self {
     :run(run) => u32(run.first + position)
@@ -32,6 +58,7 @@ pub inline fn Rising.at(self, position: Int) -> u32 {
 // Returns the first position at or after `from` whose number isn't below `target`.
 pub inline fn Rising.position_of(self, from: Size, target: Int) -> Size {
   require from <= @size(), target >= 0
+  claim if rises(@numbers()) { skips_to(@numbers(), from, target, result) }
 
   match self {
     :run(run) => (target - run.first).clamp(from, run.size)
@@ -47,7 +74,11 @@ pub fn Rising.into_list(take self) -> List<u32> {
 }
 
 pub simd fn is_rising(numbers: [u32]) -> Bool {
+  claim result == rises(numbers)
+
   for i in 1..numbers.size {
+    invariant rises(numbers[..min(i, numbers.size)])
+
     if numbers[i - 1] >= numbers[i] { return false }
   }
 
@@ -58,10 +89,14 @@ pub simd fn is_rising(numbers: [u32]) -> Bool {
 // double, so a short skip is cheap and a long one takes logarithmic time.
 pub fn skip_below(numbers: [u32], from: Size, target: u32) -> Size {
   require from <= numbers.size
+  claim if rises(numbers) { skips_to(numbers, from, target, result) }
 
   if from == numbers.size or numbers[numbers.size - 1] < target { return numbers.size }
   var low = from, step = 1
   while low + step <= numbers.size and numbers[low + step - 1] < target {
+    invariant from <= low <= numbers.size and step >= 1
+    invariant low == from or numbers[low - 1] < target
+
     low += step
     step *= 2
   }
