@@ -92,6 +92,10 @@ pub spec fn Overlap.is_exact(self, left: CodeCounts, right: CodeCounts) -> Bool 
     and @join_rows == Measure.join_rows.total(left, right)
 }
 
+pub spec fn CodeCounts.shares_code(self, other: CodeCounts) -> Bool {
+  any code in @codes.numbers() { other.codes.numbers().has(code) }
+}
+
 pub fn intersect(left: CodeCounts, right: CodeCounts) -> Overlap {
   // The shared values, each side's matched rows and the join's size are the plain calculation's.
   claim result.is_exact(left, right)
