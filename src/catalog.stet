@@ -31,6 +31,12 @@ pub fn NamedTable.new(table_name: Str, take contents: Table) -> NamedTable {
 // Frees the values of the columns that could only ever be coincidences, as most amounts and times
 // could. `mentions` must have every column of every table.
 pub fn NamedTable.forget_unlinkable(edit self, mentions: Mentions) {
+  claim identical(@columns, old @columns)
+  claim every index, column in @columns {
+    identical(@tallies[index], (old @tallies)[index])
+      or (column.profile.kind.needs_names() and not mentions.may_link(column.parsed_name))
+  }
+
   for index, column in @columns {
     if column.profile.kind.needs_names() and not mentions.may_link(column.parsed_name) {
       @tallies[index] = Tally()

@@ -59,6 +59,42 @@ test "dates and amounts are linked if a name suggests it, or as coincidences" wi
   })
 }
 
+table Word | text: Str {
+  id       | "id"
+  customer | "customer"
+  cust     | "cust"
+  order    | "order"
+  item     | "item"
+  day      | "day"
+  parent   | "parent"
+}
+
+type Heading = List<Word> where 1 <= it.size <= 3
+
+// Lists all that the map says but for its coincidences.
+fn real_findings(arguments: Str) -> List<Text> {
+  map = json.decode<Report>(run_command("{arguments} --json").stdout)
+  map.warnings.map(warning => json.encode(warning)) + map.relationships.flat_map(
+    group => group.explanations
+      .filter(shown => shown.verdict is not :coincidence)
+      .map(shown => "{group.source} {shown}")
+  )
+}
+
+// With --coincidences, no column's values are dropped.
+test "dropping values loses no link or warning, whatever the names" (headers: [[Heading; 4]; 3])
+    with scenarios {
+  with_shop(() => {
+    for i, name in ["customers", "orders", "order_items"] {
+      header = headers[i].map(words => words.map(word => word.text).join("_")).join(",")
+      write_file("{name}.csv", "{header}\n1,1,1,1.5\n2,2,1,2.5\n3,3,2,3.5\n")
+    }
+
+    files = "customers.csv orders.csv order_items.csv"
+    expect real_findings(files) == real_findings("{files} --coincidences")
+  })
+}
+
 test "the separator can be given" with scenarios {
   with_shop(() => {
     write_file("staff.csv", "id:manager_id\n1:\n2:1\n3:1\n")

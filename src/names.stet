@@ -43,11 +43,22 @@ pub type Name {
   is_own_key: Bool,  // It's named as its own table's identifier, as customers.customer_id is.
   is_self_reference: Bool,
 }
+  claim @has_key_word == is_keyed(@words)
+  claim @has_key_word or @subject == @words
+
+spec fn is_keyed(words: [Text]) -> Bool {
+  words.size > 0 and (key_words.has(words[words.size - 1]) or key_prefixes.has(words[0]))
+}
 
 fn Name.in_table(take table_words: List<Text>, column_name: Str, is_first: Bool) -> Name {
   words = column_words(column_name)
   var subject = copy words
-  while subject.last() is some(word) and key_words.has(word) { _ = subject.pop() }
+  while subject.last() is some(word) and key_words.has(word) {
+    invariant subject == words or (subject.size < words.size and is_keyed(words))
+
+    _ = subject.pop()
+  }
+
   if subject.first() is some(word) and key_prefixes.has(word) { _ = subject.remove(0) }
 
   has_key_word = subject.size < words.size
@@ -98,23 +109,59 @@ pub type Mentions {
 
 pub fn Mentions.new() -> Mentions { Mentions {} }
 
+pub spec fn Mentions.includes(self, name: Name) -> Bool {
+  (if name.is_own_key { @keys.has(name.table_words) and @keys.has(name.subject) })
+    and (if name.is_first { @keys.has(name.words) })
+    and @full_names.has(name.table_words + name.words)
+    and every start in 0..name.words.size { @endings.has(name.words[start..]) }
+}
+
 pub fn Mentions.add(edit self, name: Name) {
+  claim @includes(name)
+  claim every other: Name {
+    if (old self).includes(other) { @includes(other) }
+  }
+
   if name.is_own_key { @keys.extend([name.table_words, name.subject]) }
   if name.is_first { _ = @keys.add(name.words) }
   _ = @full_names.add(name.table_words + name.words)
   for start in 0..name.words.size { _ = @endings.add(name.words[start..]) }
 }
 
-// If this is false, `compare` suggests no link between `name` and any that was added, in either
-// direction. It has to be kept in step with `compare`.
+pub spec fn are_strangers(a: Name, b: Name, is_same_table: Bool) -> Bool {
+  compare(a, b, is_same_table) is :same_label | :unrelated
+    and compare(b, a, is_same_table) is :same_label | :unrelated
+}
+
 pub fn Mentions.may_link(self, name: Name) -> Bool {
+  // A name is ruled out only if `compare` suggests no link with any that was added, in either
+  // direction. So a new rule there isn't proved until this allows for it.
+  claim every other: Name {
+    every is_same_table: Bool {
+      if not result and @includes(other) { are_strangers(name, other, is_same_table) }
+    }
+  } by {
+    resembling_needs_a_mention(name, other)
+    resembling_needs_a_mention(other, name)
+  }
+
   name.has_key_word
     or name.is_first
     or name.is_own_key
     or name.is_self_reference
     or @keys.has(name.words)
     or @endings.has(name.table_words + name.words)
-    or List.filled_by(name.words.size, i => i).any(start => @full_names.has(name.words[start..]))
+    or @has_full_name_ending(name.words)
+}
+
+fn Mentions.has_full_name_ending(self, words: [Text]) -> Bool {
+  claim result == any start in 0..words.size { @full_names.has(words[start..]) }
+
+  for start in 0..words.size {
+    if @full_names.has(words[start..]) { return true }
+  }
+
+  false
 }
 
 // Whether this is the same column in another export of the same table.
@@ -142,6 +189,15 @@ fn Name.resembles(self, target: Name) -> Bool {
   other = (if target.is_own_key { target.table_words.last() } else { target.subject.last() })
     else return false
   is_same_noun(noun, other) and not @is_anonymous()
+}
+
+proof fn resembling_needs_a_mention(source: Name, target: Name) {
+  spec full_name = target.table_words + target.words
+  claim if source.resembles(target) {
+    (source.has_key_word and (target.has_key_word or target.is_own_key))
+      or (0 < full_name.size <= source.words.size
+        and source.words[source.words.size - full_name.size..] == full_name)
+  }
 }
 
 fn Name.is_anonymous(self) -> Bool {
