@@ -10,7 +10,16 @@ import ./tallies { Tally }
 pub data Column { table_name: Text, name: Text, parsed_name: Name, profile: Profile }
 
 pub data Catalog { columns: List<Column>, values: List<CodeCounts>, book: Codebook }
-  where columns.size == values.size
+  where columns.size == values.size,
+    every i in 0..columns.size { is_profile_of(columns[i].profile, values[i]) }
+
+// A profile is made before its values are coded, so this catches a coding that loses a value or
+// gives two the same code. A column that has dropped its values has no codes.
+pub fn is_profile_of(profile: Profile, values: CodeCounts) -> Bool {
+  values.codes.size() == 0
+    or (values.codes.size() == profile.distinct_values
+      and values.counts.any(count => count > 1) == (profile.uniqueness is :has_duplicates))
+}
 
 // A table's columns, and their values.
 pub type NamedTable { columns: List<Column>, tallies: List<Tally> }

@@ -136,3 +136,11 @@ const example = embed "../example/"
 test "so does the example" {
   check_against_plain(example.map(((_, text)) => text.utf8_lossy()), ["NULL"], each(5, 1000))
 }
+
+test "a coding that lost a value or a repeat wouldn't agree with the profile" {
+  known = samples.catalog_of([("t", "a\n1\n1\n2\n")])
+  profile = known.columns[0].profile
+  expect is_profile_of(profile, CodeCounts { codes: :listed([4, 9]), counts: [2, 1] })
+  expect not is_profile_of(profile, CodeCounts { codes: :listed([4]), counts: [3] })
+  expect not is_profile_of(profile, CodeCounts { codes: :listed([4, 9]), counts: [] })
+}

@@ -92,6 +92,15 @@ pub spec fn Overlap.is_exact(self, left: CodeCounts, right: CodeCounts) -> Bool 
     and @join_rows == Measure.join_rows.total(left, right)
 }
 
+pub spec fn CodeCounts.values_shared_with(self, other: CodeCounts) -> Int {
+  Measure.shared_values.total(self, other)
+}
+
+// Whether joining this column to `other` gives some row of it more than one partner.
+pub spec fn CodeCounts.is_multiplied_by(self, other: CodeCounts) -> Bool {
+  any code in 0..1 << 32 { @rows_with(code) > 0 and other.rows_with(code) > 1 }
+}
+
 pub spec fn CodeCounts.shares_code(self, other: CodeCounts) -> Bool {
   any code in @codes.numbers() { other.codes.numbers().has(code) }
 }
@@ -118,6 +127,28 @@ pub fn intersect(left: CodeCounts, right: CodeCounts) -> Overlap {
       Overlap { shared_values: shared, left_rows: shared, right_rows: shared, join_rows: shared }
     }
   }
+}
+
+// What the search relies on, in terms of the columns' own rows.
+pub proof fn exact_overlap_facts(shared: Overlap, left: CodeCounts, right: CodeCounts) {
+  require shared.is_exact(left, right)
+  claim shared.flipped().is_exact(right, left)
+  claim shared.repeats_left() == left.is_multiplied_by(right)
+
+  totals_flip(left, right)
+  extra_rows(left, right, 1 << 32)
+}
+
+pub proof fn shared_value_facts(left: CodeCounts, right: CodeCounts) {
+  claim left.values_shared_with(right) == right.values_shared_with(left)
+  claim 0 <= left.values_shared_with(right) <= min(left.codes.size(), right.codes.size())
+  claim left.shares_code(right) or left.values_shared_with(right) == 0
+
+  totals_flip(left, right)
+  totals_by_position(left, right)
+  totals_by_position(right, left)
+  shared_before(left.listed(), right.listed(), left.codes.size())
+  shared_before(right.listed(), left.listed(), right.codes.size())
 }
 
 // A run has every code up to its last, so that's all that a block has to be compared with.

@@ -1,10 +1,12 @@
 // Intersects every promising pair of columns, and keeps the references and the risky joins.
+part proofs/search
+
 import parallel
 import ./catalog { Catalog, Column }
 import ./evidence { Evidence, Percent, Verdict }
-import ./names { Match }
+import ./names { Match, Mentions }
 import ./neighbors { Neighbors }
-import ./overlap { Overlap }
+import ./overlap { Overlap, exact_overlap_facts, shared_value_facts }
 import ./profiles { Kind }
 
 // An explanation this close to the best one's score is as good as it.
@@ -28,24 +30,184 @@ pub data FanOut { left: Size, right: Size, overlap: Overlap }
 // `links` has each source's links together, best first. `fan_outs` has the largest first.
 pub data Findings { links: List<Link> = [], fan_outs: List<FanOut> = [] }
 
-pub fn find(known: Catalog, wants_coincidences: Bool) -> Findings {
-  near = Neighbors.of(known.values)
-  parts = parallel.filled_by(known.columns.size, left => {
-    var part = Findings {}
-    for right in near.after(left) {
-      pair = Pair.at_best(known.columns, left, right)
-      if pair.is_promising(wants_coincidences) { part.examine(known, pair, wants_coincidences) }
+// The plain search weighs every pair of columns by its true overlap, and skips none.
+spec fn weigh(known: Catalog, source: Int, target: Int) -> Evidence {
+  require are_two_columns(known, source, target)
+
+  (from, to) = (known.columns[source], known.columns[target])
+  proof shared_value_facts(known.values[source], known.values[target])
+  Evidence {
+    source: from.profile,
+    target: to.profile,
+    names: names.compare(from.parsed_name, to.parsed_name, from.table_name == to.table_name),
+    is_target_primary: to.parsed_name.is_primary(),
+    shared_values: known.values[source].values_shared_with(known.values[target]),
+  }
+}
+
+spec fn are_two_columns(known: Catalog, a: Int, b: Int) -> Bool {
+  0 <= a < known.columns.size and 0 <= b < known.columns.size and a != b
+}
+
+spec fn refers_to(known: Catalog, source: Int, target: Int) -> Bool {
+  are_two_columns(known, source, target)
+    and weigh(known, source, target).verdict() is :likely | :possible | :not_unique
+}
+
+// Whether the target could explain the source, and the reverse isn't the better explanation.
+pub spec fn explains(known: Catalog, source: Int, target: Int) -> Bool {
+  if not refers_to(known, source, target) { return false }
+  (forward, backward) = (weigh(known, source, target), weigh(known, target, source))
+  not refers_to(known, target, source)
+    or Int(forward.names) < Int(backward.names)
+    or (forward.names == backward.names and forward.score() >= backward.score())
+}
+
+pub spec fn Link.is_true(self, known: Catalog) -> Bool {
+  are_two_columns(known, @source, @target)
+    and @overlap.is_exact(known.values[@source], known.values[@target])
+    and @verdict == weigh(known, @source, @target).verdict()
+    and @score == weigh(known, @source, @target).score()
+    and @names == weigh(known, @source, @target).names
+}
+
+pub spec fn FanOut.is_true(self, known: Catalog) -> Bool {
+  are_two_columns(known, @left, @right)
+    and @overlap.is_exact(known.values[@left], known.values[@right])
+    and @overlap.join_rows > @overlap.left_rows
+}
+
+pub spec fn Findings.are_true(self, known: Catalog) -> Bool {
+  (every link in @links { link.is_true(known) })
+    and (every fan_out in @fan_outs { fan_out.is_true(known) })
+}
+
+pub spec fn Findings.has_link(self, source: Int, target: Int) -> Bool {
+  any link in @links { link.source == source and link.target == target }
+}
+
+pub spec fn Findings.warns_of(self, a: Int, b: Int) -> Bool {
+  any join in @fan_outs {
+    (join.left == a and join.right == b) or (join.left == b and join.right == a)
+  }
+}
+
+// A column's links are together, and its references come first, from the highest score down.
+pub spec fn are_in_order(links: [Link]) -> Bool {
+  every j, later in links {
+    every earlier in links[..j] {
+      earlier.source < later.source
+        or (earlier.source == later.source
+          and if later.verdict.is_reference() {
+            earlier.verdict.is_reference() and earlier.score >= later.score
+          })
     }
+  }
+}
 
-    part
-  })
+pub fn find(known: Catalog, wants_coincidences: Bool) -> Findings {
+  // Each link has the exact counts and the plain search's verdict, and each warning is of a join
+  // that does multiply rows.
+  claim result.are_true(known)
 
-  combine(parts)
+  // Every key that could explain a column is listed, and a column's links are together.
+  claim every source in 0..known.columns.size {
+    every target in 0..known.columns.size {
+      if explains(known, source, target) { result.has_link(source, target) }
+    }
+  }
+
+  claim are_in_order(result.links)
+
+  // No link would give a row two partners, unless it comes with a warning.
+  claim every link in result.links {
+    if known.values[link.source].is_multiplied_by(known.values[link.target]) {
+      result.warns_of(link.source, link.target)
+    }
+  } by {
+    exact_overlap_facts(link.overlap, known.values[link.source], known.values[link.target])
+  }
+
+  // A column that has a value in two rows is never proposed as a key.
+  claim every link in result.links {
+    if link.verdict is :likely | :possible {
+      every count in known.values[link.target].counts { count == 1 }
+    }
+  } by {
+    shared_value_facts(known.values[link.source], known.values[link.target])
+  }
+
+  // Small numbers are never linked on their values alone.
+  claim every link in result.links {
+    if known.columns[link.source].profile.kind is :small_numbers
+        or known.columns[link.target].profile.kind is :small_numbers {
+      link.verdict is :coincidence | :unrelated or link.names is :names_table | :same_key | :similar
+    }
+  }
+
+  near = Neighbors.of(known.values)
+  parts = parallel.filled_by(
+    known.columns.size,
+    left => find_after(left, known, near, wants_coincidences),
+  )
+  spec pieces = parts
+  all = combine(parts)
+  proof union_keeps_warnings(all, pieces)
+  prove every source in 0..known.columns.size {
+    every target in 0..known.columns.size {
+      if explains(known, source, target) { all.has_link(source, target) }
+    }
+  } by {
+    union_keeps_link(all, pieces, min(source, target), source, target)
+  }
+
+  all
+}
+
+// A column that `forget_unlinkable` would empty has no link or warning to lose.
+pub proof fn unlinkable_column_has_no_link(
+  known: Catalog,
+  mentions: Mentions,
+  column: Int,
+  other: Int,
+) {
+  require are_two_columns(known, column, other), mentions.includes(known.columns[other].parsed_name)
+  require known.columns[column].profile.kind.needs_names()
+  require not mentions.may_link(known.columns[column].parsed_name)
+  claim weigh(known, column, other).verdict() is :coincidence | :unrelated
+  claim weigh(known, other, column).verdict() is :coincidence | :unrelated
+}
+
+// Pairs one column with each later one.
+fn find_after(left: Size, known: Catalog, near: Neighbors, wants_coincidences: Bool) -> Findings {
+  proved require left < known.columns.size and covers(near, known)
+  claim result.are_true(known) and result.warns_of_all()
+  claim every right in left + 1..known.columns.size { result.covers(known, left, right) } by {
+    unshared_pair_is_unrelated(known, left, right)
+  }
+
+  var part = Findings {}
+  others = near.after(left)
+  for done, right in others {
+    invariant part.are_true(known) and part.warns_of_all()
+    invariant every i in 0..done { part.covers(known, left, others[i]) }
+
+    pair = Pair.at_best(known.columns, left, right)
+    proof unpromising_pair_is_unrelated(known, pair, wants_coincidences)
+    if pair.is_promising(wants_coincidences) { part.examine(known, pair, wants_coincidences) }
+  }
+
+  part
 }
 
 fn combine(take parts: List<Findings>) -> Findings {
+  claim result.is_union_of(old parts)
+  claim are_in_order(result.links)
+
   var all = Findings {}
-  for part in take parts {
+  for done, part in take parts {
+    invariant all.is_union_of((old parts)[..done])
+
     all.links.extend(part.links)
     all.fan_outs.extend(part.fan_outs)
   }
@@ -59,6 +221,12 @@ fn combine(take parts: List<Findings>) -> Findings {
 
 // Whether the evidence fails to single out the first of one source's links.
 pub fn is_ambiguous(links: [Link]) -> Bool {
+  claim if are_in_order(links) and links.all(link => link.source == links[0].source) {
+    result == any i in 1..links.size {
+      links[i].verdict.is_reference() and links[i].score > links[0].score - 10
+    }
+  }
+
   links is [best, rival, ..]
     and rival.verdict.is_reference()
     and best.score - rival.score < rival_margin
@@ -108,7 +276,15 @@ table is_wanted(verdict: Verdict, wants_coincidences: Bool) -> Bool {
 }
 
 fn Findings.examine(edit self, known: Catalog, pair: Pair, wants_coincidences: Bool) {
+  proved require pair.is_best_case(known)
+  claim if (old self).are_true(known) { @are_true(known) }
+  claim if (old self).warns_of_all() { @warns_of_all() }
+  claim @covers(known, pair.left, pair.right)
+  claim (old @links).is_prefix_of(@links)
+
   shared = overlap.intersect(known.values[pair.left], known.values[pair.right])
+  proof exact_overlap_facts(shared, known.values[pair.left], known.values[pair.right])
+  proof shared_value_facts(known.values[pair.left], known.values[pair.right])
   if shared.shared_values == 0 { return }
   forward = Link(pair.left, pair.right, pair.forward, shared)
   backward = Link(pair.right, pair.left, pair.backward, shared.flipped())

@@ -48,6 +48,7 @@ test "rival keys are listed together, and equal ones are ambiguous" {
 
   links = find(catalog_of(files), false).links
   expect is_ambiguous(links[..2])
+  expect is_ambiguous([links[0], Link { ..links[1], score: links[0].score - 9 }])
   expect not is_ambiguous([links[0], Link { ..links[1], score: links[0].score - 10 }])
 }
 

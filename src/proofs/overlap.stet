@@ -324,3 +324,29 @@ proof fn sums_are_bounded(left: Listed, i: Int, right: Listed, j: Int) {
     sums_are_bounded(left, i - 1, right, j)
   }
 }
+
+proof fn extra_rows(left: CodeCounts, right: CodeCounts, limit: Int) {
+  require limit >= 0
+
+  spec joined = range_list(0, limit)
+    .sum(code => Measure.join_rows.of(left.rows_with(code), right.rows_with(code)))
+  spec matched = range_list(0, limit)
+    .sum(code => Measure.left_rows.of(left.rows_with(code), right.rows_with(code)))
+  claim joined >= matched
+  claim (joined > matched)
+    == any code in 0..limit { left.rows_with(code) > 0 and right.rows_with(code) > 1 }
+
+  decreases limit
+
+  if limit > 0 { extra_rows(left, right, limit - 1) }
+}
+
+proof fn shared_before(left: Listed, right: Listed, end: Int) {
+  require 0 <= end <= left.codes.size
+  claim 0 <= Measure.shared_values.between(left, right, 0, end) <= end
+  claim Measure.shared_values.between(left, right, 0, end) == 0
+    or any code in left.codes { right.codes.has(code) }
+  decreases end
+
+  if end > 0 { shared_before(left, right, end - 1) }
+}

@@ -1,0 +1,76 @@
+// Why the search, which skips most pairs, finds all that the plain one would.
+part of search
+
+spec fn covers(near: Neighbors, known: Catalog) -> Bool {
+  near.column_count() == known.columns.size and every left in 0..known.columns.size {
+    every right in 0..known.columns.size {
+      if known.values[left].shares_code(known.values[right]) { near.are_near(left, right) }
+    }
+  }
+}
+
+spec fn Findings.covers(self, known: Catalog, a: Int, b: Int) -> Bool {
+  (if explains(known, a, b) { @has_link(a, b) }) and (if explains(known, b, a) { @has_link(b, a) })
+}
+
+spec fn Findings.warns_of_all(self) -> Bool {
+  every link in @links {
+    if link.overlap.join_rows > link.overlap.left_rows { @warns_of(link.source, link.target) }
+  }
+}
+
+spec fn Findings.is_union_of(self, parts: [Findings]) -> Bool {
+  (every link in @links {
+    any part in parts { part.links.has(link) }
+  })
+    and (every join in @fan_outs {
+      any part in parts { part.fan_outs.has(join) }
+    })
+    and (every part in parts {
+      every link in part.links { @links.has(link) }
+    })
+    and (every part in parts {
+      every join in part.fan_outs { @fan_outs.has(join) }
+    })
+}
+
+spec fn is_best_case(best: Evidence, actual: Evidence) -> Bool {
+  best.source == actual.source
+    and best.target == actual.target
+    and best.names == actual.names
+    and best.is_target_primary == actual.is_target_primary
+    and best.shared_values >= actual.shared_values
+}
+
+spec fn Pair.is_best_case(self, known: Catalog) -> Bool {
+  are_two_columns(known, @left, @right)
+    and is_best_case(@forward, weigh(known, @left, @right))
+    and is_best_case(@backward, weigh(known, @right, @left))
+}
+
+proof fn unshared_pair_is_unrelated(known: Catalog, left: Int, right: Int) {
+  require are_two_columns(known, left, right)
+  claim known.values[left].shares_code(known.values[right])
+    or not (refers_to(known, left, right) or refers_to(known, right, left))
+
+  shared_value_facts(known.values[left], known.values[right])
+}
+
+proof fn unpromising_pair_is_unrelated(known: Catalog, pair: Pair, wants_coincidences: Bool) {
+  require pair.is_best_case(known)
+  claim pair.is_promising(wants_coincidences)
+    or not (refers_to(known, pair.left, pair.right) or refers_to(known, pair.right, pair.left))
+
+  evidence.more_overlap_never_hurts(weigh(known, pair.left, pair.right), pair.forward)
+  evidence.more_overlap_never_hurts(weigh(known, pair.right, pair.left), pair.backward)
+}
+
+proof fn union_keeps_link(all: Findings, parts: [Findings], part: Int, source: Int, target: Int) {
+  require all.is_union_of(parts), 0 <= part < parts.size
+  claim if parts[part].has_link(source, target) { all.has_link(source, target) }
+}
+
+proof fn union_keeps_warnings(all: Findings, parts: [Findings]) {
+  require all.is_union_of(parts), every part in parts { part.warns_of_all() }
+  claim all.warns_of_all()
+}
