@@ -1,4 +1,6 @@
 // The relationship map, as plain data. Its JSON is the output of --json.
+part proofs/report
+
 import json { Json }
 import parallel
 import ./catalog { Catalog, Column }
@@ -71,12 +73,67 @@ pub data Warning {
   inner_join_rows: Int,
 }
 
+spec fn ColumnName.is_of(self, known: Catalog, column: Int) -> Bool {
+  known.columns.get(column) is some(named)
+    and @table_name == named.table_name
+    and @column == named.name
+}
+
+spec fn Explanation.tells(self, known: Catalog, link: Link) -> Bool {
+  source = known.columns.get(link.source)?.profile else return false
+  @target.is_of(known, link.target)
+    and (@verdict, @score) == (link.verdict, link.score)
+    and @shared_values == link.overlap.shared_values
+    and @matched_rows == link.overlap.left_rows
+    and @inner_join_rows == link.overlap.join_rows
+    and @shared_values + @orphan_values == source.distinct_values
+    and @matched_rows + @orphan_rows + source.missing_rows == source.rows
+    and @left_join_rows == @inner_join_rows + @orphan_rows + source.missing_rows
+}
+
+// Whether it has all of one column's links, in order, and nothing else.
+spec fn Relationship.tells(self, known: Catalog, links: [Link]) -> Bool {
+  links.size > 0
+    and @source.is_of(known, links[0].source)
+    and @is_ambiguous == search.is_ambiguous(links)
+    and @explanations.size == links.size
+    and every i, link in links { @explanations[i].tells(known, link) }
+}
+
+spec fn Warning.tells(self, known: Catalog, join: FanOut) -> Bool {
+  @left.is_of(known, join.left)
+    and @right.is_of(known, join.right)
+    and @shared_values == join.overlap.shared_values
+    and @left_matched_rows == join.overlap.left_rows
+    and @right_matched_rows == join.overlap.right_rows
+    and @inner_join_rows == join.overlap.join_rows
+}
+
 pub fn Report.of(
   known: Catalog,
   found: Findings,
   take skipped: List<Skipped>,
   max_orphans: Size,
 ) -> Report {
+  proved require search.are_in_order(found.links)
+
+  // Each column's links are all under one heading, with the search's own numbers.
+  claim every link in found.links {
+    any group in result.relationships {
+      group.tells(known, found.links.filter(other => other.source == link.source))
+    }
+  } by {
+    chunk_has_all(found.links, link)
+  }
+
+  claim every group in result.relationships {
+    any links in found.links.chunks_by(link => link.source) { group.tells(known, links) }
+  }
+
+  // No warning is left out.
+  claim result.warnings.size == found.fan_outs.size
+  claim every i, join in found.fan_outs { result.warnings[i].tells(known, join) }
+
   links_by_source = found.links.chunks_by(link => link.source)
   Report {
     tables: known.columns
@@ -109,6 +166,7 @@ fn summarize(columns: [Column]) -> TableSummary {
 
 fn relationship(known: Catalog, links: [Link], max_orphans: Size) -> Relationship {
   require not links.is_empty()
+  claim result.tells(known, links)
 
   source = known.columns[links[0].source]
   Relationship {
@@ -122,6 +180,8 @@ fn relationship(known: Catalog, links: [Link], max_orphans: Size) -> Relationshi
 }
 
 fn explanation(known: Catalog, link: Link, max_orphans: Size) -> Explanation {
+  claim result.tells(known, link)
+
   source = known.columns[link.source].profile
   target = known.columns[link.target].profile
   orphan_values = source.distinct_values - link.overlap.shared_values
@@ -158,6 +218,8 @@ table cardinality(is_source_unique: Bool, is_target_unique: Bool) -> Cardinality
 }
 
 fn warning(known: Catalog, fan_out: FanOut) -> Warning {
+  claim result.tells(known, fan_out)
+
   Warning {
     left: name_of(known.columns[fan_out.left]),
     right: name_of(known.columns[fan_out.right]),
