@@ -4,6 +4,7 @@
 - The spec doesn't say what an exported table looks like. We take it to be delimited text, such as CSV or TSV, with a header row.
 - It doesn't say what a missing value looks like. We take an empty cell, `NULL`, `null` and `\N`, quoted or not. `NA` is a value, since it's also Namibia's code.
 - It speaks only of pairs of columns, so we don't look for keys that span several columns.
+- It doesn't say where "small" ends for a counter. The line is in rule 6, and it's low enough that, with no hint in their names, 200 rows of 1001..1050 are a possible link to ids 1001..1050, and so are the years 1990..2020 to ids 1900..2059. Should it be higher? That would also hide real references to keys that start at 1001.
 
 ## Rules that must always hold
 1. Overlap counts and predicted join sizes are exactly what a plain, row-by-row join gives.
@@ -11,13 +12,14 @@
 3. Values match only if they're spelled the same: `007` is never `7`.
 4. A column with duplicates is never proposed as a unique key.
 5. If several keys could explain a column, I see them all, together.
-6. Two columns of small counters are never called a link on their values alone.
+6. Two columns of small counters are never called a link on their values alone. A column is small if most of its distinct values are integers, and at most a quarter of those are above its limit, and at most a quarter below minus that. The limit is 1,000, or ten times the number of those integers if that's more. So 963..1012 is small and 964..1013 isn't, and a counter from 1 is small at any length. It's enough for one of the two columns to be small.
 7. No join is suggested that would multiply my rows, unless it comes with a warning.
 
 ## Other rules
 - Values are compared byte for byte after unquoting, so case and spaces matter. Bytes that aren't UTF-8 are compared exactly, and shown as U+FFFD.
 - A column with missing values but no duplicates counts as unique, with a slightly lower score. A column with no values doesn't.
 - Containment is the share of a column's distinct values that the target has. A row with a missing value isn't an orphan, but a left join keeps it.
+- Integers that aren't small are a run of numbers if their middle half spans at most five times their count, and otherwise they're distinctive. With no help from the names, a run is at best a possible link, and only if ten values are shared and the referring column has more than one extra row for ten values.
 - Columns that share no value aren't linked, whatever their names. So an export that lost all of its leading zeros shows no link.
 - A column with duplicates is shown as a damaged key if it has at most one extra row for ten values, or if it comes first and is named as its table's identifier.
 - If two columns could each refer to the other, only the better direction is shown, going by names and then by score. In a tie, both are.

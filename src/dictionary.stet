@@ -70,7 +70,14 @@ pub fn Values.keep(edit self, indexes: [u32]) {
   @ends = kept_ends
 }
 
+pub spec fn Values.item(self, index: Int) -> [u8] {
+  start = if index == 0 { 0 } else { @ends.get(index - 1) else 0 }
+  @bytes.slice(start, @ends.get(index) else 0) else []
+}
+
 pub inline fn Values.at(self, index: Int) -> [u8] {
+  claim result == @item(index)
+
   start = if index == 0 { 0 } else { @ends[index - 1] }
   @bytes[start..@ends[index]]
 }

@@ -45,6 +45,15 @@ pub fn Evidence.verdict(self) -> Verdict {
     result is :coincidence | :unrelated
   }
 
+  // Past the line where small numbers end, a run of numbers with no help from its name is never
+  // likely, and is linked only from a column that repeats it.
+  claim if (@source.kind is :sequence or @target.kind is :sequence)
+      and @names is :same_label | :unrelated {
+    result is not :likely
+      and (result is :coincidence | :unrelated
+        or (@shared_values >= 10 and 10 * @source.duplicate_rows() > @source.distinct_values))
+  }
+
   // Names alone never link columns that have no value in common.
   claim if @shared_values == 0 { result is :unrelated }
 

@@ -1,5 +1,3 @@
-import ./dictionary { Values }
-
 fn values_of(texts: [Text]) -> Values {
   var values = Values()
   for text in texts { values.push(text) }
@@ -19,6 +17,33 @@ test "numbers are told apart by how closely they're packed" {
   expect kind_of_hundred(n => n.zero_pad(5)) == :small_numbers
   expect kind_of_hundred(n => "{7919 * n}") == :identifiers
   expect kind_of_hundred(n => "C{n}") == :identifiers
+}
+
+fn kind_of_steps(first: Int, size: Size, step: Int = 1) -> Kind {
+  kind_of_all(List.filled_by(size, i => "{first + i * step}"))
+}
+
+test kind_of_steps {
+  // Of 50 numbers, 12 may be above 1,000, or below -1,000.
+  963, 50, 1      => :small_numbers
+  964, 50, 1      => :sequence
+  -1012, 50, 1    => :small_numbers
+  -1013, 50, 1    => :sequence
+  1000, 1, 1      => :small_numbers
+  1001, 1, 1      => :sequence
+
+  // Of 200, 50 may be above 2,000.
+  1851, 200, 1    => :small_numbers
+  1852, 200, 1    => :sequence
+
+  // The middle half of a sequence spans at most five times as many numbers as the column has.
+  50_000, 102, 10 => :sequence
+  50_000, 102, 11 => :identifiers
+}
+
+test "it takes a majority of text to make a counter distinctive" {
+  expect kind_of_all(["1", "2", "n/a", "unknown"]) == :small_numbers
+  expect kind_of_all(["1", "2", "n/a", "unknown", "ask"]) == :identifiers
 }
 
 test "a stray value doesn't disguise a counter" {

@@ -33,6 +33,34 @@ test "a name picks the real reference out of several counters" {
   ]
 }
 
+// Neither column's name gives a hint. `rows` cycle through `used`, and the key has all of `ids`.
+fn unnamed_links(rows: Size, used: (Int, Int), ids: (Int, Int)) -> List<Text> {
+  summary([
+    ("a", csv_of("x", rows, n => "{used.0 + n % (used.1 - used.0 + 1)}")),
+    ("b", csv_of("id", ids.1 - ids.0 + 1, n => "{ids.0 + n - 1}")),
+  ])
+}
+
+test unnamed_links {
+  // Both columns have to be past the line where small numbers end.
+  200, (1, 50), (1, 50)           => []
+  200, (963, 1012), (963, 1012)   => []
+  200, (964, 1013), (964, 1013)   => ["a.x possible b.id"]
+  200, (1001, 1050), (1001, 1050) => ["a.x possible b.id"]
+  200, (1001, 1050), (1, 1050)    => []
+
+  // Years are past it, and so are 160 ids around them, but 200 ids from 1851 aren't.
+  200, (1990, 2020), (1900, 2059) => ["a.x possible b.id"]
+  200, (1990, 2020), (1852, 2051) => ["a.x possible b.id"]
+  200, (1990, 2020), (1851, 2050) => []
+
+  // Past it, they need ten values in common, and more than one extra row for ten values.
+  200, (1001, 1010), (1001, 1050) => ["a.x possible b.id"]
+  200, (1001, 1009), (1001, 1050) => []
+  56, (1001, 1050), (1001, 1050)  => ["a.x possible b.id"]
+  55, (1001, 1050), (1001, 1050)  => []
+}
+
 test "rival keys are listed together, and equal ones are ambiguous" {
   files = [
     skus("sales", "article", 60, 20),
