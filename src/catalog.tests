@@ -144,3 +144,10 @@ test "a coding that lost a value or a repeat wouldn't agree with the profile" {
   expect not is_profile_of(profile, CodeCounts { codes: :listed([4]), counts: [3] })
   expect not is_profile_of(profile, CodeCounts { codes: :listed([4, 9]), counts: [] })
 }
+
+test "2^32 values are coded, and one more is refused" {
+  set_time_limit(120s)
+  known = Catalog.of([samples.table_with_values(1 << 32)])
+  expect known.values.sum(column => column.codes.size()) == 1 << 32
+  expect Catalog.of([samples.table_with_values((1 << 32) + 1)]) fails codes.TooManyValues {}
+}

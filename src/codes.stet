@@ -28,9 +28,13 @@ pub fn Codebook.spell(self, code: u32, edit out: List<u8>) {
   @texts.with_value(code, (values, index) => out.extend(values.at(index)))
 }
 
-pub fn assign(take tallies: List<Tally>) -> (Codebook, List<CodeCounts>) {
+// Every code is below `max_codes`, which only tests make smaller.
+pub fn assign(
+  take tallies: List<Tally>,
+  max_codes: Size = max_values,
+) -> (Codebook, List<CodeCounts>) {
   value_count = tallies.sum(tally => tally.distinct_values())
-  if value_count > max_values { fail TooManyValues {} }
+  if value_count > max_codes { fail TooManyValues {} }
 
   stems = Stems.of(tallies.filter_map(tally => tally.whole_numeral().map(numeral => numeral.stem)))
   var all_series = List<Series>(), uuid_bags = List<Bag<Uuids>>(), text_bags = List<Bag<Values>>()
@@ -41,7 +45,7 @@ pub fn assign(take tallies: List<Tally>) -> (Codebook, List<CodeCounts>) {
   }
 
   hashed_count = uuid_bags.sum(bag => bag.values.count()) + text_bags.sum(bag => bag.values.count())
-  (whole_numbers, number_codes) = pages.assign(stems, all_series, max_values - hashed_count)
+  (whole_numbers, number_codes) = pages.assign(stems, all_series, max_codes - hashed_count)
   (uuids, uuid_codes) = shards.assign(uuid_bags, whole_numbers.end_code())
   (texts, text_codes) = shards.assign(text_bags, uuids.end_code)
 

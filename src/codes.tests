@@ -1,3 +1,4 @@
+import ./counters
 import ./samples { spelled }
 
 // Each value's count is its size plus one, so that a count that strays from its value is noticed.
@@ -49,4 +50,18 @@ test "and enough UUIDs and texts for several shards" {
     hex = (n * (column + 1)).hex(31)
     if spell_uuid { "a{hex}" } else { "{hex}!" }
   })))
+}
+
+test "values of every sort fit in as many codes as there are values, and no fewer" {
+  texts: List<Text> = ["7", "007", "99999999", "a note", "123e4567e89b12d3a456426614174f0c"]
+  var numbered = counters.Counter()
+  samples.with_cells(["5", "7", "5000"], false, cells => numbered.add(cells, [], 0))
+  tallies = [tally_of(texts), numbered.finish([])]
+  expect assign(tallies, 7) fails TooManyValues {}
+
+  (book, assigned) = assign(tallies, 8)
+  all_codes = assigned.flat_map(column => column.codes.into_list())
+  expect all_codes.all(code => code < 8) and Set.of(all_codes).size == 7
+  expect all_codes.map(code => spelled(book, code)).sorted()
+    == (texts + ["5", "7", "5000"]).sorted()
 }

@@ -7,7 +7,7 @@ import ./json_layout
 import ./layout
 import ./report { Report }
 import ./search
-import ./sources
+import ./sources { Loaded }
 import ./tables { Dialect }
 
 const null_markers: List<Text> = ["NULL", "null", `\N`]
@@ -56,6 +56,10 @@ fn main() -> u8 {
     return complain(bad_input_code, e.unquoted())
   }
 
+  print_map(loaded, options)
+}
+
+fn print_map(take loaded: Loaded, options: Options) -> u8 {
   var exit_code: u8 = 0
   for skipped in loaded.skipped {
     exit_code = complain(skipped_tables_code, "skipped {skipped.file}: {skipped.reason}")

@@ -1,6 +1,7 @@
 // These tests run the real main on a simulated machine.
 import json
 import server/scenarios { CommandResult, run_command, start_command, write_file }
+import ./samples
 
 const shop: [(Str, [u8])] = [
   ("shop/customers.csv", "id,name\n007,Ann\n008,Bo\n009,Cy\n"),
@@ -123,6 +124,20 @@ test "with nothing to compare, it exits with 2" with scenarios {
     expect run_command("empty.csv").exit_code == 2
     expect run_command("").exit_code == 2
     expect run_command("--help").stdout.contains("usage")
+  })
+}
+
+fn main_with_too_many_values() -> u8 {
+  options = cli.read<Options>("joinkeys") catch e { return cli.report(e) }
+  print_map(Loaded { tables: [samples.table_with_values((1 << 32) + 1)] }, options)
+}
+
+test "with more than 2^32 values, it exits with 2 and prints no map" with scenarios {
+  scenarios.run(main_with_too_many_values, autostart: false, files: shop, () => {
+    expect run_command("shop") == CommandResult {
+      exit_code: 2,
+      stderr: "joinkeys: the columns have more than 4,294,967,296 values\n",
+    }
   })
 }
 

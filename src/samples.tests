@@ -2,7 +2,10 @@
 import ./catalog { Catalog, NamedTable }
 import ./codes
 import ./grids { Cells, Grid }
-import ./tables { Dialect, Loader }
+import ./numbers { Counted }
+import ./numerals { Numeral }
+import ./rising { Run }
+import ./tables { Dialect, Loader, Table }
 import ./tallies { Tally }
 
 // Returns a table's text, with one row for each number from 1 to `rows`.
@@ -16,6 +19,20 @@ pub fn catalog_of(files: [(Text, Text)]) -> Catalog {
     loader.feed(text)
     NamedTable(name, loader.finish())
   }))
+}
+
+// Returns a table of counters that have this many values between them. They take no memory.
+pub fn table_with_values(total: Size) -> NamedTable {
+  rows = 100_000_000
+  tallies = List.filled_by(total.ceil_div(rows), i => {
+    run = Run { first: 0, size: min(total - i * rows, rows) }
+    Tally {
+      ..Tally(),
+      packed: :numerals(Numeral { stem: [], min_digits: 1 }, Counted { numbers: :run(run) }),
+    }
+  })
+
+  NamedTable("counters", Table { rows, names: tallies.map(_ => "n"), tallies })
 }
 
 pub table Heading | text: Str {

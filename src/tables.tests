@@ -53,3 +53,20 @@ test "a batch that's too large for a grid is counted all the same" {
   expect loaded.tallies.map(tally => listed(tally).join(" "))
     == ["1*2 2*2", "7*2 a very long note*1"]
 }
+
+test "a table may have 3 billion rows, and no more" {
+  var loader = Loader { ..Loader(Dialect {}, each(1, 100)), max_grid_size: each(0, 100) }
+  loader.rows = 2_999_999_998
+  loader.feed("id\n1\n2\n")
+  expect (copy loader).finish().rows == 3_000_000_000
+
+  last_row = each("3\n", "3", "\n")
+  message = {
+    loader.feed(last_row)
+    "{loader.finish().rows} rows"
+  } catch e {
+    e.message()
+  }
+
+  expect message == "it has more than 3,000,000,000 rows"
+}
