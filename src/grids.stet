@@ -67,6 +67,15 @@ pub inline fn Cells.each(self, visit: fn(Size, [u8], Int)) {
   }
 }
 
+// The value of a cell as `each` passes it, if it's quoted as expected and no quote is inside it.
+pub spec fn bare_value(cell: [u8], size: Int, is_quoted: Bool) -> [u8]? {
+  quote_size = Int(is_quoted)
+  if not 2 * quote_size <= size <= cell.size or cell.size == 0 { return none }
+  if (cell[0] == '"') != is_quoted { return none }
+  if any at in quote_size..size - quote_size { cell[at] == '"' } { return none }
+  cell[quote_size..size - quote_size]
+}
+
 // Appends what `pack` makes of each cell, and returns the rows that it refuses. Making room first
 // keeps calls out of the loop.
 pub inline fn Cells.pack_each<T: Plain>(

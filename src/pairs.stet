@@ -3,6 +3,22 @@ import ./dictionary { scramble }
 
 pub data Pair { low: u64 = 0, high: u64 = 0 }
 
+pub spec fn Pair.byte(self, at: Int) -> u8 {
+  require 0 <= at < 16
+
+  if at < 8 { u8.wrap(@low >> (8 * at)) } else { u8.wrap(@high >> (8 * (at - 8))) }
+}
+
+pub spec fn Pair.half_byte(self, at: Int) -> u8 {
+  require 0 <= at < 32
+
+  if at < 16 { @byte(at) & 15 } else { @byte(at - 16) >> 4 }
+}
+
+pub proof fn same_bytes_same_pair(a: Pair, b: Pair) {
+  claim (a == b) == every at in 0..16 { a.byte(at) == b.byte(at) } by bits
+}
+
 pub inline fn Pair.hash(self) -> u64 { scramble(@low +% mixed(@high)) }
 
 inline fn mixed(word: u64) -> u64 { word.rotate_left(29) *% 0xd134_2543_de82_ef95 }
