@@ -1,4 +1,6 @@
 // Timestamps, which differ only in the digits at fixed places. Each is packed into one word.
+part proofs/stamps
+
 import masks
 import sorted/numbers as vector_sorts
 import ./dictionary { scramble }
@@ -15,6 +17,39 @@ const max_places = 16
 // A way to write a time: `template`, with any digit in place of the zero at each of `places`.
 pub type Stamp { template: List<u8>, places: List<u8> }
   where min_size <= template.size <= max_size, places.size <= max_places
+  claim every at in @places { @template.get(at) == '0' }
+  claim are_distinct(@places) and not @template.has('"')
+
+spec fn are_distinct(places: [u8]) -> Bool {
+  every j in 0..places.size {
+    every i in 0..j { places[i] != places[j] }
+  }
+}
+
+spec fn digit_in(packed: u64, place: Int) -> u8 {
+  require 0 <= place < max_places
+
+  u8.wrap(packed >> shift_of(place)) & 15
+}
+
+spec fn Stamp.holds(self, packed: u64, value: [u8]) -> Bool {
+  value.size == @template.size
+    and (every place, at in @places {
+      value[at] == '0' + Int(digit_in(packed, place)) and value[at] <= '9'
+    })
+    and (every place in @places.size..max_places { digit_in(packed, place) == 0 })
+    and every at in 0..value.size {
+      value[at] == @template[at] or any other in @places { other == at }
+    }
+}
+
+// Two times in one column get the same word exactly when they're spelled the same.
+pub proof fn packing_is_exact(stamp: Stamp, a: [u8], a_word: u64, b: [u8], b_word: u64) {
+  require stamp.holds(a_word, a), stamp.holds(b_word, b)
+  claim (a_word == b_word) == (a == b)
+
+  same_digits_same_word(a_word, b_word)
+}
 
 // If `value` has too many digits, those that are the same throughout `sample` are taken as fixed.
 pub fn Stamp.like(value: [u8], sample: [List<u8>]) -> Stamp? {
@@ -22,13 +57,21 @@ pub fn Stamp.like(value: [u8], sample: [List<u8>]) -> Stamp? {
   if not profiles.is_measurement(value) { return none }
 
   var places = List.filled_by(value.size, at => u8(at)).filter(at => value[at].is_digit())
+  prove are_distinct(places)
+  prove every at in places { at < value.size }
   if places.size > max_places {
     places.sort_by(at => (sample.all(other => other.get(at) == value[at]), -Int(at)))
     places.truncate(max_places)
   }
 
   var template = copy value
-  for at in places { template[at] = '0' }
+  for done, at in places {
+    invariant template.size == value.size and not template.has('"')
+    invariant every earlier in places[..done] { template.get(earlier) == '0' }
+
+    template[at] = '0'
+  }
+
   Stamp { template, places }
 }
 
@@ -36,17 +79,47 @@ pub fn Stamp.like(value: [u8], sample: [List<u8>]) -> Stamp? {
 inline fn shift_of(place: Int) -> Int { 8 * (place % 8) + 4 * (place / 8) }
 
 pub fn Stamp.spell(self, packed: u64) -> List<u8> {
+  claim every spelled: List<u8> {
+    if @holds(packed, spelled) { result == spelled }
+  }
+
   var value = copy @template
-  for place, at in @places { value[at] += u8((packed >> shift_of(place)) & 15) }
+  for place, at in @places {
+    invariant value.size == @template.size
+    invariant every i, other in @places {
+      value[other] == '0' + (if i < place { Int(digit_in(packed, i)) } else { 0 })
+    }
+
+    invariant every i in 0..value.size {
+      value[i] == @template[i] or any other in @places { other == i }
+    }
+
+    value[at] += u8((packed >> shift_of(place)) & 15)
+  }
+
   value
 }
 
 // Returns the word that `spell` turns into `value`, if there is one.
 pub fn Stamp.read(self, value: [u8]) -> u64? {
+  claim if result is some(packed) { @holds(packed, value) }
+
   if value.size != @template.size { return none }
   var packed: u64 = 0, blanked = copy value
   for place, at in @places {
-    packed |= u64(try value[at].to_digit(10)) << shift_of(place)
+    invariant blanked.size == value.size
+    invariant every i in 0..place {
+      value[@places[i]] == '0' + Int(digit_in(packed, i)) and value[@places[i]] <= '9'
+    }
+
+    invariant every i in place..max_places { digit_in(packed, i) == 0 }
+    invariant every i in 0..value.size {
+      blanked[i] == value[i] or any other in @places { other == i }
+    }
+
+    digit = try value[at].to_digit(10)
+    proof adds_digit(packed, place, digit)
+    packed |= u64(digit) << shift_of(place)
     blanked[at] = '0'
   }
 
@@ -60,24 +133,78 @@ pub simd fn Stamp.read_cells(
   is_quoted: Bool,
   edit words: List<u64>,
 ) -> List<u32> {
-  // Each byte may be `slack` above the template's. Spare places read a mark, which gives 0.
-  mark = @template.find_where(byte => not byte.is_digit()) else panic("a time has a mark")
-  var template = [u8(0); max_size], slack = [u8(255); max_size], places = [u8(mark); max_size]
-  template[..@template.size].copy_from(@template)
-  slack[..@template.size].fill(0)
-  places[..@places.size].copy_from(@places)
-  for at in @places { slack[at] = 9 }
+  expected = Expected.of(self, is_quoted)
+  cells.pack_each(edit words, 0, (cell, size) => expected.read_cell(cell, size))
+}
 
-  quote_size = Int(is_quoted)
-  cell_size = @template.size + 2 * quote_size
-  cells.pack_each(edit words, 0, (cell, size) => {
-    var digits = [u8(0); max_size], picked = [u8(0); max_size]
-    for k in 0..max_size { digits[k] = cell[quote_size + k] -% template[k] }
-    for k in 0..max_size { picked[k] = digits[Int(places[k] & (max_size - 1))] }
-    wrong = masks.bitmask_x32(k => digits[k] > slack[k])
-    if wrong != 0 or size != cell_size or (cell[0] == '"') != is_quoted { return none }
-    picked.load_le64(0) | (picked.load_le64(8) <<% 4)
-  })
+// A stamp's cells, worked out once for a whole batch. Each byte may be `slack` above the
+// template's. Spare places read a mark, which gives 0.
+type Expected {
+  stamp: ProofOnly<Stamp>,
+  template: [u8; max_size],
+  slack: [u8; max_size],
+  places: [u8; max_size],
+  is_quoted: Bool,
+  cell_size: Size,
+}
+  claim @cell_size == @stamp.template.size + 2 * Int(@is_quoted)
+  claim every at, byte in @stamp.template {
+    @template[at] == byte
+      and @slack[at] == if any other in @stamp.places { other == at } { 9 } else { 0 }
+  }
+  claim every place, at in @places {
+    if place < @stamp.places.size {
+      at == @stamp.places[place]
+    } else {
+      at < max_size and @slack[at] == 0
+    }
+  }
+
+inline fn Expected.of(stamp: Stamp, is_quoted: Bool) -> Expected {
+  claim result.stamp == stamp and result.is_quoted == is_quoted
+
+  mark = stamp.template.find_where(byte => not byte.is_digit()) else panic("a time has a mark")
+  var template = [u8(0); max_size], slack = [u8(255); max_size], places = [u8(mark); max_size]
+  template[..stamp.template.size].copy_from(stamp.template)
+  slack[..stamp.template.size].fill(0)
+  places[..stamp.places.size].copy_from(stamp.places)
+  for done, at in stamp.places {
+    invariant every i in 0..stamp.template.size {
+      slack[i] == if any other in stamp.places[..done] { other == i } { 9 } else { 0 }
+    }
+
+    slack[at] = 9
+  }
+
+  cell_size = stamp.template.size + 2 * Int(is_quoted)
+  Expected { stamp: proof_only(stamp), template, slack, places, is_quoted, cell_size }
+}
+
+inline fn Expected.read_cell(self, cell: [u8], size: Int) -> u64? {
+  require cell.size == grids.padding
+  claim if result is some(packed) {
+    grids.bare_value(cell, size, @is_quoted) is some(value) and @stamp.holds(packed, value)
+  }
+
+  quote_size = Int(@is_quoted)
+  var digits = [u8(0); max_size], picked = [u8(0); max_size]
+  for k in 0..max_size { digits[k] = cell[quote_size + k] -% @template[k] }
+  for k in 0..max_size { picked[k] = digits[Int(@places[k] & (max_size - 1))] }
+  wrong = masks.bitmask_x32(k => digits[k] > @slack[k])
+  if wrong != 0 or size != @cell_size or (cell[0] == '"') != @is_quoted { return none }
+  prove every k in 0..max_size { digits[k] <= @slack[k] }
+  prove every k in 0..max_size { picked[k] == digits[@places[k]] and picked[k] <= 9 }
+  spec value = cell[quote_size..size - quote_size]
+  prove every at, byte in value { byte == @stamp.template[at] + Int(digits[at]) }
+  prove not value.has('"')
+  word_of(picked)
+}
+
+inline fn word_of(digits: [u8; max_size]) -> u64 {
+  proved require every digit in digits { digit < 16 }
+  claim every place in 0..max_places { digit_in(result, place) == digits[place] } by bits
+
+  digits.load_le64(0) | (digits.load_le64(8) <<% 4)
 }
 
 // Distinct words: those in `singles` were seen once, and `others[i]` was seen `counts[i]` times.
