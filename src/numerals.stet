@@ -1,4 +1,6 @@
 // Values that differ only in a number, such as 17, 00017, INV-0017 or 17.50.
+part proofs/numerals
+
 import masks
 import cpu/simd512
 import ./grids { Cells }
@@ -18,6 +20,35 @@ type Decimals = Int where 0 <= it < max_digits
 // `min_digits`. If `decimals` isn't 0, a point comes before that many of the digits.
 pub data Numeral { stem: List<u8>, min_digits: Digits, decimals: Decimals = 0 }
   where stem.size <= max_stem_size, decimals < min_digits
+
+// What comes after the stem.
+spec fn written(number: Int, min_digits: Int, decimals: Int) -> [u8] {
+  digits = zero_padded(number, min_digits)
+  if not 0 < decimals < digits.size { return digits }
+  digits[..digits.size - decimals] + ['.'] + digits[digits.size - decimals..]
+}
+
+pub spec fn Numeral.spelling(self, number: Int) -> [u8] {
+  @stem + written(number, @min_digits, @decimals)
+}
+
+// Two numbers in one column are equal exactly when they're spelled the same.
+pub proof fn packing_is_exact(numeral: Numeral, a: u32, b: u32) {
+  claim (numeral.spelling(a) == numeral.spelling(b)) == (a == b)
+
+  number_reads_back(a, numeral.min_digits)
+  number_reads_back(b, numeral.min_digits)
+  if numeral.spelling(a) == numeral.spelling(b) {
+    prove written(a, numeral.min_digits, numeral.decimals)
+      == numeral.spelling(a)[numeral.stem.size..]
+    prove written(a, numeral.min_digits, numeral.decimals)
+      == written(b, numeral.min_digits, numeral.decimals)
+    prove zero_padded(a, numeral.min_digits)
+      == without_point(written(a, numeral.min_digits, numeral.decimals), numeral.decimals)
+    prove zero_padded(b, numeral.min_digits)
+      == without_point(written(b, numeral.min_digits, numeral.decimals), numeral.decimals)
+  }
+}
 
 // Returns a value's stem, which is all but its last eight digits or fewer, and the width that its
 // number has to be padded to. Returns none if there's no number, or the stem is too long.
@@ -54,6 +85,9 @@ pub fn Numeral.base(self) -> Int? {
 }
 
 pub fn Numeral.spell(self, number: u32) -> List<u8> {
+  claim result == @spelling(number)
+
+  proof number_reads_back(number, @min_digits)
   var value = copy @stem
   add_digits(number, @min_digits, edit value)
   if @decimals > 0 { value.insert(value.size - @decimals, '.') }
@@ -61,21 +95,34 @@ pub fn Numeral.spell(self, number: u32) -> List<u8> {
 }
 
 pub fn add_digits(number: u32, min_digits: Int, edit out: List<u8>) {
+  claim out == old out + zero_padded(number, min_digits)
+
+  proof decimal_size(number)
   out.grow_by(max(min_digits - (1 + u64(max(number, 1)).ilog10()), 0), '0')
   out.extend_number(number, 10)
 }
 
 // Returns the number that `spell` turns into `value`, if there is one.
 pub fn Numeral.read(self, value: [u8]) -> u32? {
+  claim if result is some(number) { number < 100_000_000 and value == @spelling(number) }
+
   rest = try value.strip_prefix(@stem)
   digit_count = rest.size - Int(@decimals > 0)
   if not @min_digits <= digit_count <= max_digits { return none }
   if digit_count > @min_digits and rest[0] == '0' { return none }
 
   units = try rest[..digit_count - @decimals].parse_digits(10)
-  if @decimals == 0 { return u32(units) }
+  if @decimals == 0 {
+    proof is_its_number_written(rest, @min_digits, 0)
+    return u32(units)
+  }
+
   fraction = try rest[digit_count - @decimals..].strip_prefix(".")
-  u32(units * 10.pow(@decimals) + (try fraction.parse_digits(10)))
+  parts = try fraction.parse_digits(10)
+  proof digits_join(rest[..digit_count - @decimals], fraction)
+  prove without_point(rest, @decimals) == rest[..digit_count - @decimals] + fraction
+  proof is_its_number_written(rest, @min_digits, @decimals)
+  u32(units * 10.pow(@decimals) + parts)
 }
 
 // Appends the numbers of most cells that `read` would accept, and returns the other rows. The
@@ -149,31 +196,83 @@ simd fn Numeral.parse(self, block: Block, not_digits: u64, edit found: [u32]) {
   require found.size <= lanes
 
   simd512.enable()
-  least = u64(@min_digits)
-  in_fraction = ~(u64.max_value() >> (8 * @decimals))
-  in_point = in_fraction & ~(in_fraction <<% 8)
+  (min_digits, decimals) = (@min_digits, @decimals)
   for k in 0..found.size {
     digit_count = u64.wrap(block.sizes[k]) -% not_digits
-    digit_bytes = block.words[k] ^ (each_byte * '0')
-
-    // The last digit goes in the top byte, and zeros fill the bottom. If the count is out of range,
-    // so that the shift wraps, the word isn't used.
-    shift = Int((0 -% (digit_count <<% 3)) & 63)
-    early = digit_bytes <<% shift
-    later = (block.later_words[k] ^ (each_byte * '0')) <<% shift
-    word = (early & ~in_fraction) | (later & in_fraction)
-    wrong = ((early ^ (each_byte * ('.' ^ '0'))) & in_point)
-      | ((word | (word +% each_byte * (128 - 10))) & (each_byte * 128))
-    is_valid = (wrong == 0)
-      & (digit_count -% least <= max_digits - least)
-      & ((digit_count == least) | (digit_bytes & 0xff != 0))
-    found[k] = if is_valid { eight_digits(word) } else { not_a_number }
+    found[k] = parse_words(block.words[k], block.later_words[k], digit_count, min_digits, decimals)
   }
+}
+
+inline fn parse_words(
+  first_word: u64,
+  later_word: u64,
+  digit_count: u64,
+  min_digits: Digits,
+  decimals: Decimals,
+) -> u32 {
+  proved require decimals < min_digits
+
+  // If it gives a number, the bytes that the words came from are exactly how that number is
+  // written.
+  claim every bytes: [u8; 9] {
+    if result != not_a_number
+        and first_word == bytes.load_le64(0)
+        and later_word == bytes.load_le64(1) {
+      result < 100_000_000
+        and digit_count <= max_digits
+        and bytes[..digit_count + Int(decimals > 0)] == written(result, min_digits, decimals)
+    }
+  }
+
+  least = u64(min_digits)
+  in_fraction = ~(u64.max_value() >> (8 * decimals))
+  in_point = in_fraction & ~(in_fraction <<% 8)
+  digit_bytes = first_word ^ (each_byte * '0')
+
+  // The last digit goes in the top byte, and zeros fill the bottom. If the count is out of range,
+  // so that the shift wraps, the word isn't used.
+  shift = Int((0 -% (digit_count <<% 3)) & 63)
+  early = digit_bytes <<% shift
+  later = (later_word ^ (each_byte * '0')) <<% shift
+  word = (early & ~in_fraction) | (later & in_fraction)
+  wrong = ((early ^ (each_byte * ('.' ^ '0'))) & in_point)
+    | ((word | (word +% each_byte * (128 - 10))) & (each_byte * 128))
+  is_valid = (wrong == 0)
+    & (digit_count -% least <= max_digits - least)
+    & ((digit_count == least) | (digit_bytes & 0xff != 0))
+  prove if is_valid { min_digits <= digit_count <= max_digits }
+  prove if is_valid { are_digits(word) } by bits
+  prove if is_valid { digit_count == min_digits or byte_of(first_word, 0) != '0' } by bits
+  prove if is_valid {
+    is_aligned(word, first_word, later_word, Int(digit_count), decimals)
+  } by {
+    cases decimals
+    cases Int(digit_count)
+  }
+
+  prove every bytes: [u8; 9] {
+    if is_valid and first_word == bytes.load_le64(0) and later_word == bytes.load_le64(1) {
+      number_in(word, max_digits) < 100_000_000
+        and bytes[..digit_count + Int(decimals > 0)]
+          == written(number_in(word, max_digits), min_digits, decimals)
+    }
+  } by {
+    words_are_written(bytes, digit_count, min_digits, decimals, word)
+  }
+
+  if is_valid { eight_digits(word) } else { not_a_number }
 }
 
 // Joins a digit in each byte into pairs, then fours, then a number. The first is in the low byte.
 inline fn eight_digits(word: u64) -> u32 {
+  claim if are_digits(word) { result == number_in(word, max_digits) }
+
   pairs = (word *% 10 +% (word >> 8)) & 0x00ff_00ff_00ff_00ff
   fours = pairs *% 100 +% (pairs >> 16)
+  proof sums_by_fours(word)
+  prove if are_digits(word) {
+    fours & 0xffff == four_digits(word, 0) and (fours >> 32) & 0xffff == four_digits(word, 4)
+  } by bits
+
   u32.wrap((fours & 0xffff) * 10_000 + ((fours >> 32) & 0xffff))
 }

@@ -1,0 +1,147 @@
+// Why a number that's read from some digits is written as just those digits.
+part of numerals
+
+spec fn without_point(text: [u8], decimals: Int) -> [u8] {
+  if not 0 < decimals < text.size { return text }
+  text[..text.size - decimals - 1] + text[text.size - decimals..]
+}
+
+proof fn decimal_size(number: u32) {
+  claim decimal(number).size == 1 + u64(max(number, 1)).ilog10()
+
+  unfold decimal(number) 11
+}
+
+proof fn digits_join(a: [u8], b: [u8]) {
+  claim value_of_digits(a + b, 10)
+    == value_of_digits(a, 10) * 10.power(b.size) + value_of_digits(b, 10)
+  decreases b.size
+
+  if b.size > 0 {
+    prove (a + b)[..a.size + b.size - 1] == a + b[..b.size - 1]
+    digits_join(a, b[..b.size - 1])
+  }
+}
+
+proof fn digits_are_below(digits: [u8]) {
+  require every digit in digits { '0' <= digit <= '9' }
+  claim value_of_digits(digits, 10) < 10.power(digits.size)
+}
+
+// Digits are their own number, padded to their own width.
+proof fn pads_back(digits: [u8]) {
+  require digits.size > 0, every digit in digits { '0' <= digit <= '9' }
+  claim digits == zero_padded(value_of_digits(digits, 10), digits.size)
+  decreases digits.size
+
+  one_decimal(digits)
+  if digits.size > 1 and digits[0] == '0' {
+    digits_join(digits[..1], digits[1..])
+    prove digits[..1] + digits[1..] == digits
+    prove value_of_digits(digits, 10) == value_of_digits(digits[1..], 10)
+    pads_back(digits[1..])
+  }
+}
+
+pub proof fn is_padded_number(digits: [u8], min_digits: Int) {
+  require 1 <= min_digits <= digits.size <= max_digits,
+    every digit in digits { '0' <= digit <= '9' }
+  require digits.size == min_digits or digits[0] != '0'
+  claim digits == zero_padded(value_of_digits(digits, 10), min_digits)
+  claim value_of_digits(digits, 10) < 100_000_000
+
+  pads_back(digits)
+  one_decimal(digits)
+  digits_are_below(digits)
+  cases digits.size
+}
+
+proof fn is_its_number_written(text: [u8], min_digits: Int, decimals: Int) {
+  spec digits = without_point(text, decimals)
+
+  require 0 <= decimals < min_digits <= digits.size <= max_digits,
+    every digit in digits { '0' <= digit <= '9' }
+  require digits.size == min_digits or digits[0] != '0'
+  require decimals == 0 or text[text.size - decimals - 1] == '.'
+
+  claim text == written(value_of_digits(digits, 10), min_digits, decimals)
+  claim value_of_digits(digits, 10) < 100_000_000
+
+  is_padded_number(digits, min_digits)
+}
+
+spec fn byte_of(word: u64, at: Int) -> u8 {
+  if 0 <= at < 8 { u8.wrap(word >> (8 * at)) } else { 0 }
+}
+
+spec fn are_digits(word: u64) -> Bool {
+  every at in 0..8 { byte_of(word, at) < 10 }
+}
+
+// The number that a word's first bytes make, if each is a digit's value.
+spec fn number_in(word: u64, end: Int) -> Int {
+  if end <= 0 { 0 } else { 10 * number_in(word, end - 1) + byte_of(word, end - 1) }
+}
+
+// `word` ends with the digits' values, and has zeros before them.
+spec fn is_aligned(
+  word: u64,
+  first_word: u64,
+  later_word: u64,
+  digit_count: Int,
+  decimals: Int,
+) -> Bool {
+  (decimals == 0 or byte_of(first_word, digit_count - decimals) == '.') and every at in 0..8 {
+    place = at - (8 - digit_count)
+    if place < 0 {
+      byte_of(word, at) == 0
+    } else {
+      Int(byte_of(word, at)) + '0'
+        == byte_of(if at < 8 - decimals { first_word } else { later_word }, place)
+    }
+  }
+}
+
+proof fn words_are_written(
+  bytes: [u8; 9],
+  digit_count: Int,
+  min_digits: Int,
+  decimals: Int,
+  word: u64,
+) {
+  require 0 <= decimals < min_digits <= digit_count <= max_digits, are_digits(word)
+  require is_aligned(word, bytes.load_le64(0), bytes.load_le64(1), digit_count, decimals)
+  require digit_count == min_digits or byte_of(bytes.load_le64(0), 0) != '0'
+
+  spec text = bytes[..digit_count + Int(decimals > 0)]
+  claim text == written(number_in(word, max_digits), min_digits, decimals)
+  claim number_in(word, max_digits) < 100_000_000
+
+  prove every at in 0..8 { byte_of(bytes.load_le64(0), at) == bytes[at] } by { cases at }
+  prove every at in 0..8 { byte_of(bytes.load_le64(1), at) == bytes[at + 1] } by { cases at }
+  digits = without_point(text, decimals)
+  zeros = max_digits - digit_count
+  prove every place in 0..digit_count { digits[place] == Int(byte_of(word, zeros + place)) + '0' }
+  prove every end in 0..zeros + 1 { number_in(word, end) == 0 }
+  prove every end in 0..digit_count + 1 {
+    number_in(word, zeros + end) == value_of_digits(digits[..end], 10)
+  }
+
+  is_its_number_written(text, min_digits, decimals)
+}
+
+spec fn four_digits(word: u64, from: Int) -> Int {
+  1000 * Int(byte_of(word, from))
+    + 100 * Int(byte_of(word, from + 1))
+    + 10 * Int(byte_of(word, from + 2))
+    + byte_of(word, from + 3)
+}
+
+proof fn sums_by_fours(word: u64) {
+  claim number_in(word, max_digits) == 10_000 * four_digits(word, 0) + four_digits(word, 4)
+
+  prove number_in(word, 2) == 10 * Int(byte_of(word, 0)) + byte_of(word, 1)
+  prove number_in(word, 4) == four_digits(word, 0)
+  prove number_in(word, 6)
+    == 100 * number_in(word, 4) + 10 * Int(byte_of(word, 4)) + byte_of(word, 5)
+}
