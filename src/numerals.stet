@@ -19,7 +19,12 @@ type Decimals = Int where 0 <= it < max_digits
 // A way to write each number below 10^8: the stem, and then the number, padded with zeros to
 // `min_digits`. If `decimals` isn't 0, a point comes before that many of the digits.
 pub data Numeral { stem: List<u8>, min_digits: Digits, decimals: Decimals = 0 }
-  where stem.size <= max_stem_size, decimals < min_digits
+  where stem.size <= max_stem_size,
+    decimals < min_digits,
+    // Otherwise the same value could have two stems.
+    min_digits == max_digits or not ends_with_digit(stem)
+
+inline fn ends_with_digit(stem: [u8]) -> Bool { stem.last() is some(byte) and byte.is_digit() }
 
 // What comes after the stem.
 spec fn written(number: Int, min_digits: Int, decimals: Int) -> [u8] {
@@ -53,16 +58,39 @@ pub proof fn packing_is_exact(numeral: Numeral, a: u32, b: u32) {
 // Returns a value's stem, which is all but its last eight digits or fewer, and the width that its
 // number has to be padded to. Returns none if there's no number, or the stem is too long.
 pub fn split_whole(value: [u8]) -> ([u8], Digits)? {
+  claim if result is some((stem, min_digits)) {
+    stem.is_prefix_of(value)
+      and value[stem.size..].parse_digits(10) is some(number)
+      and number < 100_000_000
+      and value == stem + zero_padded(number, min_digits)
+      and (min_digits == 1 or value.size - stem.size == min_digits)
+  }
+
+  // However a column writes its whole numbers, their own stem is found.
+  claim every numeral: Numeral {
+    every number in 0..100_000_000 {
+      if numeral.decimals == 0 and value == numeral.spelling(number) {
+        result is some((stem, _)) and stem == numeral.stem
+      }
+    }
+  } by {
+    padded_size(number, numeral.min_digits)
+  }
+
   if value.size > max_stem_size + max_digits { return none }
   var digit_count: Size = 0
   while digit_count < min(value.size, max_digits)
       and value[value.size - 1 - digit_count].is_digit() {
+    invariant digit_count <= min(value.size, max_digits)
+    invariant every at in value.size - digit_count..value.size { value[at].is_digit() }
+
     digit_count += 1
   }
 
   stem = value[..value.size - digit_count]
   if digit_count == 0 or stem.size > max_stem_size { return none }
-  is_padded = value[stem.size] == '0' or (stem.last() is some(byte) and byte.is_digit())
+  is_padded = value[stem.size] == '0' or ends_with_digit(stem)
+  proof is_padded_number(value[stem.size..], if is_padded { digit_count } else { 1 })
   (stem, if is_padded { digit_count } else { 1 })
 }
 

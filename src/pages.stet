@@ -3,6 +3,8 @@
 // Each such value has a key, made of its stem, its padding and its number. Keys are divided into
 // pages, and the pages that any column uses are laid end to end to give the codes. So a column's
 // rising numbers become rising codes, with no hashing or sorting.
+part proofs/pages
+
 import parallel
 import sorted/numbers as vector_sorts
 import ./numbers { Counted }
@@ -18,6 +20,14 @@ const unpadded = numerals.max_digits + 1
 
 // Only the stems of the columns' own patterns are coded here.
 pub type Stems { positions: Map<List<u8>, Int>, spelled: List<List<u8>> }
+  claim every stem, position in @positions { @spelled.get(position) == stem }
+
+// The value that a key stands for.
+spec fn Stems.spelling(self, key: u64) -> [u8] {
+  width = Int(u32.wrap(key) >> width_shift)
+  stem = @spelled.get(Int(key >> stem_shift)) else return []
+  stem + zero_padded(key & ((1 << width_shift) - 1), if width == unpadded { 1 } else { width })
+}
 
 pub fn Stems.of(take stems: List<List<u8>>) -> Stems {
   spelled = Set.of(stems).keys()
@@ -26,13 +36,43 @@ pub fn Stems.of(take stems: List<List<u8>>) -> Stems {
 
 // Returns none unless the value is a whole number after one of the stems.
 pub fn Stems.key_of(self, value: [u8]) -> u64? {
+  // So values that are spelled differently never get the same key.
+  claim if result is some(key) { @spelling(key) == value }
+
+  // A value gets the key that it would have in a column that packs it.
+  claim every numeral: Numeral {
+    every number in 0..100_000_000 {
+      if numeral.decimals == 0
+          and value == numeral.spelling(number)
+          and @positions.get(numeral.stem) is some(position) {
+        result is some(key) and key == plain_key(position, numeral.min_digits, number)
+      }
+    }
+  } by {
+    numerals.padded_size(number, numeral.min_digits)
+  }
+
   (stem, min_digits) = try numerals.split_whole(value)
   position = try @positions.get(stem)
-  key_for(position, min_digits, u32(try value[stem.size..].parse_digits(10)))
+  number = u32(try value[stem.size..].parse_digits(10))
+  key = key_for(position, min_digits, number)
+  proof key_is_spelled(self, key, position, min_digits, number)
+  key
+}
+
+spec fn plain_key(stem: Int, min_digits: Int, number: Int) -> Int {
+  width = if decimal(number).size < min_digits { min_digits } else { unpadded }
+  stem * (1 << stem_shift) + width * (1 << width_shift) + number
 }
 
 // A number that fills its width has no padding to show, so 100 is the same beside 099 or 99.
 inline fn key_for(stem: Int, min_digits: Int, number: u32) -> u64 {
+  claim if number < 100_000_000 and 1 <= min_digits <= numerals.max_digits {
+    result == plain_key(stem, min_digits, number)
+  } by {
+    numerals.padded_size(number, min_digits)
+  }
+
   width = if number < 10.pow(min_digits - 1) and min_digits > 1 { min_digits } else { unpadded }
   (u64(stem) << stem_shift) | (u64(width) << width_shift) | number
 }

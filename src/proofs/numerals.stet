@@ -43,7 +43,7 @@ proof fn pads_back(digits: [u8]) {
   }
 }
 
-pub proof fn is_padded_number(digits: [u8], min_digits: Int) {
+proof fn is_padded_number(digits: [u8], min_digits: Int) {
   require 1 <= min_digits <= digits.size <= max_digits,
     every digit in digits { '0' <= digit <= '9' }
   require digits.size == min_digits or digits[0] != '0'
@@ -144,4 +144,18 @@ proof fn sums_by_fours(word: u64) {
   prove number_in(word, 4) == four_digits(word, 0)
   prove number_in(word, 6)
     == 100 * number_in(word, 4) + 10 * Int(byte_of(word, 4)) + byte_of(word, 5)
+}
+
+pub proof fn padded_size(number: Int, min_digits: Int) {
+  require 0 <= number < 100_000_000, 1 <= min_digits <= max_digits
+  claim min_digits <= zero_padded(number, min_digits).size <= max_digits
+  claim every digit in zero_padded(number, min_digits) { '0' <= digit <= '9' }
+  claim value_of_digits(zero_padded(number, min_digits), 10) == number
+  claim (decimal(number).size < min_digits)
+      == (min_digits > 1 and number < 10.power(min_digits - 1)) by {
+    cases min_digits
+  }
+
+  number_reads_back(number, min_digits)
+  decimal_size(u32(number))
 }
