@@ -1,8 +1,10 @@
 // Counts 32-bit numbers without hashing them: in a table if they're close together, and otherwise
 // by sorting.
+part proofs/numbers
+
 import masks
 import sorted/numbers as vector_sorts
-import ./rising { Rising, Run, is_rising, skip_below }
+import ./rising { Rising, Run, is_rising, rises, skip_below, skips_to }
 
 // Distinct numbers in rising order, and how often each was seen. `counts` is empty if each was seen
 // once, which halves a key's size.
@@ -12,6 +14,21 @@ pub data Counted { numbers: Rising = :listed([]), counts: List<u32> = [] }
 pub inline fn Counted.count_at(self, index: Int) -> u32 {
   if @counts.is_empty() { 1 } else { @counts[index] }
 }
+
+// How often `number` was seen, going by the positions before `end`.
+pub spec fn times_in(numbers: [u32], counts: [u32], end: Int, number: Int) -> Int {
+  range_list(0, end).sum(at => if numbers.get(at) is some(other) and other == number {
+    Int(counts.get(at) else 1)
+  } else {
+    0
+  })
+}
+
+pub spec fn Counted.times_seen(self, number: Int) -> Int {
+  times_in(@numbers.numbers(), @counts, @numbers.size(), number)
+}
+
+pub spec fn Counted.is_rising(self) -> Bool { rises(@numbers.numbers()) }
 
 fn Counted.of_sorted(take numbers: List<u32>) -> Counted {
   if is_rising(numbers) {
@@ -30,21 +47,40 @@ fn Counted.of_sorted(take numbers: List<u32>) -> Counted {
   Counted { numbers: :listed(copy numbers[..last + 1]), counts: copy counts[..last + 1] }
 }
 
-// A number that's in both gets the sum of its counts.
 pub fn merge(take left: Counted, take right: Counted) -> Counted {
+  // A number that's in both gets the sum of its counts.
+  claim if (old left).is_rising() and (old right).is_rising() {
+    result.is_rising() and every number: u32 {
+      result.times_seen(number) == (old left).times_seen(number) + (old right).times_seen(number)
+    }
+  }
+
   if left.numbers.size() == 0 { return right }
   if right.numbers.size() == 0 { return left }
 
   // Stretches that only one side has are copied whole, as most of a key or a reference is.
+  spec (left_counts, right_counts) = (left.counts, right.counts)
   (lefts, rights) = (left.numbers.into_list(), right.numbers.into_list())
   var numbers = List<u32>(), counts = List<u32>(), i: Size = 0, j: Size = 0
   numbers.reserve_exact(lefts.size + rights.size)
   if left.counts.size + right.counts.size > 0 { counts.reserve_exact(lefts.size + rights.size) }
   while i < lefts.size or j < rights.size {
+    invariant i <= lefts.size and j <= rights.size and counts.size <= numbers.size
+    invariant if rises(lefts) and rises(rights) {
+      rises(numbers) and comes_before(numbers, lefts, i) and comes_before(numbers, rights, j)
+    }
+
+    invariant every number: u32 {
+      times_in(numbers, counts, numbers.size, number)
+        == times_in(lefts, left_counts, i, number) + times_in(rights, right_counts, j, number)
+    }
+
     if i < lefts.size and rights.get(j) == lefts[i] {
+      spec (old_numbers, old_counts) = (numbers, counts)
       counts.grow_to(numbers.size, 1)
       numbers.push(lefts[i])
       counts.push((left.counts.get(i) else 1) + (right.counts.get(j) else 1))
+      proof same_times(old_numbers, old_counts, numbers, counts, old_numbers.size)
       (i, j) = (i + 1, j + 1)
     } else {
       i = copy_below(lefts, left.counts, i, rights.get(j), edit numbers, edit counts)
@@ -53,7 +89,9 @@ pub fn merge(take left: Counted, take right: Counted) -> Counted {
   }
 
   if counts.is_empty() { return Counted { numbers: Rising.of(numbers) } }
+  spec old_counts = counts
   counts.grow_to(numbers.size, 1)
+  proof same_times(numbers, old_counts, numbers, counts, numbers.size)
   Counted { numbers: :listed(numbers), counts }
 }
 
@@ -66,6 +104,19 @@ inline fn copy_below(
   edit numbers: List<u32>,
   edit counts: List<u32>,
 ) -> Size {
+  proved require from <= side.size and counts.size <= numbers.size
+  proved require side_counts.is_empty() or side_counts.size == side.size
+  claim from <= result <= side.size and counts.size <= numbers.size
+  claim numbers == old numbers + side[from..result]
+  claim if rises(side) and limit is some(number) { skips_to(side, from, number, result) }
+  claim every number: u32 {
+    times_in(numbers, counts, numbers.size, number)
+        - times_in(old numbers, old counts, old numbers.size, number)
+      == times_in(side, side_counts, result, number) - times_in(side, side_counts, from, number)
+  } by {
+    copied_times(old numbers, old counts, numbers, counts, side, side_counts, from, result, number)
+  }
+
   end = if limit is some(number) { skip_below(side, from, number) } else { side.size }
   if not side_counts.is_empty() {
     counts.grow_to(numbers.size, 1)

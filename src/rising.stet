@@ -33,9 +33,28 @@ pub spec fn skips_to(numbers: [u32], from: Int, target: Int, end: Int) -> Bool {
 
 // `numbers` have to be rising.
 pub fn Rising.of(take numbers: List<u32>) -> Rising {
+  claim if rises(old numbers) { result.numbers() == old numbers }
+
   first = numbers.first() else return :listed([])
+  prove every i in 0..numbers.size {
+    if rises(numbers) {
+      first + i <= numbers[i] <= numbers[numbers.size - 1] - (numbers.size - 1 - i)
+    }
+  } by {
+    rises_by_one_at_least(numbers, 0, i)
+    rises_by_one_at_least(numbers, i, numbers.size - 1)
+  }
+
   run = Run { first, size: numbers.size }
   if numbers.last() == run.last() { :run(run) } else { :listed(numbers) }
+}
+
+proof fn rises_by_one_at_least(numbers: [u32], i: Int, j: Int) {
+  require rises(numbers), 0 <= i <= j < numbers.size
+  claim numbers[j] - numbers[i] >= j - i
+  decreases j - i
+
+  if i < j { rises_by_one_at_least(numbers, i, j - 1) }
 }
 
 pub inline fn Rising.size(self) -> Size {
@@ -67,6 +86,8 @@ pub inline fn Rising.position_of(self, from: Size, target: Int) -> Size {
 }
 
 pub fn Rising.into_list(take self) -> List<u32> {
+  claim result == (old self).numbers()
+
   match take self {
     :run(run) => List.filled_by(run.size, i => u32(run.first + i))
     :listed(numbers) => numbers
