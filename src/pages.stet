@@ -7,9 +7,9 @@ part proofs/pages
 
 import parallel
 import sorted/numbers as vector_sorts
-import ./numbers { Counted }
+import ./numbers { Counted, times_in }
 import ./numerals { Numeral }
-import ./rising { Run }
+import ./rising { Run, rises }
 
 const usual_page_bits = 12
 
@@ -85,6 +85,37 @@ pub type Series {
   pub strays: List<(u64, u32)> = [],
 }
 
+spec fn Series.key(self, number: Int) -> Int { plain_key(@stem, @min_digits, number) }
+
+// What counting has to have made of the column.
+spec fn Series.is_sound(self) -> Bool {
+  0 <= @stem < 1 << 31
+    and 1 <= @min_digits <= numerals.max_digits
+    and @counted.is_rising()
+    and (every stray in @strays { stray.0 < 1 << 63 })
+    and (every number in @counted.numbers.numbers() { number < 100_000_000 })
+    and every j in 0..@strays.size {
+      every i in 0..j { @strays[i].0 != @strays[j].0 }
+    }
+}
+
+spec fn Series.rows_with(self, key: Int) -> Int {
+  numbers = @counted.numbers.numbers()
+  range_list(0, numbers.size)
+      .sum(at => if @key(numbers[at]) == key { Int(@counted.counts.get(at) else 1) } else { 0 })
+    + @strays.sum(stray => if stray.0 == key { Int(stray.1) } else { 0 })
+}
+
+// Whether each of its values is in one of these pages.
+spec fn Series.fits(self, pages: [u64], page_bits: Int) -> Bool {
+  (every number in @counted.numbers.numbers() { has_page(pages, page_bits, @key(number)) })
+    and every stray in @strays { has_page(pages, page_bits, stray.0) }
+}
+
+spec fn has_page(pages: [u64], page_bits: Int, key: Int) -> Bool {
+  any page in pages { page == page_number(key, page_bits) }
+}
+
 pub fn Series.new() -> Series { Series {} }
 
 pub fn Stems.series(self, numeral: Numeral, take counted: Counted) -> Series {
@@ -94,6 +125,14 @@ pub fn Stems.series(self, numeral: Numeral, take counted: Counted) -> Series {
 
 // Returns a number's key, and the first number after it that isn't in the same page.
 inline fn Series.page_of(self, number: u32, page_bits: Int) -> (u64, u32) {
+  claim if number < 100_000_000
+      and 1 <= @min_digits <= numerals.max_digits
+      and is_page_size(page_bits) {
+    result.0 == @key(number) and result.1 > number and @stays_in_page(number, result.1, page_bits)
+  } by {
+    page_is_whole(self, number, result.1, page_bits)
+  }
+
   page_end = ((number >> page_bits) + 1) << page_bits
   padding_end = u32(10.pow(@min_digits - 1))
   end = if number < padding_end { min(page_end, padding_end) } else { page_end }
@@ -101,8 +140,17 @@ inline fn Series.page_of(self, number: u32, page_bits: Int) -> (u64, u32) {
 }
 
 fn Series.pages(self, page_bits: Int) -> List<u64> {
+  claim if @is_sound() and is_page_size(page_bits) { @fits(result, page_bits) }
+
   var pages = @strays.map(((key, _)) => key >> page_bits), from: Size = 0
   while from < @counted.numbers.size() {
+    invariant if @is_sound() and is_page_size(page_bits) {
+      (every stray in @strays { has_page(pages, page_bits, stray.0) })
+        and every at in 0..min(from, @counted.numbers.size()) {
+          has_page(pages, page_bits, @key(@counted.numbers.numbers()[at]))
+        }
+    }
+
     (key, limit) = @page_of(@counted.numbers.at(from), page_bits)
     pages.push(key >> page_bits)
     from = @counted.numbers.position_of(from, limit)
@@ -113,12 +161,41 @@ fn Series.pages(self, page_bits: Int) -> List<u64> {
 
 // `used` has the pages in rising order.
 pub type Pages { stems: Stems, page_bits: Int, used: List<u64> }
+  claim is_page_size(@page_bits) and are_rising(@used)
 
-pub fn Pages.end_code(self) -> Size { @used.size << @page_bits }
+// The key that a code stands for.
+spec fn Pages.key_at(self, code: Int) -> Int {
+  Int(@used.get(page_number(code, @page_bits)) else 0) * page_size(@page_bits)
+    + place_in_page(code, @page_bits)
+}
+
+// Different codes stand for different keys.
+pub proof fn keys_rise_with_codes(pages: Pages, a: Int, b: Int) {
+  require 0 <= a < pages.code_count(), 0 <= b < pages.code_count()
+  claim (a < b) == (pages.key_at(a) < pages.key_at(b)) by { cases pages.page_bits }
+}
+
+spec fn Pages.code_count(self) -> Int { @used.size * page_size(@page_bits) }
+
+// Whether each code has the rows of the key that it stands for, and every key has a code.
+spec fn Pages.has_coded(self, series: Series, coded: Counted) -> Bool {
+  series.fits(@used, @page_bits) and coded.is_rising() and every code: u32 {
+    coded.times_seen(code) == if code < @code_count() { series.rows_with(@key_at(code)) } else { 0 }
+  }
+}
+
+pub fn Pages.end_code(self) -> Size {
+  claim result == @code_count()
+
+  @used.size << @page_bits
+}
 
 // Appends the value that a code stands for.
 pub fn Pages.spell(self, code: u32, edit out: List<u8>) {
+  claim out == old out + @stems.spelling(u64.wrap(@key_at(code)))
+
   key = (@used[code >> @page_bits] << @page_bits) | (code & ((u32(1) << @page_bits) - 1))
+  prove key == @key_at(code) by { cases @page_bits }
   width = Int(u32.wrap(key) >> width_shift)
   out.extend(@stems.spelled[Int(key >> stem_shift)])
   numerals.add_digits(
@@ -135,8 +212,20 @@ pub fn assign(
   take columns: List<Series>,
   max_codes: Size,
 ) -> (Pages, List<Counted>) {
+  claim identical(result.0.stems, old stems)
+  claim result.0.code_count() <= max_codes and result.1.size == old columns.size
+  claim every at, series in old columns {
+    if series.is_sound() and max_codes <= 1 << 32 { result.0.has_coded(series, result.1[at]) }
+  }
+
   var page_bits = usual_page_bits, used = pages_of(columns, page_bits)
   while used.size << page_bits > max_codes {
+    invariant is_page_size(page_bits) or page_bits < 0
+    invariant are_rising(used)
+    invariant every series in columns {
+      if series.is_sound() and page_bits >= 0 { series.fits(used, page_bits) }
+    }
+
     page_bits -= 4
     used = pages_of(columns, page_bits)
   }
@@ -149,45 +238,100 @@ pub fn assign(
 }
 
 fn pages_of(columns: [Series], page_bits: Int) -> List<u64> {
-  var used = parallel.map(columns, series => series.pages(page_bits)).flatten()
+  claim are_rising(result)
+  claim every series in columns {
+    if series.is_sound() and is_page_size(page_bits) { series.fits(result, page_bits) }
+  }
+
+  own_pages = parallel.map(columns, series => series.pages(page_bits))
+  var used = own_pages.flatten()
   vector_sorts.sort_u64s(edit used)
   used.dedup()
+  prove every own in own_pages {
+    every page in own { used.has(page) }
+  }
+
   used
 }
 
 fn Pages.code_of(self, key: u64) -> u32 {
+  claim if has_page(@used, @page_bits, key) { result == @code_for(key) } by { cases @page_bits }
+
   page = @used.partition_point(other => other < key >> @page_bits)
   u32(page << @page_bits) | (u32.wrap(key) & ((u32(1) << @page_bits) - 1))
 }
 
 // Replaces the series' numbers with the codes of all its values.
-simd fn Pages.recode(self, edit series: Series) {
-  if series.counted.numbers is :run(run) and series.strays.is_empty() {
-    first = @code_of(key_for(series.stem, series.min_digits, run.first))
-    last = @code_of(key_for(series.stem, series.min_digits, run.last()))
-    if last - first == run.size - 1 {
-      series.counted = Counted { numbers: :run(Run { first, size: run.size }) }
-      return
-    }
+fn Pages.recode(self, edit series: Series) {
+  claim if (old series).is_sound()
+      and (old series).fits(@used, @page_bits)
+      and @code_count() <= 1 << 32 {
+    @has_coded(old series, series.counted)
   }
 
-  Counted { numbers: old_numbers, counts } = replace(edit series.counted, Counted {})
-  var codes = old_numbers.into_list(), from: Size = 0
-  in_page = (u32(1) << @page_bits) - 1
-  while from < codes.size {
-    (key, limit) = series.page_of(codes[from], @page_bits)
-    (page_code, end) = (@code_of(key) & ~in_page, rising.skip_below(codes, from, limit))
-    for edit code in codes[from..end] { code = page_code | (code & in_page) }
-    from = end
+  spec before = series
+  @recode_numbers(edit series)
+  spec packed = series.counted
+  if series.strays.is_empty() {
+    proof coded_rows(self, before, packed, series.strays, Counted {})
+    return
   }
 
-  series.counted = Counted { numbers: :listed(codes), counts }
-  if series.strays.is_empty() { return }
   series.strays.sort_by_int(((key, _)) => Int(key))
   strays = Counted {
     numbers: :listed(series.strays.map(((key, _)) => @code_of(key))),
     counts: series.strays.map(((_, count)) => count),
   }
 
+  proof coded_rows(self, before, packed, series.strays, strays)
   series.counted = numbers.merge(replace(edit series.counted, Counted {}), strays)
+}
+
+simd fn Pages.recode_numbers(self, edit series: Series) {
+  claim series.strays == old series.strays and series.counted.counts == old series.counted.counts
+  claim if (old series).is_sound() and (old series).fits(@used, @page_bits) {
+    @are_codes_of(old series, series.counted.numbers.numbers())
+  }
+
+  if series.counted.numbers is :run(run) and series.strays.is_empty() {
+    first = @code_of(key_for(series.stem, series.min_digits, run.first))
+    last = @code_of(key_for(series.stem, series.min_digits, run.last()))
+    if last - first == run.size - 1 {
+      proof run_stays_whole(self, series)
+      series.counted = Counted { numbers: :run(Run { first, size: run.size }) }
+      return
+    }
+  }
+
+  spec before = series
+  spec originals = series.counted.numbers.numbers()
+  spec is_codable = series.is_sound() and series.fits(@used, @page_bits)
+  Counted { numbers: old_numbers, counts } = replace(edit series.counted, Counted {})
+  var codes = old_numbers.into_list(), from: Size = 0
+  in_page = (u32(1) << @page_bits) - 1
+  while from < codes.size {
+    invariant codes.size == originals.size and from <= codes.size
+    invariant every at in from..codes.size { codes[at] == originals[at] }
+    invariant if is_codable {
+      every at in 0..from { codes[at] == @code_for(before.key(originals[at])) }
+    }
+
+    (key, limit) = series.page_of(codes[from], @page_bits)
+    (page_code, end) = (@code_of(key) & ~in_page, from + rising.skip_below(codes[from..], 0, limit))
+    spec first_code = @code_of(key)
+    prove every at in from..end {
+      if is_codable {
+        (page_code | (codes[at] & in_page)) == @code_for(before.key(originals[at]))
+      }
+    } by {
+      prove rises(codes[from..])
+      prove codes[from..][at - from] < limit
+      same_page_code(self, before, originals[from], originals[at], limit, first_code)
+    }
+
+    for edit code in codes[from..end] { code = page_code | (code & in_page) }
+    from = end
+  }
+
+  series.counted = Counted { numbers: :listed(codes), counts }
 }
