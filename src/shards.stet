@@ -6,6 +6,8 @@
 //
 // Values are divided among shards by their hash. Each shard is coded on its own, on any core, with
 // a table that's small enough for the cache.
+part proofs/shards
+
 import parallel
 import sorted/numbers as vector_sorts
 import ./numbers { Counted }
@@ -121,50 +123,117 @@ data Shard { repeats: List<Repeat>, bag_starts: List<u32> }
 data Place { bag: u32, index: u32 }
 
 fn code_shard<V: Hashed>(bags: [ShardedBag<V>], shard: Int) -> Shard {
-  size = bags.sum(bag => bag.range(shard).1 - bag.range(shard).0)
-
-  // A hash table with linear probing. A slot is 0 if it's vacant. If not, it has a position in
-  // `places` plus one, and the value's hash in the bits that are left.
-  var slots = List.filled(1 << u64(3 * size).bit_width(), u32(0)), places = List<Place>()
-  in_position = u32.max_value() >> max(32 - u64(size + 1).bit_width(), 0)
+  var firsts = Firsts(bags.sum(bag => bag.range(shard).1 - bag.range(shard).0))
   var repeats = List<Repeat>(), bag_starts: List<u32> = [0]
-  places.reserve_exact(size)
   bag_starts.reserve_exact(bags.size)
   for number, sharded in bags {
     if bags.get(number + 1) is some(next) { next.bag.values.prefetch(next.range(shard).0) }
     (from, to) = sharded.range(shard)
     for index in from..to {
-      hash = sharded.bag.values.hash_at(index)
-      tag = u32.wrap(hash >> 24) & ~in_position
-      var at = Int(hash & u64(slots.size - 1))
-      loop {
-        slot = slots[at]
-        if slot == 0 {
-          places.push(Place { bag: u32(number), index: u32(index) })
-          slots[at] = tag | u32(places.size)
-          break
-        }
-
-        if slot & ~in_position == tag {
-          first = places[(slot & in_position) - 1]
-          if sharded.bag.values.is_same(index, bags[first.bag].bag.values, first.index) {
-            repeats.push(Repeat {
-              index: u32(index),
-              code: u32(bags[first.bag].first_code + first.index),
-            })
-
-            break
-          }
-        }
-
-        at = (at + 1) & (slots.size - 1)
-      }
+      first = firsts.find_or_add(
+        Place { bag: u32(number), index: u32(index) },
+        sharded.bag.values.hash_at(index),
+        other => sharded.bag.values.is_same(index, bags[other.bag].bag.values, other.index),
+      ) else continue
+      repeats.push(Repeat {
+        index: u32(index),
+        code: u32(bags[first.bag].first_code + first.index),
+      })
     }
 
     bag_starts.push(u32(repeats.size))
   }
 
   Shard { repeats, bag_starts }
+}
+
+// A hash table with linear probing. A slot is 0 if it's vacant. If not, it has a position in
+// `places` plus one, and the value's hash in the bits that are left.
+type Firsts {
+  slots: List<u32>,
+  places: List<Place>,
+  in_position: u32,
+  entries: ProofOnly<List<Entry>> = proof_only([]),
+}
+  claim @entries.size == @places.size and is_power_of_two(@slots.size)
+  claim every position, entry in @entries { is_reachable(@slots, @in_position, position, entry) }
+
+// A place's hash, and the slot that it was put in.
+data Entry { hash: u64, slot: Size }
+
+inline fn Firsts.new(size: Size) -> Firsts {
+  claim result.places.is_empty()
+
+  var places = List<Place>()
+  places.reserve_exact(size)
+  Firsts {
+    slots: List.filled(1 << u64(3 * size).bit_width(), u32(0)),
+    places,
+    in_position: u32.max_value() >> max(32 - u64(size + 1).bit_width(), 0),
+  }
+}
+
+// Returns where the value first appeared, or else adds this place for it.
+inline fn Firsts.find_or_add(
+  edit self,
+  place: Place,
+  hash: u64,
+  is_same: fn(Place) -> Bool,
+) -> Place? {
+  // However the hashes collide, a different value is never taken for this one.
+  claim if result is some(first) {
+    @places.has(first) and is_same(first) and identical(self, old self)
+  }
+
+  // And an equal value, which has the same hash, is never missed.
+  claim if result is none {
+    every position, earlier in old @places {
+      (old @entries)[position].hash != hash or not is_same(earlier)
+    }
+  }
+
+  claim if result is none {
+    @places == old @places + [place]
+      and (old @entries).is_prefix_of(@entries)
+      and @entries[@places.size - 1].hash == hash
+  }
+
+  tag = tag_of(hash, @in_position)
+  var at = home(hash, @slots.size)
+  loop {
+    invariant 0 <= at < @slots.size and are_filled(@slots, home(hash, @slots.size), at)
+    invariant every position, entry in @entries {
+      if entry.hash == hash and is_passed(home(hash, @slots.size), entry.slot, at) {
+        not is_same(@places[position])
+      }
+    }
+
+    slot = @slots[at]
+    if slot == 0 { break }
+    if slot & ~@in_position == tag {
+      first = @places[(slot & @in_position) - 1]
+      if is_same(first) { return first }
+    }
+
+    proof wraps_around(at, @slots.size)
+    at = (at + 1) & (@slots.size - 1)
+  }
+
+  position = u32(@places.size + 1)
+  if position & ~@in_position != 0 { panic("the table was made for fewer values") }
+  proof slot_has_both(hash, @in_position, position)
+  @places.push(place)
+  @slots[at] = tag | position
+  @entries = proof_only(@entries + [Entry { hash, slot: at }])
+  none
+}
+
+inline fn tag_of(hash: u64, in_position: u32) -> u32 { u32.wrap(hash >> 24) & ~in_position }
+
+inline fn home(hash: u64, slot_count: Size) -> Int {
+  require slot_count > 0
+
+  Int(hash & u64(slot_count - 1))
 }
 
 // The values that earlier bags brought in have the lowest codes, and only they need sorting.
