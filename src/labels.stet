@@ -16,8 +16,6 @@ spec fn holds(pair: Pair, value: [u8]) -> Bool {
 pub proof fn packing_is_exact(a: [u8], a_pair: Pair, b: [u8], b_pair: Pair) {
   require holds(a_pair, a), holds(b_pair, b)
   claim (a_pair == b_pair) == (a == b)
-
-  pairs.same_bytes_same_pair(a_pair, b_pair)
 }
 
 pub fn read(value: [u8]) -> Pair? {
@@ -74,8 +72,6 @@ inline fn read_cell(cell: [u8], cell_size: Int, is_quoted: Bool) -> Pair? {
   prove pair.byte(max_size) == size by { cases size }
   prove every at in 0..max_size {
     pair.byte(at) == if at < size { cell[quote_size + at] } else { 0 }
-  } by {
-    cases size
   }
 
   pair

@@ -140,9 +140,6 @@ pub fn Mentions.may_link(self, name: Name) -> Bool {
     every is_same_table: Bool {
       if not result and @includes(other) { are_strangers(name, other, is_same_table) }
     }
-  } by {
-    resembling_needs_a_mention(name, other)
-    resembling_needs_a_mention(other, name)
   }
 
   name.has_key_word
@@ -189,15 +186,6 @@ fn Name.resembles(self, target: Name) -> Bool {
   other = (if target.is_own_key { target.table_words.last() } else { target.subject.last() })
     else return false
   is_same_noun(noun, other) and not @is_anonymous()
-}
-
-proof fn resembling_needs_a_mention(source: Name, target: Name) {
-  spec full_name = target.table_words + target.words
-  claim if source.resembles(target) {
-    (source.has_key_word and (target.has_key_word or target.is_own_key))
-      or (0 < full_name.size <= source.words.size
-        and source.words[source.words.size - full_name.size..] == full_name)
-  }
 }
 
 fn Name.is_anonymous(self) -> Bool {

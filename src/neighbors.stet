@@ -76,14 +76,9 @@ fn list_visitors(regions: [List<u32>], starts: [Size]) -> List<u32> {
     }
 
     for at, region in own {
-      invariant next_place.size == starts.size and next_place[starts.size - 1] >= visitors.size
       invariant every r in 0..starts.size - 1 {
         next_place[r]
           == starts[r] + visits(regions, column, r) + own[..at].count(other => other == r)
-      }
-
-      invariant every r in 0..starts.size - 1 {
-        is_filled(regions, r, visitors, starts[r], next_place[r])
       }
 
       proof next_visitor(regions, starts, next_place, column, at)
@@ -102,10 +97,6 @@ fn regions_of(codes: Rising) -> List<u32> {
 
   var regions = List<u32>(), at: Size = 0
   while at < codes.size() {
-    invariant if rises(codes.numbers()) {
-      every i in 0..min(at, codes.size()) { regions.has(codes.numbers()[i] >> region_bits) }
-    }
-
     region = codes.at(at) >> region_bits
     regions.push(region)
     at = codes.position_of(at, (Int(region) + 1) << region_bits)
@@ -129,22 +120,15 @@ pub fn Neighbors.after(self, column: Size) -> List<Size> {
   if @regions[column].is_empty() { return [] }
   var is_near = List.filled(@regions.size, false)
   for done, region in @regions[column] {
-    invariant is_near.size == @regions.size
     invariant every other in column + 1..@regions.size {
       every i in 0..done {
         if @regions[other].has(@regions[column][i]) { is_near[other] }
       }
     }
 
-    spec before = is_near
     visitors = @visitors[@starts[region]..@starts[region + 1]]
     proof visitors_are_in_order(self, region)
     for at, other in reverse visitors {
-      invariant is_near.size == @regions.size
-      invariant every i in 0..is_near.size {
-        if before[i] { is_near[i] }
-      }
-
       invariant every i in at..visitors.size { is_near.get(visitors[i]) == true }
 
       if other <= column { break }
@@ -154,13 +138,8 @@ pub fn Neighbors.after(self, column: Size) -> List<Size> {
 
   var near = List<Size>.filled(@regions.size - column, 0), found: Size = 0
   for other in column + 1..@regions.size {
-    invariant near.size == @regions.size - column and found <= other - column - 1
     invariant every j in 0..found {
       column < near[j] < other and every i in 0..j { near[i] < near[j] }
-    }
-
-    invariant every earlier in column + 1..other {
-      if is_near[earlier] { near[..found].has(earlier) }
     }
 
     near[found] = other

@@ -40,19 +40,6 @@ pub spec fn Numeral.spelling(self, number: Int) -> [u8] {
 // Two numbers in one column are equal exactly when they're spelled the same.
 pub proof fn packing_is_exact(numeral: Numeral, a: u32, b: u32) {
   claim (numeral.spelling(a) == numeral.spelling(b)) == (a == b)
-
-  number_reads_back(a, numeral.min_digits)
-  number_reads_back(b, numeral.min_digits)
-  if numeral.spelling(a) == numeral.spelling(b) {
-    prove written(a, numeral.min_digits, numeral.decimals)
-      == numeral.spelling(a)[numeral.stem.size..]
-    prove written(a, numeral.min_digits, numeral.decimals)
-      == written(b, numeral.min_digits, numeral.decimals)
-    prove zero_padded(a, numeral.min_digits)
-      == without_point(written(a, numeral.min_digits, numeral.decimals), numeral.decimals)
-    prove zero_padded(b, numeral.min_digits)
-      == without_point(written(b, numeral.min_digits, numeral.decimals), numeral.decimals)
-  }
 }
 
 // Returns a value's stem, which is all but its last eight digits or fewer, and the width that its
@@ -81,9 +68,6 @@ pub fn split_whole(value: [u8]) -> ([u8], Digits)? {
   var digit_count: Size = 0
   while digit_count < min(value.size, max_digits)
       and value[value.size - 1 - digit_count].is_digit() {
-    invariant digit_count <= min(value.size, max_digits)
-    invariant every at in value.size - digit_count..value.size { value[at].is_digit() }
-
     digit_count += 1
   }
 
@@ -115,7 +99,6 @@ pub fn Numeral.base(self) -> Int? {
 pub fn Numeral.spell(self, number: u32) -> List<u8> {
   claim result == @spelling(number)
 
-  proof number_reads_back(number, @min_digits)
   var value = copy @stem
   add_digits(number, @min_digits, edit value)
   if @decimals > 0 { value.insert(value.size - @decimals, '.') }
@@ -148,7 +131,6 @@ pub fn Numeral.read(self, value: [u8]) -> u32? {
   fraction = try rest[digit_count - @decimals..].strip_prefix(".")
   parts = try fraction.parse_digits(10)
   proof digits_join(rest[..digit_count - @decimals], fraction)
-  prove without_point(rest, @decimals) == rest[..digit_count - @decimals] + fraction
   proof is_its_number_written(rest, @min_digits, @decimals)
   u32(units * 10.pow(@decimals) + parts)
 }
@@ -275,7 +257,6 @@ inline fn parse_words(
     is_aligned(word, first_word, later_word, Int(digit_count), decimals)
   } by {
     cases decimals
-    cases Int(digit_count)
   }
 
   prove every bytes: [u8; 9] {
@@ -297,10 +278,6 @@ inline fn eight_digits(word: u64) -> u32 {
 
   pairs = (word *% 10 +% (word >> 8)) & 0x00ff_00ff_00ff_00ff
   fours = pairs *% 100 +% (pairs >> 16)
-  proof sums_by_fours(word)
-  prove if are_digits(word) {
-    fours & 0xffff == four_digits(word, 0) and (fours >> 32) & 0xffff == four_digits(word, 4)
-  } by bits
 
   u32.wrap((fours & 0xffff) * 10_000 + ((fours >> 32) & 0xffff))
 }

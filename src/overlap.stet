@@ -144,7 +144,6 @@ pub proof fn shared_value_facts(left: CodeCounts, right: CodeCounts) {
   claim 0 <= left.values_shared_with(right) <= min(left.codes.size(), right.codes.size())
   claim left.shares_code(right) or left.values_shared_with(right) == 0
 
-  totals_flip(left, right)
   totals_by_position(left, right)
   totals_by_position(right, left)
   shared_before(left.listed(), right.listed(), left.codes.size())
@@ -187,6 +186,8 @@ simd fn intersect_lists(left: Listed, right: Listed) -> Overlap {
 
   var sums = LaneSums {}, i: Size = 0, j: Size = 0
   while i + lanes <= left.codes.size and j + lanes <= right.codes.size {
+    // The lanes hold the whole sum for the left codes so far, and no later one has missed its
+    // match.
     invariant are_in_step(left, i, right, j)
     invariant every measure: Measure { sums.total(measure) == measure.between(left, right, 0, i) }
 
@@ -211,7 +212,6 @@ simd fn intersect_lists(left: Listed, right: Listed) -> Overlap {
     }
   }
 
-  proof sums_join(left, right, 0, i, left.codes.size)
   var total = intersect_tails(left, i, right, j)
   sums.add_to(edit total)
   total
@@ -234,8 +234,6 @@ inline fn LaneSums.add(edit self, counts: [u32; lanes], partners: [u32; lanes]) 
 
   claim every measure: Measure {
     @total(measure) == (old self).total(measure) + measure.in_block(counts, partners)
-  } by {
-    cases measure
   }
 
   spec before = self

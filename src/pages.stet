@@ -48,15 +48,12 @@ pub fn Stems.key_of(self, value: [u8]) -> u64? {
         result is some(key) and key == plain_key(position, numeral.min_digits, number)
       }
     }
-  } by {
-    numerals.padded_size(number, numeral.min_digits)
   }
 
   (stem, min_digits) = try numerals.split_whole(value)
   position = try @positions.get(stem)
   number = u32(try value[stem.size..].parse_digits(10))
   key = key_for(position, min_digits, number)
-  proof key_is_spelled(self, key, position, min_digits, number)
   key
 }
 
@@ -172,7 +169,7 @@ spec fn Pages.key_at(self, code: Int) -> Int {
 // Different codes stand for different keys.
 pub proof fn keys_rise_with_codes(pages: Pages, a: Int, b: Int) {
   require 0 <= a < pages.code_count(), 0 <= b < pages.code_count()
-  claim (a < b) == (pages.key_at(a) < pages.key_at(b)) by { cases pages.page_bits }
+  claim (a < b) == (pages.key_at(a) < pages.key_at(b))
 }
 
 spec fn Pages.code_count(self) -> Int { @used.size * page_size(@page_bits) }
@@ -255,7 +252,7 @@ fn pages_of(columns: [Series], page_bits: Int) -> List<u64> {
 }
 
 fn Pages.code_of(self, key: u64) -> u32 {
-  claim if has_page(@used, @page_bits, key) { result == @code_for(key) } by { cases @page_bits }
+  claim if has_page(@used, @page_bits, key) { result == @code_for(key) }
 
   page = @used.partition_point(other => other < key >> @page_bits)
   u32(page << @page_bits) | (u32.wrap(key) & ((u32(1) << @page_bits) - 1))
@@ -310,7 +307,6 @@ simd fn Pages.recode_numbers(self, edit series: Series) {
   var codes = old_numbers.into_list(), from: Size = 0
   in_page = (u32(1) << @page_bits) - 1
   while from < codes.size {
-    invariant codes.size == originals.size and from <= codes.size
     invariant every at in from..codes.size { codes[at] == originals[at] }
     invariant if is_codable {
       every at in 0..from { codes[at] == @code_for(before.key(originals[at])) }
@@ -324,7 +320,6 @@ simd fn Pages.recode_numbers(self, edit series: Series) {
         (page_code | (codes[at] & in_page)) == @code_for(before.key(originals[at]))
       }
     } by {
-      prove rises(codes[from..])
       prove codes[from..][at - from] < limit
       same_page_code(self, before, originals[from], originals[at], limit, first_code)
     }

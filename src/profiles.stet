@@ -78,8 +78,6 @@ pub proof fn counters_are_small(counter: [Int]) {
   require counter.size > 0, 0 <= counter[0] <= 10
   require every i in 1..counter.size { 0 < counter[i] - counter[i - 1] <= 10 }
   claim are_small(counter)
-
-  prove every i in 0..counter.size { 0 <= counter[i] <= 10 * (i + 1) }
 }
 
 // A column's distinct values that are integers.
@@ -144,7 +142,6 @@ fn kind_of(tally: Tally) -> Kind {
   if 2 * (integer_count + measurements) < tally.distinct_values() { return :identifiers }
   if measurements >= integer_count { return :measurements }
 
-  prove integers.all() == integers_in(tally)
   integers.kind()
 }
 
@@ -185,6 +182,7 @@ fn Integers.at_rank(self, rank: Size) -> Int {
   var loose_taken = max(rank + 1 - @offsets.size(), 0)
   while loose_taken < min(@loose.size, rank + 1)
       and @loose[loose_taken] < @base + @offsets.at(rank - loose_taken) {
+    // No loose integer has been taken ahead of a smaller packed one.
     invariant @may_take(rank, loose_taken)
 
     loose_taken += 1

@@ -42,7 +42,6 @@ pub fn Rising.of(take numbers: List<u32>) -> Rising {
     }
   } by {
     rises_by_one_at_least(numbers, 0, i)
-    rises_by_one_at_least(numbers, i, numbers.size - 1)
   }
 
   run = Run { first, size: numbers.size }
@@ -98,8 +97,6 @@ pub simd fn is_rising(numbers: [u32]) -> Bool {
   claim result == rises(numbers)
 
   for i in 1..numbers.size {
-    invariant rises(numbers[..min(i, numbers.size)])
-
     if numbers[i - 1] >= numbers[i] { return false }
   }
 
@@ -116,7 +113,6 @@ pub fn skip_below(numbers: [u32], from: Size, target: u32) -> Size {
   var low = from, step = 1
   while low + step <= numbers.size and numbers[low + step - 1] < target {
     invariant from <= low <= numbers.size and step >= 1
-    invariant low == from or numbers[low - 1] < target
 
     low += step
     step *= 2

@@ -189,7 +189,6 @@ fn find_after(left: Size, known: Catalog, near: Neighbors, wants_coincidences: B
   var part = Findings {}
   others = near.after(left)
   for done, right in others {
-    invariant part.are_true(known) and part.warns_of_all()
     invariant every i in 0..done { part.covers(known, left, others[i]) }
 
     pair = Pair.at_best(known.columns, left, right)
@@ -284,7 +283,6 @@ fn Findings.examine(edit self, known: Catalog, pair: Pair, wants_coincidences: B
 
   shared = overlap.intersect(known.values[pair.left], known.values[pair.right])
   proof exact_overlap_facts(shared, known.values[pair.left], known.values[pair.right])
-  proof shared_value_facts(known.values[pair.left], known.values[pair.right])
   if shared.shared_values == 0 { return }
   forward = Link(pair.left, pair.right, pair.forward, shared)
   backward = Link(pair.right, pair.left, pair.backward, shared.flipped())

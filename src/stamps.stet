@@ -65,12 +65,7 @@ pub fn Stamp.like(value: [u8], sample: [List<u8>]) -> Stamp? {
   }
 
   var template = copy value
-  for done, at in places {
-    invariant template.size == value.size and not template.has('"')
-    invariant every earlier in places[..done] { template.get(earlier) == '0' }
-
-    template[at] = '0'
-  }
+  for at in places { template[at] = '0' }
 
   Stamp { template, places }
 }
@@ -85,7 +80,6 @@ pub fn Stamp.spell(self, packed: u64) -> List<u8> {
 
   var value = copy @template
   for place, at in @places {
-    invariant value.size == @template.size
     invariant every i, other in @places {
       value[other] == '0' + (if i < place { Int(digit_in(packed, i)) } else { 0 })
     }
@@ -107,7 +101,6 @@ pub fn Stamp.read(self, value: [u8]) -> u64? {
   if value.size != @template.size { return none }
   var packed: u64 = 0, blanked = copy value
   for place, at in @places {
-    invariant blanked.size == value.size
     invariant every i in 0..place {
       value[@places[i]] == '0' + Int(digit_in(packed, i)) and value[@places[i]] <= '9'
     }
@@ -168,13 +161,7 @@ inline fn Expected.of(stamp: Stamp, is_quoted: Bool) -> Expected {
   template[..stamp.template.size].copy_from(stamp.template)
   slack[..stamp.template.size].fill(0)
   places[..stamp.places.size].copy_from(stamp.places)
-  for done, at in stamp.places {
-    invariant every i in 0..stamp.template.size {
-      slack[i] == if any other in stamp.places[..done] { other == i } { 9 } else { 0 }
-    }
-
-    slack[at] = 9
-  }
+  for at in stamp.places { slack[at] = 9 }
 
   cell_size = stamp.template.size + 2 * Int(is_quoted)
   Expected { stamp: proof_only(stamp), template, slack, places, is_quoted, cell_size }
@@ -193,9 +180,7 @@ inline fn Expected.read_cell(self, cell: [u8], size: Int) -> u64? {
   wrong = masks.bitmask_x32(k => digits[k] > @slack[k])
   if wrong != 0 or size != @cell_size or (cell[0] == '"') != @is_quoted { return none }
   prove every k in 0..max_size { digits[k] <= @slack[k] }
-  prove every k in 0..max_size { picked[k] == digits[@places[k]] and picked[k] <= 9 }
   spec value = cell[quote_size..size - quote_size]
-  prove every at, byte in value { byte == @stamp.template[at] + Int(digits[at]) }
   prove not value.has('"')
   word_of(picked)
 }

@@ -48,13 +48,6 @@ pub proof fn packing_is_exact(
   claim (a_form == b_form and a_pair == b_pair) == (a == b)
 
   if a == b {
-    prove a_form.has_dashes == b_form.has_dashes
-    prove every k in 0..digit_count { a_pair.half_byte(k) == b_pair.half_byte(k) }
-    prove every k in 0..16 { a_pair.byte(k) == b_pair.byte(k) } by {
-      prove a_pair.half_byte(k) == b_pair.half_byte(k)
-      prove a_pair.half_byte(k + 16) == b_pair.half_byte(k + 16)
-    }
-
     pairs.same_bytes_same_pair(a_pair, b_pair)
   } else if a_form == b_form and a_pair == b_pair {
     has_one_spelling(a_form, a_pair, a, b)
@@ -92,15 +85,12 @@ pub fn Form.read(self, value: [u8]) -> Pair? {
     bytes[k % 16] |= u8(digit) << (4 * (k / 16))
     prove every i in 0..digit_count {
       half_byte(bytes, i) == if i == k { digit } else { half_byte(before, i) }
-    } by {
-      cases k < 16
     }
   }
 
   if @needs_letter and not has_letters { return none }
   pair = Pair { low: bytes.load_le64(0), high: bytes.load_le64(8) }
-  prove every at in 0..16 { pair.byte(at) == bytes[at] } by { cases at }
-  prove every k in 0..digit_count { pair.half_byte(k) == half_byte(bytes, k) }
+  prove every at in 0..16 { pair.byte(at) == bytes[at] }
   pair
 }
 
@@ -114,15 +104,9 @@ pub fn Form.spell(self, pair: Pair, edit out: List<u8>) {
 
   var value = [u8('-'); digit_count + 4]
   for k in 0..digit_count {
-    invariant if @has_dashes {
-      every at in dashes { value[at] == '-' }
-    }
-
-    invariant every i in 0..k { value[@place_of(i)] == @char_for(pair.half_byte(i)) }
-
     word = if k % 16 < 8 { pair.low } else { pair.high }
     digit = u8((word >> (8 * (k % 8) + 4 * (k / 16))) & 15)
-    prove digit == pair.half_byte(k) by { cases k }
+    prove digit == pair.half_byte(k)
     value[@place_of(k)] = digit + (if digit < 10 { '0' } else { @first_letter - 10 })
   }
 
@@ -204,10 +188,6 @@ inline fn Expected.read_cell(self, whole: [u8], size: Int) -> Pair? {
   if not is_valid { return none }
 
   prove every k in 0..digit_count { letters[k] < 6 or digits[k] < 10 }
-  prove every k in 0..digit_count { (cell[k] == '-') == (@is_dash[k] != 0) }
-  prove if @needs_letter {
-    any k in 0..digit_count { letters[k] < 6 }
-  }
 
   spec before = digits
   for k in 0..digit_count {
@@ -220,11 +200,7 @@ inline fn Expected.read_cell(self, whole: [u8], size: Int) -> Pair? {
 
   pair = pair_of(digits)
   prove every k in 0..digit_count { cell[@form.place_of(k)] == @form.char_for(pair.half_byte(k)) }
-  prove if @needs_letter {
-    any k in 0..digit_count { pair.half_byte(k) >= 10 }
-  }
 
-  prove @form.holds(pair, cell[..@form.size()])
   proof has_no_quote(@form, pair, cell[..@form.size()])
   pair
 }

@@ -76,7 +76,6 @@ proof fn next_visitor(
 
   prove every r in 0..starts.size - 1 { next_place[r] + Int(r == region) <= starts[r + 1] } by {
     prove regions[column][..at + 1].count(other => other == r) <= visits_by(regions, column, r)
-    visits_rise(regions, column + 1, regions.size, r)
   }
 
   if region < starts.size - 1 {
@@ -84,10 +83,6 @@ proof fn next_visitor(
       <= visits_by(regions, column, region)
     prove every r in 0..region { starts[r + 1] <= starts[region] } by {
       starts_rise(regions, starts, r + 1, region)
-    }
-
-    prove every r in region + 1..starts.size { starts[region + 1] <= starts[r] } by {
-      starts_rise(regions, starts, region + 1, r)
     }
   }
 }
@@ -98,10 +93,6 @@ proof fn visitors_are_in_order(near: Neighbors, region: Int) {
   spec visitors = near.visitors[near.starts[region]..near.starts[region + 1]]
   claim every j in 0..visitors.size {
     every i in 0..j { visitors[i] <= visitors[j] }
-  } by {
-    if visitors[j] < visitors[i] {
-      visits_rise(near.regions, visitors[j] + 1, visitors[i], region)
-    }
   }
 
   claim every column in 0..near.regions.size {
@@ -111,10 +102,7 @@ proof fn visitors_are_in_order(near: Neighbors, region: Int) {
   } by {
     rank = visits(near.regions, column, region)
     prove visits_by(near.regions, column, region) > 0
-    visits_rise(near.regions, column + 1, near.regions.size, region)
     other = Int(visitors[rank])
     if other < column { visits_rise(near.regions, other + 1, column, region) }
-    if other > column { visits_rise(near.regions, column + 1, other, region) }
-    prove visitors[rank] == column
   }
 }

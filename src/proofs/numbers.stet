@@ -41,9 +41,7 @@ proof fn copied_times(
     == times_in(side, side_counts, to, number) - times_in(side, side_counts, from, number)
   decreases to - from
 
-  if from == to {
-    same_times(before, counts_before, numbers, counts, before.size)
-  } else {
+  if from < to {
     copied_times(before, counts_before, numbers, counts, side, side_counts, from, to - 1, number)
   }
 }

@@ -17,10 +17,7 @@ proof fn digits_join(a: [u8], b: [u8]) {
     == value_of_digits(a, 10) * 10.power(b.size) + value_of_digits(b, 10)
   decreases b.size
 
-  if b.size > 0 {
-    prove (a + b)[..a.size + b.size - 1] == a + b[..b.size - 1]
-    digits_join(a, b[..b.size - 1])
-  }
+  if b.size > 0 { digits_join(a, b[..b.size - 1]) }
 }
 
 proof fn digits_are_below(digits: [u8]) {
@@ -34,11 +31,8 @@ proof fn pads_back(digits: [u8]) {
   claim digits == zero_padded(value_of_digits(digits, 10), digits.size)
   decreases digits.size
 
-  one_decimal(digits)
   if digits.size > 1 and digits[0] == '0' {
     digits_join(digits[..1], digits[1..])
-    prove digits[..1] + digits[1..] == digits
-    prove value_of_digits(digits, 10) == value_of_digits(digits[1..], 10)
     pads_back(digits[1..])
   }
 }
@@ -51,7 +45,6 @@ proof fn is_padded_number(digits: [u8], min_digits: Int) {
   claim value_of_digits(digits, 10) < 100_000_000
 
   pads_back(digits)
-  one_decimal(digits)
   digits_are_below(digits)
   cases digits.size
 }
@@ -117,8 +110,8 @@ proof fn words_are_written(
   claim text == written(number_in(word, max_digits), min_digits, decimals)
   claim number_in(word, max_digits) < 100_000_000
 
-  prove every at in 0..8 { byte_of(bytes.load_le64(0), at) == bytes[at] } by { cases at }
-  prove every at in 0..8 { byte_of(bytes.load_le64(1), at) == bytes[at + 1] } by { cases at }
+  prove every at in 0..8 { byte_of(bytes.load_le64(0), at) == bytes[at] }
+  prove every at in 0..8 { byte_of(bytes.load_le64(1), at) == bytes[at + 1] }
   digits = without_point(text, decimals)
   zeros = max_digits - digit_count
   prove every place in 0..digit_count { digits[place] == Int(byte_of(word, zeros + place)) + '0' }
@@ -130,31 +123,13 @@ proof fn words_are_written(
   is_its_number_written(text, min_digits, decimals)
 }
 
-spec fn four_digits(word: u64, from: Int) -> Int {
-  1000 * Int(byte_of(word, from))
-    + 100 * Int(byte_of(word, from + 1))
-    + 10 * Int(byte_of(word, from + 2))
-    + byte_of(word, from + 3)
-}
-
-proof fn sums_by_fours(word: u64) {
-  claim number_in(word, max_digits) == 10_000 * four_digits(word, 0) + four_digits(word, 4)
-
-  prove number_in(word, 2) == 10 * Int(byte_of(word, 0)) + byte_of(word, 1)
-  prove number_in(word, 4) == four_digits(word, 0)
-  prove number_in(word, 6)
-    == 100 * number_in(word, 4) + 10 * Int(byte_of(word, 4)) + byte_of(word, 5)
-}
-
 pub proof fn padded_size(number: Int, min_digits: Int) {
   require 0 <= number < 100_000_000, 1 <= min_digits <= max_digits
   claim min_digits <= zero_padded(number, min_digits).size <= max_digits
   claim every digit in zero_padded(number, min_digits) { '0' <= digit <= '9' }
   claim value_of_digits(zero_padded(number, min_digits), 10) == number
   claim (decimal(number).size < min_digits)
-      == (min_digits > 1 and number < 10.power(min_digits - 1)) by {
-    cases min_digits
-  }
+    == (min_digits > 1 and number < 10.power(min_digits - 1))
 
   number_reads_back(number, min_digits)
   decimal_size(u32(number))

@@ -72,10 +72,6 @@ proof fn passes_unmatched(left: Listed, from: Int, to: Int, right: Listed, j: In
   claim every measure: Measure {
     measure.between(left, right, 0, to) == measure.between(left, right, 0, from)
   }
-
-  prove every i in from..to { right.rows_with(left.codes[i]) == 0 }
-
-  sums_join(left, right, 0, from, to)
 }
 
 proof fn totals_flip(left: CodeCounts, right: CodeCounts) {
@@ -112,13 +108,10 @@ proof fn sum_below(
     == measure.between(left.listed(), right.listed(), 0, position)
   decreases limit
 
-  if limit == 0 {
-    prove position == 0 or left.listed().codes[0] < limit
-  } else if position > 0 and left.listed().codes[position - 1] == limit - 1 {
-    rows_with_own_code(left.listed(), position - 1)
+  if limit == 0 { return }
+  if position > 0 and left.listed().codes[position - 1] == limit - 1 {
     sum_below(measure, left, right, limit - 1, position - 1)
   } else {
-    prove left.rows_with(limit - 1) == 0
     sum_below(measure, left, right, limit - 1, position)
   }
 }
@@ -169,8 +162,6 @@ proof fn runs_meet(left: Listed, a: Run, right: Listed, b: Run) {
   claim every measure: Measure {
     measure.between(left, right, 0, a.size)
       == max(min(a.first + a.size, b.first + b.size) - max(a.first, b.first), 0)
-  } by {
-    cases measure
   }
 
   from = min(max(b.first - a.first, 0), a.size)
@@ -220,14 +211,7 @@ proof fn lanes_have_room(sums: LaneSums, counts: [u32; lanes], partners: [u32; l
       and sums.left_rows[k] + Measure.left_rows.of(counts[k], partners[k]) <= max_rows
       and sums.right_rows[k] + Measure.right_rows.of(counts[k], partners[k]) <= max_rows
       and sums.join_rows[k] + Measure.join_rows.of(counts[k], partners[k]) <= max_rows * max_rows
-  } by {
-    cases k
   }
-
-  prove sums.total(:shared_values) + Measure.shared_values.in_block(counts, partners) <= max_rows
-  prove sums.total(:left_rows) + Measure.left_rows.in_block(counts, partners) <= max_rows
-  prove sums.total(:right_rows) + Measure.right_rows.in_block(counts, partners) <= max_rows
-  prove sums.total(:join_rows) + Measure.join_rows.in_block(counts, partners) <= max_rows * max_rows
 }
 
 // The first `settled` codes of the left block have met every right code that could equal them. The
@@ -257,10 +241,6 @@ proof fn block_adds_up(
       == measure.between(left, right, 0, i) + measure.in_block(counts, partners)
   } by {
     block_sum(measure, left, i, right, counts, partners, settled)
-  }
-
-  prove every k in 0..lanes {
-    partners[k] == if k < settled { right.rows_with(left.codes[i + k]) } else { 0 }
   }
 }
 
@@ -294,9 +274,7 @@ proof fn block_sum(
 
 proof fn sums_fit(left: Listed, right: Listed, to: Int) {
   require left.is_valid(), right.is_valid(), 0 <= to <= left.codes.size
-  claim every measure: Measure { measure.between(left, right, 0, to) <= measure.most() } by {
-    cases measure
-  }
+  claim every measure: Measure { measure.between(left, right, 0, to) <= measure.most() }
 
   sums_are_bounded(left, to, right, right.codes.size)
   prove left.rows_before(to) <= max_rows
@@ -320,7 +298,6 @@ proof fn sums_are_bounded(left: Listed, i: Int, right: Listed, j: Int) {
     prove right.rows_at(j - 1) <= max_rows
     sums_are_bounded(left, i - 1, right, j - 1)
   } else {
-    prove right.rows_with(left.codes[i - 1]) == 0
     sums_are_bounded(left, i - 1, right, j)
   }
 }

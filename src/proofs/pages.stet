@@ -1,17 +1,6 @@
 // Why a whole number's key, and then its code, stand for just that number.
 part of pages
 
-proof fn key_is_spelled(stems: Stems, key: u64, stem: Int, min_digits: Int, number: Int) {
-  require 0 <= stem < stems.spelled.size, 1 <= min_digits <= numerals.max_digits
-  require 0 <= number < 100_000_000, key == plain_key(stem, min_digits, number)
-  claim stems.spelling(key) == stems.spelled[stem] + zero_padded(number, min_digits)
-
-  prove key >> stem_shift == stem
-  prove key & ((1 << width_shift) - 1) == number
-  prove u32.wrap(key) >> width_shift
-    == if decimal(number).size < min_digits { min_digits } else { unpadded }
-}
-
 spec fn is_page_size(page_bits: Int) -> Bool { page_bits is 0 | 4 | 8 | 12 }
 
 spec fn page_size(page_bits: Int) -> Int {
@@ -72,7 +61,7 @@ proof fn page_is_whole(series: Series, from: Int, to: Int, page_bits: Int) {
     series.stem >= 0
   require to <= (page_number(from, page_bits) + 1) * page_size(page_bits)
   require from >= 10.power(series.min_digits - 1) or to <= 10.power(series.min_digits - 1)
-  claim series.stays_in_page(from, to, page_bits) by { cases page_bits }
+  claim series.stays_in_page(from, to, page_bits)
 
   prove every number in from..min(to, 100_000_000) {
     series.key(number) - number == series.key(from) - from
@@ -80,23 +69,6 @@ proof fn page_is_whole(series: Series, from: Int, to: Int, page_bits: Int) {
     numerals.padded_size(number, series.min_digits)
     numerals.padded_size(from, series.min_digits)
   }
-}
-
-proof fn code_stands_for_key(pages: Pages, key: Int) {
-  require key >= 0, has_page(pages.used, pages.page_bits, key)
-  claim 0 <= pages.code_for(key) < pages.code_count() by { cases pages.page_bits }
-  claim pages.key_at(pages.code_for(key)) == key by { cases pages.page_bits }
-}
-
-proof fn codes_rise_with_keys(pages: Pages, a: Int, b: Int) {
-  require 0 <= a < b,
-    has_page(pages.used, pages.page_bits, a),
-    has_page(pages.used, pages.page_bits, b)
-  claim pages.code_for(a) < pages.code_for(b)
-
-  code_stands_for_key(pages, a)
-  code_stands_for_key(pages, b)
-  keys_rise_with_codes(pages, pages.code_for(a), pages.code_for(b))
 }
 
 proof fn codes_rise_with_numbers(pages: Pages, series: Series, i: Int, j: Int) {
@@ -112,7 +84,6 @@ proof fn codes_rise_with_numbers(pages: Pages, series: Series, i: Int, j: Int) {
     codes_rise_with_numbers(pages, series, i, j - 1)
     numerals.padded_size(numbers[j - 1], series.min_digits)
     numerals.padded_size(numbers[j], series.min_digits)
-    codes_rise_with_keys(pages, series.key(numbers[j - 1]), series.key(numbers[j]))
   }
 }
 
@@ -150,16 +121,12 @@ proof fn same_page_code(
   require first_code == pages.code_for(series.key(first))
 
   spec in_page = u32(page_size(pages.page_bits) - 1)
-  claim ((first_code & ~in_page) | (number & in_page)) == pages.code_for(series.key(number)) by {
-    cases pages.page_bits
-  }
+  claim ((first_code & ~in_page) | (number & in_page)) == pages.code_for(series.key(number))
 
   prove ((first_code & ~in_page) | (number & in_page))
-      == first_code
-        - place_in_page(first_code, pages.page_bits)
-        + place_in_page(number, pages.page_bits) by {
-    cases pages.page_bits
-  }
+    == first_code
+      - place_in_page(first_code, pages.page_bits)
+      + place_in_page(number, pages.page_bits)
 }
 
 spec fn Pages.are_stray_codes(self, sorted: [(u64, u32)], coded: Counted) -> Bool {
@@ -209,28 +176,6 @@ proof fn coded_rows(
     } by {
       codes_rise_with_numbers(pages, series, i, j)
     }
-
-    prove every stray in sorted { has_page(pages.used, pages.page_bits, stray.0) }
-    prove every j in 0..sorted.size {
-      every i in 0..j { sorted[i].0 < sorted[j].0 }
-    }
-
-    prove every j in 0..sorted.size {
-      every i in 0..j { strays.numbers.numbers()[i] < strays.numbers.numbers()[j] }
-    } by {
-      codes_rise_with_keys(pages, sorted[i].0, sorted[j].0)
-    }
-  }
-}
-
-proof fn is_its_code(pages: Pages, key: Int, code: u32) {
-  require key >= 0, has_page(pages.used, pages.page_bits, key)
-  claim (pages.code_for(key) == code) == (code < pages.code_count() and pages.key_at(code) == key)
-
-  code_stands_for_key(pages, key)
-  if code < pages.code_count() {
-    keys_rise_with_codes(pages, code, pages.code_for(key))
-    keys_rise_with_codes(pages, pages.code_for(key), code)
   }
 }
 
@@ -255,16 +200,9 @@ proof fn rows_of_code(
   numbers = series.counted.numbers.numbers()
   prove every at, number in numbers {
     (packed.numbers.numbers()[at] == code) == (series.key(number) == key)
-  } by {
-    is_its_code(pages, series.key(number), code)
   }
 
-  prove every stray in sorted { has_page(pages.used, pages.page_bits, stray.0) }
-  prove every at, stray in sorted {
-    (strays.numbers.numbers()[at] == code) == (stray.0 == key)
-  } by {
-    is_its_code(pages, stray.0, code)
-  }
+  prove every at, stray in sorted { (strays.numbers.numbers()[at] == code) == (stray.0 == key) }
 
   prove every end in 0..sorted.size + 1 {
     times_in(strays.numbers.numbers(), strays.counts, end, code)
@@ -273,7 +211,6 @@ proof fn rows_of_code(
 
   prove strays.times_seen(code)
     == series.strays.sum(stray => if stray.0 == key { Int(stray.1) } else { 0 })
-  prove packed.times_seen(code) + strays.times_seen(code) == series.rows_with(key)
   prove every number in numbers { series.key(number) >= 0 }
   prove series.rows_with(-1) == 0
 }

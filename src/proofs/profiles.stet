@@ -58,10 +58,6 @@ proof fn cut_counts(integers: [Int], cut: Int, last: Int) {
   require cut == 0 or integers[cut - 1] <= last, cut == integers.size or last <= integers[cut]
   claim integers.count(n => n <= last) >= cut
   claim integers.count(n => n < last) <= cut - Int(cut > 0 and integers[cut - 1] == last)
-
-  below = cut - Int(cut > 0 and integers[cut - 1] == last)
-  prove integers[..cut].count(n => n <= last) == cut
-  prove integers[below..].count(n => n < last) == 0
 }
 
 proof fn quartiles_decide(unsorted: Integers, sorted: Integers, low: Int, high: Int) {

@@ -16,14 +16,7 @@ proof fn chunk_has_all(links: [Link], wanted: Link) {
   end = chunks[0].size
   prove chunks == [links[..end]] + links[end..].chunks_by(link => link.source)
   prove every link in links[..end] { link.source == links[0].source }
-  prove every link in links[end..] { link.source > links[0].source }
-  prove links.filter(other => other.source == wanted.source)
-    == links[..end].filter(other => other.source == wanted.source)
-      + links[end..].filter(other => other.source == wanted.source)
-  if wanted.source == links[0].source {
-    prove links[..end].filter(other => other.source == wanted.source) == links[..end]
-    prove links[end..].filter(other => other.source == wanted.source) == []
-  } else {
+  if wanted.source != links[0].source {
     prove links[..end].filter(other => other.source == wanted.source) == []
     chunk_has_all(links[end..], wanted)
   }

@@ -11,7 +11,5 @@ proof fn adds_digit(packed: u64, place: Int, digit: Int) {
   claim every other in 0..max_places {
     digit_in(packed | (u64(digit) <<% shift_of(place)), other)
       == if other == place { digit } else { digit_in(packed, other) }
-  } by {
-    cases place
   }
 }

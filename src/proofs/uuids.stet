@@ -16,31 +16,9 @@ proof fn has_one_spelling(form: Form, pair: Pair, a: [u8], b: [u8]) {
 
   require every k in 0..digit_count { b[form.place_of(k)] == form.char_for(pair.half_byte(k)) }
   claim a == b
-
-  prove every at in 0..a.size { a[at] == b[at] } by {
-    k = match at {
-      32 => 8
-      33 => 13
-      34 => 18
-      35 => 23
-      else => at
-    }
-
-    prove a[form.place_of(k)] == b[form.place_of(k)]
-  }
 }
 
 proof fn has_no_quote(form: Form, pair: Pair, value: [u8]) {
   require form.holds(pair, value)
-  claim every at in 0..value.size { value[at] != '"' } by {
-    k = match at {
-      32 => 8
-      33 => 13
-      34 => 18
-      35 => 23
-      else => at
-    }
-
-    prove value[form.place_of(k)] != '"'
-  }
+  claim every at in 0..value.size { value[at] != '"' }
 }
