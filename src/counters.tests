@@ -27,3 +27,11 @@ test "times that keep repeating move to the dictionary" {
   expect counter.pattern is some(:plain)
   expect listed(counter.finish([])) == ["2024-01-31 10:00:00*6", "2024-01-31 10:00:01*3", "never*3"]
 }
+
+test "times that don't repeat stay packed" {
+  times = List.filled_by(3000, n => "2024-01-31 10:{(n / 60).zero_pad(2)}:{(n % 60).zero_pad(2)}")
+  var counter = Counter(review_at: 2000)
+  counter.add_all(times + times[..1])
+  expect counter.pattern is some(:stamps(_, _))
+  expect listed(counter.finish([])) == ["{times[0]}*2"] + times[1..].map(time => "{time}*1")
+}

@@ -1,4 +1,4 @@
-import ./samples { catalog_of }
+import ./samples { Sample, catalog_of, sample_files }
 import ./search
 
 fn text_of(files: [(Text, Text)], limit: Size) -> Text {
@@ -16,6 +16,45 @@ test "a list that's cut short says so, and a suggested join keeps its warning" {
   expect text_of(files, 1).contains(`orphans:  2 values in 3 rows: "9" (2), ...`)
   expect text_of(files, 0).contains("and 1 more, which --warnings 1 shows")
   expect text_of(files, 0).contains("WARNING:  the join turns 1 matching row into 2")
+}
+
+// Splits each line into its words, since the warnings are padded into columns.
+fn words_by_line(text: Str) -> List<Text> {
+  text.lines().map(line => line.words().list().join(" "))
+}
+
+test "each column's explanations are printed under it, and each multiplying join with a warning" (
+  generated: [Sample; 4],
+  wants_coincidences: Bool,
+) {
+  known = catalog_of(sample_files(generated))
+  map = Report.of(known, search.find(known, wants_coincidences), [], 0)
+  paragraphs = as_text(map, 1000).split_text("\n\n").map(text => copy text)
+  for group in map.relationships {
+    [own] = paragraphs.filter(
+      text => text.starts_with("{group.source.table_name}.{group.source.column}:")
+    ) else panic("it has one paragraph")
+    parts = own.split_text("  -> ").map(text => copy text)
+    expect parts.size == group.explanations.size + 1
+    expect parts[0].contains("AMBIGUOUS") == group.is_ambiguous
+    for i, shown in group.explanations {
+      part = parts[i + 1]
+      expect part.starts_with("{shown.target.table_name}.{shown.target.column}: ")
+      expect part.contains(": likely,") == (shown.verdict is :likely)
+      expect part.contains(": possible,") == (shown.verdict is :possible)
+      expect part.contains(
+        " {shown.inner_join_rows.with_noun("row", "rows")} inner, {shown.left_join_rows} left"
+      )
+      expect part.contains("WARNING") == (shown.inner_join_rows != shown.matched_rows)
+    }
+  }
+
+  lines = words_by_line(paragraphs.join("\n"))
+  for join in map.warnings {
+    left = "{join.left.table_name}.{join.left.column} {join.left_matched_rows}"
+    right = "{join.right.table_name}.{join.right.column} {join.right_matched_rows}"
+    expect lines.has("{left} {right} {join.inner_join_rows}")
+  }
 }
 
 test "names and values can't control the terminal" {

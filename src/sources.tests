@@ -17,3 +17,9 @@ test "a table whose header changes after the preview is skipped" {
   expect attempt(found, 0, Dialect {}, preview)
     is :skipped(Skipped { reason: "it changed while it was being read", .. })
 }
+
+test "a header is read from the start of a long file" {
+  Fs.files["long.psv"] = "id|a,b,c\n{"1|2\n".repeat(1000)}".into_bytes()
+  source = Source { path: "long.psv", file: "long.psv", table_name: "long", size: 4009 }
+  expect read_header(source, Dialect {}) == ["id", "a,b,c"]
+}

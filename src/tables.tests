@@ -41,6 +41,7 @@ test "a damaged table is refused, with the line" {
   expect complaint("a,b\n1,2\n3,\"4\n5,6\n", size) == "line 3: a quote is never closed"
   expect complaint("\"a,b\n1,2\n", size) == "line 1: a quote is never closed"
   expect complaint("a\n\"1\"2\n", size) == "line 2: there's text after a closing quote"
+  expect complaint("\"a\"b\n1\n", size) == "line 1: there's text after a closing quote"
   expect complaint(each("", "\n\n"), size) == "there's no header row"
   expect complaint([0xff, 0xfe, 'a', 0], size).contains("UTF-16")
 }
@@ -52,6 +53,16 @@ test "a batch that's too large for a grid is counted all the same" {
   expect loaded.rows == 4
   expect loaded.tallies.map(tally => listed(tally).join(" "))
     == ["1*2 2*2", "7*2 a very long note*1"]
+}
+
+test "such a batch has missing values and malformed rows too" {
+  var loader = Loader { ..Loader(Dialect { missing: ["NULL"] }, 1), max_grid_size: 0 }
+  loader.feed("a,b\n1,\nNULL,\"\"\n\"NULL\",x\n")
+  expect (copy loader).finish().tallies.map(tally => listed(tally).join(" ")) == ["1*1", "x*1"]
+  expect loader.feed("1,2\n3\n") fails Unreadable {
+    line: 6,
+    fault: :malformed(:wrong_cell_count(1, 2)),
+  }
 }
 
 test "a table may have 3 billion rows, and no more" {
