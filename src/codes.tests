@@ -1,12 +1,14 @@
 import ./counters
 import ./samples { spelled }
 
-// Each value's count is its size plus one, so that a count that strays from its value is noticed.
+// Each value's count comes from its bytes, so that a count that strays from its value is noticed.
+fn count_for(text: Str) -> Int { text.bytes.sum(byte => Int(byte)) + 1 }
+
 fn tally_of(texts: [Text]) -> Tally {
   var tally = Tally { values: Values(), counts: [] }
   for text in Set.of(texts) {
     tally.values.push(text)
-    tally.counts.push(u32(text.size + 1))
+    tally.counts.push(u32(count_for(text)))
   }
 
   tally
@@ -22,7 +24,7 @@ fn check_codes(columns: [List<Text>]) {
       value = spelled(book, code)
       expect code_of.get_or_insert(value, code) == code
       expect value_of.get_or_insert(code, value) == value
-      expect column.count_at(position) == value.size + 1
+      expect column.count_at(position) == count_for(value)
       found.add(value)
     }
 

@@ -35,3 +35,25 @@ test "times that don't repeat stay packed" {
   expect counter.pattern is some(:stamps(_, _))
   expect listed(counter.finish([])) == ["{times[0]}*2"] + times[1..].map(time => "{time}*1")
 }
+
+test "a missing value is never counted, even if it looks like the column's other values" {
+  (value, marker) = each(
+    ("C-17", "C-0"),
+    ("2.50", "0.00"),
+    ("2024-01-31 10:00:00", "0000-00-00 00:00:00"),
+    ("123e4567-e89b-12d3-a456-426614174f0c", "00000000-0000-0000-0000-000000000000"),
+    ("paid", "n/a"),
+  )
+  is_quoted = each(false, true)
+  values: List<Text> = [value, marker, "", value, marker, value]
+  var counter = Counter(), unmarked = Counter()
+  with_cells(values, is_quoted, cells => {
+    counter.add(cells, [marker], 0)
+    unmarked.add(cells, [], 0)
+  })
+
+  expect listed(counter.finish([marker])) == ["{value}*3"]
+
+  // Without the marker, both values would have been packed.
+  expect unmarked.is_quoted == is_quoted and unmarked.seen.finish().1 == []
+}

@@ -49,3 +49,39 @@ test "a better name always scores higher" (kind: Kind) {
   scores = Match.all.map(names => sample(names, kind).score())
   for i in 1..scores.size { expect scores[i - 1] > scores[i] }
 }
+
+// Nothing in the names helps. The target has 100 values, and the source has 500 rows.
+fn unnamed(
+  kind: Kind,
+  source_values: Size,
+  shared_values: Size,
+  target_rows: Size = 100,
+) -> (Verdict, Int) {
+  weighed = Evidence {
+    ..sample(:unrelated, kind, 0, target_rows),
+    source: column(kind, source_values, 500),
+    shared_values,
+  }
+
+  (weighed.verdict(), weighed.score())
+}
+
+test unnamed {
+  :identifiers, 100, 49, 100   => (:unrelated, 34)
+  :identifiers, 100, 50, 100   => (:possible, 35)
+  :identifiers, 100, 83, 100   => (:possible, 59)
+  :identifiers, 12, 11, 100    => (:likely, 60)
+
+  // It takes as much for two columns that repeat to be related, and so to be warned of.
+  :identifiers, 100, 83, 300   => (:unrelated, 35)
+  :identifiers, 12, 11, 300    => (:many_to_many, 36)
+
+  // A few shared values may be chance.
+  :identifiers, 2, 2, 100      => (:coincidence, 0)
+  :identifiers, 3, 3, 100      => (:coincidence, 30)
+  :identifiers, 9, 9, 100      => (:coincidence, 32)
+  :identifiers, 10, 10, 100    => (:likely, 66)
+
+  :small_numbers, 100, 49, 100 => (:unrelated, 5)
+  :small_numbers, 100, 50, 100 => (:coincidence, 6)
+}

@@ -29,6 +29,10 @@ test "anything else is left to the plain way" {
   expect not is_regular(long + rest, 2)
 }
 
+test "a lone CR isn't taken for a separator, in any block" {
+  expect not is_regular("x".repeat(each(0..=group_size) * block_size) + "\rb\n", 2)
+}
+
 test "generated text is split as the plain way splits it" (rows: u8) {
   width = 1 + Sim.below(3)
   ending = sim.one_of(["\n", "\r\n"])

@@ -70,6 +70,42 @@ test "generic names and quantities suggest nothing" {
   expect judge("notes.zone17_id", "zone18.id") == :unrelated
 }
 
+test "a name with no words, or a table's own key, refers to nothing" {
+  expect judge(each("orders.", "orders.#2"), "customers.id") == :unrelated
+  expect judge("items.item_id", "sales.old_item_id") == :unrelated
+}
+
+test "a hierarchy points to its table's key or first column" {
+  expect judge("staff.manager", "staff.id", is_first: false) == :similar
+  expect judge("staff.manager", "staff.badge") == :similar
+  expect judge("staff.manager", "staff.badge", is_first: false) == :unrelated
+}
+
+test abbreviates {
+  "dept", "department" => true
+  "cus", "customer"    => true
+  "cu", "customer"     => false
+  "custo", "customer"  => false
+  "cust", "cust"       => false
+  "cust", "customer2"  => false
+  "cstm", "customer"   => true
+  "csto", "customer"   => false
+  "cmm", "customer"    => false
+  "stm", "customer"    => false
+}
+
+test "names are split into words" {
+  expect column_words(each("dbRef", "DBRef", "dbREF")) == ["db", "ref"]
+  expect column_words("Q4sale") == ["q4", "sale"]
+  expect column_words("x_id") == ["x", "id"]
+  expect column_words("old_shop_id") == ["old", "shop", "id"]
+}
+
+test "a date is dropped from a table's name, and other numbers aren't" {
+  expect table_subject(each("job2024", "jobs_19991231")) == ["job"]
+  expect table_subject("job4211") == ["job4211"] and table_subject("job20") == ["job20"]
+}
+
 test "tables that are only numbered aren't copies of each other" {
   prefix = each("", "F", "table_")
   century = each("00", "20")

@@ -36,6 +36,10 @@ test "a count may outgrow its byte" {
   check_counts(List.filled_by(2 * size, i => u32(i % 2)) + [9000], each(1, 40, 5000))
 }
 
+test "so may several, in any order" {
+  check_counts(List.filled_by(1500, i => u32(4 - i % 5)), each(40, 5000))
+}
+
 test "a key with no gaps has no list and no counts" {
   stride = each(1, 7)
   var counter = NumberCounter()

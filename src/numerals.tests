@@ -43,3 +43,13 @@ test "each number reads back" (any_number: u32) {
   number = any_number % 100_000_000
   expect numeral.read(numeral.spell(number)) == number
 }
+
+test "the misses among one lot of cells aren't counted again in the next" {
+  values = List<Text>.filled(lanes, "n/a") + ["7", "8"]
+  var numbers = List<u32>(), misses = List<u32>()
+  with_cells(values, false, cells => {
+    misses = numeral_like("7").read_cells(cells, false, edit numbers)
+  })
+
+  expect numbers == [7, 8] and misses.sorted() == List.filled_by(lanes, i => u32(i))
+}

@@ -5,6 +5,7 @@ fn check_counts(pairs: [Pair], batch_size: Size) {
 
   counted = counter.finish()
   expect counted.pairs.map(pair => (pair.low, pair.high)) == plain.keys()
+  expect counted.counts.size == if plain.size == pairs.size { 0 } else { plain.size }
   for i, count in plain.values() { expect Int(counted.counts.get(i) else 1) == count }
 }
 

@@ -66,7 +66,9 @@ test "ranks are those of one sorted list" (loose: List<u8>, offsets: List<u8>, b
 
 test "dates, times, amounts and flags are measurements" {
   expect is_measurement(each("2024-01-31", "2024-01-31T10:00:00Z", "1/2/2024 9:30", "31.01.2024"))
-  expect is_measurement(each("09:30:00", "-12.50", "12,5", "TRUE"))
+  expect is_measurement(each("09:30:00", "-12.50", "12,5", "TRUE", "09:30:00.123456"))
+  expect kind_of_all(["false", "False"]) == :measurements
+  expect not is_measurement(each("123:45", "1:2", "09:30:00.1234567"))
   expect not is_measurement(each("10.1.2.3", "123-45-6789", "12-345", "A1", "-"))
 }
 

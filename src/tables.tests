@@ -38,6 +38,7 @@ fn complaint(text: [u8], chunk_size: Size) -> Text {
 test "a damaged table is refused, with the line" {
   size = each(1, 5, 100)
   expect complaint("a,b\n\"1\n\",2\n3\n", size) == "line 4: 1 cell, but the header has 2"
+  expect complaint("a,b\r1,2\r3\r4,5", size) == "line 3: 1 cell, but the header has 2"
   expect complaint("a,b\n1,2\n3,\"4\n5,6\n", size) == "line 3: a quote is never closed"
   expect complaint("\"a,b\n1,2\n", size) == "line 1: a quote is never closed"
   expect complaint("a\n\"1\"2\n", size) == "line 2: there's text after a closing quote"
