@@ -54,6 +54,8 @@ A score from 0 to 100 ranks a column's explanations, and isn't a probability. Na
 - **coincidence:** at least half of the values are in a unique column, but little else connects them.
 - **AMBIGUOUS:** the two best explanations are less than 10 points apart.
 
+Small numbers need help from their names. "Small" ends at about 1,000, or at ten times a column's distinct values if that's more, so years or ids from 1001 may be a possible link on their values alone.
+
 Only single columns are compared, so a key that spans several isn't found.
 
 ## How it works
@@ -69,17 +71,31 @@ The distinct values have to fit in memory. A table may have 3 billion rows, and 
 
 ## What's proved, and what's tested
 
-Proved, of the functions that profile a column and judge a pair:
-- A column is marked as having duplicates exactly when one of the counts that it was given is above 1, and a link to such a column is never likely or possible.
-- A column that was classed as small numbers, or as dates, amounts or flags, is never linked unless the names suggest it.
-- Columns with no shared value are never linked.
-- A column that names a table, and shares a value with its unique key, is judged likely or possible however many orphans it has.
-- A pair that would be dismissed at its greatest overlap would be dismissed at any smaller one.
+The proofs are strongest from the coded columns to the report's data. Getting from a file to those columns is proved in parts, and printing is only tested. A proof covers the calls that return, so none rules out a crash. Longer steps are in src/proofs.
 
-What feeds those functions and uses their answers is only tested: reading, counting and coding the values, finding the repeated ones, classing them, comparing names, and building the report.
-- Overlaps, orphans and join sizes are compared with plain row-by-row joins, on generated tables with missing values and leading zeros. The same tests check that no proposed key has duplicates, and that every suggested join that multiplies rows has a warning.
+**Proved,** for any coded columns:
+- **Counts are exact** (overlap, search). The shared values, each side's matched rows and the inner join's size of every link and warning are what a plain sum over every code gives. The vector sums never wrap.
+- **Rival keys are all listed** (neighbors, search). Although most pairs are skipped, every key that a search of all pairs would accept for a column is listed, unless the reverse direction is the better link. A column's links are together, best first, and AMBIGUOUS follows the rule above. Which keys are accepted depends on the name rules and the weights, which are only tested.
+- **No link multiplies rows without a warning** (search). If a link would give any row two partners, the pair is among the warnings, and every warning is of a join that does multiply rows. That two related columns with no key are warned of is only tested.
+- **A column with a value in two rows is never a likely or possible key** (profiles, evidence, search).
+- **Small numbers, dates, amounts and flags are linked only if the names suggest it** (evidence). Columns with no shared value are never linked, and one that names a table and shares a value with its unique key is judged likely or possible, however many orphans it has.
+- **The report's data has every link and warning that was found,** with those counts, and with each column's links under one heading. Its numbers of orphans and left-join rows follow from those and from the column's profile (report).
+
+**Proved,** of steps on the way to those columns:
+- **Where "small" ends** (profiles). A column of mostly integers is small exactly when rule 6 in NOTES.md says so, given that counting left its packed numbers in order. Telling dates, amounts and flags from text is only tested.
+- **Packing keeps the spelling** (numerals, stamps, uuids, labels). Two values that a pattern accepts get the same number exactly when they're spelled the same, and spelling the number gives the value back. That covers the vector code for one cell too, but not the loops that feed it cells, or the check of a numeral's prefix there.
+- **Whole numbers get one code each** (pages). Different spellings get different keys, a value gets the same key whether it was packed or not, and each key gets a code of its own with all its rows. That's given that counting made the numbers distinct, in order and below 10^8. Merging two ordered lists of counts loses none (numbers).
+- **The hash table that codes other values** never takes a different value for an earlier one, and never misses an equal one with the same hash (shards). Comparing and hashing the values, dividing them among shards and putting their codes in order are only tested.
+- **Dropping a column's values loses no link** (names, catalog, search). A column is emptied only if it would be judged unrelated to, or a coincidence with, every column whose name was collected. So a new name rule doesn't pass the proof until the rule for dropping allows for it. Collecting the names from the headers is only tested.
+
+**Checked as it runs:** a column's codes rise, and its counts add up to no more than 3 billion. A column that has codes has as many as it had distinct values, and has a repeat exactly if its profile says so. If one of these fails, the program stops with a panic and prints no map.
+
+**Only tested,** besides what's named above: reading and splitting the files, leaving out missing values, counting each column's values, sending each to the right coder, the limits, the examples of orphans, and the text and JSON.
+- Overlaps, orphans and join sizes are compared with plain row-by-row joins, on generated tables with missing values and leading zeros. The printed text is checked for every rival and warning.
 - Whole catalogs are compared with a plain version that keeps each column in a Map (src/plain.tests), on the example and on generated tables that mix and damage every pattern.
-- The vector code is compared with plain versions, and the search with one that skips no pair. The rule for dropping a column's values is checked against the name rules, on a list of names.
+- The vector code is compared with plain versions, and the search with one that skips no pair. The hash tables are given hashes that collide.
+- Maps of generated headers are compared with and without dropping values.
+- Both sides of the line for small numbers are tried, and both sides of each limit. slow/most_rows.sh, which is run by hand, pipes 3 billion rows through the built program. The 2^32 values are given to the coder as ranges, and never read from files.
 - test/large.py recounts every column, link and warning in smaller copies of the load above.
 - test/warehouse.py plants links in 200 tables, checks that the built program ranks each first and links no other column, and recounts the joins in Python.
 
