@@ -33,6 +33,14 @@ test "a name picks the real reference out of several counters" {
   ]
 }
 
+test "counters aren't linked for having a space after each comma" {
+  files: List<(Text, Text)> = [
+    ("sales", csv_of("note, quantity", 200, n => "a, {n % 30 + 1}")),
+    ("shelves", csv_of("label, position", 50, n => "b, {n}")),
+  ]
+  expect summary(files) == []
+}
+
 // Neither column's name gives a hint. `rows` cycle through `used`, and the key has all of `ids`.
 fn unnamed_links(rows: Size, used: (Int, Int), ids: (Int, Int)) -> List<Text> {
   summary([
