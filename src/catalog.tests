@@ -3,6 +3,7 @@ import sim
 import ./orphans
 import ./overlap
 import ./plain
+import ./profiles { Kind }
 import ./samples { as_cell, csv_of }
 import ./tables { Dialect, Loader }
 
@@ -99,7 +100,8 @@ fn Habit.cell(self, row: Int, styles: [Style]) -> Text {
 // Changes, drops or adds a byte. Most of the new ones are neighbors of the digits.
 fn damaged(value: Str) -> Text {
   at = Sim.below(value.size)
-  other = sim.one_of(["", "0", "00", "/", ":", ".", "`", "a", "g", "F", "-", "\u{0}", "\"", "°"])
+  other =
+    sim.one_of(["", "0", "00", "/", ":", ".", "`", "a", "g", "F", "-", " ", "\u{0}", "\"", "°"])
   concat([value.bytes[..at], other.bytes, value.bytes[at + 1..]]).utf8_lossy()
 }
 
@@ -129,6 +131,19 @@ test "so does each style, as a key and as its reference" {
     n => as_cell(style.spell(n * n % 700), false) + "," + as_cell(style.spell(n % 40), true),
   )
   check_against_plain([key, references], [], 2000)
+}
+
+fn kind_of_column(values: [Text]) -> Kind {
+  text = csv_of("a", values.size, n => as_cell(values[n - 1], false))
+  samples.catalog_of([("t", text)]).columns[0].profile.kind
+}
+
+test "spaces around a column's values never change their kind" {
+  (style, start) = (each(Style.all), each(0, 50_000))
+  (before, after, width) = each((" ", "", 0), ("", " ", 0), ("\t", "  ", 0), ("", "", 12))
+  values = List.filled_by(40, n => style.spell(start + n))
+  expect kind_of_column(values.map(value => "{before}{value}{after}".pad_start(width)))
+    == kind_of_column(values)
 }
 
 const example = embed "../example/"

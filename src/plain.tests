@@ -39,7 +39,7 @@ pub fn PlainColumn.profile(self) -> Profile {
     } else {
       :unique_key
     },
-    kind: kind_of(@counts.keys()),
+    kind: kind_of(@counts.keys().map(value => copy value.trim())),
   }
 }
 

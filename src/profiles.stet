@@ -80,7 +80,7 @@ pub proof fn counters_are_small(counter: [Int]) {
   claim are_small(counter)
 }
 
-// A column's distinct values that are integers.
+// A column's distinct values that are integers, with or without spaces around them.
 spec fn integers_in(tally: Tally) -> [Int] {
   loose = integers_before(tally.values, tally.values.count())
   if tally.packed is :numerals(numeral, counted) and numeral.base() is some(base) {
@@ -93,7 +93,7 @@ spec fn integers_in(tally: Tally) -> [Int] {
 spec fn integers_before(values: Values, end: Int) -> [Int] {
   if end <= 0 { return [] }
   earlier = integers_before(values, end - 1)
-  if values.item(end - 1).to_int() is some(integer) { earlier + [integer] } else { earlier }
+  if values.item(end - 1).trim().to_int() is some(integer) { earlier + [integer] } else { earlier }
 }
 
 spec fn is_well_counted(tally: Tally) -> Bool {
