@@ -16,7 +16,7 @@
 7. No join is suggested that would multiply my rows, unless it comes with a warning.
 
 ## Other rules
-- Values are compared byte for byte after unquoting, so case and spaces matter. Bytes that aren't UTF-8 are compared exactly, and shown as U+FFFD.
+- Values are compared byte for byte after unquoting, so case and spaces matter. Spaces around a value don't stop it from being a small number, a date or an amount. Bytes that aren't UTF-8 are compared exactly, and shown as U+FFFD.
 - A column with missing values but no duplicates counts as unique, with a slightly lower score. A column with no values doesn't.
 - Containment is the share of a column's distinct values that the target has. A row with a missing value isn't an orphan, but a left join keeps it.
 - Integers that aren't small are a run of numbers if their middle half spans at most five times their count, and otherwise they're distinctive. With no help from the names, a run is at best a possible link, and only if ten values are shared and the referring column has more than one extra row for ten values.

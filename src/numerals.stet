@@ -83,7 +83,8 @@ pub fn Numeral.like(value: [u8]) -> Numeral? {
   (stem, min_digits) = try split_whole(value)
   whole = Numeral { stem, min_digits }
   if whole.base() is not none { return whole }
-  if stem[0] is not '0'..='9' | '-' | '+' and not stem.has('"') { return whole }
+  is_text = stem.trim().first() is some(first) and first is not '0'..='9' | '-' | '+'
+  if is_text and not stem.has('"') { return whole }
 
   decimals = try Decimals.of(value.size - stem.size)
   if stem.last() != '.' { return none }

@@ -118,7 +118,7 @@ fn kind_of(tally: Tally) -> Kind {
     invariant integers.loose == integers_before(tally.values, index)
     invariant 0 <= measurements <= index - integers.loose.size
 
-    value = tally.values.at(index)
+    value = tally.values.at(index).trim()
     if is_plainly_text(value) { continue }
     if value.to_int() is some(integer) {
       integers.loose.push(integer)
