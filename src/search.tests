@@ -41,6 +41,15 @@ test "counters aren't linked for having a space after each comma" {
   expect summary(files) == []
 }
 
+test "prices and dates aren't linked for being formatted" {
+  (before, after) = each(("$", ".50"), ("", "%"), ("", "-JAN-24"))
+  files: List<(Text, Text)> = [
+    ("sales", csv_of("note,a", 200, n => "a,{before}{n % 20 + 1}{after}")),
+    ("plans", csv_of("label,b", 30, n => "b,{before}{n}{after}")),
+  ]
+  expect summary(files) == []
+}
+
 // Neither column's name gives a hint. `rows` cycle through `used`, and the key has all of `ids`.
 fn unnamed_links(rows: Size, used: (Int, Int), ids: (Int, Int)) -> List<Text> {
   summary([
