@@ -36,6 +36,7 @@ type Style =
   | long_prefix
   | negative
   | amount
+  | price
   | date
   | timestamp
   | phone
@@ -58,6 +59,7 @@ fn Style.spell(self, n: Int) -> Text {
     :long_prefix => "CUSTOMER-OF-NORTH{"-"[..n % 2]}{n}"
     :negative => "{5 - n}"
     :amount => "{n / 10}.{n % 10}0"
+    :price => "${n}"
     :date => day
     :timestamp => "{day}T10:{(n % 60).zero_pad(2)}:00Z"
     :phone => "555-{(n * 7919 % 10_000_000).zero_pad(7)}"
@@ -144,6 +146,43 @@ test "spaces around a column's values never change their kind" {
   values = List.filled_by(40, n => style.spell(start + n))
   expect kind_of_column(values.map(value => "{before}{value}{after}".pad_start(width)))
     == kind_of_column(values)
+}
+
+test "a column of amounts is one of measurements, however they're written" {
+  (before, after) =
+    each(("", ""), ("-", ""), ("$", ""), ("-£", ""), ("€-", ""), ("", " €"), ("", "%"))
+  format =
+    each("#.50", "#,5", ".#", "#,000", "#,000,000", "#,000.25", "#.000,25", "1.#e-05", "2.5E+#")
+  values = List.filled_by(40, n => before + format.replace("#", "{n + 1}") + after)
+  expect kind_of_column(values) == :measurements
+}
+
+test "so is one of whole prices, or of dates that name their month" {
+  format = each("$#", "¥#", "#%", "#-JAN-24", "# Sep 2024", "#dec2024:10:30:00", "#-May-2024 10:30")
+  expect kind_of_column(List.filled_by(28, n => format.replace("#", "{n + 1}"))) == :measurements
+}
+
+test "identifiers that look a little like those are still distinctive" {
+  format = each(
+    "1#e5",
+    "1.#.3",
+    "2024-01-00#",
+    "12-34-5678#",
+    "#.000.000",
+    "1,2,#",
+    "1234,#0,5",
+    "$A#",
+    "№#",
+    ".a#",
+    "#%a",
+    "+1.555#",
+    "#-ABC-24",
+    "#-JAN-245",
+    "#-JAN 24",
+    "10#-MAR-24",
+    "#-MAY-24-7",
+  )
+  expect kind_of_column(List.filled_by(40, n => format.replace("#", "{n + 10}"))) == :identifiers
 }
 
 const example = embed "../example/"
