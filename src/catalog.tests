@@ -179,7 +179,7 @@ test "identifiers that look a little like those are still distinctive" {
     "#-ABC-24",
     "#-JAN-245",
     "#-JAN 24",
-    "10#-MAR-24",
+    "1#-MAR-24",
     "#-MAY-24-7",
   )
   expect kind_of_column(List.filled_by(40, n => format.replace("#", "{n + 10}"))) == :identifiers

@@ -78,12 +78,18 @@ pub fn split_whole(value: [u8]) -> ([u8], Digits)? {
   (stem, if is_padded { digit_count } else { 1 })
 }
 
+// Whether an integer, an amount or a date could start with this byte. The last two start £, ¥ and
+// €.
+pub inline fn may_start_number(byte: u8) -> Bool {
+  byte is '0'..='9' | '-' | '+' | '.' | '$' | 0xc2 | 0xe2
+}
+
 // Returns a way to write `value` whose values are all integers, all amounts or all identifiers.
 pub fn Numeral.like(value: [u8]) -> Numeral? {
   (stem, min_digits) = try split_whole(value)
   whole = Numeral { stem, min_digits }
   if whole.base() is not none { return whole }
-  is_text = stem.trim().first() is some(first) and first is not '0'..='9' | '-' | '+'
+  is_text = stem.trim().first() is some(first) and not may_start_number(first)
   if is_text and not stem.has('"') { return whole }
 
   decimals = try Decimals.of(value.size - stem.size)

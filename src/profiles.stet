@@ -3,6 +3,7 @@ part proofs/profiles
 
 import sorted/numbers
 import ./dictionary { Values }
+import ./numerals
 import ./rising { Rising, rises }
 import ./tallies { Tally }
 
@@ -196,29 +197,102 @@ fn Integers.at_rank(self, rank: Size) -> Int {
 
 const digits = ascii_set("0123456789")
 const flags: List<Text> = ["true", "false", "yes", "no", "t", "f", "y", "n"]
+const currencies: List<Text> = ["$", "€", "£", "¥"]
 
-// Numbers and measurements start with a digit or a sign, unless they're flags.
+const months: List<Text> = [
+  "jan", "feb", "mar", "apr", "may", "jun", "jul", "aug", "sep", "oct", "nov", "dec",
+]
+
+// No flag is this long.
 inline fn is_plainly_text(value: [u8]) -> Bool {
-  value.size > "false".size and value[0] is not '0'..='9' | '-' | '+'
+  value.size > "false".size and not numerals.may_start_number(value[0])
 }
 
+// This goes by where the digits are, and never by which they are, since one value speaks for all
+// that fit its pattern.
 pub fn is_measurement(value: [u8]) -> Bool {
-  unsigned = value.strip_prefix("-") else value
-  first_end = unsigned.skip(0, digits)
-  if first_end == 0 {
-    return flags.any(flag => flag.size == value.size and value.equals_no_case_ascii(flag))
+  is_amount(value) or is_time(value) or is_date(value) or is_one_of(value, flags)
+}
+
+fn is_one_of(value: [u8], words: [Text]) -> Bool {
+  words.any(word => word.size == value.size and value.equals_no_case_ascii(word))
+}
+
+// Returns how many digits `value` starts with, and what follows them.
+inline fn cut_digits(value: [u8]) -> (Size, [u8]) {
+  count = value.skip(0, digits)
+  (count, value[count..])
+}
+
+inline fn unsigned(value: [u8]) -> [u8] { value.strip_prefix("-") else value }
+
+// A whole number is an amount only if it has a unit.
+fn is_amount(value: [u8]) -> Bool {
+  if is_decimal(unsigned(value)) { return true }
+  number = unsigned((without_unit(unsigned(value)) else return false).trim())
+  is_decimal(number) or (not number.is_empty() and cut_digits(number).1.is_empty())
+}
+
+fn without_unit(value: [u8]) -> [u8]? {
+  for currency in currencies {
+    if (value.strip_prefix(currency) else value.strip_suffix(currency)) is some(rest) {
+      return rest
+    }
   }
 
-  mark = unsigned.get(first_end) else return false
-  second_end = unsigned.skip(first_end + 1, digits)
-  second_size = second_end - first_end - 1
+  value.strip_suffix("%")
+}
 
-  is_amount = mark is '.' | ',' and second_end == unsigned.size
-  is_time = mark == ':' and first_end <= 2 and second_size == 2 and unsigned.size <= 15
-  is_date = mark is '-' | '/' | '.'
-    and first_end is 1 | 2 | 4
-    and second_size is 1 | 2
-    and unsigned.get(second_end) == mark
-    and unsigned.get(unsigned.skip(second_end + 1, digits)) is none | some(' ' | 'T')
-  is_amount or is_time or is_date
+// As in 12.50, 12,5, .5, 1.5e-05, 1,000,000 and 1.000,25.
+fn is_decimal(number: [u8]) -> Bool {
+  (whole_size, rest) = cut_digits(number)
+  mark = rest.first() else return false
+  if mark is not '.' | ',' { return false }
+  (fraction_size, tail) = cut_digits(rest[1..])
+  if tail.is_empty() { return whole_size > 0 or (mark == '.' and fraction_size > 0) }
+  if mark == '.' and whole_size == 1 and is_exponent(tail) { return true }
+  1 <= whole_size <= 3 and is_grouped(rest, mark)
+}
+
+fn is_exponent(tail: [u8]) -> Bool {
+  tail.size > 2
+    and tail[0] is 'e' | 'E'
+    and tail[1] is '+' | '-'
+    and cut_digits(tail[2..]).1.is_empty()
+}
+
+// Whether this is groups of three digits, each after `mark`, and then perhaps a fraction. Groups
+// after points need one, or they might be an address or an account.
+fn is_grouped(groups: [u8], mark: u8) -> Bool {
+  var rest = groups
+  while rest.first() == mark {
+    (size, tail) = cut_digits(rest[1..])
+    if size != 3 { return false }
+    rest = tail
+  }
+
+  point = rest.first() else return mark == ','
+  point is '.' | ',' and cut_digits(rest[1..]).1.is_empty()
+}
+
+fn is_time(value: [u8]) -> Bool {
+  time = unsigned(value)
+  (hour_size, rest) = cut_digits(time)
+  minutes = rest.strip_prefix(":") else return false
+  hour_size is 1 | 2 and cut_digits(minutes).0 == 2 and time.size <= 15
+}
+
+// As in 2024-01-31, 1/2/24, 31-JAN-24 and 31jan2024, with or without a time after it.
+fn is_date(value: [u8]) -> Bool {
+  (first_size, rest) = cut_digits(value)
+  if first_size is not 1 | 2 | 4 { return false }
+  mark = rest.first_items(Int(rest.first() is some('-' | '/' | '.' | ' ')))
+  middle = rest[mark.size..]
+  is_named = is_one_of(middle.first_items(3), months)
+  middle_size = if is_named { 3 } else { cut_digits(middle).0 }
+  if not is_named and (middle_size is not 1 | 2 or mark == " ".bytes) { return false }
+
+  (last_size, time) = cut_digits(middle[middle_size..].strip_prefix(mark) else return false)
+  (if first_size == 4 { last_size is 1 | 2 } else { last_size is 2 | 4 })
+    and (time.first() is none | some(' ' | 'T') or (is_named and time[0] == ':'))
 }
