@@ -50,6 +50,11 @@ test "prices and dates aren't linked for being formatted" {
   expect summary(files) == []
 }
 
+test "two tables aren't linked for numbering their rows" {
+  heading = each("ROWNUM", "rowid", "recno")
+  expect summary([counter("cats", heading, 30, 30), counter("ships", heading, 50, 50)]) == []
+}
+
 // Neither column's name gives a hint. `rows` cycle through `used`, and the key has all of `ids`.
 fn unnamed_links(rows: Size, used: (Int, Int), ids: (Int, Int)) -> List<Text> {
   summary([
