@@ -70,6 +70,18 @@ test "generic names and quantities suggest nothing" {
   expect judge("notes.zone17_id", "zone18.id") == :unrelated
 }
 
+test "no name for a row's position suggests a link, however it's run together" {
+  (position, key_word) = (each(anonymous_words), each(key_words))
+  joined = "{position}{each("", "_", " ")}{key_word}"
+  column = each(joined, joined.upper_ascii())
+  expect judge("cats.{column}", "ships.{column}") == :unrelated
+}
+
+test "a word that only starts like one is still a name" {
+  column = each("rowan", "color", "colors_id", "recipe", "sequel")
+  expect judge("cats.{column}", "ships.{column}") == :same_key
+}
+
 test "a name with no words, or a table's own key, refers to nothing" {
   expect judge(each("orders.", "orders.#2"), "customers.id") == :unrelated
   expect judge("items.item_id", "sales.old_item_id") == :unrelated
