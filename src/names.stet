@@ -19,7 +19,7 @@ const key_prefixes: List<Text> = ["id", "fk", "pk"]
 
 // These name a position, so two tables that share one have nothing in common.
 const anonymous_words: List<Text> = [
-  "row", "record", "index", "idx", "seq", "rank", "unnamed", "col", "column", "field",
+  "row", "rn", "record", "rec", "index", "idx", "seq", "rank", "unnamed", "col", "column", "field",
 ]
 
 // These are about how a table was stored, and not about what's in it.
@@ -189,7 +189,14 @@ fn Name.resembles(self, target: Name) -> Bool {
 }
 
 fn Name.is_anonymous(self) -> Bool {
-  @subject.all(word => word.size == 1 or anonymous_words.has(without_number(word)))
+  @subject.all(word => word.size == 1 or names_position(without_number(word)))
+}
+
+// A key word may be run together with it, as in rownum.
+fn names_position(word: Str) -> Bool {
+  anonymous_words.any(
+    start => word.strip_prefix(start) is some(rest) and (rest.is_empty() or key_words.has(rest))
+  )
 }
 
 fn ends_with_words(words: [Text], ending: [Text]) -> Bool {
@@ -250,7 +257,10 @@ fn column_words(column_name: Str) -> List<Text> {
   last = words.pop() else return words
 
   // A key word may be run together with its subject, as in userid, but "paid" has none.
-  stem = last.strip_suffix("id") else last.strip_suffix("key")
+  stem = last.strip_suffix("uuid")
+    else last.strip_suffix("guid")
+    else last.strip_suffix("id")
+    else last.strip_suffix("key")
   if stem is some(subject) and subject.size >= 4 {
     words.extend([singular(subject), copy last.trim_prefix(subject)])
   } else {
