@@ -113,6 +113,16 @@ test "a key with one duplicate is no key, and its join is warned of" {
     == ["profiles.customer_id not_unique customers.id", "profiles.customer_id x customers.id = 21"]
 }
 
+test "so is a key that was exported twice over, though it isn't the first column" {
+  prefix = each("", "C-")
+  files: List<(Text, Text)> = [
+    ("customers", csv_of("name,id", 40, n => "Ann,{prefix}{n % 20}")),
+    ("profiles", csv_of("customer_id", 20, n => "{prefix}{n % 20}")),
+  ]
+  expect summary(files)
+    == ["profiles.customer_id not_unique customers.id", "profiles.customer_id x customers.id = 40"]
+}
+
 test "two references to one key multiply each other" {
   files = [counter("orders", "customer_id", 60, 20), counter("tickets", "cust_no", 10, 5)]
   expect summary(files) == ["orders.customer_id x tickets.cust_no = 30"]
