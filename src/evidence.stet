@@ -57,11 +57,14 @@ pub fn Evidence.verdict(self) -> Verdict {
   // Names alone never link columns that have no value in common.
   claim if @shared_values == 0 { result is :unrelated }
 
-  // However many orphans it has, a column that names a table isn't hidden.
-  claim if @names is :names_table
-      and @shared_values > 0
-      and @target.uniqueness is not :has_duplicates {
-    result is :likely | :possible
+  // A column that names a table isn't hidden, however many orphans it has, and however damaged the
+  // table's key is.
+  claim if @names is :names_table and @shared_values > 0 {
+    if @target.uniqueness is :has_duplicates {
+      result is :not_unique
+    } else {
+      result is :likely | :possible
+    }
   }
 
   if @shared_values == 0 { return :unrelated }
