@@ -22,7 +22,7 @@
 - Integers that aren't small are a run of numbers if their middle half spans at most five times their count, and otherwise they're distinctive. With no help from the names, a run is at best a possible link, and only if ten values are shared and the referring column has more than one extra row for ten values.
 - An amount has a decimal point or comma, commas between its thousands, or one of `$`, `€`, `£`, `¥` and `%`. A date has three parts and starts with a digit, as `2024-01-31`, `1/2/24` and `31-JAN-24` do. So `Jan 5, 2024`, `2024-01` and `12 kg` are distinctive, and `20240131` is an integer.
 - Columns that share no value aren't linked, whatever their names. So an export that lost all of its leading zeros shows no link.
-- A column with duplicates is shown as a damaged key if it has at most one extra row for ten values, or if it comes first and is named as its table's identifier.
+- A column with duplicates is shown as a damaged key if it has at most one extra row for ten values, or if it's named as its table's identifier and either comes first or is named by the referring column, as `customers.id` is by `customer_id`.
 - If two columns could each refer to the other, only the better direction is shown, going by names and then by score. In a tie, both are.
 - Columns of one table are compared too, which finds `manager_id`.
 - A join is warned of if a damaged key repeats rows of the column that refers to it, or if two related columns each repeat the other's rows. Joining a sound key to its references isn't, and nor is joining unrelated columns.

@@ -77,7 +77,8 @@ pub fn Evidence.verdict(self) -> Verdict {
     return if @containment() >= 50 { :coincidence } else { :unrelated }
   }
 
-  if is_credible and (@is_target_primary or @target.is_nearly_unique()) { return :not_unique }
+  is_meant_as_key = @names is :names_table or @is_target_primary or @target.is_nearly_unique()
+  if is_credible and is_meant_as_key { return :not_unique }
   is_related = @names.suggests_link() or @strength() >= likely_score
   if is_related and not @source.is_unique() { :many_to_many } else { :unrelated }
 }
