@@ -102,6 +102,16 @@ test "rival keys are listed together, and equal ones are ambiguous" {
   expect not is_ambiguous([links[0], Link { ..links[1], score: links[0].score - 10 }])
 }
 
+test "a rival key isn't hidden because its reference is a first column" {
+  files: List<(Text, Text)> = [
+    skus("returns", "sku", 21, 20),
+    ("products", csv_of("name,sku", 24, n => "hat,SKU-{n - 1}")),
+    skus("stock", "sku", 60, 60),
+  ]
+  expect summary(files).filter(line => line.starts_with("returns.sku "))
+    == ["returns.sku likely stock.sku", "returns.sku likely products.sku"]
+}
+
 test "a one-to-one link points at the table that it names" {
   files = [skus("orders", "order_id", 20, 20), skus("shipments", "order_id", 20, 20)]
   expect summary(files) == ["shipments.order_id likely orders.order_id"]
