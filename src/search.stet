@@ -119,6 +119,19 @@ pub fn find(known: Catalog, wants_coincidences: Bool) -> Findings {
 
   claim are_in_order(result.links)
 
+  // A column with duplicates never hides a unique key that could explain it, unless that key's own
+  // name points to it.
+  claim every source in 0..known.columns.size {
+    every target in 0..known.columns.size {
+      if source != target
+          and known.columns[source].profile.uniqueness is :has_duplicates
+          and weigh(known, source, target).verdict() is :likely | :possible {
+        result.has_link(source, target)
+          or weigh(known, target, source).names is :names_table | :similar
+      }
+    }
+  }
+
   // No link would give a row two partners, unless it comes with a warning.
   claim every link in result.links {
     if known.values[link.source].is_multiplied_by(known.values[link.target]) {
