@@ -23,7 +23,7 @@
 - An amount has a decimal point or comma, commas between its thousands, or one of `$`, `€`, `£`, `¥` and `%`. A date has three parts and starts with a digit, as `2024-01-31`, `1/2/24` and `31-JAN-24` do. So `Jan 5, 2024`, `2024-01` and `12 kg` are distinctive, and `20240131` is an integer.
 - Columns that share no value aren't linked, whatever their names. So an export that lost all of its leading zeros shows no link.
 - A column with duplicates is shown as a damaged key if it has at most one extra row for ten values, or if it's named as its table's identifier and either comes first or is named by the referring column, as `customers.id` is by `customer_id`.
-- If two columns could each refer to the other, only the better direction is shown, going by names and then by score. In a tie, both are.
+- If two columns could each refer to the other, only the better direction is shown, going by names and then by score. In a tie, both are. But a column with duplicates hides its link to a unique key only if that key's name points to it, as `profiles.customer_id` does to `customers.id`.
 - Columns of one table are compared too, which finds `manager_id`.
 - A join is warned of if a damaged key repeats rows of the column that refers to it, or if two related columns each repeat the other's rows. Joining a sound key to its references isn't, and nor is joining unrelated columns.
 - Names are understood as English. A name that two columns share suggests a link only if it has a word such as `id` or `code`, or if the target is its table's first column. A name for a row's position, such as `row_id`, `ROWNUM` or `seqno`, never does.

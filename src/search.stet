@@ -59,6 +59,9 @@ pub spec fn explains(known: Catalog, source: Int, target: Int) -> Bool {
   if not refers_to(known, source, target) { return false }
   (forward, backward) = (weigh(known, source, target), weigh(known, target, source))
   not refers_to(known, target, source)
+    or (forward.verdict() is :likely | :possible
+      and backward.verdict() is :not_unique
+      and backward.names is not :names_table | :similar)
     or Int(forward.names) < Int(backward.names)
     or (forward.names == backward.names and forward.score() >= backward.score())
 }
@@ -326,6 +329,12 @@ fn Link.new(source: Size, target: Size, supposed: Evidence, shared: Overlap) -> 
 
 // Whether this is only a better reference, seen from its other end. In a tie, both directions stay.
 fn Link.is_reverse_of(self, opposite: Link) -> Bool {
+  // A column with duplicates takes a unique key's place only if that key's name points to it.
+  is_pointed_to = opposite.names is :names_table | :similar
+  if @verdict.proposes_key() and opposite.verdict is :not_unique and not is_pointed_to {
+    return false
+  }
+
   opposite.verdict.is_reference()
     and (not @verdict.is_reference() or opposite.direction_rank() < @direction_rank())
 }
