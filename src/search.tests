@@ -138,6 +138,23 @@ test "two references to one key multiply each other" {
   expect summary(files) == ["orders.customer_id x tickets.cust_no = 30"]
 }
 
+test "they do so whatever they're called" {
+  named = [
+    counter("customers", "id", 20, 20),
+    counter("orders", "customer", 60, 20),
+    counter("tickets", "customer_id", 40, 20),
+  ]
+  expect summary(named).last() == "orders.customer x tickets.customer_id = 120"
+
+  // Only a third of each column's values are in the other.
+  half_shared: List<(Text, Text)> = [
+    skus("products", "sku", 100, 100),
+    ("orders", csv_of("note,sku", 120, n => "a,SKU-{n % 60}")),
+    ("returns", csv_of("note,sku", 120, n => "b,SKU-{n % 60 + 40}")),
+  ]
+  expect summary(half_shared).last() == "orders.sku x returns.sku = 80"
+}
+
 test "a shared name with no key word is taken for a key only in a first column" {
   text = csv_of("day,quantity", 60, n => "{n % 5},{n % 5}")
   expect summary([("orders", text), ("returns", text)]) == ["orders.day x returns.day = 720"]
