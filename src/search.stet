@@ -66,6 +66,13 @@ pub spec fn explains(known: Catalog, source: Int, target: Int) -> Bool {
     or (forward.names == backward.names and forward.score() >= backward.score())
 }
 
+// Whether joining two columns would give some row of each more than one partner.
+spec fn multiply_each_other(known: Catalog, a: Int, b: Int) -> Bool {
+  are_two_columns(known, a, b)
+    and known.values[a].is_multiplied_by(known.values[b])
+    and known.values[b].is_multiplied_by(known.values[a])
+}
+
 pub spec fn Link.is_true(self, known: Catalog) -> Bool {
   are_two_columns(known, @source, @target)
     and @overlap.is_exact(known.values[@source], known.values[@target])
@@ -142,6 +149,18 @@ pub fn find(known: Catalog, wants_coincidences: Bool) -> Findings {
     }
   } by {
     exact_overlap_facts(link.overlap, known.values[link.source], known.values[link.target])
+  }
+
+  // Nor would two references to one key multiply each other's rows.
+  claim every a in result.links {
+    every b in result.links {
+      if a.verdict is :likely
+          and b.verdict is :likely
+          and a.target == b.target
+          and multiply_each_other(known, a.source, b.source) {
+        result.warns_of(a.source, b.source)
+      }
+    }
   }
 
   // A column that has a value in two rows is never proposed as a key.

@@ -160,6 +160,28 @@ test "a shared name with no key word is taken for a key only in a first column" 
   expect summary([("orders", text), ("returns", text)]) == ["orders.day x returns.day = 720"]
 }
 
+test "references to one key are warned of once if they multiply each other" (
+  generated: [Sample; 4],
+) {
+  known = catalog_of(
+    sample_files(generated)
+      + [counter("customer", "id", 30, 30), ("parts", csv_of("id", 30, n => "PRODUCT-{n - 1}"))]
+  )
+  found = find(known, false)
+  warned = found.fan_outs.map(join => (min(join.left, join.right), max(join.left, join.right)))
+  expect Set.of(warned).size == warned.size
+
+  likely = found.links.filter(link => link.verdict is :likely)
+  for a in likely {
+    for b in likely.filter(link => link.target == a.target and link.source > a.source) {
+      shared = overlap.intersect(known.values[a.source], known.values[b.source])
+      if shared.join_rows > max(shared.left_rows, shared.right_rows) {
+        expect warned.has((a.source, b.source))
+      }
+    }
+  }
+}
+
 test "skipping unpromising pairs loses nothing" (generated: [Sample; 4], wants_coincidences: Bool) {
   known = catalog_of(sample_files(generated))
   var exhaustive = Findings {}
