@@ -25,7 +25,7 @@
 - A column with duplicates is shown as a damaged key if it has at most one extra row for ten values, or if it's named as its table's identifier and either comes first or is named by the referring column, as `customers.id` is by `customer_id`.
 - If two columns could each refer to the other, only the better direction is shown, going by names and then by score. In a tie, both are. But a column with duplicates hides its link to a unique key only if that key's name points to it, as `profiles.customer_id` does to `customers.id`.
 - Columns of one table are compared too, which finds `manager_id`.
-- A join is warned of if a damaged key repeats rows of the column that refers to it, or if two related columns each repeat the other's rows. Joining a sound key to its references isn't, and nor is joining unrelated columns.
+- A join is warned of if a damaged key repeats rows of the column that refers to it, or if two related columns each repeat the other's rows. Columns are related by their names, by sharing most of their distinctive values, or by being likely references to one key. Joining a sound key to its references isn't, and nor is joining unrelated columns.
 - Names are understood as English. A name that two columns share suggests a link only if it has a word such as `id` or `code`, or if the target is its table's first column. A name for a row's position, such as `row_id`, `ROWNUM` or `seqno`, never does.
 - A table's name is its path below the folder, or its file's name, without the extension. Tables whose names clash go by their whole paths.
 - A blank or repeated column name gets its position added, as in `id#3`. Spaces around a column's name are dropped.

@@ -73,6 +73,10 @@ spec fn multiply_each_other(known: Catalog, a: Int, b: Int) -> Bool {
     and known.values[b].is_multiplied_by(known.values[a])
 }
 
+spec fn are_siblings(a: Link, b: Link) -> Bool {
+  a.verdict is :likely and b.verdict is :likely and a.target == b.target
+}
+
 pub spec fn Link.is_true(self, known: Catalog) -> Bool {
   are_two_columns(known, @source, @target)
     and @overlap.is_exact(known.values[@source], known.values[@target])
@@ -154,10 +158,7 @@ pub fn find(known: Catalog, wants_coincidences: Bool) -> Findings {
   // Nor would two references to one key multiply each other's rows.
   claim every a in result.links {
     every b in result.links {
-      if a.verdict is :likely
-          and b.verdict is :likely
-          and a.target == b.target
-          and multiply_each_other(known, a.source, b.source) {
+      if are_siblings(a, b) and multiply_each_other(known, a.source, b.source) {
         result.warns_of(a.source, b.source)
       }
     }
@@ -186,7 +187,7 @@ pub fn find(known: Catalog, wants_coincidences: Bool) -> Findings {
     left => find_after(left, known, near, wants_coincidences),
   )
   spec pieces = parts
-  all = combine(parts)
+  var all = combine(parts)
   proof union_keeps_warnings(all, pieces)
   prove every source in 0..known.columns.size {
     every target in 0..known.columns.size {
@@ -196,6 +197,8 @@ pub fn find(known: Catalog, wants_coincidences: Bool) -> Findings {
     union_keeps_link(all, pieces, min(source, target), source, target)
   }
 
+  all.warn_of_siblings(known, near)
+  all.fan_outs.sort_by_int(fan_out => -fan_out.overlap.join_rows)
   all
 }
 
@@ -249,8 +252,99 @@ fn combine(take parts: List<Findings>) -> Findings {
   all.links.sort_by(
     link => (link.source, not link.verdict.is_reference(), -link.score, link.target)
   )
-  all.fan_outs.sort_by_int(fan_out => -fan_out.overlap.join_rows)
   all
+}
+
+// Siblings are likely references to one key. That relates them even if nothing else does.
+fn Findings.warn_of_siblings(edit self, known: Catalog, near: Neighbors) {
+  proved require covers(near, known) and @are_true(known)
+  claim @links == old @links and (old @fan_outs).is_prefix_of(@fan_outs) and @are_true(known)
+  claim every a in @links {
+    every b in @links {
+      if are_siblings(a, b)
+          and a.source < b.source
+          and multiply_each_other(known, a.source, b.source) {
+        @warns_of(a.source, b.source)
+      }
+    }
+  }
+
+  keys = likely_keys(@links, known.columns.size)
+  warned = Set.of(@fan_outs.map(join => (min(join.left, join.right), max(join.left, join.right))))
+  added =
+    parallel.filled_by(known.columns.size, left => siblings_after(left, known, near, keys, warned))
+  spec before = self
+  @fan_outs.append(added.flatten())
+  prove every a in @links {
+    every b in @links {
+      if are_siblings(a, b)
+          and a.source < b.source
+          and multiply_each_other(known, a.source, b.source) {
+        @warns_of(a.source, b.source)
+      }
+    }
+  } by {
+    prove keys[a.source].has(a.target) and keys[b.source].has(a.target)
+    prove keys[a.source].has_any(keys[b.source])
+    prove if warned.has((a.source, b.source)) { before.warns_of(a.source, b.source) }
+    prove every join in added[a.source] { @fan_outs.has(join) }
+  }
+}
+
+// Returns the keys that each column likely refers to.
+fn likely_keys(links: [Link], column_count: Size) -> List<Set<Size>> {
+  proved require every link in links { link.source < column_count }
+  claim result.size == column_count
+  claim every link in links {
+    if link.verdict is :likely { result[link.source].has(link.target) }
+  }
+
+  var keys = List.filled(column_count, Set<Size>())
+  for link in links {
+    if link.verdict is :likely { keys[link.source].add(link.target) }
+  }
+
+  keys
+}
+
+// Returns one column's multiplying joins with its later siblings, but for those in `warned`.
+fn siblings_after(
+  left: Size,
+  known: Catalog,
+  near: Neighbors,
+  keys: [Set<Size>],
+  warned: Set<(Int, Int)>,
+) -> List<FanOut> {
+  proved require left < known.columns.size == keys.size and covers(near, known)
+  claim every join in result { join.is_true(known) and join.left == left }
+  claim every right in left + 1..keys.size {
+    if keys[left].has_any(keys[right]) and multiply_each_other(known, left, right) {
+      warned.has((left, right)) or any join in result { join.right == right }
+    }
+  } by {
+    multiplying_pair_shares_code(known, left, right)
+  }
+
+  var joins = List<FanOut>()
+  if keys[left].is_empty() { return joins }
+  others = near.after(left)
+  for done, right in others {
+    invariant every i in 0..done {
+      if keys[left].has_any(keys[others[i]]) and multiply_each_other(known, left, others[i]) {
+        warned.has((left, others[i])) or any join in joins { join.right == others[i] }
+      }
+    }
+
+    if not keys[left].has_any(keys[right]) or warned.has((left, right)) { continue }
+    shared = overlap.intersect(known.values[left], known.values[right])
+    proof exact_overlap_facts(shared, known.values[left], known.values[right])
+    proof exact_overlap_facts(shared.flipped(), known.values[right], known.values[left])
+    if shared.repeats_left() and shared.repeats_right() {
+      joins.push(FanOut { left, right, overlap: shared })
+    }
+  }
+
+  joins
 }
 
 // Whether the evidence fails to single out the first of one source's links.

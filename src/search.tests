@@ -191,5 +191,8 @@ test "skipping unpromising pairs loses nothing" (generated: [Sample; 4], wants_c
     }
   }
 
-  expect find(known, wants_coincidences) == combine([exhaustive])
+  var expected = combine([exhaustive])
+  expected.warn_of_siblings(known, Neighbors.of(known.values))
+  expected.fan_outs.sort_by(join => -join.overlap.join_rows)
+  expect find(known, wants_coincidences) == expected
 }

@@ -74,3 +74,7 @@ proof fn union_keeps_warnings(all: Findings, parts: [Findings]) {
   require all.is_union_of(parts), every part in parts { part.warns_of_all() }
   claim all.warns_of_all()
 }
+
+proof fn multiplying_pair_shares_code(known: Catalog, a: Int, b: Int) {
+  claim if multiply_each_other(known, a, b) { known.values[a].shares_code(known.values[b]) }
+}
