@@ -73,6 +73,10 @@ spec fn multiply_each_other(known: Catalog, a: Int, b: Int) -> Bool {
     and known.values[b].is_multiplied_by(known.values[a])
 }
 
+spec fn needs_warning(known: Catalog, a: Int, b: Int) -> Bool {
+  multiply_each_other(known, a, b) and weigh(known, a, b).verdict() is :many_to_many
+}
+
 spec fn are_siblings(a: Link, b: Link) -> Bool {
   a.verdict is :likely and b.verdict is :likely and a.target == b.target
 }
@@ -155,12 +159,19 @@ pub fn find(known: Catalog, wants_coincidences: Bool) -> Findings {
     exact_overlap_facts(link.overlap, known.values[link.source], known.values[link.target])
   }
 
-  // Nor would two references to one key multiply each other's rows.
+  // Nor would two references to one key multiply each other's rows,
   claim every a in result.links {
     every b in result.links {
       if are_siblings(a, b) and multiply_each_other(known, a.source, b.source) {
         result.warns_of(a.source, b.source)
       }
+    }
+  }
+
+  // or two columns that are related by their own names or values.
+  claim every a in 0..known.columns.size {
+    every b in 0..known.columns.size {
+      if needs_warning(known, a, b) { result.warns_of(a, b) }
     }
   }
 
@@ -195,6 +206,14 @@ pub fn find(known: Catalog, wants_coincidences: Bool) -> Findings {
     }
   } by {
     union_keeps_link(all, pieces, min(source, target), source, target)
+  }
+
+  prove every a in 0..known.columns.size {
+    every b in 0..known.columns.size {
+      if needs_warning(known, a, b) { all.warns_of(a, b) }
+    }
+  } by {
+    union_keeps_warning(all, pieces, min(a, b), a, b)
   }
 
   all.warn_of_siblings(known, near)
@@ -408,10 +427,11 @@ fn Findings.examine(edit self, known: Catalog, pair: Pair, wants_coincidences: B
   claim if (old self).are_true(known) { @are_true(known) }
   claim if (old self).warns_of_all() { @warns_of_all() }
   claim @covers(known, pair.left, pair.right)
-  claim (old @links).is_prefix_of(@links)
+  claim (old @links).is_prefix_of(@links) and (old @fan_outs).is_prefix_of(@fan_outs)
 
   shared = overlap.intersect(known.values[pair.left], known.values[pair.right])
   proof exact_overlap_facts(shared, known.values[pair.left], known.values[pair.right])
+  proof exact_overlap_facts(shared.flipped(), known.values[pair.right], known.values[pair.left])
   if shared.shared_values == 0 { return }
   forward = Link(pair.left, pair.right, pair.forward, shared)
   backward = Link(pair.right, pair.left, pair.backward, shared.flipped())

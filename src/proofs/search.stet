@@ -10,7 +10,9 @@ spec fn covers(near: Neighbors, known: Catalog) -> Bool {
 }
 
 spec fn Findings.covers(self, known: Catalog, a: Int, b: Int) -> Bool {
-  (if explains(known, a, b) { @has_link(a, b) }) and (if explains(known, b, a) { @has_link(b, a) })
+  (if explains(known, a, b) { @has_link(a, b) })
+    and (if explains(known, b, a) { @has_link(b, a) })
+    and (if needs_warning(known, a, b) or needs_warning(known, b, a) { @warns_of(a, b) })
 }
 
 spec fn Findings.warns_of_all(self) -> Bool {
@@ -48,10 +50,14 @@ spec fn Pair.is_best_case(self, known: Catalog) -> Bool {
     and is_best_case(@backward, weigh(known, @right, @left))
 }
 
+spec fn is_related(known: Catalog, source: Int, target: Int) -> Bool {
+  refers_to(known, source, target) or needs_warning(known, source, target)
+}
+
 proof fn unshared_pair_is_unrelated(known: Catalog, left: Int, right: Int) {
   require are_two_columns(known, left, right)
   claim known.values[left].shares_code(known.values[right])
-    or not (refers_to(known, left, right) or refers_to(known, right, left))
+    or not (is_related(known, left, right) or is_related(known, right, left))
 
   shared_value_facts(known.values[left], known.values[right])
 }
@@ -59,7 +65,7 @@ proof fn unshared_pair_is_unrelated(known: Catalog, left: Int, right: Int) {
 proof fn unpromising_pair_is_unrelated(known: Catalog, pair: Pair, wants_coincidences: Bool) {
   require pair.is_best_case(known)
   claim pair.is_promising(wants_coincidences)
-    or not (refers_to(known, pair.left, pair.right) or refers_to(known, pair.right, pair.left))
+    or not (is_related(known, pair.left, pair.right) or is_related(known, pair.right, pair.left))
 
   evidence.more_overlap_never_hurts(weigh(known, pair.left, pair.right), pair.forward)
   evidence.more_overlap_never_hurts(weigh(known, pair.right, pair.left), pair.backward)
@@ -68,6 +74,11 @@ proof fn unpromising_pair_is_unrelated(known: Catalog, pair: Pair, wants_coincid
 proof fn union_keeps_link(all: Findings, parts: [Findings], part: Int, source: Int, target: Int) {
   require all.is_union_of(parts), 0 <= part < parts.size
   claim if parts[part].has_link(source, target) { all.has_link(source, target) }
+}
+
+proof fn union_keeps_warning(all: Findings, parts: [Findings], part: Int, a: Int, b: Int) {
+  require all.is_union_of(parts), 0 <= part < parts.size
+  claim if parts[part].warns_of(a, b) { all.warns_of(a, b) }
 }
 
 proof fn union_keeps_warnings(all: Findings, parts: [Findings]) {
