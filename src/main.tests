@@ -33,6 +33,18 @@ test "each table is found once, and gets a name of its own" with scenarios {
   })
 }
 
+test "a table is still known by its name in a subfolder, or if its name clashes" with scenarios {
+  with_shop(() => {
+    write_file("shop/help/tables.csv", "id\n1\n2\n")
+    write_file("shop/help/exports.csv", "id\n1\n2\n3\n")
+    write_file("shop/bookings.csv", "table_id\n1\n1\n1\n")
+    expect joins("shop") == ["help/tables 3", "customers 2", "customers 4"]
+
+    write_file("customers.txt", "id\n008\n")
+    expect joins("shop/orders.csv shop/customers.csv customers.txt").has("customers.txt 1")
+  })
+}
+
 test "007 doesn't match 7" with scenarios {
   with_shop(() => { expect joins("shop") == ["customers 2", "customers 4"] })
 }
