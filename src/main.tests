@@ -45,6 +45,26 @@ test "a table is still known by its name in a subfolder, or if its name clashes"
   })
 }
 
+test "a link doesn't depend on where its table is, or on what else is called that" with scenarios {
+  with_shop(() => {
+    (noun, file_name) = each(
+      ("pet", "pets"),
+      ("pet", "dbo.Pets"),
+      ("dataset", "datasets_2024"),
+      ("table", "dbo.Tables"),
+    )
+    (extension, has_clash) = each(("csv", false), ("csv", true), ("dat", false), ("dat", true))
+    file = "shop/help/{file_name}.{extension}"
+    write_file(file, "id\n1\n2\n")
+    write_file("{file_name}.txt", "note\nnone\n")
+    write_file("visits.csv", "{noun}_id\n1\n1\n2\n")
+
+    operand = if extension == "csv" and not has_clash { "shop" } else { file }
+    found = joins("visits.csv {operand} {if has_clash { "{file_name}.txt" } else { "" }}")
+    expect found.count(join => join.contains(file_name) and join.ends_with(" 3")) == 1
+  })
+}
+
 test "007 doesn't match 7" with scenarios {
   with_shop(() => { expect joins("shop") == ["customers 2", "customers 4"] })
 }
