@@ -27,7 +27,7 @@
 - Columns of one table are compared too, which finds `manager_id`.
 - A join is warned of if a damaged key repeats rows of the column that refers to it, or if two related columns each repeat the other's rows. Columns are related by their names, by sharing most of their distinctive values, or by being likely references to one key. Joining a sound key to its references isn't, and nor is joining unrelated columns.
 - Names are understood as English. A name that two columns share suggests a link only if it has a word such as `id` or `code`, or if the target is its table's first column. A name for a row's position, such as `row_id`, `ROWNUM` or `seqno`, never does.
-- A table's name is its path below the folder, or its file's name, without the extension. Tables whose names clash go by their whole paths.
+- A table's name is its path below the folder, or its file's name, without the extension. Tables whose names clash go by their whole paths. A table whose own name says nothing, such as `data`, `export` or `0001`, is taken to be about its folder, if that's part of its name. A plural, such as `datasets`, does say something.
 - A blank or repeated column name gets its position added, as in `id#3`. Spaces around a column's name are dropped.
 - Hidden files and folders are passed over, and a file that's reached twice is read once. A link that leads out of the named folders isn't followed.
 - A .tsv file is split at tabs and a .psv file at bars. Any other is split at the commonest of comma, tab, semicolon and bar in its header.

@@ -25,8 +25,9 @@ pub fn is_profile_of(profile: Profile, values: CodeCounts) -> Bool {
 pub type NamedTable { columns: List<Column>, tallies: List<Tally> }
   where columns.size == tallies.size
 
-pub fn NamedTable.new(table_name: Str, take contents: Table) -> NamedTable {
-  parsed_names = names.parse_header(table_name, contents.names)
+// `title` is what the table's subject is told from, if that isn't its name.
+pub fn NamedTable.new(table_name: Str, take contents: Table, title: Str? = none) -> NamedTable {
+  parsed_names = names.parse_header(title else table_name, contents.names)
   columns = List.filled_by(contents.names.size, index => Column {
     table_name,
     name: contents.names[index],

@@ -234,11 +234,15 @@ fn without_number(word: Str) -> Str { word.trim_end_chars(digits) }
 // file's name says nothing, as in "customers/part-00000", its folder's name is used.
 fn table_subject(table_name: Str) -> List<Text> {
   segments = table_name.split('/').list()
-  for segment in reverse segments {
+  for at, segment in reverse segments {
     if segment.starts_with("part-0") { continue }
     words = split_words(segment).map(word => copy without_date(word))
     meaningful = words.filter(word => not table_noise.has(word))
     if not meaningful.is_empty() { return meaningful }
+
+    // A file that's called tables or datasets is about them.
+    is_plural = segment.trim_end_chars(ascii_set("0123456789_- ")).lower_ascii().ends_with("s")
+    if at == segments.size - 1 and is_plural { return copy words.last_items(1) }
   }
 
   split_words(table_name)

@@ -107,6 +107,12 @@ fn with_distinct_names(take found: List<Source>) -> List<Source> {
   found
 }
 
+// A table that's called by its path has an extension in its name, which isn't part of its subject.
+fn Source.title(self) -> Str {
+  has_extension = @table_name == @file and not extension(@file).has('/')
+  if has_extension { @file.cut_last('.').0 } else { @table_name }
+}
+
 // Every table's header, read ahead so that a table's loader can tell which values to keep.
 type Preview { headers: List<List<Text>>, mentions: Mentions }
 
@@ -115,7 +121,7 @@ fn Preview.of(sources: [Source], dialect: Dialect) -> Preview {
   for (header, parsed_names) in take cores.map(sources, source => {
     // Reading the whole table will say what's wrong.
     header = read_header(source, dialect) catch _ { [] }
-    (header, names.parse_header(source.table_name, header))
+    (header, names.parse_header(source.title(), header))
   }) {
     preview.headers.push(header)
     for name in parsed_names { preview.mentions.add(name) }
@@ -155,7 +161,7 @@ fn attempt(sources: [Source], index: Int, dialect: Dialect, preview: Preview?) -
     return :skipped(Skipped { file: source.file, reason })
   }
 
-  var named = NamedTable(source.table_name, contents)
+  var named = NamedTable(source.table_name, contents, source.title())
   if preview is some(seen) { named.forget_unlinkable(seen.mentions) }
   :loaded(named)
 }
