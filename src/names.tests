@@ -165,3 +165,9 @@ test "ordinary attributes are ruled out" {
 
   expect not mentions.may_link(Name("orders", each("amount", "created_at"), false))
 }
+
+test "what's kept of a very long name is no longer than the name" {
+  var mentions = Mentions()
+  mentions.add(Name("genes", List.filled_by(1000, i => "gene{i}").join(" "), true))
+  expect mentions.endings.keys().sum(ending => ending.size) <= 1000
+}
