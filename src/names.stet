@@ -100,11 +100,17 @@ pub fn compare(source: Name, target: Name, is_same_table: Bool) -> Match {
   if is_hierarchy or source.resembles(target) { :similar } else { :unrelated }
 }
 
+// Only a name's last few words are looked up, since its endings would add up to the square of its
+// length. That can only make two names look more alike.
+const max_ending_size = 8
+
+type Ending = List<Text> where it.size <= max_ending_size
+
 // What a set of columns could be known by, or could be calling another column.
 pub type Mentions {
-  keys: Set<List<Text>> = Set(),        // of the columns that may be their tables' keys
-  full_names: Set<List<Text>> = Set(),  // a table's words, and then its column's
-  endings: Set<List<Text>> = Set(),     // the last few of a column's words
+  keys: Set<List<Text>> = Set(),    // of the columns that may be their tables' keys
+  full_names: Set<Ending> = Set(),  // a table's words, and then its column's
+  endings: Set<Ending> = Set(),     // the last few of a column's words
 }
 
 pub fn Mentions.new() -> Mentions { Mentions {} }
