@@ -106,6 +106,13 @@ const max_ending_size = 8
 
 type Ending = List<Text> where it.size <= max_ending_size
 
+inline fn ending_start(words: [Text]) -> Size { max(words.size - max_ending_size, 0) }
+
+fn Name.full_ending(self) -> Ending {
+  full_name = @table_words + @words
+  copy full_name[ending_start(full_name)..]
+}
+
 // What a set of columns could be known by, or could be calling another column.
 pub type Mentions {
   keys: Set<List<Text>> = Set(),    // of the columns that may be their tables' keys
@@ -118,8 +125,10 @@ pub fn Mentions.new() -> Mentions { Mentions {} }
 pub spec fn Mentions.includes(self, name: Name) -> Bool {
   (if name.is_own_key { @keys.has(name.table_words) and @keys.has(name.subject) })
     and (if name.is_first { @keys.has(name.words) })
-    and @full_names.has(name.table_words + name.words)
-    and every start in 0..name.words.size { @endings.has(name.words[start..]) }
+    and @full_names.has(name.full_ending())
+    and every start in ending_start(name.words)..name.words.size {
+      @endings.has(name.words[start..])
+    }
 }
 
 pub fn Mentions.add(edit self, name: Name) {
@@ -130,8 +139,10 @@ pub fn Mentions.add(edit self, name: Name) {
 
   if name.is_own_key { @keys.extend([name.table_words, name.subject]) }
   if name.is_first { _ = @keys.add(name.words) }
-  _ = @full_names.add(name.table_words + name.words)
-  for start in 0..name.words.size { _ = @endings.add(name.words[start..]) }
+  _ = @full_names.add(name.full_ending())
+  for start in ending_start(name.words)..name.words.size {
+    _ = @endings.add(copy name.words[start..])
+  }
 }
 
 pub spec fn are_strangers(a: Name, b: Name, is_same_table: Bool) -> Bool {
@@ -153,15 +164,15 @@ pub fn Mentions.may_link(self, name: Name) -> Bool {
     or name.is_own_key
     or name.is_self_reference
     or @keys.has(name.words)
-    or @endings.has(name.table_words + name.words)
+    or @endings.has(name.full_ending())
     or @has_full_name_ending(name.words)
 }
 
 fn Mentions.has_full_name_ending(self, words: [Text]) -> Bool {
-  claim result == any start in 0..words.size { @full_names.has(words[start..]) }
+  claim result == any start in ending_start(words)..words.size { @full_names.has(words[start..]) }
 
-  for start in 0..words.size {
-    if @full_names.has(words[start..]) { return true }
+  for start in ending_start(words)..words.size {
+    if @full_names.has(copy words[start..]) { return true }
   }
 
   false

@@ -171,3 +171,15 @@ test "what's kept of a very long name is no longer than the name" {
   mentions.add(Name("genes", List.filled_by(1000, i => "gene{i}").join(" "), true))
   expect mentions.endings.keys().sum(ending => ending.size) <= 1000
 }
+
+test "a long name isn't ruled out, on either side of the words that are kept" {
+  column = List.filled_by(each(5..=9), i => "part{i}").join("_")
+  key = Name("customers", column, false)
+  reference = Name("orders", "old_customer_{column}", false)
+  expect compare(reference, key, false) == :similar
+  for (name, other) in [(key, reference), (reference, key)] {
+    var mentions = Mentions()
+    mentions.add(other)
+    expect mentions.may_link(name)
+  }
+}
