@@ -47,6 +47,10 @@ test "a damaged table is refused, with the line" {
   expect complaint([0xff, 0xfe, 'a', 0], size).contains("UTF-16")
 }
 
+test "UTF-16 is refused even with no byte order mark" {
+  expect complaint([0, 'i', 0, 'd', 0, '\n', 0, '7', 0, '\n'], 100).contains("UTF-16")
+}
+
 test "a batch that's too large for a grid is counted all the same" {
   var loader = Loader { ..Loader(Dialect {}, 1), max_grid_size: 12 }
   for chunk in ["a,b\n1,\n", "1,a very long note\n2,7\n", "2,7\n"] { loader.feed(chunk) }
