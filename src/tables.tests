@@ -51,6 +51,19 @@ test "UTF-16 is refused even with no byte order mark" {
   expect complaint([0, 'i', 0, 'd', 0, '\n', 0, '7', 0, '\n'], 100).contains("UTF-16")
 }
 
+test "no table in UTF-16 or UTF-32 is ever counted" {
+  text = each("", "\u{feff}")
+    + each("id\n7\n", "id,é\r\n7,8\r\n", "\"id\"\n7", "\nid\n", "id", "名,前\n")
+  (width, is_big_endian) = (each(2, 4), each(false, true))
+  var encoded = List<u8>()
+  for char in text.chars {
+    unit = copy u32(Int(char)).le_bytes()[..width]
+    encoded.append(if is_big_endian { unit.reversed() } else { unit })
+  }
+
+  expect complaint(encoded, each(1, 100)) != "nothing"
+}
+
 test "a batch that's too large for a grid is counted all the same" {
   var loader = Loader { ..Loader(Dialect {}, 1), max_grid_size: 12 }
   for chunk in ["a,b\n1,\n", "1,a very long note\n2,7\n", "2,7\n"] { loader.feed(chunk) }
