@@ -33,4 +33,4 @@
 - A .tsv file is split at tabs and a .psv file at bars. Any other is split at the commonest of comma, tab, semicolon and bar in its header.
 - Quoting is CSV's in every file, but a quote in the middle of an unquoted cell is an ordinary character.
 - A blank line is skipped, except in a table of one column, where it's a missing value.
-- A table is skipped whole if it can't be read, is UTF-16, has a malformed row, or is seen to shrink or change its header during the run, since counts from part of it would be wrong. A missing operand or a folder that can't be listed stops the run.
+- A table is skipped whole if it can't be read, is UTF-16 (going by a byte order mark, or a zero byte in its header), has a malformed row, or is seen to shrink or change its header during the run, since counts from part of it would be wrong. A missing operand or a folder that can't be listed stops the run.

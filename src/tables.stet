@@ -16,6 +16,7 @@ pub type Fault =
   | no_header
   | changed
   | utf16
+  | zero_in_header
   | unclosed_quote
   | too_many_rows
   | malformed(cells.Fault)
@@ -27,6 +28,7 @@ pub fn Unreadable.message(self) -> Text {
     :no_header => "there's no header row"
     :changed => "it changed while it was being read"
     :utf16 => "it's UTF-16, and has to be converted to UTF-8"
+    :zero_in_header => "its header has a zero byte, so it may be UTF-16, or not text at all"
     :unclosed_quote => "line {@line}: a quote is never closed"
     :too_many_rows => "it has more than {max_rows.with_commas()} rows"
     :malformed(:text_after_quote) => "line {@line}: there's text after a closing quote"
@@ -109,6 +111,7 @@ fn Loader.read_header(edit self) {
   var spans = List<Span>(), names = List<Text>()
   used = cells.split(@pending(), separator, none, edit spans) catch e { fail @malformed(e) }
   if spans.is_empty() { return }
+  if @pending()[..used].has(0) { fail @unreadable(0, :zero_in_header) }
   for span in spans {
     span.with_value(@pending(), name => names.push(name.trim().utf8_lossy()))
   }
