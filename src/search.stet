@@ -180,8 +180,6 @@ pub fn find(known: Catalog, wants_coincidences: Bool) -> Findings {
     if link.verdict is :likely | :possible {
       every count in known.values[link.target].counts { count == 1 }
     }
-  } by {
-    shared_value_facts(known.values[link.source], known.values[link.target])
   }
 
   // Small numbers are never linked on their values alone.

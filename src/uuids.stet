@@ -50,6 +50,7 @@ pub proof fn packing_is_exact(
   if a == b {
     pairs.same_bytes_same_pair(a_pair, b_pair)
   } else if a_form == b_form and a_pair == b_pair {
+    // A pair and its form fix every byte of the value.
     has_one_spelling(a_form, a_pair, a, b)
   }
 }

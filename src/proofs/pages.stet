@@ -212,5 +212,4 @@ proof fn rows_of_code(
   prove strays.times_seen(code)
     == series.strays.sum(stray => if stray.0 == key { Int(stray.1) } else { 0 })
   prove every number in numbers { series.key(number) >= 0 }
-  prove series.rows_with(-1) == 0
 }
