@@ -5,6 +5,11 @@
 - It doesn't say what a missing value looks like. We take an empty cell, `NULL`, `null` and `\N`, quoted or not. `NA` is a value, since it's also Namibia's code.
 - It speaks only of pairs of columns, so we don't look for keys that span several columns.
 - It doesn't say where "small" ends for a counter. The line is in rule 6, and it's low enough that, with no hint in their names, 200 rows of 1001..1050 are a possible link to ids 1001..1050, and so are the years 1990..2020 to ids 1900..2059. Should it be higher? That would also hide real references to keys that start at 1001.
+- Should a cell of only spaces, or ` NULL` after a comma and a space, be missing? Today each is a value, so they match each other, unless `--missing` names them.
+- Should `20240131`, `2024-01` and `Jan 5, 2024` count as dates, and `+1.5` or `12 kg` as amounts? Today two such columns can be a likely link on their values alone. Changing that would hide real date keys, and ids that look like them, unless their names help.
+- Should two counters be linked for sharing a name such as `OBJECTID`, `position`, `line_no`, `Sr No` or `_c0`? Today they're a likely link, since the name has a key word or comes first, as a real `sku` does. A 0/1 flag called `prepaid` is read as an id, too. The alternative is to link small numbers only where a column names a table, which would lose the other references to counters.
+- Are `legacy/0001.csv` and `legacy/0002.csv` parts of one table? We take them to be, so their `id` counters can be linked. The alternative would lose `customer_id`'s links to `customers/0001.csv`.
+- Should rule 5 cover a rival whose reverse is the better link? If most of a unique column's values are in a smaller key, that link is shown only under the smaller key, and doesn't make the column AMBIGUOUS. The alternative is to show nearly every one-to-one link twice.
 
 ## Rules that must always hold
 1. Overlap counts and predicted join sizes are exactly what a plain, row-by-row join gives.

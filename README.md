@@ -56,6 +56,8 @@ A score from 0 to 100 ranks a column's explanations, and isn't a probability. Na
 
 Small numbers need help from their names. "Small" ends at about 1,000, or at ten times a column's distinct values if that's more, so years or ids from 1001 may be a possible link on their values alone.
 
+Dates and amounts need help from their names too, if they're written in one of the ways that NOTES.md lists.
+
 Only single columns are compared, so a key that spans several isn't found.
 
 ## How it works
@@ -63,7 +65,7 @@ Only single columns are compared, so a key that spans several isn't found.
 1. **Reading** (sources, tables, grids, cells). Tables are read on all cores, a batch at a time, and split with bit masks. Text with stray quotes, blank lines or mixed line endings takes a plainer way.
 2. **Counting** (counters). A column's first values choose a pattern: ids and amounts (numerals, numbers), timestamps (stamps), UUIDs or short labels (uuids, labels, pairs). Values that fit are counted as numbers, and the rest as text (dictionary). The choice changes only the speed. A column of dates, amounts or small numbers then drops its values if no name could link it (catalog).
 3. **Coding** (codes). Every value gets a 32-bit code that all columns share, by arithmetic for whole numbers (pages) and by hashing for the rest (shards). A key whose codes have no gaps is kept as a range (rising).
-4. **Searching** (neighbors, search, evidence). Each pair of columns that could be a link at its best is intersected, eight codes at a time with vector instructions (overlap). Two ranges need only their ends.
+4. **Searching** (neighbors, search, evidence). Each pair of columns that could be a link at its best is intersected, eight codes at a time with vector instructions (overlap). Two ranges need only their ends. Last, the references to each key are intersected with each other, for warnings.
 
 `python3 bench/load.py FOLDER` writes 600 tables with 5,400 columns and 14 million rows (1.4 GB). On four cores, with the files in the cache, they take about 0.35 seconds and 250 MB of memory. With `--coincidences` no values can be dropped, and they take 1.1 seconds and 1.2 GB. Nor are any dropped if a table comes from a pipe.
 
@@ -75,14 +77,15 @@ The proofs are strongest from the coded columns to the report's data. Getting fr
 
 **Proved,** for any coded columns:
 - **Counts are exact** (overlap, search). The shared values, each side's matched rows and the inner join's size of every link and warning are what a plain sum over every code gives. The vector sums never wrap.
-- **Rival keys are all listed** (neighbors, search). Although most pairs are skipped, every key that a search of all pairs would accept for a column is listed, unless the reverse direction is the better link. A column's links are together, best first, and AMBIGUOUS follows the rule above. Which keys are accepted depends on the name rules and the weights, which are only tested.
-- **No link multiplies rows without a warning** (search). If a link would give any row two partners, the pair is among the warnings, and every warning is of a join that does multiply rows. That two related columns with no key are warned of is only tested.
+- **Rival keys are all listed** (neighbors, search). Although most pairs are skipped, every key that a search of all pairs would accept for a column is listed, unless the reverse direction is the better link. A column with duplicates always has its unique keys listed, except one whose own name points back to it. A column's links are together, best first, and AMBIGUOUS follows the rule above. Which keys are accepted depends on the name rules and the weights, which are only tested.
+- **No link multiplies rows without a warning** (search). If a link would give any row two partners, the pair is among the warnings, and every warning is of a join that does multiply rows.
+- **Two columns that would multiply each other's rows are warned of** if they're likely references to one key, or are judged to be related and to have no key (search). Which are related depends on the name rules and the weights. That no pair is warned of twice is only tested.
 - **A column with a value in two rows is never a likely or possible key** (profiles, evidence, search).
-- **Small numbers, dates, amounts and flags are linked only if the names suggest it** (evidence). Columns with no shared value are never linked, and one that names a table and shares a value with its unique key is judged likely or possible, however many orphans it has.
+- **Columns that are classed as small numbers, dates, amounts or flags are linked only if the names suggest it** (evidence). What names suggest is only tested. Columns with no shared value are never linked. One that names a table and shares a value with its identifier is judged likely or possible, or NOT A UNIQUE KEY if that has duplicates, however many orphans it has.
 - **The report's data has every link and warning that was found,** with those counts, and with each column's links under one heading. Its numbers of orphans and left-join rows follow from those and from the column's profile (report).
 
 **Proved,** of steps on the way to those columns:
-- **Where "small" ends** (profiles). A column of mostly integers is small exactly when rule 6 in NOTES.md says so, given that counting left its packed numbers in order. Telling dates, amounts and flags from text is only tested.
+- **Where "small" ends** (profiles). A column of mostly integers is small exactly when rule 6 in NOTES.md says so, with or without spaces around them. That's given that counting left its packed numbers in order, and packed no integer as an id with a prefix. Telling dates, amounts and flags from text is only tested.
 - **Packing keeps the spelling** (numerals, stamps, uuids, labels). Two values that a pattern accepts get the same number exactly when they're spelled the same, and spelling the number gives the value back. That covers the vector code for one cell too, but not the loops that feed it cells, or the check of a numeral's prefix there.
 - **Whole numbers get one code each** (pages). Different spellings get different keys, a value gets the same key whether it was packed or not, and each key gets a code of its own with all its rows. That's given that counting made the numbers distinct, in order and below 10^8. Merging two ordered lists of counts loses none (numbers).
 - **The hash table that codes other values** never takes a different value for an earlier one, and never misses an equal one with the same hash (shards). Comparing and hashing the values, dividing them among shards and putting their codes in order are only tested.
