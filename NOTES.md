@@ -1,31 +1,27 @@
 # Notes
 
 ## Open questions
-- The spec doesn't say what an exported table looks like. We take it to be delimited text, such as CSV or TSV, with a header row.
-- It doesn't say what a missing value looks like. We take an empty cell, `NULL`, `null` and `\N`, quoted or not. `NA` is a value, since it's also Namibia's code.
-- It speaks only of pairs of columns, so we don't look for keys that span several columns.
-- It doesn't say where "small" ends for a counter. The line is in rule 6, and it's low enough that, with no hint in their names, 200 rows of 1001..1050 are a possible link to ids 1001..1050, and so are the years 1990..2020 to ids 1900..2059. Should it be higher? That would also hide real references to keys that start at 1001.
 - Should a cell of only spaces, or ` NULL` after a comma and a space, be missing? Today each is a value, so they match each other, unless `--missing` names them.
-- Should `20240131`, `2024-01` and `Jan 5, 2024` count as dates, and `+1.5` or `12 kg` as amounts? Today two such columns can be a likely link on their values alone. Changing that would hide real date keys, and ids that look like them, unless their names help.
 - Should two counters be linked for sharing a name such as `OBJECTID`, `position`, `line_no`, `Sr No` or `_c0`? Today they're a likely link, since the name has a key word or comes first, as a real `sku` does. A 0/1 flag called `prepaid` is read as an id, too. The alternative is to link small numbers only where a column names a table, which would lose the other references to counters.
-- Are `legacy/0001.csv` and `legacy/0002.csv` parts of one table? We take them to be, so their `id` counters can be linked. The alternative would lose `customer_id`'s links to `customers/0001.csv`.
-- Should rule 5 cover a rival whose reverse is the better link? If most of a unique column's values are in a smaller key, that link is shown only under the smaller key, and doesn't make the column AMBIGUOUS. The alternative is to show nearly every one-to-one link twice.
 
 ## Rules that must always hold
 1. Overlap counts and predicted join sizes are exactly what a plain, row-by-row join gives.
 2. A missing value never matches anything, not even another missing value.
 3. Values match only if they're spelled the same: `007` is never `7`.
 4. A column with duplicates is never proposed as a unique key.
-5. If several keys could explain a column, I see them all, together.
-6. Two columns of small counters are never called a link on their values alone. A column is small if most of its distinct values are integers, and at most a quarter of those are above its limit, and at most a quarter below minus that. The limit is 1,000, or ten times the number of those integers if that's more. So 963..1012 is small and 964..1013 isn't, and a counter from 1 is small at any length. It's enough for one of the two columns to be small.
+5. If several keys could explain a column, I see them all, together. The exception is a key whose reverse is the better link, which is shown only under that key, and doesn't make the column AMBIGUOUS.
+6. Two columns of small counters are never called a link on their values alone. A column is small if most of its distinct values are integers, and at most a quarter of those are above its limit, and at most a quarter below minus that. The limit is 1,000, or ten times the number of those integers if that's more. So 963..1012 is small and 964..1013 isn't, and a counter from 1 is small at any length. It's enough for one of the two columns to be small. Past that line, 200 rows of 1001..1050 are a possible link to ids 1001..1050 with no hint in their names, and so are the years 1990..2020 to ids 1900..2059.
 7. No join is suggested that would multiply my rows, unless it comes with a warning.
 
 ## Other rules
+- A table is delimited text, such as CSV or TSV, with a header row.
+- An empty cell, `NULL`, `null` and `\N` are missing, quoted or not. `NA` is a value, since it's also Namibia's code.
+- Only single columns are compared, and no key that spans several is looked for.
 - Values are compared byte for byte after unquoting, so case and spaces matter. Spaces around a value don't stop it from being a small number, a date or an amount. Bytes that aren't UTF-8 are compared exactly, and shown as U+FFFD.
 - A column with missing values but no duplicates counts as unique, with a slightly lower score. A column with no values doesn't.
 - Containment is the share of a column's distinct values that the target has. A row with a missing value isn't an orphan, but a left join keeps it.
 - Integers that aren't small are a run of numbers if their middle half spans at most five times their count, and otherwise they're distinctive. With no help from the names, a run is at best a possible link, and only if ten values are shared and the referring column has more than one extra row for ten values.
-- An amount has a decimal point or comma, commas between its thousands, or one of `$`, `€`, `£`, `¥` and `%`. A date has three parts and starts with a digit, as `2024-01-31`, `1/2/24` and `31-JAN-24` do. So `Jan 5, 2024`, `2024-01` and `12 kg` are distinctive, and `20240131` is an integer.
+- An amount has a decimal point or comma, commas between its thousands, or one of `$`, `€`, `£`, `¥` and `%`. A date has three parts and starts with a digit, as `2024-01-31`, `1/2/24` and `31-JAN-24` do. So `Jan 5, 2024`, `2024-01`, `+1.5` and `12 kg` are distinctive, and `20240131` is an integer. Two columns of those can be linked on their values alone.
 - Columns that share no value aren't linked, whatever their names. So an export that lost all of its leading zeros shows no link.
 - A column with duplicates is shown as a damaged key if it has at most one extra row for ten values, or if it's named as its table's identifier and either comes first or is named by the referring column, as `customers.id` is by `customer_id`.
 - If two columns could each refer to the other, only the better direction is shown, going by names and then by score. In a tie, both are. But a column with duplicates hides its link to a unique key only if that key's name points to it, as `profiles.customer_id` does to `customers.id`.
@@ -33,6 +29,7 @@
 - A join is warned of if a damaged key repeats rows of the column that refers to it, or if two related columns each repeat the other's rows. Columns are related by their names, by sharing most of their distinctive values, or by being likely references to one key. Joining a sound key to its references isn't, and nor is joining unrelated columns.
 - Names are understood as English. A name that two columns share suggests a link only if it has a word such as `id` or `code`, or if the target is its table's first column. A name for a row's position, such as `row_id`, `ROWNUM` or `seqno`, never does.
 - A table's name is its path below the folder, or its file's name, without the extension. Tables whose names clash go by their whole paths. A table whose own name says nothing, such as `data`, `export` or `0001`, is taken to be about its folder, if that's part of its name. A plural, such as `datasets`, does say something.
+- Numbered files in a folder, such as `legacy/0001.csv` and `legacy/0002.csv`, are parts of one table, so their `id` counters can be linked.
 - A blank or repeated column name gets its position added, as in `id#3`. Spaces around a column's name are dropped.
 - Hidden files and folders are passed over, and a file that's reached twice is read once. A link that leads out of the named folders isn't followed.
 - A .tsv file is split at tabs and a .psv file at bars. Any other is split at the commonest of comma, tab, semicolon and bar in its header.
