@@ -80,6 +80,70 @@ test "missing values never match, and options say which they are" with scenarios
   })
 }
 
+// Runs the command on just these files.
+fn expect_map(options: Str, files: [(Str, [u8])], map: Str) {
+  scenarios.run(main, autostart: false, files: files, () => {
+    paths = files.map(((name, _)) => copy name).join(" ")
+    expect run_command("{options} {paths}") == CommandResult { stdout: "{map}\n" }
+  })
+}
+
+test "a cell of spaces and tabs is missing" with scenarios {
+  files: [(Str, [u8])] = [
+    ("customers.csv", "name,card_no\nAnn,KA1\nBob,   \nCy,KB2\nDi,   \nEd,KC3\n"),
+    (
+      "sales.csv",
+      "total,card_no\n1.50,KA1\n2.50,   \n3.50,KA1\n4.50,\"\t \"\n5.50,KB2\n6.50,KC3\n",
+    ),
+  ]
+  expect_map("", files, """
+    2 tables, 4 columns, 11 rows
+
+    sales.card_no: 6 rows, 2 with no value
+      -> customers.card_no: likely, score 73, many to one
+           overlap:  3 of 3 values found among the target's 3
+           evidence: they share a key's name, and the values are distinctive
+           join:     4 rows inner, 6 left
+    """)
+}
+
+test "a padded marker is missing, but other values keep their spaces" with scenarios {
+  files: [(Str, [u8])] = [
+    ("customers.csv", "name, code\nAnn, AX1\nBob, BX2\nCy, NULL\nDi, NA \n"),
+    (
+      "orders.csv",
+      "total, customer_code\n1.50, AX1\n2.50, NULL\n3.50, NA \n4.50,BX2\n5.50, \\N\n6.50, BX2\n",
+    ),
+  ]
+  expect_map(each("--missing NA", "--missing ' NA\t'"), files, """
+    2 tables, 4 columns, 10 rows
+
+    orders.customer_code: 6 rows, 3 with no value
+      -> customers.code: possible, score 52, one to one
+           overlap:  2 of 3 values found among the target's 2
+           evidence: it names the table, and the values are distinctive
+           join:     2 rows inner, 6 left
+           orphans:  1 value in 1 row: "BX2" (1)
+    """)
+}
+
+test "with --keep-nulls, a padded NULL is a value, and a blank is still missing" with scenarios {
+  files: [(Str, [u8])] = [
+    ("customers.csv", "name,code\nAnn,AX1\nBob, NULL\nCy, \n"),
+    ("orders.csv", "total,customer_code\n1.50,AX1\n2.50, NULL\n3.50,NULL\n4.50, \n5.50,AX1\n"),
+  ]
+  expect_map("--keep-nulls", files, """
+    2 tables, 4 columns, 8 rows
+
+    orders.customer_code: 5 rows, 1 with no value
+      -> customers.code: possible, score 52, many to one
+           overlap:  2 of 3 values found among the target's 2
+           evidence: it names the table, and the values are distinctive
+           join:     3 rows inner, 5 left
+           orphans:  1 value in 1 row: "NULL" (1)
+    """)
+}
+
 test "dates and amounts are linked if a name suggests it, or as coincidences" with scenarios {
   with_shop(() => {
     wide_name = "x".repeat(each(1, 5000))

@@ -33,6 +33,19 @@ test "a name picks the real reference out of several counters" {
   ]
 }
 
+test "absent cards that are filled with spaces neither hide a link nor multiply rows" {
+  blank = " ".repeat(8)
+  files: List<(Text, Text)> = [
+    ("customers", csv_of("a,card_no", 1000, n => if n > 500 { "a,{blank}" } else { "a,K{n}" })),
+    (
+      "sales",
+      csv_of("b,card_no", 4000, n => if n > 2000 { "b,{blank}" } else { "b,K{n % 500 + 1}" }),
+    ),
+  ]
+  expect summary(files) == ["sales.card_no likely customers.card_no"]
+  expect find(catalog_of(files), false).links[0].overlap.join_rows == 2000
+}
+
 test "counters aren't linked for having a space after each comma" {
   files: List<(Text, Text)> = [
     ("sales", csv_of("note, quantity", 200, n => "a, {n % 30 + 1}")),
