@@ -72,7 +72,22 @@ fn Style.spell(self, n: Int) -> Text {
 }
 
 // A column mostly keeps to one style, and has other cells at the rate of `odd_percent`.
-data Habit { style: Style, start: Int, spread: Int, odd_percent: Int, is_quoted: Bool }
+data Habit {
+  style: Style,
+  start: Int,
+  spread: Int,
+  odd_percent: Int,
+  is_quoted: Bool,
+  padding: (Text, Text),
+}
+
+const paddings: List<(Text, Text)> = [(" ", ""), ("", " "), ("\t", " \t"), ("", " ".repeat(20))]
+
+fn any_padding() -> (Text, Text) {
+  if Sim.below(3) == 0 { sim.one_of(paddings) } else { ("", "") }
+}
+
+fn pad(value: Str, padding: (Text, Text)) -> Text { "{padding.0}{value}{padding.1}" }
 
 fn any_habit(styles: [Style]) -> Habit {
   Habit {
@@ -81,6 +96,7 @@ fn any_habit(styles: [Style]) -> Habit {
     spread: sim.one_of([0, 3, 40, 40, 5000, 100_000_000]),
     odd_percent: sim.one_of([0, 5, 40]),
     is_quoted: Sim.below(4) == 0,
+    padding: any_padding(),
   }
 }
 
@@ -89,14 +105,14 @@ fn Habit.cell(self, row: Int, styles: [Style]) -> Text {
   var value = @style.spell(n), is_quoted = @is_quoted
   if Sim.below(100) < @odd_percent {
     match Sim.below(4) {
-      0 => value = sim.one_of(["", "NULL", "0"])
+      0 => value = pad(sim.one_of(["", "NULL", "0"]), any_padding())
       1 => value = sim.one_of(styles).spell(n)
       2 => value = damaged(value)
       else => is_quoted = not is_quoted
     }
   }
 
-  as_cell(value, is_quoted)
+  as_cell(pad(value, @padding), is_quoted)
 }
 
 // Changes, drops or adds a byte. Most of the new ones are neighbors of the digits.
@@ -118,7 +134,7 @@ test "generated tables give the plain version's profiles, overlaps and orphans" 
   first = Sim.below(Style.all.size)
   styles = List.filled_by(2, _ => Style.all[(first + Sim.below(4)) % Style.all.size])
   texts = rows.map(count => any_table(count % 100, styles))
-  missing: List<Text> = ["NULL", sim.one_of(["NA", "0", styles[0].spell(2)])]
+  missing: List<Text> = ["NULL", pad(sim.one_of(["NA", "0", styles[0].spell(2)]), any_padding())]
   batch_size = sim.one_of([7, 300, 100_000])
   trace(texts)
   check_against_plain(texts, missing, batch_size)
@@ -133,6 +149,28 @@ test "so does each style, as a key and as its reference" {
     n => as_cell(style.spell(n * n % 700), false) + "," + as_cell(style.spell(n % 40), true),
   )
   check_against_plain([key, references], [], 2000)
+}
+
+// The marker is in the column's own style, and comes too late to be among the values that choose a
+// pattern.
+test "a missing value never matches or spoils a key, in any style and with any padding" {
+  (style, is_quoted) = (each(Style.all), each(false, true))
+  padding = each(paddings + [("", "")])
+  marker = style.spell(100)
+  values = Set.of(List.filled_by(20, n => style.spell(n))).keys().filter(value => value != marker)
+  cells = (values + [marker, marker, "", ""]).map(value => pad(value, padding))
+
+  var loader = Loader(Dialect { missing: [each(marker, " {marker}\t")] })
+  loader.feed(csv_of("a", cells.size, n => as_cell(cells[n - 1], is_quoted)))
+  known = Catalog.of([NamedTable("t", loader.finish())])
+  expect known.columns[0].profile.missing_rows == 4 and known.columns[0].profile.is_unique()
+  expect overlap.intersect(known.values[0], known.values[0]).join_rows == values.size
+}
+
+test "only spaces and tabs are padding" {
+  other = each("\n", "\r", "\u{c}", "\u{a0}", "\u{0}")
+  text = csv_of("a", 2, n => as_cell(if n == 1 { other } else { "NULL{other}" }, true))
+  expect samples.catalog_of([("t", text)]).columns[0].profile.missing_rows == 0
 }
 
 fn kind_of_column(values: [Text]) -> Kind {

@@ -17,13 +17,20 @@ pub fn columns_of(text: [u8], missing: [Text]) -> List<PlainColumn> {
   var columns = List.filled(width, PlainColumn { rows: spans.size / width, counts: Map() })
   for index, span in spans {
     span.with_value(body, value => {
-      if not value.is_empty() and not missing.any(marker => marker.bytes == value) {
+      if not ([""] + missing).any(marker => stripped(marker) == stripped(value)) {
         columns[index % width].counts.increment(value)
       }
     })
   }
 
   columns
+}
+
+fn stripped(text: [u8]) -> [u8] {
+  var rest = text
+  while rest.first() is some(' ' | '\t') { rest = rest[1..] }
+  while rest.last() is some(' ' | '\t') { rest = rest[..rest.size - 1] }
+  rest
 }
 
 pub fn PlainColumn.profile(self) -> Profile {
