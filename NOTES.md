@@ -1,12 +1,12 @@
 # Notes
 
 ## Open questions
-- Should a cell of only spaces, or ` NULL` after a comma and a space, be missing? Today each is a value, so they match each other, unless `--missing` names them.
+- Should `a, "NULL"` and `a, ""` end in a missing value? Today they don't. A quote after a space is an ordinary character, so it's part of the value.
 - Should two counters be linked for sharing a name such as `OBJECTID`, `position`, `line_no`, `Sr No` or `_c0`? Today they're a likely link, since the name has a key word or comes first, as a real `sku` does. A 0/1 flag called `prepaid` is read as an id, too. The alternative is to link small numbers only where a column names a table, which would lose the other references to counters.
 
 ## Rules that must always hold
 1. Overlap counts and predicted join sizes are exactly what a plain, row-by-row join gives.
-2. A missing value never matches anything, not even another missing value.
+2. A missing value never matches anything, not even another missing value, however it's padded. It never stops a column from being a unique key.
 3. Values match only if they're spelled the same: `007` is never `7`.
 4. A column with duplicates is never proposed as a unique key.
 5. If several keys could explain a column, I see them all, together. The exception is a key whose reverse is the better link, which is shown only under that key, and doesn't make the column AMBIGUOUS.
@@ -15,7 +15,7 @@
 
 ## Other rules
 - A table is delimited text, such as CSV or TSV, with a header row.
-- An empty cell, `NULL`, `null` and `\N` are missing, quoted or not. `NA` is a value, since it's also Namibia's code.
+- An empty cell, `NULL`, `null` and `\N` are missing, quoted or not. Spaces and tabs around a cell, or around the text of `--missing`, are ignored in deciding that. With `--keep-nulls`, a cell of only those is still missing, and ` NULL` is a value, which isn't `NULL`. `NA` is a value, since it's also Namibia's code.
 - Only single columns are compared, and no key that spans several is looked for.
 - Values are compared byte for byte after unquoting, so case and spaces matter. Spaces around a value don't stop it from being a small number, a date or an amount. Bytes that aren't UTF-8 are compared exactly, and shown as U+FFFD.
 - A column with missing values but no duplicates counts as unique, with a slightly lower score. A column with no values doesn't.

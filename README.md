@@ -30,7 +30,7 @@ Part of the example's map:
       tickets.shop_id                 3  shops.id                         3       5
       orders.customer_id              2  tickets.customer_id              2       4
 
-Name any number of tables, or folders to search for .csv, .tsv and .psv files. A table needs a header row. Values match only if they're spelled the same, so `007` isn't `7`. Empty cells, `NULL`, `null` and `\N` are missing, and never match.
+Name any number of tables, or folders to search for .csv, .tsv and .psv files. A table needs a header row. Values match only if they're spelled the same, so `007` isn't `7`. Empty cells, `NULL`, `null` and `\N` are missing, with or without spaces and tabs around them, and never match.
 
 | Option | What it does |
 |-|-|
@@ -95,7 +95,7 @@ The proofs are strongest from the coded columns to the report's data. Getting fr
 
 **Only tested,** besides what's named above: reading and splitting the files, leaving out missing values, counting each column's values, sending each to the right coder, the limits, the examples of orphans, and the text and JSON.
 - Overlaps, orphans and join sizes are compared with plain row-by-row joins, on generated tables with missing values and leading zeros. The printed text is checked for every rival and warning.
-- Whole catalogs are compared with a plain version that keeps each column in a Map (src/plain.tests), on the example and on generated tables that mix and damage every pattern.
+- Whole catalogs are compared with a plain version that keeps each column in a Map (src/plain.tests), on the example and on generated tables that mix, pad and damage every pattern.
 - The vector code is compared with plain versions, and the search with one that skips no pair. The hash tables are given hashes that collide.
 - Maps of generated headers are compared with and without dropping values.
 - Both sides of the line for small numbers are tried, and both sides of each limit. slow/most_rows.sh, which is run by hand, pipes 3 billion rows through the built program. The 2^32 values are given to the coder as ranges, and never read from files.

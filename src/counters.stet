@@ -38,8 +38,8 @@ pub fn Counter.new(review_at: Size = 1 << 17) -> Counter {
   Counter { review_at, seen: Dictionary() }
 }
 
-// An empty cell is missing, and so is any value in `missing`. `expected_rows` is a guess at the
-// size of the whole table.
+// A cell is missing if, without its padding, it's empty or is in `missing`. `expected_rows` is a
+// guess at the size of the whole table.
 pub fn Counter.add(edit self, cells: Cells, missing: [Text], expected_rows: Size) {
   if @pattern is none { @choose_pattern(cells, missing, expected_rows) }
   edit pattern = @pattern else return
@@ -98,8 +98,12 @@ pub fn Counter.finish(take self, missing: [Text]) -> Tally {
   tally
 }
 
+// What may surround a missing value.
+pub const padding = ascii_set(" \t")
+
 inline fn is_missing(value: [u8], missing: [Text]) -> Bool {
-  value.is_empty() or missing.any(marker => marker.bytes == value)
+  bare = value.trim_chars(padding)
+  bare.is_empty() or missing.any(marker => marker.bytes == bare)
 }
 
 fn Counter.choose_pattern(edit self, cells: Cells, missing: [Text], expected_rows: Size) {
@@ -128,16 +132,23 @@ fn best_pattern(sample: [List<u8>], missing: [Text], expected_rows: Size) -> Pat
   var best = Pattern.plain, most_fitted = sample.size / 2
   for value in sample.first_items(suggestion_count) {
     pattern = Pattern.like(value, sample, expected_rows) else continue
+    example = sample.first_where(other => pattern.fits(other)) else continue
     fitted = sample.count(other => pattern.fits(other))
-    if fitted > most_fitted and not missing.any(marker => pattern.fits(marker)) {
-      (best, most_fitted) = (pattern, fitted)
-    }
+
+    // All the values that fit a pattern have the same padding.
+    fits_missing = missing.any(marker => pattern.fits(padded_like(example, marker)))
+    if fitted > most_fitted and not fits_missing { (best, most_fitted) = (pattern, fitted) }
 
     if most_fitted == sample.size { break }
   }
 
   are_short = 2 * sample.count(value => labels.read(value) is not none) > sample.size
   if best is :plain and are_short { :labels(PairCounter(expected_rows)) } else { best }
+}
+
+fn padded_like(example: [u8], marker: Str) -> List<u8> {
+  start = example.skip(0, padding)
+  concat([example[..start], marker.bytes, example[start + example.trim_chars(padding).size..]])
 }
 
 fn Pattern.like(value: [u8], sample: [List<u8>], expected_rows: Size) -> Pattern? {

@@ -9,7 +9,7 @@ pub data Table { rows: Size, names: List<Text>, tallies: List<Tally> }
 
 pub data Dialect {
   separator: u8? = none,     // If it's none, the header decides.
-  missing: List<Text> = [],  // An empty cell is always missing too.
+  missing: List<Text> = [],  // A blank cell is always missing too.
 }
 
 pub type Fault =
@@ -56,6 +56,7 @@ pub type Loader {
 
 // Rows are counted a batch at a time and column by column, which keeps one dictionary in the cache.
 pub fn Loader.new(take dialect: Dialect, batch_size: Size = usual_batch_size) -> Loader {
+  dialect.missing = dialect.missing.map(marker => copy marker.trim_chars(counters.padding))
   Loader { dialect, batch_size, buffer: [], grid: Grid() }
 }
 
