@@ -144,6 +144,46 @@ test "with --keep-nulls, a padded NULL is a value, and a blank is still missing"
     """)
 }
 
+test "tables aren't linked for the counters that their exporters add" with scenarios {
+  files: [(Str, [u8])] = [
+    ("parks.csv", "OBJECTID,Sr No,park\n1,1,p1\n2,2,p2\n3,3,p3\n"),
+    ("hydrants.csv", "objectid,SR_NO,hydrant\n1,1,h1\n2,2,h2\n3,3,h3\n4,4,h4\n"),
+    ("roads.csv", "FID,ogc_fid,road\n1,1,r1\n2,2,r2\n3,3,r3\n"),
+    ("wells.csv", "FID,ogc_fid,well\n1,1,w1\n2,2,w2\n3,3,w3\n4,4,w4\n5,5,w5\n"),
+    ("lamps.csv", "_c0,Sl. No.,lamp\n1,1,l1\n2,2,l2\n3,3,l3\n4,4,l4\n"),
+    ("signs.csv", "_c0,Sl. No.,sign\n1,1,s1\n2,2,s2\n3,3,s3\n"),
+  ]
+  expect_map("", files, """
+    6 tables, 18 columns, 22 rows
+
+    No links were found.
+
+    Tables with no links:
+      hydrants
+      lamps
+      parks
+      roads
+      signs
+      wells
+    """)
+}
+
+test "ObjectID still names a table of objects" with scenarios {
+  files: [(Str, [u8])] = [
+    ("objects.csv", "id,title\n1,Vase\n2,Bowl\n3,Mask\n"),
+    ("loans.csv", "museum,ObjectID\nLeeds,1\nYork,1\nBath,3\n"),
+  ]
+  expect_map("", files, """
+    2 tables, 4 columns, 6 rows
+
+    loans.ObjectID: 3 rows
+      -> objects.id: likely, score 88, many to one
+           overlap:  2 of 2 values found among the target's 3
+           evidence: it names the table, and the values are small numbers
+           join:     3 rows inner, 3 left
+    """)
+}
+
 test "dates and amounts are linked if a name suggests it, or as coincidences" with scenarios {
   with_shop(() => {
     wide_name = "x".repeat(each(1, 5000))

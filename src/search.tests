@@ -68,6 +68,11 @@ test "two tables aren't linked for numbering their rows" {
   expect summary([counter("cats", heading, 30, 30), counter("ships", heading, 50, 50)]) == []
 }
 
+test "nor are twenty map layers" {
+  layers = List.filled_by(20, i => counter("layer{i}", "OBJECTID", 30 + i, 30 + i))
+  expect summary(layers).size == 0
+}
+
 // Neither column's name gives a hint. `rows` cycle through `used`, and the key has all of `ids`.
 fn unnamed_links(rows: Size, used: (Int, Int), ids: (Int, Int)) -> List<Text> {
   summary([
