@@ -77,6 +77,43 @@ test "no name for a row's position suggests a link, however it's run together" {
   expect judge("cats.{column}", "ships.{column}") == :unrelated
 }
 
+// Returns the name in every mix of capitals and small letters.
+fn every_case(name: Str) -> List<Text> {
+  var spellings: List<Text> = [""]
+  for char in name.chars {
+    forms = Set.of(["{char}".lower_ascii(), "{char}".upper_ascii()]).keys()
+    spellings = spellings.flat_map(start => forms.map(form => start + form))
+  }
+
+  spellings
+}
+
+test "nor does an exporter's name for one, in any case of letters and with any punctuation" {
+  var counters: List<Text> = ["objectid", "fid", "ogc_fid", "_c0", "_c7", "_c120"]
+  for mark in ["", " ", "_", ".", ". ", "-", "/", "–", "\u{a0}"] {
+    counters.extend(["sr{mark}no", "sl{mark}no", "sr{mark}no.", "s{mark}l{mark}no{mark}"])
+  }
+
+  (counter, is_first) = (each(counters), each(false, true))
+  for spelling in every_case(counter) {
+    for other in [spelling, counter, counter.upper_ascii()] {
+      expect judge("parks.{spelling}", "roads.{other}", is_first) == :unrelated
+    }
+  }
+}
+
+test "other shared names still suggest a link" {
+  column = each("object_id", "Object ID", "position", "line_no", "prepaid", "c0", "_c0x", "sr_id")
+  expect judge("parks.{column}", "roads.{column}") == :same_key
+}
+
+test "a row's position can still be referred to" {
+  expect judge("loans.{each("OBJECTID", "ObjectID")}", "objects.{each("id", "OBJECTID")}")
+    == :names_table
+  expect judge("trees.park_objectid", "parks.OBJECTID") == :similar
+  expect judge("photos.object_id", "parks.OBJECTID") == :same_key
+}
+
 test "a word that only starts like one is still a name" {
   column = each("rowan", "color", "colors_id", "recipe", "sequel")
   expect judge("cats.{column}", "ships.{column}") == :same_key
