@@ -2,7 +2,7 @@
 
 ## Open questions
 - Should `a, "NULL"` and `a, ""` end in a missing value? Today they don't. A quote after a space is an ordinary character, so it's part of the value.
-- Should two counters be linked for sharing a name such as `OBJECTID`, `position`, `line_no`, `Sr No` or `_c0`? Today they're a likely link, since the name has a key word or comes first, as a real `sku` does. A 0/1 flag called `prepaid` is read as an id, too. The alternative is to link small numbers only where a column names a table, which would lose the other references to counters.
+- Should `photos.object_id` be linked to `parks.OBJECTID`? Today it is, since `object_id` isn't a name for a row's position and may be a real reference to one. `OBJECTID` is never taken to refer to `object_id`.
 
 ## Rules that must always hold
 1. Overlap counts and predicted join sizes are exactly what a plain, row-by-row join gives.
@@ -12,6 +12,7 @@
 5. If several keys could explain a column, I see them all, together. The exception is a key whose reverse is the better link, which is shown only under that key, and doesn't make the column AMBIGUOUS.
 6. Two columns of small counters are never called a link on their values alone. A column is small if most of its distinct values are integers, and at most a quarter of those are above its limit, and at most a quarter below minus that. The limit is 1,000, or ten times the number of those integers if that's more. So 963..1012 is small and 964..1013 isn't, and a counter from 1 is small at any length. It's enough for one of the two columns to be small. Past that line, 200 rows of 1001..1050 are a possible link to ids 1001..1050 with no hint in their names, and so are the years 1990..2020 to ids 1900..2059.
 7. No join is suggested that would multiply my rows, unless it comes with a warning.
+8. Two columns of small counters are never linked for sharing a name for a row's position.
 
 ## Other rules
 - A table is delimited text, such as CSV or TSV, with a header row.
@@ -27,7 +28,8 @@
 - If two columns could each refer to the other, only the better direction is shown, going by names and then by score. In a tie, both are. But a column with duplicates hides its link to a unique key only if that key's name points to it, as `profiles.customer_id` does to `customers.id`.
 - Columns of one table are compared too, which finds `manager_id`.
 - A join is warned of if a damaged key repeats rows of the column that refers to it, or if two related columns each repeat the other's rows. Columns are related by their names, by sharing most of their distinctive values, or by being likely references to one key. Joining a sound key to its references isn't, and nor is joining unrelated columns.
-- Names are understood as English. A name that two columns share suggests a link only if it has a word such as `id` or `code`, or if the target is its table's first column. A name for a row's position, such as `row_id`, `ROWNUM` or `seqno`, never does.
+- Names are understood as English. A name that two columns share suggests a link only if it has a word such as `id` or `code`, or if the target is its table's first column.
+- Names for a row's position, in any case of letters, are those such as `row_id`, `ROWNUM` and `seqno`; `OBJECTID` as one word, `FID` and `ogc_fid`; `Sr No` and `Sl No`, with any punctuation or none; and `_c` followed by digits. Such a name can still name a table, as `ObjectID` does `objects`.
 - A table's name is its path below the folder, or its file's name, without the extension. Tables whose names clash go by their whole paths. A table whose own name says nothing, such as `data`, `export` or `0001`, is taken to be about its folder, if that's part of its name. A plural, such as `datasets`, does say something.
 - Numbered files in a folder, such as `legacy/0001.csv` and `legacy/0002.csv`, are parts of one table, so their `id` counters can be linked.
 - A blank or repeated column name gets its position added, as in `id#3`. Spaces around a column's name are dropped.

@@ -56,6 +56,8 @@ A score from 0 to 100 ranks a column's explanations, and isn't a probability. Na
 
 Small numbers need help from their names. "Small" ends at about 1,000, or at ten times a column's distinct values if that's more, so years or ids from 1001 may be a possible link on their values alone.
 
+Sharing a name for a row's position, such as `ROWNUM`, `OBJECTID`, `FID`, `Sr No` or `_c0`, is no help. Other shared names can link unrelated counters: `object_id`, `line_no` and `prepaid` because they look like keys, and any name, such as `position`, if it's a table's first column.
+
 Dates and amounts need help from their names too, if they're written in one of the ways that NOTES.md lists.
 
 Only single columns are compared, so a key that spans several isn't found.

@@ -42,6 +42,7 @@ pub type Name {
   is_first: Bool,
   is_own_key: Bool,  // It's named as its own table's identifier, as customers.customer_id is.
   is_self_reference: Bool,
+  is_export_counter: Bool,  // It's a name that some exporter gives to a row's position.
 }
   claim @has_key_word == is_keyed(@words)
   claim @has_key_word or @subject == @words
@@ -71,7 +72,16 @@ fn Name.in_table(take table_words: List<Text>, column_name: Str, is_first: Bool)
   }
 
   is_self_reference = subject.any(word => self_reference_words.has(word))
-  Name { table_words, words, subject, has_key_word, is_first, is_own_key, is_self_reference }
+  Name {
+    table_words,
+    words,
+    subject,
+    has_key_word,
+    is_first,
+    is_own_key,
+    is_self_reference,
+    is_export_counter: is_export_counter(column_name),
+  }
 }
 
 pub fn parse_header(table_name: Str, column_names: [Text]) -> List<Name> {
@@ -206,7 +216,7 @@ fn Name.resembles(self, target: Name) -> Bool {
 }
 
 fn Name.is_anonymous(self) -> Bool {
-  @subject.all(word => word.size == 1 or names_position(without_number(word)))
+  @is_export_counter or @subject.all(word => word.size == 1 or names_position(without_number(word)))
 }
 
 // A key word may be run together with it, as in rownum.
@@ -214,6 +224,24 @@ fn names_position(word: Str) -> Bool {
   anonymous_words.any(
     start => word.strip_prefix(start) is some(rest) and (rest.is_empty() or key_words.has(rest))
   )
+}
+
+// This goes by the spelling, since a name's words don't tell OBJECTID from object_id.
+fn is_export_counter(column_name: Str) -> Bool {
+  name = column_name.lower_ascii()
+  if name.strip_prefix("_c") is some(number)
+      and not number.is_empty()
+      and without_number(number).is_empty() {
+    return true
+  }
+
+  var spaced = ""
+  for char in name.chars {
+    spaced.push_char(if unicode.is_letter(char) or unicode.is_digit(char) { char } else { ' ' })
+  }
+
+  parts = spaced.words().list()
+  parts is ["objectid"] | ["fid"] | ["ogc", "fid"] or parts.join("") is "srno" | "slno"
 }
 
 fn ends_with_words(words: [Text], ending: [Text]) -> Bool {
