@@ -184,6 +184,22 @@ test "ObjectID still names a table of objects" with scenarios {
     """)
 }
 
+test "house numbers aren't a damaged key" with scenarios {
+  files: [(Str, [u8])] = [
+    ("addresses.csv", "id,number,street\n1,4,Elm\n2,4,Oak\n3,7,Ash\n4,1,Elm\n5,1,Yew\n"),
+    ("orders.csv", "state,address_id\nopen,1\nopen,1\nsent,4\n"),
+  ]
+  expect_map("", files, """
+    2 tables, 5 columns, 8 rows
+
+    orders.address_id: 3 rows
+      -> addresses.id: likely, score 87, many to one
+           overlap:  2 of 2 values found among the target's 5
+           evidence: it names the table, and the values are small numbers
+           join:     3 rows inner, 3 left
+    """)
+}
+
 test "dates and amounts are linked if a name suggests it, or as coincidences" with scenarios {
   with_shop(() => {
     wide_name = "x".repeat(each(1, 5000))
