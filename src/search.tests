@@ -151,6 +151,65 @@ test "so is a key that was exported twice over, though it isn't the first column
     == ["profiles.customer_id not_unique customers.id", "profiles.customer_id x customers.id = 40"]
 }
 
+// Whether a reference is linked to a column of addresses, or warned of with it. That column has 20
+// values, and `extra_rows` more that repeat them.
+fn meets(
+  reference: Str = "address_id",
+  heading: Str = "number",
+  other_heading: Str = "id",
+  prefix: Str = "",
+  extra_rows: Size = 3,
+) -> Bool {
+  files: List<(Text, Text)> = [
+    (
+      "addresses",
+      csv_of("{heading},{other_heading}", 20 + extra_rows, n => "{prefix}{n % 20},{n}"),
+    ),
+    ("orders", csv_of("note,{reference}", 40, n => "a,{prefix}{n % 20}")),
+  ]
+  summary(files)
+    .any(line => line.contains("addresses.{heading}") and line.contains("orders.{reference}"))
+}
+
+test "a repeating number beside its table's id never meets an id, whatever they're called" {
+  heading = each("number", "num", "no", "nr", "code", "Number", "No.")
+  reference =
+    each("address_id", "AddressID", "addressid", "home_address_id", "addr_id", "address_uuid")
+  expect not meets(
+    reference,
+    heading,
+    each("id", "ID", "address_id", "id_address"),
+    extra_rows: each(3, 40),
+  )
+}
+
+test "it's still a damaged key if any part of that doesn't hold" {
+  expect meets(reference: each("address_no", "address_code", "address"))
+  expect meets(heading: each("address_no", "key", "ref"))
+  expect meets(other_heading: each("floor", "city_id", "key"))
+  expect meets(prefix: each("A-", "7000"))
+  expect meets(extra_rows: each(0, 2))
+}
+
+test "nor does it meet an id in its own table" {
+  text = csv_of("number,id,parent_id", 40, n => "{n % 10},{n},{n % 10 + 1}")
+  expect summary([("addresses", text)]) == ["addresses.parent_id possible addresses.id"]
+}
+
+test "but if both are likely references to one key, their join is still warned of" {
+  files: List<(Text, Text)> = [
+    ("addresses", csv_of("id,number", 40, n => "{n},{n % 20 + 1}")),
+    counter("addresses_archive", "number", 20, 20),
+    counter("orders", "address_id", 40, 20),
+  ]
+  expect summary(files) == [
+    "addresses.number likely addresses_archive.number",
+    "orders.address_id likely addresses_archive.number",
+    "orders.address_id likely addresses.id",
+    "addresses.number x orders.address_id = 80",
+  ]
+}
+
 test "two references to one key multiply each other" {
   files = [counter("orders", "customer_id", 60, 20), counter("tickets", "cust_no", 10, 5)]
   expect summary(files) == ["orders.customer_id x tickets.cust_no = 30"]
