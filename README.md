@@ -50,7 +50,7 @@ A score from 0 to 100 ranks a column's explanations, and isn't a probability. Na
 
 - **likely:** the target is unique, and the score is at least 60.
 - **possible:** the target is unique, but the evidence is weaker or there are many orphans.
-- **NOT A UNIQUE KEY:** the target looks meant to be a key, but has duplicates.
+- **NOT A UNIQUE KEY:** the target looks meant to be a key, but has duplicates. A house number in `addresses.number` isn't taken for what `address_id` refers to, if there's an `addresses.id`.
 - **coincidence:** at least half of the values are in a unique column, but little else connects them.
 - **AMBIGUOUS:** the two best explanations are less than 10 points apart.
 
@@ -83,7 +83,8 @@ The proofs are strongest from the coded columns to the report's data. Getting fr
 - **No link multiplies rows without a warning** (search). If a link would give any row two partners, the pair is among the warnings, and every warning is of a join that does multiply rows.
 - **Two columns that would multiply each other's rows are warned of** if they're likely references to one key, or are judged to be related and to have no key (search). Which are related depends on the name rules and the weights. That no pair is warned of twice is only tested.
 - **A column with a value in two rows is never a likely or possible key** (profiles, evidence, search).
-- **Columns that are classed as small numbers, dates, amounts or flags are linked only if the names suggest it** (evidence). What names suggest is only tested. Columns with no shared value are never linked. One that names a table and shares a value with its identifier is judged likely or possible, or NOT A UNIQUE KEY if that has duplicates, however many orphans it has.
+- **Columns that are classed as small numbers, dates, amounts or flags are linked only if the names suggest it** (evidence). What names suggest is only tested. Columns with no shared value are never linked. One that names a table and shares a value with its identifier is judged likely or possible, or NOT A UNIQUE KEY if that has duplicates, however many orphans it has. A house number, below, doesn't count as its identifier.
+- **House numbers aren't linked to an id, or judged to be related to one** (search). That's a column of small numbers with more than one extra row for ten values, which is called just `number`, `code` or the like, beside its table's own id. Recognizing those names is only tested, and so is the lack of a warning.
 - **The report's data has every link and warning that was found,** with those counts, and with each column's links under one heading. Its numbers of orphans and left-join rows follow from those and from the column's profile (report).
 
 **Proved,** of steps on the way to those columns:

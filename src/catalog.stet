@@ -1,6 +1,6 @@
 // Everything that's known about each column, before any two are compared.
 import ./codes { Codebook }
-import ./names { Mentions, Name }
+import ./names { Match, Mentions, Name }
 import ./overlap { CodeCounts }
 import ./profiles { Profile }
 import ./tables { Table }
@@ -8,6 +8,23 @@ import ./tallies { Tally }
 
 // The search reads every pair of these, so the bulky values are kept apart from them.
 pub data Column { table_name: Text, name: Text, parsed_name: Name, profile: Profile }
+
+// What the names suggest about whether this column refers to `target`.
+pub fn Column.match_with(self, target: Column) -> Match {
+  if (@is_detail() and target.parsed_name.ends_in_id())
+      or (target.is_detail() and @parsed_name.ends_in_id()) {
+    return :unrelated
+  }
+
+  names.compare(@parsed_name, target.parsed_name, @table_name == target.table_name)
+}
+
+// Whether it's named like its table's key but is plainly something else, as a house number is.
+fn Column.is_detail(self) -> Bool {
+  @profile.kind is :small_numbers
+    and not @profile.is_nearly_unique()
+    and @parsed_name.is_number_beside_id()
+}
 
 pub data Catalog { columns: List<Column>, values: List<CodeCounts>, book: Codebook }
   where columns.size == values.size,

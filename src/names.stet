@@ -17,6 +17,9 @@ const key_words: List<Text> = [
 
 const key_prefixes: List<Text> = ["id", "fk", "pk"]
 
+// Beside a table's own id, these are often just a detail, such as a house number.
+const number_words: List<Text> = ["number", "num", "no", "nr", "code"]
+
 // These name a position, so two tables that share one have nothing in common.
 const anonymous_words: List<Text> = [
   "row", "rn", "record", "rec", "index", "idx", "seq", "rank", "unnamed", "col", "column", "field",
@@ -43,6 +46,7 @@ pub type Name {
   is_own_key: Bool,  // It's named as its own table's identifier, as customers.customer_id is.
   is_self_reference: Bool,
   is_export_counter: Bool,  // It's a name that some exporter gives to a row's position.
+  table_has_id: Bool = false,
 }
   claim @has_key_word == is_keyed(@words)
   claim @has_key_word or @subject == @words
@@ -86,11 +90,21 @@ fn Name.in_table(take table_words: List<Text>, column_name: Str, is_first: Bool)
 
 pub fn parse_header(table_name: Str, column_names: [Text]) -> List<Name> {
   table_words = table_subject(table_name)
-  List.filled_by(column_names.size, i => Name.in_table(table_words, column_names[i], i == 0))
+  var header =
+    List.filled_by(column_names.size, i => Name.in_table(table_words, column_names[i], i == 0))
+  table_has_id = header.any(name => name.is_own_key and name.words.has("id"))
+  for edit name in header { name.table_has_id = table_has_id }
+  header
 }
 
 // Whether the column was plainly meant to identify its table's rows.
 pub fn Name.is_primary(self) -> Bool { @is_own_key and @is_first }
+
+pub fn Name.is_number_beside_id(self) -> Bool {
+  @table_has_id and @words is [word] and number_words.has(word)
+}
+
+pub fn Name.ends_in_id(self) -> Bool { @words.last() is some(word) and word.ends_with("id") }
 
 pub fn compare(source: Name, target: Name, is_same_table: Bool) -> Match {
   if source.is_own_key and target.is_own_key {

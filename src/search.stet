@@ -39,7 +39,7 @@ spec fn weigh(known: Catalog, source: Int, target: Int) -> Evidence {
   Evidence {
     source: from.profile,
     target: to.profile,
-    names: names.compare(from.parsed_name, to.parsed_name, from.table_name == to.table_name),
+    names: from.match_with(to),
     is_target_primary: to.parsed_name.is_primary(),
     shared_values: known.values[source].values_shared_with(known.values[target]),
   }
@@ -233,6 +233,18 @@ pub proof fn unlinkable_column_has_no_link(
   claim weigh(known, other, column).verdict() is :coincidence | :unrelated
 }
 
+// Small numbers that repeat, as house numbers do, are never taken for what an id refers to if their
+// table has an id of its own. Nor are they judged to refer to an id, or to be related to one.
+pub proof fn house_numbers_are_no_key(known: Catalog, number: Int, id: Int) {
+  require are_two_columns(known, number, id), known.columns[id].parsed_name.ends_in_id()
+  require known.columns[number].parsed_name.is_number_beside_id()
+  require known.columns[number].profile.kind is :small_numbers
+  require 10 * known.columns[number].profile.duplicate_rows()
+    > known.columns[number].profile.distinct_values
+  claim weigh(known, id, number).verdict() is :coincidence | :unrelated
+  claim weigh(known, number, id).verdict() is :coincidence | :unrelated
+}
+
 // Pairs one column with each later one.
 fn find_after(left: Size, known: Catalog, near: Neighbors, wants_coincidences: Bool) -> Findings {
   proved require left < known.columns.size and covers(near, known)
@@ -394,11 +406,7 @@ fn best_case(source: Column, target: Column) -> Evidence {
   Evidence {
     source: source.profile,
     target: target.profile,
-    names: names.compare(
-      source.parsed_name,
-      target.parsed_name,
-      source.table_name == target.table_name,
-    ),
+    names: source.match_with(target),
     is_target_primary: target.parsed_name.is_primary(),
     shared_values: min(source.profile.distinct_values, target.profile.distinct_values),
   }
