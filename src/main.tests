@@ -200,6 +200,30 @@ test "house numbers aren't a damaged key" with scenarios {
     """)
 }
 
+test "jobid names jobs, and orgid is the key of orgs" with scenarios {
+  files: [(Str, [u8])] = [
+    ("jobs.csv", "id,name\n1,load\n2,sort\n3,send\n"),
+    ("runs.csv", "state,jobid,orgid\nok,1,2\nok,1,2\nbad,3,1\nok,9,2\n"),
+    ("orgs.csv", "name,orgid\nNorth,1\nSouth,2\n"),
+  ]
+  expect_map("", files, """
+    3 tables, 7 columns, 9 rows
+
+    runs.jobid: 4 rows
+      -> jobs.id: possible, score 58, many to one
+           overlap:  2 of 3 values found among the target's 3
+           evidence: it names the table, and the values are small numbers
+           join:     3 rows inner, 4 left
+           orphans:  1 value in 1 row: "9" (1)
+
+    runs.orgid: 4 rows
+      -> orgs.orgid: likely, score 89, many to one
+           overlap:  2 of 2 values found among the target's 2
+           evidence: it names the table, and the values are small numbers
+           join:     4 rows inner, 4 left
+    """)
+}
+
 test "dates and amounts are linked if a name suggests it, or as coincidences" with scenarios {
   with_shop(() => {
     wide_name = "x".repeat(each(1, 5000))
