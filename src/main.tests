@@ -272,6 +272,58 @@ test "dropping values loses no link or warning, whatever the names" (headers: [[
   })
 }
 
+table ShortTable | noun: Str | file: Str {
+  plural         | "job"     | "jobs"
+  singular       | "org"     | "org"
+  with_es        | "box"     | "boxes"
+  with_ies       | "spy"     | "spies"
+  ending_in_s    | "bus"     | "buses"
+  decorated      | "app"     | "dbo.DimApps_2024"
+  in_folder      | "car"     | "cars/export"
+}
+
+// A # stands for the table's noun and `id`.
+table Role | text: Str {
+  bare     | "#"
+  prefixed | "old_#"
+  parent   | "parent_#"
+  own_id   | "id"
+  number   | "number"
+  other    | "size"
+}
+
+test "three letters and id give the same map with or without an underscore, if they name a table" (
+  named: ShortTable,
+  headers: [[Role; 3]; 3],
+  is_upper: Bool,
+) with scenarios {
+  with_shop(() => {
+    maps = ["_", ""].map(mark => {
+      spelled = "{named.noun}{mark}id"
+      column = if is_upper { spelled.upper_ascii() } else { spelled }
+      for i, name in [named.file, "runs", "notes"] {
+        roles = Set.of(headers[i]).keys()
+        rows = ["1,1,1", "2,2,1", "3,2,2", "4,{i},3"].map(row => row[..2 * roles.size - 1] + "\n")
+        header = roles.map(role => role.text.replace("#", column)).join(",")
+        write_file("work/{name}.csv", "{header}\n{rows.join("")}")
+      }
+
+      run_command("work --json").stdout.replace(column, "#")
+    })
+
+    expect maps[0] == maps[1] and maps[0].contains("runs")
+  })
+}
+
+test "with no table of that name, such a word stays a plain word" with scenarios {
+  with_shop(() => {
+    write_file("work/{each("values", "test_vals", "val_types")}.csv", "id\n0\n1\n")
+    write_file("work/forms.csv", "note,valid\na,0\nb,1\nc,1\n")
+    write_file("work/checks.csv", "remark,valid\nd,0\ne,1\n")
+    expect real_findings("work") == []
+  })
+}
+
 test "the separator can be given" with scenarios {
   with_shop(() => {
     write_file("staff.csv", "id:manager_id\n1:\n2:1\n3:1\n")
