@@ -1,6 +1,6 @@
 // Everything that's known about each column, before any two are compared.
 import ./codes { Codebook }
-import ./names { Match, Mentions, Name }
+import ./names { Match, Mentions, Name, Subjects }
 import ./overlap { CodeCounts }
 import ./profiles { Profile }
 import ./tables { Table }
@@ -43,8 +43,13 @@ pub type NamedTable { columns: List<Column>, tallies: List<Tally> }
   where columns.size == tallies.size
 
 // `title` is what the table's subject is told from, if that isn't its name.
-pub fn NamedTable.new(table_name: Str, take contents: Table, title: Str? = none) -> NamedTable {
-  parsed_names = names.parse_header(title else table_name, contents.names)
+pub fn NamedTable.new(
+  table_name: Str,
+  take contents: Table,
+  subjects: Subjects = Subjects.of([]),
+  title: Str? = none,
+) -> NamedTable {
+  parsed_names = names.parse_header(title else table_name, contents.names, subjects)
   columns = List.filled_by(contents.names.size, index => Column {
     table_name,
     name: contents.names[index],

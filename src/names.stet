@@ -55,8 +55,20 @@ spec fn is_keyed(words: [Text]) -> Bool {
   words.size > 0 and (key_words.has(words[words.size - 1]) or key_prefixes.has(words[0]))
 }
 
-fn Name.in_table(take table_words: List<Text>, column_name: Str, is_first: Bool) -> Name {
-  words = column_words(column_name)
+// What each of the tables is about.
+pub type Subjects { all: Set<List<Text>> }
+
+pub fn Subjects.of(table_names: [Text]) -> Subjects {
+  Subjects { all: Set.of(table_names.map(name => table_subject(name))) }
+}
+
+fn Name.in_table(
+  take table_words: List<Text>,
+  column_name: Str,
+  is_first: Bool,
+  subjects: Subjects,
+) -> Name {
+  words = column_words(column_name, subjects)
   var subject = copy words
   while subject.last() is some(word) and key_words.has(word) {
     invariant subject == words or (subject.size < words.size and is_keyed(words))
@@ -88,10 +100,12 @@ fn Name.in_table(take table_words: List<Text>, column_name: Str, is_first: Bool)
   }
 }
 
-pub fn parse_header(table_name: Str, column_names: [Text]) -> List<Name> {
+pub fn parse_header(table_name: Str, column_names: [Text], subjects: Subjects) -> List<Name> {
   table_words = table_subject(table_name)
-  var header =
-    List.filled_by(column_names.size, i => Name.in_table(table_words, column_names[i], i == 0))
+  var header = List.filled_by(
+    column_names.size,
+    i => Name.in_table(table_words, column_names[i], i == 0, subjects),
+  )
   table_has_id = header.any(name => name.is_own_key and name.words.has("id"))
   for edit name in header { name.table_has_id = table_has_id }
   header
@@ -315,7 +329,7 @@ fn without_date(word: Str) -> Str {
   if is_date and stem.size >= 3 { stem } else { word }
 }
 
-fn column_words(column_name: Str) -> List<Text> {
+fn column_words(column_name: Str, subjects: Subjects) -> List<Text> {
   var words = split_words(column_name)
   last = words.pop() else return words
 
@@ -326,6 +340,8 @@ fn column_words(column_name: Str) -> List<Text> {
     else last.strip_suffix("key")
   if stem is some(subject) and subject.size >= 4 {
     words.extend([singular(subject), copy last.trim_prefix(subject)])
+  } else if last.strip_suffix("id") is some(letters) and subjects.has_short_name(letters) {
+    words.extend([singular(letters), "id"])
   } else {
     words.push(last)
   }
@@ -333,6 +349,12 @@ fn column_words(column_name: Str) -> List<Text> {
   // A table's initial, as in o_custkey, says nothing about the column.
   if words.size > 2 and words[0].size == 1 { _ = words.remove(0) }
   words
+}
+
+// Only a table's name tells the three letters in jobid from those in valid. A key word is left out,
+// since keyid would become every table's own key, and so lose its links.
+fn Subjects.has_short_name(self, letters: Str) -> Bool {
+  letters.char_count() == 3 and not key_words.has(letters) and @all.has([singular(letters)])
 }
 
 // Splits at punctuation and at changes of case, into singular words in lower case. A number stays

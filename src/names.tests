@@ -1,5 +1,5 @@
 fn Name.new(table_name: Str, column_name: Str, is_first: Bool) -> Name {
-  Name.in_table(table_subject(table_name), column_name, is_first)
+  Name.in_table(table_subject(table_name), column_name, is_first, Subjects.of([]))
 }
 
 // Compares two names written as table.column, of which the target is its table's first column.
@@ -143,11 +143,20 @@ test abbreviates {
   "stm", "customer"    => false
 }
 
+fn words_of(column_name: Str, table_names: List<Text> = []) -> List<Text> {
+  column_words(column_name, Subjects.of(table_names))
+}
+
 test "names are split into words" {
-  expect column_words(each("dbRef", "DBRef", "dbREF")) == ["db", "ref"]
-  expect column_words("Q4sale") == ["q4", "sale"]
-  expect column_words("x_id") == ["x", "id"]
-  expect column_words("old_shop_id") == ["old", "shop", "id"]
+  expect words_of(each("dbRef", "DBRef", "dbREF")) == ["db", "ref"]
+  expect words_of("Q4sale") == ["q4", "sale"]
+  expect words_of("x_id") == ["x", "id"]
+  expect words_of("old_shop_id") == ["old", "shop", "id"]
+}
+
+test "a table's name splits off only three letters, only from id, and never a key word" {
+  column = each("paid", "jobkey", "keyid", "refid")
+  expect words_of(column, ["pa", "jobs", "keys", "refs"]) == [column]
 }
 
 test "a date is dropped from a table's name, and other numbers aren't" {

@@ -2,6 +2,7 @@
 import ./catalog { Catalog, NamedTable }
 import ./codes
 import ./grids { Cells, Grid }
+import ./names { Subjects }
 import ./numbers { Counted }
 import ./numerals { Numeral }
 import ./rising { Run }
@@ -14,10 +15,11 @@ pub fn csv_of(header: Str, rows: Size, row: fn(Int) -> Text) -> Text {
 }
 
 pub fn catalog_of(files: [(Text, Text)]) -> Catalog {
+  subjects = Subjects.of(files.map(((name, _)) => copy name))
   Catalog.of(files.map(((name, text)) => {
     var loader = Loader(Dialect { missing: ["NULL"] })
     loader.feed(text)
-    NamedTable(name, loader.finish())
+    NamedTable(name, loader.finish(), subjects)
   }))
 }
 

@@ -3,7 +3,7 @@ import cli
 import cores
 import io
 import ./catalog { NamedTable }
-import ./names { Mentions }
+import ./names { Mentions, Subjects }
 import ./report { Skipped }
 import ./tables { Dialect, Loader, Table, Unreadable }
 
@@ -28,13 +28,16 @@ pub fn load(operands: [cli.File], dialect: Dialect, wants_coincidences: Bool) ->
   sources = with_distinct_names(without_repeats(found))
   if sources.sum(source => i128(source.size)) >= min_size_for_huge_pages { cores.use_huge_pages() }
 
+  subjects = Subjects.of(sources.map(source => copy source.title()))
+
   // A pipe can't be read twice.
   can_preview = not wants_coincidences and sources.all(source => not source.is_stream)
-  preview = if can_preview { some(Preview.of(sources, dialect)) } else { none }
+  preview = if can_preview { some(Preview.of(sources, dialect, subjects)) } else { none }
 
   // Starting with the largest files lets the cores finish together.
   order = sources.sorted_indexes((a, b) => a.size > b.size)
-  var outcomes = cores.map(order, index => (index, attempt(sources, index, dialect, preview)))
+  var outcomes =
+    cores.map(order, index => (index, attempt(sources, index, dialect, subjects, preview)))
   outcomes.sort_by_int(((index, _)) => index)
   for (_, outcome) in take outcomes {
     match take outcome {
@@ -116,12 +119,12 @@ fn Source.title(self) -> Str {
 // Every table's header, read ahead so that a table's loader can tell which values to keep.
 type Preview { headers: List<List<Text>>, mentions: Mentions }
 
-fn Preview.of(sources: [Source], dialect: Dialect) -> Preview {
+fn Preview.of(sources: [Source], dialect: Dialect, subjects: Subjects) -> Preview {
   var preview = Preview { headers: [], mentions: Mentions() }
   for (header, parsed_names) in take cores.map(sources, source => {
     // Reading the whole table will say what's wrong.
     header = read_header(source, dialect) catch _ { [] }
-    (header, names.parse_header(source.title(), header))
+    (header, names.parse_header(source.title(), header, subjects))
   }) {
     preview.headers.push(header)
     for name in parsed_names { preview.mentions.add(name) }
@@ -143,7 +146,13 @@ fn read_header(source: Source, dialect: Dialect) -> List<Text> {
   tables.header_in(concat([reader.buffered(), "\n"]), source.dialect(dialect)) else []
 }
 
-fn attempt(sources: [Source], index: Int, dialect: Dialect, preview: Preview?) -> Outcome {
+fn attempt(
+  sources: [Source],
+  index: Int,
+  dialect: Dialect,
+  subjects: Subjects,
+  preview: Preview?,
+) -> Outcome {
   source = sources[index]
   contents = {
     found = read_table(source, dialect)
@@ -161,7 +170,7 @@ fn attempt(sources: [Source], index: Int, dialect: Dialect, preview: Preview?) -
     return :skipped(Skipped { file: source.file, reason })
   }
 
-  var named = NamedTable(source.table_name, contents, source.title())
+  var named = NamedTable(source.table_name, contents, subjects, source.title())
   if preview is some(seen) { named.forget_unlinkable(seen.mentions) }
   :loaded(named)
 }
