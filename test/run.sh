@@ -30,3 +30,11 @@ expect_text err 'the output is incomplete'
 ln -s nowhere.csv tables/broken.csv
 expect_exit 1 "$PROGRAM" tables > out
 expect_text err 'skipped tables/broken.csv: no such file or folder'
+
+mkdir shop
+printf 'id\n1\n2\n' > shop/customers.csv
+printf 'customer_id\n1\n1\n' > shop/orders.csv
+ln -s customers.csv shop/current.csv
+expect_exit 0 "$PROGRAM" shop > out
+expect_text out '2 tables'
+expect_text out '-> customers.id: likely'
