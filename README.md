@@ -102,6 +102,7 @@ The proofs are strongest from the coded columns to the report's data. Getting fr
 - The vector code is compared with plain versions, and the search with one that skips no pair. The hash tables are given hashes that collide.
 - Maps of generated headers are compared with and without dropping values.
 - Both sides of the line for small numbers are tried, and both sides of each limit. slow/most_rows.sh, which is run by hand, pipes 3 billion rows through the built program. The 2^32 values are given to the coder as ranges, and never read from files.
+- test/links.py reaches one file directly and through symbolic links, in every order.
 - test/large.py recounts every column, link and warning in smaller copies of the load above.
 - test/warehouse.py plants links in 200 tables, checks that the built program ranks each first and links no other column, and recounts the joins in Python.
 

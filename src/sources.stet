@@ -1,6 +1,7 @@
 // Finds the tables that the command line names, and reads them on all cores.
 import cli
 import cores
+import file_details
 import io
 import ./catalog { NamedTable }
 import ./names { Mentions, Subjects }
@@ -12,8 +13,18 @@ const table_extensions: List<Text> = ["csv", "tsv", "psv"]
 // Huge pages save time but cost memory, which isn't worth it on less input than this.
 const min_size_for_huge_pages = 1 << 28
 
+// How a file was reached, from the way that gives its own name to the one that gives another.
+type Route = direct | linked_folder | link
+
 // `file` is the path as the user would write it.
-type Source { path: Path, file: Text, table_name: Text, size: Size = 0, is_stream: Bool = false }
+type Source {
+  path: Path,
+  file: Text,
+  table_name: Text,
+  route: Route = :direct,
+  size: Size = 0,
+  is_stream: Bool = false,
+}
 
 pub data Loaded { tables: List<NamedTable> = [], skipped: List<Skipped> = [] }
 
@@ -51,10 +62,16 @@ pub fn load(operands: [cli.File], dialect: Dialect, wants_coincidences: Bool) ->
 
 fn sources_in(operand: cli.File) -> List<Source> {
   stat = io.stat(operand.path()) else fail io.error(operand.path(), :missing)
+  is_link = file_details.metadata(operand.path(), follow: false)?.kind is some(:link)
   if stat.kind is not :folder {
     file_name = operand.text().cut_last('/').1 else operand.text()
     return [
-      Source { path: operand.path(), file: operand.text(), table_name: file_name.cut_last('.').0 },
+      Source {
+        path: operand.path(),
+        file: operand.text(),
+        table_name: file_name.cut_last('.').0,
+        route: if is_link { :link } else { :direct },
+      },
     ]
   }
 
@@ -70,6 +87,13 @@ fn sources_in(operand: cli.File) -> List<Source> {
       path: operand.path().inside(entry.name) else panic("a listed name is inside its folder"),
       file: "{operand.text().trim_suffix("/")}/{entry.name}",
       table_name: entry.name.cut_last('.').0,
+      route: if entry.stat.kind is :link {
+        :link
+      } else if is_link {
+        :linked_folder
+      } else {
+        :direct
+      },
     })
   }
 
@@ -80,8 +104,10 @@ fn is_hidden(name: Str) -> Bool { name.starts_with(".") or name.contains("/.") }
 
 fn extension(name: Str) -> Text { (name.cut_last('.').1 else "").lower_ascii() }
 
-// A file that's named twice would match itself perfectly. This also notes each file's size.
+// A file that's named twice would match itself perfectly, so only its most direct name is kept.
+// This also notes each file's size.
 fn without_repeats(take found: List<Source>) -> List<Source> {
+  found.sort_by_int(source => Int(source.route))
   var seen = Set<(Int, Int)>(), kept = List<Source>()
   for source in take found {
     // A file that can't be looked up is kept, and reading it will say what's wrong.
