@@ -344,6 +344,15 @@ test "a damaged table is skipped and reported, and the rest are compared" with s
   })
 }
 
+test "an error's line is right when line endings are mixed" with scenarios {
+  with_shop(() => {
+    write_file("mixed.csv", "a,b\n1,2\r3,4\r5,6\r\n7,8,9\n")
+    result = run_command("mixed.csv")
+    expect result.exit_code == 2 and result.stdout == ""
+    expect result.stderr.contains("line 5: 3 cells")
+  })
+}
+
 test "with nothing to compare, it exits with 2" with scenarios {
   with_shop(() => {
     expect run_command("shop x")
