@@ -47,6 +47,60 @@ test "a damaged table is refused, with the line" {
   expect complaint([0xff, 0xfe, 'a', 0], size).contains("UTF-16")
 }
 
+table Ending | text: Str {
+  lf         | "\n"
+  cr_lf      | "\r\n"
+  cr         | "\r"
+}
+
+type Line = plain | long | blank | quoted(Ending)
+
+table Damage       | text: Str      | is_on_second_line: Bool {
+  extra_cell       | "1,2,3\n"      | false
+  unclosed_quote   | "1,\"2\n"      | false
+  text_after_quote | "1,\"\r2\"3\n" | true
+}
+
+// Counts as an editor would.
+fn line_after(text: Str) -> Int {
+  text.replace("\r\n", "\n").replace("\r", "\n").count("\n") + 1
+}
+
+test "an error names its own line, whatever ends the lines before it and however they arrive" (
+  lines: List<(Line, Ending?)>,
+  usual: Ending,
+  damage: Damage,
+) {
+  var text = "a,b{usual.text}"
+  for (line, ending) in lines {
+    text.add(match line {
+      :plain => "1,2"
+      :long => "1,{"2".repeat(59)}"
+      :blank => ""
+      :quoted(inner) => "1,\"x{inner.text}y\""
+    })
+
+    text.add((ending else usual).text)
+  }
+
+  line = line_after(text) + Int(damage.is_on_second_line)
+  for chunk_size in [1, 7, 64, 100_000] {
+    expect complaint(text + damage.text, chunk_size).starts_with("line {line}: ")
+  }
+}
+
+test "so does one after a quoted line ending in rows that are split the fast way" {
+  (usual, inner) = (each("\n", "\r\n"), each(Ending.all).text)
+  rows = "a,b{usual}" + "1,\"x{inner}y\"{usual}".repeat(1000)
+  expect complaint(rows + "1\n", each(100, 5000)).starts_with("line 2002: ")
+}
+
+test "so does one in a header that comes after blank lines" {
+  blanks = each(Ending.all).text + each(Ending.all).text
+  expect complaint(blanks + each("\"a,b\n", "\"a\"b\n"), each(1, 100))
+    .starts_with("line {line_after(blanks)}: ")
+}
+
 test "UTF-16 is refused even with no byte order mark" {
   expect complaint([0, 'i', 0, 'd', 0, '\n', 0, '7', 0, '\n'], 100).contains("UTF-16")
 }
