@@ -39,5 +39,6 @@
 - A file that's reached both directly and through a symbolic link goes by its direct name, whichever comes first. One that's reached only through links goes by its own name in a linked folder, or else by the first link's. A link partway along an operand, as `latest` is in `latest/customers.csv`, counts as direct, since the program may look only at what's named.
 - A .tsv file is split at tabs and a .psv file at bars. Any other is split at the commonest of comma, tab, semicolon and bar in its header.
 - Quoting is CSV's in every file, but a quote in the middle of an unquoted cell is an ordinary character.
+- In an error's line number, each LF, CRLF and lone CR counts as one line ending, inside quotes too.
 - A blank line is skipped, except in a table of one column, where it's a missing value.
 - A table is skipped whole if it can't be read, is UTF-16 (going by a byte order mark, or a zero byte in its header), has a malformed row, or is seen to shrink or change its header during the run, since counts from part of it would be wrong. A missing operand or a folder that can't be listed stops the run.

@@ -140,9 +140,14 @@ fn Grid.split_any(edit self, text: [u8], separator: u8, width: Size) {
   @lines = count_lines(text[..@size])
 }
 
+// Counts each LF, CR LF and lone CR. `text` mustn't end in the middle of a CR LF.
 pub simd fn count_lines(text: [u8]) -> Size {
-  line_feeds = text.count(byte => byte == '\n')
-  if line_feeds > 0 { line_feeds } else { text.count(byte => byte == '\r') }
+  var count: Size = Int(text.last() is some('\n' | '\r'))
+  for at in 1..text.size {
+    count += Int((text[at - 1] == '\n') | ((text[at - 1] == '\r') & (text[at] != '\n')))
+  }
+
+  count
 }
 
 // Returns false unless every quote opens or closes a cell or is doubled, every row has `width`
@@ -160,11 +165,11 @@ fn Grid.split_regular(edit self, padded: [u8], separator: u8, width: Size) -> Bo
 
   size = Int(@starts[found.rows * stride])
   (@rows, @size, @stride, @step) = (found.rows, size, u32(stride), 1)
-  @lines = if found.has_quoted_feeds { count_lines(padded[..size]) } else { found.rows }
+  @lines = if found.has_quoted_endings { count_lines(padded[..size]) } else { found.rows }
   true
 }
 
-data Scan { delimiters: Size, rows: Size, has_returns: Bool, has_quoted_feeds: Bool }
+data Scan { delimiters: Size, rows: Size, has_returns: Bool, has_quoted_endings: Bool }
 
 // The masks of this many blocks are worked on together, one in each lane.
 const group_size = 32
@@ -177,7 +182,7 @@ simd fn scan(padded: [u8], end: Size, separator: u8, edit starts: List<u32>) -> 
   starts.grow_to(1, 0)
   starts[0] = 0
   var delimiters: Size = 0, rows: Size = 0, is_quoted: u64 = 0
-  var misplaced: u64 = 0, all_returns: u64 = 0, unpaired: u64 = 0, quoted_feeds: u64 = 0
+  var misplaced: u64 = 0, all_returns: u64 = 0, unpaired: u64 = 0, quoted_endings: u64 = 0
 
   // Each item is a block's mask, with a bit for each byte. The longer arrays start with the last
   // block of the group before.
@@ -207,7 +212,7 @@ simd fn scan(padded: [u8], end: Size, separator: u8, edit starts: List<u32>) -> 
 
     for b in 0..group_size {
       quoted[b] ^= running_parity(quotes[b])
-      quoted_feeds |= feeds[b] & quoted[b]
+      quoted_endings |= (feeds[b] | returns[b]) & quoted[b]
       feeds[b] &= ~quoted[b]
       bare_returns[b + 1] = returns[b] & ~quoted[b]
       marks[b] = (marks[b] & ~quoted[b]) | feeds[b] | bare_returns[b + 1]
@@ -238,7 +243,7 @@ simd fn scan(padded: [u8], end: Size, separator: u8, edit starts: List<u32>) -> 
   }
 
   if misplaced != 0 or (all_returns != 0 and unpaired != 0) { return none }
-  Scan { delimiters, rows, has_returns: all_returns != 0, has_quoted_feeds: quoted_feeds != 0 }
+  Scan { delimiters, rows, has_returns: all_returns != 0, has_quoted_endings: quoted_endings != 0 }
 }
 
 // Writes `first` plus the position of each set bit, and returns how many there were. Writing a few

@@ -9,7 +9,7 @@ fn is_regular(text: [u8], width: Size) -> Bool {
   if not grid.split_regular(batch, ',', width) { return false }
 
   expect grid.size == cells.split(text[..grid.size], ',', width, edit spans)
-  expect grid.lines == text[..grid.size].count(byte => byte == '\n')
+  expect grid.lines == text[..grid.size].replace("\r\n", "\n").count(byte => byte is '\n' | '\r')
   expect spans
     == List.filled_by(grid.rows * width, i => grid.column(batch, i % width).span(i / width))
   true

@@ -79,7 +79,10 @@ pub fn Loader.receive<E>(edit self, size: Size, fill: fn(edit [u8]) fails E) {
 pub fn Loader.finish(take self) -> Table {
   if @pending().last() is some(last) and last != '\n' { @feed("\n") }
   @read_pending()
-  if @pending().has('"') { fail @unreadable(0, :unclosed_quote) }
+  if @pending().has('"') {
+    fail @unreadable(@pending().skip(0, line_endings), :unclosed_quote)
+  }
+
   if @names.is_empty() { fail @unreadable(0, :no_header) }
 
   var tallies = List<Tally>()
@@ -180,12 +183,13 @@ fn Loader.unreadable(self, offset: Size, fault: Fault) -> Unreadable {
   Unreadable { line: @lines_done + grids.count_lines(@buffer[..offset]) + 1, fault }
 }
 
+const line_endings = ascii_set("\r\n")
 const separators: [u8; 4] = [',', '\t', ';', '|']
 
 // Returns the commonest separator outside the header's quotes, or none if the header isn't whole.
 fn guess_separator(text: [u8]) -> u8? {
   var unquoted = List<u8>(), is_quoted = false, may_open_quote = true
-  for byte in text[text.skip(0, ascii_set("\r\n"))..] {
+  for byte in text[text.skip(0, line_endings)..] {
     if byte == '"' and may_open_quote {
       is_quoted = not is_quoted
     } else if not is_quoted {
