@@ -215,7 +215,10 @@ pub fn find(known: Catalog, wants_coincidences: Bool) -> Findings {
   }
 
   all.warn_of_siblings(known, near)
+  proof siblings_have_no_order(all, known)
+  spec unsorted = all
   all.fan_outs.sort_by_int(fan_out => -fan_out.overlap.join_rows)
+  proof sorting_keeps_warnings(unsorted, all)
   all
 }
 

@@ -89,3 +89,32 @@ proof fn union_keeps_warnings(all: Findings, parts: [Findings]) {
 proof fn multiplying_pair_shares_code(known: Catalog, a: Int, b: Int) {
   claim if multiply_each_other(known, a, b) { known.values[a].shares_code(known.values[b]) }
 }
+
+proof fn siblings_have_no_order(all: Findings, known: Catalog) {
+  require every a in all.links {
+    every b in all.links {
+      if are_siblings(a, b)
+          and a.source < b.source
+          and multiply_each_other(known, a.source, b.source) {
+        all.warns_of(a.source, b.source)
+      }
+    }
+  }
+
+  claim every a in all.links {
+    every b in all.links {
+      if are_siblings(a, b) and multiply_each_other(known, a.source, b.source) {
+        all.warns_of(a.source, b.source)
+      }
+    }
+  }
+}
+
+proof fn sorting_keeps_warnings(unsorted: Findings, sorted: Findings) {
+  require every join in unsorted.fan_outs { sorted.fan_outs.has(join) }
+  claim every a: Int {
+    every b: Int {
+      if unsorted.warns_of(a, b) { sorted.warns_of(a, b) }
+    }
+  }
+}
