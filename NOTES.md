@@ -1,8 +1,8 @@
 # Notes
 
 ## Open questions
-- Should `a, "NULL"` and `a, ""` end in a missing value? Today they don't. A quote after a space is an ordinary character, so it's part of the value.
-- Should `photos.object_id` be linked to `parks.OBJECTID`? Today it is, since `object_id` isn't a name for a row's position and may be a real reference to one. `OBJECTID` is never taken to refer to `object_id`.
+- Is `(year, month)` a key if `year` is the target's first column? Today it is, since a shared name for a first column already suggests a link, and so is more than a label. The same goes for `(quantity, rating)` if `quantity` comes first.
+- Are `x` and `y` bare names? Today they are, and so is `a_id`, since sharing a single letter has never suggested a link. So two tables aren't joined on `(x, y)`.
 
 ## Rules that must always hold
 1. Overlap counts and predicted join sizes are exactly what a plain, row-by-row join gives.
@@ -13,11 +13,14 @@
 6. Two columns of small counters are never called a link on their values alone. A column is small if most of its distinct values are integers, and at most a quarter of those are above its limit, and at most a quarter below minus that. The limit is 1,000, or ten times the number of those integers if that's more. So 963..1012 is small and 964..1013 isn't, and a counter from 1 is small at any length. It's enough for one of the two columns to be small. Past that line, 200 rows of 1001..1050 are a possible link to ids 1001..1050 with no hint in their names, and so are the years 1990..2020 to ids 1900..2059.
 7. No join is suggested that would multiply my rows, unless it comes with a warning.
 8. Two columns of small counters are never linked for sharing a name for a row's position.
+9. On a key of several columns, rows match only if every part is present and spelled the same. `("1", "23")` is never `("12", "3")`, whatever characters the parts contain.
+10. Its counts and join sizes are exactly those of a plain join on all the parts.
+11. A combination with duplicates is never proposed as a unique key, or offered as `instead`.
 
 ## Other rules
 - A table is delimited text, such as CSV or TSV, with a header row.
 - An empty cell, `NULL`, `null` and `\N` are missing, quoted or not. Spaces and tabs around a cell, or around the text of `--missing`, are ignored in deciding that. With `--keep-nulls`, a cell of only those is still missing, and ` NULL` is a value, which isn't `NULL`. `NA` is a value, since it's also Namibia's code.
-- Only single columns are compared, and no key that spans several is looked for.
+- A quote after a space is an ordinary character, so `a, "NULL"` and `a, ""` end in a value.
 - Values are compared byte for byte after unquoting, so case and spaces matter. Spaces around a value don't stop it from being a small number, a date or an amount. Bytes that aren't UTF-8 are compared exactly, and shown as U+FFFD.
 - A column with missing values but no duplicates counts as unique, with a slightly lower score. A column with no values doesn't.
 - Containment is the share of a column's distinct values that the target has. A row with a missing value isn't an orphan, but a left join keeps it.
@@ -31,7 +34,7 @@
 - A join is warned of if a damaged key repeats rows of the column that refers to it, or if two related columns each repeat the other's rows. Columns are related by their names, by sharing most of their distinctive values, or by being likely references to one key. Joining a sound key to its references isn't, and nor is joining unrelated columns.
 - Names are understood as English. A name that two columns share suggests a link only if it has a word such as `id` or `code`, or if the target is its table's first column.
 - Three letters run together with `id`, as in `jobid`, count as `job_id` does in every table, if one of the tables given is called those letters or their plural. Otherwise they're a plain word, as `valid` is. So are `keyid`, `refid` and `numid`, since `key_id` would be taken for its own table's key.
-- Names for a row's position, in any case of letters, are those such as `row_id`, `ROWNUM` and `seqno`; `OBJECTID` as one word, `FID` and `ogc_fid`; `Sr No` and `Sl No`, with any punctuation or none; and `_c` followed by digits. Such a name can still name a table, as `ObjectID` does `objects`.
+- Names for a row's position, in any case of letters, are those such as `row_id`, `ROWNUM` and `seqno`; `OBJECTID` as one word, `FID` and `ogc_fid`; `Sr No` and `Sl No`, with any punctuation or none; and `_c` followed by digits. Such a name can still name a table, as `ObjectID` does `objects`. `object_id` isn't one, so `photos.object_id` can refer to `parks.OBJECTID`, but never the reverse.
 - A table's name is its path below the folder, or its file's name, without the extension. Tables whose names clash go by their whole paths. A table whose own name says nothing, such as `data`, `export` or `0001`, is taken to be about its folder, if that's part of its name. A plural, such as `datasets`, does say something.
 - Numbered files in a folder, such as `legacy/0001.csv` and `legacy/0002.csv`, are parts of one table, so their `id` counters can be linked.
 - A blank or repeated column name gets its position added, as in `id#3`. Spaces around a column's name are dropped.
@@ -42,3 +45,18 @@
 - In an error's line number, each LF, CRLF and lone CR counts as one line ending, inside quotes too.
 - A blank line is skipped, except in a table of one column, where it's a missing value.
 - A table is skipped whole if it can't be read, is UTF-16 (going by a byte order mark, or a zero byte in its header), has a malformed row, or is seen to shrink or change its header during the run, since counts from part of it would be wrong. A missing operand or a folder that can't be listed stops the run.
+
+### Keys of two or three columns
+- Columns of two different tables pair up if they're namesakes, which have the same name but for case, spaces, punctuation and symbols. A plural is another name. Bare names, such as `id` or `code`, and names for a row's position have no namesakes.
+- Two columns that each lack a namesake in the other's table pair up if the map links them, either way, or warns of their join. A coincidence doesn't count, and a warning that `--warnings` cuts off does.
+- Every set of two or three pairs is tried, if it uses no column twice and its target columns are among their table's first four. A row's value is missing if any part is.
+- The target must be unique, or damaged, with at most one extra row for ten values. A unique key has no smaller part that's unique, and a damaged key has none that's unique or damaged. A part is judged on all of the rows where it has a value, and never by its name.
+- A key can't be made up wholly of namesakes that share only a label, and of which either holds small numbers, dates, amounts or flags. A name is more than a label if either spelling has a word such as `id` or `code`, or if the target's column comes first or is named for its table.
+- There's no link unless the target has at least half of the source's distinct values, and one at least. A damaged target is NOT A UNIQUE KEY. A unique one is likely from exactly 90%, and otherwise possible.
+- If the same pairs qualify in both directions, the one with the smaller share is dropped, unless its target is unique and the other's is damaged. In a tie, both stay.
+- These links follow the single-column ones, by source table and then by column positions, so (1, 2) comes before (1, 2, 3) and then (1, 3). The source's columns are in its table's order, and the target's in matching order.
+- The targets of the same columns go under one heading: by verdict, then larger share, then table and column positions. It's AMBIGUOUS if two are likely. Equally common orphans go by their first part's bytes, and then the next's.
+- A damaged key that multiplies rows gets a WARNING line, and a row among the joins that multiply. That comes after single-column rows of the same size, and otherwise in the map's order. If both directions multiply, only the first in the map gets a row.
+- A single-column warning has an `instead` for each likely or possible link that includes its pair, either way round, in the map's order.
+- A table from a pipe takes no part.
+- A table may be read again for these keys, as far as it went the first time. If it can't be, or has been replaced or rewritten, it's skipped whole. Rows that were added meanwhile are left out.
