@@ -1,0 +1,41 @@
+// Packs the parts of a row's value in several columns into one byte string, which can then be
+// counted and coded as a single column's value is.
+//
+// Each part ends with a 0. Within a part, 0 is written as 1, 1, and 1 as 1, 2. So a part's end is
+// never mistaken, and packed values sort as their parts do.
+
+const part_end: u8 = 0
+const escape: u8 = 1
+
+pub inline fn append_part(part: [u8], edit packed: List<u8>) {
+  if part.all(byte => byte > escape) {
+    packed.extend(part)
+  } else {
+    append_escaped(part, edit packed)
+  }
+
+  packed.push(part_end)
+}
+
+fn append_escaped(part: [u8], edit packed: List<u8>) {
+  for byte in part {
+    if byte > escape { packed.push(byte) } else { packed.extend([escape, byte + 1]) }
+  }
+}
+
+pub fn parts_of(packed: [u8]) -> List<List<u8>> {
+  var parts = List<List<u8>>(), part = List<u8>(), is_escaped = false
+  for byte in packed {
+    if byte == part_end {
+      parts.push(part.take())
+    } else if is_escaped {
+      part.push(byte - 1)
+    } else if byte != escape {
+      part.push(byte)
+    }
+
+    is_escaped = byte == escape and not is_escaped
+  }
+
+  parts
+}
