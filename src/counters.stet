@@ -101,7 +101,7 @@ pub fn Counter.finish(take self, missing: [Text]) -> Tally {
 // What may surround a missing value.
 pub const padding = ascii_set(" \t")
 
-inline fn is_missing(value: [u8], missing: [Text]) -> Bool {
+pub inline fn is_missing(value: [u8], missing: [Text]) -> Bool {
   bare = value.trim_chars(padding)
   bare.is_empty() or missing.any(marker => marker.bytes == bare)
 }

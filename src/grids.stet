@@ -39,6 +39,11 @@ pub fn Grid.column(self, padded: [u8], column: Size) -> Cells {
   }
 }
 
+pub inline fn Grid.span(self, row: Size, column: Size) -> Span {
+  bounds = @starts[row * Int(@stride) + column * @step..]
+  Span { start: bounds[0], end: bounds[1] - 1 }
+}
+
 // Returns up to `rows` of the cells, from row `first` on.
 pub inline fn Cells.part(self, first: Size, rows: Size) -> Cells {
   kept = min(rows, @rows - first)

@@ -4,6 +4,7 @@ import ./counters { Counter }
 import ./grids { Grid }
 import ./overlap { max_rows }
 import ./tallies { Tally }
+import ./tuples { TupleCounter }
 
 pub data Table { rows: Size, names: List<Text>, tallies: List<Tally> }
 
@@ -50,7 +51,9 @@ pub type Loader {
   lines_done: Size = 0,
   rows: Size = 0,
   names: List<Text> = [],
+  pub expected_names: List<Text>? = none,  // the header, if it has been read before
   counters: List<Counter> = [],
+  tuple_counters: List<TupleCounter> = [],  // If there are any, no single column is counted.
   grid: Grid,
 }
 
@@ -58,6 +61,11 @@ pub type Loader {
 pub fn Loader.new(take dialect: Dialect, batch_size: Size = usual_batch_size) -> Loader {
   dialect.missing = dialect.missing.map(marker => copy marker.trim_chars(counters.padding))
   Loader { dialect, batch_size, buffer: [], grid: Grid() }
+}
+
+// The table will have a tally for each of these lists of positions, and not for each column.
+pub fn Loader.count_together(edit self, combinations: [List<Size>]) {
+  @tuple_counters = combinations.map(positions => TupleCounter(positions))
 }
 
 pub fn Loader.feed(edit self, chunk: [u8]) {
@@ -87,6 +95,7 @@ pub fn Loader.finish(take self) -> Table {
 
   var tallies = List<Tally>()
   for counter in take @counters { tallies.push(counter.finish(@dialect.missing)) }
+  for counter in take @tuple_counters { tallies.push(counter.finish()) }
   Table { rows: @rows, names: @names, tallies }
 }
 
@@ -121,19 +130,21 @@ fn Loader.read_header(edit self) {
   }
 
   @names = distinct_names(names)
+  if @expected_names is some(expected) and expected != @names { fail @unreadable(0, :changed) }
+  if @tuple_counters.is_empty() { @counters = @names.map(_ => Counter()) }
   @dialect.separator = separator
   @discard(used, lines: grids.count_lines(@pending()[..used]))
 }
 
 fn Loader.read_rows(edit self, separator: u8) {
-  if @counters.is_empty() { @counters = @names.map(_ => Counter()) }
   if @pending_size > @max_grid_size { return @read_huge_rows(separator) }
   padded_size = @pending_size + grids.padding
-  @grid.split(@buffer[..padded_size], separator, @counters.size) catch e { fail @malformed(e) }
+  @grid.split(@buffer[..padded_size], separator, @names.size) catch e { fail @malformed(e) }
   @add_rows(@grid.rows)
   if @grid.rows > 0 {
     expected_rows = (@expected_size + @expected_size / 16) / (@grid.size / @grid.rows)
     count_cells(@buffer, @grid, @dialect, expected_rows, edit @counters)
+    count_tuples(@buffer, @grid, @dialect, edit @tuple_counters)
   }
 
   @discard(@grid.size, lines: @grid.lines)
@@ -142,11 +153,22 @@ fn Loader.read_rows(edit self, separator: u8) {
 // Only a row of gigabytes makes a batch too large for a grid.
 fn Loader.read_huge_rows(edit self, separator: u8) {
   var spans = List<Span>()
-  width = @counters.size
+  width = @names.size
   used = cells.split(@pending(), separator, width, edit spans) catch e { fail @malformed(e) }
   @add_rows(spans.size / width)
-  for i, span in spans {
-    span.with_value(@buffer, value => @counters[i % width].add_value(value, @dialect.missing))
+  for column, edit counter in @counters {
+    for i in column..spans.size by width {
+      spans[i].with_value(@buffer, value => counter.add_value(value, @dialect.missing))
+    }
+  }
+
+  for edit counter in @tuple_counters {
+    counter.add(
+      @buffer,
+      spans.size / width,
+      @dialect.missing,
+      (row, column) => spans[row * width + column],
+    )
   }
 
   @discard(used, lines: grids.count_lines(@buffer[..used]))
@@ -167,6 +189,12 @@ fn count_cells(
   counters.parallel_each(
     (i, edit counter) => counter.add(grid.column(padded, i), dialect.missing, expected_rows)
   )
+}
+
+fn count_tuples(text: [u8], grid: Grid, dialect: Dialect, edit counters: [TupleCounter]) {
+  counters.parallel_each((_, edit counter) => {
+    counter.add(text, grid.rows, dialect.missing, (row, column) => grid.span(row, column))
+  })
 }
 
 fn Loader.discard(edit self, size: Size, lines: Size) {

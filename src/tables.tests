@@ -1,4 +1,5 @@
 import ./samples { listed }
+import ./tuples
 
 fn load(text: [u8], chunk_size: Size = 1000, dialect: Dialect = Dialect {}) -> Table {
   var loader = Loader(dialect, chunk_size)
@@ -152,4 +153,34 @@ test "a table may have 3 billion rows, and no more" {
   }
 
   expect message == "it has more than 3,000,000,000 rows"
+}
+
+fn listed_tuples(tally: Tally) -> List<Text> {
+  List.filled_by(tally.counts.size, i => {
+    parts = tuples.parts_of(tally.values.at(i)).map(part => part.utf8_lossy())
+    "{parts.join("+")}*{tally.counts[i]}"
+  })
+}
+
+test "columns are counted together in any order, without the rows that lack a part" {
+  ending = each("\n", "\r\n", "\n\n")
+  rows = ["a,b,c", "1,23,x", `"1","23",`, "12,3,x", "1, NA,x", `"",23,x`, `"1,""",2 ,x`]
+  var loader = Loader {
+    ..Loader(Dialect { missing: ["NA"] }, each(1, 100)),
+    max_grid_size: each(0, 1000),
+  }
+
+  loader.count_together([[1, 0], [0, 1, 2]])
+  for row in rows { loader.feed(row + ending) }
+  loaded = loader.finish()
+  expect loaded.rows == 6
+  expect loaded.tallies.map(tally => listed_tuples(tally))
+    == [["23+1*2", "3+12*1", `2 +1,"*1`], ["1+23+x*1", "12+3+x*1", `1,"+2 +x*1`]]
+}
+
+test "a table that has lost a column since it was first read is refused" {
+  var loader = Loader(Dialect {}, 1)
+  loader.expected_names = ["a", "b", "c"]
+  loader.count_together([[0, 2]])
+  expect loader.feed("a,b\n1,2\n") fails Unreadable { line: 1, fault: :changed }
 }

@@ -3,6 +3,10 @@
 //
 // Each part ends with a 0. Within a part, 0 is written as 1, 1, and 1 as 1, 2. So a part's end is
 // never mistaken, and packed values sort as their parts do.
+import ./cells { Span }
+import ./counters
+import ./dictionary { Dictionary, Values }
+import ./tallies { Tally }
 
 const part_end: u8 = 0
 const escape: u8 = 1
@@ -38,4 +42,41 @@ pub fn parts_of(packed: [u8]) -> List<List<u8>> {
   }
 
   parts
+}
+
+// Counts the values that some of a table's columns have together.
+pub type TupleCounter { positions: List<Size>, seen: Dictionary }
+
+pub fn TupleCounter.new(take positions: List<Size>) -> TupleCounter {
+  TupleCounter { positions, seen: Dictionary() }
+}
+
+// `cell_at` takes a row and a column's position. A row has no value if any part is missing.
+pub inline fn TupleCounter.add(
+  edit self,
+  text: [u8],
+  rows: Size,
+  missing: [Text],
+  cell_at: fn(Size, Size) -> Span,
+) {
+  var batch = Values(), packed = List<u8>()
+  for row in 0..rows {
+    var is_whole = true
+    packed.clear()
+    for position in @positions {
+      cell_at(row, position).with_value(text, part => {
+        if counters.is_missing(part, missing) { is_whole = false }
+        append_part(part, edit packed)
+      })
+    }
+
+    if is_whole { batch.push(packed) }
+  }
+
+  @seen.add_all(batch)
+}
+
+pub fn TupleCounter.finish(take self) -> Tally {
+  (values, counts) = @seen.finish()
+  Tally { values, counts }
 }
