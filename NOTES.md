@@ -47,7 +47,7 @@
 - A table is skipped whole if it can't be read, is UTF-16 (going by a byte order mark, or a zero byte in its header), has a malformed row, or is seen to shrink or change its header during the run, since counts from part of it would be wrong. A missing operand or a folder that can't be listed stops the run.
 
 ### Keys of two or three columns
-- Columns of two different tables pair up if they're namesakes, which have the same name but for case, spaces, punctuation and symbols. A plural is another name. Bare names, such as `id` or `code`, and names for a row's position have no namesakes.
+- Columns of two different tables pair up if they're namesakes, which have the same name but for case, spaces and punctuation. Every ASCII symbol counts as punctuation, but `€` doesn't. A plural is another name. Bare names, such as `id` or `code`, and names for a row's position have no namesakes.
 - Two columns that each lack a namesake in the other's table pair up if the map links them, either way, or warns of their join. A coincidence doesn't count, and a warning that `--warnings` cuts off does.
 - Every set of two or three pairs is tried, if it uses no column twice and its target columns are among their table's first four. A row's value is missing if any part is.
 - The target must be unique, or damaged, with at most one extra row for ten values. A unique key has no smaller part that's unique, and a damaged key has none that's unique or damaged. A part is judged on all of the rows where it has a value, and never by its name.

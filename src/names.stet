@@ -138,6 +138,27 @@ pub fn compare(source: Name, target: Name, is_same_table: Bool) -> Match {
   if is_hierarchy or source.resembles(target) { :similar } else { :unrelated }
 }
 
+// What two columns have in common if they're namesakes, as `Ware House` and `warehouse` are.
+pub fn plain_spelling(column_name: Str) -> Text {
+  var spelling = ""
+  for char in unicode.fold_full(column_name).chars {
+    is_punctuation = if char.utf8_size() == 1 {
+      char is not 'a'..='z' | '0'..='9'
+    } else {
+      unicode.category(char).label[0] is 'P' | 'Z'
+    }
+
+    if not is_punctuation { spelling.push_char(char) }
+  }
+
+  spelling
+}
+
+// Whether a column's sharing this name with `target`, its namesake, suggests no link.
+pub fn Name.shares_only_label(self, target: Name) -> Bool {
+  not (@has_key_word or target.has_key_word or target.is_first or target.is_own_key)
+}
+
 // Only a name's last few words are looked up, since its endings would add up to the square of its
 // length. That can only make two names look more alike.
 const max_ending_size = 8
@@ -243,7 +264,8 @@ fn Name.resembles(self, target: Name) -> Bool {
   is_same_noun(noun, other) and not @is_anonymous()
 }
 
-fn Name.is_anonymous(self) -> Bool {
+// Whether it's a bare name, such as `id`, or a name for a row's position.
+pub fn Name.is_anonymous(self) -> Bool {
   @is_export_counter or @subject.all(word => word.size == 1 or names_position(without_number(word)))
 }
 
