@@ -34,6 +34,10 @@ pub fn Profile.of(tally: Tally, rows: Size) -> Profile {
 
   claim follows_small_rule(tally, result.kind)
 
+  Profile.of_kind(tally, rows, kind_of(tally))
+}
+
+pub fn Profile.of_kind(tally: Tally, rows: Size, kind: Kind) -> Profile {
   distinct_values = tally.distinct_values()
   missing_rows = rows - distinct_values - repeats(tally.counts) - repeats(tally.packed.counts())
   has_duplicates =
@@ -43,7 +47,7 @@ pub fn Profile.of(tally: Tally, rows: Size) -> Profile {
     missing_rows,
     distinct_values,
     uniqueness: uniqueness(has_duplicates, missing_rows > 0),
-    kind: kind_of(tally),
+    kind,
   }
 }
 

@@ -1,11 +1,14 @@
 // Tables for the tests of several modules.
+import ./candidates
 import ./catalog { Catalog, NamedTable }
 import ./codes
+import ./composites { Composites }
 import ./grids { Cells, Grid }
 import ./names { Subjects }
 import ./numbers { Counted }
 import ./numerals { Numeral }
 import ./rising { Run }
+import ./search { Findings }
 import ./tables { Dialect, Loader, Table }
 import ./tallies { Tally }
 
@@ -20,6 +23,18 @@ pub fn catalog_of(files: [(Text, Text)]) -> Catalog {
     var loader = Loader(Dialect { missing: ["NULL"] })
     loader.feed(text)
     NamedTable(name, loader.finish(), subjects)
+  }))
+}
+
+pub fn composites_of(files: [(Text, Text)], known: Catalog, found: Findings) -> Composites {
+  composites.find(known, candidates.find(known, found, Set()), wanted => wanted.map(columns => {
+    name = known.columns[columns[0]].table_name
+    (_, text) = files.first_where(((other, _)) => other == name) else panic("no such table")
+    first = known.columns.find_where(column => column.table_name == name) else panic("no table")
+    var loader = Loader(Dialect { missing: ["NULL"] })
+    loader.count_together([columns.map(column => column - first)])
+    loader.feed(text)
+    loader.finish().tallies[0]
   }))
 }
 
