@@ -87,3 +87,11 @@ pub fn Catalog.of(take named_tables: List<NamedTable>) -> Catalog {
   (book, values) = codes.assign(tallies)
   Catalog { columns, values, book }
 }
+
+// Returns where the columns of this one's table start and end.
+pub fn Catalog.table_around(self, column: Size) -> (Size, Size) {
+  name = @columns[column].table_name
+  before = @columns[..column].find_last_where(other => other.table_name != name) else -1
+  after = @columns[column..].find_where(other => other.table_name != name)
+  (before + 1, after.map(offset => column + offset) else @columns.size)
+}

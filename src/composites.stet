@@ -137,6 +137,11 @@ pub fn CompositeLink.columns(self, combinations: [Combination]) -> Candidate {
   Candidate { source: combinations[@source].columns, target: combinations[@target].columns }
 }
 
+// Whether two of one source's links are likely.
+pub fn is_ambiguous(links: [CompositeLink]) -> Bool {
+  links.count(link => link.verdict is :likely) >= 2
+}
+
 // Both directions share the same values, so the source that has more has the smaller share.
 fn CompositeLink.gives_way_to(self, opposite: CompositeLink, combinations: [Combination]) -> Bool {
   if @verdict.proposes_key() and opposite.verdict is :not_unique { return false }

@@ -10,6 +10,7 @@ const parts_at_once = 32
 pub fn write<E>(map: Report, add: fn([u8]) fails E, part_size: Size = 32) {
   write_list("\{\n  \"tables\": ", map.tables, part_size, add)
   write_list(",\n  \"relationships\": ", map.relationships, part_size, add)
+  write_list(",\n  \"composite_relationships\": ", map.composite_relationships, part_size, add)
   write_list(",\n  \"warnings\": ", map.warnings, 8 * part_size, add)
   write_list(",\n  \"skipped\": ", map.skipped, part_size, add)
   add("\n}\n")

@@ -10,6 +10,6 @@ test "any report is written as the library would write it" (map: Report) {
 
 test "so is a list that takes several rounds" {
   skipped = List.filled_by(70, i => report.Skipped { file: "{i}.csv", reason: "\"bad\"" })
-  map = Report { tables: [], relationships: [], warnings: [], skipped }
+  map = Report { tables: [], relationships: [], composite_relationships: [], warnings: [], skipped }
   expect written(map, 1) == json.pretty(json.encode(map)) + "\n"
 }

@@ -6,12 +6,15 @@ import unicode
 import ./evidence { Verdict }
 import ./names { Match }
 import ./profiles { Kind }
-import ./report { ColumnName, Explanation, Relationship, Report, Warning }
+import ./report { ColumnName, Explanation, OrphanExample, Relationship, Report, Warning }
 
 pub fn as_text(map: Report, max_warnings: Size) -> Text {
   var paragraphs: List<Text> = [paragraph([overview(map)])]
-  if map.relationships.is_empty() { paragraphs.push(paragraph(["No links were found."])) }
-  paragraphs.append(parallel.map(map.relationships, group => paragraph(relationship_lines(group))))
+  for groups in [map.relationships[..], map.composite_relationships[..]] {
+    paragraphs.append(parallel.map(groups, group => paragraph(relationship_lines(group))))
+  }
+
+  if paragraphs.size == 1 { paragraphs.push(paragraph(["No links were found."])) }
   for section in [
     titled("Joins that would multiply rows:", warning_lines(map.warnings, max_warnings)),
     titled("Tables with no links:", unlinked_tables(map)),
@@ -38,7 +41,11 @@ fn counted(count: Int, noun: Str) -> Text {
   "{count.with_commas()} {noun}{if count == 1 { "" } else { "s" }}"
 }
 
-fn label(name: ColumnName) -> Text { "{name.table_name}.{name.column}" }
+fn label(name: ColumnName) -> Text { "{name.table_name}.{name.column else listed(name.columns)}" }
+
+fn listed(parts: List<Text>?) -> Text {
+  "({(parts else panic("there's one part or several")).join(", ")})"
+}
 
 fn overview(map: Report) -> Text {
   columns = map.tables.sum(summary => summary.columns.size)
@@ -56,8 +63,9 @@ fn relationship_lines(group: Relationship) -> List<Text> {
 
   var lines: List<Text> = [heading]
   for shown in group.explanations {
+    score = if shown.score is some(points) { " score {points}," } else { "" }
     lines.push(
-      "  -> {label(shown.target)}: {verdict_text(shown.verdict)}, score {shown.score}, {shown.cardinality.text}"
+      "  -> {label(shown.target)}: {verdict_text(shown.verdict)},{score} {shown.cardinality.text}"
     )
     for detail in details(group, shown) { lines.push("       {detail}") }
   }
@@ -69,9 +77,12 @@ fn details(group: Relationship, shown: Explanation) -> List<Text> {
   found = "{shown.shared_values.with_commas()} of {counted(group.distinct_values, "value")}"
   var lines: List<Text> = [
     "overlap:  {found} found among the target's {shown.target_values.with_commas()}",
-    "evidence: {names_text(shown.names)}, and the values are {kind_text(shown.values)}",
     "join:     {counted(shown.inner_join_rows, "row")} inner, {shown.left_join_rows.with_commas()} left",
   ]
+
+  if shown.names is some(names) and shown.values is some(kind) {
+    lines.insert(1, "evidence: {names_text(names)}, and the values are {kind_text(kind)}")
+  }
 
   if shown.orphan_values > 0 { lines.push("orphans:  {orphans_text(shown)}") }
   if shown.inner_join_rows > shown.matched_rows {
@@ -85,10 +96,15 @@ fn details(group: Relationship, shown: Explanation) -> List<Text> {
 fn orphans_text(shown: Explanation) -> Text {
   total = "{counted(shown.orphan_values, "value")} in {counted(shown.orphan_rows, "row")}"
   var examples =
-    shown.orphan_examples.map(orphan => "{json.quote(orphan.value)} ({orphan.rows.with_commas()})")
+    shown.orphan_examples.map(orphan => "{quoted(orphan)} ({orphan.rows.with_commas()})")
   if examples.is_empty() { return total }
   if examples.size < shown.orphan_values { examples.push("...") }
   "{total}: {examples.join(", ")}"
+}
+
+fn quoted(orphan: OrphanExample) -> Text {
+  if orphan.value is some(value) { return json.quote(value) }
+  listed(orphan.values.map(parts => parts.map(part => json.quote(part))))
 }
 
 fn warning_lines(warnings: [Warning], limit: Size) -> List<Text> {
@@ -117,10 +133,12 @@ fn warning_lines(warnings: [Warning], limit: Size) -> List<Text> {
 
 fn unlinked_tables(map: Report) -> List<Text> {
   var linked = Set<Text>()
-  for group in map.relationships {
-    for shown in group.explanations {
-      if shown.verdict.is_reference() {
-        linked.extend([group.source.table_name, shown.target.table_name])
+  for groups in [map.relationships[..], map.composite_relationships[..]] {
+    for group in groups {
+      for shown in group.explanations {
+        if shown.verdict.is_reference() {
+          linked.extend([group.source.table_name, shown.target.table_name])
+        }
       }
     }
   }

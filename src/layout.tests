@@ -1,9 +1,7 @@
-import ./samples { Sample, catalog_of, sample_files }
-import ./search
+import ./samples { Sample, report_of, sample_files }
 
 fn text_of(files: [(Text, Text)], limit: Size) -> Text {
-  known = catalog_of(files)
-  as_text(Report.of(known, search.find(known, false), [], limit), limit)
+  as_text(report_of(files, false, limit), limit)
 }
 
 test "tables with no links are named" {
@@ -18,6 +16,11 @@ test "a list that's cut short says so, and a suggested join keeps its warning" {
   expect text_of(files, 0).contains("WARNING:  the join turns 1 matching row into 2")
 }
 
+fn written(name: ColumnName) -> Text {
+  columns = name.column else "({(name.columns else []).join(", ")})"
+  "{name.table_name}.{columns}"
+}
+
 // Splits each line into its words, since the warnings are padded into columns.
 fn words_by_line(text: Str) -> List<Text> {
   text.lines().map(line => line.words().list().join(" "))
@@ -27,19 +30,17 @@ test "each column's explanations are printed under it, and each multiplying join
   generated: [Sample; 4],
   wants_coincidences: Bool,
 ) {
-  known = catalog_of(sample_files(generated))
-  map = Report.of(known, search.find(known, wants_coincidences), [], 0)
+  map = report_of(sample_files(generated), wants_coincidences, 0)
   paragraphs = as_text(map, 1000).split_text("\n\n").map(text => copy text)
-  for group in map.relationships {
-    [own] = paragraphs.filter(
-      text => text.starts_with("{group.source.table_name}.{group.source.column}:")
-    ) else panic("it has one paragraph")
+  for group in map.relationships + map.composite_relationships {
+    [own] = paragraphs.filter(text => text.starts_with("{written(group.source)}:"))
+      else panic("it has one paragraph")
     parts = own.split_text("  -> ").map(text => copy text)
     expect parts.size == group.explanations.size + 1
     expect parts[0].contains("AMBIGUOUS") == group.is_ambiguous
     for i, shown in group.explanations {
       part = parts[i + 1]
-      expect part.starts_with("{shown.target.table_name}.{shown.target.column}: ")
+      expect part.starts_with("{written(shown.target)}: ")
       expect part.contains(": likely,") == (shown.verdict is :likely)
       expect part.contains(": possible,") == (shown.verdict is :possible)
       expect part.contains(
@@ -51,8 +52,8 @@ test "each column's explanations are printed under it, and each multiplying join
 
   lines = words_by_line(paragraphs.join("\n"))
   for join in map.warnings {
-    left = "{join.left.table_name}.{join.left.column} {join.left_matched_rows}"
-    right = "{join.right.table_name}.{join.right.column} {join.right_matched_rows}"
+    left = "{written(join.left)} {join.left_matched_rows}"
+    right = "{written(join.right)} {join.right_matched_rows}"
     expect lines.has("{left} {right} {join.inner_join_rows}")
   }
 }

@@ -1,8 +1,10 @@
 import cli
 import io
 import system
+import ./candidates
 import ./catalog { Catalog }
 import ./codes
+import ./composites
 import ./json_layout
 import ./layout
 import ./report { Report }
@@ -76,7 +78,16 @@ fn print_map(take loaded: Loaded, options: Options) -> u8 {
     )
   }
 
-  map = Report.of(known, search.find(known, options.coincidences), loaded.skipped, options.orphans)
+  found = search.find(known, options.coincidences)
+  composite = composites.find(
+    known,
+    candidates.find(known, found, loaded.piped),
+    wanted => sources.count_together(loaded.originals, options.dialect(), known, wanted),
+  ) catch _ {
+    return complain(bad_input_code, "a table couldn't be read again")
+  }
+
+  map = Report.of(known, found, composite, loaded.skipped, options.orphans)
   io.with_stdout(add => {
     if options.json {
       json_layout.write(map, add)

@@ -224,6 +224,70 @@ test "jobid names jobs, and orgid is the key of orgs" with scenarios {
     """)
 }
 
+test "a key of two columns is found, whatever their order, case and punctuation" with scenarios {
+  files: [(Str, [u8])] = [
+    (
+      "picks.csv",
+      "picker,SKU,Ware House\nAnn,K-1,AMS\nBob,K-1,AMS\nAnn,K-2,LHR\nBob,K-2,AMS\nAnn,K-1,LHR\n",
+    ),
+    (
+      "stock.csv",
+      "warehouse,sku,on_hand\nAMS,K-1,40\nAMS,K-2,0\nLHR,K-1,40\nLHR,K-2,7\nJFK,K-1,7\n",
+    ),
+  ]
+  expect_map("", files, """
+    2 tables, 6 columns, 10 rows
+
+    picks.(SKU, Ware House): 5 rows
+      -> stock.(sku, warehouse): likely, many to one
+           overlap:  4 of 4 values found among the target's 5
+           join:     5 rows inner, 5 left
+    """)
+}
+
+test "labels alone make no key, and nor does a fifth column" with scenarios {
+  files: [(Str, [u8])] = [
+    (
+      "reviews.csv",
+      """
+        author,quantity,rating,hall_id,seat_no
+        Ann,1,1,1,1
+        Ann,1,2,1,2
+        Ann,2,1,1,3
+        Ann,3,3,2,1
+        Ann,3,2,2,2
+        Ann,2,3,2,3
+        """,
+    ),
+    (
+      "surveys.csv",
+      """
+        town,quantity,rating,hall_id,seat_no
+        York,1,1,1,1
+        York,1,2,1,2
+        York,2,1,1,3
+        York,3,3,2,1
+        York,3,2,2,2
+        York,2,3,2,3
+        """,
+    ),
+  ]
+  expect_map("", files, """
+    2 tables, 10 columns, 12 rows
+
+    No links were found.
+
+    Joins that would multiply rows:
+      column           matching rows  joined to        matching rows  result
+      reviews.hall_id              6  surveys.hall_id              6      18
+      reviews.seat_no              6  surveys.seat_no              6      12
+
+    Tables with no links:
+      reviews
+      surveys
+    """)
+}
+
 test "dates and amounts are linked if a name suggests it, or as coincidences" with scenarios {
   with_shop(() => {
     wide_name = "x".repeat(each(1, 5000))

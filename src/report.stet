@@ -4,15 +4,19 @@ part proofs/report
 import json { Json }
 import parallel
 import ./catalog { Catalog, Column }
+import ./composites { CompositeLink, Composites }
 import ./evidence { Verdict }
 import ./names { Match }
-import ./orphans { Orphan }
-import ./profiles { Kind }
+import ./orphans
+import ./overlap { Overlap }
+import ./profiles { Kind, Profile }
 import ./search { FanOut, Findings, Link }
+import ./tuples
 
 pub data Report {
   tables: List<TableSummary>,
   relationships: List<Relationship>,
+  composite_relationships: List<Relationship>,
   warnings: List<Warning>,
   skipped: List<Skipped>,
 }
@@ -26,11 +30,14 @@ pub Skipped is Json
 pub data TableSummary { name: Text, rows: Int, columns: List<ColumnSummary> }
 pub data ColumnSummary { name: Text, distinct_values: Int, missing_rows: Int, is_unique: Bool }
 pub data Skipped { file: Text, reason: Text }
-pub data ColumnName { table_name: Text, column: Text }
+
+// A key of several columns has `columns` and `values` in place of `column` and `value`.
+pub data ColumnName { table_name: Text, column: Text? = none, columns: List<Text>? = none }
+pub data OrphanExample { value: Text? = none, values: List<Text>? = none, rows: Int }
 
 pub ColumnName is Json { table_name as "table" }
 
-// A column, and everything that it may refer to, best first.
+// A column or several, and everything that it may refer to, best first.
 pub data Relationship {
   source: ColumnName,
   rows: Int,
@@ -47,19 +54,20 @@ pub table Cardinality | text: Str {
   many_to_many        | "many to many"
 }
 
+// Only a single column's has a score, and the evidence in `names` and `values`.
 pub data Explanation {
   target: ColumnName,
   verdict: Verdict,
-  score: Int,
+  score: Int? = none,
   cardinality: Cardinality,
-  names: Match,
-  values: Kind,
+  names: Match? = none,
+  values: Kind? = none,
   target_values: Int,
   shared_values: Int,
   matched_rows: Int,
   orphan_values: Int,
   orphan_rows: Int,
-  orphan_examples: List<Orphan>,
+  orphan_examples: List<OrphanExample>,
   inner_join_rows: Int,
   left_join_rows: Int,
 }
@@ -82,10 +90,14 @@ spec fn ColumnName.is_of(self, known: Catalog, column: Int) -> Bool {
 spec fn Explanation.tells(self, known: Catalog, link: Link) -> Bool {
   source = known.columns.get(link.source)?.profile else return false
   @target.is_of(known, link.target)
-    and (@verdict, @score) == (link.verdict, link.score)
-    and @shared_values == link.overlap.shared_values
-    and @matched_rows == link.overlap.left_rows
-    and @inner_join_rows == link.overlap.join_rows
+    and (@verdict, @score) == (link.verdict, some(link.score))
+    and @has_counts(source, link.overlap)
+}
+
+spec fn Explanation.has_counts(self, source: Profile, shared: Overlap) -> Bool {
+  @shared_values == shared.shared_values
+    and @matched_rows == shared.left_rows
+    and @inner_join_rows == shared.join_rows
     and @shared_values + @orphan_values == source.distinct_values
     and @matched_rows + @orphan_rows + source.missing_rows == source.rows
     and @left_join_rows == @inner_join_rows + @orphan_rows + source.missing_rows
@@ -112,6 +124,7 @@ spec fn Warning.tells(self, known: Catalog, join: FanOut) -> Bool {
 pub fn Report.of(
   known: Catalog,
   found: Findings,
+  composite: Composites,
   take skipped: List<Skipped>,
   max_orphans: Size,
 ) -> Report {
@@ -140,6 +153,10 @@ pub fn Report.of(
       .chunks_by(column => column.table_name[..])
       .map(columns => summarize(columns)),
     relationships: parallel.map(links_by_source, links => relationship(known, links, max_orphans)),
+    composite_relationships: parallel.map(
+      composite.links.chunks_by(link => link.source),
+      links => composite_relationship(known, composite, links, max_orphans),
+    ),
     warnings: parallel.map(found.fan_outs, fan_out => warning(known, fan_out)),
     skipped,
   }
@@ -147,6 +164,13 @@ pub fn Report.of(
 
 fn name_of(column: Column) -> ColumnName {
   ColumnName { table_name: column.table_name, column: column.name }
+}
+
+fn names_of(known: Catalog, columns: [Size]) -> ColumnName {
+  ColumnName {
+    table_name: known.columns[columns[0]].table_name,
+    columns: columns.map(column => known.columns[column].name),
+  }
 }
 
 fn summarize(columns: [Column]) -> TableSummary {
@@ -182,31 +206,92 @@ fn relationship(known: Catalog, links: [Link], max_orphans: Size) -> Relationshi
 fn explanation(known: Catalog, link: Link, max_orphans: Size) -> Explanation {
   claim result.tells(known, link)
 
-  source = known.columns[link.source].profile
-  target = known.columns[link.target].profile
-  orphan_values = source.distinct_values - link.overlap.shared_values
-  unmatched_rows = source.rows - link.overlap.left_rows
+  (source, target) = (known.columns[link.source], known.columns[link.target])
+  examples = orphans.commonest(
+    known.book,
+    known.values[link.source],
+    known.values[link.target],
+    link.overlap.shared_values,
+    min(source.profile.distinct_values - link.overlap.shared_values, max_orphans),
+  )
+
   Explanation {
-    target: name_of(known.columns[link.target]),
-    verdict: link.verdict,
+    ..Explanation(name_of(target), link.verdict, source.profile, target.profile, link.overlap),
     score: link.score,
-    cardinality: cardinality(source.is_unique(), target.is_unique()),
     names: link.names,
     values: link.kind,
+    orphan_examples: examples.map(orphan => OrphanExample {
+      value: orphan.value,
+      rows: orphan.rows,
+    }),
+  }
+}
+
+fn composite_relationship(
+  known: Catalog,
+  composite: Composites,
+  links: [CompositeLink],
+  max_orphans: Size,
+) -> Relationship {
+  require not links.is_empty()
+
+  source = composite.combinations[links[0].source]
+  Relationship {
+    source: names_of(known, source.columns),
+    rows: source.profile.rows,
+    distinct_values: source.profile.distinct_values,
+    missing_rows: source.profile.missing_rows,
+    is_ambiguous: composites.is_ambiguous(links),
+    explanations: links.map(link => composite_explanation(known, composite, link, max_orphans)),
+  }
+}
+
+fn composite_explanation(
+  known: Catalog,
+  composite: Composites,
+  link: CompositeLink,
+  max_orphans: Size,
+) -> Explanation {
+  (source, target) = (composite.combinations[link.source], composite.combinations[link.target])
+  examples = orphans.commonest(
+    composite.book,
+    source.values,
+    target.values,
+    link.overlap.shared_values,
+    min(source.profile.distinct_values - link.overlap.shared_values, max_orphans),
+  )
+
+  name = names_of(known, target.columns)
+  Explanation {
+    ..Explanation(name, link.verdict, source.profile, target.profile, link.overlap),
+    orphan_examples: examples.map(orphan => OrphanExample {
+      values: tuples.parts_of(orphan.value).map(part => part.utf8_lossy()),
+      rows: orphan.rows,
+    }),
+  }
+}
+
+// Has no evidence, and no examples of orphans.
+fn Explanation.new(
+  take target_name: ColumnName,
+  verdict: Verdict,
+  source: Profile,
+  target: Profile,
+  shared: Overlap,
+) -> Explanation {
+  unmatched_rows = source.rows - shared.left_rows
+  Explanation {
+    target: target_name,
+    verdict,
+    cardinality: cardinality(source.is_unique(), target.is_unique()),
     target_values: target.distinct_values,
-    shared_values: link.overlap.shared_values,
-    matched_rows: link.overlap.left_rows,
-    orphan_values,
+    shared_values: shared.shared_values,
+    matched_rows: shared.left_rows,
+    orphan_values: source.distinct_values - shared.shared_values,
     orphan_rows: unmatched_rows - source.missing_rows,
-    orphan_examples: orphans.commonest(
-      known.book,
-      known.values[link.source],
-      known.values[link.target],
-      link.overlap.shared_values,
-      min(orphan_values, max_orphans),
-    ),
-    inner_join_rows: link.overlap.join_rows,
-    left_join_rows: link.overlap.join_rows + unmatched_rows,
+    orphan_examples: [],
+    inner_join_rows: shared.join_rows,
+    left_join_rows: shared.join_rows + unmatched_rows,
   }
 }
 

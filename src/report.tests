@@ -1,9 +1,8 @@
 // Checks whole reports against plain, row-by-row calculations on the cells' text.
-import ./samples { Sample, catalog_of, sample_files, sample_names }
+import ./samples { Sample, sample_files, sample_names }
 
 fn report_of(generated: [Sample; 4]) -> Report {
-  known = catalog_of(sample_files(generated))
-  Report.of(known, search.find(known, true), [], 100)
+  samples.report_of(sample_files(generated), true, 100)
 }
 
 fn cells_of(generated: [Sample; 4], name: ColumnName) -> List<Text> {
@@ -30,7 +29,7 @@ test "each explanation's numbers are a plain join's" (generated: [Sample; 4]) {
       orphaned = source.filter(cell => is_present(cell) and matches(cell, target) == 0)
       expect (shown.shared_values, shown.matched_rows) == (Set.of(matched).size, matched.size)
       expect (shown.orphan_values, shown.orphan_rows) == (Set.of(orphaned).size, orphaned.size)
-      expect Set.of(shown.orphan_examples.map(orphan => orphan.value)) == Set.of(orphaned)
+      expect Set.of(shown.orphan_examples.filter_map(orphan => orphan.value)) == Set.of(orphaned)
       expect shown.inner_join_rows == source.sum(cell => matches(cell, target))
       expect shown.left_join_rows == source.sum(cell => max(matches(cell, target), 1))
     }

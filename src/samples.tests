@@ -7,6 +7,7 @@ import ./grids { Cells, Grid }
 import ./names { Subjects }
 import ./numbers { Counted }
 import ./numerals { Numeral }
+import ./report { Report }
 import ./rising { Run }
 import ./search { Findings }
 import ./tables { Dialect, Loader, Table }
@@ -30,12 +31,18 @@ pub fn composites_of(files: [(Text, Text)], known: Catalog, found: Findings) -> 
   composites.find(known, candidates.find(known, found, Set()), wanted => wanted.map(columns => {
     name = known.columns[columns[0]].table_name
     (_, text) = files.first_where(((other, _)) => other == name) else panic("no such table")
-    first = known.columns.find_where(column => column.table_name == name) else panic("no table")
+    (first, _) = known.table_around(columns[0])
     var loader = Loader(Dialect { missing: ["NULL"] })
     loader.count_together([columns.map(column => column - first)])
     loader.feed(text)
     loader.finish().tallies[0]
   }))
+}
+
+pub fn report_of(files: [(Text, Text)], wants_coincidences: Bool, max_orphans: Size) -> Report {
+  known = catalog_of(files)
+  found = search.find(known, wants_coincidences)
+  Report.of(known, found, composites_of(files, known, found), [], max_orphans)
 }
 
 // Returns a table of counters that have this many values between them. They take no memory.

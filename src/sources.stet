@@ -3,10 +3,12 @@ import cli
 import cores
 import file_details
 import io
-import ./catalog { NamedTable }
+import ./candidates { Columns }
+import ./catalog { Catalog, NamedTable }
 import ./names { Mentions, Subjects }
 import ./report { Skipped }
 import ./tables { Dialect, Loader, Table, Unreadable }
+import ./tallies { Tally }
 
 const table_extensions: List<Text> = ["csv", "tsv", "psv"]
 
@@ -26,9 +28,18 @@ type Source {
   is_stream: Bool = false,
 }
 
-pub data Loaded { tables: List<NamedTable> = [], skipped: List<Skipped> = [] }
+// A table's file, as it was when it was first read.
+pub type Original { source: Source, stat: io.Stat }
 
-type Outcome = loaded(NamedTable) | skipped(Skipped)
+// Each table is in `originals` or in `piped`, by its name.
+pub data Loaded {
+  tables: List<NamedTable> = [],
+  skipped: List<Skipped> = [],
+  originals: Map<Text, Original> = Map(),
+  piped: Set<Text> = Set(),
+}
+
+type Outcome = loaded(NamedTable, io.Stat?) | skipped(Skipped)
 
 // Fails if an operand is missing. A table that can't be read is skipped, so that one damaged export
 // doesn't hide the links among hundreds of others.
@@ -50,9 +61,17 @@ pub fn load(operands: [cli.File], dialect: Dialect, wants_coincidences: Bool) ->
   var outcomes =
     cores.map(order, index => (index, attempt(sources, index, dialect, subjects, preview)))
   outcomes.sort_by_int(((index, _)) => index)
-  for (_, outcome) in take outcomes {
+  for (index, outcome) in take outcomes {
+    source = sources[index]
     match take outcome {
-      :loaded(named) => loaded.tables.push(named)
+      :loaded(named, first_stat) => {
+        loaded.tables.push(named)
+        if first_stat is some(stat) {
+          loaded.originals[source.table_name] = Original { source, stat }
+        } else {
+          _ = loaded.piped.add(source.table_name)
+        }
+      }
       :skipped(skipped) => loaded.skipped.push(skipped)
     }
   }
@@ -180,9 +199,9 @@ fn attempt(
   preview: Preview?,
 ) -> Outcome {
   source = sources[index]
-  contents = {
+  (contents, stat) = {
     found = read_table(source, dialect)
-    if preview is some(seen) and seen.headers[index] != found.names {
+    if preview is some(seen) and seen.headers[index] != found.0.names {
       fail Unreadable { line: 1, fault: :changed }
     }
 
@@ -198,31 +217,72 @@ fn attempt(
 
   var named = NamedTable(source.table_name, contents, subjects, source.title())
   if preview is some(seen) { named.forget_unlinkable(seen.mentions) }
-  :loaded(named)
+  :loaded(named, stat)
 }
 
-fn read_table(source: Source, dialect: Dialect) -> Table {
+// Only a file that can be read again gives a Stat.
+fn read_table(source: Source, dialect: Dialect) -> (Table, io.Stat?) {
   var loader = Loader(source.dialect(dialect))
   if source.size > 0 and not source.is_stream {
-    read_file(io.open(source.path), edit loader)
-  } else {
-    var reader = io.reader(source.path)
-    while reader.next() is some(chunk) { loader.feed(chunk) }
+    file = io.open(source.path)
+    stat = file.stat()
+    read_file(file, stat.size, edit loader)
+    return (loader.finish(), stat)
   }
 
-  loader.finish()
+  var reader = io.reader(source.path)
+  while reader.next() is some(chunk) { loader.feed(chunk) }
+  (loader.finish(), none)
 }
 
 // This saves a Reader's copy. As with a Reader, it stops at the size that the file has at first,
 // and fails if the file gets shorter.
-fn read_file(file: io.File, edit loader: Loader) {
-  size = file.size()
+fn read_file(file: io.File, size: Size, edit loader: Loader) {
   loader.expected_size = size
   for at in 0..size by tables.usual_batch_size {
     loader.receive(min(size - at, tables.usual_batch_size), (edit space) => {
       if file.read_at(at, edit space) < space.size { fail file.error(:busy) }
     })
   }
+}
+
+// Reads tables again, each just once, and returns a tally for each list of columns.
+pub fn count_together(
+  originals: Map<Text, Original>,
+  dialect: Dialect,
+  known: Catalog,
+  wanted: [Columns],
+) -> List<Tally> {
+  var jobs = Map<Text, List<Size>>()
+  for i, columns in wanted {
+    jobs.get_or_insert(known.columns[columns[0]].table_name, []).push(i)
+  }
+
+  var tallies = List.filled(wanted.size, Tally())
+  order = jobs.entry_list().sorted_by(job => -known.columns[wanted[job.value[0]][0]].profile.rows)
+  for done, counted in take cores.map(order, job => {
+    original = originals.get(job.key) else panic("a table from a pipe takes no part")
+    original.count_together(dialect, known, job.value.map(i => wanted[i]))
+  }) {
+    for i, tally in take counted { tallies[order[done].value[i]] = tally }
+  }
+
+  tallies
+}
+
+// Rows that have been added since the first reading are left out, so that all counts agree.
+fn Original.count_together(
+  self,
+  dialect: Dialect,
+  known: Catalog,
+  wanted: [Columns],
+) -> List<Tally> {
+  (first, end) = known.table_around(wanted[0][0])
+  var loader = Loader(@source.dialect(dialect))
+  loader.expected_names = known.columns[first..end].map(column => column.name)
+  loader.count_together(wanted.map(columns => columns.map(column => column - first)))
+  read_file(io.open(@source.path), @stat.size, edit loader)
+  loader.finish().tallies
 }
 
 fn Source.dialect(self, given: Dialect) -> Dialect {

@@ -12,7 +12,7 @@ test "a table whose header changes after the preview is skipped" {
   found = [Source { path: "sales.csv", file: "sales.csv", table_name: "sales", size: 17 }]
   subjects = Subjects.of(["sales"])
   preview = Preview.of(found, Dialect {}, subjects)
-  expect attempt(found, 0, Dialect {}, subjects, preview) is :loaded(_)
+  expect attempt(found, 0, Dialect {}, subjects, preview) is :loaded(_, _)
 
   Fs.files["sales.csv"] = copy "id,shop_id\n1,2\n".bytes
   expect attempt(found, 0, Dialect {}, subjects, preview)
