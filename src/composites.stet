@@ -142,6 +142,35 @@ pub fn is_ambiguous(links: [CompositeLink]) -> Bool {
   links.count(link => link.verdict is :likely) >= 2
 }
 
+// Returns the links that multiply rows. If both directions do, only the first is returned.
+pub fn Composites.fan_outs(self) -> List<CompositeLink> {
+  var warned = Set<Candidate>(), found = List<CompositeLink>()
+  for link in @links {
+    columns = link.columns(@combinations)
+    if link.overlap.repeats_left() and not warned.has(columns.reversed()) {
+      _ = warned.add(columns)
+      found.push(link)
+    }
+  }
+
+  found
+}
+
+// Returns the likely and possible links that include each pair of columns, the earlier one first.
+pub fn Composites.safe_links_by_pair(self) -> Map<(Size, Size), List<CompositeLink>> {
+  var by_pair = Map<(Size, Size), List<CompositeLink>>()
+  for link in @links {
+    if not link.verdict.proposes_key() { continue }
+    columns = link.columns(@combinations)
+    for i, source in columns.source {
+      target = columns.target[i]
+      by_pair.get_or_insert((min(source, target), max(source, target)), []).push(link)
+    }
+  }
+
+  by_pair
+}
+
 // Both directions share the same values, so the source that has more has the smaller share.
 fn CompositeLink.gives_way_to(self, opposite: CompositeLink, combinations: [Combination]) -> Bool {
   if @verdict.proposes_key() and opposite.verdict is :not_unique { return false }

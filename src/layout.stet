@@ -121,7 +121,15 @@ fn warning_lines(warnings: [Warning], limit: Size) -> List<Text> {
   }
 
   aligned = unicode.format_table(rows, [:left, :right, :left, :right, :right])
-  var lines = aligned.lines().map(line => copy line)
+  var lines = List<Text>()
+  for row, line in aligned.lines() {
+    lines.push(line)
+    if row == 0 { continue }
+    for join in warnings[row - 1].instead {
+      lines.push("  instead: {label(join.source)} -> {label(join.target)}")
+    }
+  }
+
   if warnings.size > limit {
     lines.push(
       "and {(warnings.size - limit).with_commas()} more, which --warnings {warnings.size} shows"

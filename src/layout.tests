@@ -1,4 +1,4 @@
-import ./samples { Sample, report_of, sample_files }
+import ./samples { Sample, csv_of, report_of, sample_files }
 
 fn text_of(files: [(Text, Text)], limit: Size) -> Text {
   as_text(report_of(files, false, limit), limit)
@@ -61,4 +61,19 @@ test "each column's explanations are printed under it, and each multiplying join
 test "names and values can't control the terminal" {
   text = text_of([("shops", "id\n1\n"), ("sales", "\"shop\n\u{1b}id\"\n1\n\u{1b}[2J\n")], 5)
   expect text.contains("sales.shop\u{fffd}\u{fffd}id") and not text.contains("\u{1b}")
+}
+
+test "of two damaged keys that multiply each other, one is listed, after a column's equal join" {
+  rows = csv_of("hall_id,seat_no", 13, n => "{n % 12 / 4},{n % 4}")
+  files: List<(Text, Text)> = [
+    ("a", rows),
+    ("b", rows),
+    ("c", csv_of("shop_id", 3, _ => "1")),
+    ("d", csv_of("shop_id", 5, _ => "1")),
+  ]
+  text = text_of(files, 50)
+  expect text.count("WARNING:  the join turns 13 matching rows into 15") == 2
+  expect words_by_line(text).filter(line => line.ends_with(" 15") and not line.has(':'))
+    == ["c.shop_id 3 d.shop_id 5 15", "a.(hall_id, seat_no) 13 b.(hall_id, seat_no) 13 15"]
+  expect text_of(files, 3).contains("and 1 more, which --warnings 4 shows")
 }

@@ -79,7 +79,11 @@ pub data Warning {
   left_matched_rows: Int,
   right_matched_rows: Int,
   inner_join_rows: Int,
+  instead: List<SafeJoin> = [],
 }
+
+// A link of several columns, which include the two that a warning is about.
+pub data SafeJoin { source: ColumnName, target: ColumnName }
 
 spec fn ColumnName.is_of(self, known: Catalog, column: Int) -> Bool {
   known.columns.get(column) is some(named)
@@ -147,6 +151,16 @@ pub fn Report.of(
   claim result.warnings.size == found.fan_outs.size
   claim every i, join in found.fan_outs { result.warnings[i].tells(known, join) }
 
+  safe_links = composite.safe_links_by_pair()
+  var warnings = parallel.map(found.fan_outs, fan_out => {
+    pair = (min(fan_out.left, fan_out.right), max(fan_out.left, fan_out.right))
+    instead = (safe_links.get(pair) else []).map(link => safe_join(known, composite, link))
+    Warning { ..warning(known, fan_out), instead }
+  })
+
+  warnings.append(composite.fan_outs().map(link => composite_warning(known, composite, link)))
+  warnings.sort_by_int(shown => -shown.inner_join_rows)
+
   links_by_source = found.links.chunks_by(link => link.source)
   Report {
     tables: known.columns
@@ -157,7 +171,7 @@ pub fn Report.of(
       composite.links.chunks_by(link => link.source),
       links => composite_relationship(known, composite, links, max_orphans),
     ),
-    warnings: parallel.map(found.fan_outs, fan_out => warning(known, fan_out)),
+    warnings,
     skipped,
   }
 }
@@ -305,12 +319,27 @@ table cardinality(is_source_unique: Bool, is_target_unique: Bool) -> Cardinality
 fn warning(known: Catalog, fan_out: FanOut) -> Warning {
   claim result.tells(known, fan_out)
 
+  (left, right) = (known.columns[fan_out.left], known.columns[fan_out.right])
+  Warning(name_of(left), name_of(right), fan_out.overlap)
+}
+
+fn composite_warning(known: Catalog, composite: Composites, link: CompositeLink) -> Warning {
+  columns = link.columns(composite.combinations)
+  Warning(names_of(known, columns.source), names_of(known, columns.target), link.overlap)
+}
+
+fn Warning.new(take left: ColumnName, take right: ColumnName, shared: Overlap) -> Warning {
   Warning {
-    left: name_of(known.columns[fan_out.left]),
-    right: name_of(known.columns[fan_out.right]),
-    shared_values: fan_out.overlap.shared_values,
-    left_matched_rows: fan_out.overlap.left_rows,
-    right_matched_rows: fan_out.overlap.right_rows,
-    inner_join_rows: fan_out.overlap.join_rows,
+    left,
+    right,
+    shared_values: shared.shared_values,
+    left_matched_rows: shared.left_rows,
+    right_matched_rows: shared.right_rows,
+    inner_join_rows: shared.join_rows,
   }
+}
+
+fn safe_join(known: Catalog, composite: Composites, link: CompositeLink) -> SafeJoin {
+  columns = link.columns(composite.combinations)
+  SafeJoin { source: names_of(known, columns.source), target: names_of(known, columns.target) }
 }

@@ -5,10 +5,23 @@ fn report_of(generated: [Sample; 4]) -> Report {
   samples.report_of(sample_files(generated), true, 100)
 }
 
+// Several columns' cells are joined by a +, which none of them has.
 fn cells_of(generated: [Sample; 4], name: ColumnName) -> List<Text> {
   sample = generated[sample_names.find(name.table_name) else panic("no such table")]
-  column = sample.columns[if name.column == sample.columns[0].heading.text { 0 } else { 1 }]
-  List.filled_by(sample.rows, i => column.cell(i + 1))
+  columns = parts(name.column, name.columns)
+    .map(heading => sample.columns[if heading == sample.columns[0].heading.text { 0 } else { 1 }])
+  List.filled_by(sample.rows, i => {
+    cells = columns.map(column => column.cell(i + 1))
+    if cells.all(cell => is_present(cell)) { cells.join("+") } else { "" }
+  })
+}
+
+fn parts(one: Text?, several: List<Text>?) -> List<Text> {
+  if one is some(part) { [part] } else { several else panic("it has one or the other") }
+}
+
+fn groups_of(whole: Report) -> List<Relationship> {
+  whole.relationships + whole.composite_relationships
 }
 
 fn is_present(cell: Str) -> Bool { cell != "" and cell != "NULL" }
@@ -20,7 +33,7 @@ fn matches(cell: Str, column: [Text]) -> Int {
 fn has_duplicates(column: [Text]) -> Bool { column.any(cell => matches(cell, column) > 1) }
 
 test "each explanation's numbers are a plain join's" (generated: [Sample; 4]) {
-  for group in report_of(generated).relationships {
+  for group in groups_of(report_of(generated)) {
     source = cells_of(generated, group.source)
     expect group.missing_rows == source.count(cell => not is_present(cell))
     for shown in group.explanations {
@@ -29,7 +42,9 @@ test "each explanation's numbers are a plain join's" (generated: [Sample; 4]) {
       orphaned = source.filter(cell => is_present(cell) and matches(cell, target) == 0)
       expect (shown.shared_values, shown.matched_rows) == (Set.of(matched).size, matched.size)
       expect (shown.orphan_values, shown.orphan_rows) == (Set.of(orphaned).size, orphaned.size)
-      expect Set.of(shown.orphan_examples.filter_map(orphan => orphan.value)) == Set.of(orphaned)
+      expect Set.of(
+        shown.orphan_examples.map(orphan => parts(orphan.value, orphan.values).join("+"))
+      ) == Set.of(orphaned)
       expect shown.inner_join_rows == source.sum(cell => matches(cell, target))
       expect shown.left_join_rows == source.sum(cell => max(matches(cell, target), 1))
     }
@@ -53,8 +68,8 @@ test "no key has duplicates, and no suggested join multiplies rows unannounced" 
 ) {
   whole = report_of(generated)
   warned = whole.warnings.flat_map(shown => [(shown.left, shown.right), (shown.right, shown.left)])
-  for group in whole.relationships {
-    expect whole.relationships.count(other => other.source == group.source) == 1
+  for group in groups_of(whole) {
+    expect groups_of(whole).count(other => other.source == group.source) == 1
     for shown in group.explanations {
       target = cells_of(generated, shown.target)
       expect has_duplicates(target) == (shown.verdict is :not_unique)
