@@ -59,4 +59,4 @@
 - A damaged key that multiplies rows gets a WARNING line, and a row among the joins that multiply. That comes after single-column rows of the same size, and otherwise in the map's order. If both directions multiply, only the first in the map gets a row.
 - A single-column warning has an `instead` for each likely or possible link that includes its pair, either way round, in the map's order.
 - A table from a pipe takes no part.
-- A table may be read again for these keys, as far as it went the first time. If it can't be, or has been replaced or rewritten, it's skipped whole. Rows that were added meanwhile are left out.
+- A table may be read again for these keys, as far as it went the first time. If it can't be, or is seen to have been replaced or rewritten, it's skipped whole, and listed after the other skipped tables. Rows that were added meanwhile are left out.

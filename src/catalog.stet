@@ -95,3 +95,14 @@ pub fn Catalog.table_around(self, column: Size) -> (Size, Size) {
   after = @columns[column..].find_where(other => other.table_name != name)
   (before + 1, after.map(offset => column + offset) else @columns.size)
 }
+
+pub fn Catalog.without(take self, table_name: Str) -> Catalog {
+  var columns = List<Column>(), kept = List<CodeCounts>()
+  for i, values in take @values {
+    if @columns[i].table_name == table_name { continue }
+    columns.push(@columns[i])
+    kept.push(values)
+  }
+
+  Catalog { columns, values: kept, book: take @book }
+}

@@ -7,9 +7,9 @@ import ./codes
 import ./composites
 import ./json_layout
 import ./layout
-import ./report { Report }
+import ./report { Report, Skipped }
 import ./search
-import ./sources { Loaded }
+import ./sources { Loaded, Lost }
 import ./tables { Dialect }
 
 const null_markers: List<Text> = ["NULL", "null", `\N`]
@@ -62,32 +62,18 @@ fn main() -> u8 {
 }
 
 fn print_map(take loaded: Loaded, options: Options) -> u8 {
-  var exit_code: u8 = 0
-  for skipped in loaded.skipped {
-    exit_code = complain(skipped_tables_code, "skipped {skipped.file}: {skipped.reason}")
-  }
-
-  if loaded.tables.is_empty() {
-    return complain(bad_input_code, "there are no tables to compare")
-  }
-
-  known = Catalog.of(take loaded.tables) catch _ {
+  for skipped in loaded.skipped { complain_of(skipped) }
+  map = make_map(loaded, options) catch _ {
     return complain(
       bad_input_code,
       "the columns have more than {codes.max_values.with_commas()} values",
     )
   }
 
-  found = search.find(known, options.coincidences)
-  composite = composites.find(
-    known,
-    candidates.find(known, found, loaded.piped),
-    wanted => sources.count_together(loaded.originals, options.dialect(), known, wanted),
-  ) catch _ {
-    return complain(bad_input_code, "a table couldn't be read again")
+  if map.tables.is_empty() {
+    return complain(bad_input_code, "there are no tables to compare")
   }
 
-  map = Report.of(known, found, composite, loaded.skipped, options.orphans)
   io.with_stdout(add => {
     if options.json {
       json_layout.write(map, add)
@@ -98,5 +84,32 @@ fn print_map(take loaded: Loaded, options: Options) -> u8 {
     return complain(lost_output_code, "the output is incomplete: {e.unquoted()}")
   }
 
-  exit_code
+  if map.skipped.is_empty() { 0 } else { skipped_tables_code }
+}
+
+fn complain_of(skipped: Skipped) {
+  _ = complain(skipped_tables_code, "skipped {skipped.file}: {skipped.reason}")
+}
+
+// A table that can't be read a second time is skipped too, and the search starts again without it.
+fn make_map(take loaded: Loaded, options: Options) -> Report {
+  var known = Catalog.of(take loaded.tables)
+  loop {
+    found = search.find(known, options.coincidences)
+    composite = composites.find(
+      known,
+      candidates.find(known, found, loaded.piped),
+      wanted => sources.count_together(loaded.originals, options.dialect(), known, wanted),
+    ) catch Lost(lost) {
+      for name, skipped in lost.tables {
+        complain_of(skipped)
+        loaded.skipped.push(skipped)
+        known = known.without(name)
+      }
+
+      continue
+    }
+
+    return Report.of(known, found, composite, loaded.skipped, options.orphans)
+  }
 }

@@ -1,5 +1,6 @@
 // These tests run the real main on a simulated machine.
 import json
+import tasks
 import server/scenarios { CommandResult, run_command, start_command, write_file }
 import ./samples
 
@@ -669,5 +670,58 @@ test "JSON has lists of columns and values, and each warning's safe joins" with 
       ].join(",")
     )
     expect printed.count(`"instead":[{` + source + "," + target + "}]") == 2
+  })
+}
+
+const seats = "hall_id,seat_no\n1,1\n1,2\n2,1\n2,2\n"
+
+// Has `meddle` change the files after their first reading.
+fn main_after(meddle: fn() fails io.Error) -> u8 {
+  options = cli.read<Options>("joinkeys") catch e { return cli.report(e) }
+  loaded = sources.load(options.paths, options.dialect(), false) catch _ { panic("they're there") }
+  meddle() catch _ { panic("the disk works") }
+  print_map(loaded, options)
+}
+
+fn main_with_rows_added() -> u8 { main_after(() => io.append_lines("b.csv", "2,2\n")) }
+
+// It gives b.csv the text of change.txt, in place, or else removes it.
+fn main_with_table_changed() -> u8 {
+  main_after(() => {
+    if not io.exists("change.txt") { return io.remove("b.csv") }
+    (text, file) = (io.read("change.txt"), io.open_to_write("b.csv"))
+    _ = tasks.sleep(1s)
+    file.resize(text.size)
+    file.write_at(0, text)
+  })
+}
+
+const halls: [(Str, [u8])] = [("a.csv", seats), ("b.csv", seats), ("c.csv", seats)]
+
+test "rows that are added between two readings of a table are left out" with scenarios {
+  scenarios.run(main_with_rows_added, autostart: false, files: halls, () => {
+    result = run_command("a.csv b.csv")
+    expect result.exit_code == 0 and result.stdout.count("likely, one to one") == 2
+    expect result.stdout.count("4 rows inner, 4 left") == 2
+  })
+}
+
+test "a table that changes in any other way is skipped whole" with scenarios {
+  scenarios.run(main_with_table_changed, autostart: false, files: halls, () => {
+    change = each(
+      "",
+      seats.replace("2,2", "2,1"),
+      seats.replace("2,2\n", ""),
+      seats.replace("2,2", "2,2,2"),
+      seats.replace("1,", "111,"),
+      seats.replace("hall_id,seat_no", "seat_no,hall_id") + "3,1\n",
+      "hall_id\n" + "1\n".repeat(20),
+    )
+    if not change.is_empty() { write_file("change.txt", change) }
+    result = run_command("a.csv b.csv c.csv")
+    expect result.exit_code == 1 and result.stderr.lines().size == 1
+    expect result.stderr.starts_with("joinkeys: skipped b.csv: ")
+    expect result.stdout.starts_with("2 tables") and result.stdout.count("likely, one to one") == 2
+    expect result.stdout.count("b.") == 1 and result.stdout.contains("Skipped:\n  b.csv: ")
   })
 }

@@ -246,6 +246,9 @@ fn read_file(file: io.File, size: Size, edit loader: Loader) {
   }
 }
 
+// The tables that couldn't be read as they were the first time, by name.
+pub data Lost { tables: Map<Text, Skipped> }
+
 // Reads tables again, each just once, and returns a tally for each list of columns.
 pub fn count_together(
   originals: Map<Text, Original>,
@@ -258,16 +261,37 @@ pub fn count_together(
     jobs.get_or_insert(known.columns[columns[0]].table_name, []).push(i)
   }
 
-  var tallies = List.filled(wanted.size, Tally())
   order = jobs.entry_list().sorted_by(job => -known.columns[wanted[job.value[0]][0]].profile.rows)
-  for done, counted in take cores.map(order, job => {
+  recounts = cores.map(order, job => {
     original = originals.get(job.key) else panic("a table from a pipe takes no part")
-    original.count_together(dialect, known, job.value.map(i => wanted[i]))
-  }) {
-    for i, tally in take counted { tallies[order[done].value[i]] = tally }
+    original.attempt(dialect, known, job.value.map(i => wanted[i]))
+  })
+
+  var tallies = List.filled(wanted.size, Tally()), lost = Map<Text, Skipped>()
+  for done, recount in take recounts {
+    match take recount {
+      :counted(own) => for i, tally in take own { tallies[order[done].value[i]] = tally }
+      :skipped(skipped) => lost[order[done].key] = skipped
+    }
   }
 
+  if not lost.is_empty() { fail Lost { tables: lost } }
   tallies
+}
+
+type Recount = counted(List<Tally>) | skipped(Skipped)
+
+fn Original.attempt(self, dialect: Dialect, known: Catalog, wanted: [Columns]) -> Recount {
+  tallies = @count_together(dialect, known, wanted) catch e {
+    reason = match e {
+      Unreadable(_) => Unreadable { line: 1, fault: :changed }.message()
+      io.Error(error) => "{error.reason}"
+    }
+
+    return :skipped(Skipped { file: @source.file, reason })
+  }
+
+  :counted(tallies)
 }
 
 // Rows that have been added since the first reading are left out, so that all counts agree.
@@ -281,8 +305,17 @@ fn Original.count_together(
   var loader = Loader(@source.dialect(dialect))
   loader.expected_names = known.columns[first..end].map(column => column.name)
   loader.count_together(wanted.map(columns => columns.map(column => column - first)))
-  read_file(io.open(@source.path), @stat.size, edit loader)
-  loader.finish().tallies
+  file = io.open(@source.path)
+  read_file(file, @stat.size, edit loader)
+  contents = loader.finish()
+
+  now = file.stat()
+  is_intact = now == @stat or (now.is_same_file(@stat) and now.size > @stat.size)
+  if not is_intact or contents.rows != known.columns[first].profile.rows {
+    fail Unreadable { line: 1, fault: :changed }
+  }
+
+  contents.tallies
 }
 
 fn Source.dialect(self, given: Dialect) -> Dialect {

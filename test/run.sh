@@ -24,6 +24,13 @@ printf 'id\n1\n2\n' > tables/customers.csv
 printf 'customer_id\n1\n1\n' | expect_exit 0 "$PROGRAM" tables /dev/stdin > out
 expect_text out likely
 
+mkdir halls
+printf 'hall_id,seat_no\n1,1\n1,2\n2,1\n' | tee halls/seats.csv > halls/tickets.csv
+cat halls/seats.csv | expect_exit 0 "$PROGRAM" halls /dev/stdin > out
+expect_text out '-> seats.(hall_id, seat_no): likely'
+expect_text out 'stdin.hall_id'
+if grep -F 'stdin.(' out; then exit 1; fi
+
 expect_exit 3 "$PROGRAM" tables > /dev/full
 expect_text err 'the output is incomplete'
 
