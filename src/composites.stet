@@ -26,6 +26,8 @@ pub fn find<E>(
   take tried: List<Candidate>,
   count: fn([Columns]) -> List<Tally> fails E,
 ) -> Composites {
+  tried.retain(set => may_be_link(profiles_of(known, set.source), profiles_of(known, set.target)))
+
   // A source is only read once its target has turned out to be a key.
   var counted = Counted {}
   counted.add(known, tried.flat_map(set => with_smaller_parts(set.target)), count)
@@ -37,6 +39,26 @@ pub fn find<E>(
   counted.add(known, wanted, count)
   (book, combinations) = counted.coded(wanted)
   Composites { links: links_of(combinations, tried), combinations, book }
+}
+
+fn profiles_of(known: Catalog, columns: [Size]) -> List<Profile> {
+  columns.map(column => known.columns[column].profile)
+}
+
+// The single columns' counts often rule a link out, so that no table has to be read again. The
+// target may have too few values to go round its rows, or to cover half of the source's.
+fn may_be_link(source: [Profile], target: [Profile]) -> Bool {
+  var most_values = 1
+  for part in target {
+    most_values = min(most_values * part.distinct_values, part.rows)
+  }
+
+  fewest_rows = target[0].rows - target.sum(part => part.missing_rows)
+
+  // Each row that lacks another part can take away one of a column's values.
+  gaps = source.sum(part => part.missing_rows)
+  10 * fewest_rows <= 11 * most_values
+    and source.all(part => part.distinct_values - (gaps - part.missing_rows) <= 2 * most_values)
 }
 
 // Returns each way to choose two or more of these columns, in their table's order.
@@ -73,7 +95,7 @@ fn Counted.profile(self, columns: [Size]) -> Profile {
 fn Counted.is_key(self, known: Catalog, columns: [Size]) -> Bool {
   var parts = with_smaller_parts(columns).map(part => @profile(part))
   whole = parts.pop() else panic("the whole comes last")
-  is_key(whole, parts + columns.map(column => known.columns[column].profile))
+  is_key(whole, parts + profiles_of(known, columns))
 }
 
 fn Counted.coded(take self, wanted: [Columns]) -> (Codebook, List<Combination>) {

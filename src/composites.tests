@@ -92,3 +92,21 @@ test "a damaged key has no damaged part" {
 test "a part is judged on all of its own rows" {
   expect keys_of(8, n => "{n % 4},{if n > 4 { "" } else { "0" }},") == ["aa+bb likely"]
 }
+
+test "a link isn't ruled out early if the target has just enough values" {
+  halls = csv_of("hall_id,seat_no", 16, n => "{n % 8},0")
+  expect verdicts([
+    ("a", halls),
+    ("b", csv_of("hall_id,seat_no", 5, n => "{n % 4},{"0".repeat(n / 5 + 1)}")),
+  ]) == ["a possible"]
+  gaps = csv_of("hall_id,seat_no", 50, n => if n <= 2 { "0,{n}" } else { "{n}," })
+  expect verdicts([("a", gaps), seats("b", 0, 8)]) == ["a likely"]
+}
+
+test "no table is read again if the single columns' counts rule every link out" {
+  known = catalog_of([seats("a", 0, 400, 400), seats("b", 0, 40)])
+  tried = candidates.find(known, search.find(known, false), Set())
+  expect tried.size == 2
+  found = find(known, tried, wanted => if wanted.is_empty() { [] } else { panic("it read one") })
+  expect found.links.is_empty()
+}
