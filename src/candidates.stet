@@ -93,23 +93,36 @@ fn Pairing.candidates_for(self, table_columns: [Size]) -> List<Candidate> {
     .filter(column => @columns[column].profile.uniqueness is :has_duplicates)
   if targets.size < 2 { return [] }
 
-  var pairs = targets.flat_map(target => @pairs_with(target))
-  pairs.retain(pair => @table_of[pair.source] != @table_of[pair.target])
+  // Thousands of tables may share nothing but labels, so their pairs are never collected.
+  var has_strong_pair = List.filled(@tables.size, false), pairs = List<Pair>()
+  for target in targets {
+    @each_pair(target, pair => if not pair.is_weak {
+      has_strong_pair[@table_of[pair.source]] = true
+    })
+  }
+
+  has_strong_pair[@table_of[targets[0]]] = false
+  if not has_strong_pair.has(true) { return [] }
+  for target in targets {
+    @each_pair(target, pair => if has_strong_pair[@table_of[pair.source]] { pairs.push(pair) })
+  }
+
   pairs.sort_by_int(pair => pair.source)
   pairs.dedup()
   pairs.chunks_by(pair => @table_of[pair.source]).flat_map(of_one_table => sets_of(of_one_table))
 }
 
-fn Pairing.pairs_with(self, target: Size) -> List<Pair> {
-  var pairs = @namesakes(target)
-    .map(source => Pair { source, target, is_weak: are_weak(@columns[source], @columns[target]) })
-  for source in @joined[target] {
-    if not @has_namesake_beside(source, target) and not @has_namesake_beside(target, source) {
-      pairs.push(Pair { source, target, is_weak: false })
-    }
+// Some of the pairs are within the target's own table.
+inline fn Pairing.each_pair(self, target: Size, visit: fn(Pair)) {
+  for source in @namesakes(target) {
+    visit(Pair { source, target, is_weak: are_weak(@columns[source], @columns[target]) })
   }
 
-  pairs
+  for source in @joined[target] {
+    if not @has_namesake_beside(source, target) and not @has_namesake_beside(target, source) {
+      visit(Pair { source, target, is_weak: false })
+    }
+  }
 }
 
 fn are_weak(source: Column, target: Column) -> Bool {
