@@ -4,7 +4,7 @@ import ./candidates { Candidate, Columns }
 import ./catalog { Catalog, is_profile_of }
 import ./codes { Codebook }
 import ./evidence { Verdict }
-import ./overlap { CodeCounts, Overlap }
+import ./overlap { CodeCounts, Overlap, shared_value_facts }
 import ./profiles { Profile }
 import ./tallies { Tally }
 
@@ -19,6 +19,23 @@ pub data CompositeLink { source: Size, target: Size, verdict: Verdict, overlap: 
 // `links` is in the map's order.
 pub data Composites { combinations: List<Combination>, book: Codebook, links: List<CompositeLink> }
 
+// Its counts are the plain calculation's, and its verdict goes by the share that they give.
+spec fn CompositeLink.is_true(self, combinations: [Combination]) -> Bool {
+  source = combinations.get(@source)?.values else return false
+  target = combinations.get(@target)?.values else return false
+  (shared, all) = (@overlap.shared_values, source.codes.size())
+  @overlap.is_exact(source, target)
+    and shared > 0
+    and 100 * shared >= 50 * all
+    and if any count in target.counts { count > 1 } {
+      @verdict is :not_unique
+    } else if 100 * shared >= 90 * all {
+      @verdict is :likely
+    } else {
+      @verdict is :possible
+    }
+}
+
 // The catalog doesn't know which values share a row, so `count` has to read the tables again. It
 // returns a tally for each list of columns.
 pub fn find<E>(
@@ -26,6 +43,19 @@ pub fn find<E>(
   take tried: List<Candidate>,
   count: fn([Columns]) -> List<Tally> fails E,
 ) -> Composites {
+  claim if succeeds {
+    every link in result.links { link.is_true(result.combinations) }
+  }
+
+  // A combination that has a value in two rows is never proposed as a key.
+  claim if succeeds {
+    every link in result.links {
+      if link.verdict is :likely | :possible {
+        every rows in result.combinations[link.target].values.counts { rows == 1 }
+      }
+    }
+  }
+
   tried.retain(set => may_be_link(profiles_of(known, set.source), profiles_of(known, set.target)))
 
   // A source is only read once its target has turned out to be a key.
@@ -122,6 +152,8 @@ fn is_key(whole: Profile, smaller_parts: [Profile]) -> Bool {
 
 // Each candidate's target has to be a key.
 fn links_of(combinations: [Combination], tried: [Candidate]) -> List<CompositeLink> {
+  claim every link in result { link.is_true(combinations) }
+
   position_of = Map.of_pairs(List.filled_by(combinations.size, i => (combinations[i].columns, i)))
   judged = parallel.map(
     tried,
@@ -132,8 +164,9 @@ fn links_of(combinations: [Combination], tried: [Candidate]) -> List<CompositeLi
     ),
   )
 
-  link_of = Map.of(judged.filter_map(link => link), link => (link.columns(combinations), link))
-  var links = link_of.values().filter(link => {
+  var links = judged.filter_map(link => link)
+  link_of = Map.of(links, link => (link.columns(combinations), link))
+  links.retain(link => {
     opposite = link_of.get(link.columns(combinations).reversed()) else return true
     not link.gives_way_to(opposite, combinations)
   })
@@ -143,8 +176,17 @@ fn links_of(combinations: [Combination], tried: [Candidate]) -> List<CompositeLi
 }
 
 fn judge(combinations: [Combination], source: Size, target: Size) -> CompositeLink? {
+  claim if result is some(link) { link.is_true(combinations) }
+
+  // A key that has half of the source's values is never passed over.
+  claim if result is none {
+    found = combinations[source].values.values_shared_with(combinations[target].values)
+    found == 0 or 100 * found < 50 * combinations[source].values.codes.size()
+  }
+
   (from, to) = (combinations[source], combinations[target])
   shared = overlap.intersect(from.values, to.values)
+  proof shared_value_facts(from.values, to.values)
   verdict = try verdict_for(shared.shared_values, from.profile, to.profile)
   CompositeLink { source, target, verdict, overlap: shared }
 }
@@ -164,22 +206,45 @@ pub fn is_ambiguous(links: [CompositeLink]) -> Bool {
   links.count(link => link.verdict is :likely) >= 2
 }
 
-// Returns the links that multiply rows. If both directions do, only the first is returned.
+// Returns the links that multiply rows, largest first. If both directions do, only the first in the
+// map is returned.
 pub fn Composites.fan_outs(self) -> List<CompositeLink> {
+  claim every link in result { @links.has(link) and link.overlap.repeats_left() }
+  claim every link in @links {
+    if link.overlap.repeats_left() {
+      result.has(link) or any other in result {
+        other.columns(@combinations) == link.columns(@combinations).reversed()
+      }
+    }
+  }
+
   var warned = Set<Candidate>(), found = List<CompositeLink>()
-  for link in @links {
-    columns = link.columns(@combinations)
-    if link.overlap.repeats_left() and not warned.has(columns.reversed()) {
-      _ = warned.add(columns)
+  opposites = @links.map(link => link.columns(@combinations).reversed())
+  for done, link in @links {
+    invariant every set in warned {
+      any other in found { other.columns(@combinations) == set }
+    }
+
+    invariant every i in 0..done {
+      if @links[i].overlap.repeats_left() { found.has(@links[i]) or warned.has(opposites[i]) }
+    }
+
+    if link.overlap.repeats_left() and not warned.has(opposites[done]) {
+      _ = warned.add(link.columns(@combinations))
       found.push(link)
     }
   }
 
+  found.sort_by_int(link => -link.overlap.join_rows)
   found
 }
 
 // Returns the likely and possible links that include each pair of columns, the earlier one first.
 pub fn Composites.safe_links_by_pair(self) -> Map<(Size, Size), List<CompositeLink>> {
+  claim every _, offered in result {
+    every link in offered { @links.has(link) and link.verdict is :likely | :possible }
+  }
+
   var by_pair = Map<(Size, Size), List<CompositeLink>>()
   for link in @links {
     if not link.verdict.proposes_key() { continue }

@@ -117,12 +117,62 @@ spec fn Relationship.tells(self, known: Catalog, links: [Link]) -> Bool {
 }
 
 spec fn Warning.tells(self, known: Catalog, join: FanOut) -> Bool {
-  @left.is_of(known, join.left)
-    and @right.is_of(known, join.right)
-    and @shared_values == join.overlap.shared_values
-    and @left_matched_rows == join.overlap.left_rows
-    and @right_matched_rows == join.overlap.right_rows
-    and @inner_join_rows == join.overlap.join_rows
+  @left.is_of(known, join.left) and @right.is_of(known, join.right) and @has_counts(join.overlap)
+}
+
+spec fn Warning.has_counts(self, shared: Overlap) -> Bool {
+  @shared_values == shared.shared_values
+    and @left_matched_rows == shared.left_rows
+    and @right_matched_rows == shared.right_rows
+    and @inner_join_rows == shared.join_rows
+}
+
+fn Warning.is_single(self) -> Bool { @left.column is not none }
+
+spec fn ColumnName.is_of_all(self, known: Catalog, columns: [Size]) -> Bool {
+  @columns is some(names)
+    and names.size == columns.size
+    and known.columns.get(columns.first() else -1)?.table_name == @table_name
+    and every i, column in columns { known.columns.get(column)?.name == names[i] }
+}
+
+spec fn Explanation.tells_composite(
+  self,
+  known: Catalog,
+  composite: Composites,
+  link: CompositeLink,
+) -> Bool {
+  source = composite.combinations.get(link.source) else return false
+  target = composite.combinations.get(link.target) else return false
+  @target.is_of_all(known, target.columns)
+    and @verdict == link.verdict
+    and @has_counts(source.profile, link.overlap)
+}
+
+spec fn Relationship.tells_composite(
+  self,
+  known: Catalog,
+  composite: Composites,
+  links: [CompositeLink],
+) -> Bool {
+  source = composite.combinations.get(links.first()?.source else -1) else return false
+  @source.is_of_all(known, source.columns)
+    and @explanations.size == links.size
+    and every i, link in links { @explanations[i].tells_composite(known, composite, link) }
+}
+
+spec fn SafeJoin.tells(self, known: Catalog, composite: Composites, link: CompositeLink) -> Bool {
+  source = composite.combinations.get(link.source) else return false
+  target = composite.combinations.get(link.target) else return false
+  @source.is_of_all(known, source.columns) and @target.is_of_all(known, target.columns)
+}
+
+spec fn Warning.offers_only_keys(self, known: Catalog, composite: Composites) -> Bool {
+  every join in @instead {
+    any link in composite.links {
+      link.verdict is :likely | :possible and join.tells(known, composite, link)
+    }
+  }
 }
 
 pub fn Report.of(
@@ -148,19 +198,27 @@ pub fn Report.of(
   }
 
   // No warning is left out.
-  claim result.warnings.size == found.fan_outs.size
-  claim every i, join in found.fan_outs { result.warnings[i].tells(known, join) }
+  claim result.warnings.filter(shown => shown.is_single()).size == found.fan_outs.size
+  claim every i, join in found.fan_outs {
+    result.warnings.filter(shown => shown.is_single())[i].tells(known, join)
+  }
 
-  safe_links = composite.safe_links_by_pair()
-  var warnings = parallel.map(found.fan_outs, fan_out => {
-    pair = (min(fan_out.left, fan_out.right), max(fan_out.left, fan_out.right))
-    instead = (safe_links.get(pair) else []).map(link => safe_join(known, composite, link))
-    Warning { ..warning(known, fan_out), instead }
-  })
+  claim every link in composite.fan_outs() {
+    result.warnings.has(composite_warning(known, composite, link))
+  }
 
-  warnings.append(composite.fan_outs().map(link => composite_warning(known, composite, link)))
-  warnings.sort_by_int(shown => -shown.inner_join_rows)
+  // The links of several columns have their own numbers too, and only a sound one is offered.
+  claim result.composite_relationships.size == composite.links.chunks_by(link => link.source).size
+  claim every i, links in composite.links.chunks_by(link => link.source) {
+    result.composite_relationships[i].tells_composite(known, composite, links)
+  }
 
+  claim every shown in result.warnings { shown.offers_only_keys(known, composite) }
+
+  warnings = merged(
+    single_warnings(known, found.fan_outs, composite),
+    composite.fan_outs().map(link => composite_warning(known, composite, link)),
+  )
   links_by_source = found.links.chunks_by(link => link.source)
   Report {
     tables: known.columns
@@ -181,6 +239,8 @@ fn name_of(column: Column) -> ColumnName {
 }
 
 fn names_of(known: Catalog, columns: [Size]) -> ColumnName {
+  claim result.is_of_all(known, columns) and result.column is none
+
   ColumnName {
     table_name: known.columns[columns[0]].table_name,
     columns: columns.map(column => known.columns[column].name),
@@ -248,6 +308,7 @@ fn composite_relationship(
   max_orphans: Size,
 ) -> Relationship {
   require not links.is_empty()
+  claim result.tells_composite(known, composite, links)
 
   source = composite.combinations[links[0].source]
   Relationship {
@@ -266,6 +327,8 @@ fn composite_explanation(
   link: CompositeLink,
   max_orphans: Size,
 ) -> Explanation {
+  claim result.tells_composite(known, composite, link)
+
   (source, target) = (composite.combinations[link.source], composite.combinations[link.target])
   examples = orphans.commonest(
     composite.book,
@@ -316,6 +379,45 @@ table cardinality(is_source_unique: Bool, is_target_unique: Bool) -> Cardinality
   false | false => :many_to_many
 }
 
+// Both lists have the largest join first. In a tie, a single column's comes first.
+fn merged(take singles: List<Warning>, others: [Warning]) -> List<Warning> {
+  proved require singles.all(shown => shown.is_single())
+    and not others.any(shown => shown.is_single())
+  claim result.filter(shown => shown.is_single()) == old singles
+  claim every shown in others { result.has(shown) }
+  claim every shown in result { (old singles).has(shown) or others.has(shown) }
+
+  var all = List<Warning>(), next: Size = 0
+  for done, single in take singles {
+    invariant all.filter(shown => shown.is_single()) == (old singles)[..done]
+
+    while next < others.size and others[next].inner_join_rows > single.inner_join_rows {
+      all.push(others[next])
+      next += 1
+    }
+
+    all.push(single)
+  }
+
+  all.extend(others[next..])
+  all
+}
+
+fn single_warnings(known: Catalog, fan_outs: [FanOut], composite: Composites) -> List<Warning> {
+  claim result.size == fan_outs.size
+  claim every i, join in fan_outs { result[i].tells(known, join) }
+  claim every shown in result {
+    shown.is_single() and shown.offers_only_keys(known, composite)
+  }
+
+  safe_links = composite.safe_links_by_pair()
+  parallel.map(fan_outs, fan_out => {
+    pair = (min(fan_out.left, fan_out.right), max(fan_out.left, fan_out.right))
+    instead = (safe_links.get(pair) else []).map(link => safe_join(known, composite, link))
+    Warning { ..warning(known, fan_out), instead }
+  })
+}
+
 fn warning(known: Catalog, fan_out: FanOut) -> Warning {
   claim result.tells(known, fan_out)
 
@@ -324,6 +426,10 @@ fn warning(known: Catalog, fan_out: FanOut) -> Warning {
 }
 
 fn composite_warning(known: Catalog, composite: Composites, link: CompositeLink) -> Warning {
+  claim result.left.is_of_all(known, composite.combinations[link.source].columns)
+  claim result.right.is_of_all(known, composite.combinations[link.target].columns)
+  claim result.has_counts(link.overlap)
+
   columns = link.columns(composite.combinations)
   Warning(names_of(known, columns.source), names_of(known, columns.target), link.overlap)
 }
@@ -340,6 +446,8 @@ fn Warning.new(take left: ColumnName, take right: ColumnName, shared: Overlap) -
 }
 
 fn safe_join(known: Catalog, composite: Composites, link: CompositeLink) -> SafeJoin {
+  claim result.tells(known, composite, link)
+
   columns = link.columns(composite.combinations)
   SafeJoin { source: names_of(known, columns.source), target: names_of(known, columns.target) }
 }

@@ -3,6 +3,8 @@
 //
 // Each part ends with a 0. Within a part, 0 is written as 1, 1, and 1 as 1, 2. So a part's end is
 // never mistaken, and packed values sort as their parts do.
+part proofs/tuples
+
 import ./cells { Span }
 import ./counters
 import ./dictionary { Dictionary, Values }
@@ -11,8 +13,31 @@ import ./tallies { Tally }
 const part_end: u8 = 0
 const escape: u8 = 1
 
+spec fn escaped(part: [u8]) -> [u8] {
+  last = part.last() else return []
+  escaped(part[..part.size - 1])
+    + if last == 0 { [1, 1] } else if last == 1 { [1, 2] } else { [last] }
+}
+
+spec fn packing(parts: [[u8]]) -> [u8] {
+  if parts.size == 0 { return [] }
+  packing(parts[..parts.size - 1]) + escaped(parts[parts.size - 1]) + [0]
+}
+
+// Whatever bytes the parts have, two values are packed alike only if all their parts are the same.
+pub proof fn packing_keeps_parts_apart(a: [[u8]], b: [[u8]]) {
+  require packing(a) == packing(b)
+  claim a == b
+
+  unpacks(a)
+  unpacks(b)
+}
+
 pub inline fn append_part(part: [u8], edit packed: List<u8>) {
+  claim packed == old packed + escaped(part) + [0]
+
   if part.all(byte => byte > escape) {
+    proof plain_part_is_unchanged(part)
     packed.extend(part)
   } else {
     append_escaped(part, edit packed)
@@ -22,7 +47,11 @@ pub inline fn append_part(part: [u8], edit packed: List<u8>) {
 }
 
 fn append_escaped(part: [u8], edit packed: List<u8>) {
-  for byte in part {
+  claim packed == old packed + escaped(part)
+
+  for done, byte in part {
+    invariant packed == old packed + escaped(part[..done])
+
     if byte > escape { packed.push(byte) } else { packed.extend([escape, byte + 1]) }
   }
 }
