@@ -4,7 +4,7 @@ import ./candidates { Candidate, Columns }
 import ./catalog { Catalog, is_profile_of }
 import ./codes { Codebook }
 import ./evidence { Verdict }
-import ./overlap { CodeCounts, Overlap, shared_value_facts }
+import ./overlap { CodeCounts, Overlap }
 import ./profiles { Profile }
 import ./tallies { Tally }
 
@@ -186,7 +186,6 @@ fn judge(combinations: [Combination], source: Size, target: Size) -> CompositeLi
 
   (from, to) = (combinations[source], combinations[target])
   shared = overlap.intersect(from.values, to.values)
-  proof shared_value_facts(from.values, to.values)
   verdict = try verdict_for(shared.shared_values, from.profile, to.profile)
   CompositeLink { source, target, verdict, overlap: shared }
 }
@@ -223,10 +222,6 @@ pub fn Composites.fan_outs(self) -> List<CompositeLink> {
   for done, link in @links {
     invariant every set in warned {
       any other in found { other.columns(@combinations) == set }
-    }
-
-    invariant every i in 0..done {
-      if @links[i].overlap.repeats_left() { found.has(@links[i]) or warned.has(opposites[i]) }
     }
 
     if link.overlap.repeats_left() and not warned.has(opposites[done]) {

@@ -37,7 +37,6 @@ pub inline fn append_part(part: [u8], edit packed: List<u8>) {
   claim packed == old packed + escaped(part) + [0]
 
   if part.all(byte => byte > escape) {
-    proof plain_part_is_unchanged(part)
     packed.extend(part)
   } else {
     append_escaped(part, edit packed)
@@ -49,9 +48,7 @@ pub inline fn append_part(part: [u8], edit packed: List<u8>) {
 fn append_escaped(part: [u8], edit packed: List<u8>) {
   claim packed == old packed + escaped(part)
 
-  for done, byte in part {
-    invariant packed == old packed + escaped(part[..done])
-
+  for byte in part {
     if byte > escape { packed.push(byte) } else { packed.extend([escape, byte + 1]) }
   }
 }

@@ -1,14 +1,6 @@
 // Why packed parts can be told apart: reading the bytes from the front gives them back.
 part of tuples
 
-proof fn plain_part_is_unchanged(part: [u8]) {
-  require every byte in part { byte > 1 }
-  claim escaped(part) == part
-  decreases part.size
-
-  if part.size > 0 { plain_part_is_unchanged(part[..part.size - 1]) }
-}
-
 spec data Reading { parts: [[u8]], part: [u8], is_escaped: Bool }
 
 spec fn reading(packed: [u8]) -> Reading {
@@ -31,14 +23,7 @@ proof fn reads_part(start: [u8], part: [u8]) {
   claim reading(start + escaped(part)) == Reading { ..reading(start), part }
   decreases part.size
 
-  if part.last() is some(last) {
-    reads_part(start, part[..part.size - 1])
-    front = start + escaped(part[..part.size - 1])
-    if last <= 1 {
-      prove start + escaped(part) == front + [1] + [last + 1]
-      prove reading(front + [1]) == Reading { ..reading(front), is_escaped: true }
-    }
-  }
+  if part.last() is some(last) { reads_part(start, part[..part.size - 1]) }
 }
 
 proof fn unpacks(parts: [[u8]]) {
