@@ -4,27 +4,31 @@ import ./candidates { Candidate, Columns }
 import ./catalog { Catalog, is_profile_of }
 import ./codes { Codebook }
 import ./evidence { Verdict }
+import ./orphans { Orphan }
 import ./overlap { CodeCounts, Overlap }
 import ./profiles { Profile }
 import ./tallies { Tally }
 
-// Several columns of one table, taken as one. Its values are packed by `tuples`.
-pub data Combination { columns: Columns, profile: Profile, values: CodeCounts }
-  where values.codes.size() == profile.distinct_values, is_profile_of(profile, values)
+// A round's sources have this many rows between them, or as many as the keys have values.
+const usual_round_rows = 1 << 23
 
-// `source` and `target` are positions in a list of combinations. The source is on the left of
-// `overlap`.
-pub data CompositeLink { source: Size, target: Size, verdict: Verdict, overlap: Overlap }
-
-// `links` is in the map's order.
-pub data Composites { combinations: List<Combination>, book: Codebook, links: List<CompositeLink> }
+// The source is on the left of `overlap`. The orphans' values are packed by `tuples`.
+pub data CompositeLink {
+  columns: Candidate,
+  source: Profile,
+  target: Profile,
+  verdict: Verdict,
+  overlap: Overlap,
+  orphans: List<Orphan>,
+  values: ProofOnly<(CodeCounts, CodeCounts)>,
+}
 
 // Its counts are the plain calculation's, and its verdict goes by the share that they give.
-spec fn CompositeLink.is_true(self, combinations: [Combination]) -> Bool {
-  source = combinations.get(@source)?.values else return false
-  target = combinations.get(@target)?.values else return false
+spec fn CompositeLink.is_true(self) -> Bool {
+  (source, target) = @values
   (shared, all) = (@overlap.shared_values, source.codes.size())
   @overlap.is_exact(source, target)
+    and all == @source.distinct_values
     and shared > 0
     and 100 * shared >= 50 * all
     and if any count in target.counts { count > 1 } {
@@ -37,21 +41,23 @@ spec fn CompositeLink.is_true(self, combinations: [Combination]) -> Bool {
 }
 
 // The catalog doesn't know which values share a row, so `count` has to read the tables again. It
-// returns a tally for each list of columns.
+// returns a tally for each list of columns. The links are in the map's order.
 pub fn find<E>(
   known: Catalog,
   take tried: List<Candidate>,
+  max_orphans: Size,
   count: fn([Columns]) -> List<Tally> fails E,
-) -> Composites {
+  round_rows: Size = usual_round_rows,
+) -> List<CompositeLink> {
   claim if succeeds {
-    every link in result.links { link.is_true(result.combinations) }
+    every link in result { link.is_true() }
   }
 
   // A combination that has a value in two rows is never proposed as a key.
   claim if succeeds {
-    every link in result.links {
+    every link in result {
       if link.verdict is :likely | :possible {
-        every rows in result.combinations[link.target].values.counts { rows == 1 }
+        every rows in link.values.1.counts { rows == 1 }
       }
     }
   }
@@ -62,13 +68,23 @@ pub fn find<E>(
   var counted = Counted {}
   counted.add(known, tried.flat_map(set => with_smaller_parts(set.target)), count)
   tried.retain(set => counted.is_key(known, set.target))
+  counted.keep(columns_in(tried))
 
-  // In this order, their positions compare as their tables and columns do.
-  wanted = Set.of(tried.flat_map(set => [set.source, set.target])).keys().sorted()
-  counted.keep(wanted)
-  counted.add(known, wanted, count)
-  (book, combinations) = counted.coded(wanted)
-  Composites { links: links_of(combinations, tried), combinations, book }
+  var links = List<CompositeLink>()
+  keys = Set.of(tried.map(set => set.target))
+  rounds = counted.in_rounds(known, tried, round_rows)
+  for i, round in rounds {
+    wanted = columns_in(round).keys()
+    counted.add(known, wanted, count)
+    coded = counted.code(wanted, columns => i + 1 < rounds.size and keys.has(columns))
+    links.append(coded.links(round, max_orphans))
+  }
+
+  without_reverses(links)
+}
+
+fn columns_in(sets: [Candidate]) -> Set<Columns> {
+  Set.of(sets.flat_map(set => [set.source, set.target]))
 }
 
 fn profiles_of(known: Catalog, columns: [Size]) -> List<Profile> {
@@ -113,9 +129,8 @@ fn Counted.add<E>(
   }
 }
 
-fn Counted.keep(edit self, wanted: [Columns]) {
-  kept = Set.of(wanted)
-  @tallies.retain((columns, _) => kept.has(columns))
+fn Counted.keep(edit self, wanted: Set<Columns>) {
+  @tallies.retain((columns, _) => wanted.has(columns))
 }
 
 fn Counted.profile(self, columns: [Size]) -> Profile {
@@ -128,18 +143,51 @@ fn Counted.is_key(self, known: Catalog, columns: [Size]) -> Bool {
   is_key(whole, parts + profiles_of(known, columns))
 }
 
-fn Counted.coded(take self, wanted: [Columns]) -> (Codebook, List<Combination>) {
-  var tallies = List<Tally>(), combinations = List<Combination>()
+// A wide table can have thousands of combinations, whose values wouldn't fit in memory together.
+// Each source is in one round. The keys are coded again in each, so it may be as large as they are.
+fn Counted.in_rounds(
+  self,
+  known: Catalog,
+  take tried: List<Candidate>,
+  round_rows: Size,
+) -> List<List<Candidate>> {
+  var limit = 0, rounds = List<List<Candidate>>(), room = -1
+  for _, tally in @tallies { limit += tally.distinct_values() }
+  tried.sort_by(set => set.source[..])
+  for sets in tried.chunks_by(set => set.source[..]) {
+    rows = if @tallies.has(sets[0].source) {
+      0
+    } else {
+      known.columns[sets[0].source[0]].profile.rows
+    }
+
+    if rows > room {
+      rounds.push([])
+      room = max(max(limit, round_rows), rows)
+    }
+
+    rounds[rounds.size - 1].extend(sets)
+    room -= rows
+  }
+
+  rounds
+}
+
+// Gives up each tally, unless it `is_needed_later`.
+fn Counted.code(edit self, wanted: [Columns], is_needed_later: fn(Columns) -> Bool) -> Coded {
+  var tallies = List<Tally>(), combinations = Map<Columns, Combination>()
   for columns in wanted {
-    tallies.push(@tallies.swap_remove(columns) else panic("these columns were counted"))
+    tally = @tallies.swap_remove(columns) else panic("these columns were counted")
+    if is_needed_later(columns) { @tallies[columns] = tally }
+    tallies.push(tally)
   }
 
-  (book, coded) = codes.assign(tallies)
-  for i, values in take coded {
-    combinations.push(Combination { columns: wanted[i], profile: @profile(wanted[i]), values })
+  (book, all_values) = codes.assign(tallies)
+  for i, values in take all_values {
+    combinations[wanted[i]] = Combination { profile: @profile(wanted[i]), values }
   }
 
-  (book, combinations)
+  Coded { combinations, book }
 }
 
 // Whether it's unique or damaged, and none of its columns is spare.
@@ -150,44 +198,54 @@ fn is_key(whole: Profile, smaller_parts: [Profile]) -> Bool {
     and not smaller_parts.any(part => part.is_nearly_unique())
 }
 
+// Several columns of one table, taken as one.
+data Combination { profile: Profile, values: CodeCounts }
+  where values.codes.size() == profile.distinct_values, is_profile_of(profile, values)
+
+type Coded { combinations: Map<Columns, Combination>, book: Codebook }
+
 // Each candidate's target has to be a key.
-fn links_of(combinations: [Combination], tried: [Candidate]) -> List<CompositeLink> {
-  claim every link in result { link.is_true(combinations) }
+fn Coded.links(self, tried: [Candidate], max_orphans: Size) -> List<CompositeLink> {
+  claim every link in result { link.is_true() }
 
-  position_of = Map.of_pairs(List.filled_by(combinations.size, i => (combinations[i].columns, i)))
-  judged = parallel.map(
-    tried,
-    set => judge(
-      combinations,
-      position_of.get(set.source) else panic("every source was coded"),
-      position_of.get(set.target) else panic("every target was coded"),
-    ),
-  )
-
-  var links = judged.filter_map(link => link)
-  link_of = Map.of(links, link => (link.columns(combinations), link))
-  links.retain(link => {
-    opposite = link_of.get(link.columns(combinations).reversed()) else return true
-    not link.gives_way_to(opposite, combinations)
-  })
-
-  links.sort_by(link => (link.source, Int(link.verdict), -link.overlap.shared_values, link.target))
-  links
+  parallel
+    .map(tried, set => {
+      source = @combinations.get(set.source) else panic("every source was coded")
+      key = @combinations.get(set.target) else panic("every target was coded")
+      judge(set, source, key, @book, max_orphans)
+    })
+    .filter_map(link => link)
 }
 
-fn judge(combinations: [Combination], source: Size, target: Size) -> CompositeLink? {
-  claim if result is some(link) { link.is_true(combinations) }
+fn judge(
+  columns: Candidate,
+  source: Combination,
+  key: Combination,
+  book: Codebook,
+  max_orphans: Size,
+) -> CompositeLink? {
+  claim if result is some(link) {
+    link.is_true() and link.columns == columns and link.values == (source.values, key.values)
+  }
 
   // A key that has half of the source's values is never passed over.
   claim if result is none {
-    found = combinations[source].values.values_shared_with(combinations[target].values)
-    found == 0 or 100 * found < 50 * combinations[source].values.codes.size()
+    found = source.values.values_shared_with(key.values)
+    found == 0 or 100 * found < 50 * source.values.codes.size()
   }
 
-  (from, to) = (combinations[source], combinations[target])
-  shared = overlap.intersect(from.values, to.values)
-  verdict = try verdict_for(shared.shared_values, from.profile, to.profile)
-  CompositeLink { source, target, verdict, overlap: shared }
+  shared = overlap.intersect(source.values, key.values)
+  verdict = try verdict_for(shared.shared_values, source.profile, key.profile)
+  limit = min(source.profile.distinct_values - shared.shared_values, max_orphans)
+  CompositeLink {
+    columns,
+    source: source.profile,
+    target: key.profile,
+    verdict,
+    overlap: shared,
+    orphans: orphans.commonest(book, source.values, key.values, shared.shared_values, limit),
+    values: proof_only((source.values, key.values)),
+  }
 }
 
 fn verdict_for(shared_values: Size, source: Profile, key: Profile) -> Verdict? {
@@ -196,8 +254,25 @@ fn verdict_for(shared_values: Size, source: Profile, key: Profile) -> Verdict? {
   if 10 * shared_values >= 9 * source.distinct_values { :likely } else { :possible }
 }
 
-pub fn CompositeLink.columns(self, combinations: [Combination]) -> Candidate {
-  Candidate { source: combinations[@source].columns, target: combinations[@target].columns }
+// Drops each link that's only a better one seen from its other end, and puts the rest in order.
+fn without_reverses(links: [CompositeLink]) -> List<CompositeLink> {
+  claim every link in result { links.has(link) }
+
+  position_of = Map.of_pairs(List.filled_by(links.size, i => (links[i].columns, i)))
+  var kept = links.filter(link => {
+    opposite = position_of.get(link.columns.reversed()) else return true
+    not link.gives_way_to(links[opposite])
+  })
+
+  kept.sort_by(
+    link => (
+      link.columns.source[..],
+      Int(link.verdict),
+      -link.overlap.shared_values,
+      link.columns.target[..],
+    )
+  )
+  kept
 }
 
 // Whether two of one source's links are likely.
@@ -207,25 +282,23 @@ pub fn is_ambiguous(links: [CompositeLink]) -> Bool {
 
 // Returns the links that multiply rows, largest first. If both directions do, only the first in the
 // map is returned.
-pub fn Composites.fan_outs(self) -> List<CompositeLink> {
-  claim every link in result { @links.has(link) and link.overlap.repeats_left() }
-  claim every link in @links {
+pub fn fan_outs(links: [CompositeLink]) -> List<CompositeLink> {
+  claim every link in result { links.has(link) and link.overlap.repeats_left() }
+  claim every link in links {
     if link.overlap.repeats_left() {
-      result.has(link) or any other in result {
-        other.columns(@combinations) == link.columns(@combinations).reversed()
-      }
+      result.has(link) or any other in result { other.columns == link.columns.reversed() }
     }
   }
 
   var warned = Set<Candidate>(), found = List<CompositeLink>()
-  opposites = @links.map(link => link.columns(@combinations).reversed())
-  for done, link in @links {
+  opposites = links.map(link => link.columns.reversed())
+  for done, link in links {
     invariant every set in warned {
-      any other in found { other.columns(@combinations) == set }
+      any other in found { other.columns == set }
     }
 
     if link.overlap.repeats_left() and not warned.has(opposites[done]) {
-      _ = warned.add(link.columns(@combinations))
+      _ = warned.add(link.columns)
       found.push(link)
     }
   }
@@ -235,17 +308,16 @@ pub fn Composites.fan_outs(self) -> List<CompositeLink> {
 }
 
 // Returns the likely and possible links that include each pair of columns, the earlier one first.
-pub fn Composites.safe_links_by_pair(self) -> Map<(Size, Size), List<CompositeLink>> {
+pub fn safe_links_by_pair(links: [CompositeLink]) -> Map<(Size, Size), List<CompositeLink>> {
   claim every _, offered in result {
-    every link in offered { @links.has(link) and link.verdict is :likely | :possible }
+    every link in offered { links.has(link) and link.verdict is :likely | :possible }
   }
 
   var by_pair = Map<(Size, Size), List<CompositeLink>>()
-  for link in @links {
+  for link in links {
     if not link.verdict.proposes_key() { continue }
-    columns = link.columns(@combinations)
-    for i, source in columns.source {
-      target = columns.target[i]
+    for i, source in link.columns.source {
+      target = link.columns.target[i]
       by_pair.get_or_insert((min(source, target), max(source, target)), []).push(link)
     }
   }
@@ -254,8 +326,7 @@ pub fn Composites.safe_links_by_pair(self) -> Map<(Size, Size), List<CompositeLi
 }
 
 // Both directions share the same values, so the source that has more has the smaller share.
-fn CompositeLink.gives_way_to(self, opposite: CompositeLink, combinations: [Combination]) -> Bool {
+fn CompositeLink.gives_way_to(self, opposite: CompositeLink) -> Bool {
   if @verdict.proposes_key() and opposite.verdict is :not_unique { return false }
-  combinations[@source].profile.distinct_values
-    > combinations[opposite.source].profile.distinct_values
+  @source.distinct_values > opposite.source.distinct_values
 }

@@ -6,13 +6,11 @@ fn label(known: Catalog, columns: [Size]) -> Text {
   "{known.columns[columns[0]].table_name}.{names.join("+")}"
 }
 
-fn summary(files: [(Text, Text)]) -> List<Text> {
+fn summary(files: [(Text, Text)], round_rows: Size = 1000) -> List<Text> {
   known = catalog_of(files)
-  found = composites_of(files, known, search.find(known, false))
-  found.links.map(link => {
-    columns = link.columns(found.combinations)
-    "{label(known, columns.source)} {link.verdict.name} {label(known, columns.target)}"
-  })
+  composites_of(files, known, search.find(known, false), 0, round_rows).map(
+    link => "{label(known, link.columns.source)} {link.verdict.name} {label(known, link.columns.target)}"
+  )
 }
 
 // Has the seats numbered `from` up to `to`, four to a hall, and the first `repeats` of them again.
@@ -107,6 +105,27 @@ test "no table is read again if the single columns' counts rule every link out" 
   known = catalog_of([seats("a", 0, 400, 400), seats("b", 0, 40)])
   tried = candidates.find(known, search.find(known, false), Set())
   expect tried.size == 2
-  found = find(known, tried, wanted => if wanted.is_empty() { [] } else { panic("it read one") })
-  expect found.links.is_empty()
+  found = find(known, tried, 0, wanted => if wanted.is_empty() { [] } else { panic("it read one") })
+  expect found.is_empty()
+}
+
+test "the links are the same however many rounds their sources take" {
+  swapped = csv_of("seat_no,hall_id", 40, n => "{n % 4},{n / 4 % 5}")
+  files = [
+    seats("a", 0, 20, 90),
+    ("b", swapped),
+    seats("c", 0, 20),
+    seats("d", 0, 9, 70),
+    seats("e", 0, 21, 1),
+  ]
+  expect summary(files).size == 8
+  expect summary(files, each(0, 100, 160)) == summary(files)
+}
+
+test "a round takes only as many sources as fit, and each with all of its targets" {
+  known = catalog_of([("a", csv_of("p,q,r", 10, _ => "1,1,1"))])
+  sources: List<Columns> = [[0, 1], [0, 2], [1, 2], [0, 1]]
+  tried = sources.map(source => Candidate { source, target: [] })
+  sizes = [0, 20, 30].map(rows => Counted {}.in_rounds(known, tried, rows).map(round => round.size))
+  expect sizes == [[2, 1, 1], [3, 1], [4]]
 }

@@ -99,6 +99,7 @@ fn make_map(take loaded: Loaded, options: Options) -> Report {
     composite = composites.find(
       known,
       candidates.find(known, found, loaded.piped),
+      options.orphans,
       wanted => sources.count_together(loaded.originals, options.dialect(), known, wanted),
     ) catch Lost(lost) {
       for name, skipped in lost.tables {

@@ -4,7 +4,7 @@ part proofs/report
 import json { Json }
 import parallel
 import ./catalog { Catalog, Column }
-import ./composites { CompositeLink, Composites }
+import ./composites { CompositeLink }
 import ./evidence { Verdict }
 import ./names { Match }
 import ./orphans
@@ -136,41 +136,27 @@ spec fn ColumnName.is_of_all(self, known: Catalog, columns: [Size]) -> Bool {
     and every i, column in columns { known.columns.get(column)?.name == names[i] }
 }
 
-spec fn Explanation.tells_composite(
-  self,
-  known: Catalog,
-  composite: Composites,
-  link: CompositeLink,
-) -> Bool {
-  source = composite.combinations.get(link.source) else return false
-  target = composite.combinations.get(link.target) else return false
-  @target.is_of_all(known, target.columns)
+spec fn Explanation.tells_composite(self, known: Catalog, link: CompositeLink) -> Bool {
+  @target.is_of_all(known, link.columns.target)
     and @verdict == link.verdict
-    and @has_counts(source.profile, link.overlap)
+    and @has_counts(link.source, link.overlap)
 }
 
-spec fn Relationship.tells_composite(
-  self,
-  known: Catalog,
-  composite: Composites,
-  links: [CompositeLink],
-) -> Bool {
-  source = composite.combinations.get(links.first()?.source else -1) else return false
-  @source.is_of_all(known, source.columns)
+spec fn Relationship.tells_composite(self, known: Catalog, links: [CompositeLink]) -> Bool {
+  links.size > 0
+    and @source.is_of_all(known, links[0].columns.source)
     and @explanations.size == links.size
-    and every i, link in links { @explanations[i].tells_composite(known, composite, link) }
+    and every i, link in links { @explanations[i].tells_composite(known, link) }
 }
 
-spec fn SafeJoin.tells(self, known: Catalog, composite: Composites, link: CompositeLink) -> Bool {
-  source = composite.combinations.get(link.source) else return false
-  target = composite.combinations.get(link.target) else return false
-  @source.is_of_all(known, source.columns) and @target.is_of_all(known, target.columns)
+spec fn SafeJoin.tells(self, known: Catalog, link: CompositeLink) -> Bool {
+  @source.is_of_all(known, link.columns.source) and @target.is_of_all(known, link.columns.target)
 }
 
-spec fn Warning.offers_only_keys(self, known: Catalog, composite: Composites) -> Bool {
+spec fn Warning.offers_only_keys(self, known: Catalog, composite: [CompositeLink]) -> Bool {
   every join in @instead {
-    any link in composite.links {
-      link.verdict is :likely | :possible and join.tells(known, composite, link)
+    any link in composite {
+      link.verdict is :likely | :possible and join.tells(known, link)
     }
   }
 }
@@ -178,7 +164,7 @@ spec fn Warning.offers_only_keys(self, known: Catalog, composite: Composites) ->
 pub fn Report.of(
   known: Catalog,
   found: Findings,
-  composite: Composites,
+  composite: [CompositeLink],
   take skipped: List<Skipped>,
   max_orphans: Size,
 ) -> Report {
@@ -203,21 +189,22 @@ pub fn Report.of(
     result.warnings.filter(shown => shown.is_single())[i].tells(known, join)
   }
 
-  claim every link in composite.fan_outs() {
-    result.warnings.has(composite_warning(known, composite, link))
+  claim every link in composites.fan_outs(composite) {
+    result.warnings.has(composite_warning(known, link))
   }
 
   // The links of several columns have their own numbers too, and only a sound one is offered.
-  claim result.composite_relationships.size == composite.links.chunks_by(link => link.source).size
-  claim every i, links in composite.links.chunks_by(link => link.source) {
-    result.composite_relationships[i].tells_composite(known, composite, links)
+  claim result.composite_relationships.size
+    == composite.chunks_by(link => link.columns.source[..]).size
+  claim every i, links in composite.chunks_by(link => link.columns.source[..]) {
+    result.composite_relationships[i].tells_composite(known, links)
   }
 
   claim every shown in result.warnings { shown.offers_only_keys(known, composite) }
 
   warnings = merged(
     single_warnings(known, found.fan_outs, composite),
-    composite.fan_outs().map(link => composite_warning(known, composite, link)),
+    composites.fan_outs(composite).map(link => composite_warning(known, link)),
   )
   links_by_source = found.links.chunks_by(link => link.source)
   Report {
@@ -226,8 +213,8 @@ pub fn Report.of(
       .map(columns => summarize(columns)),
     relationships: parallel.map(links_by_source, links => relationship(known, links, max_orphans)),
     composite_relationships: parallel.map(
-      composite.links.chunks_by(link => link.source),
-      links => composite_relationship(known, composite, links, max_orphans),
+      composite.chunks_by(link => link.columns.source[..]),
+      links => composite_relationship(known, links),
     ),
     warnings,
     skipped,
@@ -301,47 +288,28 @@ fn explanation(known: Catalog, link: Link, max_orphans: Size) -> Explanation {
   }
 }
 
-fn composite_relationship(
-  known: Catalog,
-  composite: Composites,
-  links: [CompositeLink],
-  max_orphans: Size,
-) -> Relationship {
+fn composite_relationship(known: Catalog, links: [CompositeLink]) -> Relationship {
   require not links.is_empty()
-  claim result.tells_composite(known, composite, links)
+  claim result.tells_composite(known, links)
 
-  source = composite.combinations[links[0].source]
+  source = links[0].source
   Relationship {
-    source: names_of(known, source.columns),
-    rows: source.profile.rows,
-    distinct_values: source.profile.distinct_values,
-    missing_rows: source.profile.missing_rows,
+    source: names_of(known, links[0].columns.source),
+    rows: source.rows,
+    distinct_values: source.distinct_values,
+    missing_rows: source.missing_rows,
     is_ambiguous: composites.is_ambiguous(links),
-    explanations: links.map(link => composite_explanation(known, composite, link, max_orphans)),
+    explanations: links.map(link => composite_explanation(known, link)),
   }
 }
 
-fn composite_explanation(
-  known: Catalog,
-  composite: Composites,
-  link: CompositeLink,
-  max_orphans: Size,
-) -> Explanation {
-  claim result.tells_composite(known, composite, link)
+fn composite_explanation(known: Catalog, link: CompositeLink) -> Explanation {
+  claim result.tells_composite(known, link)
 
-  (source, target) = (composite.combinations[link.source], composite.combinations[link.target])
-  examples = orphans.commonest(
-    composite.book,
-    source.values,
-    target.values,
-    link.overlap.shared_values,
-    min(source.profile.distinct_values - link.overlap.shared_values, max_orphans),
-  )
-
-  name = names_of(known, target.columns)
+  name = names_of(known, link.columns.target)
   Explanation {
-    ..Explanation(name, link.verdict, source.profile, target.profile, link.overlap),
-    orphan_examples: examples.map(orphan => OrphanExample {
+    ..Explanation(name, link.verdict, link.source, link.target, link.overlap),
+    orphan_examples: link.orphans.map(orphan => OrphanExample {
       values: tuples.parts_of(orphan.value).map(part => part.utf8_lossy()),
       rows: orphan.rows,
     }),
@@ -403,17 +371,21 @@ fn merged(take singles: List<Warning>, others: [Warning]) -> List<Warning> {
   all
 }
 
-fn single_warnings(known: Catalog, fan_outs: [FanOut], composite: Composites) -> List<Warning> {
+fn single_warnings(
+  known: Catalog,
+  fan_outs: [FanOut],
+  composite: [CompositeLink],
+) -> List<Warning> {
   claim result.size == fan_outs.size
   claim every i, join in fan_outs { result[i].tells(known, join) }
   claim every shown in result {
     shown.is_single() and shown.offers_only_keys(known, composite)
   }
 
-  safe_links = composite.safe_links_by_pair()
+  safe_links = composites.safe_links_by_pair(composite)
   parallel.map(fan_outs, fan_out => {
     pair = (min(fan_out.left, fan_out.right), max(fan_out.left, fan_out.right))
-    instead = (safe_links.get(pair) else []).map(link => safe_join(known, composite, link))
+    instead = (safe_links.get(pair) else []).map(link => safe_join(known, link))
     Warning { ..warning(known, fan_out), instead }
   })
 }
@@ -425,12 +397,12 @@ fn warning(known: Catalog, fan_out: FanOut) -> Warning {
   Warning(name_of(left), name_of(right), fan_out.overlap)
 }
 
-fn composite_warning(known: Catalog, composite: Composites, link: CompositeLink) -> Warning {
-  claim result.left.is_of_all(known, composite.combinations[link.source].columns)
-  claim result.right.is_of_all(known, composite.combinations[link.target].columns)
+fn composite_warning(known: Catalog, link: CompositeLink) -> Warning {
+  claim result.left.is_of_all(known, link.columns.source)
+  claim result.right.is_of_all(known, link.columns.target)
   claim result.has_counts(link.overlap)
 
-  columns = link.columns(composite.combinations)
+  columns = link.columns
   Warning(names_of(known, columns.source), names_of(known, columns.target), link.overlap)
 }
 
@@ -445,9 +417,9 @@ fn Warning.new(take left: ColumnName, take right: ColumnName, shared: Overlap) -
   }
 }
 
-fn safe_join(known: Catalog, composite: Composites, link: CompositeLink) -> SafeJoin {
-  claim result.tells(known, composite, link)
+fn safe_join(known: Catalog, link: CompositeLink) -> SafeJoin {
+  claim result.tells(known, link)
 
-  columns = link.columns(composite.combinations)
+  columns = link.columns
   SafeJoin { source: names_of(known, columns.source), target: names_of(known, columns.target) }
 }

@@ -2,7 +2,7 @@
 import ./candidates
 import ./catalog { Catalog, NamedTable }
 import ./codes
-import ./composites { Composites }
+import ./composites { CompositeLink }
 import ./grids { Cells, Grid }
 import ./names { Subjects }
 import ./numbers { Counted }
@@ -27,22 +27,34 @@ pub fn catalog_of(files: [(Text, Text)]) -> Catalog {
   }))
 }
 
-pub fn composites_of(files: [(Text, Text)], known: Catalog, found: Findings) -> Composites {
-  composites.find(known, candidates.find(known, found, Set()), wanted => wanted.map(columns => {
-    name = known.columns[columns[0]].table_name
-    (_, text) = files.first_where(((other, _)) => other == name) else panic("no such table")
-    (first, _) = known.table_around(columns[0])
-    var loader = Loader(Dialect { missing: ["NULL"] })
-    loader.count_together([columns.map(column => column - first)])
-    loader.feed(text)
-    loader.finish().tallies[0]
-  }))
+pub fn composites_of(
+  files: [(Text, Text)],
+  known: Catalog,
+  found: Findings,
+  max_orphans: Size,
+  round_rows: Size = 1000,
+) -> List<CompositeLink> {
+  composites.find(
+    known,
+    candidates.find(known, found, Set()),
+    max_orphans,
+    wanted => wanted.map(columns => {
+      name = known.columns[columns[0]].table_name
+      (_, text) = files.first_where(((other, _)) => other == name) else panic("no such table")
+      (first, _) = known.table_around(columns[0])
+      var loader = Loader(Dialect { missing: ["NULL"] })
+      loader.count_together([columns.map(column => column - first)])
+      loader.feed(text)
+      loader.finish().tallies[0]
+    }),
+    round_rows,
+  )
 }
 
 pub fn report_of(files: [(Text, Text)], wants_coincidences: Bool, max_orphans: Size) -> Report {
   known = catalog_of(files)
   found = search.find(known, wants_coincidences)
-  Report.of(known, found, composites_of(files, known, found), [], max_orphans)
+  Report.of(known, found, composites_of(files, known, found, max_orphans), [], max_orphans)
 }
 
 // Returns a table of counters that have this many values between them. They take no memory.
