@@ -46,7 +46,7 @@ It exits with 1 if it had to skip a table, 2 if it could make no map, and 3 if o
 
 ## Reading the map
 
-A score from 0 to 100 ranks a column's explanations, and isn't a probability. Names, distinctive values and covering much of the target raise it. Orphans lower it, and so do duplicates or missing values in the target. The weights are in src/evidence.stet.
+A score from 0 to 100 ranks a single column's explanations, and isn't a probability. Names, distinctive values and covering much of the target raise it. Orphans lower it, and so do duplicates or missing values in the target. The weights are in src/evidence.stet.
 
 - **likely:** the target is unique, and the score is at least 60.
 - **possible:** the target is unique, but the evidence is weaker or there are many orphans.
@@ -60,7 +60,31 @@ Sharing a name for a row's position, such as `ROWNUM`, `OBJECTID`, `FID`, `Sr No
 
 Dates and amounts need help from their names too, if they're written in one of the ways that NOTES.md lists.
 
-Only single columns are compared, so a key that spans several isn't found.
+## Keys of two or three columns
+
+These links follow the single-column ones, and have no score or evidence. A sound one is offered under the warnings that it would avoid:
+
+    returns.(order_id, line_no): 5 rows, 1 with no value
+      -> order_lines.(order_id, line_no): possible, many to one
+           overlap:  2 of 3 values found among the target's 5
+           join:     3 rows inner, 5 left
+           orphans:  1 value in 1 row: ("2", "3") (1)
+
+    Joins that would multiply rows:
+      column                matching rows  joined to         matching rows  result
+      order_lines.order_id              5  returns.order_id              5       9
+        instead: returns.(order_id, line_no) -> order_lines.(order_id, line_no)
+
+A row has a value only if it has every part. A unique target is **likely** if it has 90% of the source's distinct values, and **possible** if it has half. One with at most one extra row for ten values is **NOT A UNIQUE KEY**. The heading says **AMBIGUOUS** if two are likely.
+
+The limits are:
+- A key has two or three columns, with none to spare, and they're all among the target's first four. The source's may be anywhere, but in another table.
+- Columns pair up if they have the same name, ignoring case and punctuation, or if neither has a namesake and the map already links them or warns of their join. Bare names such as `id`, `code` and `x`, and names for a row's position, aren't namesakes.
+- Small numbers, dates, amounts and flags that share only a label, such as `quantity`, can't make up a whole key. The name of the target's first column counts as more than a label.
+- A table from a pipe takes no part, since the tables have to be read again. One that's seen to change in between is skipped, unless it has only grown.
+- `--coincidences` adds none of these links.
+
+In JSON they're in `composite_relationships`, which is shaped like `relationships` without `score`, `names` and the kind of `values`. A source or target has a list of `columns` in place of `column`, and so do the `left` and `right` of a damaged key's warning. An orphan has a list of `values` in place of `value`. Every warning has a list `instead`, whose items have a `source` and a `target`.
 
 ## How it works
 
@@ -68,10 +92,13 @@ Only single columns are compared, so a key that spans several isn't found.
 2. **Counting** (counters). A column's first values choose a pattern: ids and amounts (numerals, numbers), timestamps (stamps), UUIDs or short labels (uuids, labels, pairs). Values that fit are counted as numbers, and the rest as text (dictionary). The choice changes only the speed. A column of dates, amounts or small numbers then drops its values if no name could link it (catalog).
 3. **Coding** (codes). Every value gets a 32-bit code that all columns share, by arithmetic for whole numbers (pages) and by hashing for the rest (shards). A key whose codes have no gaps is kept as a range (rising).
 4. **Searching** (neighbors, search, evidence). Each pair of columns that could be a link at its best is intersected, eight codes at a time with vector instructions (overlap). Two ranges need only their ends. Last, the references to each key are intersected with each other, for warnings.
+5. **Combining** (candidates, composites, tuples). The sets of pairs that the single columns' counts don't rule out have their targets read again, and then their sources if the target is a key. A row's parts are packed into one value, which is counted as text, coded and intersected as above.
 
-`python3 bench/load.py FOLDER` writes 600 tables with 5,400 columns and 14 million rows (1.4 GB). On four cores, with the files in the cache, they take about 0.35 seconds and 250 MB of memory. With `--coincidences` no values can be dropped, and they take 1.1 seconds and 1.2 GB. Nor are any dropped if a table comes from a pipe.
+`python3 bench/load.py FOLDER` writes 600 tables with 5,400 columns and 14 million rows (1.4 GB). On four cores, with the files in the cache, the first four steps take about 0.35 seconds and 250 MB of memory. With `--coincidences` no values can be dropped, and they take 1.1 seconds and 1.2 GB. Nor are any dropped if a table comes from a pipe.
 
-The distinct values have to fit in memory. A table may have 3 billion rows, and the columns that keep their values 2^32 distinct ones between them. Both limits are checked as it runs.
+The fifth step costs next to nothing if there's no set of pairs to try. That load has 400, which make the run two and a half times as long, and bring it to 780 MB. A key of 100 million rows with a source of 20 million takes about 35 seconds and 5.3 GB. Time grows with the cube of the number of a table's columns that pair up with the same key.
+
+The distinct values have to fit in memory. A table may have 3 billion rows, and the columns that keep their values 2^32 distinct ones between them. Both limits are checked as it runs. So is a separate limit of 2^32 on the combined values that are compared at once. Those have to fit in memory too, at about 35 bytes each plus their text. All of the targets' are held together, and the sources' a few million at a time, or as many as the keys have.
 
 ## What's proved, and what's tested
 
@@ -85,16 +112,24 @@ The proofs are strongest from the coded columns to the report's data. Getting fr
 - **A column with a value in two rows is never a likely or possible key** (profiles, evidence, search).
 - **Columns that are classed as small numbers, dates, amounts or flags are linked only if the names suggest it** (evidence). What names suggest is only tested. Columns with no shared value are never linked. One that names a table and shares a value with its identifier is judged likely or possible, or NOT A UNIQUE KEY if that has duplicates, however many orphans it has. A house number, below, doesn't count as its identifier.
 - **House numbers aren't linked to an id, or judged to be related to one** (search). That's a column of small numbers with more than one extra row for ten values, which is called just `number`, `code` or the like, beside its table's own id. Recognizing those names is only tested, and so is the lack of a warning.
-- **The report's data has every link and warning that was found,** with those counts, and with each column's links under one heading. Its numbers of orphans and left-join rows follow from those and from the column's profile (report).
+- **The report's data has every single-column link and warning that was found,** with those counts, and with each column's links under one heading. Its numbers of orphans and left-join rows follow from those and from the column's profile (report).
 
-**Proved,** of steps on the way to those columns:
+**Proved,** for keys of several columns, once their combined values are coded:
+- **Counts are exact** (composites), in the same sense as above, and each verdict follows from the exact share and from whether the target has duplicates.
+- **A combination with a value in two rows is never a likely or possible key,** and only a likely or possible link is offered as `instead` (composites, report).
+- **A link whose join has more rows than it matches is among the warnings,** or else its reverse is. The report's data has every link that was found, with its counts (composites, report).
+- **Parts never run together** (tuples). Whatever bytes they have, two lists of parts are packed alike only if they're the same. The loop that feeds it each row's cells is only tested.
+
+Which sets are tried, which targets count as keys, which direction is dropped, the order, AMBIGUOUS and which warning gets which `instead` are only tested.
+
+**Proved,** of steps on the way to the coded columns:
 - **Where "small" ends** (profiles). A column of mostly integers is small exactly when rule 6 in NOTES.md says so, with or without spaces around them. That's given that counting left its packed numbers in order, and packed no integer as an id with a prefix. Telling dates, amounts and flags from text is only tested.
 - **Packing keeps the spelling** (numerals, stamps, uuids, labels). Two values that a pattern accepts get the same number exactly when they're spelled the same, and spelling the number gives the value back. That covers the vector code for one cell too, but not the loops that feed it cells, or the check of a numeral's prefix there.
 - **Whole numbers get one code each** (pages). Different spellings get different keys, a value gets the same key whether it was packed or not, and each key gets a code of its own with all its rows. That's given that counting made the numbers distinct, in order and below 10^8. Merging two ordered lists of counts loses none (numbers).
 - **The hash table that codes other values** never takes a different value for an earlier one, and never misses an equal one with the same hash (shards). Comparing and hashing the values, dividing them among shards and putting their codes in order are only tested.
 - **Dropping a column's values loses no link** (names, catalog, search). A column is emptied only if it would be judged unrelated to, or a coincidence with, every column whose name was collected. So a new name rule doesn't pass the proof until the rule for dropping allows for it. Collecting the names from the headers is only tested.
 
-**Checked as it runs:** a column's codes rise, and its counts add up to no more than 3 billion. A column that has codes has as many as it had distinct values, and has a repeat exactly if its profile says so. If one of these fails, the program stops with a panic and prints no map.
+**Checked as it runs:** a column's or a combination's codes rise, and its counts add up to no more than 3 billion. A column that has codes has as many as it had distinct values, and has a repeat exactly if its profile says so. If one of these fails, the program stops with a panic and prints no map.
 
 **Only tested,** besides what's named above: reading and splitting the files, leaving out missing values, counting each column's values, sending each to the right coder, the limits, the examples of orphans, and the text and JSON.
 - Overlaps, orphans and join sizes are compared with plain row-by-row joins, on generated tables with missing values and leading zeros. The printed text is checked for every rival and warning.
@@ -102,6 +137,7 @@ The proofs are strongest from the coded columns to the report's data. Getting fr
 - The vector code is compared with plain versions, and the search with one that skips no pair. The hash tables are given hashes that collide.
 - Maps of generated headers are compared with and without dropping values.
 - Both sides of the line for small numbers are tried, and both sides of each limit. slow/most_rows.sh, which is run by hand, pipes 3 billion rows through the built program. The 2^32 values are given to the coder as ranges, and never read from files.
+- test/composites.py compares the keys of several columns, their warnings and `instead` with a plain model in Python, on 1,000 generated exports and a large one.
 - test/links.py reaches one file directly and through symbolic links, in every order.
 - test/large.py recounts every column, link and warning in smaller copies of the load above.
 - test/warehouse.py plants links in 200 tables, checks that the built program ranks each first and links no other column, and recounts the joins in Python.
