@@ -96,7 +96,7 @@ In JSON they're in `composite_relationships`, which is shaped like `relationship
 
 `python3 bench/load.py FOLDER` writes 600 tables with 5,400 columns and 14 million rows (1.4 GB). On four cores, with the files in the cache, the first four steps take about 0.35 seconds and 250 MB of memory. With `--coincidences` no values can be dropped, and they take 1.1 seconds and 1.2 GB. Nor are any dropped if a table comes from a pipe.
 
-The fifth step costs next to nothing if there's no set of pairs to try. That load has 400, which make the run two and a half times as long, and bring it to 780 MB. A key of 100 million rows with a source of 20 million takes about 35 seconds and 5.3 GB. Time grows with the cube of the number of a table's columns that pair up with the same key.
+The fifth step costs next to nothing if there's no set of pairs to try. That load has about 400, which make the run two and a half times as long, and bring it to 780 MB. A key of 100 million rows with a source of 20 million takes about 35 seconds and 5.3 GB. Time grows with the cube of the number of a table's columns that pair up with the same key.
 
 The distinct values have to fit in memory. A table may have 3 billion rows, and the columns that keep their values 2^32 distinct ones between them. Both limits are checked as it runs. So is a separate limit of 2^32 on the combined values that are compared at once. Those have to fit in memory too, at about 35 bytes each plus their text. All of the targets' are held together, and the sources' a few million at a time, or as many as the keys have.
 
