@@ -1,8 +1,8 @@
 # Notes
 
 ## Open questions
-- Is `(year, month)` a key if `year` is the target's first column? Today it is, since a shared name for a first column already suggests a link, and so is more than a label. The same goes for `(quantity, rating)` if `quantity` comes first.
-- Are `x` and `y` bare names? Today they are, and so is `a_id`, since sharing a single letter has never suggested a link. So two tables aren't joined on `(x, y)`.
+- Should `--table products` show that `orders.sku` may also refer to `products_2024.sku`? The ticket leaves out links that have nothing to do with the named table, but rule 5 shows a column's keys together. Today a column that's shown keeps all of its explanations. With `--coincidences` that includes its chance overlaps, which can make the map long.
+- If such a rival multiplies rows, should it be among the joins that multiply, though neither of its tables is named? Today it is, because of rule 7: JSON has no other warning of it.
 
 ## Rules that must always hold
 1. Overlap counts and predicted join sizes are exactly what a plain, row-by-row join gives.
@@ -16,6 +16,8 @@
 9. On a key of several columns, rows match only if every part is present and spelled the same. `("1", "23")` is never `("12", "3")`, whatever characters the parts contain.
 10. Its counts and join sizes are exactly those of a plain join on all the parts.
 11. A combination with duplicates is never proposed as a unique key, or offered as `instead`.
+12. With `--table`, every link or warning from or to a named table is kept, with the verdict, score and counts that it has in the whole map.
+13. Without `--table`, nothing is narrowed.
 
 ## Other rules
 - A table is delimited text, such as CSV or TSV, with a header row.
@@ -47,11 +49,11 @@
 - A table is skipped whole if it can't be read, is UTF-16 (going by a byte order mark, or a zero byte in its header), has a malformed row, or is seen to shrink or change its header during the run, since counts from part of it would be wrong. A missing operand or a folder that can't be listed stops the run.
 
 ### Keys of two or three columns
-- Columns of two different tables pair up if they're namesakes, which have the same name but for case, spaces and punctuation. Every ASCII symbol counts as punctuation, but `€` doesn't. A plural is another name. Bare names, such as `id` or `code`, and names for a row's position have no namesakes.
+- Columns of two different tables pair up if they're namesakes, which have the same name but for case, spaces and punctuation. Every ASCII symbol counts as punctuation, but `€` doesn't. A plural is another name. Bare names, such as `id`, `code`, `a_id` or a single letter, and names for a row's position have no namesakes.
 - Two columns that each lack a namesake in the other's table pair up if the map links them, either way, or warns of their join. A coincidence doesn't count, and a warning that `--warnings` cuts off does.
 - Every set of two or three pairs is tried, if it uses no column twice and its target columns are among their table's first four. A row's value is missing if any part is.
 - The target must be unique, or damaged, with at most one extra row for ten values. A unique key has no smaller part that's unique, and a damaged key has none that's unique or damaged. A part is judged on all of the rows where it has a value, and never by its name.
-- A key can't be made up wholly of namesakes that share only a label, and of which either holds small numbers, dates, amounts or flags. A name is more than a label if either spelling has a word such as `id` or `code`, or if the target's column comes first or is named for its table.
+- A key can't be made up wholly of namesakes that share only a label, and of which either holds small numbers, dates, amounts or flags. A name is more than a label if either spelling has a word such as `id` or `code`, or if the target's column comes first or is named for its table. So `(year, month)` can be a key if `year` comes first.
 - There's no link unless the target has at least half of the source's distinct values, and one at least. A damaged target is NOT A UNIQUE KEY. A unique one is likely from exactly 90%, and otherwise possible.
 - If the same pairs qualify in both directions, the one with the smaller share is dropped, unless its target is unique and the other's is damaged. In a tie, both stay.
 - These links follow the single-column ones, by source table and then by column positions, so (1, 2) comes before (1, 2, 3) and then (1, 3). The source's columns are in its table's order, and the target's in matching order.
@@ -60,3 +62,9 @@
 - A single-column warning has an `instead` for each likely or possible link that includes its pair, either way round, in the map's order.
 - A table from a pipe takes no part.
 - A table may be read again for these keys, as far as it went the first time. If it can't be, or is seen to have been replaced or rewritten, it's skipped whole, and listed after the other skipped tables. Rows that were added meanwhile are left out.
+
+### The map for one table
+- `--table` takes a name as the text or the JSON prints it. The text has U+FFFD for a control character or a byte that isn't UTF-8, and that spelling names every table that's printed so.
+- A heading is kept, whole, if its column is in a named table or any of its targets is, even by coincidence.
+- A join that multiplies rows is kept if either side is in a named table, or if it's a link that's shown and that multiplies. Two other tables' references to a named table's key aren't enough.
+- Each NAME that wasn't read is reported once, even if no table was read at all. A table that's skipped at its second reading wasn't read.
