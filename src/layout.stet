@@ -8,7 +8,8 @@ import ./names { Match }
 import ./profiles { Kind }
 import ./report { ColumnName, Explanation, OrphanExample, Relationship, Report, Warning }
 
-pub fn as_text(map: Report, max_warnings: Size) -> Text {
+// `named` has the tables that the map was narrowed to, and is empty if it's whole.
+pub fn as_text(map: Report, max_warnings: Size, named: Set<Text> = Set()) -> Text {
   var paragraphs: List<Text> = [paragraph([overview(map)])]
   for groups in [map.relationships[..], map.composite_relationships[..]] {
     paragraphs.append(parallel.map(groups, group => paragraph(relationship_lines(group))))
@@ -17,7 +18,7 @@ pub fn as_text(map: Report, max_warnings: Size) -> Text {
   if paragraphs.size == 1 { paragraphs.push(paragraph(["No links were found."])) }
   for section in [
     titled("Joins that would multiply rows:", warning_lines(map.warnings, max_warnings)),
-    titled("Tables with no links:", unlinked_tables(map)),
+    titled("Tables with no links:", unlinked_tables(map, named)),
     titled("Skipped:", map.skipped.map(skipped => "{skipped.file}: {skipped.reason}")),
   ] {
     if not section.is_empty() { paragraphs.push(paragraph(section)) }
@@ -139,7 +140,7 @@ fn warning_lines(warnings: [Warning], limit: Size) -> List<Text> {
   lines
 }
 
-fn unlinked_tables(map: Report) -> List<Text> {
+fn unlinked_tables(map: Report, named: Set<Text>) -> List<Text> {
   var linked = Set<Text>()
   for groups in [map.relationships[..], map.composite_relationships[..]] {
     for group in groups {
@@ -151,7 +152,9 @@ fn unlinked_tables(map: Report) -> List<Text> {
     }
   }
 
-  map.tables.map(summary => summary.name).filter(name => not linked.has(name))
+  map.tables
+    .map(summary => summary.name)
+    .filter(name => not linked.has(name) and (named.is_empty() or named.has(name)))
 }
 
 table verdict_text(verdict: Verdict) -> Str {

@@ -7,6 +7,7 @@ import ./codes
 import ./composites
 import ./json_layout
 import ./layout
+import ./narrowing
 import ./report { Report, Skipped }
 import ./search
 import ./sources { Loaded, Lost }
@@ -29,6 +30,7 @@ type Separator = Text
 data Options {
   paths: Operands,
   json: Bool,             // print the whole map as JSON
+  tables: List<Text>,     // show only the part of the map that's about this table
   coincidences: Bool,     // also list the overlaps that were judged to be chance
   orphans: Size = 5,      // how many orphaned values to show for each link
   warnings: Size = 50,    // how many multiplying joins to list, except in JSON
@@ -38,7 +40,10 @@ data Options {
 }
 
 Options is cli.Cli {
-  paths as "PATH", missing as "--missing TEXT", separator as "--separator CHAR"
+  paths as "PATH",
+  tables as "--table NAME",
+  missing as "--missing TEXT",
+  separator as "--separator CHAR"
 }
 
 fn Options.dialect(self) -> Dialect {
@@ -63,22 +68,29 @@ fn main() -> u8 {
 
 fn print_map(take loaded: Loaded, options: Options) -> u8 {
   for skipped in loaded.skipped { complain_of(skipped) }
-  map = make_map(loaded, options) catch _ {
+  var map = make_map(loaded, options) catch _ {
     return complain(
       bad_input_code,
       "the columns have more than {codes.max_values.with_commas()} values",
     )
   }
 
+  named = Set.of(options.tables)
+  unknown = named.keys().filter(name => not map.tables.any(summary => summary.name == name))
+  for name in unknown { _ = complain(bad_input_code, "no table named {name}") }
+  if not unknown.is_empty() { return bad_input_code }
+
   if map.tables.is_empty() {
     return complain(bad_input_code, "there are no tables to compare")
   }
+
+  if not named.is_empty() { narrowing.narrow(edit map, named) }
 
   io.with_stdout(add => {
     if options.json {
       json_layout.write(map, add)
     } else {
-      add(layout.as_text(map, options.warnings))
+      add(layout.as_text(map, options.warnings, named))
     }
   }) catch e {
     return complain(lost_output_code, "the output is incomplete: {e.unquoted()}")
