@@ -1,12 +1,19 @@
 // Narrows the whole map to the part that's about some of its tables.
-import ./report { Relationship, Report, Warning }
+import ./report { ColumnName, Relationship, Report, Warning }
 
 // A heading is kept or left out whole, since one key would look like a column's only explanation if
 // its rivals were hidden.
 pub fn narrow(edit map: Report, named: Set<Text>) {
   map.relationships.retain(group => has_link_with(group, named))
   map.composite_relationships.retain(group => has_link_with(group, named))
-  map.warnings.retain(warning => has_side_in(warning, named))
+
+  // A rival may join two other tables, and mustn't lose its warning. That may be either way round.
+  risky = multiplying_joins(map.relationships).union(multiplying_joins(map.composite_relationships))
+  map.warnings.retain(warning => {
+    has_side_in(warning, named)
+      or risky.has(Join(warning.left, warning.right))
+      or risky.has(Join(warning.right, warning.left))
+  })
 }
 
 fn has_link_with(group: Relationship, named: Set<Text>) -> Bool {
@@ -16,4 +23,29 @@ fn has_link_with(group: Relationship, named: Set<Text>) -> Bool {
 
 fn has_side_in(warning: Warning, named: Set<Text>) -> Bool {
   named.has(warning.left.table_name) or named.has(warning.right.table_name)
+}
+
+// The pairs of columns are sorted, since a key's reverse may list them in another order.
+data Join { from_table: Text, to_table: Text, pairs: List<(Text, Text)> }
+
+fn Join.new(from: ColumnName, to: ColumnName) -> Join {
+  (sources, targets) = (columns_of(from), columns_of(to))
+  pairs = List.filled_by(sources.size, i => (sources[i], targets[i]))
+  Join { from_table: from.table_name, to_table: to.table_name, pairs: pairs.sorted() }
+}
+
+fn columns_of(name: ColumnName) -> List<Text> {
+  if name.column is some(column) { return [column] }
+  name.columns else panic("there's one column or several")
+}
+
+fn multiplying_joins(groups: [Relationship]) -> Set<Join> {
+  var joins = Set<Join>()
+  for group in groups {
+    for shown in group.explanations {
+      if shown.inner_join_rows > shown.matched_rows { joins.add(Join(group.source, shown.target)) }
+    }
+  }
+
+  joins
 }
