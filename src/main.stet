@@ -75,10 +75,10 @@ fn print_map(take loaded: Loaded, options: Options) -> u8 {
     )
   }
 
-  named = Set.of(options.tables)
-  unknown = named.keys().filter(name => not map.tables.any(summary => summary.name == name))
-  for name in unknown { _ = complain(bad_input_code, "no table named {name}") }
-  if not unknown.is_empty() { return bad_input_code }
+  named = narrowing.tables_called(map, options.tables) catch unknown {
+    for name in unknown.names { _ = complain(bad_input_code, "no table named {name}") }
+    return bad_input_code
+  }
 
   if map.tables.is_empty() {
     return complain(bad_input_code, "there are no tables to compare")

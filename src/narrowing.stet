@@ -1,5 +1,26 @@
 // Narrows the whole map to the part that's about some of its tables.
+import printf
 import ./report { ColumnName, Relationship, Report, Warning }
+
+pub data UnknownTables { names: List<Text> }
+
+// Returns the tables that these names stand for. The text map replaces a name's control characters
+// and invalid bytes, and JSON doesn't, so either spelling will do.
+pub fn tables_called(map: Report, names: [Text]) -> Set<Text> {
+  wanted = Set.of(names)
+  var named = Set<Text>(), matched = Set<Text>()
+  for summary in map.tables {
+    for spelling in [copy summary.name, printf.replace_control_chars(summary.name)] {
+      if not wanted.has(spelling) { continue }
+      named.add(summary.name)
+      matched.add(spelling)
+    }
+  }
+
+  unknown = wanted.keys().filter(name => not matched.has(name))
+  if not unknown.is_empty() { fail UnknownTables { names: unknown } }
+  named
+}
 
 // A heading is kept or left out whole, since one key would look like a column's only explanation if
 // its rivals were hidden.

@@ -77,3 +77,10 @@ test "what's left is what the named tables need, in order, and no join multiplie
     }
   }
 }
+
+test "a table goes by the name that either map prints" {
+  map = report_of([("a\tb", "id\n1\n"), ("a\nb", "id\n1\n"), ("c", "id\n1\n")], false, 0)
+  expect tables_called(map, ["a\tb"]).keys() == ["a\tb"]
+  expect tables_called(map, ["a\u{fffd}b"]).keys() == ["a\tb", "a\nb"]
+  expect tables_called(map, ["c", "a b"]) fails UnknownTables { names: ["a b"] }
+}

@@ -45,3 +45,13 @@ ln -s customers.csv shop/current.csv
 expect_exit 0 "$PROGRAM" shop > out
 expect_text out '2 tables'
 expect_text out '-> customers.id: likely'
+
+# This name isn't UTF-8. It can be given as it is, or as the map prints it.
+latin_name=$(printf 'caf\351')
+printed_name=$(printf 'caf\357\277\275')
+cp shop/orders.csv "shop/$latin_name.csv"
+for name in "$latin_name" "$printed_name"; do
+  expect_exit 0 "$PROGRAM" --table "$name" shop > out
+  expect_text out "$printed_name.customer_id: 2 rows"
+  if grep -F 'orders.customer_id:' out; then exit 1; fi
+done
