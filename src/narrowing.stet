@@ -22,9 +22,45 @@ pub fn tables_called(map: Report, names: [Text]) -> Set<Text> {
   named
 }
 
+spec fn is_about(group: Relationship, named: Set<Text>) -> Bool {
+  any shown in group.explanations {
+    named.has(group.source.table_name) or named.has(shown.target.table_name)
+  }
+}
+
 // A heading is kept or left out whole, since one key would look like a column's only explanation if
 // its rivals were hidden.
 pub fn narrow(edit map: Report, named: Set<Text>) {
+  // Every link from or to a named table is kept as it was, with all of its rivals and in order, and
+  // no other heading is.
+  claim map.relationships == (old map.relationships).filter(group => is_about(group, named))
+  claim map.composite_relationships
+    == (old map.composite_relationships).filter(group => is_about(group, named))
+
+  // So is every warning about one, and none is made up.
+  claim every warning in old map.warnings {
+    if named.has(warning.left.table_name) or named.has(warning.right.table_name) {
+      map.warnings.has(warning)
+    }
+  }
+
+  claim every warning in map.warnings { (old map.warnings).has(warning) }
+
+  // No link that's left multiplies rows and has lost its warning.
+  claim every group in map.relationships + map.composite_relationships {
+    every shown in group.explanations {
+      every warning in old map.warnings {
+        if shown.inner_join_rows > shown.matched_rows
+            and ((warning.left == group.source and warning.right == shown.target)
+              or (warning.left == shown.target and warning.right == group.source)) {
+          map.warnings.has(warning)
+        }
+      }
+    }
+  }
+
+  claim map.tables == old map.tables and map.skipped == old map.skipped
+
   map.relationships.retain(group => has_link_with(group, named))
   map.composite_relationships.retain(group => has_link_with(group, named))
 
@@ -38,8 +74,10 @@ pub fn narrow(edit map: Report, named: Set<Text>) {
 }
 
 fn has_link_with(group: Relationship, named: Set<Text>) -> Bool {
-  named.has(group.source.table_name)
-    or group.explanations.any(shown => named.has(shown.target.table_name))
+  claim result == is_about(group, named)
+
+  is_from_named = named.has(group.source.table_name)
+  group.explanations.any(shown => is_from_named or named.has(shown.target.table_name))
 }
 
 fn has_side_in(warning: Warning, named: Set<Text>) -> Bool {
@@ -61,6 +99,12 @@ fn columns_of(name: ColumnName) -> List<Text> {
 }
 
 fn multiplying_joins(groups: [Relationship]) -> Set<Join> {
+  claim every group in groups {
+    every shown in group.explanations {
+      if shown.inner_join_rows > shown.matched_rows { result.has(Join(group.source, shown.target)) }
+    }
+  }
+
   var joins = Set<Join>()
   for group in groups {
     for shown in group.explanations {
