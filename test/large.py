@@ -56,8 +56,31 @@ def check(report, missing, counts):
         check_join(values_of(warning["left"]), values_of(warning["right"]), warning)
 
 
+def check_narrowed(whole, folder):
+    """Names every fiftieth table, and picks their part out of the whole map."""
+    named = [table["name"] for table in whole["tables"][::50]]
+
+    def is_named(*ends):
+        return any(end["table"] in named for end in ends)
+
+    def pair(*ends):
+        return frozenset((end["table"], end["column"]) for end in ends)
+
+    kept = [r for r in whole["relationships"] if is_named(r["source"], *(e["target"] for e in r["explanations"]))]
+    multiplying = {
+        pair(r["source"], e["target"]) for r in kept for e in r["explanations"] if e["inner_join_rows"] > e["matched_rows"]
+    }
+    warnings = [w for w in whole["warnings"] if is_named(w["left"], w["right"]) or pair(w["left"], w["right"]) in multiplying]
+    assert 0 < len(kept) < len(whole["relationships"]) and 0 < len(warnings) < len(whole["warnings"])
+
+    output = subprocess.check_output([os.environ["PROGRAM"], "--json", folder, *(f"--table={name}" for name in named)])
+    assert json.loads(output) == {**whole, "relationships": kept, "warnings": warnings}
+
+
 for seed, shrink in [(1, 10), (2, 40)]:
     folder = f"load{seed}"
     subprocess.check_call([sys.executable, GENERATOR, folder, str(seed), str(shrink)])
     output = subprocess.check_output([os.environ["PROGRAM"], "--json", folder])
-    check(json.loads(output), *count_columns(folder))
+    report = json.loads(output)
+    check(report, *count_columns(folder))
+    check_narrowed(report, folder)
