@@ -4,6 +4,7 @@ Finds the undocumented links between exported tables, and warns of joins that wo
 
     stet build -o tmp/joinkeys
     tmp/joinkeys example
+    tmp/joinkeys --table orders example
     tmp/joinkeys --json --missing NA example/orders.csv example/customers.csv
 
 Part of the example's map:
@@ -35,6 +36,7 @@ Name any number of tables, or folders to search for .csv, .tsv and .psv files. A
 | Option | What it does |
 |-|-|
 | `--json` | Prints the whole map as JSON, with every column's counts and every warning |
+| `--table NAME` | Narrows the map, or its JSON, to the part about that table, and can be repeated |
 | `--coincidences` | Also lists the overlaps that were judged to be chance. Look here for a reference to a counter whose name gives no hint |
 | `--orphans N` | Shows the N commonest orphans of each link (5) |
 | `--warnings N` | Lists the N largest joins that multiply rows (50) |
@@ -86,6 +88,14 @@ The limits are:
 
 In JSON they're in `composite_relationships`, which is shaped like `relationships` without `score`, `names` and the kind of `values`. A source or target has a list of `columns` in place of `column`, and so do the `left` and `right` of a damaged key's warning. An orphan has a list of `values` in place of `value`. Every warning has a list `instead`, whose items have a `source` and a `target`.
 
+## The map for one table
+
+`--table NAME` shows what that table's columns refer to, which columns refer to it, and its joins that multiply rows. Every table is still read and compared, so the verdicts, scores and counts are the whole map's.
+
+- NAME is the table's whole name as the map prints it, such as `help/tickets`. If no table of that name was read, or it was skipped, there's no map and the exit code is 2.
+- A column that may refer to the table keeps all of its explanations, so `--table products` still shows that `orders.sku` may mean `products_2024.sku`. If such a rival multiplies rows, it keeps its warning too.
+- `--warnings` counts only the joins that are left, and "Tables with no links" lists only named tables. The first line and the skipped tables stay whole, as do `tables` and `skipped` in JSON.
+
 ## How it works
 
 1. **Reading** (sources, tables, grids, cells). Tables are read on all cores, a batch at a time, and split with bit masks. Text with stray quotes, blank lines or mixed line endings takes a plainer way.
@@ -122,6 +132,12 @@ The proofs are strongest from the coded columns to the report's data. Getting fr
 
 Which sets are tried, which targets count as keys, which direction is dropped, the order, AMBIGUOUS and which warning gets which `instead` are only tested.
 
+**Proved,** of narrowing the report's data for `--table` (narrowing):
+- **Every link and warning from or to a named table is kept, unchanged.** The headings that are left are exactly those with such a link, whole and in order. No warning is made up, and the lists of tables and skipped files don't change.
+- **A link that's left and that multiplies rows keeps its warning,** either way round. That's only tested if a key of several columns has its warning under its reverse, with the columns in another order.
+
+Which tables a NAME stands for, that the other warnings are left out, and the warnings' order are only tested.
+
 **Proved,** of steps on the way to the coded columns:
 - **Where "small" ends** (profiles). A column of mostly integers is small exactly when rule 6 in NOTES.md says so, with or without spaces around them. That's given that counting left its packed numbers in order, and packed no integer as an id with a prefix. Telling dates, amounts and flags from text is only tested.
 - **Packing keeps the spelling** (numerals, stamps, uuids, labels). Two values that a pattern accepts get the same number exactly when they're spelled the same, and spelling the number gives the value back. That covers the vector code for one cell too, but not the loops that feed it cells, or the check of a numeral's prefix there.
@@ -139,7 +155,7 @@ Which sets are tried, which targets count as keys, which direction is dropped, t
 - Both sides of the line for small numbers are tried, and both sides of each limit. slow/most_rows.sh, which is run by hand, pipes 3 billion rows through the built program. The 2^32 values are given to the coder as ranges, and never read from files.
 - test/composites.py compares the keys of several columns, their warnings and `instead` with a plain model in Python, on 1,000 generated exports and a large one.
 - test/links.py reaches one file directly and through symbolic links, in every order.
-- test/large.py recounts every column, link and warning in smaller copies of the load above.
+- test/large.py recounts every column, link and warning in smaller copies of the load above, and compares `--table` with the whole map.
 - test/warehouse.py plants links in 200 tables, checks that the built program ranks each first and links no other column, and recounts the joins in Python.
 
 The weights were chosen by judgment, and have been tried only on generated data.
