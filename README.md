@@ -114,40 +114,43 @@ The distinct values have to fit in memory. A table may have 3 billion rows, and 
 
 The proofs are strongest from the coded columns to the report's data. Getting from a file to those columns is proved in parts, and printing is only tested. A proof covers the calls that return, so none rules out a crash. Longer steps are in src/proofs.
 
-**Proved,** for any coded columns:
-- **Counts are exact** (overlap, search). The shared values, each side's matched rows and the inner join's size of every link and warning are what a plain sum over every code gives. The vector sums never wrap.
-- **Rival keys are all listed** (neighbors, search). Although most pairs are skipped, every key that a search of all pairs would accept for a column is listed, unless the reverse direction is the better link. A column with duplicates always has its unique keys listed, except one whose own name points back to it. A column's links are together, best first, and AMBIGUOUS follows the rule above. Which keys are accepted depends on the name rules and the weights, which are only tested.
+**The rules for names, and the weights, are only tested.** They decide which columns count as related, so every promise below about finding a link or a warning depends on them. They miss some plain cases, such as `bookmarks.book_id` and `books.book_id`, which REVIEWS.md lists.
+
+**Proved,** of single columns, once their values are coded:
+- **Counts are exact** (overlap, search). The shared values, each side's matched rows and the inner join's size of every link and warning are what a plain, value-by-value count gives.
+- **Rival keys are all listed** (neighbors, search). Most pairs of columns are skipped, but that loses no key that the rules would accept. An accepted key is left out only if the reverse direction is the better link. Even then, a column with duplicates keeps a unique key, unless that key's own name points back to the column. A column's links are together, best first, and AMBIGUOUS follows the rule above.
 - **No link multiplies rows without a warning** (search). If a link would give any row two partners, the pair is among the warnings, and every warning is of a join that does multiply rows.
-- **Two columns that would multiply each other's rows are warned of** if they're likely references to one key, or are judged to be related and to have no key (search). Which are related depends on the name rules and the weights. That no pair is warned of twice is only tested.
+- **Two columns that would multiply each other's rows are warned of** if they're likely references to one key, or are judged to be related and to have no key (search). That no pair is warned of twice is only tested.
 - **A column with a value in two rows is never a likely or possible key** (profiles, evidence, search).
-- **Columns that are classed as small numbers, dates, amounts or flags are linked only if the names suggest it** (evidence). What names suggest is only tested. Columns with no shared value are never linked. One that names a table and shares a value with its identifier is judged likely or possible, or NOT A UNIQUE KEY if that has duplicates, however many orphans it has. A house number, below, doesn't count as its identifier.
-- **House numbers aren't linked to an id, or judged to be related to one** (search). That's a column of small numbers with more than one extra row for ten values, which is called just `number`, `code` or the like, beside its table's own id. Recognizing those names is only tested, and so is the lack of a warning.
-- **The report's data has every single-column link and warning that was found,** with those counts, and with each column's links under one heading. Its numbers of orphans and left-join rows follow from those and from the column's profile (report).
+- **Columns that are classed as small numbers, dates, amounts or flags are linked only if the names suggest it** (evidence). Columns with no shared value are never linked.
+- **Orphans never rule out a column that's recognized as naming a table** (evidence). If it shares a value with that table's identifier, it's judged likely or possible, or NOT A UNIQUE KEY if the identifier has duplicates.
+- **House numbers aren't linked to an id, or judged to be related to one** (search). That's a column of small numbers with more than one extra row for ten values, which is called just `number`, `code` or the like, beside its table's own id. That it gets no warning is only tested.
+- **The report's data has every single-column link and warning that was found,** with those counts, and with each column's links under one heading. Its numbers of orphans and left-join rows follow from those, and from the column's numbers of rows, distinct values and missing values (report).
 
 **Proved,** for keys of several columns, once their combined values are coded:
-- **Counts are exact** (composites), in the same sense as above, and each verdict follows from the exact share and from whether the target has duplicates.
+- **Counts are exact** (composites), in the same sense as above, and each verdict follows from the share of values found and from whether the target has duplicates.
 - **A combination with a value in two rows is never a likely or possible key,** and only a likely or possible link is offered as `instead` (composites, report).
 - **A link whose join has more rows than it matches is among the warnings,** or else its reverse is. The report's data has every link that was found, with its counts (composites, report).
 - **Parts never run together** (tuples). Whatever bytes they have, two lists of parts are packed alike only if they're the same. The loop that feeds it each row's cells is only tested.
 
-Which sets are tried, which targets count as keys, which direction is dropped, the order, AMBIGUOUS and which warning gets which `instead` are only tested.
+It's only tested that every such key is found, and that each link is counted on the values of the columns that it names. So are the choice of direction, the order, AMBIGUOUS and which warning gets which `instead`.
 
 **Proved,** of narrowing the report's data for `--table` (narrowing):
 - **Every link and warning from or to a named table is kept, unchanged.** The headings that are left are exactly those with such a link, whole and in order. No warning is made up, and the lists of tables and skipped files don't change.
-- **A link that's left and that multiplies rows keeps its warning,** either way round. That's only tested if a key of several columns has its warning under its reverse, with the columns in another order.
+- **A link that's left and that multiplies rows keeps its warning,** whichever side the warning lists first. One case is only tested: a key of several columns whose warning lists them in another order.
 
 Which tables a NAME stands for, that the other warnings are left out, and the warnings' order are only tested.
 
 **Proved,** of steps on the way to the coded columns:
-- **Where "small" ends** (profiles). A column of mostly integers is small exactly when rule 6 in NOTES.md says so, with or without spaces around them. That's given that counting left its packed numbers in order, and packed no integer as an id with a prefix. Telling dates, amounts and flags from text is only tested.
+- **Where "small" ends** (profiles). A column of mostly integers is small exactly when rule 6 in NOTES.md says so, with or without spaces around them. The proof assumes that counting left the numbers in order, and took no integer for an id with a prefix. Telling dates, amounts and flags from text is only tested.
 - **Packing keeps the spelling** (numerals, stamps, uuids, labels). Two values that a pattern accepts get the same number exactly when they're spelled the same, and spelling the number gives the value back. That covers the vector code for one cell too, but not the loops that feed it cells, or the check of a numeral's prefix there.
-- **Whole numbers get one code each** (pages). Different spellings get different keys, a value gets the same key whether it was packed or not, and each key gets a code of its own with all its rows. That's given that counting made the numbers distinct, in order and below 10^8. Merging two ordered lists of counts loses none (numbers).
+- **Whole numbers get one code each** (pages). Different spellings get different keys, a value gets the same key whether it was packed or not, and each key gets a code of its own with all its rows. The proof assumes that counting made the numbers distinct, in order and below 10^8. Merging two ordered lists of counts loses none (numbers).
 - **The hash table that codes other values** never takes a different value for an earlier one, and never misses an equal one with the same hash (shards). Comparing and hashing the values, dividing them among shards and putting their codes in order are only tested.
 - **Dropping a column's values loses no link** (names, catalog, search). A column is emptied only if it would be judged unrelated to, or a coincidence with, every column whose name was collected. So a new name rule doesn't pass the proof until the rule for dropping allows for it. Collecting the names from the headers is only tested.
 
 **Checked as it runs:** a column's or a combination's codes rise, and its counts add up to no more than 3 billion. A column that has codes has as many as it had distinct values, and has a repeat exactly if its profile says so. If one of these fails, the program stops with a panic and prints no map.
 
-**Only tested,** besides what's named above: reading and splitting the files, leaving out missing values, counting each column's values, sending each to the right coder, the limits, the examples of orphans, and the text and JSON.
+**Only tested,** besides what's named above: reading and splitting the files, leaving out missing values, counting each column's values, sending each to the right coder, the limits, the examples of orphans, the totals in a link's heading, the target's number of values, labels such as "many to one", and the text and JSON.
 - Overlaps, orphans and join sizes are compared with plain row-by-row joins, on generated tables with missing values and leading zeros. The printed text is checked for every rival and warning.
 - Whole catalogs are compared with a plain version that keeps each column in a Map (src/plain.tests), on the example and on generated tables that mix, pad and damage every pattern.
 - The vector code is compared with plain versions, and the search with one that skips no pair. The hash tables are given hashes that collide.
