@@ -46,3 +46,70 @@ README.md or NOTES.md names each of these gaps, so they aren't counted as bugs. 
 - **Should `NaN` be missing by default?** Two of them in each table match each other, stop `customers.email` from being a key, and give a false warning.
 - **Should `(order_id, seq)` be found?** It isn't, since `seq` names a position, and nor is `(order_id, line_no)` in the fourth and fifth columns. The join on `order_id` is warned of, with no `instead`.
 - **Is the cubic time acceptable?** 200,000 claims with 25 columns of diagnosis codes, beside a table keyed by three such codes, take 30 seconds for 31 MB. There's no sign of progress, and no option to leave these keys out.
+
+## 2027-01-09, second review, of 65a617e
+
+Eight more bugs, numbered on from the first review's. Six give a wrong map with exit code 0, and one takes minutes where seconds would do. No count was wrong, and nothing panicked. The code hasn't changed since the first review, so its four bugs are still open.
+
+### What I tried
+- 2,000 generated files against a plain parser in Python, with odd separators, mixed line endings and `--missing` values that look like the data. Many were damaged or cut short at the edge of a batch. The columns' counts matched, and so did the fault and line of the 687 that were skipped.
+- NOTES.md's rules for positions, dates and amounts, on spellings that they include. References within one table, lookup tables, and the names that downloads get.
+- Tables split into 200 parts, one of 20,000 text columns (1.7 seconds), and 5,000 operands with only 256 open files allowed.
+- Standard input, a full or closed output, odd file names, and looping, dangling and crossing symbolic links.
+
+### Bugs, worst first
+A file's lines are separated by ` / ` below. Each run is `joinkeys FOLDER`, unless it says otherwise.
+
+**5. `reason_code` isn't linked to `reason_codes.code`, and their multiplying join isn't warned of.**
+- Input: reason_codes.csv is `code,label / 1,a / 1,z / 2,b / 3,c`, and returns.csv is `id,reason_code / 1,1 / 2,1 / 3,2 / 4,2`.
+- Right answer: `returns.reason_code -> reason_codes.code` is NOT A UNIQUE KEY, with a warning that 4 rows become 6. The column spells out the table's whole name, and the program gives just that if the file is called reasons.csv.
+- It printed "No links were found." and no warning. Without the row `1,z` there's still no link, and `--coincidences` says that "the names say nothing".
+- The same happens to `status_codes`, `tax_codes`, `serial_numbers.number` and `api_keys.key`, and to `country_codes` with a few values such as `US` and `GB`.
+- Orphans can also rule out such a table's link. `promo_code_id` of 1, 1, 2, 9 and 8 has none to a `promo_codes.id` of 1, 2 and 3, though `promo_id` has one to `promos.id`.
+
+**6. A table loses the links to its `id` if its file's name ends in a time or a download's number.**
+- Input: `customers_2024-01-31T10-30-00.csv` is `id,name / 1,a / 1,z / 2,b / 3,c`, and orders.csv is `id,customer_id / 1,1 / 2,1 / 3,2 / 4,2`.
+- Right answer: `orders.customer_id` refers to that `id`, which is NOT A UNIQUE KEY, with a warning that 4 rows become 6. It gives that for `customers_2024-01-31.csv`, and README.md and NOTES.md set no such limit on a table's name.
+- It printed "No links were found." and no warning. A sound key isn't found either, nor is it in `customers (1).csv`, `customers_01-31-2024.csv`, `customers_1706659200.csv`, `customers_2024_Q1.csv` or `customers_v2.csv`.
+- With the same sound table in customers.csv and `customers (1).csv`, only the first is offered to `customer_id`, with no AMBIGUOUS. Rule 5 asks for both.
+
+**7. Two tables that are split into parts take three minutes, nearly all of it for the examples of orphans.**
+- Input: orders/part-00000.csv to part-00199.csv each have an `id` column of 100,000 random UUIDs. payments/part-00000.csv to part-00199.csv have the same UUIDs in `order_id`, shuffled, 100,000 to a file. That's 1.4 GB, like README.md's load, and Spark writes 200 parts by default.
+- Right answer: the map in a few seconds. With `--orphans 0`, all of its links and counts take 1.4 seconds.
+- `--table payments/part-00000` took 177 seconds on four cores, to print 1,003 lines. With 50,000 rows to a file, the whole map took 57 seconds, against 0.7 with `--orphans 0`.
+
+**8. Two row counters are a likely link for sharing the name `rec_no`.**
+- Input: resources.csv is `rec_no,name / 1,a / 2,b / 3,c / 4,d`, and employees.csv is `rec_no,surname / 1,x / 2,y / 3,z`.
+- Right answer: no link, by rule 8, as when resources.csv is called assets.csv. NOTES.md lets such a name stand for a table, but `rec` doesn't mean "resource".
+- It printed `employees.rec_no -> resources.rec_no: likely, score 88`, with "it names the table". It does the same for `RecId`, and for a table called `references`.
+
+**9. Dates and amounts that NOTES.md's definitions include are linked on their values alone.**
+- Input: a.csv is `name;due` and twelve rows, from `p10;10 January 2024` to `p21;21 January 2024`. b.csv is `who;paid`, with each of those dates in two rows.
+- Right answer: no link, as with `10 Jan 2024`. NOTES.md says that a date has three parts and starts with a digit, and that an amount has a decimal point or comma, or a sign such as `€`. README.md says that those need help from their names.
+- It printed `b.paid -> a.due: likely, score 74`, with "the names say nothing, and the values are distinctive".
+- The same happens to `1/10/2024, 12:00:00 AM`, `10. 1. 2024`, `2024-01-10Z`, `1 010,50`, `(10.50)` and `R$ 10,50`. It also happens to `10,50 €` if its space is a no-break one.
+
+**10. Within one table, a rating is linked to the `id`, and `previous_id` isn't.**
+- Input: employees.csv is `id,manager_rating / 1,5 / 2,1 / 3,2 / 4,3 / 5,5`.
+- Right answer: no link. A rating isn't a reference, and these are the small numbers that SPEC.md calls a coincidence.
+- It printed `employees.manager_rating -> employees.id: likely, score 60`. With 1,000 rows it's a possible link, and so is `parent_age`.
+- Input: pages.csv is `id,previous_id / 1, / 2,1 / 3,2 / 4,3`.
+- Right answer: `pages.previous_id -> pages.id` is possible, as it is for `prev_id` and `next_id`. The program's own list of such words has `previous`.
+- It printed "No links were found."
+
+**11. `user_id1` and `user_id2` aren't linked to `users.id`.**
+- Input: users.csv is `id,name / 1,a / 2,b / 3,c`, and friendships.csv is `user_id1,user_id2 / 1,2 / 1,3 / 2,3`.
+- Right answer: both refer to `users.id`, as `user1_id` and `user2_id` do.
+- It printed "No links were found." It does the same for `user_id_1` and `user_id_2`, and it finds no link to the second `user_id` of a header that has two.
+
+**12. A symbolic link from one named folder into another is reported as a skipped table.** This one is minor.
+- Input: a/orders.csv is any table, and b/latest.csv is a link to `../a/orders.csv`. Run `joinkeys a b`.
+- Right answer: the table is read once, with exit code 0. NOTES.md says so of a file that's reached twice, and this link doesn't lead out of the named folders.
+- It read the table, but also printed `skipped b/latest.csv: access is denied`, and exited with 1.
+
+### For the owner to decide
+README.md or NOTES.md names each of these gaps, and the first review didn't list them. I tried each, and it could hurt a user.
+- **Should a table's parts be counted together?** NOTES.md calls numbered files parts of one table, but each is a key of its own. If customers/part-00000.csv has ids 1, 2 and 3, and part-00001.csv has 4, 5 and 1, both are offered as unique keys, with no warning of the duplicate. Each also calls the other's ids orphans.
+- **Should a folder's other files be reported?** `customers.csv.gz` and `shops.txt` are left out with no word, and exit code 0.
+- **Should a missing header be pointed out?** A customers.csv of `1,a / 2,b / 1,d` loses its first row to the header, and with it the duplicate. The exit code is 0.
+- **Should `1.0` beside `1` be pointed out?** pandas writes a column of ids that way if it has a missing value. A `customer_id` of `1.0` and `2.0` beside a `customers.id` of 1, 2 and 3 gives only "No links were found."
