@@ -909,3 +909,74 @@ test "even if it's skipped at its second reading" with scenarios {
     expect result.stderr.ends_with("joinkeys: no table named b\n")
   })
 }
+
+// Runs the command on the folder d.
+fn expect_folder_map(files: [(Str, [u8])], map: Str) {
+  scenarios.run(main, autostart: false, files: files, () => {
+    expect run_command("d") == CommandResult { stdout: "{map}\n" }
+  })
+}
+
+test "a table is known by its folder if an exporter named its file" with scenarios {
+  files: [(Str, [u8])] = [
+    ("d/customers/data_0.csv", "id,name\n1,a\n2,b\n3,c\n"),
+    ("d/orders/data_0.csv", "id,customer_id\n1,1\n2,1\n3,2\n4,2\n"),
+    ("d/shops/Sheet1.csv", "id,town\n1,p\n2,q\n"),
+    ("d/vans/Sheet1.csv", "id,make\n1,r\n2,s\n3,t\n"),
+    ("d/visits/dt=2024-01-01/part-1.csv", "id,shop_id\n1,1\n2,2\n3,2\n"),
+    ("d/calls/dt=2024-01-01/part-1.csv", "id,visit_id\n1,3\n2,3\n3,1\n"),
+  ]
+  expect_folder_map(files, """
+    6 tables, 12 columns, 18 rows
+
+    calls/dt=2024-01-01/part-1.visit_id: 3 rows
+      -> visits/dt=2024-01-01/part-1.id: likely, score 88, many to one
+           overlap:  2 of 2 values found among the target's 3
+           evidence: it names the table, and the values are small numbers
+           join:     3 rows inner, 3 left
+
+    orders/data_0.customer_id: 4 rows
+      -> customers/data_0.id: likely, score 88, many to one
+           overlap:  2 of 2 values found among the target's 3
+           evidence: it names the table, and the values are small numbers
+           join:     4 rows inner, 4 left
+
+    visits/dt=2024-01-01/part-1.shop_id: 3 rows
+      -> shops/Sheet1.id: likely, score 89, many to one
+           overlap:  2 of 2 values found among the target's 2
+           evidence: it names the table, and the values are small numbers
+           join:     3 rows inner, 3 left
+
+    Tables with no links:
+      vans/Sheet1
+    """)
+}
+
+test "other numbers tell tables apart, part is about parts, and cust_id is a key" with scenarios {
+  files: [(Str, [u8])] = [
+    ("d/erp/F0101.csv", "id,name\n1,a\n2,b\n3,c\n"),
+    ("d/erp/F4211.csv", "id,item\n1,d\n2,e\n"),
+    ("d/erp/part.csv", "id,title\n1,f\n2,g\n3,h\n"),
+    ("d/erp/customers.csv", "cust_id,town\n1,i\n2,j\n3,k\n"),
+    ("d/erp/sales.csv", "till,part_id,customer_id\nl,1,2\nm,1,3\nn,2,3\n"),
+  ]
+  expect_folder_map(files, """
+    5 tables, 11 columns, 14 rows
+
+    erp/sales.part_id: 3 rows
+      -> erp/part.id: likely, score 88, many to one
+           overlap:  2 of 2 values found among the target's 3
+           evidence: it names the table, and the values are small numbers
+           join:     3 rows inner, 3 left
+
+    erp/sales.customer_id: 3 rows
+      -> erp/customers.cust_id: likely, score 88, many to one
+           overlap:  2 of 2 values found among the target's 3
+           evidence: it names the table, and the values are small numbers
+           join:     3 rows inner, 3 left
+
+    Tables with no links:
+      erp/F0101
+      erp/F4211
+    """)
+}
