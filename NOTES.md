@@ -1,8 +1,7 @@
 # Notes
 
 ## Open questions
-- Should `--table products` show that `orders.sku` may also refer to `products_2024.sku`? The ticket leaves out links that have nothing to do with the named table, but rule 5 shows a column's keys together. Today a column that's shown keeps all of its explanations. With `--coincidences` that includes its chance overlaps, which can make the map long.
-- If such a rival multiplies rows, should it be among the joins that multiply, though neither of its tables is named? Today it is, because of rule 7: JSON has no other warning of it.
+None.
 
 ## Rules that must always hold
 1. Overlap counts and predicted join sizes are exactly what a plain, row-by-row join gives.
@@ -18,6 +17,7 @@
 11. A combination with duplicates is never proposed as a unique key, or offered as `instead`.
 12. With `--table`, every link or warning from or to a named table is kept, with the verdict, score and counts that it has in the whole map.
 13. Without `--table`, nothing is narrowed.
+14. Small counters are never linked just for sharing a file name that says nothing.
 
 ## Other rules
 - A table is delimited text, such as CSV or TSV, with a header row.
@@ -37,7 +37,9 @@
 - Names are understood as English. A name that two columns share suggests a link only if it has a word such as `id` or `code`, or if the target is its table's first column.
 - Three letters run together with `id`, as in `jobid`, count as `job_id` does in every table, if one of the tables given is called those letters or their plural. Otherwise they're a plain word, as `valid` is. So are `keyid`, `refid` and `numid`, since `key_id` would be taken for its own table's key.
 - Names for a row's position, in any case of letters, are those such as `row_id`, `ROWNUM` and `seqno`; `OBJECTID` as one word, `FID` and `ogc_fid`; `Sr No` and `Sl No`, with any punctuation or none; and `_c` followed by digits. Such a name can still name a table, as `ObjectID` does `objects`. `object_id` isn't one, so `photos.object_id` can refer to `parks.OBJECTID`, but never the reverse.
-- A table's name is its path below the folder, or its file's name, without the extension. Tables whose names clash go by their whole paths. A table whose own name says nothing, such as `data`, `export` or `0001`, is taken to be about its folder, if that's part of its name. A plural, such as `datasets`, does say something.
+- A table's name is its path below the folder, or its file's name, without the extension. Tables whose names clash go by their whole paths.
+- A table whose own name says nothing is taken to be about the nearest folder in its name that says something. If there's none, it's never taken for a copy of another table.
+- A name says nothing if it has only numbers and words such as `data` and `export`. Nor does `part` or `sheet` with a number, even a date, or a folder with `=` in its name. A file's name that's a plural, such as `datasets`, does say something.
 - Numbered files in a folder, such as `legacy/0001.csv` and `legacy/0002.csv`, are parts of one table, so their `id` counters can be linked.
 - A blank or repeated column name gets its position added, as in `id#3`. Spaces around a column's name are dropped.
 - Hidden files and folders are passed over, and a file that's reached twice is read once. A link that leads out of the named folders isn't followed.
@@ -65,6 +67,6 @@
 
 ### The map for one table
 - `--table` takes a name as the text or the JSON prints it. The text has U+FFFD for a control character or a byte that isn't UTF-8, and that spelling names every table that's printed so.
-- A heading is kept, whole, if its column is in a named table or any of its targets is, even by coincidence.
-- A join that multiplies rows is kept if either side is in a named table, or if it's a link that's shown and that multiplies. Two other tables' references to a named table's key aren't enough.
+- A heading is kept, whole, if its column is in a named table or any of its targets is, even by coincidence. So a column that's shown keeps all of its explanations.
+- A join that multiplies rows is kept if either side is in a named table, or if it's a link that's shown and that multiplies, as a rival key may be. Two other tables' references to a named table's key aren't enough.
 - Each NAME that wasn't read is reported once, even if no table was read at all. A table that's skipped at its second reading wasn't read.

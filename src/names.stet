@@ -31,6 +31,9 @@ const table_noise: List<Text> = [
   "dump", "data", "dataset", "archive", "backup", "copy", "old", "csv", "tsv", "psv",
 ]
 
+// With a number, these name a piece of an export.
+const piece_words: List<Text> = ["part", "sheet"]
+
 // These point to another row of the same table.
 const self_reference_words: List<Text> = [
   "parent", "manager", "mgr", "supervisor", "boss", "previous", "prev", "next",
@@ -39,6 +42,7 @@ const self_reference_words: List<Text> = [
 // A column's name, taken apart once so that it's quick to compare with every other.
 pub type Name {
   table_words: List<Text>,
+  is_table_nameless: Bool,
   words: List<Text>,
   subject: List<Text>,  // `words` without the key words, such as "billing customer"
   has_key_word: Bool,
@@ -59,15 +63,10 @@ spec fn is_keyed(words: [Text]) -> Bool {
 pub type Subjects { all: Set<List<Text>> }
 
 pub fn Subjects.of(table_names: [Text]) -> Subjects {
-  Subjects { all: Set.of(table_names.map(name => table_subject(name))) }
+  Subjects { all: Set.of(table_names.map(name => TableName(name).words)) }
 }
 
-fn Name.in_table(
-  take table_words: List<Text>,
-  column_name: Str,
-  is_first: Bool,
-  subjects: Subjects,
-) -> Name {
+fn Name.in_table(owner: TableName, column_name: Str, is_first: Bool, subjects: Subjects) -> Name {
   words = column_words(column_name, subjects)
   var subject = copy words
   while subject.last() is some(word) and key_words.has(word) {
@@ -80,16 +79,17 @@ fn Name.in_table(
 
   has_key_word = subject.size < words.size
   is_abbreviated =
-    has_key_word and subject is [short] and table_words is [long] and abbreviates(short, long)
+    has_key_word and subject is [short] and owner.words is [long] and abbreviates(short, long)
   is_own_key = if subject.is_empty() {
     has_key_word
   } else {
-    subject == table_words or is_abbreviated
+    subject == owner.words or is_abbreviated
   }
 
   is_self_reference = subject.any(word => self_reference_words.has(word))
   Name {
-    table_words,
+    table_words: owner.words,
+    is_table_nameless: owner.says_nothing,
     words,
     subject,
     has_key_word,
@@ -101,11 +101,9 @@ fn Name.in_table(
 }
 
 pub fn parse_header(table_name: Str, column_names: [Text], subjects: Subjects) -> List<Name> {
-  table_words = table_subject(table_name)
-  var header = List.filled_by(
-    column_names.size,
-    i => Name.in_table(table_words, column_names[i], i == 0, subjects),
-  )
+  owner = TableName(table_name)
+  var header =
+    List.filled_by(column_names.size, i => Name.in_table(owner, column_names[i], i == 0, subjects))
   table_has_id = header.any(name => name.is_own_key and name.words.has("id"))
   for edit name in header { name.table_has_id = table_has_id }
   header
@@ -239,7 +237,9 @@ fn Mentions.has_full_name_ending(self, words: [Text]) -> Bool {
 
 // Whether this is the same column in another export of the same table.
 fn Name.is_copy_of(self, target: Name) -> Bool {
-  @words == target.words and @table_words == target.table_words and not @table_words.is_empty()
+  @words == target.words
+    and @table_words == target.table_words
+    and not (@is_table_nameless or target.is_table_nameless)
 }
 
 fn Name.names_table_of(self, target: Name) -> Bool {
@@ -325,22 +325,49 @@ fn abbreviates(short: Str, long: Str) -> Bool {
 
 fn without_number(word: Str) -> Str { word.trim_end_chars(digits) }
 
-// Returns what a table is about, so that "crm/dbo.DimCustomers_2024_01" gives "customer". If the
-// file's name says nothing, as in "customers/part-00000", its folder's name is used.
-fn table_subject(table_name: Str) -> List<Text> {
+// `words` is what a table is about, so that "crm/dbo.DimCustomers_2024_01" gives "customer".
+type TableName { words: List<Text>, says_nothing: Bool }
+
+// If the file's name says nothing, as in "customers/part-00000", its folder's name is used.
+fn TableName.new(table_name: Str) -> TableName {
   segments = table_name.split('/').list()
   for at, segment in reverse segments {
-    if segment.starts_with("part-0") { continue }
-    words = split_words(segment).map(word => copy without_date(word))
-    meaningful = words.filter(word => not table_noise.has(word))
-    if not meaningful.is_empty() { return meaningful }
-
-    // A file that's called tables or datasets is about them.
-    is_plural = segment.trim_end_chars(ascii_set("0123456789_- ")).lower_ascii().ends_with("s")
-    if at == segments.size - 1 and is_plural { return copy words.last_items(1) }
+    is_file = at == segments.size - 1
+    is_partition = not is_file and segment.has('=')
+    if is_partition { continue }
+    if subject_of(segment, is_file) is some(words) {
+      return TableName { words, says_nothing: false }
+    }
   }
 
-  split_words(table_name)
+  TableName { words: segment_words(segments[segments.size - 1]), says_nothing: true }
+}
+
+// Returns none if this name of a file or a folder says nothing.
+fn subject_of(segment: Str, is_file: Bool) -> List<Text>? {
+  if segment.starts_with("part-0") { return none }
+  words = segment_words(segment)
+  meaningful = words.filter(word => not table_noise.has(word))
+
+  // A file that's called tables or datasets is about them.
+  is_plural = segment.trim_end_chars(ascii_set("0123456789_- ")).lower_ascii().ends_with("s")
+  if is_file and is_plural {
+    return if meaningful.is_empty() { copy words.last_items(1) } else { meaningful }
+  }
+
+  // A piece's number may not be in its word, as in 0001_part and part-2000.
+  has_number = words.size == 1 and segment.find_in(digits) is not none
+  says_nothing = meaningful.all(word => {
+    stem = without_number(word)
+    table_noise.has(stem)
+      or (piece_words.has(stem) and not is_plural and (has_number or stem != word))
+  })
+
+  if says_nothing { none } else { meaningful }
+}
+
+fn segment_words(segment: Str) -> List<Text> {
+  split_words(segment).map(word => copy without_date(word))
 }
 
 // Other numbers stay, since they may be all that tells two tables apart, as in F0101 and F4211.

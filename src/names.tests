@@ -1,5 +1,5 @@
 fn Name.new(table_name: Str, column_name: Str, is_first: Bool) -> Name {
-  Name.in_table(table_subject(table_name), column_name, is_first, Subjects.of([]))
+  Name.in_table(TableName(table_name), column_name, is_first, Subjects.of([]))
 }
 
 // Compares two names written as table.column, of which the target is its table's first column.
@@ -160,8 +160,8 @@ test "a table's name splits off only three letters, only from id, and never a ke
 }
 
 test "a date is dropped from a table's name, and other numbers aren't" {
-  expect table_subject(each("job2024", "jobs_19991231")) == ["job"]
-  expect table_subject("job4211") == ["job4211"] and table_subject("job20") == ["job20"]
+  expect TableName(each("job2024", "jobs_19991231")).words == ["job"]
+  expect TableName("job4211").words == ["job4211"] and TableName("job20").words == ["job20"]
 }
 
 test "tables that are only numbered aren't copies of each other" {
@@ -174,6 +174,18 @@ test "a file whose name says nothing goes by its folder" {
   file = each("data", "2024-01-05", "part-00000-c000")
   expect judge("orders/{file}.id", "customers/{file}.id") == :unrelated
   expect judge("orders/{file}.customer_id", "customers/{file}.id") == :names_table
+}
+
+test "parts and sheets say something, unless they're one numbered piece" {
+  name = each("part", "parts_2024", "part_master_2024", "dbo.Part", "parts/data", "parts_2024/data")
+  expect TableName("erp/{name}").words == ["part"]
+  expect TableName("erp/{each("sheet", "sheets")}").words == ["sheet"]
+  expect TableName("erp/parts_1").words == ["part1"]
+}
+
+test "only a folder is a partition, and numbers still tell other names apart" {
+  expect TableName("erp/shop=north").words == ["shop", "north"]
+  expect judge("erp/sales_data_1.id", "erp/sales_data_2.id") == :unrelated
 }
 
 test "any names can be compared" (tables: [Text; 2], columns: [Text; 2], is_first: Bool) {
