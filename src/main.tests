@@ -980,3 +980,52 @@ test "other numbers tell tables apart, part is about parts, and cust_id is a key
       erp/F4211
     """)
 }
+
+test "bookmarks.book_id refers to books" with scenarios {
+  files: [(Str, [u8])] = [
+    ("d/books.csv", "book_id,title\n1,a\n1,b\n2,c\n3,d\n"),
+    ("d/bookmarks.csv", "id,book_id\n1,1\n2,1\n3,2\n4,9\n"),
+  ]
+  expect_folder_map(files, """
+    2 tables, 4 columns, 8 rows
+
+    bookmarks.book_id: 4 rows
+      -> books.book_id: NOT A UNIQUE KEY, score 34, many to many
+           overlap:  2 of 3 values found among the target's 3
+           evidence: it names the table, and the values are small numbers
+           join:     5 rows inner, 6 left
+           orphans:  1 value in 1 row: "9" (1)
+           WARNING:  the join turns 3 matching rows into 5
+
+    Joins that would multiply rows:
+      column             matching rows  joined to      matching rows  result
+      bookmarks.book_id              3  books.book_id              3       5
+    """)
+}
+
+test "userroles.user_id refers to users, and isn't a damaged key" with scenarios {
+  files: [(Str, [u8])] = [
+    ("d/users.csv", "user_id,name\n1,a\n2,b\n3,c\n"),
+    ("d/orders.csv", "order_id,user_id\n1,1\n2,1\n3,2\n4,2\n"),
+    ("d/userroles.csv", "user_id,role\n1,x\n1,y\n2,x\n"),
+  ]
+  expect_folder_map(files, """
+    3 tables, 6 columns, 10 rows
+
+    orders.user_id: 4 rows
+      -> users.user_id: likely, score 88, many to one
+           overlap:  2 of 2 values found among the target's 3
+           evidence: it names the table, and the values are small numbers
+           join:     4 rows inner, 4 left
+
+    userroles.user_id: 3 rows
+      -> users.user_id: likely, score 88, many to one
+           overlap:  2 of 2 values found among the target's 3
+           evidence: it names the table, and the values are small numbers
+           join:     3 rows inner, 3 left
+
+    Joins that would multiply rows:
+      column          matching rows  joined to          matching rows  result
+      orders.user_id              4  userroles.user_id              3       6
+    """)
+}
