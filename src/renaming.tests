@@ -103,3 +103,51 @@ test "counters aren't linked for their tables' names, if all of those say nothin
 
   expect found == Findings {}
 }
+
+table Noun | text: Str {
+  book     | "book"
+  user     | "user"
+  job      | "job"
+  ship     | "ship"
+  car      | "car"
+  customer | "customer"
+}
+
+// A # stands for a noun.
+table KeyName | text: Str {
+  bare        | "id"
+  named       | "#_id"
+  code        | "#_code"
+}
+
+table ReferenceName | text: Str {
+  plain             | "#_id"
+  camel             | "#Id"
+  numbered          | "#_no"
+  prefixed          | "old_#_id"
+}
+
+type Letter = u8 where 'a' <= it <= 'r'
+type Letters = List<Letter> where 1 <= it.size <= 6
+
+// Each table has a key, and a reference to the other.
+test "it makes no difference that one table's name starts like another's" (
+  noun: Noun,
+  rest: Letters,
+  keys: [KeyName; 2],
+  references: [ReferenceName; 2],
+  is_damaged: Bool,
+) {
+  longer = noun.text + rest.map(letter => "{Char(letter)}").join("") + "t"
+  maps = [longer, "widget"].map(other => {
+    nouns: List<Text> = [noun.text, other]
+    findings_of(List.filled_by(2, i => {
+      key = keys[i].text.replace("#", nouns[i])
+      reference = references[i].text.replace("#", nouns[1 - i])
+      ("{nouns[i]}s", "{key},{reference}\n1,1\n2,1\n{if is_damaged { 1 } else { 4 }},2\n3,3\n")
+    }))
+  })
+
+  expect maps[0] == maps[1]
+  expect maps[0].links.map(link => (link.source, link.target)) == [(1, 2), (3, 0)]
+}
