@@ -35,6 +35,7 @@ None.
 - Columns of one table are compared too, which finds `manager_id`.
 - A join is warned of if a damaged key repeats rows of the column that refers to it, or if two related columns each repeat the other's rows. Columns are related by their names, by sharing most of their distinctive values, or by being likely references to one key. Joining a sound key to its references isn't, and nor is joining unrelated columns.
 - Names are understood as English. A name that two columns share suggests a link only if it has a word such as `id` or `code`, or if the target is its table's first column.
+- Three or four letters may be short for a longer word, so `cust_id` is the key of `customers`. They aren't short for a table if another table is called just that: beside `books`, `book_id` isn't the key of `bookmarks`, and `bookmark_id` doesn't refer to `books`.
 - Three letters run together with `id`, as in `jobid`, count as `job_id` does in every table, if one of the tables given is called those letters or their plural. Otherwise they're a plain word, as `valid` is. So are `keyid`, `refid` and `numid`, since `key_id` would be taken for its own table's key.
 - Names for a row's position, in any case of letters, are those such as `row_id`, `ROWNUM` and `seqno`; `OBJECTID` as one word, `FID` and `ogc_fid`; `Sr No` and `Sl No`, with any punctuation or none; and `_c` followed by digits. Such a name can still name a table, as `ObjectID` does `objects`. `object_id` isn't one, so `photos.object_id` can refer to `parks.OBJECTID`, but never the reverse.
 - A table's name is its path below the folder, or its file's name, without the extension. Tables whose names clash go by their whole paths.

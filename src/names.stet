@@ -47,7 +47,8 @@ pub type Name {
   subject: List<Text>,  // `words` without the key words, such as "billing customer"
   has_key_word: Bool,
   is_first: Bool,
-  is_own_key: Bool,  // It's named as its own table's identifier, as customers.customer_id is.
+  is_own_key: Bool,     // It's named as its own table's identifier, as customers.customer_id is.
+  names_a_table: Bool,  // Its noun is some table's, and so is neither short nor long for another.
   is_self_reference: Bool,
   is_export_counter: Bool,  // It's a name that some exporter gives to a row's position.
   table_has_id: Bool = false,
@@ -78,8 +79,12 @@ fn Name.in_table(owner: TableName, column_name: Str, is_first: Bool, subjects: S
   if subject.first() is some(word) and key_prefixes.has(word) { _ = subject.remove(0) }
 
   has_key_word = subject.size < words.size
-  is_abbreviated =
-    has_key_word and subject is [short] and owner.words is [long] and abbreviates(short, long)
+  names_a_table = subject.last() is some(noun) and subjects.all.has([noun])
+  is_abbreviated = has_key_word
+    and not names_a_table
+    and subject is [short]
+    and owner.words is [long]
+    and abbreviates(short, long)
   is_own_key = if subject.is_empty() {
     has_key_word
   } else {
@@ -95,6 +100,7 @@ fn Name.in_table(owner: TableName, column_name: Str, is_first: Bool, subjects: S
     has_key_word,
     is_first,
     is_own_key,
+    names_a_table,
     is_self_reference,
     is_export_counter: is_export_counter(column_name),
   }
@@ -261,7 +267,8 @@ fn Name.resembles(self, target: Name) -> Bool {
   noun = @subject.last() else return false
   other = (if target.is_own_key { target.table_words.last() } else { target.subject.last() })
     else return false
-  is_same_noun(noun, other) and not @is_anonymous()
+  are_two_tables = @names_a_table and (target.is_own_key or target.names_a_table)
+  is_same_noun(noun, other, may_abbreviate: not are_two_tables) and not @is_anonymous()
 }
 
 // Whether it's a bare name, such as `id`, or a name for a row's position.
@@ -298,9 +305,9 @@ fn ends_with_words(words: [Text], ending: [Text]) -> Bool {
   not ending.is_empty() and words.last_items(ending.size) == ending
 }
 
-fn is_same_noun(a: Str, b: Str) -> Bool {
-  a.get(0) == b.get(0)
-    and (a == b or without_number(a) == b or abbreviates(a, b) or abbreviates(b, a))
+fn is_same_noun(a: Str, b: Str, may_abbreviate: Bool) -> Bool {
+  if a.get(0) != b.get(0) { return false }
+  a == b or without_number(a) == b or (may_abbreviate and (abbreviates(a, b) or abbreviates(b, a)))
 }
 
 const vowels = ascii_set("aeiou")

@@ -1,14 +1,15 @@
-fn Name.new(table_name: Str, column_name: Str, is_first: Bool) -> Name {
-  Name.in_table(TableName(table_name), column_name, is_first, Subjects.of([]))
+fn Name.new(table_name: Str, column_name: Str, is_first: Bool, tables: List<Text> = []) -> Name {
+  Name.in_table(TableName(table_name), column_name, is_first, Subjects.of(tables))
 }
 
 // Compares two names written as table.column, of which the target is its table's first column.
-fn judge(source: Str, target: Str, is_first: Bool = true) -> Match {
+fn judge(source: Str, target: Str, is_first: Bool = true, others: List<Text> = []) -> Match {
   (source_table, some(source_column)) = source.cut_last('.') else panic("no column")
   (target_table, some(target_column)) = target.cut_last('.') else panic("no column")
+  tables = others + [copy source_table, copy target_table]
   compare(
-    Name(source_table, source_column, false),
-    Name(target_table, target_column, is_first),
+    Name(source_table, source_column, false, tables),
+    Name(target_table, target_column, is_first, tables),
     source_table == target_table,
   )
 }
@@ -58,6 +59,12 @@ test "abbreviations, hierarchies and copies are similar" {
   expect judge("orders.customer_email", "customers.email") == :similar
   expect judge("staff.manager_id", "staff.id") == :similar
   expect judge("customers_archive.id", "customers.id") == :similar
+}
+
+test "an abbreviation counts beside the table that it's short for" {
+  expect judge("staff.department_id", "dept.id") == :similar
+  expect judge("orders.cust_id", "tickets.customer_id", others: ["customers"]) == :similar
+  expect judge("orders.customer_id", "tickets.cust_id", others: ["customers"]) == :similar
 }
 
 test "generic names and quantities suggest nothing" {
