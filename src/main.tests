@@ -1029,3 +1029,33 @@ test "userroles.user_id refers to users, and isn't a damaged key" with scenarios
       orders.user_id              4  userroles.user_id              3       6
     """)
 }
+
+test "a column that spells out a lookup table's name refers to it" with scenarios {
+  files: [(Str, [u8])] = [
+    ("d/reason_codes.csv", "code,label\n1,a\n1,z\n2,b\n3,c\n"),
+    ("d/returns.csv", "id,reason_code\n1,1\n2,1\n3,2\n4,2\n"),
+    ("d/promo_codes.csv", "id,offer\n1,p\n2,q\n3,r\n"),
+    ("d/sales.csv", "till,promo_code_id\nk,1\nl,1\nm,2\nn,9\no,8\n"),
+  ]
+  expect_folder_map(files, """
+    4 tables, 8 columns, 16 rows
+
+    returns.reason_code: 4 rows
+      -> reason_codes.code: NOT A UNIQUE KEY, score 52, many to many
+           overlap:  2 of 2 values found among the target's 3
+           evidence: it names the table, and the values are small numbers
+           join:     6 rows inner, 6 left
+           WARNING:  the join turns 4 matching rows into 6
+
+    sales.promo_code_id: 5 rows
+      -> promo_codes.id: possible, score 44, many to one
+           overlap:  2 of 4 values found among the target's 3
+           evidence: it names the table, and the values are small numbers
+           join:     3 rows inner, 5 left
+           orphans:  2 values in 2 rows: "8" (1), "9" (1)
+
+    Joins that would multiply rows:
+      column               matching rows  joined to          matching rows  result
+      returns.reason_code              4  reason_codes.code              3       6
+    """)
+}
