@@ -151,3 +151,65 @@ test "it makes no difference that one table's name starts like another's" (
   expect maps[0] == maps[1]
   expect maps[0].links.map(link => (link.source, link.target)) == [(1, 2), (3, 0)]
 }
+
+// Most of these mean something else to one of the rules for names.
+table NameWord | one: Str   | many: Str {
+  ordinary     | "reason"   | "reasons"
+  code         | "code"     | "codes"
+  key          | "key"      | "keys"
+  number       | "number"   | "numbers"
+  duplicate    | "copy"     | "copies"
+  master       | "master"   | "masters"
+  facts        | "data"     | "data"
+  grid         | "table"    | "tables"
+  piece        | "part"     | "parts"
+  position     | "record"   | "records"
+  hierarchy    | "parent"   | "parents"
+  initial      | "t"        | "t"
+  ends_in_id   | "asteroid" | "asteroids"
+  year         | "tax_2024" | "tax_2024"
+}
+
+type Phrase = List<NameWord> where 1 <= it.size <= 3
+
+table Folder | text: Str {
+  top        | ""
+  below      | "erp/"
+}
+
+// A # stands for a table's whole name.
+table Spelled | text: Str {
+  alone       | "#"
+  with_id     | "#_id"
+  with_no     | "# No"
+  id_first    | "id_#"
+}
+
+test "a column that spells out a table's whole name refers to it, whatever its words" (
+  phrase: Phrase,
+  is_plural: Bool,
+  folder: Folder,
+  key: KeyName,
+  reference: Spelled,
+  is_damaged: Bool,
+) {
+  one = phrase.map(word => word.one).join("_")
+  last = phrase[phrase.size - 1]
+  name = if is_plural { "{one.trim_suffix(last.one)}{last.many}" } else { one }
+  (lookup, orders) =
+    key_and_reference(key.text.replace("#", one), reference.text.replace("#", one), is_damaged)
+  found = findings_of([("{folder.text}{name}", lookup), ("{folder.text}orders", orders)])
+  expect found.links.any(link => (link.source, link.target, link.names) == (3, 0, :names_table))
+  expect found.fan_outs.any(join => (join.left, join.right) == (3, 0)) == is_damaged
+}
+
+test "even if its own table's name only adds a word to that" (
+  word: NameWord,
+  key: KeyName,
+  is_damaged: Bool,
+) {
+  (books, other) = key_and_reference(key.text.replace("#", "book"), "book_id", is_damaged)
+  found = findings_of([("books", books), ("book_{word.many}", other)])
+  expect found.links.any(link => (link.source, link.target, link.names) == (3, 0, :names_table))
+  expect found.fan_outs.any(join => (join.left, join.right) == (3, 0)) == is_damaged
+}
