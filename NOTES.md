@@ -18,6 +18,7 @@ None.
 12. With `--table`, every link or warning from or to a named table is kept, with the verdict, score and counts that it has in the whole map.
 13. Without `--table`, nothing is narrowed.
 14. Small counters are never linked just for sharing a file name that says nothing.
+15. A column that names another table and shares a value with its identifier is linked to it, and warned of if that multiplies rows.
 
 ## Other rules
 - A table is delimited text, such as CSV or TSV, with a header row.
@@ -35,6 +36,9 @@ None.
 - Columns of one table are compared too, which finds `manager_id`.
 - A join is warned of if a damaged key repeats rows of the column that refers to it, or if two related columns each repeat the other's rows. Columns are related by their names, by sharing most of their distinctive values, or by being likely references to one key. Joining a sound key to its references isn't, and nor is joining unrelated columns.
 - Names are understood as English. A name that two columns share suggests a link only if it has a word such as `id` or `code`, or if the target is its table's first column.
+- A column names a table if it spells out the table's whole name, alone, before words such as `id` and `code`, or after `id`, `fk` or `pk`. A name of several words may also follow others, as in `billing_country_code`. The whole name is the file's, or that of a folder that the table goes by, with or without its date, and whatever its punctuation and plurals.
+- So `customer_data.customer_id` and `customers_archive.customer_id` name `customers`. A column that spells out its own table's whole name is that table's identifier, and doesn't name another table that's called the same.
+- Beside `id` or `book_copy_id` in `book_copies`, `book_id` isn't what `book_copy_id` refers to.
 - Three or four letters may be short for a longer word, so `cust_id` is the key of `customers`. They aren't short for a table if another table is called just that: beside `books`, `book_id` isn't the key of `bookmarks`, and `bookmark_id` doesn't refer to `books`.
 - Three letters run together with `id`, as in `jobid`, count as `job_id` does in every table, if one of the tables given is called those letters or their plural. Otherwise they're a plain word, as `valid` is. So are `keyid`, `refid` and `numid`, since `key_id` would be taken for its own table's key.
 - Names for a row's position, in any case of letters, are those such as `row_id`, `ROWNUM` and `seqno`; `OBJECTID` as one word, `FID` and `ogc_fid`; `Sr No` and `Sl No`, with any punctuation or none; and `_c` followed by digits. Such a name can still name a table, as `ObjectID` does `objects`. `object_id` isn't one, so `photos.object_id` can refer to `parks.OBJECTID`, but never the reverse.

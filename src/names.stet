@@ -47,8 +47,11 @@ pub type Name {
   subject: List<Text>,  // `words` without the key words, such as "billing customer"
   has_key_word: Bool,
   is_first: Bool,
-  is_own_key: Bool,     // It's named as its own table's identifier, as customers.customer_id is.
-  names_a_table: Bool,  // Its noun is some table's, and so is neither short nor long for another.
+  is_own_key: Bool,  // It's named as its own table's identifier, as customers.customer_id is.
+  names_a_table: Bool,  // If so, its noun is neither short nor long for another table's.
+  spelled_tables: List<Text>,  // the whole names of the tables that it spells out
+  key_to: List<Text>,  // the whole names that refer to it, if it's its table's identifier
+  spells_own_table: Bool,
   is_self_reference: Bool,
   is_export_counter: Bool,  // It's a name that some exporter gives to a row's position.
   table_has_id: Bool = false,
@@ -60,11 +63,15 @@ spec fn is_keyed(words: [Text]) -> Bool {
   words.size > 0 and (key_words.has(words[words.size - 1]) or key_prefixes.has(words[0]))
 }
 
-// What each of the tables is about.
-pub type Subjects { all: Set<List<Text>> }
+// What each of the tables is about, and what it's called.
+pub type Subjects { all: Set<List<Text>>, whole_names: Set<Text> }
 
 pub fn Subjects.of(table_names: [Text]) -> Subjects {
-  Subjects { all: Set.of(table_names.map(name => TableName(name).words)) }
+  parsed = table_names.map(name => TableName(name))
+  Subjects {
+    all: Set.of(parsed.map(name => name.words)),
+    whole_names: Set.of(parsed.flat_map(name => name.whole_names)),
+  }
 }
 
 fn Name.in_table(owner: TableName, column_name: Str, is_first: Bool, subjects: Subjects) -> Name {
@@ -79,7 +86,11 @@ fn Name.in_table(owner: TableName, column_name: Str, is_first: Bool, subjects: S
   if subject.first() is some(word) and key_prefixes.has(word) { _ = subject.remove(0) }
 
   has_key_word = subject.size < words.size
-  names_a_table = subject.last() is some(noun) and subjects.all.has([noun])
+  spelled = subjects.spelled_by(column_name, words)
+  own_names = spelled.filter(name => owner.whole_names.has(name))
+  var spelled_tables = spelled.filter(name => not owner.whole_names.has(name))
+  names_a_table =
+    not spelled_tables.is_empty() or (subject.last() is some(noun) and subjects.all.has([noun]))
   is_abbreviated = has_key_word
     and not names_a_table
     and subject is [short]
@@ -89,6 +100,10 @@ fn Name.in_table(owner: TableName, column_name: Str, is_first: Bool, subjects: S
     has_key_word
   } else {
     subject == owner.words or is_abbreviated
+  }
+
+  if has_key_word and not is_own_key and own_names.is_empty() {
+    spelled_tables.append(subjects.spelled_at_end_of(words))
   }
 
   is_self_reference = subject.any(word => self_reference_words.has(word))
@@ -101,6 +116,9 @@ fn Name.in_table(owner: TableName, column_name: Str, is_first: Bool, subjects: S
     is_first,
     is_own_key,
     names_a_table,
+    spelled_tables,
+    key_to: if is_own_key { owner.whole_names } else { own_names },
+    spells_own_table: not own_names.is_empty(),
     is_self_reference,
     is_export_counter: is_export_counter(column_name),
   }
@@ -110,8 +128,19 @@ pub fn parse_header(table_name: Str, column_names: [Text], subjects: Subjects) -
   owner = TableName(table_name)
   var header =
     List.filled_by(column_names.size, i => Name.in_table(owner, column_names[i], i == 0, subjects))
-  table_has_id = header.any(name => name.is_own_key and name.words.has("id"))
-  for edit name in header { name.table_has_id = table_has_id }
+  table_has_id =
+    header.any(name => (name.is_own_key or name.spells_own_table) and name.words.has("id"))
+  has_plain_key =
+    header.any(name => name.words == ["id"] or (name.spells_own_table and name.has_key_word))
+  for edit name in header {
+    name.table_has_id = table_has_id
+
+    // Beside book_copies.id, book_id isn't what book_copy_id refers to.
+    if has_plain_key and not name.spells_own_table and not name.subject.is_empty() {
+      name.key_to.clear()
+    }
+  }
+
   header
 }
 
@@ -125,6 +154,7 @@ pub fn Name.is_number_beside_id(self) -> Bool {
 pub fn Name.ends_in_id(self) -> Bool { @words.last() is some(word) and word.ends_with("id") }
 
 pub fn compare(source: Name, target: Name, is_same_table: Bool) -> Match {
+  if source.spelled_tables.any(name => target.key_to.has(name)) { return :names_table }
   if source.is_own_key and target.is_own_key {
     return if source.is_copy_of(target) and not is_same_table { :similar } else { :unrelated }
   }
@@ -226,6 +256,8 @@ pub fn Mentions.may_link(self, name: Name) -> Bool {
     or name.is_first
     or name.is_own_key
     or name.is_self_reference
+    or not name.spelled_tables.is_empty()
+    or not name.key_to.is_empty()
     or @keys.has(name.words)
     or @endings.has(name.full_ending())
     or @has_full_name_ending(name.words)
@@ -332,22 +364,28 @@ fn abbreviates(short: Str, long: Str) -> Bool {
 
 fn without_number(word: Str) -> Str { word.trim_end_chars(digits) }
 
-// `words` is what a table is about, so that "crm/dbo.DimCustomers_2024_01" gives "customer".
-type TableName { words: List<Text>, says_nothing: Bool }
+// `words` is what a table is about, so that "crm/dbo.DimCustomers_2024_01" gives "customer". A
+// whole name leaves no word out, and runs them together, as in "dbodimcustomer".
+type TableName { words: List<Text>, says_nothing: Bool, whole_names: List<Text> }
 
 // If the file's name says nothing, as in "customers/part-00000", its folder's name is used.
 fn TableName.new(table_name: Str) -> TableName {
   segments = table_name.split('/').list()
+  var whole_names = List<Text>()
   for at, segment in reverse segments {
     is_file = at == segments.size - 1
     is_partition = not is_file and segment.has('=')
     if is_partition { continue }
+    for spelling in [split_words(segment), segment_words(segment)] {
+      _ = whole_names.push_unique(spelling.join(""))
+    }
+
     if subject_of(segment, is_file) is some(words) {
-      return TableName { words, says_nothing: false }
+      return TableName { words, says_nothing: false, whole_names }
     }
   }
 
-  TableName { words: segment_words(segments[segments.size - 1]), says_nothing: true }
+  TableName { words: segment_words(segments[segments.size - 1]), says_nothing: true, whole_names }
 }
 
 // Returns none if this name of a file or a folder says nothing.
@@ -405,6 +443,35 @@ fn column_words(column_name: Str, subjects: Subjects) -> List<Text> {
   // A table's initial, as in o_custkey, says nothing about the column.
   if words.size > 2 and words[0].size == 1 { _ = words.remove(0) }
   words
+}
+
+// Returns the whole names that a column has alone or beside key words. Its `words` may lack an
+// initial that's part of one, as in t_shirt_id.
+fn Subjects.spelled_by(self, column_name: Str, words: [Text]) -> List<Text> {
+  has_prefix = words.first() is some(word) and key_prefixes.has(word)
+  @spelled_before_key_words(split_words(column_name), 1)
+    + @spelled_before_key_words(words[Int(has_prefix)..], 1)
+}
+
+// As in billing_country_code. One word isn't enough, or zip_code would name a table of codes.
+fn Subjects.spelled_at_end_of(self, words: [Text]) -> List<Text> {
+  var spelled = List<Text>()
+  for start in ending_start(words)..words.size {
+    spelled.append(@spelled_before_key_words(words[start..], 2))
+  }
+
+  spelled
+}
+
+fn Subjects.spelled_before_key_words(self, words: [Text], min_words: Size) -> List<Text> {
+  var spelled = List<Text>()
+  for last in reverse min_words - 1..words.size {
+    name = words[..last + 1].join("")
+    if @whole_names.has(name) { spelled.push(name) }
+    if not key_words.has(words[last]) { break }
+  }
+
+  spelled
 }
 
 // Only a table's name tells the three letters in jobid from those in valid. A key word is left out,

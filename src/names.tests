@@ -32,6 +32,40 @@ test "a column may name a table in many styles" {
   expect judge("orders.{column}", target) == :names_table
 }
 
+test "so it may a table whose name has a key word or a word about storage" {
+  column = each(
+    "country_code",
+    "CountryCodeID",
+    "countrycodeid",
+    "billing_country_code",
+    "fk_country_code",
+  )
+  target = each("country_codes.code", "CountryCodes.country_code", "countrycodes_2024.id")
+  expect judge("orders.{column}", target) == :names_table
+  expect judge("loans.old_book_copy_id", "book_copies.book_copy_id") == :names_table
+}
+
+test "part of such a name, or the same name for one's own table, isn't enough" {
+  expect judge("orders.{each("zip_code", "code_count")}", "codes.id") == :unrelated
+  expect judge("orders.code", "reason_codes.code") == :unrelated
+  expect judge("reason_codes.reason_code", "reason_codes.id") == :unrelated
+  expect judge("sales_order_items.sales_order_item_id", "order_items.id") == :unrelated
+  expect judge("customers_2024.customer_id", "customers.customer_id") == :similar
+  expect judge("orders/export.export_id", "customers/export.id") == :unrelated
+  expect judge("orders.customer_id", "customers/export.export_id") == :unrelated
+}
+
+test "a whole name refers to its table's plainest key" {
+  subjects = Subjects.of(["book_copies", "loans"])
+  reference = parse_header("loans", ["book_copy_id"], subjects)[0]
+  header = parse_header("book_copies", [each("id", "book_copy_id"), "book_id", "number"], subjects)
+  expect compare(reference, header[0], false) == :names_table
+  expect compare(reference, header[1], false) == :unrelated
+  expect header[2].is_number_beside_id()
+  expect compare(reference, parse_header("book_copies", ["book_id"], subjects)[0], false)
+    == :names_table
+}
+
 test "a plural matches its singular" {
   (one, many) = each(
     ("category", "categories"),
