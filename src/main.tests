@@ -1059,3 +1059,58 @@ test "a column that spells out a lookup table's name refers to it" with scenario
       returns.reason_code              4  reason_codes.code              3       6
     """)
 }
+
+test "a time at the end of a file's name loses no warning" with scenarios {
+  files: [(Str, [u8])] = [
+    ("d/customers_2024-01-31T10-30-00.csv", "id,name\n1,a\n1,z\n2,b\n3,c\n"),
+    ("d/orders.csv", "id,customer_id\n1,1\n2,1\n3,2\n4,2\n"),
+  ]
+  expect_folder_map(files, """
+    2 tables, 4 columns, 8 rows
+
+    orders.customer_id: 4 rows
+      -> customers_2024-01-31T10-30-00.id: NOT A UNIQUE KEY, score 52, many to many
+           overlap:  2 of 2 values found among the target's 3
+           evidence: it names the table, and the values are small numbers
+           join:     6 rows inner, 6 left
+           WARNING:  the join turns 4 matching rows into 6
+
+    Joins that would multiply rows:
+      column              matching rows  joined to                         matching rows  result
+      orders.customer_id              4  customers_2024-01-31T10-30-00.id              3       6
+    """)
+}
+
+test "a download's number or a version loses no link or rival" with scenarios {
+  files: [(Str, [u8])] = [
+    ("d/customers.csv", "id,name\n1,a\n2,b\n3,c\n"),
+    ("d/customers (1).csv", "id,name\n1,p\n2,q\n3,r\n4,s\n"),
+    ("d/shops_v2.csv", "id,town\n1,t\n2,u\n"),
+    ("d/orders.csv", "id,customer_id,shop_id\n1,1,1\n2,1,2\n3,2,2\n4,2,2\n"),
+  ]
+  expect_folder_map(files, """
+    4 tables, 9 columns, 13 rows
+
+    customers.id: 3 rows
+      -> customers (1).id: possible, score 59, one to one
+           overlap:  3 of 3 values found among the target's 4
+           evidence: the names are related, and the values are small numbers
+           join:     3 rows inner, 3 left
+
+    orders.customer_id: 4 rows, AMBIGUOUS
+      -> customers.id: likely, score 88, many to one
+           overlap:  2 of 2 values found among the target's 3
+           evidence: it names the table, and the values are small numbers
+           join:     4 rows inner, 4 left
+      -> customers (1).id: likely, score 87, many to one
+           overlap:  2 of 2 values found among the target's 4
+           evidence: it names the table, and the values are small numbers
+           join:     4 rows inner, 4 left
+
+    orders.shop_id: 4 rows
+      -> shops_v2.id: likely, score 89, many to one
+           overlap:  2 of 2 values found among the target's 2
+           evidence: it names the table, and the values are small numbers
+           join:     4 rows inner, 4 left
+    """)
+}
