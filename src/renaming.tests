@@ -213,3 +213,103 @@ test "even if its own table's name only adds a word to that" (
   expect found.links.any(link => (link.source, link.target, link.names) == (3, 0, :names_table))
   expect found.fan_outs.any(join => (join.left, join.right) == (3, 0)) == is_damaged
 }
+
+type Year = Int where 1990 <= it <= 2099
+type Month = Int where 1 <= it <= 12
+type Day = Int where 1 <= it <= 28
+type Hour = Int where 0 <= it <= 23
+type Minute = Int where 0 <= it <= 59
+
+data Stamp { year: Year, month: Month, day: Day, hour: Hour, minute: Minute, count: u8 }
+
+const month_names: List<Text> = [
+  "Jan", "February", "MAR", "apr", "May", "June", "Jul", "Aug", "September", "Oct", "Nov", "DEC",
+]
+
+// Returns every style of ending, with what separates it from a name.
+fn Stamp.endings(self, mark: Str) -> List<Text> {
+  (month, day, named) = (@month.zero_pad(2), @day.zero_pad(2), month_names[@month - 1])
+  (hour, minute, quarter) = (@hour.zero_pad(2), @minute.zero_pad(2), @month.ceil_div(3))
+  dates: List<Text> = [
+    "{@year}{mark}{month}{mark}{day}",
+    "{month}{mark}{day}{mark}{@year}",
+    "{@day}{mark}{@month}{mark}{@year}",
+    "{@year}{month}{day}",
+    "{month}{day}{@year}",
+    "{day}{month}{@year}",
+    "{day}{mark}{named}{mark}{@year}",
+    "{named} {@day}, {@year}",
+    "{@year}{mark}{named}{mark}{day}",
+    "{month}-{day}-{(@year % 100).zero_pad(2)}",
+  ]
+  times: List<Text> = [
+    "",
+    "T{hour}-{minute}-00",
+    "T{hour}:{minute}:59.123Z",
+    "T{hour}{minute}00+0100",
+    "_{hour}{minute}",
+    "_{hour}_{minute}_00",
+    " at {@hour % 12 + 1}.{minute}.00 PM",
+    " {hour}h{minute}m UTC",
+  ]
+  seconds = 30_000_000 * (@year - 1950) + @count
+  others: List<Text> = [
+    "{day}{month}{@year}{hour}{minute}00",
+    "{seconds}",
+    "{seconds}{@minute.zero_pad(3)}",
+    "{@year}{mark}Q{quarter}",
+    "{@year}q{quarter}",
+    "Q{quarter}{mark}{@year}",
+    "v{@count}",
+    "V{@count}.{@day}",
+    "({@count})",
+  ]
+  (dates.flat_map(date => times.map(time => date + time)) + others).map(ending => mark + ending)
+}
+
+table Download | stem: Str           | reference: Str {
+  plain        | "customers"         | "customer_id"
+  prefixed     | "crm/dbo.Customers" | "billing_customer_id"
+  short        | "hr"                | "hr_id"
+  lookup       | "reason_codes"      | "reason_code"
+  plural       | "tables"            | "table_id"
+  numbered     | "F0101"             | "f0101_id"
+  in_folder    | "customers/data"    | "customer_id"
+}
+
+table Afterword | text: Str {
+  nothing       | ""
+  again         | " (2)"
+  version       | "_v3"
+}
+
+// There are two exports of the table, which are rivals, and copies of each other.
+test "a date, a version or a download's number at the end of a name changes no link" (
+  download: Download,
+  stamp: Stamp,
+  mark: Mark,
+  afterword: Afterword,
+  style: u8,
+  is_damaged: Bool,
+) {
+  endings = stamp.endings(mark.text)
+  (contents, orders) = key_and_reference("id", download.reference, is_damaged)
+  maps = ["", endings[style % endings.size] + afterword.text].map(ending => findings_of([
+    ("new/{download.stem}{ending}", contents),
+    ("old/{download.stem}", contents),
+    ("orders", orders),
+  ]))
+
+  expect maps[0] == maps[1]
+  expect maps[0].links.count(link => link.source == 5 and link.names is :names_table) == 2
+}
+
+test "every style of ending leaves a table its links, and can stand for a file's whole name" {
+  stamp = Stamp { year: 2024, month: 1, day: 28, hour: 10, minute: 30, count: 2 }
+  (customers, orders) = key_and_reference("id", "customer_id", true)
+  for ending in stamp.endings(each(Mark.all).text) {
+    for name in ["customers{ending}", "customers/{ending[1..]}", "customers{ending}/data"] {
+      expect_only_reference(findings_of([(name, customers), ("orders", orders)]), true)
+    }
+  }
+}
