@@ -36,7 +36,7 @@ None.
 - Columns of one table are compared too, which finds `manager_id`.
 - A join is warned of if a damaged key repeats rows of the column that refers to it, or if two related columns each repeat the other's rows. Columns are related by their names, by sharing most of their distinctive values, or by being likely references to one key. Joining a sound key to its references isn't, and nor is joining unrelated columns.
 - Names are understood as English. A name that two columns share suggests a link only if it has a word such as `id` or `code`, or if the target is its table's first column.
-- A column names a table if it spells out the table's whole name, alone, before words such as `id` and `code`, or after `id`, `fk` or `pk`. A name of several words may also follow others, as in `billing_country_code`. The whole name is the file's, or that of a folder that the table goes by, with or without its date, and whatever its punctuation and plurals.
+- A column names a table if it spells out the table's whole name, alone, before words such as `id` and `code`, or after `id`, `fk` or `pk`. A name of several words may also follow others, as in `billing_country_code`. The whole name is the file's, or that of a folder that the table goes by, with or without its ending, and whatever its punctuation and plurals.
 - So `customer_data.customer_id` and `customers_archive.customer_id` name `customers`. A column that spells out its own table's whole name is that table's identifier, and doesn't name another table that's called the same.
 - Beside `id` or `book_copy_id` in `book_copies`, `book_id` isn't what `book_copy_id` refers to.
 - Three or four letters may be short for a longer word, so `cust_id` is the key of `customers`. They aren't short for a table if another table is called just that: beside `books`, `book_id` isn't the key of `bookmarks`, and `bookmark_id` doesn't refer to `books`.
@@ -45,6 +45,8 @@ None.
 - A table's name is its path below the folder, or its file's name, without the extension. Tables whose names clash go by their whole paths.
 - A table whose own name says nothing is taken to be about the nearest folder in its name that says something. If there's none, it's never taken for a copy of another table.
 - A name says nothing if it has only numbers and words such as `data` and `export`. Nor does `part` or `sheet` with a number, even a date, or a folder with `=` in its name. A file's name that's a plural, such as `datasets`, does say something.
+- These endings don't change what a file or folder is about: a date, ten or thirteen digits, a year and quarter in either order, a version such as `v2`, and a number in parentheses. Any numbers, a time, or words such as `backup` may follow one. Numbers before it still count, as in `F0101_v2`.
+- Such a date has its year first or last, and its month as a number, a name or three letters. A year of two digits needs dashes, dots or a month's name, so `plot_10_20_30` has no date. A year alone is dropped from any word of three or more letters.
 - Numbered files in a folder, such as `legacy/0001.csv` and `legacy/0002.csv`, are parts of one table, so their `id` counters can be linked.
 - A blank or repeated column name gets its position added, as in `id#3`. Spaces around a column's name are dropped.
 - Hidden files and folders are passed over, and a file that's reached twice is read once. A link that leads out of the named folders isn't followed.

@@ -1,5 +1,6 @@
 // Judges whether two columns' names suggest that one refers to the other.
 import unicode
+import ./suffixes
 
 pub type Match =
   | names_table  // orders.customer_id and customers.id
@@ -395,7 +396,8 @@ fn subject_of(segment: Str, is_file: Bool) -> List<Text>? {
   meaningful = words.filter(word => not table_noise.has(word))
 
   // A file that's called tables or datasets is about them.
-  is_plural = segment.trim_end_chars(ascii_set("0123456789_- ")).lower_ascii().ends_with("s")
+  is_plural =
+    without_suffix(segment).trim_end_chars(ascii_set("0123456789_- ")).lower_ascii().ends_with("s")
   if is_file and is_plural {
     return if meaningful.is_empty() { copy words.last_items(1) } else { meaningful }
   }
@@ -412,8 +414,10 @@ fn subject_of(segment: Str, is_file: Bool) -> List<Text>? {
 }
 
 fn segment_words(segment: Str) -> List<Text> {
-  split_words(segment).map(word => copy without_date(word))
+  split_words(without_suffix(segment)).map(word => copy without_date(word))
 }
+
+fn without_suffix(segment: Str) -> Str { suffixes.without_suffix(segment, table_noise) }
 
 // Other numbers stay, since they may be all that tells two tables apart, as in F0101 and F4211.
 fn without_date(word: Str) -> Str {
