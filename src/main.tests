@@ -1114,3 +1114,39 @@ test "a download's number or a version loses no link or rival" with scenarios {
            join:     4 rows inner, 4 left
     """)
 }
+
+test "layers aren't linked for their numbered positions" with scenarios {
+  files: [(Str, [u8])] = [
+    ("d/parks.csv", "OBJECTID_1,park\n1,a\n2,b\n3,c\n4,d\n"),
+    ("d/hydrants.csv", "OBJECTID_1,hydrant\n1,e\n2,f\n3,g\n"),
+    ("d/roads.csv", "FID_1,road\n1,h\n2,i\n3,j\n"),
+    ("d/wells.csv", "FID_1,well\n1,k\n2,l\n"),
+  ]
+  expect_folder_map(files, """
+    4 tables, 8 columns, 12 rows
+
+    No links were found.
+
+    Tables with no links:
+      hydrants
+      parks
+      roads
+      wells
+    """)
+}
+
+test "nor are tables, if a position's name could be short for one of them" with scenarios {
+  files: [(Str, [u8])] = [
+    ("d/resources.csv", "rec_no,name\n1,a\n2,b\n3,c\n4,d\n"),
+    ("d/employees.csv", "rec_no,surname\n1,x\n2,y\n3,z\n"),
+  ]
+  expect_folder_map(files, """
+    2 tables, 4 columns, 7 rows
+
+    No links were found.
+
+    Tables with no links:
+      employees
+      resources
+    """)
+}
