@@ -313,3 +313,46 @@ test "every style of ending leaves a table its links, and can stand for a file's
     }
   }
 }
+
+table Position | text: Str {
+  object_id    | "OBJECTID"
+  camel_id     | "ObjectID"
+  feature      | "FID"
+  ogc          | "ogc_fid"
+  serial       | "Sr. No."
+  sl           | "sl_no"
+  spark        | "_c0"
+  unnamed      | "Unnamed: 0"
+  index        | "index"
+  row          | "row_id"
+  row_number   | "ROWNUM"
+  record       | "RecordNumber"
+  rec          | "rec_no"
+  rec_id       | "RecId"
+  seq          | "seq_no"
+  col          | "col_id"
+}
+
+// The last four could be what a position's name is short for.
+table Layer | text: Str {
+  parks     | "parks"
+  resources | "resources"
+  sequences | "sequences"
+  colors    | "colors"
+  rowers    | "rowers"
+}
+
+test "counters aren't linked for a position's name, whatever follows it or their tables are" (
+  position: Position,
+  numbers: List<Number>,
+  is_run_together: Bool,
+  layer: Layer,
+) {
+  var column = copy position.text
+  for number in numbers {
+    column.add(if is_run_together { number.text() } else { number.mark.text + number.text() })
+  }
+
+  found = findings_of([(layer.text, "{column}\n1\n2\n3\n4\n"), ("wells", "{column}\n1\n2\n3\n")])
+  expect found == Findings {}
+}
