@@ -41,7 +41,7 @@ None.
 - Beside `id` or `book_copy_id` in `book_copies`, `book_id` isn't what `book_copy_id` refers to.
 - Three or four letters may be short for a longer word, so `cust_id` is the key of `customers`. They aren't short for a table if another table is called just that: beside `books`, `book_id` isn't the key of `bookmarks`, and `bookmark_id` doesn't refer to `books`.
 - Three letters run together with `id`, as in `jobid`, count as `job_id` does in every table, if one of the tables given is called those letters or their plural. Otherwise they're a plain word, as `valid` is. So are `keyid`, `refid` and `numid`, since `key_id` would be taken for its own table's key.
-- Names for a row's position, in any case of letters, are those such as `row_id`, `ROWNUM` and `seqno`; `OBJECTID` as one word, `FID` and `ogc_fid`; `Sr No` and `Sl No`, with any punctuation or none; and `_c` followed by digits. Such a name can still name a table, as `ObjectID` does `objects`. `object_id` isn't one, so `photos.object_id` can refer to `parks.OBJECTID`, but never the reverse.
+- Names for a row's position, in any case of letters, are those such as `row_id`, `ROWNUM` and `seqno`; `OBJECTID` as one word, `FID` and `ogc_fid`; `Sr No` and `Sl No`, with any punctuation or none; and `_c` followed by digits. Numbers may follow any of them, as in `OBJECTID_12` and `row_id_1`. Such a name can still name a table, as `ObjectID` does `objects`, but not for short, as `rec_no` would `resources`. `object_id` isn't one, so `photos.object_id` can refer to `parks.OBJECTID`, but never the reverse.
 - A table's name is its path below the folder, or its file's name, without the extension. Tables whose names clash go by their whole paths.
 - A table whose own name says nothing is taken to be about the nearest folder in its name that says something. If there's none, it's never taken for a copy of another table.
 - A name says nothing if it has only numbers and words such as `data` and `export`. Nor does `part` or `sheet` with a number, even a date, or a folder with `=` in its name. A file's name that's a plural, such as `datasets`, does say something.

@@ -283,7 +283,10 @@ fn Name.is_copy_of(self, target: Name) -> Bool {
 
 fn Name.names_table_of(self, target: Name) -> Bool {
   if @subject.is_empty() { return false }
-  if @subject == target.table_words or @subject == target.subject { return true }
+  if @subject == target.table_words { return true }
+
+  // The key's name may be short for its table's, but rec_no says nothing of resources.
+  if @subject == target.subject and not @is_anonymous() { return true }
 
   // billing_customer_id names customers, but total_customers doesn't.
   @has_key_word and ends_with_words(@subject, target.table_words)
@@ -306,7 +309,16 @@ fn Name.resembles(self, target: Name) -> Bool {
 
 // Whether it's a bare name, such as `id`, or a name for a row's position.
 pub fn Name.is_anonymous(self) -> Bool {
-  @is_export_counter or @subject.all(word => word.size == 1 or names_position(without_number(word)))
+  @is_export_counter
+    or @subject.all(word => word.size == 1 or names_position(without_number(word)))
+    or is_numbered_position(@subject)
+}
+
+// A number keeps a key word in the subject, as in row_id_1.
+fn is_numbered_position(subject: [Text]) -> Bool {
+  subject.size >= 2
+    and key_words.has(without_number(subject[subject.size - 1]))
+    and subject[..subject.size - 1].all(word => names_position(without_number(word)))
 }
 
 // A key word may be run together with it, as in rownum.
@@ -319,18 +331,17 @@ fn names_position(word: Str) -> Bool {
 // This goes by the spelling, since a name's words don't tell OBJECTID from object_id.
 fn is_export_counter(column_name: Str) -> Bool {
   name = column_name.lower_ascii()
-  if name.strip_prefix("_c") is some(number)
-      and not number.is_empty()
-      and without_number(number).is_empty() {
-    return true
-  }
-
   var spaced = ""
   for char in name.chars {
     spaced.push_char(if unicode.is_letter(char) or unicode.is_digit(char) { char } else { ' ' })
   }
 
-  parts = spaced.words().list()
+  // Any numbers may follow, as in OBJECTID_12.
+  parts = spaced.trim_end_chars(ascii_set("0123456789 ")).words().list()
+  if parts is ["c"] {
+    return name.starts_with("_c") and name.get(2) is some('0'..='9')
+  }
+
   parts is ["objectid"] | ["fid"] | ["ogc", "fid"] or parts.join("") is "srno" | "slno"
 }
 
