@@ -63,5 +63,20 @@ def check(folder, orders, payments):
 
 
 uuids = [str(uuid.UUID(int=rng.getrandbits(128))) for _ in range(PARTS * ROWS)]
-slowdowns = [check("uuids", split(uuids), split(shuffled(uuids)))]
+numbers = [str(10_000_000 + n) for n in range(PARTS * ROWS)]
+texts = [f"{rng.getrandbits(48):x}@example.test" for _ in range(PARTS * ROWS)]
+
+# These come before any other value as examples, but every part has them.
+commonest = [f"guest {n}" for n in range(30)]
+earliest = [f"#{n}" for n in range(30)]
+
+slowdowns = [
+    check("uuids", split(uuids), split(shuffled(uuids))),
+    check("ranges", split(numbers), split(shuffled(numbers))),
+    check(
+        "shared",
+        [part + commonest + earliest for part in split(texts)],
+        [part + 2 * commonest + earliest for part in split(shuffled(texts))],
+    ),
+]
 assert max(slowdowns) <= MAX_SLOWDOWN
