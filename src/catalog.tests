@@ -20,8 +20,8 @@ fn check_against_plain(texts: [Text], missing: List<Text>, batch_size: Size) {
     for j, right in known.values {
       shared = overlap.intersect(left, right)
       expect shared == expected[i].overlap(expected[j])
-      expect orphans.commonest(known.book, left, right, shared.shared_values, 3)
-        == expected[i].orphans(expected[j], 3)
+      target = orphans.Target { codes: right.codes, shared_values: shared.shared_values }
+      expect orphans.commonest(known.book, left, target, 3) == expected[i].orphans(expected[j], 3)
     }
   }
 }

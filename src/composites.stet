@@ -4,7 +4,7 @@ import ./candidates { Candidate, Columns }
 import ./catalog { Catalog, is_profile_of }
 import ./codes { Codebook }
 import ./evidence { Verdict }
-import ./orphans { Orphan }
+import ./orphans { Orphan, Target }
 import ./overlap { CodeCounts, Overlap }
 import ./profiles { Profile }
 import ./tallies { Tally }
@@ -236,14 +236,14 @@ fn judge(
 
   shared = overlap.intersect(source.values, key.values)
   verdict = try verdict_for(shared.shared_values, source.profile, key.profile)
-  limit = min(source.profile.distinct_values - shared.shared_values, max_orphans)
+  target = Target { codes: key.values.codes, shared_values: shared.shared_values }
   CompositeLink {
     columns,
     source: source.profile,
     target: key.profile,
     verdict,
     overlap: shared,
-    orphans: orphans.commonest(book, source.values, key.values, shared.shared_values, limit),
+    orphans: orphans.commonest(book, source.values, target, max_orphans),
     values: proof_only((source.values, key.values)),
   }
 }

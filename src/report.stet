@@ -7,7 +7,7 @@ import ./catalog { Catalog, Column }
 import ./composites { CompositeLink }
 import ./evidence { Verdict }
 import ./names { Match }
-import ./orphans
+import ./orphans { Ranking, Target }
 import ./overlap { Overlap }
 import ./profiles { Kind, Profile }
 import ./search { FanOut, Findings, Link }
@@ -254,26 +254,32 @@ fn relationship(known: Catalog, links: [Link], max_orphans: Size) -> Relationshi
   claim result.tells(known, links)
 
   source = known.columns[links[0].source]
+  targets = links.map(link => target_of(known, link))
+  ranking = Ranking.of(known.book, known.values[links[0].source], targets, max_orphans)
   Relationship {
     source: name_of(source),
     rows: source.profile.rows,
     distinct_values: source.profile.distinct_values,
     missing_rows: source.profile.missing_rows,
     is_ambiguous: search.is_ambiguous(links),
-    explanations: links.map(link => explanation(known, link, max_orphans)),
+    explanations: links.map(link => explanation(known, link, ranking, max_orphans)),
   }
 }
 
-fn explanation(known: Catalog, link: Link, max_orphans: Size) -> Explanation {
+fn target_of(known: Catalog, link: Link) -> Target {
+  Target { codes: known.values[link.target].codes, shared_values: link.overlap.shared_values }
+}
+
+fn explanation(known: Catalog, link: Link, ranking: Ranking, max_orphans: Size) -> Explanation {
   claim result.tells(known, link)
 
   (source, target) = (known.columns[link.source], known.columns[link.target])
   examples = orphans.commonest(
     known.book,
     known.values[link.source],
-    known.values[link.target],
-    link.overlap.shared_values,
-    min(source.profile.distinct_values - link.overlap.shared_values, max_orphans),
+    target_of(known, link),
+    max_orphans,
+    ranking,
   )
 
   Explanation {
