@@ -55,3 +55,9 @@ for name in "$latin_name" "$printed_name"; do
   expect_text out "$printed_name.customer_id: 2 rows"
   if grep -F 'orders.customer_id:' out; then exit 1; fi
 done
+
+mkdir a b
+printf 'id\n1\n2\n' > a/orders.csv
+ln -s ../a/orders.csv b/latest.csv
+expect_exit 0 "$PROGRAM" a b > out
+expect_text out '1 table,'
