@@ -49,7 +49,7 @@ None.
 - Such a date has its year first or last, and its month as a number, a name or three letters. A year of two digits needs dashes, dots or a month's name, so `plot_10_20_30` has no date. A year alone is dropped from any word of three or more letters.
 - Numbered files in a folder, such as `legacy/0001.csv` and `legacy/0002.csv`, are parts of one table, so their `id` counters can be linked.
 - A blank or repeated column name gets its position added, as in `id#3`. Spaces around a column's name are dropped.
-- Hidden files and folders are passed over, and a file that's reached twice is read once. A link that leads out of the named folders isn't followed.
+- Hidden files and folders are passed over, and a file that's reached twice is read once. A link that leads out of its own named folder isn't followed, and is reported as skipped unless it leads to a table that's found directly.
 - A file that's reached both directly and through a symbolic link goes by its direct name, whichever comes first. One that's reached only through links goes by its own name in a linked folder, or else by the first link's. A link partway along an operand, as `latest` is in `latest/customers.csv`, counts as direct, since the program may look only at what's named.
 - A .tsv file is split at tabs and a .psv file at bars. Any other is split at the commonest of comma, tab, semicolon and bar in its header.
 - Quoting is CSV's in every file, but a quote in the middle of an unquoted cell is an ordinary character.

@@ -3,6 +3,7 @@ import cli
 import cores
 import file_details
 import io
+import system
 import ./candidates { Columns }
 import ./catalog { Catalog, NamedTable }
 import ./names { Mentions, Subjects }
@@ -18,11 +19,13 @@ const min_size_for_huge_pages = 1 << 28
 // How a file was reached, from the way that gives its own name to the one that gives another.
 type Route = direct | linked_folder | link
 
-// `file` is the path as the user would write it.
+// `file` is the path as the user would write it, and `place` its absolute path, with no link on the
+// way to its last name.
 type Source {
   path: Path,
   file: Text,
   table_name: Text,
+  place: Text? = none,
   route: Route = :direct,
   size: Size = 0,
   is_stream: Bool = false,
@@ -47,7 +50,7 @@ pub fn load(operands: [cli.File], dialect: Dialect, wants_coincidences: Bool) ->
   var found = List<Source>(), loaded = Loaded {}
   for operand in operands { found.append(sources_in(operand)) }
 
-  sources = with_distinct_names(without_repeats(found))
+  sources = with_distinct_names(without_repeats(without_links_to_tables(found)))
   if sources.sum(source => i128(source.size)) >= min_size_for_huge_pages { cores.use_huge_pages() }
 
   subjects = Subjects.of(sources.map(source => copy source.title()))
@@ -82,6 +85,9 @@ pub fn load(operands: [cli.File], dialect: Dialect, wants_coincidences: Bool) ->
 fn sources_in(operand: cli.File) -> List<Source> {
   stat = io.stat(operand.path()) else fail io.error(operand.path(), :missing)
   is_link = file_details.metadata(operand.path(), follow: false)?.kind is some(:link)
+
+  // A pipe may have no place.
+  place = io.real_path(operand.path()) catch _ { none }
   if stat.kind is not :folder {
     file_name = operand.text().cut_last('/').1 else operand.text()
     return [
@@ -89,6 +95,7 @@ fn sources_in(operand: cli.File) -> List<Source> {
         path: operand.path(),
         file: operand.text(),
         table_name: file_name.cut_last('.').0,
+        place: if is_link { none } else { place },
         route: if is_link { :link } else { :direct },
       },
     ]
@@ -106,6 +113,7 @@ fn sources_in(operand: cli.File) -> List<Source> {
       path: operand.path().inside(entry.name) else panic("a listed name is inside its folder"),
       file: "{operand.text().trim_suffix("/")}/{entry.name}",
       table_name: entry.name.cut_last('.').0,
+      place: place.map(folder => "{folder.trim_suffix("/")}/{entry.name}"),
       route: if entry.stat.kind is :link {
         :link
       } else if is_link {
@@ -122,6 +130,47 @@ fn sources_in(operand: cli.File) -> List<Source> {
 fn is_hidden(name: Str) -> Bool { name.starts_with(".") or name.contains("/.") }
 
 fn extension(name: Str) -> Text { (name.cut_last('.').1 else "").lower_ascii() }
+
+// The limits don't let a link be followed out of its folder, even into another named one. So this
+// goes by where each link says that it leads.
+fn without_links_to_tables(found: [Source]) -> List<Source> {
+  var by_place = Map<Text, Source>()
+  for source in found {
+    if source.place is some(place) { by_place[place] = source }
+  }
+
+  found.filter(source => source.route is not :link or not leads_to_table(source, by_place))
+}
+
+fn leads_to_table(link: Source, by_place: Map<Text, Source>) -> Bool {
+  var source = link, seen = Set<Text>()
+  while source.route is :link {
+    place = source.place else return false
+    if not seen.add(place) { return false }
+
+    // Reading the link as a table will say what's wrong.
+    target = file_details.link_target(source.path) catch _ { return false }
+    next = place_of_target(place, system.decode_file_name(target)) else return false
+    source = by_place.get(next) else return false
+  }
+
+  true
+}
+
+// Returns none for a `..` after a name, since that name could itself be a link.
+fn place_of_target(link_place: Str, target: Str) -> Text? {
+  var folder = if target.starts_with("/") { "" } else { link_place.cut_last('/').0 }, below = ""
+  for name in target.split('/') {
+    match name {
+      "" | "." => {}
+      ".." if below.is_empty() => folder = folder.cut_last('/').0
+      ".." => return none
+      else => below.add("/{name}")
+    }
+  }
+
+  if target.ends_with("/") or target.ends_with("/.") { none } else { "{folder}{below}" }
+}
 
 // A file that's named twice would match itself perfectly, so only its most direct name is kept.
 // This also notes each file's size.
