@@ -50,9 +50,9 @@ pub type Name {
   is_first: Bool,
   is_own_key: Bool,  // It's named as its own table's identifier, as customers.customer_id is.
   names_a_table: Bool,  // If so, its noun is neither short nor long for another table's.
-  spelled_tables: List<Text>,  // the whole names of the tables that it spells out
-  key_to: List<Text>,  // the whole names that refer to it, if it's its table's identifier
+  spelled_tables: List<Text>,  // the whole names of the other tables that it spells out
   spells_own_table: Bool,
+  key_to: List<Text>,  // A column that spells out one of these whole names refers to this one.
   is_self_reference: Bool,
   is_export_counter: Bool,  // It's a name that some exporter gives to a row's position.
   table_has_id: Bool = false,
@@ -118,8 +118,8 @@ fn Name.in_table(owner: TableName, column_name: Str, is_first: Bool, subjects: S
     is_own_key,
     names_a_table,
     spelled_tables,
-    key_to: if is_own_key { owner.whole_names } else { own_names },
     spells_own_table: not own_names.is_empty(),
+    key_to: if is_own_key { owner.whole_names } else { own_names },
     is_self_reference,
     is_export_counter: is_export_counter(column_name),
   }
@@ -195,7 +195,7 @@ pub fn Name.shares_only_label(self, target: Name) -> Bool {
 }
 
 // Only a name's last few words are looked up, since its endings would add up to the square of its
-// length. That can only make two names look more alike.
+// length. In `Mentions`, that can only make two names look more alike.
 const max_ending_size = 8
 
 type Ending = List<Text> where it.size <= max_ending_size
@@ -480,7 +480,7 @@ fn Subjects.spelled_at_end_of(self, words: [Text]) -> List<Text> {
 
 fn Subjects.spelled_before_key_words(self, words: [Text], min_words: Size) -> List<Text> {
   var spelled = List<Text>()
-  for last in reverse min_words - 1..words.size {
+  for last in reverse max(min_words - 1, ending_start(words))..words.size {
     name = words[..last + 1].join("")
     if @whole_names.has(name) { spelled.push(name) }
     if not key_words.has(words[last]) { break }
