@@ -1,7 +1,7 @@
 # Notes
 
 ## Open questions
-None.
+- Are `book/Sheet1` and `book/Sheet2` parts of one table? Their names say nothing, so today both go by their folder, as `legacy/0001` and `legacy/0002` do, and their `id` counters can be linked. Rule 14 is taken to allow that, since it's the folder that they share.
 
 ## Rules that must always hold
 1. Overlap counts and predicted join sizes are exactly what a plain, row-by-row join gives.
@@ -39,7 +39,7 @@ None.
 - A column names a table if it spells out the table's whole name, alone, before words such as `id` and `code`, or after `id`, `fk` or `pk`. A name of several words may also follow others, as in `billing_country_code`. The whole name is the file's, or that of a folder that the table goes by, with or without its ending, and whatever its punctuation and plurals.
 - So `customer_data.customer_id` and `customers_archive.customer_id` name `customers`. A column that spells out its own table's whole name is that table's identifier, and doesn't name another table that's called the same.
 - Beside `id` or `book_copy_id` in `book_copies`, `book_id` isn't what `book_copy_id` refers to.
-- Three or four letters may be short for a longer word, so `cust_id` is the key of `customers`. They aren't short for a table if another table is called just that: beside `books`, `book_id` isn't the key of `bookmarks`, and `bookmark_id` doesn't refer to `books`.
+- Three or four letters may be short for a longer word, so `cust_id` is the key of `customers`. They aren't short for a table if another table is about just that: beside `books`, `book_id` isn't the key of `bookmarks`, and `bookmark_id` doesn't refer to `books`.
 - Three letters run together with `id`, as in `jobid`, count as `job_id` does in every table, if one of the tables given is called those letters or their plural. Otherwise they're a plain word, as `valid` is. So are `keyid`, `refid` and `numid`, since `key_id` would be taken for its own table's key.
 - Names for a row's position, in any case of letters, are those such as `row_id`, `ROWNUM` and `seqno`; `OBJECTID` as one word, `FID` and `ogc_fid`; `Sr No` and `Sl No`, with any punctuation or none; and `_c` followed by digits. Numbers may follow any of them, as in `OBJECTID_12` and `row_id_1`. Such a name can still name a table, as `ObjectID` does `objects`, but not for short, as `rec_no` would `resources`. `object_id` isn't one, so `photos.object_id` can refer to `parks.OBJECTID`, but never the reverse.
 - A table's name is its path below the folder, or its file's name, without the extension. Tables whose names clash go by their whole paths.

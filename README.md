@@ -46,6 +46,8 @@ Name any number of tables, or folders to search for .csv, .tsv and .psv files. A
 
 It exits with 1 if it had to skip a table, 2 if it could make no map, and 3 if output was lost.
 
+A file that's reached twice is read once, even by a symbolic link from one named folder into another. Such a link is never followed, though. So it's reported as skipped if it ends at a file that isn't itself among the tables, such as a hidden one, or if its path goes through a linked folder.
+
 ## Reading the map
 
 A score from 0 to 100 ranks a single column's explanations, and isn't a probability. Names, distinctive values and covering much of the target raise it. Orphans lower it, and so do duplicates or missing values in the target. The weights are in src/evidence.stet.
@@ -58,9 +60,21 @@ A score from 0 to 100 ranks a single column's explanations, and isn't a probabil
 
 Small numbers need help from their names. "Small" ends at about 1,000, or at ten times a column's distinct values if that's more, so years or ids from 1001 may be a possible link on their values alone.
 
-Sharing a name for a row's position, such as `ROWNUM`, `OBJECTID`, `FID`, `Sr No` or `_c0`, is no help. Other shared names can link unrelated counters: `object_id`, `line_no` and `prepaid` because they look like keys, and any name, such as `position`, if it's a table's first column.
+Sharing a name for a row's position, such as `ROWNUM`, `OBJECTID`, `FID_1`, `Sr No` or `_c0`, is no help. Other shared names can link unrelated counters: `object_id`, `line_no` and `prepaid` because they look like keys, and any name, such as `position`, if it's a table's first column.
 
 Dates and amounts need help from their names too, if they're written in one of the ways that NOTES.md lists.
+
+## Names, and their limits
+
+A column names a table if it spells out the table's whole name, as `reason_code` does `reason_codes`, or what the table is about, as `customer_id` does `dbo.DimCustomers`. A date, a time, a quarter, a version or a download's number at the end of the name makes no difference. A file whose name says nothing, such as `data_0`, `Sheet1` or `dt=2024-01-01/part-1`, goes by its folder. NOTES.md has the rules in full.
+
+Names can't settle everything:
+- `query (1)` and `query (2)` pass for one table, so their `id` counters can be linked. So do `engine_v6` and `engine_v8`, and names that differ only in ten or thirteen digits. Other numbers tell tables apart, as in `F0101` and `F4211`, or `customers_1` and `customers_2`, neither of which is named by `customer_id`.
+- Files in one subfolder whose names say nothing pass for parts of one table, even `book/Sheet1` and `book/Sheet2`. A folder counts only if it's in the printed name, so name the folder above `customers/data_0.csv`.
+- Only a few words say nothing. `Book1`, `output` and `part-r-00000` are taken for what a table is about.
+- `book_id` is taken for the key of `bookmarks` unless there's a table of `books`. If there's a table called `cust`, `cust_id` refers to it, and is no longer the key of `customers`.
+- Words such as `copy`, `data` and `master` are about storage, so `book_id` names `book_copies` as well as `books`, and can be offered as a key of `book_copies`.
+- A whole name counts even if it's a common one. With a table called `codes` or `ids`, every `code` or `id` names it.
 
 ## Keys of two or three columns
 
@@ -104,6 +118,8 @@ In JSON they're in `composite_relationships`, which is shaped like `relationship
 4. **Searching** (neighbors, search, evidence). Each pair of columns that could be a link at its best is intersected, eight codes at a time with vector instructions (overlap). Two ranges need only their ends. Last, the references to each key are intersected with each other, for warnings.
 5. **Combining** (candidates, composites, tuples). The sets of pairs that the single columns' counts don't rule out have their targets read again, and then their sources if the target is a key. A row's parts are packed into one value, which is counted as text, coded and intersected as above.
 
+A column with many links has its values ranked once, for all of their examples of orphans (orphans). So two tables of 200 parts each, with 10 million UUIDs in each table, take about two seconds.
+
 `python3 bench/load.py FOLDER` writes 600 tables with 5,400 columns and 14 million rows (1.4 GB). On four cores, with the files in the cache, the first four steps take about 0.35 seconds and 250 MB of memory. With `--coincidences` no values can be dropped, and they take 1.1 seconds and 1.2 GB. Nor are any dropped if a table comes from a pipe.
 
 The fifth step costs next to nothing if there's no set of pairs to try. That load has about 400, which make the run two and a half times as long, and bring it to 780 MB. A key of 100 million rows with a source of 20 million takes about 35 seconds and 5.3 GB. Time grows with the cube of the number of a table's columns that pair up with the same key.
@@ -114,7 +130,7 @@ The distinct values have to fit in memory. A table may have 3 billion rows, and 
 
 The proofs are strongest from the coded columns to the report's data. Getting from a file to those columns is proved in parts, and printing is only tested. A proof covers the calls that return, so none rules out a crash. Longer steps are in src/proofs.
 
-**The rules for names, and the weights, are only tested.** They decide which columns count as related, so every promise below about finding a link or a warning depends on them. They miss some plain cases, such as `bookmarks.book_id` and `books.book_id`, which REVIEWS.md lists.
+**The rules for names, and the weights, are only tested.** They decide which columns count as related, so every promise below about finding a link or a warning depends on them. Their limits are above, and REVIEWS.md lists some plain cases that they miss, such as `user_id1` and `users.id`.
 
 **Proved,** of single columns, once their values are coded:
 - **Counts are exact** (overlap, search). The shared values, each side's matched rows and the inner join's size of every link and warning are what a plain, value-by-value count gives.
@@ -154,10 +170,12 @@ Which tables a NAME stands for, that the other warnings are left out, and the wa
 - Overlaps, orphans and join sizes are compared with plain row-by-row joins, on generated tables with missing values and leading zeros. The printed text is checked for every rival and warning.
 - Whole catalogs are compared with a plain version that keeps each column in a Map (src/plain.tests), on the example and on generated tables that mix, pad and damage every pattern.
 - The vector code is compared with plain versions, and the search with one that skips no pair. The hash tables are given hashes that collide.
+- Tables are given generated names (src/renaming.tests): ones that say nothing, start alike, have awkward words or end as downloads do. Each reference must be found, and warned of if its key is damaged. Counters mustn't be linked for such a name, or for a position's.
 - Maps of generated headers are compared with and without dropping values.
 - Both sides of the line for small numbers are tried, and both sides of each limit. slow/most_rows.sh, which is run by hand, pipes 3 billion rows through the built program. The 2^32 values are given to the coder as ranges, and never read from files.
 - test/composites.py compares the keys of several columns, their warnings and `instead` with a plain model in Python, on 1,000 generated exports and a large one.
-- test/links.py reaches one file directly and through symbolic links, in every order.
+- test/links.py reaches one file directly and through symbolic links, in every order, and crosses links between named folders.
+- test/parts.py checks the examples of orphans in tables of 100 parts, and that they add little to the time.
 - test/large.py recounts every column, link and warning in smaller copies of the load above, and compares `--table` with the whole map.
 - test/warehouse.py plants links in 200 tables, checks that the built program ranks each first and links no other column, and recounts the joins in Python.
 
