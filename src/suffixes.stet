@@ -70,7 +70,7 @@ fn starts_date(tokens: [Token]) -> Bool {
     and are_day_and_month(a.text, b.text)
     and c.is_number()
     and c.text.size == 2
-    and not (tokens.get(3) is some(next) and is_year(next.text))
+    and not (tokens.get(3) is some(next) and next.gap == c.gap and is_year(next.text))
 }
 
 fn is_year(text: Str) -> Bool { text.size == 4 and text.to_int() is some(1900..=2099) }

@@ -9,6 +9,7 @@ test stem {
   "café_31Jan24"               => "café"
   "F0101_2024-01-31"           => "F0101"
   "store_12_2024_01_31"        => "store_12"
+  "customers 01-01-90_1900"    => "customers"
   "store-12-01-31-2024"        => "store-12"
   "customers_01_31_2024_10_30" => "customers"
 }
