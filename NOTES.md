@@ -31,7 +31,7 @@
 - An amount has a decimal point or comma, commas between its thousands, or one of `$`, `€`, `£`, `¥` and `%`. A date has three parts and starts with a digit, as `2024-01-31`, `1/2/24` and `31-JAN-24` do. So `Jan 5, 2024`, `2024-01`, `+1.5` and `12 kg` are distinctive, and `20240131` is an integer. Two columns of those can be linked on their values alone.
 - Columns that share no value aren't linked, whatever their names. So an export that lost all of its leading zeros shows no link.
 - A column with duplicates is shown as a damaged key if it has at most one extra row for ten values, or if it's named as its table's identifier and either comes first or is named by the referring column, as `customers.id` is by `customer_id`.
-- A column gets neither link nor warning with one whose name ends in `id`, if it's called just `number`, `num`, `no`, `nr` or `code`, holds small numbers with more than one extra row for ten values, and its table has its own id column, such as `id` or `address_id` in `addresses`. A `key` or a `uuid` doesn't count as that column. If both are likely references to one key, rule 7 comes first, and they're still warned of.
+- A column gets neither link nor warning with one whose name ends in `id`, if it's called just `number`, `num`, `no`, `nr` or `code`, holds small numbers with more than one extra row for ten values, and its table has its own id column, such as `id` or `address_id` in `addresses`. A `key` or a `uuid` doesn't count as that column. It still refers to a table that it names, such as `codes`. If both are likely references to one key, rule 7 comes first, and they're still warned of.
 - If two columns could each refer to the other, only the better direction is shown, going by names and then by score. In a tie, both are. But a column with duplicates hides its link to a unique key only if that key's name points to it, as `profiles.customer_id` does to `customers.id`.
 - Columns of one table are compared too, which finds `manager_id`.
 - A join is warned of if a damaged key repeats rows of the column that refers to it, or if two related columns each repeat the other's rows. Columns are related by their names, by sharing most of their distinctive values, or by being likely references to one key. Joining a sound key to its references isn't, and nor is joining unrelated columns.

@@ -140,7 +140,7 @@ The proofs are strongest from the coded columns to the report's data. Getting fr
 - **A column with a value in two rows is never a likely or possible key** (profiles, evidence, search).
 - **Columns that are classed as small numbers, dates, amounts or flags are linked only if the names suggest it** (evidence). Columns with no shared value are never linked.
 - **Orphans never rule out a column that's recognized as naming a table** (evidence). If it shares a value with that table's identifier, it's judged likely or possible, or NOT A UNIQUE KEY if the identifier has duplicates.
-- **House numbers aren't linked to an id, or judged to be related to one** (search). That's a column of small numbers with more than one extra row for ten values, which is called just `number`, `code` or the like, beside its table's own id. That it gets no warning is only tested.
+- **House numbers aren't linked to an id, or judged to be related to one** (search). That's a column of small numbers with more than one extra row for ten values, which is called just `number`, `code` or the like, beside its table's own id. The exception is that it may refer to a table of that name, such as `codes`. That it gets no warning is only tested.
 - **The report's data has every single-column link and warning that was found,** with those counts, and with each column's links under one heading. Its numbers of orphans and left-join rows follow from those, and from the column's numbers of rows, distinct values and missing values (report).
 
 **Proved,** for keys of several columns, once their combined values are coded:

@@ -11,7 +11,8 @@ pub data Column { table_name: Text, name: Text, parsed_name: Name, profile: Prof
 
 // What the names suggest about whether this column refers to `target`.
 pub fn Column.match_with(self, target: Column) -> Match {
-  if (@is_detail() and target.parsed_name.ends_in_id())
+  may_be_detail = not @parsed_name.spells_table_of(target.parsed_name)
+  if (may_be_detail and @is_detail() and target.parsed_name.ends_in_id())
       or (target.is_detail() and @parsed_name.ends_in_id()) {
     return :unrelated
   }

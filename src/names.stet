@@ -154,8 +154,13 @@ pub fn Name.is_number_beside_id(self) -> Bool {
 
 pub fn Name.ends_in_id(self) -> Bool { @words.last() is some(word) and word.ends_with("id") }
 
+// Whether it spells out the whole name of the table that `target` identifies.
+pub fn Name.spells_table_of(self, target: Name) -> Bool {
+  @spelled_tables.any(name => target.key_to.has(name))
+}
+
 pub fn compare(source: Name, target: Name, is_same_table: Bool) -> Match {
-  if source.spelled_tables.any(name => target.key_to.has(name)) { return :names_table }
+  if source.spells_table_of(target) { return :names_table }
   if source.is_own_key and target.is_own_key {
     return if source.is_copy_of(target) and not is_same_table { :similar } else { :unrelated }
   }

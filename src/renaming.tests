@@ -356,3 +356,14 @@ test "counters aren't linked for a position's name, whatever follows it or their
   found = findings_of([(layer.text, "{column}\n1\n2\n3\n4\n"), ("wells", "{column}\n1\n2\n3\n")])
   expect found == Findings {}
 }
+
+test "a number beside its table's id refers to a table of that name, and is still no key" {
+  found = findings_of([
+    ("numbers", "id\n1\n1\n2\n"),
+    ("orders", "id,number\n1,1\n2,1\n3,2\n"),
+    ("returns", "order_id\n1\n2\n"),
+  ])
+
+  expect found.links.map(link => (link.source, link.target)) == [(2, 0), (3, 1)]
+  expect found.fan_outs.map(join => (join.left, join.right)) == [(2, 0)]
+}

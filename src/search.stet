@@ -237,7 +237,8 @@ pub proof fn unlinkable_column_has_no_link(
 }
 
 // Small numbers that repeat, as house numbers do, are never taken for what an id refers to if their
-// table has an id of its own. Nor are they judged to refer to an id, or to be related to one.
+// table has an id of its own. Nor are they judged to refer to an id, or to be related to one,
+// unless they spell out its table's name.
 pub proof fn house_numbers_are_no_key(known: Catalog, number: Int, id: Int) {
   require are_two_columns(known, number, id), known.columns[id].parsed_name.ends_in_id()
   require known.columns[number].parsed_name.is_number_beside_id()
@@ -246,6 +247,7 @@ pub proof fn house_numbers_are_no_key(known: Catalog, number: Int, id: Int) {
     > known.columns[number].profile.distinct_values
   claim weigh(known, id, number).verdict() is :coincidence | :unrelated
   claim weigh(known, number, id).verdict() is :coincidence | :unrelated
+    or known.columns[number].parsed_name.spells_table_of(known.columns[id].parsed_name)
 }
 
 // Pairs one column with each later one.
