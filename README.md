@@ -60,7 +60,7 @@ A score from 0 to 100 ranks a single column's explanations, and isn't a probabil
 
 Small numbers need help from their names. "Small" ends at about 1,000, or at ten times a column's distinct values if that's more, so years or ids from 1001 may be a possible link on their values alone.
 
-Sharing a name for a row's position, such as `ROWNUM`, `OBJECTID`, `FID_1`, `Sr No` or `_c0`, is no help. Other shared names can link unrelated counters: `object_id`, `line_no` and `prepaid` because they look like keys, and any name, such as `position`, if it's a table's first column.
+Sharing a name for a row's position, such as `ROWNUM`, `OBJECTID`, `FID_1`, `Sr No` or `_c0`, is no help. Other shared names can link unrelated counters: `object_id`, `line_no` and `prepaid` because they look like keys, and any name, such as `position`, if it's a table's first column. Such a link can even be likely.
 
 Dates and amounts need help from their names too, if they're written in one of the ways that NOTES.md lists.
 
@@ -110,6 +110,29 @@ In JSON they're in `composite_relationships`, which is shaped like `relationship
 - A column that may refer to the table keeps all of its explanations, so `--table products` still shows that `orders.sku` may mean `products_2024.sku`. If such a rival multiplies rows, it keeps its warning too.
 - `--warnings` counts only the joins that are left, and "Tables with no links" lists only named tables. The first line and the skipped tables stay whole, as do `tables` and `skipped` in JSON.
 
+## Limits
+
+### Files
+- Only .csv, .tsv and .psv files are found in a folder. Others, such as `customers.csv.gz` and `shops.txt`, are left out with no word, and so are the tables in a linked subfolder that leads outside.
+- The first row is always taken for the header. A table that has none loses that row, and any duplicate in it.
+- Quotes are special even in a .tsv file. If one cell is `"big` and a later one in its column is `pipe 12"`, the rows between them silently become one cell.
+- A table's parts aren't counted together. Each file is a key of its own, so an id that's in two parts isn't seen as a duplicate, and each part calls the other's ids orphans.
+- If a file's name isn't UTF-8, `--table` refuses it as the JSON spells it. The text map's spelling works.
+
+### Values
+- Nothing points out ids that differ only in spelling, such as `1` beside `001` or `1.0`. They just give no link.
+- `NaN` is an ordinary value, so it matches itself and can spoil a key. Pass `--missing NaN` if it means that a value is missing.
+- Dates and amounts that are written in other ways than NOTES.md lists pass for distinctive, so two unrelated columns of them can be a likely link. Examples are `Jan 5, 2024`, `10 January 2024`, `1/10/2024, 12:00:00 AM`, `10. 1. 2024`, `2024-01-10Z`, `1 010,50`, `(10.50)`, `R$ 10,50`, and `10,50 €` with a no-break space.
+
+### Names
+- A number after `id` hides a reference. `user_id1`, `user_id_2` and the second `user_id` of a header don't name `users`, though `user1_id` does.
+- Within one table, `manager_rating` and `parent_age` can be linked to the `id`, as `manager_id` is. `previous_id` is missed, though `prev_id` and `next_id` are found.
+- A folder such as `table=customers` says nothing about its tables, like any with `=` in its name.
+
+### Keys of two or three columns
+- `(order_id, seq)` isn't found, since `seq` names a position, and nor is `(order_id, line_no)` in the fourth and fifth columns. The join on `order_id` is still warned of, with no `instead`.
+- The search for these keys shows no progress, and can't be turned off. It takes 30 seconds for 200,000 rows with 25 columns of codes, beside a table that's keyed by three such codes.
+
 ## How it works
 
 1. **Reading** (sources, tables, grids, cells). Tables are read on all cores, a batch at a time, and split with bit masks. Text with stray quotes, blank lines or mixed line endings takes a plainer way.
@@ -130,7 +153,7 @@ The distinct values have to fit in memory. A table may have 3 billion rows, and 
 
 The proofs are strongest from the coded columns to the report's data. Getting from a file to those columns is proved in parts, and printing is only tested. A proof covers the calls that return, so none rules out a crash. Longer steps are in src/proofs.
 
-**The rules for names, and the weights, are only tested.** They decide which columns count as related, so every promise below about finding a link or a warning depends on them. Their limits are above, and REVIEWS.md lists some plain cases that they miss, such as `user_id1` and `users.id`.
+**The rules for names, and the weights, are only tested.** They decide which columns count as related, so every promise below about finding a link or a warning depends on them. Their limits are above.
 
 **Proved,** of single columns, once their values are coded:
 - **Counts are exact** (overlap, search). The shared values, each side's matched rows and the inner join's size of every link and warning are what a plain, value-by-value count gives.
