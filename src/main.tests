@@ -12,7 +12,11 @@ const shop: [(Str, [u8])] = [
   ("shop/.hidden.csv", "id\n1\n"),
 ]
 
-fn with_shop(scene: fn()) { scenarios.run(main, autostart: false, files: shop, scene) }
+fn with_files(files: [(Str, [u8])], scene: fn()) {
+  scenarios.run(main, autostart: false, files: files, scene)
+}
+
+fn with_shop(scene: fn()) { with_files(shop, scene) }
 
 // Lists each explanation's target and the rows of its join.
 fn joins(arguments: Str) -> List<Text> {
@@ -81,11 +85,11 @@ test "missing values never match, and options say which they are" with scenarios
   })
 }
 
-// Runs the command on just these files.
+// Runs the command on each of the files and folders at the top of `files`.
 fn expect_map(options: Str, files: [(Str, [u8])], map: Str) {
-  scenarios.run(main, autostart: false, files: files, () => {
-    paths = files.map(((name, _)) => copy name).join(" ")
-    expect run_command("{options} {paths}") == CommandResult { stdout: "{map}\n" }
+  operands = Set.of(files.map(((path, _)) => copy path.cut('/').0)).keys().join(" ")
+  with_files(files, () => {
+    expect run_command("{options} {operands}") == CommandResult { stdout: "{map}\n" }
   })
 }
 
@@ -646,7 +650,7 @@ const example = embed "../example/"
 const example_map: [u8] = embed "../test/example.out"
 
 test "the example's map is printed in full" with scenarios {
-  scenarios.run(main, autostart: false, files: example, () => {
+  with_files(example, () => {
     expect run_command(".") == CommandResult { stdout: example_map.utf8_lossy() }
   })
 }
@@ -844,7 +848,7 @@ test "--warnings cuts the list after it's narrowed" with scenarios {
 }
 
 test "only a named table is listed as having no links, but any as skipped" with scenarios {
-  scenarios.run(main, autostart: false, files: store, () => {
+  with_files(store, () => {
     write_file("broken.csv", "a,b\n1\n")
     skipped = "./broken.csv: line 2: 1 cell, but the header has 2\n"
     expect run_command("--table memos .") == CommandResult {
@@ -857,7 +861,7 @@ test "only a named table is listed as having no links, but any as skipped" with 
 }
 
 test "--table narrows JSON's links and warnings, and leaves the rest whole" with scenarios {
-  scenarios.run(main, autostart: false, files: store, () => {
+  with_files(store, () => {
     write_file("broken.csv", "a,b\n1\n")
     whole = json.decode<Report>(run_command("--json .").stdout)
     expect json.decode<Report>(run_command("--table products --json .").stdout) == Report {
@@ -873,7 +877,7 @@ test "--table narrows JSON's links and warnings, and leaves the rest whole" with
 }
 
 test "a column that may refer to a named table keeps its rival keys" with scenarios {
-  scenarios.run(main, autostart: false, files: example, () => {
+  with_files(example, () => {
     shown = run_command("--table {each("products", "products_2024")} .").stdout
     expect shown.contains("orders.sku: 6 rows, AMBIGUOUS\n  -> products_2024.sku: likely")
     expect shown.contains("  -> products.sku: likely") and not shown.contains("customer")
@@ -910,13 +914,6 @@ test "even if it's skipped at its second reading" with scenarios {
   })
 }
 
-// Runs the command on the folder d.
-fn expect_folder_map(files: [(Str, [u8])], map: Str) {
-  scenarios.run(main, autostart: false, files: files, () => {
-    expect run_command("d") == CommandResult { stdout: "{map}\n" }
-  })
-}
-
 test "a table is known by its folder if an exporter named its file" with scenarios {
   files: [(Str, [u8])] = [
     ("d/customers/data_0.csv", "id,name\n1,a\n2,b\n3,c\n"),
@@ -926,7 +923,7 @@ test "a table is known by its folder if an exporter named its file" with scenari
     ("d/visits/dt=2024-01-01/part-1.csv", "id,shop_id\n1,1\n2,2\n3,2\n"),
     ("d/calls/dt=2024-01-01/part-1.csv", "id,visit_id\n1,3\n2,3\n3,1\n"),
   ]
-  expect_folder_map(files, """
+  expect_map("", files, """
     6 tables, 12 columns, 18 rows
 
     calls/dt=2024-01-01/part-1.visit_id: 3 rows
@@ -960,7 +957,7 @@ test "other numbers tell tables apart, part is about parts, and cust_id is a key
     ("d/erp/customers.csv", "cust_id,town\n1,i\n2,j\n3,k\n"),
     ("d/erp/sales.csv", "till,part_id,customer_id\nl,1,2\nm,1,3\nn,2,3\n"),
   ]
-  expect_folder_map(files, """
+  expect_map("", files, """
     5 tables, 11 columns, 14 rows
 
     erp/sales.part_id: 3 rows
@@ -986,7 +983,7 @@ test "bookmarks.book_id refers to books" with scenarios {
     ("d/books.csv", "book_id,title\n1,a\n1,b\n2,c\n3,d\n"),
     ("d/bookmarks.csv", "id,book_id\n1,1\n2,1\n3,2\n4,9\n"),
   ]
-  expect_folder_map(files, """
+  expect_map("", files, """
     2 tables, 4 columns, 8 rows
 
     bookmarks.book_id: 4 rows
@@ -1009,7 +1006,7 @@ test "userroles.user_id refers to users, and isn't a damaged key" with scenarios
     ("d/orders.csv", "order_id,user_id\n1,1\n2,1\n3,2\n4,2\n"),
     ("d/userroles.csv", "user_id,role\n1,x\n1,y\n2,x\n"),
   ]
-  expect_folder_map(files, """
+  expect_map("", files, """
     3 tables, 6 columns, 10 rows
 
     orders.user_id: 4 rows
@@ -1037,7 +1034,7 @@ test "a column that spells out a lookup table's name refers to it" with scenario
     ("d/promo_codes.csv", "id,offer\n1,p\n2,q\n3,r\n"),
     ("d/sales.csv", "till,promo_code_id\nk,1\nl,1\nm,2\nn,9\no,8\n"),
   ]
-  expect_folder_map(files, """
+  expect_map("", files, """
     4 tables, 8 columns, 16 rows
 
     returns.reason_code: 4 rows
@@ -1065,7 +1062,7 @@ test "a time at the end of a file's name loses no warning" with scenarios {
     ("d/customers_2024-01-31T10-30-00.csv", "id,name\n1,a\n1,z\n2,b\n3,c\n"),
     ("d/orders.csv", "id,customer_id\n1,1\n2,1\n3,2\n4,2\n"),
   ]
-  expect_folder_map(files, """
+  expect_map("", files, """
     2 tables, 4 columns, 8 rows
 
     orders.customer_id: 4 rows
@@ -1088,7 +1085,7 @@ test "a download's number or a version loses no link or rival" with scenarios {
     ("d/shops_v2.csv", "id,town\n1,t\n2,u\n"),
     ("d/orders.csv", "id,customer_id,shop_id\n1,1,1\n2,1,2\n3,2,2\n4,2,2\n"),
   ]
-  expect_folder_map(files, """
+  expect_map("", files, """
     4 tables, 9 columns, 13 rows
 
     customers.id: 3 rows
@@ -1122,7 +1119,7 @@ test "layers aren't linked for their numbered positions" with scenarios {
     ("d/roads.csv", "FID_1,road\n1,h\n2,i\n3,j\n"),
     ("d/wells.csv", "FID_1,well\n1,k\n2,l\n"),
   ]
-  expect_folder_map(files, """
+  expect_map("", files, """
     4 tables, 8 columns, 12 rows
 
     No links were found.
@@ -1140,7 +1137,7 @@ test "nor are tables, if a position's name could be short for one of them" with 
     ("d/resources.csv", "rec_no,name\n1,a\n2,b\n3,c\n4,d\n"),
     ("d/employees.csv", "rec_no,surname\n1,x\n2,y\n3,z\n"),
   ]
-  expect_folder_map(files, """
+  expect_map("", files, """
     2 tables, 4 columns, 7 rows
 
     No links were found.
