@@ -1,4 +1,7 @@
-// Checks that the links and warnings don't depend on what an exporter or a browser called a file.
+// Generates names for tables and columns, and checks the links and warnings that they give. Most of
+// these tests expect a change of name to make no difference.
+import server/scenarios { run_command, write_file }
+import ./main { real_findings, with_shop }
 import ./samples { catalog_of }
 import ./search { Findings }
 
@@ -366,4 +369,73 @@ test "a number beside its table's id refers to a table of that name, and is stil
 
   expect found.links.map(link => (link.source, link.target)) == [(2, 0), (3, 1)]
   expect found.fan_outs.map(join => (join.left, join.right)) == [(2, 0)]
+}
+
+table Word | text: Str {
+  id       | "id"
+  customer | "customer"
+  cust     | "cust"
+  order    | "order"
+  item     | "item"
+  day      | "day"
+  parent   | "parent"
+}
+
+type Heading = List<Word> where 1 <= it.size <= 3
+
+// With --coincidences, no column's values are dropped.
+test "dropping values loses no link or warning, whatever the names" (headers: [[Heading; 4]; 3])
+    with scenarios {
+  with_shop(() => {
+    for i, name in ["customers", "orders", "order_items"] {
+      header = headers[i].map(words => words.map(word => word.text).join("_")).join(",")
+      write_file("{name}.csv", "{header}\n1,1,1,1.5\n2,2,1,2.5\n3,3,2,3.5\n")
+    }
+
+    files = "customers.csv orders.csv order_items.csv"
+    expect real_findings(files) == real_findings("{files} --coincidences")
+  })
+}
+
+table ShortTable | noun: Str | file: Str {
+  plural         | "job"     | "jobs"
+  singular       | "org"     | "org"
+  with_es        | "box"     | "boxes"
+  with_ies       | "spy"     | "spies"
+  ending_in_s    | "bus"     | "buses"
+  decorated      | "app"     | "dbo.DimApps_2024"
+  in_folder      | "car"     | "cars/export"
+}
+
+// A # stands for the table's noun and `id`.
+table Role | text: Str {
+  bare     | "#"
+  prefixed | "old_#"
+  parent   | "parent_#"
+  own_id   | "id"
+  number   | "number"
+  other    | "size"
+}
+
+test "three letters and id give the same map with or without an underscore, if they name a table" (
+  named: ShortTable,
+  headers: [[Role; 3]; 3],
+  is_upper: Bool,
+) with scenarios {
+  with_shop(() => {
+    maps = ["_", ""].map(mark => {
+      spelled = "{named.noun}{mark}id"
+      column = if is_upper { spelled.upper_ascii() } else { spelled }
+      for i, name in [named.file, "runs", "notes"] {
+        roles = Set.of(headers[i]).keys()
+        rows = ["1,1,1", "2,2,1", "3,2,2", "4,{i},3"].map(row => row[..2 * roles.size - 1] + "\n")
+        header = roles.map(role => role.text.replace("#", column)).join(",")
+        write_file("work/{name}.csv", "{header}\n{rows.join("")}")
+      }
+
+      run_command("work --json").stdout.replace(column, "#")
+    })
+
+    expect maps[0] == maps[1] and maps[0].contains("runs")
+  })
 }
