@@ -1,4 +1,5 @@
-// These tests run the real main on a simulated machine.
+// These tests run the real main on a simulated machine. Those here are of its exit codes, and of
+// what needs a changed main. The rest are in commands/, by topic, and share this file's helpers.
 import json
 import tasks
 import server/scenarios { CommandResult, run_command, start_command, write_file }
@@ -26,31 +27,8 @@ pub fn joins(arguments: Str) -> List<Text> {
   )
 }
 
-fn table_names(arguments: Str) -> List<Text> {
+pub fn table_names(arguments: Str) -> List<Text> {
   json.decode<Report>(run_command("{arguments} --json").stdout).tables.map(summary => summary.name)
-}
-
-test "each table is found once, and gets a name of its own" with scenarios {
-  with_shop(() => {
-    expect table_names("shop shop/orders.csv") == ["customers", "help/tickets", "orders"]
-    write_file("orders.txt", "id\n1\n")
-    expect table_names("shop/orders.csv orders.txt") == ["orders.txt", "shop/orders.csv"]
-  })
-}
-
-test "007 doesn't match 7" with scenarios {
-  with_shop(() => { expect joins("shop") == ["customers 2", "customers 4"] })
-}
-
-test "missing values never match, and options say which they are" with scenarios {
-  with_shop(() => {
-    values = "a\nNA\nNULL\nnull\n\\N\n\n\"\"\n"
-    write_file("regions.csv", "id\n{values}")
-    write_file("sites.csv", "region_id\n{values}")
-    expect joins("regions.csv sites.csv") == ["regions 2"]
-    expect joins("regions.csv sites.csv --missing NA") == ["regions 1"]
-    expect joins("regions.csv sites.csv --keep-nulls") == ["regions 5"]
-  })
 }
 
 // Runs the command on each of the files and folders at the top of `files`.
@@ -58,74 +36,6 @@ pub fn expect_map(options: Str, files: [(Str, [u8])], map: Str) {
   operands = Set.of(files.map(((path, _)) => copy path.cut('/').0)).keys().join(" ")
   with_files(files, () => {
     expect run_command("{options} {operands}") == CommandResult { stdout: "{map}\n" }
-  })
-}
-
-test "a cell of spaces and tabs is missing" with scenarios {
-  files: [(Str, [u8])] = [
-    ("customers.csv", "name,card_no\nAnn,KA1\nBob,   \nCy,KB2\nDi,   \nEd,KC3\n"),
-    (
-      "sales.csv",
-      "total,card_no\n1.50,KA1\n2.50,   \n3.50,KA1\n4.50,\"\t \"\n5.50,KB2\n6.50,KC3\n",
-    ),
-  ]
-  expect_map("", files, """
-    2 tables, 4 columns, 11 rows
-
-    sales.card_no: 6 rows, 2 with no value
-      -> customers.card_no: likely, score 73, many to one
-           overlap:  3 of 3 values found among the target's 3
-           evidence: they share a key's name, and the values are distinctive
-           join:     4 rows inner, 6 left
-    """)
-}
-
-test "a padded marker is missing, but other values keep their spaces" with scenarios {
-  files: [(Str, [u8])] = [
-    ("customers.csv", "name, code\nAnn, AX1\nBob, BX2\nCy, NULL\nDi, NA \n"),
-    (
-      "orders.csv",
-      "total, customer_code\n1.50, AX1\n2.50, NULL\n3.50, NA \n4.50,BX2\n5.50, \\N\n6.50, BX2\n",
-    ),
-  ]
-  expect_map(each("--missing NA", "--missing ' NA\t'"), files, """
-    2 tables, 4 columns, 10 rows
-
-    orders.customer_code: 6 rows, 3 with no value
-      -> customers.code: possible, score 52, one to one
-           overlap:  2 of 3 values found among the target's 2
-           evidence: it names the table, and the values are distinctive
-           join:     2 rows inner, 6 left
-           orphans:  1 value in 1 row: "BX2" (1)
-    """)
-}
-
-test "with --keep-nulls, a padded NULL is a value, and a blank is still missing" with scenarios {
-  files: [(Str, [u8])] = [
-    ("customers.csv", "name,code\nAnn,AX1\nBob, NULL\nCy, \n"),
-    ("orders.csv", "total,customer_code\n1.50,AX1\n2.50, NULL\n3.50,NULL\n4.50, \n5.50,AX1\n"),
-  ]
-  expect_map("--keep-nulls", files, """
-    2 tables, 4 columns, 8 rows
-
-    orders.customer_code: 5 rows, 1 with no value
-      -> customers.code: possible, score 52, many to one
-           overlap:  2 of 3 values found among the target's 2
-           evidence: it names the table, and the values are distinctive
-           join:     3 rows inner, 5 left
-           orphans:  1 value in 1 row: "NULL" (1)
-    """)
-}
-
-test "dates and amounts are linked if a name suggests it, or as coincidences" with scenarios {
-  with_shop(() => {
-    wide_name = "x".repeat(each(1, 5000))
-    write_file("rates.csv", "{wide_name},day,amount\na,2024-01-01,1.50\nb,2024-01-02,2.50\n")
-    write_file("sales.csv", "n,rate_day,amount\n7,2024-01-01,1.50\n8,2024-01-01,1.50")
-    write_file("bare.csv", "only,header")
-    expect joins("rates.csv sales.csv bare.csv") == ["rates 2"]
-    expect joins("rates.csv sales.csv --coincidences").count(join => join == "rates 2") == 2
-    expect table_names("rates.csv bare.csv") == ["bare", "rates"]
   })
 }
 
@@ -139,32 +49,12 @@ pub fn real_findings(arguments: Str) -> List<Text> {
   )
 }
 
-test "the separator can be given" with scenarios {
-  with_shop(() => {
-    write_file("staff.csv", "id:manager_id\n1:\n2:1\n3:1\n")
-    expect joins("staff.csv --separator :") == ["staff 2"]
-    expect joins("staff.csv --separator tab") == []
-    expect run_command("staff.csv --separator ab").exit_code == 2
-  })
-}
+pub const example = embed "../example/"
+const example_map: [u8] = embed "../test/example.out"
 
-test "a damaged table is skipped and reported, and the rest are compared" with scenarios {
-  with_shop(() => {
-    write_file("shop/bad.csv", "a,b\n1\n")
-    result = run_command("shop")
-    expect result.exit_code == 1
-    expect result.stderr == "joinkeys: skipped shop/bad.csv: line 2: 1 cell, but the header has 2\n"
-    expect result.stdout.contains("shop/bad.csv")
-    expect joins("shop") == ["customers 2", "customers 4"]
-  })
-}
-
-test "an error's line is right when line endings are mixed" with scenarios {
-  with_shop(() => {
-    write_file("mixed.csv", "a,b\n1,2\r3,4\r5,6\r\n7,8,9\n")
-    result = run_command("mixed.csv")
-    expect result.exit_code == 2 and result.stdout == ""
-    expect result.stderr.contains("line 5: 3 cells")
+test "the example's map is printed in full" with scenarios {
+  with_files(example, () => {
+    expect run_command(".") == CommandResult { stdout: example_map.utf8_lossy() }
   })
 }
 
@@ -201,15 +91,6 @@ test "a reader that goes away ends the tool with 141" with scenarios {
   })
 }
 
-pub const example = embed "../example/"
-const example_map: [u8] = embed "../test/example.out"
-
-test "the example's map is printed in full" with scenarios {
-  with_files(example, () => {
-    expect run_command(".") == CommandResult { stdout: example_map.utf8_lossy() }
-  })
-}
-
 const seats = "hall_id,seat_no\n1,1\n1,2\n2,1\n2,2\n"
 
 // Has `meddle` change the files after their first reading.
@@ -243,7 +124,8 @@ test "rows that are added between two readings of a table are left out" with sce
   })
 }
 
-test "a table that changes in any other way is skipped whole" with scenarios {
+test "a table that changes between two readings, other than by growing, is skipped whole"
+    with scenarios {
   scenarios.run(main_with_table_changed, autostart: false, files: halls, () => {
     change = each(
       "",
