@@ -1,6 +1,6 @@
 // Runs the command on tables whose keys have two or three columns.
-import server/scenarios { run_command, write_file }
-import /src/main { expect_map, with_shop }
+import server/scenarios
+import /src/main { expect_map }
 
 test "a key of two columns is found, whatever their order, case and punctuation" with scenarios {
   files: [(Str, [u8])] = [
@@ -257,24 +257,12 @@ test "labels alone make no key, and nor does a fifth column" with scenarios {
     """)
 }
 
+const returns_json: [u8] = embed "../../test/returns.out"
+
 test "JSON has lists of columns and values, and each warning's safe joins" with scenarios {
-  with_shop(() => {
-    write_file("order_lines.csv", "order_id,line_no\n1,1\n1,2\n2,1\n2,2\n3,1\n")
-    write_file("returns.csv", "order_id,line_no\n1,2\n1,2\n2,1\n2,3\n")
-    printed = run_command("order_lines.csv returns.csv --json").stdout.words().list().join("")
-    source = `"source":{"table":"returns","columns":["order_id","line_no"]}`
-    target = `"target":{"table":"order_lines","columns":["order_id","line_no"]}`
-    expect printed.contains(
-      [
-        `"relationships":[],"composite_relationships":[{` + source,
-        `"rows":4,"distinct_values":3,"missing_rows":0,"is_ambiguous":false`,
-        `"explanations":[{` + target,
-        `"verdict":"possible","cardinality":"many_to_one","target_values":5,"shared_values":2`,
-        `"matched_rows":3,"orphan_values":1,"orphan_rows":1`,
-        `"orphan_examples":[{"values":["2","3"],"rows":1}],"inner_join_rows":3,"left_join_rows":4}]}]`,
-        `"warnings":[{"left":{"table":"order_lines","column":"order_id"}`,
-      ].join(",")
-    )
-    expect printed.count(`"instead":[{` + source + "," + target + "}]") == 2
-  })
+  files: [(Str, [u8])] = [
+    ("d/order_lines.csv", "order_id,line_no\n1,1\n1,2\n2,1\n2,2\n3,1\n"),
+    ("d/returns.csv", "order_id,line_no\n1,2\n1,2\n2,1\n2,3\n"),
+  ]
+  expect_map("--json", files, returns_json.utf8_lossy().trim_suffix("\n"))
 }

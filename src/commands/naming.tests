@@ -69,6 +69,28 @@ test "a table is known by its folder if an exporter named its file" with scenari
     """)
 }
 
+test "sheets pass for parts of one table in a subfolder, but not at the top" with scenarios {
+  files: [(Str, [u8])] = [
+    ("d/book/Sheet1.csv", "id,name\n1,a\n2,b\n3,c\n"),
+    ("d/book/Sheet2.csv", "id,town\n1,p\n2,q\n3,r\n4,s\n"),
+    ("d/Sheet3.csv", "id,make\n1,t\n2,u\n"),
+    ("d/Sheet4.csv", "id,item\n1,v\n2,w\n"),
+  ]
+  expect_map("", files, """
+    4 tables, 8 columns, 11 rows
+
+    book/Sheet1.id: 3 rows
+      -> book/Sheet2.id: possible, score 59, one to one
+           overlap:  3 of 3 values found among the target's 4
+           evidence: the names are related, and the values are small numbers
+           join:     3 rows inner, 3 left
+
+    Tables with no links:
+      Sheet3
+      Sheet4
+    """)
+}
+
 test "other numbers tell tables apart, part is about parts, and cust_id is a key" with scenarios {
   files: [(Str, [u8])] = [
     ("d/erp/F0101.csv", "id,name\n1,a\n2,b\n3,c\n"),
@@ -262,6 +284,22 @@ test "a column that spells out a lookup table's name refers to it" with scenario
     Joins that would multiply rows:
       column               matching rows  joined to          matching rows  result
       returns.reason_code              4  reason_codes.code              3       6
+    """)
+}
+
+test "billing_country_code names country_codes, and zip_code doesn't" with scenarios {
+  files: [(Str, [u8])] = [
+    ("d/country_codes.csv", "code:label\n1:a\n2:b\n3:c\n"),
+    ("d/orders.csv", "till:billing_country_code:zip_code\nk:1:1\nk:1:3\nl:2:3\n"),
+  ]
+  expect_map("--separator :", files, """
+    2 tables, 5 columns, 6 rows
+
+    orders.billing_country_code: 3 rows
+      -> country_codes.code: likely, score 88, many to one
+           overlap:  2 of 2 values found among the target's 3
+           evidence: it names the table, and the values are small numbers
+           join:     3 rows inner, 3 left
     """)
 }
 

@@ -84,3 +84,23 @@ test "dates and amounts are linked if a name suggests it, or as coincidences" wi
     expect table_names("rates.csv bare.csv") == ["bare", "rates"]
   })
 }
+
+test "--coincidences lists small numbers that only happen to be in a key" with scenarios {
+  files: [(Str, [u8])] = [
+    ("d/shops.csv", "id,town\n1,p\n2,q\n3,r\n4,s\n"),
+    ("d/sales.csv", "till,quantity\na,1\na,2\nb,2\n"),
+  ]
+  expect_map("--coincidences", files, """
+    2 tables, 4 columns, 7 rows
+
+    sales.quantity: 3 rows
+      -> shops.id: coincidence, score 12, many to one
+           overlap:  2 of 2 values found among the target's 4
+           evidence: the names say nothing, and the values are small numbers
+           join:     3 rows inner, 3 left
+
+    Tables with no links:
+      sales
+      shops
+    """)
+}
