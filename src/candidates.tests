@@ -32,7 +32,7 @@ test "namesakes pair up, whatever their case and punctuation" {
   expect by_names("sku,{one}", "{other},sku") == ["sku+{one} > sku+{other}"]
 }
 
-test "other names don't, and nor do bare names or those for a row's position" {
+test "different names don't pair up, and nor do bare names or those for a row's position" {
   (one, other) =
     each(("line1", "line2"), ("bins", "bin"), ("दिन", "दान"), ("OBJECTID", "object_id"))
   expect by_names("sku,{one}", "sku,{other}") == []
@@ -40,7 +40,7 @@ test "other names don't, and nor do bare names or those for a row's position" {
   expect by_names("sku,{name}", "sku,{name}") == []
 }
 
-test "every set of two or three is tried, within the target's first four columns" {
+test "every set of two or three pairs is tried, within the target's first four columns" {
   expect by_names("aa,bb,cc,ee,ff,dd", "aa,bb,cc,dd,ee").sorted().map(set => copy set.cut(' ').0)
     == [
       "aa+bb", "aa+bb+cc", "aa+bb+dd", "aa+cc", "aa+cc+dd", "aa+dd", "bb+cc", "bb+cc+dd", "bb+dd",
@@ -48,7 +48,7 @@ test "every set of two or three is tried, within the target's first four columns
     ]
 }
 
-test "no column is used twice" {
+test "no set of pairs uses a column twice" {
   expect by_names("sku,SKU,bin", "sku,bin") == ["sku+bin > sku+bin", "SKU+bin > sku+bin"]
   expect by_names("sku", "sku,SKU") == []
 }
@@ -61,7 +61,7 @@ test "columns with no namesakes pair up if the map links them, in either directi
   expect tried([customers, orders]) == ["tenant+id > tenant+customer_id"]
 }
 
-test "or if it warns of their join, but not if either has a namesake" {
+test "columns pair up if the map warns of their join, unless either has a namesake" {
   buyers = repeating("buyers", "tenant,cust_no")
   expect tried([buyers, repeating("orders", "tenant,customer_id")])
     == ["tenant+cust_no > tenant+customer_id"]
@@ -99,7 +99,7 @@ test "a first column's name, or a key's in either spelling, is more than a label
   expect tried([repeating("reviews", source), repeating("surveys", target)]).size == 1
 }
 
-test "a table from a pipe takes no part" {
+test "a table from a pipe is in no candidate" {
   files = [repeating("orders", "tenant,customer_id"), repeating("customers", "tenant,id")]
   expect tried(files, [each("orders", "customers")]) == []
 }

@@ -140,7 +140,7 @@ test "generated tables give the plain version's profiles, overlaps and orphans" 
   check_against_plain(texts, missing, batch_size)
 }
 
-test "so does each style, as a key and as its reference" {
+test "each style gives the plain version's results, as a key and as its reference" {
   style = each(Style.all)
   key = csv_of("id", 500, n => as_cell(style.spell(n), false))
   references = csv_of(
@@ -195,12 +195,12 @@ test "a column of amounts is one of measurements, however they're written" {
   expect kind_of_column(values) == :measurements
 }
 
-test "so is one of whole prices, or of dates that name their month" {
+test "whole prices are measurements, and so are dates that name their month" {
   format = each("$#", "¥#", "#%", "#-JAN-24", "# Sep 2024", "#dec2024:10:30:00", "#-May-2024 10:30")
   expect kind_of_column(List.filled_by(28, n => format.replace("#", "{n + 1}"))) == :measurements
 }
 
-test "identifiers that look a little like those are still distinctive" {
+test "identifiers that look a little like amounts or dates are still distinctive" {
   format = each(
     "1#e5",
     "1.#.3",
@@ -225,7 +225,7 @@ test "identifiers that look a little like those are still distinctive" {
 
 const example = embed "../example/"
 
-test "so does the example" {
+test "the example gives the plain version's profiles, overlaps and orphans" {
   check_against_plain(example.map(((_, text)) => text.utf8_lossy()), ["NULL"], each(5, 1000))
 }
 

@@ -36,7 +36,7 @@ test "values share a code exactly when they're spelled the same" (columns: List<
   check_codes(columns)
 }
 
-test "so do enough values to fill every shard" {
+test "equal values share a code when there are enough to fill every shard" {
   check_codes([
     List.filled_by(1000, n => "{n}"),
     [],
@@ -46,7 +46,7 @@ test "so do enough values to fill every shard" {
   ])
 }
 
-test "and enough UUIDs and texts for several shards" {
+test "equal UUIDs and texts share a code when there are enough for several shards" {
   spell_uuid = each(true, false)
   check_codes(List.filled_by(3, column => List.filled_by(3000, n => {
     hex = (n * (column + 1)).hex(31)

@@ -22,7 +22,7 @@ test "ordinary exports take the fast way, wherever a block ends" {
   expect is_regular("{long}{ending}{ending.repeat(70)}", 1)
 }
 
-test "anything else is left to the plain way" {
+test "irregular text is left to the plain way" {
   long = "x".repeat(each(0, 58, 59, 60, 61, 62, 63) + each(0, (group_size - 1) * block_size))
   rest =
     each("5\" a,6\" b\n", ",\"a\"b\n", ",a\n\n,b\n", ",a\r,b\n", ",a\r\n,b\n", "\n,,\n", ",\"\n")

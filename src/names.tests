@@ -32,7 +32,7 @@ test "a column may name a table in many styles" {
   expect judge("orders.{column}", target) == :names_table
 }
 
-test "so it may a table whose name has a key word or a word about storage" {
+test "a column may name a table whose name has a key word or a word about storage" {
   column = each(
     "country_code",
     "CountryCodeID",
@@ -45,7 +45,7 @@ test "so it may a table whose name has a key word or a word about storage" {
   expect judge("loans.old_book_copy_id", "book_copies.book_copy_id") == :names_table
 }
 
-test "part of such a name, or the same name for one's own table, isn't enough" {
+test "part of a table's whole name, or the whole name of a column's own table, names no table" {
   expect judge("orders.{each("zip_code", "code_count")}", "codes.id") == :unrelated
   expect judge("orders.code", "reason_codes.code") == :unrelated
   expect judge("reason_codes.reason_code", "reason_codes.id") == :unrelated
@@ -129,7 +129,7 @@ fn every_case(name: Str) -> List<Text> {
   spellings
 }
 
-test "nor does an exporter's name for one, in any case of letters and with any punctuation" {
+test "an exporter's name for a position suggests no link, whatever its case and punctuation" {
   var counters: List<Text> = ["objectid", "fid", "ogc_fid", "_c0", "_c7", "_c120"]
   for mark in ["", " ", "_", ".", ". ", "-", "/", "–", "\u{a0}"] {
     counters.extend(["sr{mark}no", "sl{mark}no", "sr{mark}no.", "s{mark}l{mark}no{mark}"])
@@ -143,7 +143,7 @@ test "nor does an exporter's name for one, in any case of letters and with any p
   }
 }
 
-test "other shared names still suggest a link" {
+test "a shared name that only resembles a position's still suggests a link" {
   column = each("object_id", "Object ID", "position", "line_no", "prepaid", "c0", "_c0x", "sr_id")
   expect judge("parks.{column}", "roads.{column}") == :same_key
 }
@@ -155,7 +155,7 @@ test "a row's position can still be referred to" {
   expect judge("photos.object_id", "parks.OBJECTID") == :same_key
 }
 
-test "a word that only starts like one is still a name" {
+test "a word that only starts like a position's name still suggests a link" {
   column = each("rowan", "color", "colors_id", "recipe", "sequel")
   expect judge("cats.{column}", "ships.{column}") == :same_key
 }

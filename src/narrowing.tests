@@ -20,7 +20,7 @@ test "a damaged rival keeps its warning, though neither of its tables is named" 
   expect warned_tables(map).has("sales shops_2024")
 }
 
-test "so does a key of two columns, if its warning is reversed and in another order" {
+test "a rival key of two columns keeps its warning, even one that's reversed and in another order" {
   files: List<(Text, Text)> = [
     ("a", csv_of("hall_id,seat_no", 13, n => "{n % 12 / 4},{n % 4}")),
     ("b", csv_of("seat_no,hall_id", 13, n => "{n % 4},{n % 12 / 4}")),
@@ -78,7 +78,7 @@ test "what's left is what the named tables need, in order, and no join multiplie
   }
 }
 
-test "a table goes by the name that either map prints" {
+test "a table goes by its own name, or by the one that the text map prints" {
   map = report_of([("a\tb", "id\n1\n"), ("a\nb", "id\n1\n"), ("c", "id\n1\n")], false, 0)
   expect tables_called(map, ["a\tb"]).keys() == ["a\tb"]
   expect tables_called(map, ["a\u{fffd}b"]).keys() == ["a\tb", "a\nb"]

@@ -19,7 +19,7 @@ test "any numbers get a Map's counts" (numbers: List<u32>) {
   check_counts(numbers + numbers.first_items(5), 1)
 }
 
-test "so do runs that rise, fall, repeat and jump" (runs: [u8; 4]) {
+test "runs that rise, fall, repeat and jump get a Map's counts" (runs: [u8; 4]) {
   var numbers = List<u32>()
   for size in runs {
     start = [0, 900, 5000, 1 << 20, (1 << 32) - 1][Sim.below(5)]
@@ -36,7 +36,7 @@ test "a count may outgrow its byte" {
   check_counts(List.filled_by(2 * size, i => u32(i % 2)) + [9000], each(1, 40, 5000))
 }
 
-test "so may several, in any order" {
+test "several counts may outgrow their bytes, in any order" {
   check_counts(List.filled_by(1500, i => u32(4 - i % 5)), each(40, 5000))
 }
 

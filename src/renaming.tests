@@ -206,7 +206,7 @@ test "a column that spells out a table's whole name refers to it, whatever its w
   expect found.fan_outs.any(join => (join.left, join.right) == (3, 0)) == is_damaged
 }
 
-test "even if its own table's name only adds a word to that" (
+test "a column refers to the table that it spells out, even if its own table's name only adds a word" (
   word: NameWord,
   key: KeyName,
   is_damaged: Bool,

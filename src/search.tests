@@ -68,7 +68,7 @@ test "two tables aren't linked for numbering their rows" {
   expect summary([counter("cats", heading, 30, 30), counter("ships", heading, 50, 50)]) == []
 }
 
-test "nor are twenty map layers" {
+test "twenty map layers aren't linked for their OBJECTID" {
   layers = List.filled_by(20, i => counter("layer{i}", "OBJECTID", 30 + i, 30 + i))
   expect summary(layers).size == 0
 }
@@ -141,7 +141,7 @@ test "a key with one duplicate is no key, and its join is warned of" {
     == ["profiles.customer_id not_unique customers.id", "profiles.customer_id x customers.id = 21"]
 }
 
-test "so is a key that was exported twice over, though it isn't the first column" {
+test "a key that was exported twice over is warned of, though it isn't the first column" {
   prefix = each("", "C-")
   files: List<(Text, Text)> = [
     ("customers", csv_of("name,id", 40, n => "Ann,{prefix}{n % 20}")),
@@ -183,7 +183,7 @@ test "a repeating number beside its table's id never meets an id, whatever they'
   )
 }
 
-test "it's still a damaged key if any part of that doesn't hold" {
+test "a number is still a damaged key if it lacks any of the marks of a house number" {
   expect meets(reference: each("address_no", "address_code", "address"))
   expect meets(heading: each("address_no", "key", "ref"))
   expect meets(other_heading: each("floor", "city_id", "key"))
@@ -191,12 +191,12 @@ test "it's still a damaged key if any part of that doesn't hold" {
   expect meets(extra_rows: each(0, 2))
 }
 
-test "nor does it meet an id in its own table" {
+test "a house number doesn't meet an id in its own table" {
   text = csv_of("number,id,parent_id", 40, n => "{n % 10},{n},{n % 10 + 1}")
   expect summary([("addresses", text)]) == ["addresses.parent_id possible addresses.id"]
 }
 
-test "but if both are likely references to one key, their join is still warned of" {
+test "a house number and an id are still warned of if both are likely references to one key" {
   files: List<(Text, Text)> = [
     ("addresses", csv_of("id,number", 40, n => "{n},{n % 20 + 1}")),
     counter("addresses_archive", "number", 20, 20),
@@ -215,7 +215,7 @@ test "two references to one key multiply each other" {
   expect summary(files) == ["orders.customer_id x tickets.cust_no = 30"]
 }
 
-test "they do so whatever they're called" {
+test "two references to one key multiply each other, whatever they're called" {
   named = [
     counter("customers", "id", 20, 20),
     counter("orders", "customer", 60, 20),

@@ -67,7 +67,7 @@ test "values share a code exactly when they're equal, however their hashes colli
   check_codes(columns, hash_mask, sim.one_of([0, (1 << 32) - columns.sum(values => values.size)]))
 }
 
-test "so do enough values for several shards, even if they all go to one" {
+test "equal values share a code when there are enough for several shards, even if all go to one" {
   columns = List.filled_by(4, column => List.filled_by(2200, n => n * (column + 1)))
   check_codes(columns, each(u64.max_value(), u64.max_value() - 1, 0xff_ffff), 5)
 }

@@ -19,7 +19,7 @@ test "a time is read only from its own spelling, a cell at a time or a vector at
     == List.filled_by(values.size, i => u32(i)).filter(i => stamp.read(values[i]) is none)
 }
 
-test "of too many digits, it keeps those that vary" {
+test "a pattern with too many digits keeps those that vary" {
   (first, second) = ("2024-01-31 10:00:59.123+00:00", "2019-12-01 23:59:00.456+00:00")
   stamp = Stamp.like(first, [first.bytes, second.bytes]) else panic("it's a time")
   expect stamp.read(second) is not none

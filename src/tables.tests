@@ -90,13 +90,13 @@ test "an error names its own line, whatever ends the lines before it and however
   }
 }
 
-test "so does one after a quoted line ending in rows that are split the fast way" {
+test "an error names its own line after quoted line endings that are split the fast way" {
   (usual, inner) = (each("\n", "\r\n"), each(Ending.all).text)
   rows = "a,b{usual}" + "1,\"x{inner}y\"{usual}".repeat(1000)
   expect complaint(rows + "1\n", each(100, 5000)).starts_with("line 2002: ")
 }
 
-test "so does one in a header that comes after blank lines" {
+test "an error names its own line in a header that comes after blank lines" {
   blanks = each(Ending.all).text + each(Ending.all).text
   expect complaint(blanks + each("\"a,b\n", "\"a\"b\n"), each(1, 100))
     .starts_with("line {line_after(blanks)}: ")
@@ -128,7 +128,7 @@ test "a batch that's too large for a grid is counted all the same" {
     == ["1*2 2*2", "7*2 a very long note*1"]
 }
 
-test "such a batch has missing values and malformed rows too" {
+test "a batch that's too large for a grid has missing values and malformed rows too" {
   var loader = Loader { ..Loader(Dialect { missing: ["NULL"] }, 1), max_grid_size: 0 }
   loader.feed("a,b\n1,\nNULL,\"\"\n\"NULL\",x\n")
   expect (copy loader).finish().tallies.map(tally => listed(tally).join(" ")) == ["1*1", "x*1"]

@@ -15,7 +15,7 @@ test "moving any byte from one part to the next makes another value" {
   expect pack([['1', byte], ['3']]) != pack([['1'], [byte, '3']])
 }
 
-test "the parts can be had back" (odd: Parts, any_bytes: List<List<u8>>) {
+test "a packed value's parts can be had back" (odd: Parts, any_bytes: List<List<u8>>) {
   expect parts_of(pack(as_bytes(odd))) == as_bytes(odd)
   expect parts_of(pack(any_bytes)) == any_bytes
 }
