@@ -1,8 +1,8 @@
 // Pairs up the columns of different tables, and lists the sets of pairs that might be a link.
 import parallel
 import ./catalog { Catalog, Column }
-import ./names
 import ./search { Findings }
+import ./words { plain_spelling }
 
 // A key's columns are among this many at the start of their table.
 const key_span = 4
@@ -66,7 +66,7 @@ fn Pairing.of(columns: [Column], found: Findings) -> Pairing {
 }
 
 fn spelling_of(column: Column) -> Text? {
-  if column.parsed_name.is_anonymous() { none } else { names.plain_spelling(column.name) }
+  if column.parsed_name.is_anonymous() { none } else { plain_spelling(column.name) }
 }
 
 fn Pairing.join(edit self, a: Size, b: Size) {

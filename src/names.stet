@@ -1,6 +1,10 @@
 // Judges whether two columns' names suggest that one refers to the other.
 import unicode
 import ./suffixes
+import ./words {
+  abbreviates, digits, ends_with_words, is_same_noun, key_prefixes, key_words, singular,
+  split_words, without_number,
+}
 
 pub type Match =
   | names_table  // orders.customer_id and customers.id
@@ -10,13 +14,6 @@ pub type Match =
   | unrelated    // orders.id and customers.id
 
 pub fn Match.suggests_link(self) -> Bool { self is :names_table | :same_key | :similar }
-
-// These mark a column as an identifier.
-const key_words: List<Text> = [
-  "id", "key", "code", "no", "nr", "num", "number", "ref", "fk", "pk", "sk", "uuid", "guid",
-]
-
-const key_prefixes: List<Text> = ["id", "fk", "pk"]
 
 // Beside a table's own id, these are often just a detail, such as a house number.
 const number_words: List<Text> = ["number", "num", "no", "nr", "code"]
@@ -178,22 +175,6 @@ pub fn compare(source: Name, target: Name, is_same_table: Bool) -> Match {
   if is_hierarchy or source.resembles(target) { :similar } else { :unrelated }
 }
 
-// What two columns have in common if they're namesakes, as `Ware House` and `warehouse` are.
-pub fn plain_spelling(column_name: Str) -> Text {
-  var spelling = ""
-  for char in unicode.fold_full(column_name).chars {
-    is_punctuation = if char.utf8_size() == 1 {
-      char is not 'a'..='z' | '0'..='9'
-    } else {
-      unicode.category(char).label[0] is 'P' | 'Z'
-    }
-
-    if not is_punctuation { spelling.push_char(char) }
-  }
-
-  spelling
-}
-
 // Whether a column's sharing this name with `target`, its namesake, suggests no link.
 pub fn Name.shares_only_label(self, target: Name) -> Bool {
   not (@has_key_word or target.has_key_word or target.is_first or target.is_own_key)
@@ -350,37 +331,6 @@ fn is_export_counter(column_name: Str) -> Bool {
   parts is ["objectid"] | ["fid"] | ["ogc", "fid"] or parts.join("") is "srno" | "slno"
 }
 
-fn ends_with_words(words: [Text], ending: [Text]) -> Bool {
-  not ending.is_empty() and words.last_items(ending.size) == ending
-}
-
-fn is_same_noun(a: Str, b: Str, may_abbreviate: Bool) -> Bool {
-  if a.get(0) != b.get(0) { return false }
-  a == b or without_number(a) == b or (may_abbreviate and (abbreviates(a, b) or abbreviates(b, a)))
-}
-
-const vowels = ascii_set("aeiou")
-const digits = ascii_set("0123456789")
-
-// An abbreviation is the start of a word and then some of its consonants, as in cust and dept.
-fn abbreviates(short: Str, long: Str) -> Bool {
-  if short.size is not 3 | 4 or long.size <= short.size or long.find_in(digits) is not none {
-    return false
-  }
-
-  prefix_size = short.bytes.common_prefix(long).size
-  var rest = long.bytes[prefix_size..]
-  for letter in short.bytes[prefix_size..] {
-    at = rest.find(letter) else return false
-    if vowels.has(letter) { return false }
-    rest = rest[at + 1..]
-  }
-
-  prefix_size > 0
-}
-
-fn without_number(word: Str) -> Str { word.trim_end_chars(digits) }
-
 // `words` is what a table is about, so that "crm/dbo.DimCustomers_2024_01" gives "customer". A
 // whole name leaves no word out, and runs them together, as in "dbodimcustomer".
 type TableName { words: List<Text>, says_nothing: Bool, whole_names: List<Text> }
@@ -498,52 +448,4 @@ fn Subjects.spelled_before_key_words(self, words: [Text], min_words: Size) -> Li
 // since keyid would become every table's own key, and so lose its links.
 fn Subjects.has_short_name(self, letters: Str) -> Bool {
   letters.char_count() == 3 and not key_words.has(letters) and @all.has([singular(letters)])
-}
-
-// Splits at punctuation and at changes of case, into singular words in lower case. A number stays
-// with the word before it.
-fn split_words(name: Str) -> List<Text> {
-  var spaced = ""
-  chars = name.char_list()
-  for at, char in chars {
-    if at > 0 and starts_word(chars[at - 1], char, chars.get(at + 1)) { spaced.push(' ') }
-    is_part_of_word = char is 'a'..='z' | 'A'..='Z' | '0'..='9' or char.utf8_size() > 1
-    spaced.push_char(if is_part_of_word { char } else { ' ' })
-  }
-
-  var words = List<Text>()
-  for word in spaced.words() {
-    if not word[0].is_digit() {
-      words.push(singular(unicode.lower(word)))
-    } else if not words.is_empty() {
-      words[words.size - 1].add(word)
-    }
-  }
-
-  words
-}
-
-fn starts_word(previous: Char, char: Char, next: Char?) -> Bool {
-  previous.is_digit() != char.is_digit()
-    or (char is 'A'..='Z' and (previous is 'a'..='z' or next is some('a'..='z')))
-}
-
-const endings: List<(Text, Text)> = [
-  ("ie", "y"),
-  ("sse", "ss"),
-  ("xe", "x"),
-  ("che", "ch"),
-  ("she", "sh"),
-  ("use", "u"),
-  ("people", "person"),
-]
-
-// A word and its plural give the same result, though it isn't always a real word.
-fn singular(word: Str) -> Text {
-  stem = if word.size > 2 and not word.ends_with("ss") { word.trim_suffix("s") } else { word }
-  for (ending, replacement) in endings {
-    if stem.strip_suffix(ending) is some(start) { return "{start}{replacement}" }
-  }
-
-  stem
 }

@@ -171,19 +171,6 @@ test "a hierarchy points to its table's key or first column" {
   expect judge("staff.manager", "staff.badge", is_first: false) == :unrelated
 }
 
-test abbreviates {
-  "dept", "department" => true
-  "cus", "customer"    => true
-  "cu", "customer"     => false
-  "custo", "customer"  => false
-  "cust", "cust"       => false
-  "cust", "customer2"  => false
-  "cstm", "customer"   => true
-  "csto", "customer"   => false
-  "cmm", "customer"    => false
-  "stm", "customer"    => false
-}
-
 fn words_of(column_name: Str, table_names: List<Text> = []) -> List<Text> {
   column_words(column_name, Subjects.of(table_names))
 }
