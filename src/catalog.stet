@@ -1,8 +1,9 @@
 // Everything that's known about each column, before any two are compared.
 import ./codes { Codebook }
-import ./names { Match, Mentions, Name, Subjects }
+import ./names { Match, Mentions, Name }
 import ./overlap { CodeCounts }
 import ./profiles { Profile }
+import ./table_names { TableNames }
 import ./tables { Table }
 import ./tallies { Tally }
 
@@ -43,14 +44,14 @@ pub fn is_profile_of(profile: Profile, values: CodeCounts) -> Bool {
 pub type NamedTable { columns: List<Column>, tallies: List<Tally> }
   where columns.size == tallies.size
 
-// `title` is what the table's subject is told from, if that isn't its name.
+// `title` is what the table's topic is told from, if that isn't its name.
 pub fn NamedTable.new(
   table_name: Str,
   take contents: Table,
-  subjects: Subjects = Subjects.of([]),
+  all_tables: TableNames = TableNames.of([]),
   title: Str? = none,
 ) -> NamedTable {
-  parsed_names = names.parse_header(title else table_name, contents.names, subjects)
+  parsed_names = names.parse_header(title else table_name, contents.names, all_tables)
   columns = List.filled_by(contents.names.size, index => Column {
     table_name,
     name: contents.names[index],

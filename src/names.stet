@@ -1,9 +1,9 @@
 // Judges whether two columns' names suggest that one refers to the other.
 import unicode
-import ./suffixes
+import ./table_names { TableName, TableNames }
 import ./words {
-  abbreviates, digits, ends_with_words, is_same_noun, key_prefixes, key_words, singular,
-  split_words, without_number,
+  abbreviates, ends_with_words, is_same_noun, key_prefixes, key_words, singular, split_words,
+  without_number,
 }
 
 pub type Match =
@@ -23,15 +23,6 @@ const anonymous_words: List<Text> = [
   "row", "rn", "record", "rec", "index", "idx", "seq", "rank", "unnamed", "col", "column", "field",
 ]
 
-// These are about how a table was stored, and not about what's in it.
-const table_noise: List<Text> = [
-  "tbl", "table", "dim", "fact", "stg", "raw", "dbo", "public", "master", "lookup", "export",
-  "dump", "data", "dataset", "archive", "backup", "copy", "old", "csv", "tsv", "psv",
-]
-
-// With a number, these name a piece of an export.
-const piece_words: List<Text> = ["part", "sheet"]
-
 // These point to another row of the same table.
 const self_reference_words: List<Text> = [
   "parent", "manager", "mgr", "supervisor", "boss", "previous", "prev", "next",
@@ -39,7 +30,7 @@ const self_reference_words: List<Text> = [
 
 // A column's name, taken apart once so that it's quick to compare with every other.
 pub type Name {
-  table_words: List<Text>,
+  table_topic: List<Text>,
   is_table_nameless: Bool,
   words: List<Text>,
   subject: List<Text>,  // `words` without the key words, such as "billing customer"
@@ -61,19 +52,8 @@ spec fn is_keyed(words: [Text]) -> Bool {
   words.size > 0 and (key_words.has(words[words.size - 1]) or key_prefixes.has(words[0]))
 }
 
-// What each of the tables is about, and what it's called.
-pub type Subjects { all: Set<List<Text>>, whole_names: Set<Text> }
-
-pub fn Subjects.of(table_names: [Text]) -> Subjects {
-  parsed = table_names.map(name => TableName(name))
-  Subjects {
-    all: Set.of(parsed.map(name => name.words)),
-    whole_names: Set.of(parsed.flat_map(name => name.whole_names)),
-  }
-}
-
-fn Name.in_table(owner: TableName, column_name: Str, is_first: Bool, subjects: Subjects) -> Name {
-  words = column_words(column_name, subjects)
+fn Name.in_table(owner: TableName, column_name: Str, is_first: Bool, tables: TableNames) -> Name {
+  words = column_words(column_name, tables)
   var subject = copy words
   while subject.last() is some(word) and key_words.has(word) {
     invariant subject == words or (subject.size < words.size and is_keyed(words))
@@ -84,29 +64,29 @@ fn Name.in_table(owner: TableName, column_name: Str, is_first: Bool, subjects: S
   if subject.first() is some(word) and key_prefixes.has(word) { _ = subject.remove(0) }
 
   has_key_word = subject.size < words.size
-  spelled = subjects.spelled_by(column_name, words)
+  spelled = spelled_by(tables, column_name, words)
   own_names = spelled.filter(name => owner.whole_names.has(name))
   var spelled_tables = spelled.filter(name => not owner.whole_names.has(name))
   names_a_table =
-    not spelled_tables.is_empty() or (subject.last() is some(noun) and subjects.all.has([noun]))
+    not spelled_tables.is_empty() or (subject.last() is some(noun) and tables.has_topic(noun))
   is_abbreviated = has_key_word
     and not names_a_table
     and subject is [short]
-    and owner.words is [long]
+    and owner.topic is [long]
     and abbreviates(short, long)
   is_own_key = if subject.is_empty() {
     has_key_word
   } else {
-    subject == owner.words or is_abbreviated
+    subject == owner.topic or is_abbreviated
   }
 
   if has_key_word and not is_own_key and own_names.is_empty() {
-    spelled_tables.append(subjects.spelled_at_end_of(words))
+    spelled_tables.append(spelled_at_end_of(tables, words))
   }
 
   is_self_reference = subject.any(word => self_reference_words.has(word))
   Name {
-    table_words: owner.words,
+    table_topic: owner.topic,
     is_table_nameless: owner.says_nothing,
     words,
     subject,
@@ -122,10 +102,10 @@ fn Name.in_table(owner: TableName, column_name: Str, is_first: Bool, subjects: S
   }
 }
 
-pub fn parse_header(table_name: Str, column_names: [Text], subjects: Subjects) -> List<Name> {
+pub fn parse_header(table_name: Str, column_names: [Text], tables: TableNames) -> List<Name> {
   owner = TableName(table_name)
   var header =
-    List.filled_by(column_names.size, i => Name.in_table(owner, column_names[i], i == 0, subjects))
+    List.filled_by(column_names.size, i => Name.in_table(owner, column_names[i], i == 0, tables))
   table_has_id =
     header.any(name => (name.is_own_key or name.spells_own_table) and name.words.has("id"))
   has_plain_key =
@@ -189,7 +169,7 @@ type Ending = List<Text> where it.size <= max_ending_size
 inline fn ending_start(words: [Text]) -> Size { max(words.size - max_ending_size, 0) }
 
 fn Name.full_ending(self) -> Ending {
-  full_name = @table_words + @words
+  full_name = @table_topic + @words
   copy full_name[ending_start(full_name)..]
 }
 
@@ -203,7 +183,7 @@ pub type Mentions {
 pub fn Mentions.new() -> Mentions { Mentions {} }
 
 pub spec fn Mentions.includes(self, name: Name) -> Bool {
-  (if name.is_own_key { @keys.has(name.table_words) and @keys.has(name.subject) })
+  (if name.is_own_key { @keys.has(name.table_topic) and @keys.has(name.subject) })
     and (if name.is_first { @keys.has(name.words) })
     and @full_names.has(name.full_ending())
     and every start in ending_start(name.words)..name.words.size {
@@ -217,7 +197,7 @@ pub fn Mentions.add(edit self, name: Name) {
     if (old self).includes(other) { @includes(other) }
   }
 
-  if name.is_own_key { @keys.extend([name.table_words, name.subject]) }
+  if name.is_own_key { @keys.extend([name.table_topic, name.subject]) }
   if name.is_first { _ = @keys.add(name.words) }
   _ = @full_names.add(name.full_ending())
   for start in ending_start(name.words)..name.words.size {
@@ -263,31 +243,31 @@ fn Mentions.has_full_name_ending(self, words: [Text]) -> Bool {
 // Whether this is the same column in another export of the same table.
 fn Name.is_copy_of(self, target: Name) -> Bool {
   @words == target.words
-    and @table_words == target.table_words
+    and @table_topic == target.table_topic
     and not (@is_table_nameless or target.is_table_nameless)
 }
 
 fn Name.names_table_of(self, target: Name) -> Bool {
   if @subject.is_empty() { return false }
-  if @subject == target.table_words { return true }
+  if @subject == target.table_topic { return true }
 
   // The key's name may be short for its table's, but rec_no says nothing of resources.
   if @subject == target.subject and not @is_anonymous() { return true }
 
   // billing_customer_id names customers, but total_customers doesn't.
-  @has_key_word and ends_with_words(@subject, target.table_words)
+  @has_key_word and ends_with_words(@subject, target.table_topic)
 }
 
 fn Name.resembles(self, target: Name) -> Bool {
   // As in customer_email and customers.email.
   if ends_with_words(@words, target.words)
-      and ends_with_words(@words[..@words.size - target.words.size], target.table_words) {
+      and ends_with_words(@words[..@words.size - target.words.size], target.table_topic) {
     return true
   }
 
   if not @has_key_word or not (target.has_key_word or target.is_own_key) { return false }
   noun = @subject.last() else return false
-  other = (if target.is_own_key { target.table_words.last() } else { target.subject.last() })
+  other = (if target.is_own_key { target.table_topic.last() } else { target.subject.last() })
     else return false
   are_two_tables = @names_a_table and (target.is_own_key or target.names_a_table)
   is_same_noun(noun, other, may_abbreviate: not are_two_tables) and not @is_anonymous()
@@ -331,69 +311,7 @@ fn is_export_counter(column_name: Str) -> Bool {
   parts is ["objectid"] | ["fid"] | ["ogc", "fid"] or parts.join("") is "srno" | "slno"
 }
 
-// `words` is what a table is about, so that "crm/dbo.DimCustomers_2024_01" gives "customer". A
-// whole name leaves no word out, and runs them together, as in "dbodimcustomer".
-type TableName { words: List<Text>, says_nothing: Bool, whole_names: List<Text> }
-
-// If the file's name says nothing, as in "customers/part-00000", its folder's name is used.
-fn TableName.new(table_name: Str) -> TableName {
-  segments = table_name.split('/').list()
-  var whole_names = List<Text>()
-  for at, segment in reverse segments {
-    is_file = at == segments.size - 1
-    is_partition = not is_file and segment.has('=')
-    if is_partition { continue }
-    for spelling in [split_words(segment), segment_words(segment)] {
-      _ = whole_names.push_unique(spelling.join(""))
-    }
-
-    if subject_of(segment, is_file) is some(words) {
-      return TableName { words, says_nothing: false, whole_names }
-    }
-  }
-
-  TableName { words: segment_words(segments[segments.size - 1]), says_nothing: true, whole_names }
-}
-
-// Returns none if this name of a file or a folder says nothing.
-fn subject_of(segment: Str, is_file: Bool) -> List<Text>? {
-  if segment.starts_with("part-0") { return none }
-  words = segment_words(segment)
-  meaningful = words.filter(word => not table_noise.has(word))
-
-  // A file that's called tables or datasets is about them.
-  is_plural =
-    without_suffix(segment).trim_end_chars(ascii_set("0123456789_- ")).lower_ascii().ends_with("s")
-  if is_file and is_plural {
-    return if meaningful.is_empty() { copy words.last_items(1) } else { meaningful }
-  }
-
-  // A piece's number may not be in its word, as in 0001_part and part-2000.
-  has_number = words.size == 1 and segment.find_in(digits) is not none
-  says_nothing = meaningful.all(word => {
-    stem = without_number(word)
-    table_noise.has(stem)
-      or (piece_words.has(stem) and not is_plural and (has_number or stem != word))
-  })
-
-  if says_nothing { none } else { meaningful }
-}
-
-fn segment_words(segment: Str) -> List<Text> {
-  split_words(without_suffix(segment)).map(word => copy without_date(word))
-}
-
-fn without_suffix(segment: Str) -> Str { suffixes.without_suffix(segment, table_noise) }
-
-// Other numbers stay, since they may be all that tells two tables apart, as in F0101 and F4211.
-fn without_date(word: Str) -> Str {
-  stem = without_number(word)
-  number = word.trim_prefix(stem)
-  is_date = number.size >= 4 and (number.starts_with("19") or number.starts_with("20"))
-  if is_date and stem.size >= 3 { stem } else { word }
-}
-
-fn column_words(column_name: Str, subjects: Subjects) -> List<Text> {
+fn column_words(column_name: Str, tables: TableNames) -> List<Text> {
   var words = split_words(column_name)
   last = words.pop() else return words
 
@@ -404,7 +322,7 @@ fn column_words(column_name: Str, subjects: Subjects) -> List<Text> {
     else last.strip_suffix("key")
   if stem is some(subject) and subject.size >= 4 {
     words.extend([singular(subject), copy last.trim_prefix(subject)])
-  } else if last.strip_suffix("id") is some(letters) and subjects.has_short_name(letters) {
+  } else if last.strip_suffix("id") is some(letters) and has_short_name(tables, letters) {
     words.extend([singular(letters), "id"])
   } else {
     words.push(last)
@@ -417,27 +335,27 @@ fn column_words(column_name: Str, subjects: Subjects) -> List<Text> {
 
 // Returns the whole names that a column has alone or beside key words. Its `words` may lack an
 // initial that's part of one, as in t_shirt_id.
-fn Subjects.spelled_by(self, column_name: Str, words: [Text]) -> List<Text> {
+fn spelled_by(tables: TableNames, column_name: Str, words: [Text]) -> List<Text> {
   has_prefix = words.first() is some(word) and key_prefixes.has(word)
-  @spelled_before_key_words(split_words(column_name), 1)
-    + @spelled_before_key_words(words[Int(has_prefix)..], 1)
+  spelled_before_key_words(tables, split_words(column_name), 1)
+    + spelled_before_key_words(tables, words[Int(has_prefix)..], 1)
 }
 
 // As in billing_country_code. One word isn't enough, or zip_code would name a table of codes.
-fn Subjects.spelled_at_end_of(self, words: [Text]) -> List<Text> {
+fn spelled_at_end_of(tables: TableNames, words: [Text]) -> List<Text> {
   var spelled = List<Text>()
   for start in ending_start(words)..words.size {
-    spelled.append(@spelled_before_key_words(words[start..], 2))
+    spelled.append(spelled_before_key_words(tables, words[start..], 2))
   }
 
   spelled
 }
 
-fn Subjects.spelled_before_key_words(self, words: [Text], min_words: Size) -> List<Text> {
+fn spelled_before_key_words(tables: TableNames, words: [Text], min_words: Size) -> List<Text> {
   var spelled = List<Text>()
   for last in reverse max(min_words - 1, ending_start(words))..words.size {
     name = words[..last + 1].join("")
-    if @whole_names.has(name) { spelled.push(name) }
+    if tables.has_whole_name(name) { spelled.push(name) }
     if not key_words.has(words[last]) { break }
   }
 
@@ -446,6 +364,6 @@ fn Subjects.spelled_before_key_words(self, words: [Text], min_words: Size) -> Li
 
 // Only a table's name tells the three letters in jobid from those in valid. A key word is left out,
 // since keyid would become every table's own key, and so lose its links.
-fn Subjects.has_short_name(self, letters: Str) -> Bool {
-  letters.char_count() == 3 and not key_words.has(letters) and @all.has([singular(letters)])
+fn has_short_name(tables: TableNames, letters: Str) -> Bool {
+  letters.char_count() == 3 and not key_words.has(letters) and tables.has_topic(singular(letters))
 }

@@ -1,5 +1,5 @@
 fn Name.new(table_name: Str, column_name: Str, is_first: Bool, tables: List<Text> = []) -> Name {
-  Name.in_table(TableName(table_name), column_name, is_first, Subjects.of(tables))
+  Name.in_table(TableName(table_name), column_name, is_first, TableNames.of(tables))
 }
 
 // Compares two names written as table.column, of which the target is its table's first column.
@@ -56,13 +56,14 @@ test "part of a table's whole name, or the whole name of a column's own table, n
 }
 
 test "a whole name refers to its table's plainest key" {
-  subjects = Subjects.of(["book_copies", "loans"])
-  reference = parse_header("loans", ["book_copy_id"], subjects)[0]
-  header = parse_header("book_copies", [each("id", "book_copy_id"), "book_id", "number"], subjects)
+  all_tables = TableNames.of(["book_copies", "loans"])
+  reference = parse_header("loans", ["book_copy_id"], all_tables)[0]
+  header =
+    parse_header("book_copies", [each("id", "book_copy_id"), "book_id", "number"], all_tables)
   expect compare(reference, header[0], false) == :names_table
   expect compare(reference, header[1], false) == :unrelated
   expect header[2].is_number_beside_id()
-  expect compare(reference, parse_header("book_copies", ["book_id"], subjects)[0], false)
+  expect compare(reference, parse_header("book_copies", ["book_id"], all_tables)[0], false)
     == :names_table
 }
 
@@ -172,7 +173,7 @@ test "a hierarchy points to its table's key or first column" {
 }
 
 fn words_of(column_name: Str, table_names: List<Text> = []) -> List<Text> {
-  column_words(column_name, Subjects.of(table_names))
+  column_words(column_name, TableNames.of(table_names))
 }
 
 test "names are split into words" {
@@ -187,11 +188,6 @@ test "a table's name splits off only three letters, only from id, and never a ke
   expect words_of(column, ["pa", "jobs", "keys", "refs"]) == [column]
 }
 
-test "a date is dropped from a table's name, and other numbers aren't" {
-  expect TableName(each("job2024", "jobs_19991231")).words == ["job"]
-  expect TableName("job4211").words == ["job4211"] and TableName("job20").words == ["job20"]
-}
-
 test "tables that are only numbered aren't copies of each other" {
   prefix = each("", "F", "table_")
   century = each("00", "20")
@@ -204,15 +200,7 @@ test "a file whose name says nothing goes by its folder" {
   expect judge("orders/{file}.customer_id", "customers/{file}.id") == :names_table
 }
 
-test "parts and sheets say something, unless they're one numbered piece" {
-  name = each("part", "parts_2024", "part_master_2024", "dbo.Part", "parts/data", "parts_2024/data")
-  expect TableName("erp/{name}").words == ["part"]
-  expect TableName("erp/{each("sheet", "sheets")}").words == ["sheet"]
-  expect TableName("erp/parts_1").words == ["part1"]
-}
-
-test "only a folder is a partition, and numbers still tell other names apart" {
-  expect TableName("erp/shop=north").words == ["shop", "north"]
+test "numbers tell tables apart, even after a word about storage" {
   expect judge("erp/sales_data_1.id", "erp/sales_data_2.id") == :unrelated
 }
 

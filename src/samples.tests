@@ -4,12 +4,12 @@ import ./catalog { Catalog, NamedTable }
 import ./codes
 import ./composites { CompositeLink }
 import ./grids { Cells, Grid }
-import ./names { Subjects }
 import ./numbers { Counted }
 import ./numerals { Numeral }
 import ./report { Report }
 import ./rising { Run }
 import ./search { Findings }
+import ./table_names { TableNames }
 import ./tables { Dialect, Loader, Table }
 import ./tallies { Tally }
 
@@ -19,11 +19,11 @@ pub fn csv_of(header: Str, rows: Size, row: fn(Int) -> Text) -> Text {
 }
 
 pub fn catalog_of(files: [(Text, Text)]) -> Catalog {
-  subjects = Subjects.of(files.map(((name, _)) => copy name))
+  all_tables = TableNames.of(files.map(((name, _)) => copy name))
   Catalog.of(files.map(((name, text)) => {
     var loader = Loader(Dialect { missing: ["NULL"] })
     loader.feed(text)
-    NamedTable(name, loader.finish(), subjects)
+    NamedTable(name, loader.finish(), all_tables)
   }))
 }
 

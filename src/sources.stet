@@ -6,8 +6,9 @@ import io
 import system
 import ./candidates { Columns }
 import ./catalog { Catalog, NamedTable }
-import ./names { Mentions, Subjects }
+import ./names { Mentions }
 import ./report { Skipped }
+import ./table_names { TableNames }
 import ./tables { Dialect, Loader, Table, Unreadable }
 import ./tallies { Tally }
 
@@ -53,16 +54,16 @@ pub fn load(operands: [cli.File], dialect: Dialect, wants_coincidences: Bool) ->
   sources = with_distinct_names(without_repeats(without_links_to_tables(found)))
   if sources.sum(source => i128(source.size)) >= min_size_for_huge_pages { cores.use_huge_pages() }
 
-  subjects = Subjects.of(sources.map(source => copy source.title()))
+  all_tables = TableNames.of(sources.map(source => copy source.title()))
 
   // A pipe can't be read twice.
   can_preview = not wants_coincidences and sources.all(source => not source.is_stream)
-  preview = if can_preview { some(Preview.of(sources, dialect, subjects)) } else { none }
+  preview = if can_preview { some(Preview.of(sources, dialect, all_tables)) } else { none }
 
   // Starting with the largest files lets the cores finish together.
   order = sources.sorted_indexes((a, b) => a.size > b.size)
   var outcomes =
-    cores.map(order, index => (index, attempt(sources, index, dialect, subjects, preview)))
+    cores.map(order, index => (index, attempt(sources, index, dialect, all_tables, preview)))
   outcomes.sort_by_int(((index, _)) => index)
   for (index, outcome) in take outcomes {
     source = sources[index]
@@ -204,7 +205,7 @@ fn with_distinct_names(take found: List<Source>) -> List<Source> {
   found
 }
 
-// A table that's called by its path has an extension in its name, which isn't part of its subject.
+// A table that's called by its path has an extension in its name, which isn't part of its topic.
 fn Source.title(self) -> Str {
   has_extension = @table_name == @file and not extension(@file).has('/')
   if has_extension { @file.cut_last('.').0 } else { @table_name }
@@ -213,12 +214,12 @@ fn Source.title(self) -> Str {
 // Every table's header, read ahead so that a table's loader can tell which values to keep.
 type Preview { headers: List<List<Text>>, mentions: Mentions }
 
-fn Preview.of(sources: [Source], dialect: Dialect, subjects: Subjects) -> Preview {
+fn Preview.of(sources: [Source], dialect: Dialect, all_tables: TableNames) -> Preview {
   var preview = Preview { headers: [], mentions: Mentions() }
   for (header, parsed_names) in take cores.map(sources, source => {
     // Reading the whole table will say what's wrong.
     header = read_header(source, dialect) catch _ { [] }
-    (header, names.parse_header(source.title(), header, subjects))
+    (header, names.parse_header(source.title(), header, all_tables))
   }) {
     preview.headers.push(header)
     for name in parsed_names { preview.mentions.add(name) }
@@ -244,7 +245,7 @@ fn attempt(
   sources: [Source],
   index: Int,
   dialect: Dialect,
-  subjects: Subjects,
+  all_tables: TableNames,
   preview: Preview?,
 ) -> Outcome {
   source = sources[index]
@@ -264,7 +265,7 @@ fn attempt(
     return :skipped(Skipped { file: source.file, reason })
   }
 
-  var named = NamedTable(source.table_name, contents, subjects, source.title())
+  var named = NamedTable(source.table_name, contents, all_tables, source.title())
   if preview is some(seen) { named.forget_unlinkable(seen.mentions) }
   :loaded(named, stat)
 }

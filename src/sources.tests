@@ -10,12 +10,12 @@ with Fs, Disk, FileInfo, FileControl = disk_with_table()
 
 test "a table whose header changes after the preview is skipped" {
   found = [Source { path: "sales.csv", file: "sales.csv", table_name: "sales", size: 17 }]
-  subjects = Subjects.of(["sales"])
-  preview = Preview.of(found, Dialect {}, subjects)
-  expect attempt(found, 0, Dialect {}, subjects, preview) is :loaded(_, _)
+  all_tables = TableNames.of(["sales"])
+  preview = Preview.of(found, Dialect {}, all_tables)
+  expect attempt(found, 0, Dialect {}, all_tables, preview) is :loaded(_, _)
 
   Fs.files["sales.csv"] = copy "id,shop_id\n1,2\n".bytes
-  expect attempt(found, 0, Dialect {}, subjects, preview)
+  expect attempt(found, 0, Dialect {}, all_tables, preview)
     is :skipped(Skipped { reason: "it changed while it was being read", .. })
 }
 

@@ -1,4 +1,6 @@
-// Finds the date, version or download's number that a file's name ends in.
+// Drops what only tells one export of a table from another: the dates, the version or the
+// download's number in its name.
+import ./words { split_words, without_number }
 
 const months: List<Text> = [
   "january", "february", "march", "april", "may", "june", "july", "august", "september", "october",
@@ -10,6 +12,21 @@ const markers: List<Text> = ["t", "at", "h", "m", "s", "am", "pm", "z", "utc", "
 
 // A number, or a word in lower case. `gap` is the punctuation before it.
 type Token { text: Text, gap: Text, end: Size }
+
+// Returns a name's words, without its suffix or any year.
+pub fn undated_words(name: Str, noise: [Text]) -> List<Text> {
+  split_words(without_suffix(name, noise)).map(word => copy without_year(word))
+}
+
+// A year alone starts no suffix, and may be in the middle of a name, as in tax_2024_rates. So it's
+// dropped from the word that it follows, along with any more digits. Other numbers stay, since they
+// may be all that tells two tables apart, as in F0101 and F4211.
+fn without_year(word: Str) -> Str {
+  stem = without_number(word)
+  number = word.trim_prefix(stem)
+  starts_with_year = number.size >= 4 and is_year(number[..4])
+  if starts_with_year and stem.size >= 3 { stem } else { word }
+}
 
 // A suffix starts with a date or the like, and may go on with any numbers, such as a time's, and
 // with the `noise` words. Numbers before it stay, as in F0101_v2.
