@@ -1,9 +1,8 @@
 // Judges whether two columns' names suggest that one refers to the other.
-import unicode
+import ./positions
 import ./table_names { TableName, TableNames }
 import ./words {
   abbreviates, ends_with_words, is_same_noun, key_prefixes, key_words, singular, split_words,
-  without_number,
 }
 
 pub type Match =
@@ -17,11 +16,6 @@ pub fn Match.suggests_link(self) -> Bool { self is :names_table | :same_key | :s
 
 // Beside a table's own id, these are often just a detail, such as a house number.
 const number_words: List<Text> = ["number", "num", "no", "nr", "code"]
-
-// These name a position, so two tables that share one have nothing in common.
-const anonymous_words: List<Text> = [
-  "row", "rn", "record", "rec", "index", "idx", "seq", "rank", "unnamed", "col", "column", "field",
-]
 
 // These point to another row of the same table.
 const self_reference_words: List<Text> = [
@@ -42,7 +36,7 @@ pub type Name {
   spells_own_table: Bool,
   key_to: List<Text>,  // A column that spells out one of these whole names refers to this one.
   is_self_reference: Bool,
-  is_export_counter: Bool,  // It's a name that some exporter gives to a row's position.
+  pub readonly is_anonymous: Bool,  // It's a bare name, or one for a row's position.
   table_has_id: Bool = false,
 }
   claim @has_key_word == is_keyed(@words)
@@ -98,7 +92,7 @@ fn Name.in_table(owner: TableName, column_name: Str, is_first: Bool, tables: Tab
     spells_own_table: not own_names.is_empty(),
     key_to: if is_own_key { owner.whole_names } else { own_names },
     is_self_reference,
-    is_export_counter: is_export_counter(column_name),
+    is_anonymous: positions.is_anonymous(column_name, subject),
   }
 }
 
@@ -143,7 +137,7 @@ pub fn compare(source: Name, target: Name, is_same_table: Bool) -> Match {
   }
 
   if target.is_own_key and source.names_table_of(target) { return :names_table }
-  if source.words == target.words and not source.is_anonymous() {
+  if source.words == target.words and not source.is_anonymous {
     // A table's own key is what others refer to, so sharing its name doesn't make it a reference.
     is_key = (target.has_key_word or target.is_first) and not source.is_own_key
     return if is_key { :same_key } else { :same_label }
@@ -252,7 +246,7 @@ fn Name.names_table_of(self, target: Name) -> Bool {
   if @subject == target.table_topic { return true }
 
   // The key's name may be short for its table's, but rec_no says nothing of resources.
-  if @subject == target.subject and not @is_anonymous() { return true }
+  if @subject == target.subject and not @is_anonymous { return true }
 
   // billing_customer_id names customers, but total_customers doesn't.
   @has_key_word and ends_with_words(@subject, target.table_topic)
@@ -270,45 +264,7 @@ fn Name.resembles(self, target: Name) -> Bool {
   other = (if target.is_own_key { target.table_topic.last() } else { target.subject.last() })
     else return false
   are_two_tables = @names_a_table and (target.is_own_key or target.names_a_table)
-  is_same_noun(noun, other, may_abbreviate: not are_two_tables) and not @is_anonymous()
-}
-
-// Whether it's a bare name, such as `id`, or a name for a row's position.
-pub fn Name.is_anonymous(self) -> Bool {
-  @is_export_counter
-    or @subject.all(word => word.size == 1 or names_position(without_number(word)))
-    or is_numbered_position(@subject)
-}
-
-// A number keeps a key word in the subject, as in row_id_1.
-fn is_numbered_position(subject: [Text]) -> Bool {
-  subject.size >= 2
-    and key_words.has(without_number(subject[subject.size - 1]))
-    and subject[..subject.size - 1].all(word => names_position(without_number(word)))
-}
-
-// A key word may be run together with it, as in rownum.
-fn names_position(word: Str) -> Bool {
-  anonymous_words.any(
-    start => word.strip_prefix(start) is some(rest) and (rest.is_empty() or key_words.has(rest))
-  )
-}
-
-// This goes by the spelling, since a name's words don't tell OBJECTID from object_id.
-fn is_export_counter(column_name: Str) -> Bool {
-  name = column_name.lower_ascii()
-  var spaced = ""
-  for char in name.chars {
-    spaced.push_char(if unicode.is_letter(char) or unicode.is_digit(char) { char } else { ' ' })
-  }
-
-  // Any numbers may follow, as in OBJECTID_12.
-  parts = spaced.trim_end_chars(ascii_set("0123456789 ")).words().list()
-  if parts is ["c"] {
-    return name.starts_with("_c") and name.get(2) is some('0'..='9')
-  }
-
-  parts is ["objectid"] | ["fid"] | ["ogc", "fid"] or parts.join("") is "srno" | "slno"
+  is_same_noun(noun, other, may_abbreviate: not are_two_tables) and not @is_anonymous
 }
 
 fn column_words(column_name: Str, tables: TableNames) -> List<Text> {

@@ -113,7 +113,7 @@ test "generic names and quantities suggest nothing" {
 }
 
 test "no name for a row's position suggests a link, however it's run together" {
-  (position, key_word) = (each(anonymous_words), each(key_words))
+  (position, key_word) = (each(positions.position_words), each(key_words))
   joined = "{position}{each("", "_", " ")}{key_word}"
   column = each(joined, joined.upper_ascii())
   expect judge("cats.{column}", "ships.{column}") == :unrelated
