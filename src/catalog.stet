@@ -1,6 +1,7 @@
 // Everything that's known about each column, before any two are compared.
 import ./codes { Codebook }
-import ./names { Match, Mentions, Name }
+import ./mentions { Mentions }
+import ./names { Match, Name }
 import ./overlap { CodeCounts }
 import ./profiles { Profile }
 import ./table_names { TableNames }

@@ -3,6 +3,7 @@ import ./positions
 import ./table_names { TableName, TableNames }
 import ./words {
   abbreviates, ends_with_words, is_same_noun, key_prefixes, key_words, singular, split_words,
+  tail_start,
 }
 
 pub type Match =
@@ -24,18 +25,21 @@ const self_reference_words: List<Text> = [
 
 // A column's name, taken apart once so that it's quick to compare with every other.
 pub type Name {
-  table_topic: List<Text>,
+  pub readonly table_topic: List<Text>,
   is_table_nameless: Bool,
-  words: List<Text>,
-  subject: List<Text>,  // `words` without the key words, such as "billing customer"
-  has_key_word: Bool,
-  is_first: Bool,
-  is_own_key: Bool,  // It's named as its own table's identifier, as customers.customer_id is.
+  pub readonly words: List<Text>,
+  pub readonly subject: List<Text>,  // `words` without the key words, such as "billing customer"
+  pub readonly has_key_word: Bool,
+  pub readonly is_first: Bool,
+  // It's named as its own table's identifier, as customers.customer_id is.
+  pub readonly is_own_key: Bool,
   names_a_table: Bool,  // If so, its noun is neither short nor long for another table's.
-  spelled_tables: List<Text>,  // the whole names of the other tables that it spells out
+  // the whole names of the other tables that it spells out
+  pub readonly spelled_tables: List<Text>,
   spells_own_table: Bool,
-  key_to: List<Text>,  // A column that spells out one of these whole names refers to this one.
-  is_self_reference: Bool,
+  // A column that spells out one of these whole names refers to this one.
+  pub readonly key_to: List<Text>,
+  pub readonly is_self_reference: Bool,
   pub readonly is_anonymous: Bool,  // It's a bare name, or one for a row's position.
   table_has_id: Bool = false,
 }
@@ -154,86 +158,6 @@ pub fn Name.shares_only_label(self, target: Name) -> Bool {
   not (@has_key_word or target.has_key_word or target.is_first or target.is_own_key)
 }
 
-// Only a name's last few words are looked up, since its endings would add up to the square of its
-// length. In `Mentions`, that can only make two names look more alike.
-const max_ending_size = 8
-
-type Ending = List<Text> where it.size <= max_ending_size
-
-inline fn ending_start(words: [Text]) -> Size { max(words.size - max_ending_size, 0) }
-
-fn Name.full_ending(self) -> Ending {
-  full_name = @table_topic + @words
-  copy full_name[ending_start(full_name)..]
-}
-
-// What a set of columns could be known by, or could be calling another column.
-pub type Mentions {
-  keys: Set<List<Text>> = Set(),    // of the columns that may be their tables' keys
-  full_names: Set<Ending> = Set(),  // a table's words, and then its column's
-  endings: Set<Ending> = Set(),     // the last few of a column's words
-}
-
-pub fn Mentions.new() -> Mentions { Mentions {} }
-
-pub spec fn Mentions.includes(self, name: Name) -> Bool {
-  (if name.is_own_key { @keys.has(name.table_topic) and @keys.has(name.subject) })
-    and (if name.is_first { @keys.has(name.words) })
-    and @full_names.has(name.full_ending())
-    and every start in ending_start(name.words)..name.words.size {
-      @endings.has(name.words[start..])
-    }
-}
-
-pub fn Mentions.add(edit self, name: Name) {
-  claim @includes(name)
-  claim every other: Name {
-    if (old self).includes(other) { @includes(other) }
-  }
-
-  if name.is_own_key { @keys.extend([name.table_topic, name.subject]) }
-  if name.is_first { _ = @keys.add(name.words) }
-  _ = @full_names.add(name.full_ending())
-  for start in ending_start(name.words)..name.words.size {
-    _ = @endings.add(copy name.words[start..])
-  }
-}
-
-pub spec fn are_strangers(a: Name, b: Name, is_same_table: Bool) -> Bool {
-  compare(a, b, is_same_table) is :same_label | :unrelated
-    and compare(b, a, is_same_table) is :same_label | :unrelated
-}
-
-pub fn Mentions.may_link(self, name: Name) -> Bool {
-  // A name is ruled out only if `compare` suggests no link with any that was added, in either
-  // direction. So a new rule there isn't proved until this allows for it.
-  claim every other: Name {
-    every is_same_table: Bool {
-      if not result and @includes(other) { are_strangers(name, other, is_same_table) }
-    }
-  }
-
-  name.has_key_word
-    or name.is_first
-    or name.is_own_key
-    or name.is_self_reference
-    or not name.spelled_tables.is_empty()
-    or not name.key_to.is_empty()
-    or @keys.has(name.words)
-    or @endings.has(name.full_ending())
-    or @has_full_name_ending(name.words)
-}
-
-fn Mentions.has_full_name_ending(self, words: [Text]) -> Bool {
-  claim result == any start in ending_start(words)..words.size { @full_names.has(words[start..]) }
-
-  for start in ending_start(words)..words.size {
-    if @full_names.has(copy words[start..]) { return true }
-  }
-
-  false
-}
-
 // Whether this is the same column in another export of the same table.
 fn Name.is_copy_of(self, target: Name) -> Bool {
   @words == target.words
@@ -300,7 +224,7 @@ fn spelled_by(tables: TableNames, column_name: Str, words: [Text]) -> List<Text>
 // As in billing_country_code. One word isn't enough, or zip_code would name a table of codes.
 fn spelled_at_end_of(tables: TableNames, words: [Text]) -> List<Text> {
   var spelled = List<Text>()
-  for start in ending_start(words)..words.size {
+  for start in tail_start(words)..words.size {
     spelled.append(spelled_before_key_words(tables, words[start..], 2))
   }
 
@@ -309,7 +233,7 @@ fn spelled_at_end_of(tables: TableNames, words: [Text]) -> List<Text> {
 
 fn spelled_before_key_words(tables: TableNames, words: [Text], min_words: Size) -> List<Text> {
   var spelled = List<Text>()
-  for last in reverse max(min_words - 1, ending_start(words))..words.size {
+  for last in reverse max(min_words - 1, tail_start(words))..words.size {
     name = words[..last + 1].join("")
     if tables.has_whole_name(name) { spelled.push(name) }
     if not key_words.has(words[last]) { break }

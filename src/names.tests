@@ -1,17 +1,25 @@
-fn Name.new(table_name: Str, column_name: Str, is_first: Bool, tables: List<Text> = []) -> Name {
-  Name.in_table(TableName(table_name), column_name, is_first, TableNames.of(tables))
+// A blank name has no words, so it only keeps a column from being first.
+pub fn name_in(table_name: Str, column_name: Str, is_first: Bool, tables: List<Text> = []) -> Name {
+  header: List<Text> = if is_first { [column_name] } else { ["", column_name] }
+  parse_header(table_name, header, TableNames.of(tables))[header.size - 1]
 }
 
-// Compares two names written as table.column, of which the target is its table's first column.
+// Compares two names written as table.column. `is_first` is about the target.
 fn judge(source: Str, target: Str, is_first: Bool = true, others: List<Text> = []) -> Match {
   (source_table, some(source_column)) = source.cut_last('.') else panic("no column")
   (target_table, some(target_column)) = target.cut_last('.') else panic("no column")
   tables = others + [copy source_table, copy target_table]
-  compare(
-    Name(source_table, source_column, false, tables),
-    Name(target_table, target_column, is_first, tables),
-    source_table == target_table,
-  )
+  if source_table != target_table {
+    return compare(
+      name_in(source_table, source_column, false, tables),
+      name_in(target_table, target_column, is_first, tables),
+      false,
+    )
+  }
+
+  header: List<Text> = ["", target_column, source_column]
+  parsed = parse_header(source_table, header[Int(is_first)..], TableNames.of(tables))
+  compare(parsed[parsed.size - 1], parsed[parsed.size - 2], true)
 }
 
 test "a column may name a table in many styles" {
@@ -205,55 +213,9 @@ test "numbers tell tables apart, even after a word about storage" {
 }
 
 test "any names can be compared" (tables: [Text; 2], columns: [Text; 2], is_first: Bool) {
-  _ = compare(Name(tables[0], columns[0], false), Name(tables[1], columns[1], is_first), false)
-}
-
-test "a name that's ruled out is never suggested as a link" {
-  var all = List<Name>()
-  for table_name in ["customers", "order_items", "data"] {
-    for column in [
-      "id", "customer", "email", "old_customer_email", "item", "order_item", "parent", "cust_no",
-      "date", "",
-    ] {
-      all.extend([Name(table_name, column, false), Name(table_name, column, true)])
-    }
-  }
-
-  for other in all {
-    var mentions = Mentions()
-    mentions.add(other)
-    for name in all.filter(name => not mentions.may_link(name)) {
-      for is_same_table in [false, true] {
-        expect not compare(name, other, is_same_table).suggests_link()
-        expect not compare(other, name, is_same_table).suggests_link()
-      }
-    }
-  }
-}
-
-test "ordinary attributes are ruled out" {
-  var mentions = Mentions()
-  for column in ["id", "customer_id", "amount", "created_at"] {
-    mentions.add(Name("refunds", column, column == "id"))
-  }
-
-  expect not mentions.may_link(Name("orders", each("amount", "created_at"), false))
-}
-
-test "what's kept of a very long name is no longer than the name" {
-  var mentions = Mentions()
-  mentions.add(Name("genes", List.filled_by(1000, i => "gene{i}").join(" "), true))
-  expect mentions.endings.keys().sum(ending => ending.size) <= 1000
-}
-
-test "a long name isn't ruled out, on either side of the words that are kept" {
-  column = List.filled_by(each(5..=9), i => "part{i}").join("_")
-  key = Name("customers", column, false)
-  reference = Name("orders", "old_customer_{column}", false)
-  expect compare(reference, key, false) == :similar
-  for (name, other) in [(key, reference), (reference, key)] {
-    var mentions = Mentions()
-    mentions.add(other)
-    expect mentions.may_link(name)
-  }
+  _ = compare(
+    name_in(tables[0], columns[0], false),
+    name_in(tables[1], columns[1], is_first),
+    false,
+  )
 }

@@ -4,7 +4,8 @@ part proofs/search
 import parallel
 import ./catalog { Catalog, Column }
 import ./evidence { Evidence, Percent, Verdict }
-import ./names { Match, Mentions }
+import ./mentions { Mentions }
+import ./names { Match }
 import ./neighbors { Neighbors }
 import ./overlap { Overlap, exact_overlap_facts, shared_value_facts }
 import ./profiles { Kind }

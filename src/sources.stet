@@ -6,7 +6,8 @@ import io
 import system
 import ./candidates { Columns }
 import ./catalog { Catalog, NamedTable }
-import ./names { Mentions }
+import ./mentions { Mentions }
+import ./names
 import ./report { Skipped }
 import ./table_names { TableNames }
 import ./tables { Dialect, Loader, Table, Unreadable }

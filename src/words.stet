@@ -103,3 +103,9 @@ pub fn plain_spelling(column_name: Str) -> Text {
 
   spelling
 }
+
+// A tail is some of a name's last words. Only tails up to this long are looked up, since all of
+// them would add up to the square of the name's length.
+pub const max_tail_size = 8
+
+pub inline fn tail_start(words: [Text]) -> Size { max(words.size - max_tail_size, 0) }
