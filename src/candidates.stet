@@ -66,7 +66,7 @@ fn Pairing.of(columns: [Column], found: Findings) -> Pairing {
 }
 
 fn spelling_of(column: Column) -> Text? {
-  if column.parsed_name.is_anonymous { none } else { plain_spelling(column.name) }
+  if column.parsed_name.wording.is_anonymous { none } else { plain_spelling(column.name) }
 }
 
 fn Pairing.join(edit self, a: Size, b: Size) {

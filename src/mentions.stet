@@ -1,29 +1,35 @@
 // Collects what every column is called, to tell which columns no name could link.
 import ./names { Name, compare }
+import ./wordings { Wording }
 import ./words { max_tail_size, tail_start }
 
-// Keeping only a tail can only make two names look more alike.
+// Leaving out the earlier words can only make two names look more alike.
 type Tail = List<Text> where it.size <= max_tail_size
 
-fn full_tail(name: Name) -> Tail {
-  full_name = name.table_topic + name.words
+fn full_tail(wording: Wording) -> Tail {
+  full_name = wording.table_topic + wording.words
   copy full_name[tail_start(full_name)..]
 }
 
 // What a set of columns could be known by, or could be calling another column.
 pub type Mentions {
   keys: Set<List<Text>> = Set(),  // of the columns that may be their tables' keys
-  full_names: Set<Tail> = Set(),  // a table's words, and then its column's
+  full_names: Set<Tail> = Set(),  // a table's topic, and then its column's words
   tails: Set<Tail> = Set(),       // the last few of a column's words
 }
 
 pub fn Mentions.new() -> Mentions { Mentions {} }
 
 pub spec fn Mentions.includes(self, name: Name) -> Bool {
-  (if name.is_own_key { @keys.has(name.table_topic) and @keys.has(name.subject) })
-    and (if name.is_first { @keys.has(name.words) })
-    and @full_names.has(full_tail(name))
-    and every start in tail_start(name.words)..name.words.size { @tails.has(name.words[start..]) }
+  wording = name.wording
+  (if wording.is_own_key {
+    @keys.has(wording.table_topic) and @keys.has(wording.subject)
+  })
+    and (if name.is_first { @keys.has(wording.words) })
+    and @full_names.has(full_tail(wording))
+    and every start in tail_start(wording.words)..wording.words.size {
+      @tails.has(wording.words[start..])
+    }
 }
 
 pub fn Mentions.add(edit self, name: Name) {
@@ -32,10 +38,13 @@ pub fn Mentions.add(edit self, name: Name) {
     if (old self).includes(other) { @includes(other) }
   }
 
-  if name.is_own_key { @keys.extend([name.table_topic, name.subject]) }
-  if name.is_first { _ = @keys.add(name.words) }
-  _ = @full_names.add(full_tail(name))
-  for start in tail_start(name.words)..name.words.size { _ = @tails.add(copy name.words[start..]) }
+  wording = name.wording
+  if wording.is_own_key { @keys.extend([wording.table_topic, wording.subject]) }
+  if name.is_first { _ = @keys.add(wording.words) }
+  _ = @full_names.add(full_tail(wording))
+  for start in tail_start(wording.words)..wording.words.size {
+    _ = @tails.add(copy wording.words[start..])
+  }
 }
 
 pub spec fn are_strangers(a: Name, b: Name, is_same_table: Bool) -> Bool {
@@ -52,15 +61,16 @@ pub fn Mentions.may_link(self, name: Name) -> Bool {
     }
   }
 
-  name.has_key_word
+  wording = name.wording
+  wording.has_key_word
     or name.is_first
-    or name.is_own_key
-    or name.is_self_reference
-    or not name.spelled_tables.is_empty()
-    or not name.key_to.is_empty()
-    or @keys.has(name.words)
-    or @tails.has(full_tail(name))
-    or @has_full_name_in_tail(name.words)
+    or wording.is_own_key
+    or wording.is_self_reference
+    or not wording.spelled_tables.is_empty()
+    or not wording.key_to.is_empty()
+    or @keys.has(wording.words)
+    or @tails.has(full_tail(wording))
+    or @has_full_name_in_tail(wording.words)
 }
 
 fn Mentions.has_full_name_in_tail(self, words: [Text]) -> Bool {

@@ -1,3 +1,6 @@
+import ./positions
+import ./words { key_words }
+
 // A blank name has no words, so it only keeps a column from being first.
 pub fn name_in(table_name: Str, column_name: Str, is_first: Bool, tables: List<Text> = []) -> Name {
   header: List<Text> = if is_first { [column_name] } else { ["", column_name] }
@@ -178,22 +181,6 @@ test "a hierarchy points to its table's key or first column" {
   expect judge("staff.manager", "staff.id", is_first: false) == :similar
   expect judge("staff.manager", "staff.badge") == :similar
   expect judge("staff.manager", "staff.badge", is_first: false) == :unrelated
-}
-
-fn words_of(column_name: Str, table_names: List<Text> = []) -> List<Text> {
-  column_words(column_name, TableNames.of(table_names))
-}
-
-test "names are split into words" {
-  expect words_of(each("dbRef", "DBRef", "dbREF")) == ["db", "ref"]
-  expect words_of("Q4sale") == ["q4", "sale"]
-  expect words_of("x_id") == ["x", "id"]
-  expect words_of("old_shop_id") == ["old", "shop", "id"]
-}
-
-test "a table's name splits off only three letters, only from id, and never a key word" {
-  column = each("paid", "jobkey", "keyid", "refid")
-  expect words_of(column, ["pa", "jobs", "keys", "refs"]) == [column]
 }
 
 test "tables that are only numbered aren't copies of each other" {
