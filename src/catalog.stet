@@ -13,17 +13,19 @@ pub data Column { table_name: Text, name: Text, parsed_name: Name, profile: Prof
 
 // What the names suggest about whether this column refers to `target`.
 pub fn Column.match_with(self, target: Column) -> Match {
-  may_be_detail = not @parsed_name.spells_table_of(target.parsed_name)
-  if (may_be_detail and @is_detail() and target.parsed_name.ends_in_id())
-      or (target.is_detail() and @parsed_name.ends_in_id()) {
-    return :unrelated
+  // An id never refers to a house number, so orders.address_id doesn't to addresses.number.
+  if target.is_like_house_number() and @parsed_name.ends_in_id() { return :unrelated }
+
+  // Nor does a house number refer to an id, unless it names that table, as code does codes.
+  if @is_like_house_number() and target.parsed_name.ends_in_id() {
+    return if @parsed_name.spells_table_of(target.parsed_name) { :names_table } else { :unrelated }
   }
 
   names.compare(@parsed_name, target.parsed_name, @table_name == target.table_name)
 }
 
-// Whether it's named like its table's key but is plainly something else, as a house number is.
-fn Column.is_detail(self) -> Bool {
+// Whether it's named like its table's key, but is plainly just a detail beside the real one.
+fn Column.is_like_house_number(self) -> Bool {
   @profile.kind is :small_numbers
     and not @profile.is_nearly_unique()
     and @parsed_name.is_number_beside_id()
