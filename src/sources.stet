@@ -252,9 +252,7 @@ fn attempt(
   source = sources[index]
   (contents, stat) = {
     found = read_table(source, dialect)
-    if preview is some(seen) and seen.headers[index] != found.0.names {
-      fail Unreadable { line: 1, fault: :changed }
-    }
+    if preview is some(seen) and seen.headers[index] != found.0.names { fail Unreadable.changed }
 
     found
   } catch e {
@@ -335,7 +333,7 @@ type Recount = counted(List<Tally>) | skipped(Skipped)
 fn Original.attempt(self, dialect: Dialect, known: Catalog, wanted: [Columns]) -> Recount {
   tallies = @count_together(dialect, known, wanted) catch e {
     reason = match e {
-      Unreadable(_) => Unreadable { line: 1, fault: :changed }.message()
+      Unreadable(_) => Unreadable.changed.message()
       io.Error(error) => "{error.reason}"
     }
 
@@ -362,9 +360,7 @@ fn Original.count_together(
 
   now = file.stat()
   is_intact = now == @stat or (now.is_same_file(@stat) and now.size > @stat.size)
-  if not is_intact or contents.rows != known.columns[first].profile.rows {
-    fail Unreadable { line: 1, fault: :changed }
-  }
+  if not is_intact or contents.rows != known.columns[first].profile.rows { fail Unreadable.changed }
 
   contents.tallies
 }

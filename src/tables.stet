@@ -13,28 +13,26 @@ pub data Dialect {
   missing: List<Text> = [],  // A blank cell is always missing too.
 }
 
-pub type Fault =
+pub type Unreadable =
   | no_header
   | changed
   | utf16
   | zero_in_header
-  | unclosed_quote
   | too_many_rows
-  | malformed(cells.Fault)
-
-pub data Unreadable { line: Int, fault: Fault }
+  | unclosed_quote(line: Int)
+  | malformed(line: Int, cells.Fault)
 
 pub fn Unreadable.message(self) -> Text {
-  match @fault {
+  match self {
     :no_header => "there's no header row"
     :changed => "it changed while it was being read"
     :utf16 => "it's UTF-16, and has to be converted to UTF-8"
     :zero_in_header => "its header has a zero byte, so it may be UTF-16, or not text at all"
-    :unclosed_quote => "line {@line}: a quote is never closed"
+    :unclosed_quote(line) => "line {line}: a quote is never closed"
     :too_many_rows => "it has more than {max_rows.with_commas()} rows"
-    :malformed(:text_after_quote) => "line {@line}: there's text after a closing quote"
-    :malformed(:wrong_cell_count(found, expected)) =>
-      "line {@line}: {found.with_noun("cell", "cells")}, but the header has {expected}"
+    :malformed(line, :text_after_quote) => "line {line}: there's text after a closing quote"
+    :malformed(line, :wrong_cell_count(found, expected)) =>
+      "line {line}: {found.with_noun("cell", "cells")}, but the header has {expected}"
   }
 }
 
@@ -88,10 +86,10 @@ pub fn Loader.finish(take self) -> Table {
   if @pending().last() is some(last) and last != '\n' { @feed("\n") }
   @read_pending()
   if @pending().has('"') {
-    fail @unreadable(@pending().skip(0, line_endings), :unclosed_quote)
+    fail Unreadable.unclosed_quote(@line_at(@pending().skip(0, line_endings)))
   }
 
-  if @names.is_empty() { fail @unreadable(0, :no_header) }
+  if @names.is_empty() { fail Unreadable.no_header }
 
   var tallies = List<Tally>()
   for counter in take @counters { tallies.push(counter.finish(@dialect.missing)) }
@@ -116,7 +114,7 @@ fn Loader.read_pending(edit self) {
 
 // Does nothing until the whole header has arrived.
 fn Loader.read_header(edit self) {
-  if @pending().le16(0) is some(0xfeff | 0xfffe) { fail @unreadable(0, :utf16) }
+  if @pending().le16(0) is some(0xfeff | 0xfffe) { fail Unreadable.utf16 }
   byte_order_mark = "\u{feff}"
   if @pending().starts_with(byte_order_mark) { @discard(byte_order_mark.size, lines: 0) }
 
@@ -124,13 +122,13 @@ fn Loader.read_header(edit self) {
   var spans = List<Span>(), names = List<Text>()
   used = cells.split(@pending(), separator, none, edit spans) catch e { fail @malformed(e) }
   if spans.is_empty() { return }
-  if @pending()[..used].has(0) { fail @unreadable(0, :zero_in_header) }
+  if @pending()[..used].has(0) { fail Unreadable.zero_in_header }
   for span in spans {
     span.with_value(@pending(), name => names.push(name.trim().utf8_lossy()))
   }
 
   @names = distinct_names(names)
-  if @expected_names is some(expected) and expected != @names { fail @unreadable(0, :changed) }
+  if @expected_names is some(expected) and expected != @names { fail Unreadable.changed }
   if @tuple_counters.is_empty() { @counters = @names.map(_ => Counter()) }
   @dialect.separator = separator
   @discard(used, lines: grids.count_lines(@pending()[..used]))
@@ -176,7 +174,7 @@ fn Loader.read_huge_rows(edit self, separator: u8) {
 
 fn Loader.add_rows(edit self, count: Size) {
   @rows += count
-  if @rows > max_rows { fail @unreadable(0, :too_many_rows) }
+  if @rows > max_rows { fail Unreadable.too_many_rows }
 }
 
 fn count_cells(
@@ -204,11 +202,11 @@ fn Loader.discard(edit self, size: Size, lines: Size) {
 }
 
 fn Loader.malformed(self, found: cells.Malformed) -> Unreadable {
-  @unreadable(found.offset, :malformed(found.fault))
+  :malformed(@line_at(found.offset), found.fault)
 }
 
-fn Loader.unreadable(self, offset: Size, fault: Fault) -> Unreadable {
-  Unreadable { line: @lines_done + grids.count_lines(@buffer[..offset]) + 1, fault }
+fn Loader.line_at(self, offset: Size) -> Int {
+  @lines_done + grids.count_lines(@buffer[..offset]) + 1
 }
 
 const line_endings = ascii_set("\r\n")

@@ -132,10 +132,7 @@ test "a batch that's too large for a grid has missing values and malformed rows 
   var loader = Loader { ..Loader(Dialect { missing: ["NULL"] }, 1), max_grid_size: 0 }
   loader.feed("a,b\n1,\nNULL,\"\"\n\"NULL\",x\n")
   expect (copy loader).finish().tallies.map(tally => listed(tally).join(" ")) == ["1*1", "x*1"]
-  expect loader.feed("1,2\n3\n") fails Unreadable {
-    line: 6,
-    fault: :malformed(:wrong_cell_count(1, 2)),
-  }
+  expect loader.feed("1,2\n3\n") fails Unreadable.malformed(6, :wrong_cell_count(1, 2))
 }
 
 test "a table may have 3 billion rows, and no more" {
@@ -182,5 +179,5 @@ test "a table that has lost a column since it was first read is refused" {
   var loader = Loader(Dialect {}, 1)
   loader.expected_names = ["a", "b", "c"]
   loader.count_together([[0, 2]])
-  expect loader.feed("a,b\n1,2\n") fails Unreadable { line: 1, fault: :changed }
+  expect loader.feed("a,b\n1,2\n") fails Unreadable.changed
 }
