@@ -112,7 +112,7 @@ fn make_map(take loaded: Loaded, options: Options) -> Report {
       known,
       candidates.find(known, found, loaded.piped),
       options.orphans,
-      wanted => sources.count_together(loaded.originals, options.dialect(), known, wanted),
+      wanted => sources.count_combinations(loaded.originals, options.dialect(), known, wanted),
     ) catch Lost(lost) {
       for name, skipped in lost.tables {
         complain_of(skipped)

@@ -41,9 +41,12 @@ pub fn composites_of(
     wanted => wanted.map(columns => {
       name = known.columns[columns[0]].table_name
       (_, text) = files.first_where(((other, _)) => other == name) else panic("no such table")
-      (first, _) = known.table_around(columns[0])
-      var loader = Loader(Dialect { missing: ["NULL"] })
-      loader.count_together([columns.map(column => column - first)])
+      (first, end) = known.table_around(columns[0])
+      var loader = Loader.for_combinations(
+        Dialect { missing: ["NULL"] },
+        known.columns[first..end].map(column => column.name),
+        [columns.map(column => column - first)],
+      )
       loader.feed(text)
       loader.finish().tallies[0]
     }),

@@ -299,7 +299,7 @@ fn read_file(file: io.File, size: Size, edit loader: Loader) {
 pub data Lost { tables: Map<Text, Skipped> }
 
 // Reads tables again, each just once, and returns a tally for each list of columns.
-pub fn count_together(
+pub fn count_combinations(
   originals: Map<Text, Original>,
   dialect: Dialect,
   known: Catalog,
@@ -331,7 +331,7 @@ pub fn count_together(
 type Recount = counted(List<Tally>) | skipped(Skipped)
 
 fn Original.attempt(self, dialect: Dialect, known: Catalog, wanted: [Columns]) -> Recount {
-  tallies = @count_together(dialect, known, wanted) catch e {
+  tallies = @reread(dialect, known, wanted) catch e {
     reason = match e {
       Unreadable(_) => Unreadable.changed.message()
       io.Error(error) => "{error.reason}"
@@ -344,16 +344,13 @@ fn Original.attempt(self, dialect: Dialect, known: Catalog, wanted: [Columns]) -
 }
 
 // Rows that have been added since the first reading are left out, so that all counts agree.
-fn Original.count_together(
-  self,
-  dialect: Dialect,
-  known: Catalog,
-  wanted: [Columns],
-) -> List<Tally> {
+fn Original.reread(self, dialect: Dialect, known: Catalog, wanted: [Columns]) -> List<Tally> {
   (first, end) = known.table_around(wanted[0][0])
-  var loader = Loader(@source.dialect(dialect))
-  loader.expected_names = known.columns[first..end].map(column => column.name)
-  loader.count_together(wanted.map(columns => columns.map(column => column - first)))
+  var loader = Loader.for_combinations(
+    @source.dialect(dialect),
+    known.columns[first..end].map(column => column.name),
+    wanted.map(columns => columns.map(column => column - first)),
+  )
   file = io.open(@source.path)
   read_file(file, @stat.size, edit loader)
   contents = loader.finish()

@@ -49,7 +49,7 @@ pub type Loader {
   lines_done: Size = 0,
   rows: Size = 0,
   names: List<Text> = [],
-  pub expected_names: List<Text>? = none,  // the header, if it has been read before
+  expected_names: List<Text>? = none,  // the header, if it has been read before
   counters: List<Counter> = [],
   tuple_counters: List<TupleCounter> = [],  // If there are any, no single column is counted.
   grid: Grid,
@@ -61,9 +61,19 @@ pub fn Loader.new(take dialect: Dialect, batch_size: Size = usual_batch_size) ->
   Loader { dialect, batch_size, buffer: [], grid: Grid() }
 }
 
-// The table will have a tally for each of these lists of positions, and not for each column.
-pub fn Loader.count_together(edit self, combinations: [List<Size>]) {
-  @tuple_counters = combinations.map(positions => TupleCounter(positions))
+// Reads a table again, which has to have the same `header`. It will have a tally for each of these
+// lists of positions, and not for each column.
+pub fn Loader.for_combinations(
+  take dialect: Dialect,
+  take header: List<Text>,
+  combinations: [List<Size>],
+  batch_size: Size = usual_batch_size,
+) -> Loader {
+  Loader {
+    ..Loader(dialect, batch_size),
+    expected_names: header,
+    tuple_counters: combinations.map(positions => TupleCounter(positions)),
+  }
 }
 
 pub fn Loader.feed(edit self, chunk: [u8]) {

@@ -162,12 +162,12 @@ fn listed_tuples(tally: Tally) -> List<Text> {
 test "columns are counted together in any order, without the rows that lack a part" {
   ending = each("\n", "\r\n", "\n\n")
   rows = ["a,b,c", "1,23,x", `"1","23",`, "12,3,x", "1, NA,x", `"",23,x`, `"1,""",2 ,x`]
+  dialect = Dialect { missing: ["NA"] }
   var loader = Loader {
-    ..Loader(Dialect { missing: ["NA"] }, each(1, 100)),
+    ..Loader.for_combinations(dialect, ["a", "b", "c"], [[1, 0], [0, 1, 2]], each(1, 100)),
     max_grid_size: each(0, 1000),
   }
 
-  loader.count_together([[1, 0], [0, 1, 2]])
   for row in rows { loader.feed(row + ending) }
   loaded = loader.finish()
   expect loaded.rows == 6
@@ -176,8 +176,6 @@ test "columns are counted together in any order, without the rows that lack a pa
 }
 
 test "a table that has lost a column since it was first read is refused" {
-  var loader = Loader(Dialect {}, 1)
-  loader.expected_names = ["a", "b", "c"]
-  loader.count_together([[0, 2]])
+  var loader = Loader.for_combinations(Dialect {}, ["a", "b", "c"], [[0, 2]], 1)
   expect loader.feed("a,b\n1,2\n") fails Unreadable.changed
 }
