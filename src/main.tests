@@ -140,6 +140,7 @@ test "a table that changes between two readings, other than by growing, is skipp
     result = run_command("a.csv b.csv c.csv")
     expect result.exit_code == 1 and result.stderr.lines().size == 1
     expect result.stderr.starts_with("joinkeys: skipped b.csv: ")
+    expect not result.stderr.contains(": line ")
     expect result.stdout.starts_with("2 tables") and result.stdout.count("likely, one to one") == 2
     expect result.stdout.count("b.") == 1 and result.stdout.contains("Skipped:\n  b.csv: ")
   })

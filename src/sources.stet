@@ -44,10 +44,7 @@ pub data Loaded {
   piped: Set<Text> = Set(),
 }
 
-type Outcome = loaded(NamedTable, io.Stat?) | skipped(Skipped)
-
-// Fails if an operand is missing. A table that can't be read is skipped, so that one damaged export
-// doesn't hide the links among hundreds of others.
+// Fails if an operand is missing, but skips a table that can't be read.
 pub fn load(operands: [cli.File], dialect: Dialect, wants_coincidences: Bool) -> Loaded {
   var found = List<Source>(), loaded = Loaded {}
   for operand in operands { found.append(sources_in(operand)) }
@@ -63,13 +60,17 @@ pub fn load(operands: [cli.File], dialect: Dialect, wants_coincidences: Bool) ->
 
   // Starting with the largest files lets the cores finish together.
   order = sources.sorted_indexes((a, b) => a.size > b.size)
-  var outcomes =
-    cores.map(order, index => (index, attempt(sources, index, dialect, all_tables, preview)))
+  var outcomes = cores.map(order, index => {
+    outcome =
+      attempt(sources[index], () => load_table(sources, index, dialect, all_tables, preview))
+    (index, outcome)
+  })
+
   outcomes.sort_by_int(((index, _)) => index)
   for (index, outcome) in take outcomes {
     source = sources[index]
     match take outcome {
-      :loaded(named, first_stat) => {
+      :read((named, first_stat)) => {
         loaded.tables.push(named)
         if first_stat is some(stat) {
           loaded.originals[source.table_name] = Original { source, stat }
@@ -242,20 +243,13 @@ fn read_header(source: Source, dialect: Dialect) -> List<Text> {
   tables.header_in(concat([reader.buffered(), "\n"]), source.dialect(dialect)) else []
 }
 
-fn attempt(
-  sources: [Source],
-  index: Int,
-  dialect: Dialect,
-  all_tables: TableNames,
-  preview: Preview?,
-) -> Outcome {
-  source = sources[index]
-  (contents, stat) = {
-    found = read_table(source, dialect)
-    if preview is some(seen) and seen.headers[index] != found.0.names { fail Unreadable.changed }
+// What came of reading a table.
+type Outcome<T> = read(T) | skipped(Skipped)
 
-    found
-  } catch e {
+// A table that can't be read is skipped, so that one damaged export doesn't hide the links among
+// hundreds of others.
+fn attempt<T>(source: Source, read: fn() -> T fails Unreadable | io.Error) -> Outcome<T> {
+  contents = read() catch e {
     reason = match e {
       Unreadable(unreadable) => unreadable.message()
       io.Error(error) => "{error.reason}"
@@ -264,9 +258,24 @@ fn attempt(
     return :skipped(Skipped { file: source.file, reason })
   }
 
+  :read(contents)
+}
+
+// Reads the source at `index`, and drops the values that the `preview` shows no name could link.
+fn load_table(
+  sources: [Source],
+  index: Int,
+  dialect: Dialect,
+  all_tables: TableNames,
+  preview: Preview?,
+) -> (NamedTable, io.Stat?) {
+  source = sources[index]
+  (contents, stat) = read_table(source, dialect)
+  if preview is some(seen) and seen.headers[index] != contents.names { fail Unreadable.changed }
+
   var named = NamedTable(source.table_name, contents, all_tables, source.title())
   if preview is some(seen) { named.forget_unlinkable(seen.mentions) }
-  :loaded(named, stat)
+  (named, stat)
 }
 
 // Only a file that can be read again gives a Stat.
@@ -311,36 +320,21 @@ pub fn count_combinations(
   }
 
   order = jobs.entry_list().sorted_by(job => -known.columns[wanted[job.value[0]][0]].profile.rows)
-  recounts = cores.map(order, job => {
+  outcomes = cores.map(order, job => {
     original = originals.get(job.key) else panic("a table from a pipe takes no part")
-    original.attempt(dialect, known, job.value.map(i => wanted[i]))
+    attempt(original.source, () => original.reread(dialect, known, job.value.map(i => wanted[i])))
   })
 
   var tallies = List.filled(wanted.size, Tally()), lost = Map<Text, Skipped>()
-  for done, recount in take recounts {
-    match take recount {
-      :counted(own) => for i, tally in take own { tallies[order[done].value[i]] = tally }
+  for done, outcome in take outcomes {
+    match take outcome {
+      :read(own) => for i, tally in take own { tallies[order[done].value[i]] = tally }
       :skipped(skipped) => lost[order[done].key] = skipped
     }
   }
 
   if not lost.is_empty() { fail Lost { tables: lost } }
   tallies
-}
-
-type Recount = counted(List<Tally>) | skipped(Skipped)
-
-fn Original.attempt(self, dialect: Dialect, known: Catalog, wanted: [Columns]) -> Recount {
-  tallies = @reread(dialect, known, wanted) catch e {
-    reason = match e {
-      Unreadable(_) => Unreadable.changed.message()
-      io.Error(error) => "{error.reason}"
-    }
-
-    return :skipped(Skipped { file: @source.file, reason })
-  }
-
-  :counted(tallies)
 }
 
 // Rows that have been added since the first reading are left out, so that all counts agree.
@@ -352,13 +346,17 @@ fn Original.reread(self, dialect: Dialect, known: Catalog, wanted: [Columns]) ->
     wanted.map(columns => columns.map(column => column - first)),
   )
   file = io.open(@source.path)
-  read_file(file, @stat.size, edit loader)
-  contents = loader.finish()
+  contents = {
+    read_file(file, @stat.size, edit loader)
+    loader.finish()
+  } catch Unreadable(_) {
+    // It had no fault the first time.
+    fail Unreadable.changed
+  }
 
   now = file.stat()
   is_intact = now == @stat or (now.is_same_file(@stat) and now.size > @stat.size)
   if not is_intact or contents.rows != known.columns[first].profile.rows { fail Unreadable.changed }
-
   contents.tallies
 }
 

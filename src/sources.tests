@@ -12,10 +12,10 @@ test "a table whose header changes after the preview is skipped" {
   found = [Source { path: "sales.csv", file: "sales.csv", table_name: "sales", size: 17 }]
   all_tables = TableNames.of(["sales"])
   preview = Preview.of(found, Dialect {}, all_tables)
-  expect attempt(found, 0, Dialect {}, all_tables, preview) is :loaded(_, _)
+  expect load_table(found, 0, Dialect {}, all_tables, preview) succeeds
 
   Fs.files["sales.csv"] = copy "id,shop_id\n1,2\n".bytes
-  expect attempt(found, 0, Dialect {}, all_tables, preview)
+  expect attempt(found[0], () => load_table(found, 0, Dialect {}, all_tables, preview))
     is :skipped(Skipped { reason: "it changed while it was being read", .. })
 }
 
