@@ -7,10 +7,12 @@ import ./codes
 import ./composites
 import ./json_layout
 import ./layout
+import ./loading { Loaded }
 import ./narrowing
 import ./report { Report, Skipped }
+import ./rereading { Lost }
 import ./search
-import ./sources { Loaded, Lost }
+import ./sources
 import ./tables { Dialect }
 
 const null_markers: List<Text> = ["NULL", "null", `\N`]
@@ -59,11 +61,8 @@ fn complain(exit_code: u8, message: Str) -> u8 {
 
 fn main() -> u8 {
   options = cli.read<Options>("joinkeys") catch e { return cli.report(e) }
-  loaded = sources.load(options.paths, options.dialect(), options.coincidences) catch e {
-    return complain(bad_input_code, e.unquoted())
-  }
-
-  print_map(loaded, options)
+  found = sources.find(options.paths) catch e { return complain(bad_input_code, e.unquoted()) }
+  print_map(loading.load(found, options.dialect(), options.coincidences), options)
 }
 
 fn print_map(take loaded: Loaded, options: Options) -> u8 {
@@ -112,7 +111,7 @@ fn make_map(take loaded: Loaded, options: Options) -> Report {
       known,
       candidates.find(known, found, loaded.piped),
       options.orphans,
-      wanted => sources.count_combinations(loaded.originals, options.dialect(), known, wanted),
+      wanted => rereading.count_combinations(loaded.originals, options.dialect(), known, wanted),
     ) catch Lost(lost) {
       for name, skipped in lost.tables {
         complain_of(skipped)

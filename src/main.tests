@@ -96,7 +96,8 @@ const seats = "hall_id,seat_no\n1,1\n1,2\n2,1\n2,2\n"
 // Has `meddle` change the files after their first reading.
 fn main_after(meddle: fn() fails io.Error) -> u8 {
   options = cli.read<Options>("joinkeys") catch e { return cli.report(e) }
-  loaded = sources.load(options.paths, options.dialect(), false) catch _ { panic("they're there") }
+  found = sources.find(options.paths) catch _ { panic("they're there") }
+  loaded = loading.load(found, options.dialect(), false)
   meddle() catch _ { panic("the disk works") }
   print_map(loaded, options)
 }
