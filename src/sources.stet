@@ -2,34 +2,33 @@
 import cli
 import file_details
 import io
-import system
+import ./routes { Found }
 import ./tables { Dialect }
 
 const table_extensions: List<Text> = ["csv", "tsv", "psv"]
 
-// How a file was reached, from the way that gives its own name to the one that gives another.
-pub type Route = direct | linked_folder | link
-
-// `file` is the path as the user would write it, and `place` its absolute path, with no link on the
-// way to its last name.
+// A table's file. `file` is the path as the user would write it.
 pub data Source {
   path: Path,
   file: Text,
   table_name: Text,
-  place: Text? = none,
-  route: Route = :direct,
+  identity: (Int, Int)? = none,  // its device and inode
   size: Size = 0,
   is_stream: Bool = false,
 }
 
 // Fails if an operand is missing. The result is sorted by name.
 pub fn find(operands: [cli.File]) -> List<Source> {
-  var found = List<Source>()
-  for operand in operands { found.append(sources_in(operand)) }
-  with_distinct_names(without_repeats(without_links_to_tables(found)))
+  var found = List<Found>()
+  for operand in operands { found.append(files_in(operand)) }
+
+  // Of several ways to one file, the most direct is the one to keep.
+  found = routes.without_links_to_tables(found)
+  found.sort_by_int(file => Int(file.route))
+  with_distinct_names(without_repeats(found.map(file => Source.of(file))))
 }
 
-fn sources_in(operand: cli.File) -> List<Source> {
+fn files_in(operand: cli.File) -> List<Found> {
   stat = io.stat(operand.path()) else fail io.error(operand.path(), :missing)
   is_link = file_details.metadata(operand.path(), follow: false)?.kind is some(:link)
 
@@ -38,7 +37,7 @@ fn sources_in(operand: cli.File) -> List<Source> {
   if stat.kind is not :folder {
     file_name = operand.text().cut_last('/').1 else operand.text()
     return [
-      Source {
+      Found {
         path: operand.path(),
         file: operand.text(),
         table_name: file_name.cut_last('.').0,
@@ -48,7 +47,7 @@ fn sources_in(operand: cli.File) -> List<Source> {
     ]
   }
 
-  var found = List<Source>()
+  var found = List<Found>()
   for entry in io.walk(operand.path(), below => not is_hidden(below)) {
     if entry.stat.kind is :folder
         or is_hidden(entry.name)
@@ -56,7 +55,7 @@ fn sources_in(operand: cli.File) -> List<Source> {
       continue
     }
 
-    found.push(Source {
+    found.push(Found {
       path: operand.path().inside(entry.name) else panic("a listed name is inside its folder"),
       file: "{operand.text().trim_suffix("/")}/{entry.name}",
       table_name: entry.name.cut_last('.').0,
@@ -78,77 +77,44 @@ fn is_hidden(name: Str) -> Bool { name.starts_with(".") or name.contains("/.") }
 
 fn extension(name: Str) -> Text { (name.cut_last('.').1 else "").lower_ascii() }
 
-// The limits don't let a link be followed out of its folder, even into another named one. So this
-// goes by where each link says that it leads.
-fn without_links_to_tables(found: [Source]) -> List<Source> {
-  var by_place = Map<Text, Source>()
-  for source in found {
-    if source.place is some(place) { by_place[place] = source }
-  }
+fn Source.of(found: Found) -> Source {
+  source = Source { path: found.path, file: found.file, table_name: found.table_name }
 
-  found.filter(source => source.route is not :link or not leads_to_table(source, by_place))
+  // A file that can't be looked up is kept, and reading it will say what's wrong.
+  stat = (io.stat(found.path) catch _ { none }) else return source
+  Source {
+    ..source,
+    identity: (stat.device, stat.inode),
+    size: stat.size,
+    is_stream: stat.kind is not :file,
+  }
 }
 
-fn leads_to_table(link: Source, by_place: Map<Text, Source>) -> Bool {
-  var source = link, seen = Set<Text>()
-  while source.route is :link {
-    place = source.place else return false
-    if not seen.add(place) { return false }
-
-    // Reading the link as a table will say what's wrong.
-    target = file_details.link_target(source.path) catch _ { return false }
-    next = place_of_target(place, system.decode_file_name(target)) else return false
-    source = by_place.get(next) else return false
-  }
-
-  true
-}
-
-// Returns none for a `..` after a name, since that name could itself be a link.
-fn place_of_target(link_place: Str, target: Str) -> Text? {
-  var folder = if target.starts_with("/") { "" } else { link_place.cut_last('/').0 }, below = ""
-  for name in target.split('/') {
-    match name {
-      "" | "." => {}
-      ".." if below.is_empty() => folder = folder.cut_last('/').0
-      ".." => return none
-      else => below.add("/{name}")
-    }
-  }
-
-  if target.ends_with("/") or target.ends_with("/.") { none } else { "{folder}{below}" }
-}
-
-// A file that's named twice would match itself perfectly, so only its most direct name is kept.
-// This also notes each file's size.
-fn without_repeats(take found: List<Source>) -> List<Source> {
-  found.sort_by_int(source => Int(source.route))
+// A file that's named twice would match itself perfectly, so only its first name is kept.
+fn without_repeats(take sources: List<Source>) -> List<Source> {
   var seen = Set<(Int, Int)>(), kept = List<Source>()
-  for source in take found {
-    // A file that can't be looked up is kept, and reading it will say what's wrong.
-    identity = io.stat(source.path) catch _ { none }
-    if identity is some(stat) and not seen.add((stat.device, stat.inode)) { continue }
-    is_stream = identity is some(stat) and stat.kind is not :file
-    kept.push(Source { ..source, size: identity?.size else 0, is_stream })
+  for source in take sources {
+    if source.identity is some(identity) and not seen.add(identity) { continue }
+    kept.push(source)
   }
 
   kept
 }
 
 // Tables whose names clash are called by their files' paths.
-fn with_distinct_names(take found: List<Source>) -> List<Source> {
+fn with_distinct_names(take sources: List<Source>) -> List<Source> {
   var uses_of = Map<Text, Int>()
-  for source in found {
+  for source in sources {
     uses_of.increment(source.table_name)
     uses_of.increment(source.file)
   }
 
-  for edit source in found {
+  for edit source in sources {
     if uses_of.get(source.table_name) != 1 { source.table_name = source.file }
   }
 
-  found.sort_by(source => source.table_name[..])
-  found
+  sources.sort_by(source => source.table_name[..])
+  sources
 }
 
 // A table that's called by its path has an extension in its name, which isn't part of its topic.
