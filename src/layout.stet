@@ -6,7 +6,7 @@ import unicode
 import ./evidence { Verdict }
 import ./names { Match }
 import ./profiles { Kind }
-import ./report { ColumnName, Explanation, OrphanExample, Relationship, Report, Warning }
+import ./report { ColumnName, Explanation, Parts, Relationship, Report, Warning }
 
 // `named` has the tables that the map was narrowed to, and is empty if it's whole.
 pub fn as_text(map: Report, max_warnings: Size, named: Set<Text> = Set()) -> Text {
@@ -42,10 +42,15 @@ fn counted(count: Int, noun: Str) -> Text {
   "{count.with_commas()} {noun}{if count == 1 { "" } else { "s" }}"
 }
 
-fn label(name: ColumnName) -> Text { "{name.table_name}.{name.column else listed(name.columns)}" }
+fn label(name: ColumnName) -> Text {
+  "{name.table_name}.{listed(name.columns, part => copy part)}"
+}
 
-fn listed(parts: List<Text>?) -> Text {
-  "({(parts else panic("there's one part or several")).join(", ")})"
+fn listed(parts: Parts, spell: fn(Str) -> Text) -> Text {
+  match parts {
+    :one(part) => spell(part)
+    :several(all) => "({all.map(part => spell(part)).join(", ")})"
+  }
 }
 
 fn overview(map: Report) -> Text {
@@ -96,16 +101,12 @@ fn details(group: Relationship, shown: Explanation) -> List<Text> {
 
 fn orphans_text(shown: Explanation) -> Text {
   total = "{counted(shown.orphan_values, "value")} in {counted(shown.orphan_rows, "row")}"
-  var examples =
-    shown.orphan_examples.map(orphan => "{quoted(orphan)} ({orphan.rows.with_commas()})")
+  var examples = shown.orphan_examples.map(
+    orphan => "{listed(orphan.values, part => json.quote(part))} ({orphan.rows.with_commas()})"
+  )
   if examples.is_empty() { return total }
   if examples.size < shown.orphan_values { examples.push("...") }
   "{total}: {examples.join(", ")}"
-}
-
-fn quoted(orphan: OrphanExample) -> Text {
-  if orphan.value is some(value) { return json.quote(value) }
-  listed(orphan.values.map(parts => parts.map(part => json.quote(part))))
 }
 
 fn warning_lines(warnings: [Warning], limit: Size) -> List<Text> {

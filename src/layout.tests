@@ -17,8 +17,12 @@ test "a list that's cut short says so, and a suggested join keeps its warning" {
 }
 
 fn written(name: ColumnName) -> Text {
-  columns = name.column else "({(name.columns else []).join(", ")})"
-  "{name.table_name}.{columns}"
+  columns = name.columns.list().join(", ")
+  if name.columns is :one(_) {
+    "{name.table_name}.{columns}"
+  } else {
+    "{name.table_name}.({columns})"
+  }
 }
 
 // Splits each line into its words, since the warnings are padded into columns.

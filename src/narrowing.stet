@@ -5,7 +5,7 @@ import ./report { ColumnName, Relationship, Report, Warning }
 pub data UnknownTables { names: List<Text> }
 
 // Returns the tables that these names stand for. The text map replaces a name's control characters
-// and invalid bytes, and JSON doesn't, so either spelling will do.
+// and invalid bytes, so that spelling will do as well as the file's own.
 pub fn tables_called(map: Report, names: [Text]) -> Set<Text> {
   wanted = Set.of(names)
   var named = Set<Text>(), matched = Set<Text>()
@@ -88,14 +88,9 @@ fn has_side_in(warning: Warning, named: Set<Text>) -> Bool {
 data Join { from_table: Text, to_table: Text, pairs: List<(Text, Text)> }
 
 fn Join.new(from: ColumnName, to: ColumnName) -> Join {
-  (sources, targets) = (columns_of(from), columns_of(to))
+  (sources, targets) = (from.columns.list(), to.columns.list())
   pairs = List.filled_by(sources.size, i => (sources[i], targets[i]))
   Join { from_table: from.table_name, to_table: to.table_name, pairs: pairs.sorted() }
-}
-
-fn columns_of(name: ColumnName) -> List<Text> {
-  if name.column is some(column) { return [column] }
-  name.columns else panic("there's one column or several")
 }
 
 fn multiplying_joins(groups: [Relationship]) -> Set<Join> {

@@ -30,13 +30,13 @@ test "a rival key of two columns keeps its warning, even one that's reversed and
 
   // This leaves b's link to a as the only reason to keep the warning about a's link to b.
   whole.composite_relationships.retain(group => group.source.table_name == "b")
-  whole.warnings.retain(warning => warning.left.columns is not none)
+  whole.warnings.retain(warning => warning.left.columns is :several(_))
   expect warned_tables(narrowed(whole, ["c"])) == ["a b"]
 }
 
 // Spells out each pair of columns that a join matches, both ways round.
 fn conditions(a: ColumnName, b: ColumnName) -> Set<Text> {
-  (left, right) = (a.columns else [a.column else ""], b.columns else [b.column else ""])
+  (left, right) = (a.columns.list(), b.columns.list())
   var all = Set<Text>()
   for i, column in left {
     (x, y) = ("{a.table_name}.{column}", "{b.table_name}.{right[i]}")

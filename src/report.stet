@@ -1,5 +1,5 @@
 // The relationship map, as plain data. Its JSON is the output of --json.
-part proofs/report
+part report_json, proofs/report
 
 import json { Json }
 import parallel
@@ -21,21 +21,22 @@ pub data Report {
   skipped: List<Skipped>,
 }
 
-pub Report is Json
-pub TableSummary is Json
-pub Relationship is Json
-pub Warning is Json
-pub Skipped is Json
-
 pub data TableSummary { name: Text, rows: Int, columns: List<ColumnSummary> }
 pub data ColumnSummary { name: Text, distinct_values: Int, missing_rows: Int, is_unique: Bool }
 pub data Skipped { file: Text, reason: Text }
 
-// A key of several columns has `columns` and `values` in place of `column` and `value`.
-pub data ColumnName { table_name: Text, column: Text? = none, columns: List<Text>? = none }
-pub data OrphanExample { value: Text? = none, values: List<Text>? = none, rows: Int }
+pub data ColumnName { table_name: Text, columns: Parts }
+pub data OrphanExample { values: Parts, rows: Int }
 
-pub ColumnName is Json { table_name as "table" }
+// A single column's name or value, or those of a key of several columns.
+pub type Parts = one(Text) | several(List<Text>)
+
+pub fn Parts.list(self) -> List<Text> {
+  match self {
+    :one(part) => [part]
+    :several(parts) => parts
+  }
+}
 
 // A column or several, and everything that it may refer to, best first.
 pub data Relationship {
@@ -88,7 +89,7 @@ pub data SafeJoin { source: ColumnName, target: ColumnName }
 spec fn ColumnName.is_of(self, known: Catalog, column: Int) -> Bool {
   known.columns.get(column) is some(named)
     and @table_name == named.table_name
-    and @column == named.name
+    and @columns == :one(named.name)
 }
 
 spec fn Explanation.tells(self, known: Catalog, link: Link) -> Bool {
@@ -127,10 +128,10 @@ spec fn Warning.has_counts(self, shared: Overlap) -> Bool {
     and @inner_join_rows == shared.join_rows
 }
 
-fn Warning.is_single(self) -> Bool { @left.column is not none }
+fn Warning.is_single(self) -> Bool { @left.columns is :one(_) }
 
 spec fn ColumnName.is_of_all(self, known: Catalog, columns: [Size]) -> Bool {
-  @columns is some(names)
+  @columns is :several(names)
     and names.size == columns.size
     and known.columns.get(columns.first() else -1)?.table_name == @table_name
     and every i, column in columns { known.columns.get(column)?.name == names[i] }
@@ -222,15 +223,15 @@ pub fn Report.of(
 }
 
 fn name_of(column: Column) -> ColumnName {
-  ColumnName { table_name: column.table_name, column: column.name }
+  ColumnName { table_name: column.table_name, columns: :one(column.name) }
 }
 
 fn names_of(known: Catalog, columns: [Size]) -> ColumnName {
-  claim result.is_of_all(known, columns) and result.column is none
+  claim result.is_of_all(known, columns) and result.columns is :several(_)
 
   ColumnName {
     table_name: known.columns[columns[0]].table_name,
-    columns: columns.map(column => known.columns[column].name),
+    columns: :several(columns.map(column => known.columns[column].name)),
   }
 }
 
@@ -288,7 +289,7 @@ fn explanation(known: Catalog, link: Link, ranking: Ranking, max_orphans: Size) 
     names: link.names,
     values: link.kind,
     orphan_examples: examples.map(orphan => OrphanExample {
-      value: orphan.value,
+      values: :one(orphan.value),
       rows: orphan.rows,
     }),
   }
@@ -316,7 +317,7 @@ fn composite_explanation(known: Catalog, link: CompositeLink) -> Explanation {
   Explanation {
     ..Explanation(name, link.verdict, link.source, link.target, link.overlap),
     orphan_examples: link.orphans.map(orphan => OrphanExample {
-      values: tuples.parts_of(orphan.value).map(part => part.utf8_lossy()),
+      values: :several(tuples.parts_of(orphan.value).map(part => part.utf8_lossy())),
       rows: orphan.rows,
     }),
   }

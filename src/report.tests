@@ -8,16 +8,12 @@ fn report_of(generated: [Sample; 4]) -> Report {
 // Several columns' cells are joined by a +, which none of them has.
 fn cells_of(generated: [Sample; 4], name: ColumnName) -> List<Text> {
   sample = generated[sample_names.find(name.table_name) else panic("no such table")]
-  columns = parts(name.column, name.columns)
+  columns = name.columns.list()
     .map(heading => sample.columns[if heading == sample.columns[0].heading.text { 0 } else { 1 }])
   List.filled_by(sample.rows, i => {
     cells = columns.map(column => column.cell(i + 1))
     if cells.all(cell => is_present(cell)) { cells.join("+") } else { "" }
   })
-}
-
-fn parts(one: Text?, several: List<Text>?) -> List<Text> {
-  if one is some(part) { [part] } else { several else panic("it has one or the other") }
 }
 
 fn groups_of(whole: Report) -> List<Relationship> {
@@ -42,9 +38,8 @@ test "each explanation's numbers are a plain join's" (generated: [Sample; 4]) {
       orphaned = source.filter(cell => is_present(cell) and matches(cell, target) == 0)
       expect (shown.shared_values, shown.matched_rows) == (Set.of(matched).size, matched.size)
       expect (shown.orphan_values, shown.orphan_rows) == (Set.of(orphaned).size, orphaned.size)
-      expect Set.of(
-        shown.orphan_examples.map(orphan => parts(orphan.value, orphan.values).join("+"))
-      ) == Set.of(orphaned)
+      expect Set.of(shown.orphan_examples.map(orphan => orphan.values.list().join("+")))
+        == Set.of(orphaned)
       expect shown.inner_join_rows == source.sum(cell => matches(cell, target))
       expect shown.left_join_rows == source.sum(cell => max(matches(cell, target), 1))
     }
@@ -79,4 +74,8 @@ test "no key has duplicates, and no suggested join multiplies rows unannounced" 
       }
     }
   }
+}
+
+test "a report reads back from its JSON, with one part or several" (map: Report) {
+  expect json.decode<Report>(json.encode(map)) == map
 }

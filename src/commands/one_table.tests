@@ -140,7 +140,7 @@ test "--table narrows JSON's links and warnings, and leaves the rest whole" with
     whole = json.decode<Report>(run_command("--json .").stdout)
     expect json.decode<Report>(run_command("--table products --json .").stdout) == Report {
       ..whole,
-      relationships: whole.relationships.filter(group => group.source.column == "sku"),
+      relationships: whole.relationships.filter(group => group.source.columns == :one("sku")),
       composite_relationships: [],
       warnings: [],
     }
