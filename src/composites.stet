@@ -65,18 +65,18 @@ pub fn find<E>(
   tried.retain(set => may_be_link(profiles_of(known, set.source), profiles_of(known, set.target)))
 
   // A source is only read once its target has turned out to be a key.
-  var counted = Counted {}
-  counted.add(known, tried.flat_map(set => with_smaller_parts(set.target)), count)
-  tried.retain(set => counted.is_key(known, set.target))
-  counted.keep(columns_in(tried))
+  var tallied = Tallied {}
+  tallied.add(known, tried.flat_map(set => with_smaller_parts(set.target)), count)
+  tried.retain(set => tallied.is_key(known, set.target))
+  tallied.keep(columns_in(tried))
 
   var links = List<CompositeLink>()
   keys = Set.of(tried.map(set => set.target))
-  rounds = counted.in_rounds(known, tried, round_rows)
+  rounds = tallied.in_rounds(known, tried, round_rows)
   for i, round in rounds {
     wanted = columns_in(round).keys()
-    counted.add(known, wanted, count)
-    coded = counted.code(wanted, columns => i + 1 < rounds.size and keys.has(columns))
+    tallied.add(known, wanted, count)
+    coded = tallied.code(wanted, columns => i + 1 < rounds.size and keys.has(columns))
     links.append(coded.links(round, max_orphans))
   }
 
@@ -100,11 +100,14 @@ fn may_be_link(source: [Profile], target: [Profile]) -> Bool {
   }
 
   fewest_rows = target[0].rows - target.sum(part => part.missing_rows)
+  if not profiles.are_few_duplicates(fewest_rows - most_values, most_values) { return false }
 
   // Each row that lacks another part can take away one of a column's values.
   gaps = source.sum(part => part.missing_rows)
-  10 * fewest_rows <= 11 * most_values
-    and source.all(part => part.distinct_values - (gaps - part.missing_rows) <= 2 * most_values)
+  source.all(part => {
+    fewest_values = part.distinct_values - (gaps - part.missing_rows)
+    is_enough_shared(most_values, fewest_values)
+  })
 }
 
 // Returns each way to choose two or more of these columns, in their table's order.
@@ -113,9 +116,10 @@ fn with_smaller_parts(columns: [Size]) -> List<Columns> {
   if whole is [a, b, c] { [[a, b], [a, c], [b, c], whole] } else { [whole] }
 }
 
-type Counted { profiles: Map<Columns, Profile> = Map(), tallies: Map<Columns, Tally> = Map() }
+// The combinations that have been counted. A profile stays even after its tally is dropped.
+type Tallied { profiles: Map<Columns, Profile> = Map(), tallies: Map<Columns, Tally> = Map() }
 
-fn Counted.add<E>(
+fn Tallied.add<E>(
   edit self,
   known: Catalog,
   wanted: [Columns],
@@ -129,15 +133,15 @@ fn Counted.add<E>(
   }
 }
 
-fn Counted.keep(edit self, wanted: Set<Columns>) {
+fn Tallied.keep(edit self, wanted: Set<Columns>) {
   @tallies.retain((columns, _) => wanted.has(columns))
 }
 
-fn Counted.profile(self, columns: [Size]) -> Profile {
+fn Tallied.profile(self, columns: [Size]) -> Profile {
   @profiles.get(columns) else panic("these columns were counted")
 }
 
-fn Counted.is_key(self, known: Catalog, columns: [Size]) -> Bool {
+fn Tallied.is_key(self, known: Catalog, columns: [Size]) -> Bool {
   var parts = with_smaller_parts(columns).map(part => @profile(part))
   whole = parts.pop() else panic("the whole comes last")
   is_key(whole, parts + profiles_of(known, columns))
@@ -145,25 +149,26 @@ fn Counted.is_key(self, known: Catalog, columns: [Size]) -> Bool {
 
 // A wide table can have thousands of combinations, whose values wouldn't fit in memory together.
 // Each source is in one round. The keys are coded again in each, so it may be as large as they are.
-fn Counted.in_rounds(
+fn Tallied.in_rounds(
   self,
   known: Catalog,
   take tried: List<Candidate>,
   round_rows: Size,
 ) -> List<List<Candidate>> {
-  var limit = 0, rounds = List<List<Candidate>>(), room = -1
-  for _, tally in @tallies { limit += tally.distinct_values() }
+  var key_values = 0, rounds = List<List<Candidate>>(), room = 0
+  for _, tally in @tallies { key_values += tally.distinct_values() }
   tried.sort_by(set => set.source[..])
   for sets in tried.chunks_by(set => set.source[..]) {
+    // A source that has been counted already takes no more room.
     rows = if @tallies.has(sets[0].source) {
       0
     } else {
       known.columns[sets[0].source[0]].profile.rows
     }
 
-    if rows > room {
+    if rounds.is_empty() or rows > room {
       rounds.push([])
-      room = max(max(limit, round_rows), rows)
+      room = max(max(key_values, round_rows), rows)
     }
 
     rounds[rounds.size - 1].extend(sets)
@@ -174,7 +179,7 @@ fn Counted.in_rounds(
 }
 
 // Gives up each tally, unless it `is_needed_later`.
-fn Counted.code(edit self, wanted: [Columns], is_needed_later: fn(Columns) -> Bool) -> Coded {
+fn Tallied.code(edit self, wanted: [Columns], is_needed_later: fn(Columns) -> Bool) -> Coded {
   var tallies = List<Tally>(), combinations = Map<Columns, Combination>()
   for columns in wanted {
     tally = @tallies.swap_remove(columns) else panic("these columns were counted")
@@ -249,9 +254,17 @@ fn judge(
 }
 
 fn verdict_for(shared_values: Size, source: Profile, key: Profile) -> Verdict? {
-  if shared_values == 0 or 2 * shared_values < source.distinct_values { return none }
+  if shared_values == 0 or not is_enough_shared(shared_values, source.distinct_values) {
+    return none
+  }
+
   if not key.is_unique() { return :not_unique }
   if 10 * shared_values >= 9 * source.distinct_values { :likely } else { :possible }
+}
+
+// A link's target has at least half of its source's values.
+fn is_enough_shared(shared_values: Int, source_values: Int) -> Bool {
+  2 * shared_values >= source_values
 }
 
 // Drops each link that's only a better one seen from its other end, and puts the rest in order.

@@ -126,6 +126,6 @@ test "a round takes only as many sources as fit, and each with all of its target
   known = catalog_of([("a", csv_of("p,q,r", 10, _ => "1,1,1"))])
   sources: List<Columns> = [[0, 1], [0, 2], [1, 2], [0, 1]]
   tried = sources.map(source => Candidate { source, target: [] })
-  sizes = [0, 20, 30].map(rows => Counted {}.in_rounds(known, tried, rows).map(round => round.size))
+  sizes = [0, 20, 30].map(rows => Tallied {}.in_rounds(known, tried, rows).map(round => round.size))
   expect sizes == [[2, 1, 1], [3, 1], [4]]
 }

@@ -68,7 +68,14 @@ pub fn Profile.is_unique(self) -> Bool {
 pub fn Profile.duplicate_rows(self) -> Int { @rows - @missing_rows - @distinct_values }
 
 // Whether it has few enough duplicates to be a key that has been damaged.
-pub fn Profile.is_nearly_unique(self) -> Bool { 10 * @duplicate_rows() <= @distinct_values }
+pub fn Profile.is_nearly_unique(self) -> Bool {
+  are_few_duplicates(@duplicate_rows(), @distinct_values)
+}
+
+// That's at most one extra row for ten values.
+pub fn are_few_duplicates(duplicate_rows: Int, distinct_values: Int) -> Bool {
+  10 * duplicate_rows <= distinct_values
+}
 
 // Where "small" ends: at 1,000, or at ten times as many as there are, if that's more. Up to a
 // quarter of the numbers may be above that, and up to a quarter below its negative.
