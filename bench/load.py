@@ -1,4 +1,6 @@
-"""Writes the load that TICKET.md describes: 600 tables, with 13 million rows and 1.3 GB in all.
+"""Writes a load for timing: 600 tables, with about 14 million rows and 1.4 GB in all.
+
+Each table has a key, three references, and a status, a quantity, an amount, a time and a note.
 
 usage: python3 bench/load.py FOLDER [SEED [SHRINK]]
 

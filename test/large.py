@@ -1,5 +1,5 @@
 #!/usr/bin/env python3
-"""Recounts the built program's map of the tuning load, at a size that Python can manage.
+"""Recounts the built program's map of bench/load.py's tables, at a size that Python can manage.
 
 Its largest tables take many batches, so they reach code that small tables never do.
 """
@@ -9,6 +9,8 @@ import os
 import subprocess
 import sys
 from collections import Counter
+
+from recount import check_join, name_of
 
 GENERATOR = os.path.join(os.path.dirname(os.path.abspath(__file__)), "..", "bench", "load.py")
 
@@ -27,12 +29,7 @@ def count_columns(folder):
 
 def check(report, missing, counts):
     def values_of(column):
-        return counts[column["table"], column["column"]]
-
-    def check_join(left, right, reported):
-        shared = left.keys() & right.keys()
-        assert reported["shared_values"] == len(shared), reported
-        assert reported["inner_join_rows"] == sum(left[v] * right[v] for v in shared), reported
+        return counts[name_of(column)]
 
     columns = {(table["name"], c["name"]): c for table in report["tables"] for c in table["columns"]}
     assert columns.keys() == counts.keys()
@@ -41,19 +38,19 @@ def check(report, missing, counts):
         assert column["missing_rows"] == missing[name], name
         assert column["is_unique"] == (max(counts[name].values(), default=0) == 1), name
 
-    linked = {(r["source"]["table"], r["source"]["column"]) for r in report["relationships"]}
+    linked = {name_of(r["source"]) for r in report["relationships"]}
     assert linked >= {name for name in counts if name[1].endswith("_id")}
     for relationship in report["relationships"]:
         source = values_of(relationship["source"])
         for explanation in relationship["explanations"]:
             target = values_of(explanation["target"])
-            check_join(source, target, explanation)
+            check_join(source, target, explanation, explanation["matched_rows"])
             orphans = sorted((-rows, value) for value, rows in source.items() if value not in target)
             assert [(-o["rows"], o["value"]) for o in explanation["orphan_examples"]] == orphans[:5]
 
     assert report["warnings"]
     for warning in report["warnings"]:
-        check_join(values_of(warning["left"]), values_of(warning["right"]), warning)
+        check_join(values_of(warning["left"]), values_of(warning["right"]), warning, warning["left_matched_rows"])
 
 
 def check_narrowed(whole, folder):
@@ -64,7 +61,7 @@ def check_narrowed(whole, folder):
         return any(end["table"] in named for end in ends)
 
     def pair(*ends):
-        return frozenset((end["table"], end["column"]) for end in ends)
+        return frozenset(map(name_of, ends))
 
     kept = [r for r in whole["relationships"] if is_named(r["source"], *(e["target"] for e in r["explanations"]))]
     multiplying = {

@@ -15,6 +15,8 @@ import sys
 import time
 from collections import Counter
 
+from recount import check_join, name_of
+
 KEY_STYLES = [
     lambda table, n: str(n + 1),
     lambda table, n: f"{n + 1:07}",
@@ -70,17 +72,6 @@ def counts(table, column):
         rows = csv.reader(file)
         at = next(rows).index(column)
         return Counter(row[at] for row in rows if row[at] not in ("", "NULL"))
-
-
-def name_of(column):
-    return column["table"], column["column"]
-
-
-def check_join(left, right, reported, matched_rows):
-    shared = left.keys() & right.keys()
-    assert reported["shared_values"] == len(shared), reported
-    assert reported["inner_join_rows"] == sum(left[v] * right[v] for v in shared), reported
-    assert matched_rows == sum(left[v] for v in shared), reported
 
 
 def check(report, planted):
