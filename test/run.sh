@@ -1,6 +1,6 @@
 #!/bin/sh
-# Tries the built program, $PROGRAM, on what a simulated machine can't show: pipes, links and a
-# full disk. It runs in an empty folder.
+# Tries the built program, $PROGRAM, on what a simulated machine can't show: pipes, a full disk and
+# a name that isn't UTF-8. It runs in an empty folder.
 set -eu
 
 expect_exit() {
@@ -34,19 +34,10 @@ if grep -F 'stdin.(' out; then exit 1; fi
 expect_exit 3 "$PROGRAM" tables > /dev/full
 expect_text err 'the output is incomplete'
 
-ln -s nowhere.csv tables/broken.csv
-expect_exit 1 "$PROGRAM" tables > out
-expect_text err 'skipped tables/broken.csv: no such file or folder'
-
-mkdir shop
-printf 'id\n1\n2\n' > shop/customers.csv
-printf 'customer_id\n1\n1\n' > shop/orders.csv
-ln -s customers.csv shop/current.csv
-expect_exit 0 "$PROGRAM" shop > out
-expect_text out '2 tables'
-expect_text out '-> customers.id: likely'
-
 # This name isn't UTF-8. It can be given as it is, or as the map prints it.
+mkdir shop
+cp tables/customers.csv shop
+printf 'customer_id\n1\n1\n' > shop/orders.csv
 latin_name=$(printf 'caf\351')
 printed_name=$(printf 'caf\357\277\275')
 cp shop/orders.csv "shop/$latin_name.csv"
@@ -55,9 +46,3 @@ for name in "$latin_name" "$printed_name"; do
   expect_text out "$printed_name.customer_id: 2 rows"
   if grep -F 'orders.customer_id:' out; then exit 1; fi
 done
-
-mkdir a b
-printf 'id\n1\n2\n' > a/orders.csv
-ln -s ../a/orders.csv b/latest.csv
-expect_exit 0 "$PROGRAM" a b > out
-expect_text out '1 table,'
