@@ -35,7 +35,8 @@ spec fn is_keyed(words: [Text]) -> Bool {
 }
 
 pub fn Wording.new(column_name: Str, owner: TableName, tables: TableNames) -> Wording {
-  words = column_words(column_name, tables)
+  written = split_words(column_name)
+  words = column_words(written, tables)
   var subject = copy words
   while subject.last() is some(word) and key_words.has(word) {
     invariant subject == words or (subject.size < words.size and is_keyed(words))
@@ -46,7 +47,7 @@ pub fn Wording.new(column_name: Str, owner: TableName, tables: TableNames) -> Wo
   if subject.first() is some(word) and key_prefixes.has(word) { _ = subject.remove(0) }
 
   has_key_word = subject.size < words.size
-  spelled = spelled_by(tables, column_name, words)
+  spelled = spelled_by(tables, written, words)
   own_names = spelled.filter(name => owner.whole_names.has(name))
   var spelled_tables = spelled.filter(name => not owner.whole_names.has(name))
   has_exact_noun =
@@ -84,8 +85,7 @@ pub fn Wording.new(column_name: Str, owner: TableName, tables: TableNames) -> Wo
   }
 }
 
-fn column_words(column_name: Str, tables: TableNames) -> List<Text> {
-  var words = split_words(column_name)
+fn column_words(take words: List<Text>, tables: TableNames) -> List<Text> {
   last = words.pop() else return words
 
   // A key word may be run together with a noun, as in userid, but "paid" has none.
@@ -106,11 +106,11 @@ fn column_words(column_name: Str, tables: TableNames) -> List<Text> {
   words
 }
 
-// Returns the whole names that a column has alone or beside key words. Its `words` may lack an
-// initial that's part of one, as in t_shirt_id.
-fn spelled_by(tables: TableNames, column_name: Str, words: [Text]) -> List<Text> {
+// Returns the whole names that a column has alone or beside key words. It looks at the name as
+// `written` too, since its `words` may lack an initial that's part of one, as in t_shirt_id.
+fn spelled_by(tables: TableNames, written: [Text], words: [Text]) -> List<Text> {
   has_prefix = words.first() is some(word) and key_prefixes.has(word)
-  spelled_before_key_words(tables, split_words(column_name), 1)
+  spelled_before_key_words(tables, written, 1)
     + spelled_before_key_words(tables, words[Int(has_prefix)..], 1)
 }
 

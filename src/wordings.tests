@@ -1,5 +1,5 @@
 fn words_of(column_name: Str, table_names: List<Text> = []) -> List<Text> {
-  column_words(column_name, TableNames.of(table_names))
+  column_words(split_words(column_name), TableNames.of(table_names))
 }
 
 test "names are split into words" {
